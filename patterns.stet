@@ -1,0 +1,137 @@
+// Small prefix matchers that run together, as the bits of four words (the shift-and method).
+//
+// A pattern is written in a subset of regular expressions:
+//
+//   a        that byte, and `\` makes the next byte a plain one
+//   .        any byte
+//   [A-Z_]   any of those bytes
+//   +        one or more of the item before it
+//
+// Each item takes one bit, which is set while that item may match the next byte.
+
+const words = 4
+const word_size = 64
+
+// Each case holds the pattern that was refused.
+pub type BadPattern = malformed(Text) | no_room(Text)
+
+BadPattern is Shown {
+  fn text(self) -> Text {
+    match self {
+      :malformed(pattern) => "the pattern \"{pattern}\" is malformed"
+      :no_room(pattern) => "there's no room for \"{pattern}\": a set of patterns holds {words} "
+        + "groups of {word_size} items, and a pattern has to fit in one group"
+    }
+  }
+}
+
+type Bits = [u64; words]
+
+pub type Patterns {
+  // For each byte, the items that match it.
+  matching: [Bits; 256] = [[0; words]; 256],
+  firsts: Bits = [0; words],
+  lasts: Bits = [0; words],
+  repeating: Bits = [0; words],
+}
+
+type Item { bytes: [Bool; 256] = [false; 256], repeats: Bool = false }
+
+pub fn Patterns.new(sources: [Str]) -> Patterns fails BadPattern {
+  var patterns = Patterns {}, used = [0; words]
+  for source in sources {
+    items = parse(source) else fail :malformed(source)
+
+    // A pattern stays within a word, so that a shift never has to carry.
+    word = used.find_where(bits => bits + items.size <= word_size) else fail :no_room(source)
+    for index, item in items {
+      bit = u64(1) << (used[word] + index)
+      if index == 0 { patterns.firsts[word] |= bit }
+      if index == items.size - 1 { patterns.lasts[word] |= bit }
+      if item.repeats { patterns.repeating[word] |= bit }
+      for byte, is_match in item.bytes {
+        if is_match { patterns.matching[byte][word] |= bit }
+      }
+    }
+
+    used[word] += items.size
+  }
+
+  patterns
+}
+
+// Returns the size of the shortest prefix of the text that one of the patterns matches.
+pub fn Patterns.match_size(self, text: [u8]) -> Size? {
+  claim if result is some(size) { 1 <= size <= text.size }
+
+  var expected = @firsts
+  for at, byte in text {
+    var alive = u64(0), finished = u64(0)
+    for word in 0..words {
+      matched = expected[word] & @matching[byte][word]
+      alive |= matched
+      finished |= matched & @lasts[word]
+      expected[word] = (matched <<% 1) | (matched & @repeating[word])
+    }
+
+    if alive == 0 { return none }
+
+    // Stopping here also keeps a last item's bit from moving on into the next pattern.
+    if finished != 0 { return at + 1 }
+  }
+
+  none
+}
+
+pub fn Patterns.matches(self, text: [u8]) -> Bool { @match_size(text) is not none }
+
+// Returns none if the pattern is empty or malformed.
+fn parse(source: [u8]) -> List<Item>? {
+  var items = List<Item>(), rest = source
+  while rest.first() is some(first) {
+    rest = rest[1..]
+    match first {
+      '+' => {
+        edit repeated = try items.last()
+        repeated.repeats = true
+      }
+      '.' => items.push(Item { bytes: [true; 256] })
+      '[' => {
+        (members, after) = rest.cut(']')
+        rest = try after
+        items.push(try parse_class(members))
+      }
+      '\\' => {
+        items.push(single_byte(try rest.first()))
+        rest = rest[1..]
+      }
+
+      // Taking these as plain bytes would silently differ from a regular expression.
+      '*' | '?' | '|' | '(' | ')' | '{' | '^' | '$' => return none
+      else => items.push(single_byte(first))
+    }
+  }
+
+  if items.is_empty() { none } else { items }
+}
+
+fn single_byte(byte: u8) -> Item {
+  var item = Item {}
+  item.bytes[byte] = true
+  item
+}
+
+// Reads what stands between square brackets. There's no negation and no escaping.
+fn parse_class(members: [u8]) -> Item? {
+  if members.is_empty() or members[0] == '^' or members.has('\\') { return none }
+  var item = Item {}, at: Size = 0
+  while at < members.size {
+    is_range = at + 2 < members.size and members[at + 1] == '-'
+    (low, high) = (members[at], members[if is_range { at + 2 } else { at }])
+    if low > high { return none }
+    for byte in Int(low)..=Int(high) { item.bytes[byte] = true }
+    at += if is_range { 3 } else { 1 }
+  }
+
+  item
+}

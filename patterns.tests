@@ -1,0 +1,64 @@
+fn size_of(source: Str, text: Str) -> Size? { Patterns([source]).match_size(text) }
+
+test size_of {
+  "ab", "abc"             => 2
+  "ab", "a"               => none
+  "ab", "xab"             => none
+  "a.c", "a%c"            => 3
+  "a+b", "aaab"           => 4
+  "a+b", "b"              => none
+  "[0-9x-]+:", "19x-: up" => 5
+  "[0-9]", "a"            => none
+  `\(\.`, "(."            => 2
+  `\(\.`, "(x"            => none
+}
+
+test "what isn't understood is refused" {
+  source = each("", "+", "[", "[]", "[z-a]", "[^a]", `[\d]`, `a\`, "a*", "a?", "a|b", "(a)")
+  expect Patterns([source]) fails :malformed(_)
+}
+
+test "every bit can be used, and no more" {
+  full = ["a", "b", "c", "d"].map(letter => letter.repeat(64))
+  sources = full.map(source => source[..])
+  patterns = Patterns(sources)
+  for source in full {
+    expect patterns.match_size(source) == 64 and not patterns.matches(source[1..])
+  }
+
+  expect Patterns(sources + ["e"]) fails :no_room("e")
+  expect Patterns(["a".repeat(65)[..]]) fails :no_room(_)
+}
+
+table Atom | source: Str | letters: Str {
+  a        | "a"         | "a"
+  b        | "b"         | "b"
+  not_a    | "[b-c]"     | "bc"
+  anything | "."         | "abc"
+}
+
+type Letter = a | b | c
+data Term { atom: Atom, repeats: Bool }
+type Terms = List<Term> where 1 <= it.size <= 5
+type TermLists = List<Terms> where it.size <= 30
+
+// The plain version, which backtracks.
+fn matches_whole(terms: [Term], text: [u8]) -> Bool {
+  if terms.is_empty() or text.is_empty() { return terms.is_empty() and text.is_empty() }
+  if not terms[0].atom.letters.bytes.has(text[0]) { return false }
+  matches_whole(terms[1..], text[1..]) or (terms[0].repeats and matches_whole(terms, text[1..]))
+}
+
+fn source_of(terms: [Term]) -> Text {
+  terms.map(term => term.atom.source + if term.repeats { "+" } else { "" }).join("")
+}
+
+test "running together agrees with trying each alone" (lists: TermLists, letters: List<Letter>) {
+  text = letters.first_items(12).map(letter => letter.name).join("")
+  sources = lists.map(source_of)
+  shortest = List
+    .filled_by(text.size + 1, size => size)
+    .first_where(size => { lists.any(terms => matches_whole(terms, text.bytes[..size])) })
+
+  expect Patterns(sources.map(source => source[..])).match_size(text) == shortest
+}
