@@ -1,0 +1,100 @@
+// Turns a console's bytes into lines, as a person at a terminal would read them.
+//
+// Backspaces erase, and escape sequences and other control bytes are dropped. A carriage return
+// with no line feed ends a line that has text, so that nothing is lost, and wipes one of spaces.
+
+// A longer line is handed over in pieces of this size.
+pub const capacity = 512
+
+const backspace = 0x08
+const escape = 0x1b
+const controls = ascii_set_where(c => (c < ' ' and c != '\t') or c == 0x7f)
+
+// A line without its line break, or a part of a long one.
+pub data Segment { text: [u8], starts_line: Bool = true, ends_line: Bool = true }
+
+type Sequence = outside | after_escape | in_brackets
+
+pub type LineReader {
+  buffer: [u8; capacity] = [0; capacity],
+  size: Size = 0,
+  starts_line: Bool = true,
+  // A carriage return has come, and what it means depends on what follows.
+  has_returned: Bool = false,
+  sequence: Sequence = :outside,
+} where size <= capacity
+
+pub fn LineReader.new() -> LineReader { LineReader {} }
+
+// Returns the text that hasn't been handed over yet.
+pub fn LineReader.unfinished(self) -> [u8] { @buffer[..@size] }
+
+pub fn LineReader.read<E>(edit self, chunk: [u8], visit: fn(Segment) fails E) fails E {
+  var rest = chunk
+  while not rest.is_empty() {
+    run = rest.find_in_or_end(controls)
+    if run == 0 {
+      @read_control(rest[0], visit)
+      rest = rest[1..]
+    } else if @sequence is not :outside {
+      @read_in_sequence(rest[0])
+      rest = rest[1..]
+    } else if @is_fresh() and run <= capacity and rest[run..].starts_with("\r\n") {
+      // Most lines are whole and plain, and go to the visitor without being copied.
+      visit(Segment { text: rest[..run] })
+      rest = rest[run + 2..]
+    } else {
+      @read_text(rest[..run], visit)
+      rest = rest[run..]
+    }
+  }
+}
+
+fn LineReader.is_fresh(self) -> Bool { @size == 0 and @starts_line and not @has_returned }
+
+fn LineReader.read_text<E>(edit self, text: [u8], visit: fn(Segment) fails E) fails E {
+  if @has_returned {
+    if @starts_line and @unfinished().all(byte => byte == ' ') {
+      @size = 0
+      @has_returned = false
+    } else {
+      @hand_over(true, visit)
+    }
+  }
+
+  var rest = text
+  while not rest.is_empty() {
+    if @size == capacity { @hand_over(false, visit) }
+    count = min(rest.size, capacity - @size)
+    @buffer[@size..@size + count].copy_from(rest[..count])
+    @size += count
+    rest = rest[count..]
+  }
+}
+
+fn LineReader.read_control<E>(edit self, byte: u8, visit: fn(Segment) fails E) fails E {
+  // A control byte ends any sequence, so that a stray escape can't swallow a line break.
+  @sequence = if byte == escape { :after_escape } else { :outside }
+  match byte {
+    '\n' => @hand_over(true, visit)
+    '\r' => @has_returned = true
+    lines.backspace => if @size > 0 and not @has_returned { @size -= 1 }
+    else => {}
+  }
+}
+
+// The ranges are those of ECMA-48: bytes below '0', or below '@' in brackets, never end a sequence.
+fn LineReader.read_in_sequence(edit self, byte: u8) {
+  if @sequence is :in_brackets {
+    if byte >= '@' { @sequence = :outside }
+  } else if byte >= '0' {
+    @sequence = if byte == '[' { :in_brackets } else { :outside }
+  }
+}
+
+fn LineReader.hand_over<E>(edit self, ends_line: Bool, visit: fn(Segment) fails E) fails E {
+  visit(Segment { text: @unfinished(), starts_line: @starts_line, ends_line })
+  @size = 0
+  @starts_line = ends_line
+  @has_returned = false
+}
