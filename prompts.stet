@@ -1,0 +1,54 @@
+// What a prompt looks like, and which prompts belong to the same switch.
+//
+// A prompt is a name, any modes in parentheses, `#` or `>`, and perhaps a space, as in `sw1>`,
+// `sw1(config-if)#` or `ops@sw1> `.
+
+pub const max_size = 128
+
+// IOS shortens its name to this many bytes in configuration modes.
+const significant_name_size = 20
+
+const name_bytes =
+  ascii_set_where(c => c is 'a'..='z' | 'A'..='Z' | '0'..='9' | '-' | '_' | '.' | '@' | ':' | '/')
+
+const mode_bytes = ascii_set_where(c => c > ' ' and c < 0x7f and c != '#' and c != '>')
+
+pub type Prompt { buffer: [u8; max_size], name_size: Size, size: Size }
+  where name_size < size <= max_size
+
+// Returns the prompt that a line starts with, and the rest of the line. If there's a known prompt,
+// the new one has to be able to follow it.
+pub fn split(line: [u8], known: Prompt?) -> (Prompt, [u8])? {
+  from line
+
+  head = line.first_items(max_size)
+  first = try head.first()
+  if not first.is_letter() and not first.is_digit() { return none }
+  name_size = head.skip(0, name_bytes)
+  mode_end = if head.get(name_size) == '(' { head.skip(name_size, mode_bytes) } else { name_size }
+  if (try head.get(mode_end)) is not '#' | '>' { return none }
+  mode = head[name_size..mode_end]
+  if not mode.is_empty() and not mode.ends_with(")") { return none }
+  if known is some(earlier) and not earlier.can_become(head[..name_size], mode) { return none }
+
+  var prompt = Prompt { buffer: [0; max_size], name_size, size: mode_end + 1 }
+  prompt.buffer[..mode_end + 1].copy_from(head[..mode_end + 1])
+  rest = line[mode_end + 1..]
+  (prompt, rest.strip_prefix(" ") else rest)
+}
+
+// A switch keeps its name as it changes mode, and keeps its mode as `hostname` renames it.
+fn Prompt.can_become(self, name: [u8], mode: [u8]) -> Bool {
+  name.first_items(significant_name_size) == @name().first_items(significant_name_size)
+    or (not mode.is_empty() and mode == @mode())
+}
+
+// Returns the whole prompt, without any space after it.
+pub fn Prompt.text(self) -> [u8] { @buffer[..@size] }
+
+pub fn Prompt.name(self) -> [u8] { @buffer[..@name_size] }
+
+// Returns the mode with its parentheses, as in "(config-if)". It's empty outside of any mode.
+pub fn Prompt.mode(self) -> [u8] { @buffer[@name_size..@size - 1] }
+
+pub fn Prompt.is_privileged(self) -> Bool { @buffer[@size - 1] == '#' }
