@@ -29,6 +29,11 @@ pub fn LineReader.new() -> LineReader { LineReader {} }
 // Returns the text that hasn't been handed over yet.
 pub fn LineReader.unfinished(self) -> [u8] { @buffer[..@size] }
 
+// Returns the unfinished line, if all of it is here and the cursor is at its end.
+pub fn LineReader.waiting_at(self) -> [u8]? {
+  if @starts_line and not @has_returned { @unfinished() } else { none }
+}
+
 pub fn LineReader.read<E>(edit self, chunk: [u8], visit: fn(Segment) fails E) fails E {
   var rest = chunk
   while not rest.is_empty() {

@@ -1,0 +1,142 @@
+type Step = prints(Text) | pauses | sends(Text) | hops(Text)
+
+fn describe(event: Event) -> Text {
+  match event {
+    :ready(prompt) => "ready {prompt.utf8_lossy()}"
+    :keys(keys) => "keys '{keys.utf8_lossy()}'"
+    :echo(command) => "echo {command.utf8_lossy()}"
+    :echo_missed => "echo missed"
+    :reply(piece) => "reply {describe_piece(piece)}"
+    :other(piece) => "other {describe_piece(piece)}"
+  }
+}
+
+fn describe_piece(piece: Piece) -> Text {
+  piece.text.utf8_lossy() + if piece.ends_line { "" } else { "…" }
+}
+
+fn play(edit session: Session, steps: [Step], chunk_size: Int) -> List<Text> {
+  var log = List<Text>()
+  for step in steps {
+    match step {
+      :prints(text) => for chunk in text.bytes.chunks(chunk_size) {
+        session.feed(chunk, event => log.push(describe(event)))
+      }
+      :pauses => session.pause(event => log.push(describe(event)))
+      :sends(command) => session.send(command, _ => {})
+      :hops(command) => session.send(command, _ => {}, SendOptions { may_rename: true })
+    }
+  }
+
+  log
+}
+
+// Returns a new session's events, which have to be the same for chunks of several sizes.
+fn events_from(start: Session, steps: [Step]) -> List<Text> {
+  logs = [10_000, 1, 2, 7].map(chunk_size => {
+    var session = copy start
+    play(edit session, steps, chunk_size)
+  })
+
+  expect logs.all(log => log == logs[0])
+  logs[0]
+}
+
+fn ready_session() -> Session {
+  var session = Session()
+  _ = play(edit session, [:prints("sw1#"), :pauses], 100)
+  session
+}
+
+fn events(steps: [Step]) -> List<Text> { events_from(ready_session(), steps) }
+
+// Returns the events that follow the echo of a command, up to a pause.
+fn after_echo(output: Str) -> List<Text> {
+  log = events([:sends("show"), :prints("show\r\n{output}"), :pauses])
+  expect log[0] == "echo show"
+  copy log[1..]
+}
+
+test "the prompt is learned from where the console pauses, and not from its banner" {
+  steps: List<Step> = [:prints("####\r\n"), :pauses, :prints("Welcome#\r\n\r\nsw1> "), :pauses]
+  expect events_from(Session(), steps) == ["other ####", "other Welcome#", "ready sw1>"]
+}
+
+test "a reply has neither the echo nor the prompt, and starts at its first text" {
+  expect after_echo("\r\none\r\n\r\n two\r\n\r\nsw1#")
+    == ["reply one", "reply ", "reply  two", "reply ", "ready sw1#"]
+  expect after_echo("sw1#") == ["ready sw1#"]
+}
+
+test "prompt-like text in the middle of a line never ends a reply" {
+  start = each(" ", "uplink to ", "x", "sw1#", "(", "x".repeat(512), "x".repeat(1024))
+  log = events([:sends("show"), :prints("show\r\n{start}sw1#"), :pauses, :prints("\r\n"), :pauses])
+  expect not log.any(entry => entry.starts_with("ready"))
+  expect log.last() is some(last) and last.starts_with("reply") and last.ends_with("sw1#")
+}
+
+test "a line that starts with the prompt and goes on is part of the reply" {
+  expect after_echo("sw1#reload\r\nsw1# \r\nend\r\nsw1#")
+    == ["reply sw1#reload", "reply sw1# ", "reply end", "ready sw1#"]
+}
+
+test "another name doesn't end a reply, unless the command may lead to one" {
+  expect after_echo("sw2#") == []
+  steps: List<Step> = [:hops("ssh sw2"), :pauses, :prints("ssh sw2\r\nsw2>"), :pauses]
+  expect events(steps + [:sends("x"), :prints("x\r\nsw1#"), :pauses])
+    == ["echo ssh sw2", "ready sw2>", "echo x"]
+}
+
+test "the prompt is followed through modes and a rename" {
+  var session = ready_session()
+  for (command, prompt) in [
+    ("configure terminal", "sw1(config)#"),
+    ("interface Gi1/0/1", "sw1(config-if)#"),
+    ("exit", "sw1(config)#"),
+    ("hostname leaf9", "leaf9(config)#"),
+    ("end", "leaf9#"),
+    ("disable", "leaf9>"),
+  ] {
+    log = play(edit session, [:sends(command), :prints("{command}\r\n{prompt}"), :pauses], 3)
+    expect log == ["echo {command}", "ready {prompt}"]
+    expect session.prompt() == prompt.bytes
+  }
+}
+
+test "ready comes once, however often the console pauses or repeats its prompt" {
+  expect events([:pauses, :sends("x"), :pauses, :prints("x\r\nsw1#"), :pauses, :pauses])
+    == ["echo x", "ready sw1#"]
+}
+
+test "a damaged echo is reported, and what follows isn't taken for the reply" {
+  expect events([:sends("show"), :prints("shzw\r\n% Invalid input\r\nsw1#"), :pauses])
+    == ["other sw1#shzw", "other % Invalid input", "echo missed", "ready sw1#"]
+}
+
+test "a question can be read, and is left for the caller to answer" {
+  var session = ready_session()
+  log = play(edit session, [:sends("reload"), :prints("reload\r\nProceed? [confirm]"), :pauses], 5)
+  expect log == ["echo reload"] and session.unfinished_line() == "Proceed? [confirm]"
+}
+
+fn keys_for(edit session: Session, command: Str) -> List<u8> {
+  var typed = List<u8>()
+  session.send(command, event => if event is :keys(keys) { typed.extend(keys) })
+  typed
+}
+
+test "only one command is sent at a time, and only one that fits on a line" {
+  var fresh = Session(), session = ready_session()
+  expect keys_for(edit fresh, "show") fails :not_ready
+  expect keys_for(edit session, each("a\rb", "a\n", "a\t", "\u{7f}")) fails :control_byte
+  expect keys_for(edit session, "x".repeat(257)) fails :too_long
+  expect keys_for(edit session, "  " + "x".repeat(256)) == "x".repeat(256) + "\r"
+  expect keys_for(edit session, "show") fails :not_ready
+}
+
+data Closed {}
+
+test "the handler's failure reaches the caller" {
+  var session = Session()
+  expect session.feed("banner\r\n", _ => fail Closed {}) fails Closed {}
+}
