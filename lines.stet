@@ -2,6 +2,10 @@
 //
 // Backspaces erase, and escape sequences and other control bytes are dropped. A carriage return
 // with no line feed ends a line that has text, so that nothing is lost, and wipes one of spaces.
+//
+// Paging prompts are taken out here, since a console erases one and then prints over it.
+
+import ./patterns { Patterns }
 
 // A longer line is handed over in pieces of this size.
 pub const capacity = 512
@@ -10,31 +14,52 @@ const backspace = 0x08
 const escape = 0x1b
 const controls = ascii_set_where(c => (c < ' ' and c != '\t') or c == 0x7f)
 
-// A line without its line break, or a part of a long one.
-pub data Segment { text: [u8], starts_line: Bool = true, ends_line: Bool = true }
+// Whether a line has had a paging prompt, and what became of it.
+pub type PagerMark = absent | visible | erased
+
+// A line without its line break and its paging prompt, or a part of a long one.
+pub data Segment {
+  text: [u8],
+  starts_line: Bool = true,
+  ends_line: Bool = true,
+  pager: PagerMark = :absent,
+}
+
+// A paging prompt is reported as soon as its last byte has come.
+pub type Found = segment(Segment) | pager
 
 type Sequence = outside | after_escape | in_brackets
 
 pub type LineReader {
   buffer: [u8; capacity] = [0; capacity],
   size: Size = 0,
+  // The line's text starts here, after any paging prompt.
+  pager_size: Size = 0,
+  pager: PagerMark = :absent,
   starts_line: Bool = true,
   // A carriage return has come, and what it means depends on what follows.
   has_returned: Bool = false,
   sequence: Sequence = :outside,
-} where size <= capacity
+} where pager_size <= size <= capacity
 
 pub fn LineReader.new() -> LineReader { LineReader {} }
 
 // Returns the text that hasn't been handed over yet.
-pub fn LineReader.unfinished(self) -> [u8] { @buffer[..@size] }
+pub fn LineReader.unfinished(self) -> [u8] { @buffer[@text_start()..@size] }
+
+// A space after a paging prompt belongs to it.
+fn LineReader.text_start(self) -> Size {
+  has_space = 0 < @pager_size < @size and @buffer[@pager_size] == ' '
+  @pager_size + Int(has_space)
+}
 
 // Returns the unfinished line, if all of it is here and the cursor is at its end.
 pub fn LineReader.waiting_at(self) -> [u8]? {
   if @starts_line and not @has_returned { @unfinished() } else { none }
 }
 
-pub fn LineReader.read<E>(edit self, chunk: [u8], visit: fn(Segment) fails E) fails E {
+pub fn LineReader.read<E>(edit self, chunk: [u8], pagers: Patterns, visit: fn(Found) fails E)
+    fails E {
   var rest = chunk
   while not rest.is_empty() {
     run = rest.find_in_or_end(controls)
@@ -44,27 +69,30 @@ pub fn LineReader.read<E>(edit self, chunk: [u8], visit: fn(Segment) fails E) fa
     } else if @sequence is not :outside {
       @read_in_sequence(rest[0])
       rest = rest[1..]
-    } else if @is_fresh() and run <= capacity and rest[run..].starts_with("\r\n") {
+    } else if @is_fresh()
+        and run <= capacity
+        and rest[run..].starts_with("\r\n")
+        and not pagers.matches(rest[..run]) {
       // Most lines are whole and plain, and go to the visitor without being copied.
-      visit(Segment { text: rest[..run] })
+      visit(:segment(Segment { text: rest[..run] }))
       rest = rest[run + 2..]
     } else {
-      @read_text(rest[..run], visit)
+      @read_text(rest[..run], pagers, visit)
       rest = rest[run..]
     }
   }
 }
 
-fn LineReader.is_fresh(self) -> Bool { @size == 0 and @starts_line and not @has_returned }
+fn LineReader.is_fresh(self) -> Bool {
+  @size == 0 and @pager is :absent and @starts_line and not @has_returned
+}
 
-fn LineReader.read_text<E>(edit self, text: [u8], visit: fn(Segment) fails E) fails E {
+fn LineReader.is_blank(self) -> Bool { @starts_line and @unfinished().all(byte => byte == ' ') }
+
+fn LineReader.read_text<E>(edit self, text: [u8], pagers: Patterns, visit: fn(Found) fails E)
+    fails E {
   if @has_returned {
-    if @starts_line and @unfinished().all(byte => byte == ' ') {
-      @size = 0
-      @has_returned = false
-    } else {
-      @hand_over(true, visit)
-    }
+    if @is_blank() { @wipe() } else { @hand_over(true, visit) }
   }
 
   var rest = text
@@ -74,16 +102,27 @@ fn LineReader.read_text<E>(edit self, text: [u8], visit: fn(Segment) fails E) fa
     @buffer[@size..@size + count].copy_from(rest[..count])
     @size += count
     rest = rest[count..]
+    while @starts_line and pagers.match_size(@unfinished()) is some(size) {
+      @pager_size = @text_start() + size
+      @pager = :visible
+      visit(:pager)
+    }
   }
 }
 
-fn LineReader.read_control<E>(edit self, byte: u8, visit: fn(Segment) fails E) fails E {
+fn LineReader.read_control<E>(edit self, byte: u8, visit: fn(Found) fails E) fails E {
   // A control byte ends any sequence, so that a stray escape can't swallow a line break.
   @sequence = if byte == escape { :after_escape } else { :outside }
   match byte {
     '\n' => @hand_over(true, visit)
-    '\r' => @has_returned = true
-    lines.backspace => if @size > 0 and not @has_returned { @size -= 1 }
+    '\r' => {
+      // The spaces that covered a paging prompt aren't text, even if nothing is printed over them.
+      if @pager is :erased and @is_blank() { @wipe() }
+      @has_returned = true
+    }
+    lines.backspace => if not @has_returned {
+      if @unfinished().is_empty() { @wipe() } else { @size -= 1 }
+    }
     else => {}
   }
 }
@@ -92,13 +131,27 @@ fn LineReader.read_control<E>(edit self, byte: u8, visit: fn(Segment) fails E) f
 fn LineReader.read_in_sequence(edit self, byte: u8) {
   if @sequence is :in_brackets {
     if byte >= '@' { @sequence = :outside }
+
+    // Some consoles erase a paging prompt by moving left (D), or by returning and clearing (K).
+    is_erasing = byte == 'D' or (byte == 'K' and @has_returned)
+    if is_erasing and @pager is not :absent and @is_blank() { @wipe() }
   } else if byte >= '0' {
     @sequence = if byte == '[' { :in_brackets } else { :outside }
   }
 }
 
-fn LineReader.hand_over<E>(edit self, ends_line: Bool, visit: fn(Segment) fails E) fails E {
-  visit(Segment { text: @unfinished(), starts_line: @starts_line, ends_line })
+fn LineReader.wipe(edit self) {
+  @pager_size = 0
+  @size = 0
+  @has_returned = false
+  if @pager is :visible { @pager = :erased }
+}
+
+fn LineReader.hand_over<E>(edit self, ends_line: Bool, visit: fn(Found) fails E) fails E {
+  segment = Segment { text: @unfinished(), starts_line: @starts_line, ends_line, pager: @pager }
+  visit(:segment(segment))
+  @pager = :absent
+  @pager_size = 0
   @size = 0
   @starts_line = ends_line
   @has_returned = false

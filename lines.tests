@@ -1,8 +1,11 @@
-// Shows what was handed over, with "$" at the end of a line and "|" between a long line's pieces.
+// Shows what was found, with "$" at the end of a line, "|" between a long line's pieces, and "^"
+// for a paging prompt.
 fn shown(chunks: [[u8]]) -> List<u8> {
   var reader = LineReader(), output = List<u8>()
+  pagers = Patterns(["More:"])
   for chunk in chunks {
-    reader.read(chunk, segment => {
+    reader.read(chunk, pagers, found => {
+      :segment(segment) = found else return output.push('^')
       expect segment.starts_line == not output.ends_with("|")
       output.extend(segment.text)
       output.push(if segment.ends_line { '$' } else { '|' })
@@ -26,6 +29,13 @@ test lines_of {
   "café\r\n"                       => "café$"
 }
 
+test "a paging prompt is taken out, however it's erased" {
+  erasure =
+    each("", "\r", "\r     \r", "\r\u{1b}[K", "\u{8} \u{8}".repeat(6), "\u{1b}[6D  \u{1b}[6D")
+  expect lines_of("a\r\nMore: {erasure} b\r\n") == "a$^ b$"
+  expect lines_of("see More:\r\n") == "see More:$"
+}
+
 test "a line that's too long for the buffer comes in pieces" {
   full = "x".repeat(capacity)
   expect lines_of("{full}\r\n") == "{full}$"
@@ -34,6 +44,8 @@ test "a line that's too long for the buffer comes in pieces" {
 
 table Token | text: Str  | count: Size {
   word      | "up"       | 1
+  pager     | "More:"    | 1
+  clear     | "\u{1b}[K" | 1
   spaces    | " "        | 2
   long      | "x"        | 510
   line_end  | "\r\n"     | 1

@@ -21,6 +21,8 @@ pub type Splitter {
   options: SendOptions = SendOptions {},
   // Some text that wasn't the echo has come in its place.
   has_strayed: Bool = false,
+  // The latest paging prompt was answered, and nothing shows yet that the switch has read the key.
+  is_page_answered: Bool = false,
   // Where the rest of a long line goes.
   route: Route = :other,
 }
@@ -38,13 +40,23 @@ pub fn Splitter.start(edit self, take command: Echo, options: SendOptions) {
 
 pub fn Splitter.take_segment<E>(edit self, segment: Segment, emit: fn(Event) fails E) fails E {
   piece = Piece { text: segment.text, ends_line: segment.ends_line }
+  if segment.pager is :erased { @is_page_answered = false }
   if not segment.starts_line {
     @deliver(@route, piece, emit)
+  } else if segment.pager is :visible and piece.text.trim().is_empty() {
+    // This line break only moves off a paging prompt.
   } else if @phase is :echoing {
     @take_echo(piece, emit)
   } else if not piece.text.is_empty() or @phase is :replying {
     @take_text(piece, emit)
   }
+}
+
+// A console that's waiting for its key may draw the same paging prompt again.
+pub fn Splitter.take_pager<E>(edit self, emit: fn(Event) fails E) fails E {
+  if @is_page_answered { return }
+  @is_page_answered = true
+  emit(:keys(" "))
 }
 
 // The console has gone quiet, and this is all of its last line.
@@ -70,6 +82,7 @@ fn Splitter.reach_prompt<E>(edit self, prompt: Prompt, emit: fn(Event) fails E) 
   was_idle = @is_idle()
   @phase = :idle
   @prompt = prompt
+  @is_page_answered = false
   @options = SendOptions {}
   if not was_idle { emit(:ready(prompt.text())) }
 }
@@ -92,6 +105,7 @@ fn Splitter.take_text<E>(edit self, piece: Piece, emit: fn(Event) fails E) fails
 
 fn Splitter.deliver<E>(edit self, route: Route, piece: Piece, emit: fn(Event) fails E) fails E {
   @route = route
+  @is_page_answered = false
   match route {
     :reply => emit(:reply(piece))
     :other => emit(:other(piece))

@@ -6,8 +6,11 @@
 
 pub module
 
+part dialect
+
 import ./echo { Echo }
 import ./lines { LineReader }
+import ./patterns { Patterns }
 import ./splitter { Splitter }
 
 // The most bytes that a command may have. IOS takes a few less.
@@ -17,7 +20,7 @@ pub const max_command_size = echo.max_size
 pub type Event =
   // The console is at this prompt. Any reply is complete, and the next command can be sent.
   | ready([u8])
-  // Write these keystrokes to the console.
+  // Write these keystrokes to the console: a command, or the answer to a paging prompt.
   | keys([u8])
   // The console has echoed this command, so its reply comes next.
   | echo([u8])
@@ -50,14 +53,19 @@ SendError is Shown {
 }
 
 // The state of one console.
-pub type Session { reader: LineReader, splitter: Splitter }
+pub type Session { dialect: Dialect, reader: LineReader, splitter: Splitter }
 
-pub fn Session.new() -> Session { Session { reader: LineReader(), splitter: Splitter() } }
+pub fn Session.new(dialect: Dialect) -> Session {
+  Session { dialect, reader: LineReader(), splitter: Splitter() }
+}
 
 // Reads the next chunk of the console's output, which may be cut anywhere. If `handle` fails, the
 // rest of the chunk is lost, so give the session up.
 pub fn Session.feed<E>(edit self, chunk: [u8], handle: fn(Event) fails E) fails E {
-  @reader.read(chunk, segment => @splitter.take_segment(segment, handle))
+  @reader.read(chunk, @dialect.pagers.value, found => match found {
+    :segment(segment) => @splitter.take_segment(segment, handle)
+    :pager => @splitter.take_pager(handle)
+  })
 }
 
 // Tells the session that nothing has arrived for a moment. That's what tells a prompt from a line

@@ -42,8 +42,10 @@ fn events_from(start: Session, steps: [Step]) -> List<Text> {
   logs[0]
 }
 
+fn new_session() -> Session { Session(Dialect.standard()) }
+
 fn ready_session() -> Session {
-  var session = Session()
+  var session = new_session()
   _ = play(edit session, [:prints("sw1#"), :pauses], 100)
   session
 }
@@ -59,7 +61,7 @@ fn after_echo(output: Str) -> List<Text> {
 
 test "the prompt is learned from where the console pauses, and not from its banner" {
   steps: List<Step> = [:prints("####\r\n"), :pauses, :prints("Welcome#\r\n\r\nsw1> "), :pauses]
-  expect events_from(Session(), steps) == ["other ####", "other Welcome#", "ready sw1>"]
+  expect events_from(new_session(), steps) == ["other ####", "other Welcome#", "ready sw1>"]
 }
 
 test "a reply has neither the echo nor the prompt, and starts at its first text" {
@@ -126,7 +128,7 @@ fn keys_for(edit session: Session, command: Str) -> List<u8> {
 }
 
 test "only one command is sent at a time, and only one that fits on a line" {
-  var fresh = Session(), session = ready_session()
+  var fresh = new_session(), session = ready_session()
   expect keys_for(edit fresh, "show") fails :not_ready
   expect keys_for(edit session, each("a\rb", "a\n", "a\t", "\u{7f}")) fails :control_byte
   expect keys_for(edit session, "x".repeat(257)) fails :too_long
@@ -137,6 +139,41 @@ test "only one command is sent at a time, and only one that fits on a line" {
 data Closed {}
 
 test "the handler's failure reaches the caller" {
-  var session = Session()
+  var session = new_session()
   expect session.feed("banner\r\n", _ => fail Closed {}) fails Closed {}
+}
+
+const more = " --More-- "
+const erase = "\u{8}".repeat(9) + " ".repeat(8) + "\u{8}".repeat(9)
+
+test "each paging prompt is answered once, and left out of the reply" {
+  pager =
+    each(more[..], "--More--", "<--- More --->", "---(more 42%)---", "\u{1b}[7m--More--\u{1b}[m")
+  erasure = each(erase[..], "\r              \r", "\r\u{1b}[K", "\r\n")
+  expect after_echo("a\r\n{pager}{erasure}\r\n b\r\n{pager}{erasure}sw1#")
+    == ["reply a", "keys ' '", "reply ", "reply  b", "keys ' '", "ready sw1#"]
+}
+
+test "a paging prompt is answered without waiting, and not again when it's redrawn" {
+  steps: List<Step> = [:sends("show"), :prints("show\r\na\r\n{more}")]
+  expect events(steps) == ["echo show", "reply a", "keys ' '"]
+  expect events(steps + [:pauses, :prints("\r{more}"), :pauses]) == events(steps)
+}
+
+test "a page of blank lines is still a page" {
+  expect after_echo("a\r\n{more}{erase}\r\n{more}").count(entry => entry == "keys ' '") == 2
+}
+
+test "a paging prompt's words in the middle of a line are only text" {
+  expect after_echo("press --More-- to go on\r\n") == ["reply press --More-- to go on"]
+}
+
+test "a long banner is paged too" {
+  expect events_from(new_session(), [:prints("a\r\n{more}{erase}sw1>"), :pauses])
+    == ["other a", "keys ' '", "ready sw1>"]
+}
+
+test "a dialect can have other paging prompts" {
+  session = Session(Dialect(pagers: [`--More-- or \(q\)uit`]))
+  expect events_from(session, [:prints("--More-- or (q)uit\rb\r\n")]) == ["keys ' '", "other b"]
 }
