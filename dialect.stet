@@ -13,12 +13,29 @@ pub const standard_pagers: List<Text> = [
   `-- MORE --, next page: Space, next line: Enter, quit: Control-C`,
 ]
 
+// A syslog tag, as in "%LINK-3-UPDOWN:". An error such as "% Invalid input" is part of a reply.
+const tag = `%[A-Z0-9_-]+-[0-7]-[A-Z0-9_]+:`
+const month = `[JFMASOND][a-z][a-z]`
+const two_digits = `[0-9][0-9]`
+
+// Numbers have a fixed size where they can, to tell them from the digits of an interrupted echo.
+pub const standard_notices: List<Text> = [
+  tag,
+  "{month} +[0-9]+ [0-9].+{tag}",  // Mar  1 00:01:02.123: %…
+  "[*.]{month} +[0-9]+ [0-9].+{tag}",  // The same, from a clock that isn't synchronized.
+  "20{two_digits} {month} .+{tag}",  // 2027 Jan  6 06:04:55 sw1 %…
+  "{two_digits}:{two_digits}:{two_digits}: {tag}",  // An uptime of under a day.
+  "[0-9]+[dwy][0-9]+[hdw]: {tag}",  // A longer one, as in 2w3d: %…
+  "{two_digits.repeat(3)}:.+{tag}",  // A sequence number, and any timestamp.
+]
+
 // Make one, and give it to all of your sessions, which then share its tables.
-pub type Dialect { pagers: Frozen<Patterns> }
+pub type Dialect { pagers: Frozen<Patterns>, notices: Frozen<Patterns> }
 
 // Each pattern is matched at the start of a line. The top of patterns.stet has their syntax.
-pub fn Dialect.new(pagers: [Text] = standard_pagers) -> Dialect fails BadPattern {
-  Dialect { pagers: compile(pagers) }
+pub fn Dialect.new(pagers: [Text] = standard_pagers, notices: [Text] = standard_notices) -> Dialect
+    fails BadPattern {
+  Dialect { pagers: compile(pagers), notices: compile(notices) }
 }
 
 pub fn Dialect.standard() -> Dialect {

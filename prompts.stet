@@ -13,7 +13,7 @@ const name_bytes =
 
 const mode_bytes = ascii_set_where(c => c > ' ' and c < 0x7f and c != '#' and c != '>')
 
-pub type Prompt { buffer: [u8; max_size], name_size: Size, size: Size }
+pub type Prompt { buffer: [u8; max_size + 1], name_size: Size, size: Size, has_space: Bool }
   where name_size < size <= max_size
 
 // Returns the prompt that a line starts with, and the rest of the line. If there's a known prompt,
@@ -31,10 +31,11 @@ pub fn split(line: [u8], known: Prompt?) -> (Prompt, [u8])? {
   if not mode.is_empty() and not mode.ends_with(")") { return none }
   if known is some(earlier) and not earlier.can_become(head[..name_size], mode) { return none }
 
-  var prompt = Prompt { buffer: [0; max_size], name_size, size: mode_end + 1 }
-  prompt.buffer[..mode_end + 1].copy_from(head[..mode_end + 1])
-  rest = line[mode_end + 1..]
-  (prompt, rest.strip_prefix(" ") else rest)
+  size = mode_end + 1
+  has_space = line.get(size) == ' '
+  var prompt = Prompt { buffer: [' '; max_size + 1], name_size, size, has_space }
+  prompt.buffer[..size].copy_from(head[..size])
+  (prompt, line[size + Int(has_space)..])
 }
 
 // A switch keeps its name as it changes mode, and keeps its mode as `hostname` renames it.
@@ -45,6 +46,8 @@ fn Prompt.can_become(self, name: [u8], mode: [u8]) -> Bool {
 
 // Returns the whole prompt, without any space after it.
 pub fn Prompt.text(self) -> [u8] { @buffer[..@size] }
+
+pub fn Prompt.as_shown(self) -> [u8] { @buffer[..@size + Int(@has_space)] }
 
 pub fn Prompt.name(self) -> [u8] { @buffer[..@name_size] }
 

@@ -2,6 +2,7 @@
 
 import ./echo { Echo }
 import ./lines { Segment }
+import ./patterns { Patterns }
 import ./prompts { Prompt }
 import ./switch_console { Event, Piece, SendOptions }
 
@@ -12,7 +13,7 @@ type Phase =
   | echoed   // Its reply has no text yet.
   | replying
 
-type Route = reply | other
+type Route = reply | notice | other
 
 pub type Splitter {
   phase: Phase = :starting,
@@ -23,6 +24,9 @@ pub type Splitter {
   has_strayed: Bool = false,
   // The latest paging prompt was answered, and nothing shows yet that the switch has read the key.
   is_page_answered: Bool = false,
+  // The latest lines, if the next one will show what they are: a bare prompt, then a blank line.
+  held_prompt: Prompt? = none,
+  holds_blank: Bool = false,
   // Where the rest of a long line goes.
   route: Route = :other,
 }
@@ -36,9 +40,16 @@ pub fn Splitter.start(edit self, take command: Echo, options: SendOptions) {
   @echo = command
   @options = options
   @has_strayed = false
+  @held_prompt = none
+  @holds_blank = false
 }
 
-pub fn Splitter.take_segment<E>(edit self, segment: Segment, emit: fn(Event) fails E) fails E {
+pub fn Splitter.take_segment<E>(
+  edit self,
+  segment: Segment,
+  notices: Patterns,
+  emit: fn(Event) fails E,
+) fails E {
   piece = Piece { text: segment.text, ends_line: segment.ends_line }
   if segment.pager is :erased { @is_page_answered = false }
   if not segment.starts_line {
@@ -46,14 +57,15 @@ pub fn Splitter.take_segment<E>(edit self, segment: Segment, emit: fn(Event) fai
   } else if segment.pager is :visible and piece.text.trim().is_empty() {
     // This line break only moves off a paging prompt.
   } else if @phase is :echoing {
-    @take_echo(piece, emit)
-  } else if not piece.text.is_empty() or @phase is :replying {
-    @take_text(piece, emit)
+    @take_echo(piece, notices, emit)
+  } else {
+    @take_line(piece, notices, emit)
   }
 }
 
 // A console that's waiting for its key may draw the same paging prompt again.
 pub fn Splitter.take_pager<E>(edit self, emit: fn(Event) fails E) fails E {
+  @release(emit)
   if @is_page_answered { return }
   @is_page_answered = true
   emit(:keys(" "))
@@ -69,6 +81,7 @@ pub fn Splitter.pause_at<E>(edit self, line: [u8], emit: fn(Event) fails E) fail
     emit(:echo_missed)
   }
 
+  @release(emit)
   @reach_prompt(prompt, emit)
 }
 
@@ -87,14 +100,57 @@ fn Splitter.reach_prompt<E>(edit self, prompt: Prompt, emit: fn(Event) fails E) 
   if not was_idle { emit(:ready(prompt.text())) }
 }
 
-fn Splitter.take_echo<E>(edit self, piece: Piece, emit: fn(Event) fails E) fails E {
+fn Splitter.take_echo<E>(edit self, piece: Piece, notices: Patterns, emit: fn(Event) fails E)
+    fails E {
   typed = if @split_prompt(piece.text) is some((_, rest)) { rest } else { piece.text }
   if typed == @echo.command() {
     @phase = :echoed
     emit(:echo(@echo.command()))
+  } else if notices.matches(typed) {
+    @deliver(:notice, Piece { ..piece, text: typed }, emit)
   } else if not typed.is_empty() {
     @has_strayed = true
     @deliver(:other, piece, emit)
+  }
+}
+
+fn Splitter.take_line<E>(edit self, piece: Piece, notices: Patterns, emit: fn(Event) fails E)
+    fails E {
+  if piece.text.is_empty() {
+    if @holds_blank { @release(emit) }
+    @holds_blank = true
+  } else if @split_prompt(piece.text) is some((prompt, rest))
+      and (rest.is_empty() or notices.matches(rest)) {
+    @release(emit)
+    @held_prompt = prompt
+    if not rest.is_empty() { @take_notice(Piece { ..piece, text: rest }, emit) }
+  } else if notices.matches(piece.text)
+      and (@held_prompt is not none or not @options.quotes_notices) {
+    @take_notice(piece, emit)
+  } else {
+    @release(emit)
+    @take_text(piece, emit)
+  }
+}
+
+// A notice may start with a line break of its own. That's what made any line that is being held, so
+// a blank one was never in the reply, and a prompt was really one.
+fn Splitter.take_notice<E>(edit self, piece: Piece, emit: fn(Event) fails E) fails E {
+  @holds_blank = false
+  if @held_prompt.take() is some(prompt) { @reach_prompt(prompt, emit) }
+  @deliver(:notice, piece, emit)
+}
+
+// What comes next isn't a notice, so the lines that were held are ordinary ones.
+fn Splitter.release<E>(edit self, emit: fn(Event) fails E) fails E {
+  if @held_prompt.take() is some(prompt) and not @is_idle() {
+    @take_text(Piece { text: prompt.as_shown(), ends_line: true }, emit)
+  }
+
+  if @holds_blank {
+    @holds_blank = false
+    @is_page_answered = false
+    if @phase is :replying { emit(:reply(Piece { text: "", ends_line: true })) }
   }
 }
 
@@ -105,9 +161,10 @@ fn Splitter.take_text<E>(edit self, piece: Piece, emit: fn(Event) fails E) fails
 
 fn Splitter.deliver<E>(edit self, route: Route, piece: Piece, emit: fn(Event) fails E) fails E {
   @route = route
-  @is_page_answered = false
+  if route is not :notice { @is_page_answered = false }
   match route {
     :reply => emit(:reply(piece))
+    :notice => emit(:notice(piece))
     :other => emit(:other(piece))
   }
 }

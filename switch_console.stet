@@ -28,6 +28,8 @@ pub type Event =
   // have run all the same. What it printed came as `other`, and `ready` comes next.
   | echo_missed
   | reply(Piece)
+  // A line that the switch printed of its own accord, as when a link went down.
+  | notice(Piece)
   // Any other text, such as a login banner.
   | other(Piece)
 
@@ -63,7 +65,7 @@ pub fn Session.new(dialect: Dialect) -> Session {
 // rest of the chunk is lost, so give the session up.
 pub fn Session.feed<E>(edit self, chunk: [u8], handle: fn(Event) fails E) fails E {
   @reader.read(chunk, @dialect.pagers.value, found => match found {
-    :segment(segment) => @splitter.take_segment(segment, handle)
+    :segment(segment) => @splitter.take_segment(segment, @dialect.notices.value, handle)
     :pager => @splitter.take_pager(handle)
   })
 }
@@ -78,6 +80,8 @@ pub fn Session.pause<E>(edit self, handle: fn(Event) fails E) fails E {
 pub data SendOptions {
   // It may lead to a prompt with another name, as `ssh` does. `hostname` doesn't need this.
   may_rename: Bool = false,
+  // It prints old notices, as `show logging` does. They stay in its reply, as does any new one.
+  quotes_notices: Bool = false,
 }
 
 // Starts a command. The handler gets its `keys`: the command without any indentation, and Enter.

@@ -1,4 +1,4 @@
-type Step = prints(Text) | pauses | sends(Text) | hops(Text)
+type Step = prints(Text) | pauses | sends(Text) | sends_with(Text, SendOptions)
 
 fn describe(event: Event) -> Text {
   match event {
@@ -7,6 +7,7 @@ fn describe(event: Event) -> Text {
     :echo(command) => "echo {command.utf8_lossy()}"
     :echo_missed => "echo missed"
     :reply(piece) => "reply {describe_piece(piece)}"
+    :notice(piece) => "notice {describe_piece(piece)}"
     :other(piece) => "other {describe_piece(piece)}"
   }
 }
@@ -24,7 +25,7 @@ fn play(edit session: Session, steps: [Step], chunk_size: Int) -> List<Text> {
       }
       :pauses => session.pause(event => log.push(describe(event)))
       :sends(command) => session.send(command, _ => {})
-      :hops(command) => session.send(command, _ => {}, SendOptions { may_rename: true })
+      :sends_with(command, options) => session.send(command, _ => {}, options)
     }
   }
 
@@ -84,7 +85,8 @@ test "a line that starts with the prompt and goes on is part of the reply" {
 
 test "another name doesn't end a reply, unless the command may lead to one" {
   expect after_echo("sw2#") == []
-  steps: List<Step> = [:hops("ssh sw2"), :pauses, :prints("ssh sw2\r\nsw2>"), :pauses]
+  hop = Step.sends_with("ssh sw2", SendOptions { may_rename: true })
+  steps: List<Step> = [hop, :pauses, :prints("ssh sw2\r\nsw2>"), :pauses]
   expect events(steps + [:sends("x"), :prints("x\r\nsw1#"), :pauses])
     == ["echo ssh sw2", "ready sw2>", "echo x"]
 }
@@ -176,4 +178,64 @@ test "a long banner is paged too" {
 test "a dialect can have other paging prompts" {
   session = Session(Dialect(pagers: [`--More-- or \(q\)uit`]))
   expect events_from(session, [:prints("--More-- or (q)uit\rb\r\n")]) == ["keys ' '", "other b"]
+}
+
+const link_down = "%LINK-3-UPDOWN: Interface Gi1/0/1, changed state to down"
+
+const stamps: List<Text> = [
+  "",
+  "*Mar  1 00:01:02.123: ",
+  ".Mar  1 00:01:02: ",
+  "Jan 16 2027 06:04:55 UTC: ",
+  "Jan  6 06:04:55 sw1 Ebra: ",
+  "2027 Jan  6 06:04:55 sw1 ",
+  "00:01:02: ",
+  "2w3d: ",
+  "000123: ",
+  "000123: *Mar  1 00:01:02: ",
+]
+
+test "a notice is taken out of a reply, with any line break of its own" {
+  notice = each(stamps) + link_down
+  expect after_echo("a\r\n{each("", "\r\n")}{notice}\r\nb\r\nsw1#")
+    == ["reply a", "notice {notice}", "reply b", "ready sw1#"]
+}
+
+test "errors and mentions of a notice stay in the reply" {
+  line = each("% Invalid input", "%Error opening flash:x", "Mar  1 00:01:02", " saw {link_down}")
+  expect after_echo("{line}\r\n") == ["reply {line}"]
+}
+
+test "a notice straight after the prompt doesn't hide it" {
+  notice = "{each("", "\r\n", "\r\n\r\n")}{link_down}\r\n{each("", "sw1#")}"
+  expect after_echo("a\r\nsw1#{notice}") == ["reply a", "ready sw1#", "notice {link_down}"]
+  expect events_from(new_session(), [:prints("sw1#{notice}"), :pauses])
+    == ["ready sw1#", "notice {link_down}"]
+  expect events([:prints(notice), :pauses]) == ["notice {link_down}"]
+}
+
+test "a paging prompt that's redrawn after a notice isn't answered again" {
+  notice = "{each("", "\r\n", "\r\n\r\n")}{link_down}\r\n"
+  expect after_echo("a\r\n{more}{notice}{more}{erase}b\r\nsw1#")
+    == ["reply a", "keys ' '", "notice {link_down}", "reply b", "ready sw1#"]
+}
+
+test "a long notice is a notice to its end" {
+  expect after_echo("{link_down.pad_end(512)}sw1#\r\n")
+    == ["notice {link_down.pad_end(512)}…", "notice sw1#"]
+}
+
+test "a log is paged through, and is the reply if the command is said to quote notices" {
+  (quotes_notices, kind) = each((true, "reply"), (false, "notice"))
+  send = Step.sends_with("show logging", SendOptions { quotes_notices })
+  page = "{link_down}\r\n{more}{erase}"
+  log = events([send, :prints("show logging\r\n{page}{page}sw1#\r\n{link_down}\r\n")])
+  entry = "{kind} {link_down}"
+  expect log[1..] == [entry, "keys ' '", entry, "keys ' '", "ready sw1#", "notice {link_down}"]
+}
+
+test "a dialect can have other notices" {
+  session = Session(Dialect(notices: standard_notices + ["Message from syslogd"]))
+  expect events_from(session, [:prints("Message from syslogd: hot\r\n{link_down}\r\n")])
+    == ["notice Message from syslogd: hot", "notice {link_down}"]
 }
