@@ -9,8 +9,9 @@ import ./switch_console { Event, Piece, SendOptions }
 type Phase =
   | starting  // There has been no prompt yet.
   | idle
-  | echoing  // A command has been sent.
-  | echoed   // Its reply has no text yet.
+  | echoing      // A command has been sent.
+  | echoed       // Its reply has no text yet.
+  | interrupted  // A notice came just after the echo, so the console may still redraw the command.
   | replying
 
 type Route = reply | notice | other
@@ -22,6 +23,8 @@ pub type Splitter {
   options: SendOptions = SendOptions {},
   // Some text that wasn't the echo has come in its place.
   has_strayed: Bool = false,
+  // The echo's line ended early, and no notice has explained why.
+  is_cut_short: Bool = false,
   // The latest paging prompt was answered, and nothing shows yet that the switch has read the key.
   is_page_answered: Bool = false,
   // The latest lines, if the next one will show what they are: a bare prompt, then a blank line.
@@ -40,6 +43,7 @@ pub fn Splitter.start(edit self, take command: Echo, options: SendOptions) {
   @echo = command
   @options = options
   @has_strayed = false
+  @is_cut_short = false
   @held_prompt = none
   @holds_blank = false
 }
@@ -77,7 +81,7 @@ pub fn Splitter.pause_at<E>(edit self, line: [u8], emit: fn(Event) fails E) fail
   if not rest.is_empty() { return }
   if @phase is :echoing {
     // Unless something else has come, the command is still on its way to the switch.
-    if not @has_strayed { return }
+    if not @has_strayed and not @is_cut_short { return }
     emit(:echo_missed)
   }
 
@@ -102,16 +106,33 @@ fn Splitter.reach_prompt<E>(edit self, prompt: Prompt, emit: fn(Event) fails E) 
 
 fn Splitter.take_echo<E>(edit self, piece: Piece, notices: Patterns, emit: fn(Event) fails E)
     fails E {
-  typed = if @split_prompt(piece.text) is some((_, rest)) { rest } else { piece.text }
-  if typed == @echo.command() {
-    @phase = :echoed
-    emit(:echo(@echo.command()))
-  } else if notices.matches(typed) {
-    @deliver(:notice, Piece { ..piece, text: typed }, emit)
-  } else if not typed.is_empty() {
-    @has_strayed = true
-    @deliver(:other, piece, emit)
+  typed = if @split_prompt(piece.text) is some((_, rest)) { rest.trim_start() } else { piece.text }
+  match @echo.read(piece.text, typed, notices) {
+    some(:complete) => {
+      @phase = :echoed
+      emit(:echo(@echo.command()))
+    }
+    some(:partial) => if not typed.is_empty() { @is_cut_short = true }
+    some(:interrupted(size)) => {
+      @is_cut_short = false
+      @deliver(:notice, Piece { ..piece, text: piece.text.last_items(size) }, emit)
+    }
+    none => {
+      @has_strayed = true
+      @deliver(:other, piece, emit)
+    }
   }
+}
+
+// If a line shows the prompt and the command again after a notice, returns the rest of the line,
+// which is empty or another notice.
+fn Splitter.after_redraw(self, line: [u8], notices: Patterns) -> [u8]? {
+  from line
+
+  if @phase is not :interrupted or @echo.command().is_empty() { return none }
+  (_, typed) = try @split_prompt(line)
+  rest = try @echo.after_redraw(typed.trim_start())
+  if rest.is_empty() or notices.matches(rest) { rest } else { none }
 }
 
 fn Splitter.take_line<E>(edit self, piece: Piece, notices: Patterns, emit: fn(Event) fails E)
@@ -119,6 +140,8 @@ fn Splitter.take_line<E>(edit self, piece: Piece, notices: Patterns, emit: fn(Ev
   if piece.text.is_empty() {
     if @holds_blank { @release(emit) }
     @holds_blank = true
+  } else if @after_redraw(piece.text, notices) is some(rest) {
+    if not rest.is_empty() { @take_notice(Piece { ..piece, text: rest }, emit) }
   } else if @split_prompt(piece.text) is some((prompt, rest))
       and (rest.is_empty() or notices.matches(rest)) {
     @release(emit)
@@ -138,6 +161,7 @@ fn Splitter.take_line<E>(edit self, piece: Piece, notices: Patterns, emit: fn(Ev
 fn Splitter.take_notice<E>(edit self, piece: Piece, emit: fn(Event) fails E) fails E {
   @holds_blank = false
   if @held_prompt.take() is some(prompt) { @reach_prompt(prompt, emit) }
+  if @phase is :echoed { @phase = :interrupted }
   @deliver(:notice, piece, emit)
 }
 
@@ -155,7 +179,7 @@ fn Splitter.release<E>(edit self, emit: fn(Event) fails E) fails E {
 }
 
 fn Splitter.take_text<E>(edit self, piece: Piece, emit: fn(Event) fails E) fails E {
-  if @phase is :echoed { @phase = :replying }
+  if @phase is :echoed | :interrupted { @phase = :replying }
   @deliver(if @phase is :replying { :reply } else { :other }, piece, emit)
 }
 

@@ -239,3 +239,59 @@ test "a dialect can have other notices" {
   expect events_from(session, [:prints("Message from syslogd: hot\r\n{link_down}\r\n")])
     == ["notice Message from syslogd: hot", "notice {link_down}"]
 }
+
+// Returns a notice as it interrupts a line that shows `typed`, in each of the ways that it can.
+fn interruption(notice: Str, typed: Str) -> Text {
+  "{each("", "\r\n")}{notice}\r\n{if each(false, true) { "sw1#{typed}" } else { "" }}"
+}
+
+test "a notice may interrupt an echo at any byte" {
+  command = each("show version", "ping 10.0.0.100", "ssh", "description sw1#%A-1-B: x")
+  notice = each("", "*Mar  1 00:01:02: ", "Mar  1 00:01:02: ", "000123: ") + link_down
+  at = each(0..=command.size)
+  output = command[..at] + interruption(notice, command[..at]) + command[at..]
+  log = events([:sends(command), :prints("{output}\r\nok\r\nsw1#"), :pauses])
+  expect log.count(entry => entry == "echo {command}") == 1
+  expect log.size == 4 and log[2..] == ["reply ok", "ready sw1#"]
+
+  // A dot just before a timestamp can't be told from one that's part of it.
+  is_unclear = output.contains(".Mar")
+  expect log.has(if is_unclear { "notice .{notice}" } else { "notice {notice}" })
+}
+
+test "several notices may interrupt one echo" {
+  first = each(0..=4)
+  second = each(first..=4)
+  output = "show"[..first]
+    + interruption(link_down, "show"[..first])
+    + "show"[first..second]
+    + interruption(link_down, "show"[..second])
+    + "show"[second..]
+  log = events([:sends("show"), :prints("{output}\r\nok\r\nsw1#"), :pauses])
+  expect log[..3].sorted() == ["echo show", "notice {link_down}", "notice {link_down}"]
+  expect log[3..] == ["reply ok", "ready sw1#"]
+}
+
+test "a prompt that's redrawn while the command is on its way doesn't end the command" {
+  expect events([:sends("x"), :prints("\r\n{link_down}\r\nsw1#"), :pauses, :prints("x\r\nok\r\n")])
+    == ["notice {link_down}", "echo x", "reply ok"]
+}
+
+test "a notice in an unknown form doesn't stop an echo from being recognized" {
+  expect events([:sends("show"), :prints("sh\r\n-Traceback= 1A2B\r\now\r\nok\r\n")])
+    == ["other -Traceback= 1A2B", "echo show", "reply ok"]
+}
+
+test "an echo that lost its end is reported" {
+  expect events([:sends("show"), :prints("sho\r\nsw1#"), :pauses]) == ["echo missed", "ready sw1#"]
+}
+
+test "an echo that scrolls sideways is recognized" {
+  scroll = "\u{8}".repeat(9) + "$on to   " + "\u{8}".repeat(3)
+  expect events([:sends("description to core"), :prints("descripti{scroll} core\r\n")])
+    == ["echo description to core"]
+}
+
+test "an empty command gets a new prompt" {
+  expect events([:sends(""), :pauses, :prints("\r\nsw1#"), :pauses]) == ["echo ", "ready sw1#"]
+}
