@@ -10,8 +10,14 @@ pub const max_size = 256
 
 // Where a notice starts can be unclear: "ping 10.Mar  1 …" may have the dot of an address or of a
 // timestamp. So there's a range, from `least` to `most`, for how many bytes have been echoed.
-pub type Echo { buffer: [u8; max_size + 1], size: Size, least: Size = 0, most: Size = 0 }
-  where least <= most <= size <= max_size
+pub type Echo {
+  buffer: [u8; max_size + 1],
+  size: Size,
+  least: Size = 0,
+  most: Size = 0,
+  // The latest line broke off with no notice on it, so the next should start with one.
+  is_notice_due: Bool = false,
+} where least <= most <= size <= max_size
 
 pub type Reading =
   | complete
@@ -64,6 +70,7 @@ fn Echo.read_from(edit self, text: [u8], least: Size, most: Size, notices: Patte
   }
 
   if echoed == text.size {
+    @is_notice_due = true
     @least = least + echoed
     @most = min(most + echoed, @size)
     return if @most == @size and @command().ends_with(text) { :complete } else { :partial }
@@ -78,6 +85,8 @@ fn Echo.read_from(edit self, text: [u8], least: Size, most: Size, notices: Patte
 
   var first = last
   while first > 0 and notices.matches(text[first - 1..]) { first -= 1 }
+  if @is_notice_due and first == 0 { last = 0 }
+  @is_notice_due = false
   @least = least + first
   @most = min(most + last, @size)
   :interrupted(text.size - first)

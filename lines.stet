@@ -20,6 +20,8 @@ pub type PagerMark = absent | visible | erased
 // A line without its line break and its paging prompt, or a part of a long one.
 pub data Segment {
   text: [u8],
+  // The same, with any paging prompt that's still on the line.
+  shown: [u8],
   starts_line: Bool = true,
   ends_line: Bool = true,
   pager: PagerMark = :absent,
@@ -39,6 +41,8 @@ pub type LineReader {
   starts_line: Bool = true,
   // A carriage return has come, and what it means depends on what follows.
   has_returned: Bool = false,
+  // The line has been erased, so any spaces in it may only be there to cover what it had.
+  is_wiped: Bool = false,
   sequence: Sequence = :outside,
 } where pager_size <= size <= capacity
 
@@ -74,7 +78,7 @@ pub fn LineReader.read<E>(edit self, chunk: [u8], pagers: Patterns, visit: fn(Fo
         and rest[run..].starts_with("\r\n")
         and not pagers.matches(rest[..run]) {
       // Most lines are whole and plain, and go to the visitor without being copied.
-      visit(:segment(Segment { text: rest[..run] }))
+      visit(:segment(Segment { text: rest[..run], shown: rest[..run] }))
       rest = rest[run + 2..]
     } else {
       @read_text(rest[..run], pagers, visit)
@@ -84,7 +88,7 @@ pub fn LineReader.read<E>(edit self, chunk: [u8], pagers: Patterns, visit: fn(Fo
 }
 
 fn LineReader.is_fresh(self) -> Bool {
-  @size == 0 and @pager is :absent and @starts_line and not @has_returned
+  @size == 0 and not @is_wiped and @starts_line and not @has_returned
 }
 
 fn LineReader.is_blank(self) -> Bool { @starts_line and @unfinished().all(byte => byte == ' ') }
@@ -116,8 +120,7 @@ fn LineReader.read_control<E>(edit self, byte: u8, visit: fn(Found) fails E) fai
   match byte {
     '\n' => @hand_over(true, visit)
     '\r' => {
-      // The spaces that covered a paging prompt aren't text, even if nothing is printed over them.
-      if @pager is :erased and @is_blank() { @wipe() }
+      if @is_wiped and @is_blank() { @wipe() }
       @has_returned = true
     }
     lines.backspace => if not @has_returned {
@@ -144,13 +147,22 @@ fn LineReader.wipe(edit self) {
   @pager_size = 0
   @size = 0
   @has_returned = false
+  @is_wiped = true
   if @pager is :visible { @pager = :erased }
 }
 
 fn LineReader.hand_over<E>(edit self, ends_line: Bool, visit: fn(Found) fails E) fails E {
-  segment = Segment { text: @unfinished(), starts_line: @starts_line, ends_line, pager: @pager }
+  segment = Segment {
+    text: @unfinished(),
+    shown: @buffer[..@size],
+    starts_line: @starts_line,
+    ends_line,
+    pager: @pager,
+  }
+
   visit(:segment(segment))
   @pager = :absent
+  @is_wiped = false
   @pager_size = 0
   @size = 0
   @starts_line = ends_line

@@ -22,6 +22,7 @@ test lines_of {
   "a\r\r\n\r\nb\n\rc\r\0\n"        => "a$$b$c$"
   "10%\r20%\r\n"                   => "10%$20%$"
   "   \rab\r\n  \r\n"              => "ab$  $"
+  "a\r\n\r   \r\r\n"               => "a$$"
   "abx\u{8}c\u{7}\td\r\n"          => "abc\td$"
   "\u{8}a\r\u{8}\n"                => "a$"
   "\u{1b}[1;31mred\u{1b}(B\u{1b}7" => "red"

@@ -38,6 +38,9 @@ pub fn Splitter.new() -> Splitter { Splitter {} }
 
 pub fn Splitter.is_idle(self) -> Bool { @phase is :idle }
 
+// A console doesn't page as it echoes, so what looks like a paging prompt then is in the command.
+fn Splitter.is_mid_echo(self) -> Bool { @phase is :echoing and not @has_strayed }
+
 pub fn Splitter.start(edit self, take command: Echo, options: SendOptions) {
   @phase = :echoing
   @echo = command
@@ -58,6 +61,8 @@ pub fn Splitter.take_segment<E>(
   if segment.pager is :erased { @is_page_answered = false }
   if not segment.starts_line {
     @deliver(@route, piece, emit)
+  } else if @is_mid_echo() {
+    @take_echo(Piece { ..piece, text: segment.shown }, notices, emit)
   } else if segment.pager is :visible and piece.text.trim().is_empty() {
     // This line break only moves off a paging prompt.
   } else if @phase is :echoing {
@@ -69,6 +74,7 @@ pub fn Splitter.take_segment<E>(
 
 // A console that's waiting for its key may draw the same paging prompt again.
 pub fn Splitter.take_pager<E>(edit self, emit: fn(Event) fails E) fails E {
+  if @is_mid_echo() { return }
   @release(emit)
   if @is_page_answered { return }
   @is_page_answered = true

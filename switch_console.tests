@@ -295,3 +295,20 @@ test "an echo that scrolls sideways is recognized" {
 test "an empty command gets a new prompt" {
   expect events([:sends(""), :pauses, :prints("\r\nsw1#"), :pauses]) == ["echo ", "ready sw1#"]
 }
+
+test "a notice on a line of its own isn't taken for the end of the command" {
+  notice = "*Mar  1 00:01:02: {link_down}"
+  output = "clear counters \r\n{notice}\r\n\r\n{notice}\r\n*\r\nok\r\n"
+  expect events([:sends("clear counters *"), :prints(output)])
+    == ["notice {notice}", "notice {notice}", "echo clear counters *", "reply ok"]
+}
+
+test "an echo that resumes with a paging prompt's words isn't answered" {
+  expect events([:sends("include --More--"), :prints("include\r\n{link_down}\r\n --More--\r\n")])
+    == ["notice {link_down}", "echo include --More--"]
+}
+
+test "the output of a command whose echo was damaged is still paged" {
+  expect events([:sends("show"), :prints("shzw\r\n{more}{erase}sw1#"), :pauses])
+    == ["other sw1#shzw", "keys ' '", "echo missed", "ready sw1#"]
+}

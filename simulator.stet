@@ -1,0 +1,170 @@
+// A switch's console, for trying scripts without a switch. It shares no code with the
+// scanner, and keeps its own record of what it meant, to compare with what the scanner finds.
+
+pub module
+
+import random { Rng }
+
+// When a notice starts with a line break.
+pub type NoticeBreak = none_at_all | in_a_line | always
+pub type Erasure = backspaces | spaces | escape
+
+pub data Habits {
+  notice_break: NoticeBreak = :in_a_line,
+  // After a notice, it shows the interrupted line again.
+  redraws: Bool = true,
+  erasure: Erasure = :backspaces,
+  page_lines: Int = 23,
+  // The chance of a notice at each place where one can come.
+  notice_chance: F64 = 0.01,
+} where page_lines >= 1
+
+pub type Switch {
+  habits: Habits,
+  rng: Rng,
+  name: Text = "sw1",
+  modes: List<Text> = [],
+  // Bytes that the script hasn't read yet.
+  output: Text = "",
+  // The line that the cursor is on, and the command that's being typed.
+  screen_line: Text = "",
+  typed: List<u8> = [],
+  // How many lines of the reply have been printed.
+  printed: Size = 0,
+  pub readonly reply: List<Text> = [],
+  pub readonly notices: List<Text> = [],
+  pub readonly pages_shown: Int = 0,
+}
+
+pub fn Switch.new(habits: Habits, seed: Int) -> Switch {
+  var switch = Switch { habits, rng: random.new(seed) }
+  switch.output.add("################\r\n# Staff only #\r\n################\r\n\r\n")
+  switch.print_page()
+  switch
+}
+
+pub fn Switch.prompt(self) -> Text {
+  if @modes.last() is some(mode) { "{@name.first_bytes(20)}({mode})#" } else { "{@name}#" }
+}
+
+// Returns all that it has printed since the last call. After that it's quiet until it gets keys.
+pub fn Switch.read(edit self) -> List<u8> { replace(edit @output, "").into_bytes() }
+
+pub fn Switch.write(edit self, keys: [u8]) {
+  for key in keys {
+    if @printed < @reply.size {
+      @erase_pager()
+      @print_page()
+    } else if key == '\r' {
+      @print_line("")
+      @reply = @run(replace(edit @typed, []).utf8_lossy())
+      @printed = 0
+      @print_page()
+    } else {
+      @typed.push(key)
+      @print("{Char(key)}")
+      @maybe_notify()
+    }
+  }
+}
+
+fn Switch.print(edit self, text: Str) {
+  @output.add(text)
+  @screen_line.add(text)
+}
+
+fn Switch.print_line(edit self, text: Str) {
+  @output.add("{text}\r\n")
+  @screen_line.clear()
+}
+
+fn Switch.print_page(edit self) {
+  for _ in 0..min(@habits.page_lines, @reply.size - @printed) {
+    line = @reply[@printed]
+    @print_line(line)
+    @printed += 1
+
+    // No reader could tell a blank line from the break that another console puts before a notice.
+    if not line.is_empty() or @habits.notice_break is :always { @maybe_notify() }
+  }
+
+  if @printed < @reply.size {
+    @print(" --More-- ")
+    @pages_shown += 1
+  } else {
+    @print(@prompt())
+  }
+
+  @maybe_notify()
+}
+
+fn Switch.erase_pager(edit self) {
+  @output.add(match @habits.erasure {
+    :backspaces => "\u{8}".repeat(9) + " ".repeat(8) + "\u{8}".repeat(9)
+    :spaces => "\r          \r"
+    :escape => "\r\u{1b}[K"
+  })
+
+  @screen_line.clear()
+}
+
+fn Switch.maybe_notify(edit self) {
+  while @rng.chance(@habits.notice_chance) {
+    number = @notices.size + 1
+    stamp = ["", "*Mar  1 00:14:07.351: ", "{(number % 1_000_000).zero_pad(6)}: "][@rng.below(3)]
+    notice = "{stamp}%LINK-3-UPDOWN: Interface Gi1/0/{number % 48 + 1}, changed state to down"
+    interrupted = copy @screen_line
+    has_break = match @habits.notice_break {
+      :none_at_all => false
+      :in_a_line => not interrupted.is_empty()
+      :always => true
+    }
+
+    if has_break { @print_line("") }
+    @print_line(notice)
+    @notices.push(notice)
+    if @habits.redraws { @print(interrupted) }
+  }
+}
+
+fn Switch.run(edit self, command: Str) -> List<Text> {
+  match command.words().list() {
+    [] => {}
+    ["configure", "terminal"] => @modes = ["config"]
+    ["interface", _] if not @modes.is_empty() => @modes = ["config", "config-if"]
+    ["description", ..] if @modes.size == 2 => {}
+    ["hostname", name] if @modes.size == 1 => @name = name
+    ["exit"] => _ = @modes.pop()
+    ["end"] => @modes.clear()
+    ["show", "interfaces", "status"] => return List.filled_by(48, index => @port_status(index + 1))
+    ["show", "running-config"] => return @configuration()
+    else => return ["% Invalid input detected"]
+  }
+
+  []
+}
+
+fn Switch.port_status(self, number: Int) -> Text {
+  "Gi1/0/{number}".pad_end(10) + "to {@prompt()}".pad_end(19) + "connected    10   a-full a-1000"
+}
+
+// Its lines are chosen to look like prompts, paging prompts and notices.
+fn Switch.configuration(self) -> List<Text> {
+  [
+    "Building configuration...",
+    "",
+    "hostname {@name}",
+    "banner motd ^C",
+    "Your prompt is {@prompt()}",
+    "{@prompt()}show clock",
+    "Port#",
+    "Press space at --More--",
+    "^C",
+    "",
+    "",
+    "interface Gi1/0/1",
+    " description saw %LINK-3-UPDOWN: twice",
+    " switchport trunk allowed vlan {List.filled_by(150, vlan => "{vlan * 2 + 100}").join(",")}",
+    "end",
+  ]
+}

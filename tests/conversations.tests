@@ -1,0 +1,109 @@
+// Whole conversations with a simulated switch, compared with the switch's own record of them.
+
+import random
+import switch_console { Dialect, Event, Session }
+import ../simulator { Erasure, Habits, NoticeBreak, Switch }
+
+// What a script has collected.
+data Inbox {
+  keys: List<u8> = [],
+  echoes: List<Text> = [],
+  reply: List<u8> = [],
+  notices: List<u8> = [],
+  other: List<u8> = [],
+  prompts: List<Text> = [],
+  pages_answered: Int = 0,
+}
+
+fn Inbox.add(edit self, event: Event) {
+  match event {
+    :keys(keys) => {
+      @keys.extend(keys)
+      if keys == " " { @pages_answered += 1 }
+    }
+    :echo(command) => @echoes.push(command.utf8_lossy())
+    :echo_missed => @echoes.push("(missed)")
+    :reply(piece) => piece.append_to(edit @reply)
+    :notice(piece) => piece.append_to(edit @notices)
+    :other(piece) => piece.append_to(edit @other)
+    :ready(prompt) => @prompts.push(prompt.utf8_lossy())
+  }
+}
+
+fn joined(lines: [Text]) -> List<u8> { lines.map(line => line + "\n").join("").into_bytes() }
+
+// Passes bytes both ways, in chunks of random sizes, until the switch is quiet.
+fn exchange(edit switch: Switch, edit session: Session, edit inbox: Inbox, edit rng: random.Rng) {
+  loop {
+    switch.write(replace(edit inbox.keys, []))
+    output = switch.read()
+    if output.is_empty() { break }
+    for chunk in output.chunks([1, 2, 5, 64, 4096][rng.below(5)]) {
+      session.feed(chunk, event => inbox.add(event))
+    }
+
+    // A pause may come before a key has reached the switch, too.
+    session.pause(event => inbox.add(event))
+  }
+}
+
+table Command      | text: Str {
+  status           | "show interfaces status"
+  configuration    | "show running-config"
+  configure        | "configure terminal"
+  interface        | "interface Gi1/0/10"
+  description      | "description 100 sw1# --More-- %A-1-B: *"
+  rename           | "hostname leaf9"
+  rename_at_length | "hostname dc1-row07-rack12-leaf-a"
+  exit             | "exit"
+  end              | "end"
+  mistake          | "xx"
+}
+
+fn converse(habits: Habits, commands: [Command], seed: Int) {
+  var switch = Switch(habits, seed), session = Session(Dialect.standard())
+  var inbox = Inbox {}, rng = random.stream(seed, 1)
+  exchange(edit switch, edit session, edit inbox, edit rng)
+  expect inbox.prompts == ["sw1#"]
+  banner = copy inbox.other
+  for command in commands {
+    inbox = Inbox { ..inbox, echoes: [], reply: [], prompts: [] }
+    session.send(command.text, event => inbox.add(event))
+    session.pause(event => inbox.add(event))
+    exchange(edit switch, edit session, edit inbox, edit rng)
+    expect inbox.echoes == [command.text]
+    expect inbox.reply.utf8_lossy() == joined(switch.reply).utf8_lossy()
+    expect inbox.prompts == [switch.prompt()]
+  }
+
+  expect inbox.notices.utf8_lossy() == joined(switch.notices).utf8_lossy()
+  expect inbox.pages_answered == switch.pages_shown
+  expect inbox.other == banner
+}
+
+type PageLines = Int where 1 <= it <= 30
+type Commands = List<Command> where it.size <= 12
+
+test "a script gets just what the switch meant" (
+  commands: Commands,
+  notice_break: NoticeBreak,
+  redraws: Bool,
+  erasure: Erasure,
+  page_lines: PageLines,
+  seed: u32,
+) {
+  notice_chance = [0.0, 0.02, 0.2, 0.5][seed % 4]
+  converse(Habits { notice_break, redraws, erasure, page_lines, notice_chance }, commands, seed)
+}
+
+test "every command works with every habit, in a storm of notices" {
+  habits = Habits {
+    notice_break: each(NoticeBreak.all),
+    redraws: each(false, true),
+    erasure: each(Erasure.all),
+    page_lines: each(1, 9),
+    notice_chance: 0.4,
+  }
+
+  converse(habits, Command.all, each(0..3))
+}
