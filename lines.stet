@@ -66,14 +66,20 @@ pub fn LineReader.read<E>(edit self, chunk: [u8], pagers: Patterns, visit: fn(Fo
     fails E {
   var rest = chunk
   while not rest.is_empty() {
-    run = rest.find_in_or_end(controls)
-    if run == 0 {
+    if controls.has(rest[0]) {
       @read_control(rest[0], visit)
       rest = rest[1..]
-    } else if @sequence is not :outside {
+      continue
+    }
+
+    if @sequence is not :outside {
       @read_in_sequence(rest[0])
       rest = rest[1..]
-    } else if @is_fresh()
+      continue
+    }
+
+    run = rest.find_in_or_end(controls)
+    if @is_fresh()
         and run <= capacity
         and rest[run..].starts_with("\r\n")
         and not pagers.matches(rest[..run]) {

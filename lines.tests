@@ -60,3 +60,7 @@ test "whole lines that skip the buffer come out as they do byte by byte" (tokens
   bytes = tokens.map(token => token.text.repeat(token.count)).join("").into_bytes()
   expect shown([bytes[..]]) == shown(bytes.chunks(1).list())
 }
+
+test "an endless escape sequence is read once, and not again for each of its bytes" {
+  expect lines_of("\u{1b}[{"1".repeat(1_000_000)}mok") == "ok"
+}

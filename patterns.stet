@@ -30,6 +30,8 @@ type Bits = [u64; words]
 pub type Patterns {
   // For each byte, the items that match it.
   matching: [Bits; 256] = [[0; words]; 256],
+  // Most lines are ruled out by their first byte.
+  can_start: [Bool; 256] = [false; 256],
   firsts: Bits = [0; words],
   lasts: Bits = [0; words],
   repeating: Bits = [0; words],
@@ -51,6 +53,7 @@ pub fn Patterns.new(sources: [Str]) -> Patterns fails BadPattern {
       if item.repeats { patterns.repeating[word] |= bit }
       for byte, is_match in item.bytes {
         if is_match { patterns.matching[byte][word] |= bit }
+        if is_match and index == 0 { patterns.can_start[byte] = true }
       }
     }
 
@@ -61,7 +64,11 @@ pub fn Patterns.new(sources: [Str]) -> Patterns fails BadPattern {
 }
 
 // Returns the size of the shortest prefix of the text that one of the patterns matches.
-pub fn Patterns.match_size(self, text: [u8]) -> Size? {
+pub inline fn Patterns.match_size(self, text: [u8]) -> Size? {
+  if @can_start[try text.first()] { @run(text) } else { none }
+}
+
+fn Patterns.run(self, text: [u8]) -> Size? {
   claim if result is some(size) { 1 <= size <= text.size }
 
   var expected = @firsts

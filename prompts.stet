@@ -18,12 +18,22 @@ pub type Prompt { buffer: [u8; max_size + 1], name_size: Size, size: Size, has_s
 
 // Returns the prompt that a line starts with, and the rest of the line. If there's a known prompt,
 // the new one has to be able to follow it.
-pub fn split(line: [u8], known: Prompt?) -> (Prompt, [u8])? {
+pub inline fn split(line: [u8], known: Prompt?) -> (Prompt, [u8])? {
+  from line
+
+  // Every line of a reply comes here, and most are ruled out by their first byte.
+  first = try line.first()
+  if known is some(earlier) and earlier.mode().is_empty() and first != earlier.buffer[0] {
+    return none
+  }
+
+  if first.is_letter() or first.is_digit() { parse(line, known) } else { none }
+}
+
+fn parse(line: [u8], known: Prompt?) -> (Prompt, [u8])? {
   from line
 
   head = line.first_items(max_size)
-  first = try head.first()
-  if not first.is_letter() and not first.is_digit() { return none }
   name_size = head.skip(0, name_bytes)
   mode_end = if head.get(name_size) == '(' { head.skip(name_size, mode_bytes) } else { name_size }
   if (try head.get(mode_end)) is not '#' | '>' { return none }

@@ -95,7 +95,7 @@ pub fn Splitter.pause_at<E>(edit self, line: [u8], emit: fn(Event) fails E) fail
   @reach_prompt(prompt, emit)
 }
 
-fn Splitter.split_prompt(self, line: [u8]) -> (Prompt, [u8])? {
+inline fn Splitter.split_prompt(self, line: [u8]) -> (Prompt, [u8])? {
   from line
 
   if @options.may_rename { prompts.split(line, none) } else { prompts.split(line, @prompt) }
@@ -173,8 +173,13 @@ fn Splitter.take_notice<E>(edit self, piece: Piece, emit: fn(Event) fails E) fai
 
 // What comes next isn't a notice, so the lines that were held are ordinary ones.
 fn Splitter.release<E>(edit self, emit: fn(Event) fails E) fails E {
-  if @held_prompt.take() is some(prompt) and not @is_idle() {
-    @take_text(Piece { text: prompt.as_shown(), ends_line: true }, emit)
+  if @held_prompt is some(held) {
+    prompt = copy held
+    if not @is_idle() {
+      @take_text(Piece { text: prompt.as_shown(), ends_line: true }, emit)
+    }
+
+    @held_prompt = none
   }
 
   if @holds_blank {
