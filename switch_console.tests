@@ -312,3 +312,34 @@ test "the output of a command whose echo was damaged is still paged" {
   expect events([:sends("show"), :prints("shzw\r\n{more}{erase}sw1#"), :pauses])
     == ["other sw1#shzw", "keys ' '", "echo missed", "ready sw1#"]
 }
+
+// Pieces of output, to be mixed in ways that no console would.
+const scraps: List<Text> = [
+  "\r\n",
+  "\r",
+  "\n",
+  "\u{8}",
+  "\u{1b}[",
+  "K",
+  " ",
+  "sw1#",
+  "sw1(config)#",
+  "sh",
+  "ow",
+  "$",
+  "--More--",
+  "%A-1-B: ",
+  "*Mar  1 00:01:02: ",
+  "x".repeat(500),
+]
+
+type Scrap = Int where 0 <= it < 16
+
+test "any output gives the same events in chunks of any size" (turns: List<List<Scrap>>) {
+  var session = ready_session()
+  for turn in turns {
+    var steps: List<Step> = [:prints(turn.map(scrap => scraps[scrap]).join("")), :pauses]
+    if session.is_ready() { steps.insert(0, :sends("show")) }
+    expect events_from(session, steps) == play(edit session, steps, 3)
+  }
+}

@@ -1,0 +1,29 @@
+// This file is only here for its proofs. The handler does nothing, so they're about the session.
+
+import ./switch_console { SendOptions, Session }
+
+// Whatever state a session is in and whatever it's given, a call ends, can't crash, and needs no
+// more memory.
+pub fn feed_anything(edit session: Session, chunk: [u8]) {
+  claim never panics
+  claim never allocates
+  claim terminates
+
+  session.feed(chunk, _ => {})
+}
+
+pub fn pause_anywhere(edit session: Session) {
+  claim never panics
+  claim never allocates
+  claim terminates
+
+  session.pause(_ => {})
+}
+
+pub fn send_anything(edit session: Session, command: [u8], options: SendOptions) {
+  claim never panics
+  claim never allocates
+  claim terminates
+
+  session.send(command, _ => {}, options)
+}
