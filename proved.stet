@@ -25,5 +25,9 @@ pub fn send_anything(edit session: Session, command: [u8], options: SendOptions)
   claim never allocates
   claim terminates
 
+  // A second command can't be sent until the first has ended.
+  claim if not (old session).is_ready() { fails }
+  claim if succeeds { not session.is_ready() } else { identical(session, old session) }
+
   session.send(command, _ => {}, options)
 }

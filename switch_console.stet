@@ -73,7 +73,20 @@ pub fn Session.feed<E>(edit self, chunk: [u8], handle: fn(Event) fails E) fails 
 // Tells the session that nothing has arrived for a moment. That's what tells a prompt from a line
 // that only starts like one. It does nothing unless the output has stopped at a prompt.
 pub fn Session.pause<E>(edit self, handle: fn(Event) fails E) fails E {
+  // Prompt-like text after other text never ends a reply.
+  claim if @is_ready() and not (old self).is_ready() {
+    (old self).reader.waiting_at() is some(line) and is_one_prompt(line)
+  }
+
   if @reader.waiting_at() is some(line) { @splitter.pause_at(line, handle) }
+}
+
+// One word, which ends at its only # or >, and perhaps a space.
+spec fn is_one_prompt(line: [u8]) -> Bool {
+  end = if line.last() == ' ' { line.size - 2 } else { line.size - 1 }
+  end >= 1
+    and line[end] is '#' | '>'
+    and every at in 0..end { line[at] > ' ' and line[at] is not '#' | '>' }
 }
 
 // What a command may do that its output can't show.
