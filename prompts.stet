@@ -63,5 +63,3 @@ pub fn Prompt.name(self) -> [u8] { @buffer[..@name_size] }
 
 // Returns the mode with its parentheses, as in "(config-if)". It's empty outside of any mode.
 pub fn Prompt.mode(self) -> [u8] { @buffer[@name_size..@size - 1] }
-
-pub fn Prompt.is_privileged(self) -> Bool { @buffer[@size - 1] == '#' }

@@ -42,8 +42,3 @@ test "a prompt may fill its buffer, and no more" {
   expect parts("{name}#") == "{name}#|{name}||"
   expect parts("a{name}#") is none
 }
-
-test "only # is privileged" {
-  (prompt, _) = try split(each("sw1>", "sw1#"), none)
-  expect prompt.is_privileged() == (prompt.text() == "sw1#")
-}
