@@ -114,9 +114,10 @@ fn Switch.maybe_notify(edit self) {
     stamp = ["", "*Mar  1 00:14:07.351: ", "{(number % 1_000_000).zero_pad(6)}: "][@rng.below(3)]
     notice = "{stamp}%LINK-3-UPDOWN: Interface Gi1/0/{number % 48 + 1}, changed state to down"
     interrupted = copy @screen_line
+    if @habits.redraws and @habits.erasure is :escape and @printed < @reply.size { @erase_pager() }
     has_break = match @habits.notice_break {
       :none_at_all => false
-      :in_a_line => not interrupted.is_empty()
+      :in_a_line => not @screen_line.is_empty()
       :always => true
     }
 

@@ -27,6 +27,9 @@ pub type Splitter {
   is_cut_short: Bool = false,
   // The latest paging prompt was answered, and nothing shows yet that the switch has read the key.
   is_page_answered: Bool = false,
+  // What has happened since that paging prompt was last drawn.
+  is_page_erased: Bool = false,
+  page_has_notice: Bool = false,
   // The latest lines, if the next one will show what they are: a bare prompt, then a blank line.
   held_prompt: Prompt? = none,
   holds_blank: Bool = false,
@@ -58,7 +61,7 @@ pub fn Splitter.take_segment<E>(
   emit: fn(Event) fails E,
 ) fails E {
   piece = Piece { text: segment.text, ends_line: segment.ends_line }
-  if segment.pager is :erased { @is_page_answered = false }
+  if segment.pager is :erased { @is_page_erased = true }
   if not segment.starts_line {
     @deliver(@route, piece, emit)
   } else if @is_mid_echo() {
@@ -76,6 +79,8 @@ pub fn Splitter.take_segment<E>(
 pub fn Splitter.take_pager<E>(edit self, emit: fn(Event) fails E) fails E {
   if @is_mid_echo() { return }
   @release(emit)
+  @is_page_erased = false
+  @page_has_notice = false
   if @is_page_answered { return }
   @is_page_answered = true
   emit(:keys(" "))
@@ -121,7 +126,7 @@ fn Splitter.take_echo<E>(edit self, piece: Piece, notices: Patterns, emit: fn(Ev
     some(:partial) => if not typed.is_empty() { @is_cut_short = true }
     some(:interrupted(size)) => {
       @is_cut_short = false
-      @deliver(:notice, Piece { ..piece, text: piece.text.last_items(size) }, emit)
+      @take_notice(Piece { ..piece, text: piece.text.last_items(size) }, emit)
     }
     none => {
       @has_strayed = true
@@ -168,6 +173,11 @@ fn Splitter.take_notice<E>(edit self, piece: Piece, emit: fn(Event) fails E) fai
   @holds_blank = false
   if @held_prompt.take() is some(prompt) { @reach_prompt(prompt, emit) }
   if @phase is :echoed { @phase = :interrupted }
+
+  // A console that erased its paging prompt just for a notice would have redrawn it by now, so this
+  // is a page of its log.
+  if @is_page_erased and @page_has_notice { @is_page_answered = false }
+  @page_has_notice = true
   @deliver(:notice, piece, emit)
 }
 

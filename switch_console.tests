@@ -215,6 +215,12 @@ test "a notice straight after the prompt doesn't hide it" {
 }
 
 test "a paging prompt that's redrawn after a notice isn't answered again" {
+  notice = "{each("", erase[..])}{each("", "\r\n")}{link_down}\r\n"
+  expect after_echo("a\r\n{more}{notice}{more}{notice}{more}").count(entry => entry == "keys ' '")
+    == 1
+}
+
+test "a paging prompt that a notice follows is left out of the reply" {
   notice = "{each("", "\r\n", "\r\n\r\n")}{link_down}\r\n"
   expect after_echo("a\r\n{more}{notice}{more}{erase}b\r\nsw1#")
     == ["reply a", "keys ' '", "notice {link_down}", "reply b", "ready sw1#"]
@@ -228,10 +234,11 @@ test "a long notice is a notice to its end" {
 test "a log is paged through, and is the reply if the command is said to quote notices" {
   (quotes_notices, kind) = each((true, "reply"), (false, "notice"))
   send = Step.sends_with("show logging", SendOptions { quotes_notices })
-  page = "{link_down}\r\n{more}{erase}"
+  page = "{link_down}\r\n{link_down}\r\n{more}{erase}"
   log = events([send, :prints("show logging\r\n{page}{page}sw1#\r\n{link_down}\r\n")])
   entry = "{kind} {link_down}"
-  expect log[1..] == [entry, "keys ' '", entry, "keys ' '", "ready sw1#", "notice {link_down}"]
+  expect log[1..]
+    == [entry, entry, "keys ' '", entry, entry, "keys ' '", "ready sw1#", "notice {link_down}"]
 }
 
 test "a dialect can have other notices" {
