@@ -350,3 +350,17 @@ test "any output gives the same events in chunks of any size" (turns: List<List<
     expect events_from(session, steps) == play(edit session, steps, 3)
   }
 }
+
+test "a scrolled command that's redrawn after a notice isn't part of the reply" {
+  output = "$to core\r\n{link_down}\r\nsw1#$to core\r\nsw1#description to core too\r\n"
+  expect events([:sends("description to core"), :prints(output)])[1..]
+    == ["notice {link_down}", "reply sw1#description to core too"]
+}
+
+test "a pause before the last prompt changes nothing" {
+  output = "sh\r\n{link_down}\r\nsw1#show\r\nto sw1#\r\nPort#\r\n{more}{erase}b\r\nsw1#"
+  at = each(0..output.size)
+  before: List<Step> = [:sends("show"), :prints(output[..at])]
+  after: List<Step> = [:prints(output[at..]), :pauses]
+  expect events(before + [:pauses] + after) == events(before + after)
+}
