@@ -364,3 +364,40 @@ test "a pause before the last prompt changes nothing" {
   after: List<Step> = [:prints(output[at..]), :pauses]
   expect events(before + [:pauses] + after) == events(before + after)
 }
+
+// The rest is about a console without `logging synchronous`, which leaves a notice's line open.
+
+const link = "%LINK-3-UPDOWN: Interface Gi1/0/7, changed state to down"
+const config = "*Mar  1 00:14:07.351: %SYS-5-CONFIG_I: Configured from console by console"
+
+fn open_session(prompt: Str = "sw1#") -> Session {
+  var session = new_session()
+  _ = play(edit session, [:prints(prompt), :pauses], 100)
+  session
+}
+
+fn open_events(steps: [Step]) -> List<Text> { events_from(open_session(), steps) }
+
+fn show_vlan(output: Str) -> List<Text> {
+  open_events([:sends("show vlan"), :prints(output), :pauses])
+}
+
+const vlan_events: List<Text> = ["echo show vlan", "reply 10 storage", "ready sw1#"]
+
+test "an echo goes on along the line of an open notice" {
+  expect show_vlan("show v\r\n{link}lan\r\n10 storage\r\nsw1#") == ["notice {link}"] + vlan_events
+  expect show_vlan("sh\r\n{link}ow v\r\n{config}lan\r\n10 storage\r\nsw1#")
+    == ["notice {link}", "notice {config}"] + vlan_events
+}
+
+test "an echo starts on the line of a notice that came while the console was idle" {
+  echoed: List<Step> = [:sends("show vlan"), :prints("show vlan\r\n10 storage\r\nsw1#"), :pauses]
+  expect open_events([Step.prints("\r\n{link}")] + echoed) == ["notice {link}"] + vlan_events
+}
+
+test "a closed notice keeps a last letter that's also the command's first" {
+  output = "\r\n{link}\r\nno shutdown\r\nsw1(config-if)#"
+  steps: List<Step> = [:prints("sw1(config-if)#"), :pauses, :sends("no shutdown"), :prints(output)]
+  expect events_from(new_session(), steps + [:pauses])[1..]
+    == ["notice {link}", "echo no shutdown", "ready sw1(config-if)#"]
+}
