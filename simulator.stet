@@ -17,6 +17,10 @@ pub data Habits {
   page_lines: Int = 23,
   // The chance of a notice at each place where one can come.
   notice_chance: F64 = 0.01,
+  // A notice ends with a line break. If not, it starts on a new line and nothing is redrawn.
+  closes_notices: Bool = true,
+  // The last word of each notice.
+  link_state: Text = "down",
 } where page_lines >= 1
 
 pub type Switch {
@@ -85,7 +89,8 @@ fn Switch.print_page(edit self) {
     @printed += 1
 
     // No reader could tell a blank line from the break that another console puts before a notice.
-    if not line.is_empty() or @habits.notice_break is :always { @maybe_notify() }
+    is_clear = not line.is_empty() or @habits.notice_break is :always
+    if is_clear and @habits.closes_notices { @maybe_notify() }
   }
 
   if @printed < @reply.size {
@@ -95,7 +100,7 @@ fn Switch.print_page(edit self) {
     @print(@prompt())
   }
 
-  @maybe_notify()
+  if @habits.closes_notices { @maybe_notify() }
 }
 
 fn Switch.erase_pager(edit self) {
@@ -112,20 +117,30 @@ fn Switch.maybe_notify(edit self) {
   while @rng.chance(@habits.notice_chance) {
     number = @notices.size + 1
     stamp = ["", "*Mar  1 00:14:07.351: ", "{(number % 1_000_000).zero_pad(6)}: "][@rng.below(3)]
-    notice = "{stamp}%LINK-3-UPDOWN: Interface Gi1/0/{number % 48 + 1}, changed state to down"
-    interrupted = copy @screen_line
-    if @habits.redraws and @habits.erasure is :escape and @printed < @reply.size { @erase_pager() }
-    has_break = match @habits.notice_break {
-      :none_at_all => false
-      :in_a_line => not @screen_line.is_empty()
-      :always => true
-    }
-
-    if has_break { @print_line("") }
-    @print_line(notice)
+    change = "Interface Gi1/0/{number % 48 + 1}, changed state to {@habits.link_state}"
+    notice = "{stamp}%LINK-3-UPDOWN: {change}"
+    if @habits.closes_notices { @print_closed(notice) } else { @print_open(notice) }
     @notices.push(notice)
-    if @habits.redraws { @print(interrupted) }
   }
+}
+
+fn Switch.print_closed(edit self, notice: Str) {
+  interrupted = copy @screen_line
+  if @habits.redraws and @habits.erasure is :escape and @printed < @reply.size { @erase_pager() }
+  has_break = match @habits.notice_break {
+    :none_at_all => false
+    :in_a_line => not @screen_line.is_empty()
+    :always => true
+  }
+
+  if has_break { @print_line("") }
+  @print_line(notice)
+  if @habits.redraws { @print(interrupted) }
+}
+
+fn Switch.print_open(edit self, notice: Str) {
+  if @habits.notice_break is :always or not @screen_line.is_empty() { @print_line("") }
+  @print(notice)
 }
 
 fn Switch.run(edit self, command: Str) -> List<Text> {

@@ -60,6 +60,9 @@ table Command      | text: Str {
   mistake          | "xx"
 }
 
+// No command has its last letter.
+const unmistakable = "DOWN"
+
 fn converse(habits: Habits, commands: [Command], seed: Int) {
   var switch = Switch(habits, seed), session = Session(Dialect.standard())
   var inbox = Inbox {}, rng = random.stream(seed, 1)
@@ -76,7 +79,13 @@ fn converse(habits: Habits, commands: [Command], seed: Int) {
     expect inbox.prompts == [switch.prompt()]
   }
 
-  expect inbox.notices.utf8_lossy() == joined(switch.notices).utf8_lossy()
+  if habits.closes_notices or habits.link_state == unmistakable {
+    expect inbox.notices.utf8_lossy() == joined(switch.notices).utf8_lossy()
+  } else {
+    // An open notice's last letters may pass for the command's, which then turn up in the next.
+    expect inbox.notices.sorted() == joined(switch.notices).sorted()
+  }
+
   expect inbox.pages_answered == switch.pages_shown
   expect inbox.other == banner
 }
@@ -106,4 +115,23 @@ test "every command works with every habit, in a storm of notices" {
   }
 
   converse(habits, Command.all, each(0..3))
+}
+
+test "a script gets just what the switch meant, if its notices are left open" (
+  commands: Commands,
+  notice_break: NoticeBreak,
+  erasure: Erasure,
+  page_lines: PageLines,
+  seed: u32,
+) {
+  habits = Habits {
+    closes_notices: false,
+    link_state: each("down", unmistakable),
+    notice_break,
+    erasure,
+    page_lines,
+    notice_chance: [0.02, 0.2, 0.5][seed % 3],
+  }
+
+  converse(habits, commands, seed)
 }
