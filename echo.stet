@@ -2,7 +2,8 @@
 //
 // A notice may interrupt an echo at any byte, with or without a line break first. The console then
 // either carries on where it was, or redraws its prompt and what had been typed. So an echo comes
-// as a series of lines, each with a part of the command and perhaps a notice.
+// as a series of lines, each with a part of the command and perhaps a notice. The part comes
+// before a notice that ends its line, and after one that was left open.
 
 import ./patterns { Patterns }
 
@@ -47,6 +48,22 @@ pub fn Echo.read(edit self, line: [u8], typed: [u8], notices: Patterns) -> Readi
   if @is_scrolled(typed) { return :complete }
   @read_from(typed, @least, @most, notices)
 }
+
+// Reads the line of an open notice, and returns how many of its last bytes are the command's.
+//
+// That's as many as could be. Taking too many only leaves them over in a later notice, while taking
+// too few would lose the echo.
+pub fn Echo.read_end(edit self, line: [u8]) -> Size {
+  claim result <= line.size
+
+  var count = min(@size - @most, line.size)
+  while count > 0 and not line.ends_with(@command()[@most..@most + count]) { count -= 1 }
+  @most += count
+  @least = @most
+  count
+}
+
+pub fn Echo.is_complete(self) -> Bool { @least == @size }
 
 // If this is the whole command again, returns what follows it on the line.
 pub fn Echo.after_redraw(self, typed: [u8]) -> [u8]? {

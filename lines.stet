@@ -4,7 +4,11 @@
 // with no line feed ends a line that has text, so that nothing is lost, and wipes one of spaces.
 //
 // Paging prompts are taken out here, since a console erases one and then prints over it.
+//
+// A console that doesn't close its notices prints whatever comes next on the notice's line. Such an
+// *open* notice is marked here, and the splitter divides its line.
 
+import ./echo
 import ./patterns { Patterns }
 
 // A longer line is handed over in pieces of this size.
@@ -25,6 +29,7 @@ pub data Segment {
   starts_line: Bool = true,
   ends_line: Bool = true,
   pager: PagerMark = :absent,
+  has_open_notice: Bool = false,
 }
 
 // A paging prompt is reported as soon as its last byte has come.
@@ -43,6 +48,7 @@ pub type LineReader {
   has_returned: Bool = false,
   // The line has been erased, so any spaces in it may only be there to cover what it had.
   is_wiped: Bool = false,
+  has_open_notice: Bool = false,
   sequence: Sequence = :outside,
 } where pager_size <= size <= capacity
 
@@ -62,8 +68,13 @@ pub fn LineReader.waiting_at(self) -> [u8]? {
   if @starts_line and not @has_returned { @unfinished() } else { none }
 }
 
-pub fn LineReader.read<E>(edit self, chunk: [u8], pagers: Patterns, visit: fn(Found) fails E)
-    fails E {
+pub fn LineReader.read<E>(
+  edit self,
+  chunk: [u8],
+  pagers: Patterns,
+  open_notices: Patterns,
+  visit: fn(Found) fails E,
+) fails E {
   var rest = chunk
   while not rest.is_empty() {
     if controls.has(rest[0]) {
@@ -82,12 +93,13 @@ pub fn LineReader.read<E>(edit self, chunk: [u8], pagers: Patterns, visit: fn(Fo
     if @is_fresh()
         and run <= capacity
         and rest[run..].starts_with("\r\n")
-        and not pagers.matches(rest[..run]) {
+        and not pagers.matches(rest[..run])
+        and not open_notices.matches(rest[..run]) {
       // Most lines are whole and plain, and go to the visitor without being copied.
       visit(:segment(Segment { text: rest[..run], shown: rest[..run] }))
       rest = rest[run + 2..]
     } else {
-      @read_text(rest[..run], pagers, visit)
+      @read_text(rest[..run], pagers, open_notices, visit)
       rest = rest[run..]
     }
   }
@@ -99,15 +111,20 @@ fn LineReader.is_fresh(self) -> Bool {
 
 fn LineReader.is_blank(self) -> Bool { @starts_line and @unfinished().all(byte => byte == ' ') }
 
-fn LineReader.read_text<E>(edit self, text: [u8], pagers: Patterns, visit: fn(Found) fails E)
-    fails E {
+fn LineReader.read_text<E>(
+  edit self,
+  text: [u8],
+  pagers: Patterns,
+  open_notices: Patterns,
+  visit: fn(Found) fails E,
+) fails E {
   if @has_returned {
     if @is_blank() { @wipe() } else { @hand_over(true, visit) }
   }
 
   var rest = text
   while not rest.is_empty() {
-    if @size == capacity { @hand_over(false, visit) }
+    if @size == capacity { @make_room(visit) }
     count = min(rest.size, capacity - @size)
     @buffer[@size..@size + count].copy_from(rest[..count])
     @size += count
@@ -117,7 +134,19 @@ fn LineReader.read_text<E>(edit self, text: [u8], pagers: Patterns, visit: fn(Fo
       @pager = :visible
       visit(:pager)
     }
+
+    if @starts_line { @has_open_notice = open_notices.matches(@unfinished()) }
   }
+}
+
+// A whole command may end an open notice's line, so that much is kept for the line's last piece.
+fn LineReader.make_room<E>(edit self, visit: fn(Found) fails E) fails E {
+  require @size == capacity
+
+  if not @has_open_notice { return @hand_over(false, visit) }
+  end = max(@text_start(), capacity - echo.max_size)
+  visit(:segment(@segment(end, false)))
+  @drop_first(end)
 }
 
 fn LineReader.read_control<E>(edit self, byte: u8, visit: fn(Found) fails E) fails E {
@@ -158,19 +187,34 @@ fn LineReader.wipe(edit self) {
 }
 
 fn LineReader.hand_over<E>(edit self, ends_line: Bool, visit: fn(Found) fails E) fails E {
-  segment = Segment {
-    text: @unfinished(),
-    shown: @buffer[..@size],
+  visit(:segment(@segment(@size, ends_line)))
+  @drop_first(@size)
+  @starts_line = ends_line
+  @has_returned = false
+  @has_open_notice = false
+}
+
+fn LineReader.segment(self, end: Size, ends_line: Bool) -> Segment {
+  require @text_start() <= end <= @size
+
+  Segment {
+    text: @buffer[@text_start()..end],
+    shown: @buffer[..end],
     starts_line: @starts_line,
     ends_line,
     pager: @pager,
+    has_open_notice: @has_open_notice,
   }
+}
 
-  visit(:segment(segment))
+// Forgets the start of the line, which has been handed over.
+fn LineReader.drop_first(edit self, count: Size) {
+  require count <= @size
+
+  @buffer.copy_items(count, 0, @size - count)
   @pager = :absent
   @is_wiped = false
   @pager_size = 0
-  @size = 0
-  @starts_line = ends_line
-  @has_returned = false
+  @size -= count
+  @starts_line = false
 }

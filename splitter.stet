@@ -62,7 +62,9 @@ pub fn Splitter.take_segment<E>(
 ) fails E {
   piece = Piece { text: segment.text, ends_line: segment.ends_line }
   if segment.pager is :erased { @is_page_erased = true }
-  if not segment.starts_line {
+  if segment.has_open_notice {
+    @take_open_notice(segment, emit)
+  } else if not segment.starts_line {
     @deliver(@route, piece, emit)
   } else if @is_mid_echo() {
     @take_echo(Piece { ..piece, text: segment.shown }, notices, emit)
@@ -119,10 +121,7 @@ fn Splitter.take_echo<E>(edit self, piece: Piece, notices: Patterns, emit: fn(Ev
     fails E {
   typed = if @split_prompt(piece.text) is some((_, rest)) { rest.trim_start() } else { piece.text }
   match @echo.read(piece.text, typed, notices) {
-    some(:complete) => {
-      @phase = :echoed
-      emit(:echo(@echo.command()))
-    }
+    some(:complete) => @finish_echo(emit)
     some(:partial) => if not typed.is_empty() { @is_cut_short = true }
     some(:interrupted(size)) => {
       @is_cut_short = false
@@ -133,6 +132,36 @@ fn Splitter.take_echo<E>(edit self, piece: Piece, notices: Patterns, emit: fn(Ev
       @deliver(:other, piece, emit)
     }
   }
+}
+
+fn Splitter.finish_echo<E>(edit self, emit: fn(Event) fails E) fails E {
+  @phase = :echoed
+  emit(:echo(@echo.command()))
+}
+
+// The line of an open notice may end with more of the echo.
+fn Splitter.take_open_notice<E>(edit self, segment: Segment, emit: fn(Event) fails E) fails E {
+  has_echo = @phase is :echoing and segment.ends_line
+  end = segment.text.size - if has_echo { @echo.read_end(segment.text) } else { 0 }
+  piece = Piece { text: segment.text[..end], ends_line: segment.ends_line }
+  if not segment.starts_line {
+    @deliver(@route, piece, emit)
+  } else if @expects_quotes() {
+    @release(emit)
+    @take_text(piece, emit)
+  } else {
+    @take_notice(piece, emit)
+  }
+
+  if has_echo {
+    // The line break wasn't the notice's own, so it's Enter unless another notice follows.
+    if @echo.is_complete() { @finish_echo(emit) } else { @is_cut_short = true }
+  }
+}
+
+// Says whether a line that looks like a notice belongs to the reply.
+fn Splitter.expects_quotes(self) -> Bool {
+  @options.quotes_notices and @phase is not :echoing and @held_prompt is none
 }
 
 // If a line shows the prompt and the command again after a notice, returns the rest of the line,
@@ -158,8 +187,7 @@ fn Splitter.take_line<E>(edit self, piece: Piece, notices: Patterns, emit: fn(Ev
     @release(emit)
     @held_prompt = prompt
     if not rest.is_empty() { @take_notice(Piece { ..piece, text: rest }, emit) }
-  } else if notices.matches(piece.text)
-      and (@held_prompt is not none or not @options.quotes_notices) {
+  } else if notices.matches(piece.text) and not @expects_quotes() {
     @take_notice(piece, emit)
   } else {
     @release(emit)

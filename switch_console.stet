@@ -55,16 +55,24 @@ SendError is Shown {
 }
 
 // The state of one console.
-pub type Session { dialect: Dialect, reader: LineReader, splitter: Splitter }
+pub type Session {
+  dialect: Dialect,
+  // The console prints a line break after each notice, as IOS does with `logging synchronous`. If a
+  // command changes that, change this when its reply has ended.
+  pub closes_notices: Bool,
+  reader: LineReader,
+  splitter: Splitter,
+}
 
-pub fn Session.new(dialect: Dialect) -> Session {
-  Session { dialect, reader: LineReader(), splitter: Splitter() }
+pub fn Session.new(dialect: Dialect, closes_notices: Bool = true) -> Session {
+  Session { dialect, closes_notices, reader: LineReader(), splitter: Splitter() }
 }
 
 // Reads the next chunk of the console's output, which may be cut anywhere. If `handle` fails, the
 // rest of the chunk is lost, so give the session up.
 pub fn Session.feed<E>(edit self, chunk: [u8], handle: fn(Event) fails E) fails E {
-  @reader.read(chunk, @dialect.pagers.value, found => match found {
+  open_notices = if @closes_notices { patterns.no_patterns } else { @dialect.notices.value }
+  @reader.read(chunk, @dialect.pagers.value, open_notices, found => match found {
     :segment(segment) => @splitter.take_segment(segment, @dialect.notices.value, handle)
     :pager => @splitter.take_pager(handle)
   })

@@ -371,7 +371,7 @@ const link = "%LINK-3-UPDOWN: Interface Gi1/0/7, changed state to down"
 const config = "*Mar  1 00:14:07.351: %SYS-5-CONFIG_I: Configured from console by console"
 
 fn open_session(prompt: Str = "sw1#") -> Session {
-  var session = new_session()
+  var session = Session(Dialect.standard(), closes_notices: false)
   _ = play(edit session, [:prints(prompt), :pauses], 100)
   session
 }
@@ -400,4 +400,44 @@ test "a closed notice keeps a last letter that's also the command's first" {
   steps: List<Step> = [:prints("sw1(config-if)#"), :pauses, :sends("no shutdown"), :prints(output)]
   expect events_from(new_session(), steps + [:pauses])[1..]
     == ["notice {link}", "echo no shutdown", "ready sw1(config-if)#"]
+}
+
+// Puts the pieces of each long or divided line together.
+fn whole_lines(log: [Text]) -> List<Text> {
+  log.join("\n").replace("…\nnotice ", "").replace("…\nreply ", "").lines().map(line => copy line)
+}
+
+test "an open notice of any length leaves an echo of any length whole" {
+  notice = link.pad_end(each(255, 256, 257, 500, 511, 512, 513, 767, 768, 769, 2000), '.')
+  command = "description ".pad_end(each(20, 256), 'x')
+  at = each(0, 1, command.size - 1, command.size)
+  output = "{command[..at]}\r\n{notice}{command[at..]}\r\nok\r\n"
+  log = whole_lines(open_events([:sends(command), :prints(output)]))
+  expect log[..2].sorted() == ["echo {command}", "notice {notice}"] and log[2..] == ["reply ok"]
+}
+
+test "letters that could be an open notice's or the command's go to the command" {
+  send = Step.sends("no shutdown")
+  expect open_events([send, :prints("\r\n{link}no shutdown\r\n")])
+    == ["notice {link}", "echo no shutdown"]
+  expect open_events([send, :prints("\r\n{link}\r\n{config}no shutdown\r\n")])
+    == ["notice {link.trim_suffix("n")}", "notice {config}n", "echo no shutdown"]
+  expect open_events([send, :prints("no shut\r\n{link}\r\n{config}down\r\nok\r\n")])
+    == ["notice {link.trim_suffix("down")}", "echo no shutdown", "notice {config}down", "reply ok"]
+}
+
+test "an echo that's damaged after an open notice is reported" {
+  expect show_vlan("show v\r\n{link}lxn\r\nsw1#")
+    == ["notice {link}lxn", "echo missed", "ready sw1#"]
+}
+
+test "a session follows a console that starts to close its notices" {
+  var session = open_session("sw1(config-line)#")
+  output = "logging\r\n{link} synchronous\r\nsw1(config-line)#"
+  expect play(edit session, [:sends("logging synchronous"), :prints(output), :pauses], 5)
+    == ["notice {link}", "echo logging synchronous", "ready sw1(config-line)#"]
+
+  session.closes_notices = true
+  expect events_from(session, [:sends("no exec"), :prints("\r\n{link}\r\nno exec\r\n")])
+    == ["notice {link}", "echo no exec"]
 }

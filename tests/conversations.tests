@@ -64,7 +64,7 @@ table Command      | text: Str {
 const unmistakable = "DOWN"
 
 fn converse(habits: Habits, commands: [Command], seed: Int) {
-  var switch = Switch(habits, seed), session = Session(Dialect.standard())
+  var switch = Switch(habits, seed), session = Session(Dialect.standard(), habits.closes_notices)
   var inbox = Inbox {}, rng = random.stream(seed, 1)
   exchange(edit switch, edit session, edit inbox, edit rng)
   expect inbox.prompts == ["sw1#"]
