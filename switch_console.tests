@@ -441,3 +441,25 @@ test "a session follows a console that starts to close its notices" {
   expect events_from(session, [:sends("no exec"), :prints("\r\n{link}\r\nno exec\r\n")])
     == ["notice {link}", "echo no exec"]
 }
+
+test "a pause in an open notice after the prompt gives the notice, and the session is ready" {
+  steps: List<Step> = [:sends("end"), :prints("end\r\nsw1#\r\n{config}"), :pauses]
+  session = open_session("sw1(config)#")
+  expect events_from(session, steps) == ["echo end", "ready sw1#", "notice {config}…"]
+  expect events_from(session, steps + [:pauses]) == events_from(session, steps)
+}
+
+test "a pause gives an open notice that came while the console was idle" {
+  steps: List<Step> = [:prints("\r\n{link}"), :pauses]
+  expect open_events(steps) == ["notice {link}…"]
+
+  // An empty piece ends the notice's line.
+  echoed: List<Step> = [:sends("show vlan"), :prints("show vlan\r\n10 storage\r\nsw1#"), :pauses]
+  expect open_events(steps + echoed) == ["notice {link}…", "notice "] + vlan_events
+}
+
+test "text that's joined onto an open notice in a reply is the notice's, and ends no reply" {
+  expect show_vlan("show vlan\r\n10 storage\r\n%SYS-5-NOTE: seen on sw1#") == vlan_events[..2]
+  expect show_vlan("show vlan\r\n{link}1 default\r\n10 storage\r\nsw1#")
+    == ["echo show vlan", "notice {link}1 default", "reply 10 storage", "ready sw1#"]
+}
