@@ -100,7 +100,7 @@ fn Switch.print_page(edit self) {
     @print(@prompt())
   }
 
-  if @habits.closes_notices { @maybe_notify() }
+  if @habits.closes_notices or @printed == @reply.size { @maybe_notify() }
 }
 
 fn Switch.erase_pager(edit self) {

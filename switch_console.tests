@@ -463,3 +463,38 @@ test "text that's joined onto an open notice in a reply is the notice's, and end
   expect show_vlan("show vlan\r\n{link}1 default\r\n10 storage\r\nsw1#")
     == ["echo show vlan", "notice {link}1 default", "reply 10 storage", "ready sw1#"]
 }
+
+test "a pause at any byte of open notices loses none of them, and puts none in a reply" {
+  notice = each(stamps) + link
+  first = "sh\r\n{config}ow\r\na\r\n{config}\r\nb\r\nsw1#\r\n{notice}\r\n{notice}"
+  at = each(0..=first.size)
+  steps: List<Step> = [:sends("show"), :prints(first[..at]), :pauses, :prints(first[at..]), :pauses]
+  log = open_events(steps + [:sends("show"), :prints("show\r\nc\r\n")])
+  expect whole_lines(log).join(", ")
+    == "notice {config}, echo show, reply a, notice {config}, reply b, ready sw1#, "
+      + "notice {notice}, notice {notice}, echo show, reply c"
+}
+
+test "a command may be sent at any byte of an open notice" {
+  at = each(0..=config.size)
+  before: List<Step> = [:prints("\r\n{config[..at]}"), each(Step.pauses, Step.prints(""))]
+  rest = "{config[at..]}show vlan\r\n10 storage\r\nsw1#"
+  log = open_events(before + [:sends("show vlan"), :pauses, :prints(rest), :pauses])
+  expect whole_lines(log) == ["notice {config}"] + vlan_events
+}
+
+test "an open notice hides no prompt, however the command ended" {
+  (output, log) = each(
+    ("show vlan\r\n", "echo show vlan"),
+    ("show vl\r\n", "echo missed"),
+    ("show vxan\r\n% Invalid\r\n", "other sw1#show vxan, other % Invalid, echo missed"),
+    ("show\r\n{config} vxan\r\n", "notice {config} vxan, echo missed"),
+  )
+
+  expect show_vlan("{output}sw1#{each("\r\n", "\r\n\r\n")}{link}").join(", ")
+    == "{log}, ready sw1#, notice {link}…"
+}
+
+test "open notices don't end a command that's still on its way" {
+  expect not show_vlan("\r\n{link}\r\n{link}").has("ready sw1#")
+}

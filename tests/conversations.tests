@@ -79,6 +79,11 @@ fn converse(habits: Habits, commands: [Command], seed: Int) {
     expect inbox.prompts == [switch.prompt()]
   }
 
+  // All of the last notice has come, though its line may still be open.
+  if not habits.closes_notices and inbox.notices.last() is some(last) and last != '\n' {
+    inbox.notices.push('\n')
+  }
+
   if habits.closes_notices or habits.link_state == unmistakable {
     expect inbox.notices.utf8_lossy() == joined(switch.notices).utf8_lossy()
   } else {
