@@ -31,7 +31,7 @@ pub type Splitter {
   is_page_erased: Bool = false,
   page_has_notice: Bool = false,
   // The latest lines, if the next one will show what they are: a bare prompt, then a blank line.
-  held_prompt: Prompt? = none,
+  pub readonly held_prompt: Prompt? = none,
   holds_blank: Bool = false,
   // Where the rest of a long line goes.
   route: Route = :other,
@@ -58,6 +58,7 @@ pub fn Splitter.take_segment<E>(
   edit self,
   segment: Segment,
   notices: Patterns,
+  closes_notices: Bool,
   emit: fn(Event) fails E,
 ) fails E {
   piece = Piece { text: segment.text, ends_line: segment.ends_line }
@@ -67,11 +68,11 @@ pub fn Splitter.take_segment<E>(
   } else if not segment.starts_line {
     @deliver(@route, piece, emit)
   } else if @is_mid_echo() {
-    @take_echo(Piece { ..piece, text: segment.shown }, notices, emit)
+    @take_echo(Piece { ..piece, text: segment.shown }, notices, closes_notices, emit)
   } else if segment.pager is :visible and piece.text.trim().is_empty() {
     // This line break only moves off a paging prompt.
   } else if @phase is :echoing {
-    @take_echo(piece, notices, emit)
+    @take_echo(piece, notices, closes_notices, emit)
   } else {
     @take_line(piece, notices, emit)
   }
@@ -92,15 +93,22 @@ pub fn Splitter.take_pager<E>(edit self, emit: fn(Event) fails E) fails E {
 pub fn Splitter.pause_at<E>(edit self, line: [u8], emit: fn(Event) fails E) fails E {
   (prompt, rest) = @split_prompt(line) else return
   if not rest.is_empty() { return }
-  if @phase is :echoing {
-    // Unless something else has come, the command is still on its way to the switch.
-    if not @has_strayed and not @is_cut_short { return }
-    emit(:echo_missed)
-  }
-
+  if @phase is :echoing and not @has_missed_echo() { return }
   @release(emit)
   @reach_prompt(prompt, emit)
 }
+
+// The console has gone quiet in an open notice. Returns false to leave that for later: until the
+// command has ended, the line may have a part of its echo or a question.
+pub fn Splitter.pause_in_notice<E>(edit self, segment: Segment, emit: fn(Event) fails E) -> Bool
+    fails E {
+  if @phase is not :starting | :idle and @held_prompt is none { return false }
+  @take_open_notice(segment, emit)
+  true
+}
+
+// Unless something else has come before a prompt, the command is still on its way to the switch.
+fn Splitter.has_missed_echo(self) -> Bool { @has_strayed or @is_cut_short }
 
 inline fn Splitter.split_prompt(self, line: [u8]) -> (Prompt, [u8])? {
   from line
@@ -109,6 +117,7 @@ inline fn Splitter.split_prompt(self, line: [u8]) -> (Prompt, [u8])? {
 }
 
 fn Splitter.reach_prompt<E>(edit self, prompt: Prompt, emit: fn(Event) fails E) fails E {
+  if @phase is :echoing { emit(:echo_missed) }
   was_idle = @is_idle()
   @phase = :idle
   @prompt = prompt
@@ -117,9 +126,23 @@ fn Splitter.reach_prompt<E>(edit self, prompt: Prompt, emit: fn(Event) fails E) 
   if not was_idle { emit(:ready(prompt.text())) }
 }
 
-fn Splitter.take_echo<E>(edit self, piece: Piece, notices: Patterns, emit: fn(Event) fails E)
-    fails E {
-  typed = if @split_prompt(piece.text) is some((_, rest)) { rest.trim_start() } else { piece.text }
+fn Splitter.take_echo<E>(
+  edit self,
+  piece: Piece,
+  notices: Patterns,
+  closes_notices: Bool,
+  emit: fn(Event) fails E,
+) fails E {
+  if not piece.text.is_empty() { @release(emit) }
+  split = @split_prompt(piece.text)
+  typed = if split is some((_, rest)) { rest.trim_start() } else { piece.text }
+
+  // An open notice may come next, and then this prompt is never drawn again.
+  if not closes_notices and @has_missed_echo() and typed.is_empty() and split is some((prompt, _)) {
+    @held_prompt = prompt
+    return
+  }
+
   match @echo.read(piece.text, typed, notices) {
     some(:complete) => @finish_echo(emit)
     some(:partial) => if not typed.is_empty() { @is_cut_short = true }
@@ -141,7 +164,7 @@ fn Splitter.finish_echo<E>(edit self, emit: fn(Event) fails E) fails E {
 
 // The line of an open notice may end with more of the echo.
 fn Splitter.take_open_notice<E>(edit self, segment: Segment, emit: fn(Event) fails E) fails E {
-  has_echo = @phase is :echoing and segment.ends_line
+  has_echo = @phase is :echoing and @held_prompt is none and segment.ends_line
   end = segment.text.size - if has_echo { @echo.read_end(segment.text) } else { 0 }
   piece = Piece { text: segment.text[..end], ends_line: segment.ends_line }
   if not segment.starts_line {

@@ -73,20 +73,31 @@ pub fn Session.new(dialect: Dialect, closes_notices: Bool = true) -> Session {
 pub fn Session.feed<E>(edit self, chunk: [u8], handle: fn(Event) fails E) fails E {
   open_notices = if @closes_notices { patterns.no_patterns } else { @dialect.notices.value }
   @reader.read(chunk, @dialect.pagers.value, open_notices, found => match found {
-    :segment(segment) => @splitter.take_segment(segment, @dialect.notices.value, handle)
+    :segment(segment) =>
+      @splitter.take_segment(segment, @dialect.notices.value, @closes_notices, handle)
     :pager => @splitter.take_pager(handle)
   })
 }
 
 // Tells the session that nothing has arrived for a moment. That's what tells a prompt from a line
-// that only starts like one. It does nothing unless the output has stopped at a prompt.
+// that only starts like one. It does nothing unless the output has stopped at a prompt, or in a
+// notice that the console leaves open.
 pub fn Session.pause<E>(edit self, handle: fn(Event) fails E) fails E {
   // Prompt-like text after other text never ends a reply.
   claim if @is_ready() and not (old self).is_ready() {
-    (old self).reader.waiting_at() is some(line) and is_one_prompt(line)
+    ((old self).reader.waiting_at() is some(line) and is_one_prompt(line))
+      or (old self).is_in_notice_after_prompt()
   }
 
-  if @reader.waiting_at() is some(line) { @splitter.pause_at(line, handle) }
+  if not @closes_notices and @reader.is_in_notice() {
+    @reader.offer_notice(segment => @splitter.pause_in_notice(segment, handle))
+  } else if @reader.waiting_at() is some(line) {
+    @splitter.pause_at(line, handle)
+  }
+}
+
+spec fn Session.is_in_notice_after_prompt(self) -> Bool {
+  not @closes_notices and @reader.is_in_notice() and @splitter.held_prompt is not none
 }
 
 // One word, which ends at its only # or >, and perhaps a space.
