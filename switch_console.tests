@@ -498,3 +498,15 @@ test "an open notice hides no prompt, however the command ended" {
 test "open notices don't end a command that's still on its way" {
   expect not show_vlan("\r\n{link}\r\n{link}").has("ready sw1#")
 }
+
+test "erasing a paging prompt takes nothing from an open notice that followed it" {
+  erasure = each(erase[..], "\r\u{1b}[K")
+  pages = "10 storage\r\n{more}\r\n{link}{erasure}20 backup\r\n{more}{erasure}30 lab\r\n"
+  expect show_vlan("show vlan\r\n{pages}sw1#").join(", ")
+    == "echo show vlan, reply 10 storage, keys ' ', notice {link}, reply 20 backup, keys ' ', "
+      + "reply 30 lab, ready sw1#"
+}
+
+test "a paging prompt that's joined onto an open notice is answered" {
+  expect show_vlan("show vlan\r\n10 storage\r\n{link}{more}")[2..] == ["notice {link}…", "keys ' '"]
+}
