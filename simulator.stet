@@ -83,14 +83,18 @@ fn Switch.print_line(edit self, text: Str) {
 }
 
 fn Switch.print_page(edit self) {
-  for _ in 0..min(@habits.page_lines, @reply.size - @printed) {
+  end = min(@printed + @habits.page_lines, @reply.size)
+  while @printed < end {
     line = @reply[@printed]
     @print_line(line)
     @printed += 1
 
     // No reader could tell a blank line from the break that another console puts before a notice.
     is_clear = not line.is_empty() or @habits.notice_break is :always
-    if is_clear and @habits.closes_notices { @maybe_notify() }
+
+    // Nor could one tell an open notice from a line or a prompt that's joined onto it.
+    is_before_pager = @printed == end and end < @reply.size
+    if is_clear and (@habits.closes_notices or is_before_pager) { @maybe_notify() }
   }
 
   if @printed < @reply.size {
@@ -100,7 +104,7 @@ fn Switch.print_page(edit self) {
     @print(@prompt())
   }
 
-  if @habits.closes_notices or @printed == @reply.size { @maybe_notify() }
+  @maybe_notify()
 }
 
 fn Switch.erase_pager(edit self) {

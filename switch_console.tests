@@ -344,6 +344,7 @@ type Scrap = Int where 0 <= it < 16
 
 test "any output gives the same events in chunks of any size" (turns: List<List<Scrap>>) {
   var session = ready_session()
+  session.closes_notices = each(true, false)
   for turn in turns {
     var steps: List<Step> = [:prints(turn.map(scrap => scraps[scrap]).join("")), :pauses]
     if session.is_ready() { steps.insert(0, :sends("show")) }
@@ -509,4 +510,62 @@ test "erasing a paging prompt takes nothing from an open notice that followed it
 
 test "a paging prompt that's joined onto an open notice is answered" {
   expect show_vlan("show vlan\r\n10 storage\r\n{link}{more}")[2..] == ["notice {link}…", "keys ' '"]
+}
+
+const erasures: List<Text> = [
+  erase,
+  "\r",
+  "\r          \r",
+  "\r\u{1b}[K",
+  "\u{8} \u{8}".repeat(10),
+  "\u{1b}[10D          \u{1b}[10D",
+]
+
+test "open notices around a paging prompt change neither the reply nor the keys" {
+  notice = link.pad_end(each(0, 505, 1000), '.')
+  (before, after) = (each(0..=2), each(0..=2))
+  erasure = each(erasures)
+  next = each(" b\r\n", "")
+
+  // A bare carriage return before a line break is only a line break.
+  blank = if erasure == "\r" { "" } else { each("", "\r\n") }
+  (first, second) = (List.filled(before, notice).join("\r\n"), "\r\n{notice}".repeat(after))
+  pause = each(Step.pauses, Step.prints(""))
+  paged: List<Step> = [
+    :sends("show"),
+    :prints("show\r\na\r\n{first}{more}"),
+    pause,
+    :prints(second),
+  ]
+  log = open_events(paged + [pause, :prints("{erasure}{blank}{next}sw1#"), :pauses])
+  expect log.count(entry => entry == "keys ' '") == 1
+
+  lines = whole_lines(log.filter(entry => entry != "keys ' '"))
+  expect lines[..2 + before + after]
+    == ["echo show", "reply a"] + List.filled(before + after, "notice {notice}")
+  expect lines[2 + before + after..]
+    == "{blank}{next}".lines().map(line => "reply {line}") + ["ready sw1#"]
+}
+
+test "a paging prompt's words in an open notice aren't answered, unless they end it in a reply" {
+  mention = "{link} --More-- was typed"
+  expect show_vlan("show vlan\r\n{mention}\r\nsw1#\r\n{link}{more}")
+    == ["echo show vlan", "notice {mention}", "ready sw1#", "notice {link}{more}…"]
+  expect open_events([:sends("include --More--"), :prints("include\r\n{link} --More--"), :pauses])
+    == []
+}
+
+test "a paging prompt that follows only an open notice is still taken as a redraw" {
+  log = show_vlan("show vlan\r\na\r\n{more}{each("", erase[..])}\r\n{link}\r\n{more}")
+  expect log.count(entry => entry == "keys ' '") == 1
+}
+
+test "a log is paged through on a console that leaves its notices open" {
+  (quotes_notices, kind) = each((true, "reply"), (false, "notice"))
+  send = Step.sends_with("show logging", SendOptions { quotes_notices })
+  page = "{link}\r\n{link}\r\n{more}{erase}"
+  log = open_events([send, :prints("show logging\r\n{page}{page}sw1#\r\n{link}"), :pauses])
+  entry = "{kind} {link}"
+  expect log[1..]
+    == [entry, entry, "keys ' '", entry, entry, "keys ' '", "ready sw1#", "notice {link}…"]
 }

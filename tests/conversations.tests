@@ -140,3 +140,16 @@ test "a script gets just what the switch meant, if its notices are left open" (
 
   converse(habits, commands, seed)
 }
+
+test "every command works with every habit, in a storm of open notices" {
+  habits = Habits {
+    closes_notices: false,
+    link_state: each("down", unmistakable),
+    notice_break: each(:in_a_line, :always),
+    erasure: each(Erasure.all),
+    page_lines: each(1, 9),
+    notice_chance: 0.4,
+  }
+
+  converse(habits, Command.all, each(0..3))
+}
