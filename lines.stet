@@ -6,7 +6,8 @@
 // Paging prompts are taken out here, since a console erases one and then prints over it.
 //
 // A console that doesn't close its notices prints whatever comes next on the notice's line. Such an
-// *open* notice is marked here, and the splitter divides its line.
+// *open* notice is marked here, and the splitter divides its line. An erasure just ends that line,
+// since it's meant for what was there before the notice.
 
 import ./echo
 import ./patterns { Patterns }
@@ -91,7 +92,7 @@ pub fn LineReader.read<E>(
     }
 
     if @sequence is not :outside {
-      @read_in_sequence(rest[0])
+      @read_in_sequence(rest[0], visit)
       rest = rest[1..]
       continue
     }
@@ -126,7 +127,7 @@ fn LineReader.read_text<E>(
   visit: fn(Found) fails E,
 ) fails E {
   if @has_returned {
-    if @is_blank() { @wipe() } else { @hand_over(true, visit) }
+    if @has_open_notice or @is_blank() { @erase(visit) } else { @hand_over(true, visit) }
   }
 
   var rest = text
@@ -166,23 +167,34 @@ fn LineReader.read_control<E>(edit self, byte: u8, visit: fn(Found) fails E) fai
       @has_returned = true
     }
     lines.backspace => if not @has_returned {
-      if @unfinished().is_empty() { @wipe() } else { @size -= 1 }
+      if @has_open_notice or @unfinished().is_empty() { @erase(visit) } else { @size -= 1 }
     }
     else => {}
   }
 }
 
 // The ranges are those of ECMA-48: bytes below '0', or below '@' in brackets, never end a sequence.
-fn LineReader.read_in_sequence(edit self, byte: u8) {
+fn LineReader.read_in_sequence<E>(edit self, byte: u8, visit: fn(Found) fails E) fails E {
   if @sequence is :in_brackets {
     if byte >= '@' { @sequence = :outside }
 
     // Some consoles erase a paging prompt by moving left (D), or by returning and clearing (K).
     is_erasing = byte == 'D' or (byte == 'K' and @has_returned)
-    if is_erasing and @pager is not :absent and @is_blank() { @wipe() }
+    if is_erasing and (@has_open_notice or (@pager is not :absent and @is_blank())) {
+      @erase(visit)
+    }
   } else if byte >= '0' {
     @sequence = if byte == '[' { :in_brackets } else { :outside }
   }
+}
+
+fn LineReader.erase<E>(edit self, visit: fn(Found) fails E) fails E {
+  if @has_open_notice {
+    @hand_over(true, visit)
+    @pager = :erased
+  }
+
+  @wipe()
 }
 
 fn LineReader.wipe(edit self) {

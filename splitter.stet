@@ -57,6 +57,7 @@ pub fn Splitter.start(edit self, take command: Echo, options: SendOptions) {
 pub fn Splitter.take_segment<E>(
   edit self,
   segment: Segment,
+  pagers: Patterns,
   notices: Patterns,
   closes_notices: Bool,
   emit: fn(Event) fails E,
@@ -64,7 +65,8 @@ pub fn Splitter.take_segment<E>(
   piece = Piece { text: segment.text, ends_line: segment.ends_line }
   if segment.pager is :erased { @is_page_erased = true }
   if segment.has_open_notice {
-    @take_open_notice(segment, emit)
+    pager_size = if segment.ends_line { @joined_pager_size(segment.text, pagers) } else { 0 }
+    @take_open_notice(segment, pager_size, emit)
   } else if not segment.starts_line {
     @deliver(@route, piece, emit)
   } else if @is_mid_echo() {
@@ -100,10 +102,15 @@ pub fn Splitter.pause_at<E>(edit self, line: [u8], emit: fn(Event) fails E) fail
 
 // The console has gone quiet in an open notice. Returns false to leave that for later: until the
 // command has ended, the line may have a part of its echo or a question.
-pub fn Splitter.pause_in_notice<E>(edit self, segment: Segment, emit: fn(Event) fails E) -> Bool
-    fails E {
-  if @phase is not :starting | :idle and @held_prompt is none { return false }
-  @take_open_notice(segment, emit)
+pub fn Splitter.pause_in_notice<E>(
+  edit self,
+  segment: Segment,
+  pagers: Patterns,
+  emit: fn(Event) fails E,
+) -> Bool fails E {
+  pager_size = @joined_pager_size(segment.text, pagers)
+  if pager_size == 0 and @phase is not :starting | :idle and @held_prompt is none { return false }
+  @take_open_notice(segment, pager_size, emit)
   true
 }
 
@@ -162,10 +169,32 @@ fn Splitter.finish_echo<E>(edit self, emit: fn(Event) fails E) fails E {
   emit(:echo(@echo.command()))
 }
 
-// The line of an open notice may end with more of the echo.
-fn Splitter.take_open_notice<E>(edit self, segment: Segment, emit: fn(Event) fails E) fails E {
-  has_echo = @phase is :echoing and @held_prompt is none and segment.ends_line
-  end = segment.text.size - if has_echo { @echo.read_end(segment.text) } else { 0 }
+// Returns the size of the paging prompt that ends an open notice's line, or 0 if there's none.
+fn Splitter.joined_pager_size(self, line: [u8], pagers: Patterns) -> Size {
+  claim result <= line.size
+
+  if @is_idle() or @is_mid_echo() or @held_prompt is not none { return 0 }
+  end = line.size - Int(line.last() == ' ')
+  for start in 0..end {
+    if pagers.match_size(line[start..]) is some(size) and start + size >= end {
+      return line.size - start
+    }
+  }
+
+  0
+}
+
+// The line of an open notice may end with a paging prompt, or else with more of the echo.
+fn Splitter.take_open_notice<E>(
+  edit self,
+  segment: Segment,
+  pager_size: Size,
+  emit: fn(Event) fails E,
+) fails E {
+  require pager_size <= segment.text.size
+
+  has_echo = @phase is :echoing and @held_prompt is none and segment.ends_line and pager_size == 0
+  end = segment.text.size - if has_echo { @echo.read_end(segment.text) } else { pager_size }
   piece = Piece { text: segment.text[..end], ends_line: segment.ends_line }
   if not segment.starts_line {
     @deliver(@route, piece, emit)
@@ -176,6 +205,7 @@ fn Splitter.take_open_notice<E>(edit self, segment: Segment, emit: fn(Event) fai
     @take_notice(piece, emit)
   }
 
+  if pager_size > 0 { @take_pager(emit) }
   if has_echo {
     // The line break wasn't the notice's own, so it's Enter unless another notice follows.
     if @echo.is_complete() { @finish_echo(emit) } else { @is_cut_short = true }

@@ -71,10 +71,11 @@ pub fn Session.new(dialect: Dialect, closes_notices: Bool = true) -> Session {
 // Reads the next chunk of the console's output, which may be cut anywhere. If `handle` fails, the
 // rest of the chunk is lost, so give the session up.
 pub fn Session.feed<E>(edit self, chunk: [u8], handle: fn(Event) fails E) fails E {
-  open_notices = if @closes_notices { patterns.no_patterns } else { @dialect.notices.value }
-  @reader.read(chunk, @dialect.pagers.value, open_notices, found => match found {
-    :segment(segment) =>
-      @splitter.take_segment(segment, @dialect.notices.value, @closes_notices, handle)
+  pagers = @dialect.pagers.value
+  notices = @dialect.notices.value
+  open_notices = if @closes_notices { patterns.no_patterns } else { notices }
+  @reader.read(chunk, pagers, open_notices, found => match found {
+    :segment(segment) => @splitter.take_segment(segment, pagers, notices, @closes_notices, handle)
     :pager => @splitter.take_pager(handle)
   })
 }
@@ -90,7 +91,9 @@ pub fn Session.pause<E>(edit self, handle: fn(Event) fails E) fails E {
   }
 
   if not @closes_notices and @reader.is_in_notice() {
-    @reader.offer_notice(segment => @splitter.pause_in_notice(segment, handle))
+    @reader.offer_notice(
+      segment => @splitter.pause_in_notice(segment, @dialect.pagers.value, handle)
+    )
   } else if @reader.waiting_at() is some(line) {
     @splitter.pause_at(line, handle)
   }
