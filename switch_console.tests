@@ -569,3 +569,13 @@ test "a log is paged through on a console that leaves its notices open" {
   expect log[1..]
     == [entry, entry, "keys ' '", entry, entry, "keys ' '", "ready sw1#", "notice {link}…"]
 }
+
+test "an open notice may interrupt an echo that scrolls sideways, at any key" {
+  scroll = "\u{8}".repeat(9) + "$on to   " + "\u{8}".repeat(3)
+  keys = "descripti".chars.map(key => "{key}") + [scroll] + " core".chars.map(key => "{key}")
+  at = each(0..=keys.size)
+  output = "{keys[..at].join("")}\r\n{link}.{keys[at..].join("")}\r\nok\r\n"
+  log = open_events([:sends("description to core"), :prints(output)])
+  expect log[..2].sorted() == ["echo description to core", "notice {link}."]
+  expect log[2..] == ["reply ok"]
+}
