@@ -63,6 +63,17 @@ pub fn Echo.read_end(edit self, line: [u8]) -> Size {
   count
 }
 
+// If this is a part of the command that has scrolled sideways, moves on to its end and returns
+// true.
+pub fn Echo.read_scrolled(edit self, typed: [u8]) -> Bool {
+  shown = typed.strip_prefix("$") else return false
+  if shown.is_empty() { return false }
+  start = @command().find_last_bytes(shown) else return false
+  @most = start + shown.size
+  @least = @most
+  true
+}
+
 pub fn Echo.is_complete(self) -> Bool { @least == @size }
 
 // If this is the whole command again, returns what follows it on the line.

@@ -157,7 +157,10 @@ fn Splitter.take_echo<E>(
       @is_cut_short = false
       @take_notice(Piece { ..piece, text: piece.text.last_items(size) }, emit)
     }
-    none => {
+    none => if not closes_notices and @echo.read_scrolled(typed) {
+      // It won't be redrawn, so the rest comes after a notice.
+      @is_cut_short = true
+    } else {
       @has_strayed = true
       @deliver(:other, piece, emit)
     }
