@@ -76,11 +76,12 @@ pub fn LineReader.offer_notice<E>(edit self, accept: fn(Segment) -> Bool fails E
 
 pub fn LineReader.is_in_notice(self) -> Bool { @has_open_notice and not @unfinished().is_empty() }
 
-pub fn LineReader.read<E>(
+pub inline fn LineReader.read<E>(
   edit self,
   chunk: [u8],
   pagers: Patterns,
-  open_notices: Patterns,
+  notices: Patterns,
+  closes_notices: Bool,
   visit: fn(Found) fails E,
 ) fails E {
   var rest = chunk
@@ -102,12 +103,12 @@ pub fn LineReader.read<E>(
         and run <= capacity
         and rest[run..].starts_with("\r\n")
         and not pagers.matches(rest[..run])
-        and not open_notices.matches(rest[..run]) {
+        and (closes_notices or not notices.matches(rest[..run])) {
       // Most lines are whole and plain, and go to the visitor without being copied.
       visit(:segment(Segment { text: rest[..run], shown: rest[..run] }))
       rest = rest[run + 2..]
     } else {
-      @read_text(rest[..run], pagers, open_notices, visit)
+      @read_text(rest[..run], pagers, notices, closes_notices, visit)
       rest = rest[run..]
     }
   }
@@ -119,11 +120,12 @@ fn LineReader.is_fresh(self) -> Bool {
 
 fn LineReader.is_blank(self) -> Bool { @starts_line and @unfinished().all(byte => byte == ' ') }
 
-fn LineReader.read_text<E>(
+inline fn LineReader.read_text<E>(
   edit self,
   text: [u8],
   pagers: Patterns,
-  open_notices: Patterns,
+  notices: Patterns,
+  closes_notices: Bool,
   visit: fn(Found) fails E,
 ) fails E {
   if @has_returned {
@@ -143,7 +145,7 @@ fn LineReader.read_text<E>(
       visit(:pager)
     }
 
-    if @starts_line { @has_open_notice = open_notices.matches(@unfinished()) }
+    if not closes_notices and @starts_line { @has_open_notice = notices.matches(@unfinished()) }
   }
 }
 

@@ -3,8 +3,9 @@
 fn shown(chunks: [[u8]]) -> List<u8> {
   var reader = LineReader(), output = List<u8>()
   pagers = Patterns(["More:"])
+  notices = Patterns([])
   for chunk in chunks {
-    reader.read(chunk, pagers, patterns.no_patterns, found => {
+    reader.read(chunk, pagers, notices, closes_notices: true, visit: found => {
       :segment(segment) = found else return output.push('^')
       expect segment.starts_line == not output.ends_with("|")
       output.extend(segment.text)

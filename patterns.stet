@@ -37,8 +37,6 @@ pub type Patterns {
   repeating: Bits = [0; words],
 }
 
-pub const no_patterns = Patterns {}
-
 type Item { bytes: [Bool; 256] = [false; 256], repeats: Bool = false }
 
 pub fn Patterns.new(sources: [Str]) -> Patterns fails BadPattern {

@@ -71,11 +71,16 @@ pub fn Session.new(dialect: Dialect, closes_notices: Bool = true) -> Session {
 // Reads the next chunk of the console's output, which may be cut anywhere. If `handle` fails, the
 // rest of the chunk is lost, so give the session up.
 pub fn Session.feed<E>(edit self, chunk: [u8], handle: fn(Event) fails E) fails E {
+  if @closes_notices { @read(chunk, true, handle) } else { @read(chunk, false, handle) }
+}
+
+// Each kind of console gets its own copy of this, so that neither pays for the other.
+inline fn Session.read<E>(edit self, chunk: [u8], closes_notices: Bool, handle: fn(Event) fails E)
+    fails E {
   pagers = @dialect.pagers.value
   notices = @dialect.notices.value
-  open_notices = if @closes_notices { patterns.no_patterns } else { notices }
-  @reader.read(chunk, pagers, open_notices, found => match found {
-    :segment(segment) => @splitter.take_segment(segment, pagers, notices, @closes_notices, handle)
+  @reader.read(chunk, pagers, notices, closes_notices, found => match found {
+    :segment(segment) => @splitter.take_segment(segment, pagers, notices, closes_notices, handle)
     :pager => @splitter.take_pager(handle)
   })
 }
