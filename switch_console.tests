@@ -579,3 +579,16 @@ test "an open notice may interrupt an echo that scrolls sideways, at any key" {
   expect log[..2].sorted() == ["echo description to core", "notice {link}."]
   expect log[2..] == ["reply ok"]
 }
+
+test "a prompt that's joined onto an open notice never ends a reply, wherever that's divided" {
+  notice = link.pad_end(each(0, 252, 256, 508, 512, 768), '.') + each("", more[..])
+  steps: List<Step> = [
+    :sends("show"),
+    :prints("show\r\n{notice}"),
+    :pauses,
+    :prints("sw1#"),
+    :pauses,
+  ]
+  log = open_events(steps + [:prints("\r\n{link}"), :pauses])
+  expect not log.any(entry => entry.starts_with("ready") or entry.starts_with("reply"))
+}
