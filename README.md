@@ -60,11 +60,33 @@ lines would otherwise come as notices, and `may_rename: true` for one such as `s
 
 The standard dialect knows the paging prompts and syslog lines of IOS and its like. For others, write
 `Dialect(pagers: standard_pagers + ["Press any key"])`, or the same with `notices`. A pattern may
-use `.`, `[a-z]`, `+` and `\`. A notice has to end with a line break, so on IOS set `logging
-synchronous`. NOTES.md has the finer rules.
+use `.`, `[a-z]`, `+` and `\`. NOTES.md has the finer rules.
 
 `net/switch_console/simulator` is a switch to try scripts on. demo/main.stet drives it: build that
 with `stet build demo/main.stet -o tmp/demo`. No real switch has been tried.
+
+## Without `logging synchronous`
+Such a console starts each notice on a new line, but leaves that line open, so whatever comes next
+follows on it. The bytes can't show which kind of console you have, so say so:
+
+```stet
+var session = Session(dialect, closes_notices: false)
+```
+
+If your script then turns `logging synchronous` on, set `session.closes_notices = true` once that
+command's reply has ended.
+
+When the console goes quiet in a notice after its prompt, `pause` gives you `ready` and what has
+come of the notice. Any more of it comes as further pieces, and the last, which has `ends_line`, may
+be empty. A notice in an echo or a reply comes when its line ends.
+
+There are two limits:
+- **A notice's last letters may also be the command's next ones. They go to the command,** as many
+  as could be its. So if two notices precede the echo of `no shutdown` and the first ends in "down",
+  that one loses its "n" and the second gains one. The command is still recognized.
+- **Reply text or a prompt may be joined onto a notice in the middle of a reply. That whole line is
+  the notice, and it ends no reply.** If it had the prompt, the session stays unready with that line
+  in `unfinished_line()`. Press Enter to get another prompt.
 
 ## Speed
 bench/main.stet has 10,000 sessions take turns on one core, in 12 MB. On a shared Xeon they read
@@ -74,7 +96,9 @@ bench/main.stet has 10,000 sessions take turns on one core, in 12 MB. On a share
 - `feed`, `pause` and `send` always end, never panic and never allocate, whatever the console prints.
   That leaves out your handler.
 - A pause ends a reply only if the current line is one word that ends at its only `#` or `>`, and
-  perhaps a space. Finding where that line starts is only tested.
+  perhaps a space. Finding where that line starts is only tested. With `closes_notices: false` it
+  may also end one in a notice, but only while the session is holding a prompt. That this was a bare
+  prompt just before the notice is only tested.
 - `send` is refused unless the session is ready, a refusal changes nothing, and after a command is
   sent the session isn't ready.
 
@@ -82,6 +106,8 @@ bench/main.stet has 10,000 sessions take turns on one core, in 12 MB. On a share
 - That a real prompt does end a reply, once, in every mode, and that no prompt-like text in the
   middle of a line does so during `feed`.
 - That each paging prompt is answered once and left out, and that notices come separately, even at
-  any byte of an echo. Generated conversations are compared with the simulator's own record.
+  any byte of an echo. Generated conversations are compared with the simulator's own record, on
+  both kinds of console.
+- That a pause or an erasure takes nothing from an open notice, and puts none of it in a reply.
 - That the events are the same however the output is cut into chunks, also for noise.
 - That the bit-parallel matchers agree with a plain backtracking one.

@@ -592,3 +592,11 @@ test "a prompt that's joined onto an open notice never ends a reply, wherever th
   log = open_events(steps + [:prints("\r\n{link}"), :pauses])
   expect not log.any(entry => entry.starts_with("ready") or entry.starts_with("reply"))
 }
+
+test "Enter brings back a prompt that was joined onto an open notice" {
+  var session = open_session()
+  _ = play(edit session, [:sends("end"), :prints("end\r\n{config}sw1#"), :pauses], 5)
+  expect not session.is_ready() and session.unfinished_line() == "{config}sw1#"
+  expect events_from(session, [:prints("\r\nsw1#"), :pauses])
+    == ["notice {config}sw1#", "ready sw1#"]
+}
