@@ -39,8 +39,8 @@ Both are about a console that leaves its notices open (`closes_notices: false`).
 - A paging prompt at the start of a line is answered with a space, without a pause. Elsewhere it
   counts only at the end of an open notice's line.
 - Outside an echo, a notice counts only at the start of a line, or after a prompt or paging prompt.
-- Only the first line of a notice is known as one, and only once a whole pattern has matched, such as
-  up to the colon after its tag. A pause before that gives nothing yet.
+- Only the first line of a notice is known as one, and only once a whole pattern has matched, which
+  is usually at the colon after its tag. A pause before that gives nothing yet.
 - An echo that's joined onto anything but a known notice is missed. If a damaged one is joined onto
   a notice, its letters stay in the notice.
 - If an echo stops at a `.` or `*` and a timestamp follows at once, the notice gets that byte too.

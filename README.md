@@ -78,7 +78,8 @@ command's reply has ended.
 
 When the console goes quiet in a notice after its prompt, `pause` gives you `ready` and what has
 come of the notice. Any more of it comes as further pieces, and the last, which has `ends_line`, may
-be empty. A notice in an echo or a reply comes when its line ends.
+be empty. A notice in an echo or a reply comes when its line ends. A paging prompt that's joined
+onto a notice is answered too, at the next pause.
 
 There are two limits:
 - **A notice's last letters may also be the command's next ones. They go to the command,** as many
