@@ -31,7 +31,8 @@ Both are about a console that leaves its notices open (`closes_notices: false`).
   counts as a page, so a redraw after a real notice gets a spare space.
 - A prompt is a name, any modes in parentheses, and `#` or `>`, in at most 128 bytes.
 - A new prompt has to keep the first 20 bytes of the name, or else keep a mode that it was in, as
-  after `hostname`.
+  after `hostname`. But the last prompt with other text before it, as in `to-sw1(config)#`, counts
+  only if it keeps its mode and the command has that new name in it.
 - A command has at most 256 bytes and no control bytes. It's typed without its indentation.
 - A reply is only ever text that follows its command's echo. If the console returns to its prompt
   after other text instead, the caller gets `echo_missed` and then `ready`.

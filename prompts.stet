@@ -17,8 +17,8 @@ pub type Prompt { buffer: [u8; max_size + 1], name_size: Size, size: Size, has_s
   where name_size < size <= max_size
 
 // Returns the prompt that a line starts with, and the rest of the line. If there's a known prompt,
-// the new one has to be able to follow it.
-pub inline fn split(line: [u8], known: Prompt?) -> (Prompt, [u8])? {
+// the new one has to be able to follow it after this command.
+pub inline fn split(line: [u8], known: Prompt?, command: [u8]) -> (Prompt, [u8])? {
   from line
 
   // Every line of a reply comes here, and most are ruled out by their first byte.
@@ -27,10 +27,10 @@ pub inline fn split(line: [u8], known: Prompt?) -> (Prompt, [u8])? {
     return none
   }
 
-  if first.is_letter() or first.is_digit() { parse(line, known) } else { none }
+  if first.is_letter() or first.is_digit() { parse(line, known, command) } else { none }
 }
 
-fn parse(line: [u8], known: Prompt?) -> (Prompt, [u8])? {
+fn parse(line: [u8], known: Prompt?, command: [u8]) -> (Prompt, [u8])? {
   from line
 
   head = line.first_items(max_size)
@@ -39,7 +39,9 @@ fn parse(line: [u8], known: Prompt?) -> (Prompt, [u8])? {
   if (try head.get(mode_end)) is not '#' | '>' { return none }
   mode = head[name_size..mode_end]
   if not mode.is_empty() and not mode.ends_with(")") { return none }
-  if known is some(earlier) and not earlier.can_become(head[..name_size], mode) { return none }
+  if known is some(earlier) and not earlier.can_become(head[..mode_end], name_size, command) {
+    return none
+  }
 
   size = mode_end + 1
   has_space = line.get(size) == ' '
@@ -48,10 +50,21 @@ fn parse(line: [u8], known: Prompt?) -> (Prompt, [u8])? {
   (prompt, line[size + Int(has_space)..])
 }
 
-// A switch keeps its name as it changes mode, and keeps its mode as `hostname` renames it.
-fn Prompt.can_become(self, name: [u8], mode: [u8]) -> Bool {
-  name.first_items(significant_name_size) == @name().first_items(significant_name_size)
-    or (not mode.is_empty() and mode == @mode())
+// A switch keeps its name as it changes mode, and keeps its mode as `hostname` renames it. `next`
+// is a name and its modes.
+fn Prompt.can_become(self, next: [u8], name_size: Size, command: [u8]) -> Bool {
+  require name_size <= next.size
+
+  (name, mode) = (next[..name_size], next[name_size..])
+  keeps_mode = not mode.is_empty() and mode == @mode()
+
+  // "to-sw1(config)#" is this prompt in the middle of a line, unless it's what was asked for.
+  if next.size >= @size and next.ends_with(@buffer[..@size - 1]) {
+    return keeps_mode and command.contains(name)
+  }
+
+  keeps_mode
+    or name.first_items(significant_name_size) == @name().first_items(significant_name_size)
 }
 
 // Returns the whole prompt, without any space after it.

@@ -1,5 +1,5 @@
 fn parts(line: Str) -> Text? {
-  (prompt, rest) = try split(line, none)
+  (prompt, rest) = try split(line, none, "")
   [prompt.text(), prompt.name(), prompt.mode(), rest].map(part => part.utf8_lossy()).join("|")
 }
 
@@ -20,21 +20,25 @@ test parts {
 }
 
 fn follows(earlier: Str, line: Str) -> Bool {
-  (known, _) = split(earlier, none) else panic("the earlier one isn't a prompt")
-  split(line, known) is not none
+  (known, _) = split(earlier, none, "") else panic("the earlier one isn't a prompt")
+  split(line, known, "hostname dc-sw1") is not none
 }
 
 test follows {
-  "sw1>", "sw1#"                   => true
-  "sw1#", "sw1(config)#"           => true
-  "sw1(config-if)#", "sw1#"        => true
-  "sw1(config)#", "leaf9(config)#" => true
+  "sw1>", "sw1#"                     => true
+  "sw1#", "sw1(config)#"             => true
+  "sw1(config-if)#", "sw1#"          => true
+  "sw1(config)#", "leaf9(config)#"   => true
   "dc1-row07-rack12-leaf-a#", "dc1-row07-rack12-lea(config)#" => true
   "dc1-row07-rack12-lea(config-if)#", "dc1-row07-rack12-leaf-a#" => true
-  "sw1#", "sw10#"                  => false
-  "sw10#", "sw1#"                  => false
-  "sw1#", "leaf9(config)#"         => false
-  "sw1(config)#", "Port#"          => false
+  "sw1#", "sw10#"                    => false
+  "sw10#", "sw1#"                    => false
+  "sw1#", "leaf9(config)#"           => false
+  "sw1(config)#", "Port#"            => false
+  "sw1(config)#", "dc-sw1(config)#"  => true
+  "sw1(config)#", "to-sw1(config)#"  => false
+  "sw1(config)#", "sw1(sw1(config)#" => false
+  "sw1#", "dc-sw1#"                  => false
 }
 
 test "a prompt may fill its buffer, and no more" {

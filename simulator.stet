@@ -178,6 +178,7 @@ fn Switch.configuration(self) -> List<Text> {
     "Your prompt is {@prompt()}",
     "{@prompt()}show clock",
     "Port#",
+    "from:{@prompt()}",
     "Press space at --More--",
     "^C",
     "",

@@ -120,7 +120,8 @@ fn Splitter.has_missed_echo(self) -> Bool { @has_strayed or @is_cut_short }
 inline fn Splitter.split_prompt(self, line: [u8]) -> (Prompt, [u8])? {
   from line
 
-  if @options.may_rename { prompts.split(line, none) } else { prompts.split(line, @prompt) }
+  if @options.may_rename { return prompts.split(line, none, "") }
+  prompts.split(line, @prompt, @echo.command())
 }
 
 fn Splitter.reach_prompt<E>(edit self, prompt: Prompt, emit: fn(Event) fails E) fails E {

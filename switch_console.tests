@@ -45,9 +45,9 @@ fn events_from(start: Session, steps: [Step]) -> List<Text> {
 
 fn new_session() -> Session { Session(Dialect.standard()) }
 
-fn ready_session() -> Session {
+fn ready_session(prompt: Str = "sw1#") -> Session {
   var session = new_session()
-  _ = play(edit session, [:prints("sw1#"), :pauses], 100)
+  _ = play(edit session, [:prints(prompt), :pauses], 100)
   session
 }
 
@@ -72,10 +72,27 @@ test "a reply has neither the echo nor the prompt, and starts at its first text"
 }
 
 test "prompt-like text in the middle of a line never ends a reply" {
-  start = each(" ", "uplink to ", "x", "sw1#", "(", "x".repeat(512), "x".repeat(1024))
-  log = events([:sends("show"), :prints("show\r\n{start}sw1#"), :pauses, :prints("\r\n"), :pauses])
+  prompt = each("sw1#", "sw1(config)#", "sw1(config-if)#", "dc1-row07-rack12-leaf-a>")
+  var session = ready_session(prompt)
+  session.closes_notices = each(true, false)
+
+  // These make the line look like a prompt with another name, or in another mode.
+  words: List<Text> = ["x", "to-", "from:", "ops@", "sw1(", prompt[..prompt.size - 1]]
+  start = each(words + [" ", "uplink to ", prompt, "(", "x".repeat(512), "x".repeat(1024)])
+
+  // Each of these would end the reply after a real prompt.
+  (joined, next) = each(("", ""), (link_down, ""), ("", link_down), ("", "\r\n{link_down}"))
+  steps: List<Step> = [:sends("show"), :prints("show\r\n{start}{prompt}"), :pauses]
+  log = events_from(session, steps + [:prints("{joined}\r\n{next}"), :pauses])
   expect not log.any(entry => entry.starts_with("ready"))
-  expect log.last() is some(last) and last.starts_with("reply") and last.ends_with("sw1#")
+  expect whole_lines(log)[1] == "reply {start}{prompt}{joined}"
+}
+
+test "a switch may be renamed to a name that ends with its old one" {
+  command = each("hostname dc-sw1", `hostname "dc-sw1"`)
+  steps: List<Step> = [:sends(command), :prints("{command}\r\ndc-sw1(config)#"), :pauses]
+  expect events_from(ready_session("sw1(config)#"), steps)
+    == ["echo {command}", "ready dc-sw1(config)#"]
 }
 
 test "a line that starts with the prompt and goes on is part of the reply" {
