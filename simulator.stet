@@ -37,6 +37,8 @@ pub type Switch {
   printed: Size = 0,
   pub readonly reply: List<Text> = [],
   pub readonly notices: List<Text> = [],
+  // For each notice, how many keys of an unfinished command had been echoed when it came.
+  pub readonly keys_before: List<Size> = [],
   pub readonly pages_shown: Int = 0,
 }
 
@@ -125,6 +127,7 @@ fn Switch.maybe_notify(edit self) {
     notice = "{stamp}%LINK-3-UPDOWN: {change}"
     if @habits.closes_notices { @print_closed(notice) } else { @print_open(notice) }
     @notices.push(notice)
+    @keys_before.push(@typed.size)
   }
 }
 

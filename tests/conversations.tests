@@ -53,6 +53,7 @@ table Command      | text: Str {
   configure        | "configure terminal"
   interface        | "interface Gi1/0/10"
   description      | "description 100 sw1# --More-- %A-1-B: *"
+  enable_port      | "no shutdown"
   rename           | "hostname leaf9"
   rename_at_length | "hostname dc1-row07-rack12-leaf-a"
   exit             | "exit"
@@ -63,12 +64,31 @@ table Command      | text: Str {
 // No command has its last letter.
 const unmistakable = "DOWN"
 
+// Returns the notices from `first` on, which came during a command, as the script should get them.
+// The keys that follow an open one are on its line, and the command gets as many of that line's
+// last letters as could be its next ones.
+fn due_notices(switch: Switch, first: Size, command: Str) -> List<Text> {
+  var due = copy switch.notices[first..]
+  cuts = switch.keys_before[first..].filter(keys => keys > 0) + [command.size]
+  var taken = cuts[0]
+  for at in 0..cuts.size - 1 {
+    line = due[at] + command[cuts[at]..cuts[at + 1]]
+    var end = command.size
+    while not line.ends_with(command[taken..end]) { end -= 1 }
+    due[at] = line.trim_suffix(command[taken..end])
+    taken = end
+  }
+
+  due
+}
+
 fn converse(habits: Habits, commands: [Command], seed: Int) {
   var switch = Switch(habits, seed), session = Session(Dialect.standard(), habits.closes_notices)
   var inbox = Inbox {}, rng = random.stream(seed, 1)
   exchange(edit switch, edit session, edit inbox, edit rng)
   expect inbox.prompts == ["sw1#"]
   banner = copy inbox.other
+  var due = copy switch.notices
   for command in commands {
     inbox = Inbox { ..inbox, echoes: [], reply: [], prompts: [] }
     session.send(command.text, event => inbox.add(event))
@@ -77,6 +97,7 @@ fn converse(habits: Habits, commands: [Command], seed: Int) {
     expect inbox.echoes == [command.text]
     expect inbox.reply.utf8_lossy() == joined(switch.reply).utf8_lossy()
     expect inbox.prompts == [switch.prompt()]
+    due.append(due_notices(switch, due.size, command.text))
   }
 
   // All of the last notice has come, though its line may still be open.
@@ -87,8 +108,13 @@ fn converse(habits: Habits, commands: [Command], seed: Int) {
   if habits.closes_notices or habits.link_state == unmistakable {
     expect inbox.notices.utf8_lossy() == joined(switch.notices).utf8_lossy()
   } else {
-    // An open notice's last letters may pass for the command's, which then turn up in the next.
+    // An open notice's last letters may pass for the command's, which then turn up in a later
+    // one. Only those move, and none is lost.
+    expect inbox.notices.utf8_lossy() == joined(due).utf8_lossy()
     expect inbox.notices.sorted() == joined(switch.notices).sorted()
+    for at, line in inbox.notices.utf8_lossy().lines() {
+      expect line.starts_with(switch.notices[at].trim_suffix(habits.link_state))
+    }
   }
 
   expect inbox.pages_answered == switch.pages_shown
