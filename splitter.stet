@@ -71,8 +71,9 @@ pub fn Splitter.take_segment<E>(
     @deliver(@route, piece, emit)
   } else if @is_mid_echo() {
     @take_echo(Piece { ..piece, text: segment.shown }, notices, closes_notices, emit)
-  } else if segment.pager is :visible and piece.text.trim().is_empty() {
+  } else if segment.pager is :visible and piece.ends_line and piece.text.trim().is_empty() {
     // This line break only moves off a paging prompt.
+    @release(emit)
   } else if @phase is :echoing {
     @take_echo(piece, notices, closes_notices, emit)
   } else {
@@ -141,16 +142,20 @@ fn Splitter.take_echo<E>(
   closes_notices: Bool,
   emit: fn(Event) fails E,
 ) fails E {
-  if not piece.text.is_empty() { @release(emit) }
+  if @held_prompt is not none and is_line_end(piece.text, piece) { return @hold_blank(emit) }
+  @release(emit)
   split = @split_prompt(piece.text)
-  typed = if split is some((_, rest)) { rest.trim_start() } else { piece.text }
 
   // An open notice may come next, and then this prompt is never drawn again.
-  if not closes_notices and @has_missed_echo() and typed.is_empty() and split is some((prompt, _)) {
+  if not closes_notices
+      and @has_missed_echo()
+      and split is some((prompt, rest))
+      and is_line_end(rest, piece) {
     @held_prompt = prompt
     return
   }
 
+  typed = if split is some((_, rest)) { rest.trim_start() } else { piece.text }
   match @echo.read(piece.text, typed, notices) {
     some(:complete) => @finish_echo(emit)
     some(:partial) => if not typed.is_empty() { @is_cut_short = true }
@@ -226,7 +231,10 @@ fn Splitter.expects_quotes(self) -> Bool {
 fn Splitter.after_redraw(self, line: [u8], notices: Patterns) -> [u8]? {
   from line
 
-  if @phase is not :interrupted or @echo.command().is_empty() { return none }
+  if @phase is not :interrupted or @held_prompt is not none or @echo.command().is_empty() {
+    return none
+  }
+
   (_, typed) = try @split_prompt(line)
   rest = try @echo.after_redraw(typed.trim_start())
   if rest.is_empty() or notices.matches(rest) { rest } else { none }
@@ -234,13 +242,12 @@ fn Splitter.after_redraw(self, line: [u8], notices: Patterns) -> [u8]? {
 
 fn Splitter.take_line<E>(edit self, piece: Piece, notices: Patterns, emit: fn(Event) fails E)
     fails E {
-  if piece.text.is_empty() {
-    if @holds_blank { @release(emit) }
-    @holds_blank = true
+  if is_line_end(piece.text, piece) {
+    @hold_blank(emit)
   } else if @after_redraw(piece.text, notices) is some(rest) {
     if not rest.is_empty() { @take_notice(Piece { ..piece, text: rest }, emit) }
   } else if @split_prompt(piece.text) is some((prompt, rest))
-      and (rest.is_empty() or notices.matches(rest)) {
+      and (is_line_end(rest, piece) or notices.matches(rest)) {
     @release(emit)
     @held_prompt = prompt
     if not rest.is_empty() { @take_notice(Piece { ..piece, text: rest }, emit) }
@@ -250,6 +257,14 @@ fn Splitter.take_line<E>(edit self, piece: Piece, notices: Patterns, emit: fn(Ev
     @release(emit)
     @take_text(piece, emit)
   }
+}
+
+// Says whether nothing is left of a line, given the rest of its piece.
+fn is_line_end(rest: [u8], piece: Piece) -> Bool { rest.is_empty() and piece.ends_line }
+
+fn Splitter.hold_blank<E>(edit self, emit: fn(Event) fails E) fails E {
+  if @holds_blank { @release(emit) }
+  @holds_blank = true
 }
 
 // A notice may start with a line break of its own. That's what made any line that is being held, so

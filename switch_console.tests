@@ -231,6 +231,33 @@ test "a notice straight after the prompt doesn't hide it" {
   expect events([:prints(notice), :pauses]) == ["notice {link_down}"]
 }
 
+test "a notice ends a reply only if a bare prompt comes straight before it" {
+  var session = ready_session()
+  session.closes_notices = each(true, false)
+  before = each(
+    "show\r\nsw1#\r\n\r\n\r\n",
+    "show\r\nsw1#\r\n \r\n",
+    "show\r\nsw1#\r\nx\r\n",
+    "show\r\nsw1#  \r\n",
+    "show\r\nsw1#\r\n{more}{erase}",
+    "show\r\n{link_down}\r\nsw1#\r\nsw1#show\r\n",
+    "show\r\n{link_down}\r\nsw1#\r\nsw1#show",
+    "show\r\n{"--More-- sw1#".pad_start(512)}reload\r\n",
+    "shzw\r\nsw1#\r\n\r\n\r\n",
+    "shzw\r\nsw1#  \r\n",
+    "shzw\r\n{"sw1#".pad_end(512)}reload\r\n",
+  )
+
+  log = events_from(session, [:sends("show"), :prints("{before}{link_down}\r\n"), :pauses])
+  expect not log.any(entry => entry.starts_with("ready"))
+}
+
+test "a long line stays in the reply, however little of it follows a paging prompt" {
+  start = each("", "  ", "sw1#")
+  log = after_echo("a\r\n{"--More-- {start}".pad_start(512)}x\r\n")
+  expect log == ["reply a", "keys ' '", "reply {start}…", "reply x"]
+}
+
 test "a paging prompt that's redrawn after a notice isn't answered again" {
   notice = "{each("", erase[..])}{each("", "\r\n")}{link_down}\r\n"
   expect after_echo("a\r\n{more}{notice}{more}{notice}{more}").count(entry => entry == "keys ' '")
