@@ -65,14 +65,19 @@ pub fn Patterns.new(sources: [Str]) -> Patterns fails BadPattern {
 
 // Returns the size of the shortest prefix of the text that one of the patterns matches.
 pub inline fn Patterns.match_size(self, text: [u8]) -> Size? {
+  claim result == @found_in(text)
+
   if @can_start[try text.first()] { @run(text) } else { none }
 }
 
 fn Patterns.run(self, text: [u8]) -> Size? {
   claim if result is some(size) { 1 <= size <= text.size }
+  claim result == @scan(@firsts, text, 0)
 
   var expected = @firsts
   for at, byte in text {
+    invariant @scan(expected, text, at) == @scan(@firsts, text, 0)
+
     var alive = u64(0), finished = u64(0)
     for word in 0..words {
       matched = expected[word] & @matching[byte][word]
@@ -91,6 +96,63 @@ fn Patterns.run(self, text: [u8]) -> Size? {
 }
 
 pub fn Patterns.matches(self, text: [u8]) -> Bool { @match_size(text) is not none }
+
+// These two are `match_size` and `matches` for claims. They follow the same method, so they only
+// give proofs a name for what's found. That it's what the patterns say is tested.
+pub spec fn Patterns.found_in(self, text: [u8]) -> Int? {
+  opaque
+
+  claim if result is some(size) { 1 <= size <= text.size }
+
+  if text.size > 0 and @can_start[text[0]] { @scan(@firsts, text, 0) } else { none }
+}
+
+pub spec fn Patterns.begins(self, text: [u8]) -> Bool { @found_in(text) is not none }
+
+spec fn Patterns.scan(self, expected: Bits, text: [u8], at: Int) -> Int? {
+  decreases text.size - at
+  claim if result is some(size) { at < size <= text.size }
+
+  if not (0 <= at < text.size) { return none }
+  matched = both(expected, @matching[text[at]])
+  if is_zero(matched) { return none }
+  if not is_zero(both(matched, @lasts)) { return at + 1 }
+  @scan(advanced(matched, both(matched, @repeating)), text, at + 1)
+}
+
+spec fn both(a: Bits, b: Bits) -> Bits { [a[0] & b[0], a[1] & b[1], a[2] & b[2], a[3] & b[3]] }
+
+spec fn is_zero(bits: Bits) -> Bool { (bits[0] | bits[1] | bits[2] | bits[3]) == 0 }
+
+spec fn advanced(a: Bits, b: Bits) -> Bits {
+  [(a[0] <<% 1) | b[0], (a[1] <<% 1) | b[1], (a[2] <<% 1) | b[2], (a[3] <<% 1) | b[3]]
+}
+
+// A match doesn't depend on what comes after it.
+pub proof fn same_start(patterns: Patterns, text: [u8], other: [u8]) {
+  claim if patterns.found_in(text) is some(size)
+      and size <= other.size
+      and text[..size] == other[..size] {
+    patterns.found_in(other) == size
+  }
+
+  same_scan(patterns, patterns.firsts, text, other, 0)
+}
+
+proof fn same_scan(patterns: Patterns, expected: Bits, text: [u8], other: [u8], at: Int) {
+  claim if patterns.scan(expected, text, at) is some(size)
+      and size <= other.size
+      and text[..size] == other[..size] {
+    patterns.scan(expected, other, at) == size
+  }
+
+  decreases text.size - at
+
+  if 0 <= at < text.size {
+    matched = both(expected, patterns.matching[text[at]])
+    same_scan(patterns, advanced(matched, both(matched, patterns.repeating)), text, other, at + 1)
+  }
+}
 
 // Returns none if the pattern is empty or malformed.
 fn parse(source: [u8]) -> List<Item>? {

@@ -99,6 +99,7 @@ spec fn is_split(found: (Prompt, [u8])?, line: [u8], known: Prompt?, command: [u
 }
 
 pub spec fn starts_with_prompt(line: [u8], known: Prompt?, command: [u8]) -> Bool {
+  opaque
   text = line[..prompt_end(line)]
   is_prompt(text)
     and if known is some(last) { may_follow(text, last.text(), command) } else { true }

@@ -1,5 +1,7 @@
 // Decides what each line of a console is, from how far the current command has got.
 
+part splitter_rules
+
 import ./echo { Echo }
 import ./lines { Segment }
 import ./patterns { Patterns }
@@ -35,6 +37,8 @@ pub type Splitter {
   holds_blank: Bool = false,
   // Where the rest of a long line goes.
   route: Route = :other,
+  // Every line so far, for claims. It takes no memory.
+  pub readonly lines: ProofOnly<List<Line>> = proof_only([]),
 }
 
 pub fn Splitter.new() -> Splitter { Splitter {} }
@@ -62,6 +66,11 @@ pub fn Splitter.take_segment<E>(
   closes_notices: Bool,
   emit: fn(Event) fails E,
 ) fails E {
+  claim if (old self).holds_only_latest() { @holds_only_latest() }
+  claim if succeeds { identical(@lines, old @lines + (old self).line_of(segment)) }
+  claim if succeeds and (old self).holds_only_latest() { @ends_only_at_notice(old self, notices) }
+
+  spec line = @line_of(segment)
   piece = Piece { text: segment.text, ends_line: segment.ends_line }
   if segment.pager is :erased { @is_page_erased = true }
   if segment.has_open_notice {
@@ -79,10 +88,16 @@ pub fn Splitter.take_segment<E>(
   } else {
     @take_line(piece, notices, emit)
   }
+
+  @lines = proof_only(@lines + line)
 }
 
 // A console that's waiting for its key may draw the same paging prompt again.
 pub fn Splitter.take_pager<E>(edit self, emit: fn(Event) fails E) fails E {
+  claim if (old self).holds_only_latest() { @holds_only_latest() }
+  claim @is_idle() == (old self).is_idle() and identical(@expected(), (old self).expected())
+  claim identical(@lines, old @lines)
+
   if @is_mid_echo() { return }
   @release(emit)
   @is_page_erased = false
@@ -111,7 +126,9 @@ pub fn Splitter.pause_in_notice<E>(
 ) -> Bool fails E {
   pager_size = @joined_pager_size(segment.text, pagers)
   if pager_size == 0 and @phase is not :starting | :idle and @held_prompt is none { return false }
+  spec line = @line_of(segment)
   @take_open_notice(segment, pager_size, emit)
+  @lines = proof_only(@lines + line)
   true
 }
 

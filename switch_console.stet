@@ -11,6 +11,7 @@ part dialect
 import ./echo { Echo }
 import ./lines { LineReader }
 import ./patterns { Patterns }
+import ./prompts
 import ./splitter { Splitter }
 
 // The most bytes that a command may have. IOS takes a few less.
@@ -63,6 +64,7 @@ pub type Session {
   reader: LineReader,
   splitter: Splitter,
 }
+  claim @splitter.holds_only_latest()
 
 pub fn Session.new(dialect: Dialect, closes_notices: Bool = true) -> Session {
   Session { dialect, closes_notices, reader: LineReader(), splitter: Splitter() }
@@ -71,6 +73,11 @@ pub fn Session.new(dialect: Dialect, closes_notices: Bool = true) -> Session {
 // Reads the next chunk of the console's output, which may be cut anywhere. If `handle` fails, the
 // rest of the chunk is lost, so give the session up.
 pub fn Session.feed<E>(edit self, chunk: [u8], handle: fn(Event) fails E) fails E {
+  // Without a pause, a reply ends only at a notice that comes straight after the prompt.
+  claim if succeeds {
+    @splitter.ends_only_at_notice(old @splitter, @dialect.notices.value)
+  }
+
   if @closes_notices { @read(chunk, true, handle) } else { @read(chunk, false, handle) }
 }
 
@@ -79,9 +86,18 @@ inline fn Session.read<E>(edit self, chunk: [u8], closes_notices: Bool, handle: 
     fails E {
   pagers = @dialect.pagers.value
   notices = @dialect.notices.value
-  @reader.read(chunk, pagers, notices, closes_notices, found => match found {
-    :segment(segment) => @splitter.take_segment(segment, pagers, notices, closes_notices, handle)
-    :pager => @splitter.take_pager(handle)
+  spec first = @splitter
+  @reader.read(chunk, pagers, notices, closes_notices, found => {
+    invariant @splitter.holds_only_latest()
+    invariant @splitter.ends_only_at_notice(first, notices)
+
+    spec before = @splitter
+    match found {
+      :segment(segment) => @splitter.take_segment(segment, pagers, notices, closes_notices, handle)
+      :pager => @splitter.take_pager(handle)
+    }
+
+    proof splitter.ends_in_steps(first, before, @splitter, notices)
   })
 }
 
@@ -95,6 +111,18 @@ pub fn Session.pause<E>(edit self, handle: fn(Event) fails E) fails E {
       or (old self).is_in_notice_after_prompt()
   }
 
+  // That line is the prompt that's expected, or else that notice comes straight after it.
+  claim if succeeds and not (old self).is_at_prompt() {
+    @splitter.ends_only_at_notice(old @splitter, @dialect.notices.value)
+  }
+
+  // Once the command has been echoed, a pause at that prompt does end the reply.
+  claim if succeeds and (old self).is_at_prompt() and not (old @splitter).is_echoing() {
+    @is_ready()
+      and (old @reader).waiting_at() is some(line)
+      and @prompt() == line[..prompts.prompt_end(line)]
+  }
+
   if not @closes_notices and @reader.is_in_notice() {
     @reader.offer_notice(
       segment => @splitter.pause_in_notice(segment, @dialect.pagers.value, handle)
@@ -102,6 +130,12 @@ pub fn Session.pause<E>(edit self, handle: fn(Event) fails E) fails E {
   } else if @reader.waiting_at() is some(line) {
     @splitter.pause_at(line, handle)
   }
+}
+
+spec fn Session.is_at_prompt(self) -> Bool {
+  (@closes_notices or not @reader.is_in_notice())
+    and @reader.waiting_at() is some(line)
+    and splitter.is_bare_prompt(line, @splitter.expected())
 }
 
 spec fn Session.is_in_notice_after_prompt(self) -> Bool {

@@ -1,0 +1,83 @@
+// The terms of the claims about when a reply ends.
+
+part of splitter
+
+// A line, or the first piece of a long one.
+pub spec data Line { text: [u8], is_whole: Bool, is_open_notice: Bool }
+
+// Returns the line that a segment starts, if any. A console doesn't page as it echoes, so nothing
+// is taken out of a line then.
+spec fn Splitter.line_of(self, segment: Segment) -> List<Line> {
+  if not segment.starts_line { return [] }
+  text = if @is_mid_echo() and not segment.has_open_notice { segment.shown } else { segment.text }
+  [Line { text, is_whole: segment.ends_line, is_open_notice: segment.has_open_notice }]
+}
+
+pub spec fn Splitter.is_echoing(self) -> Bool { @phase is :echoing }
+
+// What decides which names a prompt may have.
+pub spec data Expected { learned: Prompt?, command: [u8] }
+
+pub spec fn Splitter.expected(self) -> Expected {
+  if @options.may_rename { return Expected { learned: none, command: [] } }
+  Expected { learned: @prompt, command: @echo.command() }
+}
+
+pub spec fn is_bare_prompt(text: [u8], expected: Expected) -> Bool {
+  prompts.starts_with_prompt(text, expected.learned, expected.command)
+    and prompts.shown_end(text) == text.size
+}
+
+spec fn is_prompt_and_notice(text: [u8], expected: Expected, notices: Patterns) -> Bool {
+  prompts.starts_with_prompt(text, expected.learned, expected.command)
+    and notices.begins(text[prompts.shown_end(text)..])
+}
+
+spec fn is_prompt_line(line: Line, expected: Expected) -> Bool {
+  line.is_whole and not line.is_open_notice and is_bare_prompt(line.text, expected)
+}
+
+spec fn is_blank_line(line: Line) -> Bool { line.is_whole and line.text.size == 0 }
+
+// The line at `at` has a notice that comes straight after a prompt: on the prompt's line, on the
+// next, or after one blank line.
+pub spec fn is_notice_after_prompt(
+  lines: [Line],
+  at: Int,
+  expected: Expected,
+  notices: Patterns,
+) -> Bool {
+  if not (0 <= at < lines.size) { return false }
+  if is_prompt_and_notice(lines[at].text, expected, notices) { return true }
+  (lines[at].is_open_notice or notices.begins(lines[at].text))
+    and ((at >= 1 and is_prompt_line(lines[at - 1], expected))
+      or (at >= 2 and is_blank_line(lines[at - 1]) and is_prompt_line(lines[at - 2], expected)))
+}
+
+// A prompt that's held is all of the latest line, or of the one before a blank line.
+pub spec fn Splitter.holds_only_latest(self) -> Bool {
+  held = @held_prompt else return true
+  at = @lines.size - if @holds_blank { 2 } else { 1 }
+  at >= 0
+    and is_prompt_line(@lines[at], @expected())
+    and @lines[at].text == held.as_shown()
+    and (not @holds_blank or is_blank_line(@lines[at + 1]))
+}
+
+// If the reply has ended since `earlier`, one of the new lines is a notice straight after the
+// prompt.
+pub spec fn Splitter.ends_only_at_notice(self, earlier: Splitter, notices: Patterns) -> Bool {
+  if not earlier.lines.is_prefix_of(@lines) { return false }
+  if earlier.is_idle() { return @is_idle() }
+  if not @is_idle() { return identical(@expected(), earlier.expected()) }
+  any at in earlier.lines.size..@lines.size {
+    is_notice_after_prompt(@lines, at, earlier.expected(), notices)
+  }
+}
+
+pub proof fn ends_in_steps(first: Splitter, second: Splitter, third: Splitter, notices: Patterns) {
+  claim if second.ends_only_at_notice(first, notices)
+      and third.ends_only_at_notice(second, notices) {
+    third.ends_only_at_notice(first, notices)
+  }
+}
