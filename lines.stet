@@ -9,6 +9,8 @@
 // *open* notice is marked here, and the splitter divides its line. An erasure just ends that line,
 // since it's meant for what was there before the notice.
 
+part lines_rules
+
 import ./echo
 import ./patterns { Patterns }
 
@@ -31,6 +33,8 @@ pub data Segment {
   ends_line: Bool = true,
   pager: PagerMark = :absent,
   has_open_notice: Bool = false,
+  // What a terminal has printed on this line, for claims.
+  printed: ProofOnly<List<u8>>,
 }
 
 // A paging prompt is reported as soon as its last byte has come.
@@ -51,6 +55,8 @@ pub type LineReader {
   is_wiped: Bool = false,
   has_open_notice: Bool = false,
   sequence: Sequence = :outside,
+  // What a terminal would make of the same bytes, for claims. It takes no memory.
+  pub readonly cursor: ProofOnly<Cursor> = proof_only(Cursor {}),
 } where pager_size <= size <= capacity
 
 pub fn LineReader.new() -> LineReader { LineReader {} }
@@ -84,28 +90,44 @@ pub inline fn LineReader.read<E>(
   closes_notices: Bool,
   visit: fn(Found) fails E,
 ) fails E {
+  proved require @has_whole_line()
+
+  spec end = @cursor.after(chunk)
   var rest = chunk
   while not rest.is_empty() {
+    invariant @has_whole_line() and identical(@cursor.after(rest), end)
+
     if controls.has(rest[0]) {
       @read_control(rest[0], visit)
+      @cursor = proof_only(@cursor.after_byte(rest[0]))
       rest = rest[1..]
       continue
     }
 
     if @sequence is not :outside {
       @read_in_sequence(rest[0], visit)
+      @cursor = proof_only(@cursor.after_byte(rest[0]))
       rest = rest[1..]
       continue
     }
 
     run = rest.find_in_or_end(controls)
+    proof text_at_once(@cursor, rest, run)
     if @is_fresh()
         and run <= capacity
         and rest[run..].starts_with("\r\n")
         and not pagers.matches(rest[..run])
         and (closes_notices or not notices.matches(rest[..run])) {
       // Most lines are whole and plain, and go to the visitor without being copied.
-      visit(:segment(Segment { text: rest[..run], shown: rest[..run] }))
+      spec typed = @cursor.after_text(rest[..run])
+      visit(:segment(Segment {
+        text: rest[..run],
+        shown: rest[..run],
+        printed: proof_only(typed.printed),
+      }))
+
+      proof line_break(typed, rest[run..])
+      @cursor = proof_only(Cursor {})
       rest = rest[run + 2..]
     } else {
       @read_text(rest[..run], pagers, notices, closes_notices, visit)
@@ -128,16 +150,26 @@ inline fn LineReader.read_text<E>(
   closes_notices: Bool,
   visit: fn(Found) fails E,
 ) fails E {
+  proved require @has_whole_line() and @sequence is :outside
+
+  spec end = @cursor.after_text(text)
   if @has_returned {
     if @has_open_notice or @is_blank() { @erase(visit) } else { @hand_over(true, visit) }
   }
 
+  @cursor = proof_only(@cursor.after_text([]))
   var rest = text
   while not rest.is_empty() {
+    invariant @has_whole_line()
+      and not @cursor.has_returned
+      and @sequence is :outside
+      and identical(@cursor.after_text(rest), end)
+
     if @size == capacity { @make_room(visit) }
     count = min(rest.size, capacity - @size)
     @buffer[@size..@size + count].copy_from(rest[..count])
     @size += count
+    @cursor = proof_only(@cursor.after_text(rest[..count]))
     rest = rest[count..]
     while @starts_line and pagers.match_size(@unfinished()) is some(size) {
       @pager_size = @text_start() + size
@@ -160,8 +192,6 @@ fn LineReader.make_room<E>(edit self, visit: fn(Found) fails E) fails E {
 }
 
 fn LineReader.read_control<E>(edit self, byte: u8, visit: fn(Found) fails E) fails E {
-  // A control byte ends any sequence, so that a stray escape can't swallow a line break.
-  @sequence = if byte == escape { :after_escape } else { :outside }
   match byte {
     '\n' => @hand_over(true, visit)
     '\r' => {
@@ -173,18 +203,21 @@ fn LineReader.read_control<E>(edit self, byte: u8, visit: fn(Found) fails E) fai
     }
     else => {}
   }
+
+  // A control byte ends any sequence, so that a stray escape can't swallow a line break.
+  @sequence = if byte == escape { :after_escape } else { :outside }
 }
 
 // The ranges are those of ECMA-48: bytes below '0', or below '@' in brackets, never end a sequence.
 fn LineReader.read_in_sequence<E>(edit self, byte: u8, visit: fn(Found) fails E) fails E {
   if @sequence is :in_brackets {
-    if byte >= '@' { @sequence = :outside }
-
     // Some consoles erase a paging prompt by moving left (D), or by returning and clearing (K).
     is_erasing = byte == 'D' or (byte == 'K' and @has_returned)
     if is_erasing and (@has_open_notice or (@pager is not :absent and @is_blank())) {
       @erase(visit)
     }
+
+    if byte >= '@' { @sequence = :outside }
   } else if byte >= '0' {
     @sequence = if byte == '[' { :in_brackets } else { :outside }
   }
@@ -225,6 +258,7 @@ fn LineReader.segment(self, end: Size, ends_line: Bool) -> Segment {
     ends_line,
     pager: @pager,
     has_open_notice: @has_open_notice,
+    printed: proof_only(@cursor.printed),
   }
 }
 

@@ -20,6 +20,18 @@ pub fn pause_anywhere(edit session: Session) {
   session.pause(_ => {})
 }
 
+pub data Refused {}
+
+// The session's own claims hold just as well if the handler fails.
+pub fn feed_and_pause_until_failure(edit session: Session, chunk: [u8], accepted: Size)
+    fails Refused {
+  var left = accepted
+  session.feed(chunk, _ => count_down(edit left))
+  session.pause(_ => count_down(edit left))
+}
+
+fn count_down(edit left: Size) { left = Size.of(left - 1) else fail Refused {} }
+
 pub fn send_anything(edit session: Session, command: [u8], options: SendOptions) {
   claim never panics
   claim never allocates

@@ -64,6 +64,7 @@ pub type Session {
   reader: LineReader,
   splitter: Splitter,
 }
+  claim @reader.has_whole_line()
   claim @splitter.holds_only_latest()
 
 pub fn Session.new(dialect: Dialect, closes_notices: Bool = true) -> Session {
@@ -77,6 +78,10 @@ pub fn Session.feed<E>(edit self, chunk: [u8], handle: fn(Event) fails E) fails 
   claim if succeeds {
     @splitter.ends_only_at_notice(old @splitter, @dialect.notices.value)
   }
+
+  // Text in the middle of a line is never taken for the start of one.
+  claim before Splitter.take_segment(_, segment) { segment.has_whole_line() }
+  claim if succeeds { identical(@reader.cursor, (old @reader.cursor).after(chunk)) }
 
   if @closes_notices { @read(chunk, true, handle) } else { @read(chunk, false, handle) }
 }
@@ -107,7 +112,9 @@ inline fn Session.read<E>(edit self, chunk: [u8], closes_notices: Bool, handle: 
 pub fn Session.pause<E>(edit self, handle: fn(Event) fails E) fails E {
   // Prompt-like text after other text never ends a reply.
   claim if @is_ready() and not (old self).is_ready() {
-    ((old self).reader.waiting_at() is some(line) and is_one_prompt(line))
+    ((old self).reader.waiting_at() is some(line)
+        and is_one_prompt(line)
+        and (old self).reader.is_at_whole_line())
       or (old self).is_in_notice_after_prompt()
   }
 

@@ -78,11 +78,13 @@ test "prompt-like text in the middle of a line never ends a reply" {
 
   // These make the line look like a prompt with another name, or in another mode.
   words: List<Text> = ["x", "to-", "from:", "ops@", "sw1(", prompt[..prompt.size - 1]]
-  start = each(words + [" ", "uplink to ", prompt, "(", "x".repeat(512), "x".repeat(1024)])
+  others: List<Text> = [" ", "uplink to ", prompt, "(", "x".repeat(512), "x".repeat(1024)]
+  start = each(words + others)
+  unseen = each("", "\u{1b}[1m\u{7}")
 
   // Each of these would end the reply after a real prompt.
   (joined, next) = each(("", ""), (link_down, ""), ("", link_down), ("", "\r\n{link_down}"))
-  steps: List<Step> = [:sends("show"), :prints("show\r\n{start}{prompt}"), :pauses]
+  steps: List<Step> = [:sends("show"), :prints("show\r\n{start}{unseen}{prompt}"), :pauses]
   log = events_from(session, steps + [:prints("{joined}\r\n{next}"), :pauses])
   expect not log.any(entry => entry.starts_with("ready"))
   expect whole_lines(log)[1] == "reply {start}{prompt}{joined}"
