@@ -90,11 +90,13 @@ pub inline fn LineReader.read<E>(
   closes_notices: Bool,
   visit: fn(Found) fails E,
 ) fails E {
-  proved require @has_whole_line()
+  proved require @has_whole_line() and @is_marked(pagers, notices)
 
   spec end = @cursor.after(chunk)
   var rest = chunk
   while not rest.is_empty() {
+    decreases rest.size
+    invariant @is_marked(pagers, notices)
     invariant @has_whole_line() and identical(@cursor.after(rest), end)
 
     if controls.has(rest[0]) {
@@ -150,7 +152,7 @@ inline fn LineReader.read_text<E>(
   closes_notices: Bool,
   visit: fn(Found) fails E,
 ) fails E {
-  proved require @has_whole_line() and @sequence is :outside
+  proved require @has_whole_line() and @is_marked(pagers, notices) and @sequence is :outside
 
   spec end = @cursor.after_text(text)
   if @has_returned {
@@ -160,6 +162,8 @@ inline fn LineReader.read_text<E>(
   @cursor = proof_only(@cursor.after_text([]))
   var rest = text
   while not rest.is_empty() {
+    decreases rest.size
+    invariant @is_marked(pagers, notices)
     invariant @has_whole_line()
       and not @cursor.has_returned
       and @sequence is :outside
@@ -171,14 +175,35 @@ inline fn LineReader.read_text<E>(
     @size += count
     @cursor = proof_only(@cursor.after_text(rest[..count]))
     rest = rest[count..]
-    while @starts_line and pagers.match_size(@unfinished()) is some(size) {
-      @pager_size = @text_start() + size
-      @pager = :visible
-      visit(:pager)
+    if @starts_line {
+      found = @skip_pagers(pagers)
+      if not closes_notices { @has_open_notice = notices.matches(@unfinished()) }
+      for _ in 0..found { visit(:pager) }
     }
-
-    if not closes_notices and @starts_line { @has_open_notice = notices.matches(@unfinished()) }
   }
+}
+
+// Takes any paging prompts off the start of the text, and returns how many there were.
+inline fn LineReader.skip_pagers(edit self, pagers: Patterns) -> Size {
+  claim result == count_pagers((old self).unfinished(), pagers)
+  claim @unfinished() == without_pagers((old self).unfinished(), pagers)
+  claim not pagers.begins(@unfinished()) and @has_only_skipped(old self, result, pagers)
+
+  spec start = self
+  var count: Size = 0
+  while pagers.match_size(@unfinished()) is some(size) {
+    invariant count <= @pager_size and @has_only_skipped(start, count, pagers)
+    invariant count + count_pagers(@unfinished(), pagers)
+      == count_pagers(start.unfinished(), pagers)
+    invariant without_pagers(@unfinished(), pagers) == without_pagers(start.unfinished(), pagers)
+
+    @pager_size = @text_start() + size
+    @pager = :visible
+    @has_open_notice = false
+    count += 1
+  }
+
+  count
 }
 
 // A whole command may end an open notice's line, so that much is kept for the line's last piece.
@@ -236,6 +261,7 @@ fn LineReader.wipe(edit self) {
   @pager_size = 0
   @size = 0
   @has_returned = false
+  @has_open_notice = false
   @is_wiped = true
   if @pager is :visible { @pager = :erased }
 }

@@ -1,4 +1,4 @@
-// The terms of the claims about where a line starts.
+// The terms of the claims about where a line starts, and about the paging prompts there.
 
 part of lines
 
@@ -89,4 +89,61 @@ pub spec fn Segment.has_whole_line(self) -> Bool {
 // The cursor is at the end of the reader's line, and nothing was printed before that line's start.
 pub spec fn LineReader.is_at_whole_line(self) -> Bool {
   not @cursor.has_returned and @buffer[..@size].ends_with(@cursor.printed)
+}
+
+// The text after the paging prompt that it starts with, and after a space that follows that.
+spec fn after_pager(text: [u8], size: Int) -> [u8] {
+  if not (1 <= size < text.size) { return [] }
+  if text[size] == ' ' { text[size + 1..] } else { text[size..] }
+}
+
+spec fn count_pagers(text: [u8], pagers: Patterns) -> Int {
+  decreases text.size
+  claim 0 <= result <= text.size
+
+  size = pagers.found_in(text) else return 0
+  1 + count_pagers(after_pager(text, size), pagers)
+}
+
+spec fn without_pagers(text: [u8], pagers: Patterns) -> [u8] {
+  decreases text.size
+
+  size = pagers.found_in(text) else return text
+  without_pagers(after_pager(text, size), pagers)
+}
+
+// No paging prompt is left at the start of the text, nothing is hidden on a line that doesn't start
+// with one, and only a notice is marked as an open one.
+pub spec fn LineReader.is_marked(self, pagers: Patterns, notices: Patterns) -> Bool {
+  if not @starts_line { return @pager_size == 0 }
+  not pagers.begins(@unfinished())
+    and @hides_only_pagers(pagers)
+    and (not @has_open_notice or notices.begins(@unfinished()))
+}
+
+spec fn LineReader.hides_only_pagers(self, pagers: Patterns) -> Bool {
+  @pager_size == 0 or pagers.begins(@buffer[..@pager_size])
+}
+
+// Since `start`, nothing has changed but that this many paging prompts were skipped.
+spec fn LineReader.has_only_skipped(self, start: LineReader, count: Int, pagers: Patterns) -> Bool {
+  if count == 0 { return identical(self, start) }
+  @pager is :visible
+    and not @has_open_notice
+    and identical(start, LineReader {
+      ..self,
+      pager_size: start.pager_size,
+      pager: start.pager,
+      has_open_notice: start.has_open_notice,
+    })
+    and (@hides_only_pagers(pagers) or not start.hides_only_pagers(pagers))
+}
+
+// What `LineReader.is_marked` says, of a segment. The first piece of a long notice may stop short
+// of its tag.
+pub spec fn Segment.is_marked(self, pagers: Patterns, notices: Patterns) -> Bool {
+  if not @starts_line { return @text == @shown }
+  not pagers.begins(@text)
+    and (@text == @shown or (pagers.begins(@shown) and @shown.ends_with(@text)))
+    and (not @has_open_notice or notices.begins(@text) or @shown.size >= 256)
 }

@@ -130,6 +130,7 @@ spec fn advanced(a: Bits, b: Bits) -> Bits {
 
 // A match doesn't depend on what comes after it.
 pub proof fn same_start(patterns: Patterns, text: [u8], other: [u8]) {
+  about patterns.found_in(text), patterns.found_in(other)
   claim if patterns.found_in(text) is some(size)
       and size <= other.size
       and text[..size] == other[..size] {

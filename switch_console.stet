@@ -65,6 +65,7 @@ pub type Session {
   splitter: Splitter,
 }
   claim @reader.has_whole_line()
+  claim @reader.is_marked(@dialect.pagers.value, @dialect.notices.value)
   claim @splitter.holds_only_latest()
 
 pub fn Session.new(dialect: Dialect, closes_notices: Bool = true) -> Session {
@@ -82,6 +83,11 @@ pub fn Session.feed<E>(edit self, chunk: [u8], handle: fn(Event) fails E) fails 
   // Text in the middle of a line is never taken for the start of one.
   claim before Splitter.take_segment(_, segment) { segment.has_whole_line() }
   claim if succeeds { identical(@reader.cursor, (old @reader.cursor).after(chunk)) }
+
+  // No line keeps a paging prompt at its start.
+  claim before Splitter.take_segment(_, segment) {
+    segment.is_marked(old @dialect.pagers.value, old @dialect.notices.value)
+  }
 
   if @closes_notices { @read(chunk, true, handle) } else { @read(chunk, false, handle) }
 }
