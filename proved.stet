@@ -1,5 +1,6 @@
 // This file is only here for its proofs. The handler does nothing, so they're about the session.
 
+import ./proved_events
 import ./switch_console { SendOptions, Session }
 
 // Whatever state a session is in and whatever it's given, a call ends, can't crash, and needs no

@@ -198,6 +198,10 @@ fn Splitter.finish_echo<E>(edit self, emit: fn(Event) fails E) fails E {
 // Returns the size of the paging prompt that ends an open notice's line, or 0 if there's none.
 fn Splitter.joined_pager_size(self, line: [u8], pagers: Patterns) -> Size {
   claim result <= line.size
+  claim if result > 0 { is_last_pager(line, line.size - result, pagers) }
+  claim if result == 0 and @is_paging() {
+    every start in 0..line.size - 1 { not is_last_pager(line, start, pagers) }
+  }
 
   if @is_idle() or @is_mid_echo() or @held_prompt is not none { return 0 }
   end = line.size - Int(line.last() == ' ')

@@ -1,4 +1,4 @@
-// The terms of the claims about when a reply ends.
+// The terms of the claims about the splitter.
 
 part of splitter
 
@@ -81,3 +81,17 @@ pub proof fn ends_in_steps(first: Splitter, second: Splitter, third: Splitter, n
     third.ends_only_at_notice(first, notices)
   }
 }
+
+// A command is running, and nothing shows that it has ended.
+pub spec fn Splitter.is_paging(self) -> Bool {
+  @phase is :echoed | :interrupted | :replying and @held_prompt is none
+}
+
+// From `start` on, the line is a paging prompt and perhaps a space.
+pub spec fn is_last_pager(line: [u8], start: Int, pagers: Patterns) -> Bool {
+  if not (0 <= start < line.size) { return false }
+  size = pagers.found_in(line[start..]) else return false
+  start + size == line.size or (start + size == line.size - 1 and line[line.size - 1] == ' ')
+}
+
+pub spec fn Splitter.owes_key(self) -> Bool { not @is_page_answered and not @is_echoing() }

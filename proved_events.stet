@@ -1,0 +1,137 @@
+// This file is only here for its proofs, which are about the events that are given for a line, a
+// paging prompt or a pause. Each holds whatever came before.
+
+import ./lines { Segment }
+import ./patterns { Patterns }
+import ./splitter { Splitter }
+import ./switch_console { Event, Session }
+
+// All that the splitter is told about its console.
+pub data Setup { pagers: Patterns, notices: Patterns, closes_notices: Bool }
+
+// What a handler has been given.
+pub data Inbox {
+  keys: List<u8> = [],
+  reply: List<u8> = [],
+  notices: List<u8> = [],
+  other: List<u8> = [],
+  echoes: Int = 0,
+  misses: Int = 0,
+  readies: Int = 0,
+}
+
+fn Inbox.add(edit self, event: Event) {
+  match event {
+    :keys(keys) => @keys.extend(keys)
+    :reply(piece) => piece.append_to(edit @reply)
+    :notice(piece) => piece.append_to(edit @notices)
+    :other(piece) => piece.append_to(edit @other)
+    :echo(_) => @echoes += 1
+    :echo_missed => @misses += 1
+    :ready(_) => @readies += 1
+  }
+}
+
+pub fn read_line(edit state: Splitter, segment: Segment, setup: Setup) -> Inbox {
+  // `ready` is given when a reply ends, once, and at no other time.
+  claim result.readies == Int(state.is_idle() and not (old state).is_idle())
+
+  // A line gets a key only for a paging prompt that's joined onto an open notice.
+  claim result.keys == ""
+    or (result.keys == " " and segment.has_open_notice and any start in 0..segment.text.size {
+      splitter.is_last_pager(segment.text, start, setup.pagers)
+    })
+
+  // In a reply, such a paging prompt is answered.
+  claim if segment.has_open_notice
+      and segment.ends_line
+      and (old state).is_paging()
+      and (old state).owes_key() {
+    result.keys == " " or every start in 0..segment.text.size - 1 {
+      not splitter.is_last_pager(segment.text, start, setup.pagers)
+    }
+  }
+
+  // The reply gets nothing but the line's text, which has no paging prompt, and lines that were
+  // held.
+  claim before Inbox.add(_, event) {
+    if event is :reply(piece) {
+      piece.text.is_prefix_of(segment.text)
+        or (old state.held_prompt is some(held) and piece.text == held.as_shown())
+    }
+  }
+
+  // The next paging prompt will be answered, if this line gave text.
+  claim if not (old state).is_echoing()
+      and result.keys == ""
+      and result.reply.size + result.other.size > 0 {
+    state.owes_key()
+  }
+
+  var inbox = Inbox {}
+  state.take_segment(
+    segment,
+    setup.pagers,
+    setup.notices,
+    setup.closes_notices,
+    event => inbox.add(event),
+  )
+  inbox
+}
+
+// A pause gives `ready` only as the reply ends, and at most one key.
+pub fn pause(edit session: Session) -> Inbox {
+  claim result.readies == Int(session.is_ready() and not (old session).is_ready())
+  claim result.keys == "" or (result.keys == " " and not session.closes_notices)
+
+  var inbox = Inbox {}
+  session.pause(event => inbox.add(event))
+  inbox
+}
+
+pub fn read_pager(edit state: Splitter) -> Inbox {
+  claim result.keys == "" or result.keys == " "
+  claim if (old state).owes_key() { result.keys == " " }
+  claim result.readies == 0 and result.notices == ""
+
+  // The reply gets nothing but lines that were held.
+  claim before Inbox.add(_, event) {
+    if event is :reply(piece) {
+      piece.text == "" or (old state.held_prompt is some(held) and piece.text == held.as_shown())
+    }
+  }
+
+  var inbox = Inbox {}
+  state.take_pager(event => inbox.add(event))
+  inbox
+}
+
+// After a line of text, a paging prompt is answered. If it's drawn again, it isn't.
+pub fn page_twice(edit state: Splitter, segment: Segment, setup: Setup) -> (Inbox, Inbox, Inbox) {
+  claim if not (old state).is_echoing()
+      and result.0.keys == ""
+      and result.0.reply.size + result.0.other.size > 0 {
+    result.1.keys == " "
+  }
+
+  claim result.2.keys == ""
+
+  (read_line(edit state, segment, setup), read_pager(edit state), read_pager(edit state))
+}
+
+// Nor is it answered again when it's drawn after a notice.
+pub fn page_around_notice(
+  edit state: Splitter,
+  segment: Segment,
+  setup: Setup,
+) -> (Inbox, Inbox, Inbox) {
+  claim if not (old state).is_echoing()
+      and not state.is_idle()
+      and result.1.notices != ""
+      and result.1.reply == ""
+      and result.1.other == "" {
+    result.1.keys == "" and result.2.keys == ""
+  }
+
+  (read_pager(edit state), read_line(edit state, segment, setup), read_pager(edit state))
+}
