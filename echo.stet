@@ -104,8 +104,9 @@ fn Echo.read_from(edit self, text: [u8], least: Size, most: Size, notices: Patte
     return if @most == @size and @command().ends_with(text) { :complete } else { :partial }
   }
 
-  // The command may quote a notice, so the real one is the last that could start in it.
-  var last = echoed
+  // The command may quote a notice, so the real one is the last that could start in it, unless the
+  // line before broke off for this one.
+  var last = if @is_notice_due and notices.matches(text) { 0 } else { echoed }
   while not notices.matches(text[last..]) {
     if last == 0 { return none }
     last -= 1
@@ -113,9 +114,12 @@ fn Echo.read_from(edit self, text: [u8], least: Size, most: Size, notices: Patte
 
   var first = last
   while first > 0 and notices.matches(text[first - 1..]) { first -= 1 }
-  if @is_notice_due and first == 0 { last = 0 }
+
+  // Any earlier start is still possible, so the rest of the echo is accepted from there too.
+  var earliest: Size = 0
+  while earliest < first and not notices.matches(text[earliest..]) { earliest += 1 }
   @is_notice_due = false
-  @least = least + first
+  @least = least + earliest
   @most = min(most + last, @size)
   :interrupted(text.size - first)
 }

@@ -312,6 +312,21 @@ test "a notice may interrupt an echo at any byte" {
   expect log.has(if is_unclear { "notice .{notice}" } else { "notice {notice}" })
 }
 
+test "an echo is recognized even if the command goes on as the notice's timestamp starts" {
+  stamp = each(stamps)
+  command = "description {stamp}ok"
+  at = each(0..=command.size)
+  notice = "{stamp}{link_down}"
+  output = command[..at] + interruption(notice, command[..at]) + command[at..]
+  log = events([:sends(command), :prints("{output}\r\nok\r\nsw1#"), :pauses])
+  expect log.size == 4 and log[2..] == ["reply ok", "ready sw1#"]
+  expect log.has("echo {command}")
+
+  // Without a line break, it's unclear whose the timestamp is.
+  is_clear = output.contains("\r\n{notice}")
+  expect log.has("notice {notice}") or (not is_clear and log[0].ends_with(link_down))
+}
+
 test "several notices may interrupt one echo" {
   first = each(0..=4)
   second = each(first..=4)
