@@ -14,10 +14,10 @@ pub const max_size = 256
 pub type Echo {
   buffer: [u8; max_size + 1],
   size: Size,
-  least: Size = 0,
-  most: Size = 0,
+  pub readonly least: Size = 0,
+  pub readonly most: Size = 0,
   // The latest line broke off with no notice on it, so the next should start with one.
-  is_notice_due: Bool = false,
+  pub readonly is_notice_due: Bool = false,
 } where least <= most <= size <= max_size
 
 pub type Reading =
@@ -41,6 +41,27 @@ pub fn Echo.keystrokes(self) -> [u8] { @buffer[..@size + 1] }
 
 // Reads a line, of which `typed` is the part after any prompt. Returns none if it's unrelated text.
 pub fn Echo.read(edit self, line: [u8], typed: [u8], notices: Patterns) -> Reading? {
+  claim @command() == (old self).command()
+  claim every from in old @least..=old @most {
+    every to in from..=@size {
+      if (old self).is_shown(line, from, to) {
+        @has_read(old self, result, line, from, to, (old self).is_at(from), notices)
+      }
+    }
+  }
+
+  // After a prompt, the command starts again.
+  claim if (old self).is_clear_prompt(line, line.size - typed.size, notices)
+      and typed.first() != '$' {
+    every to in 0..=@size {
+      if to > 0 or (old self).is_at(0) {
+        if (old self).is_shown(typed, 0, to) {
+          @has_read(old self, result, typed, 0, to, true, notices)
+        }
+      }
+    }
+  }
+
   // The whole line goes first, since the rest of a command may itself look like a prompt.
   if @read_from(line, @least, @most, notices) is some(reading) { return reading }
   is_redrawn = typed.first() == @command().first()
@@ -57,7 +78,12 @@ pub fn Echo.read_end(edit self, line: [u8]) -> Size {
   claim result <= line.size
 
   var count = min(@size - @most, line.size)
-  while count > 0 and not line.ends_with(@command()[@most..@most + count]) { count -= 1 }
+  while count > 0 and not line.ends_with(@command()[@most..@most + count]) {
+    invariant every end in @most + count + 1..=@size { not line.ends_with(@command()[@most..end]) }
+
+    count -= 1
+  }
+
   @most += count
   @least = @most
   count
@@ -92,11 +118,21 @@ fn Echo.is_scrolled(self, typed: [u8]) -> Bool {
 fn Echo.read_from(edit self, text: [u8], least: Size, most: Size, notices: Patterns) -> Reading? {
   require least <= most <= @size
 
-  var echoed: Size = 0
-  for start in least..=most {
-    echoed = max(echoed, @command()[start..].common_prefix(text).size)
+  claim @command() == (old self).command()
+  claim if result is none { identical(self, old self) }
+  claim every end in 0..=text.size {
+    if (old self).is_clear_prompt(text, end, notices) { result is none }
   }
 
+  claim every from in least..=most {
+    every to in from..=@size {
+      if (old self).is_shown(text, from, to) {
+        @has_read(old self, result, text, from, to, least == most, notices)
+      }
+    }
+  }
+
+  echoed = @longest_part(text, least, most)
   if echoed == text.size {
     @is_notice_due = true
     @least = least + echoed
@@ -107,19 +143,117 @@ fn Echo.read_from(edit self, text: [u8], least: Size, most: Size, notices: Patte
   // The command may quote a notice, so the real one is the last that could start in it, unless the
   // line before broke off for this one.
   var last = if @is_notice_due and notices.matches(text) { 0 } else { echoed }
+  spec top = last
   while not notices.matches(text[last..]) {
+    invariant last <= top and every at in last + 1..=top { not notices.begins(text[at..]) }
+
     if last == 0 { return none }
     last -= 1
   }
 
   var first = last
-  while first > 0 and notices.matches(text[first - 1..]) { first -= 1 }
+  while first > 0 and notices.matches(text[first - 1..]) {
+    invariant first <= last and notices.begins(text[first..])
+
+    first -= 1
+  }
 
   // Any earlier start is still possible, so the rest of the echo is accepted from there too.
   var earliest: Size = 0
-  while earliest < first and not notices.matches(text[earliest..]) { earliest += 1 }
+  while earliest < first and not notices.matches(text[earliest..]) {
+    invariant earliest <= first and every at in 0..earliest { not notices.begins(text[at..]) }
+
+    earliest += 1
+  }
+
   @is_notice_due = false
   @least = least + earliest
   @most = min(most + last, @size)
   :interrupted(text.size - first)
+}
+
+// Returns how many of the text's first bytes could be a part of the command that starts somewhere
+// from `least` to `most`.
+fn Echo.longest_part(self, text: [u8], least: Size, most: Size) -> Size {
+  require least <= most <= @size
+
+  claim result <= text.size
+  claim any start in least..=most { appears_at(@command(), text[..result], start) }
+  claim every start in least..=most {
+    result == text.size or not appears_at(@command(), text[..result + 1], start)
+  }
+
+  var longest: Size = 0
+  for start in least..most + 1 {
+    invariant longest <= text.size
+    invariant any found in least..=most { appears_at(@command(), text[..longest], found) }
+    invariant every tried in least..start {
+      longest == text.size or not appears_at(@command(), text[..longest + 1], tried)
+    }
+
+    longest = max(longest, @command()[start..].common_prefix(text).size)
+  }
+
+  longest
+}
+
+// The rest is for claims.
+
+pub spec fn Echo.may_be_at(self, at: Int) -> Bool { @least <= at <= @most }
+
+pub spec fn Echo.is_at(self, at: Int) -> Bool { @least == at and @most == at }
+
+pub spec fn Echo.quotes(self, text: [u8]) -> Bool {
+  any at in 0..=@size { appears_at(@command(), text, at) }
+}
+
+// The text starts with the command's bytes from `from` to `to`.
+pub spec fn Echo.is_shown(self, text: [u8], from: Int, to: Int) -> Bool {
+  opaque
+
+  claim if result { 0 <= from <= to <= @size and to - from <= text.size }
+
+  0 <= from <= to <= @size and appears_at(text, @command()[from..to], 0)
+}
+
+// The line's start, up to `end`, can't be taken for a part of the command or of a notice.
+pub spec fn Echo.is_clear_prompt(self, line: [u8], end: Int, notices: Patterns) -> Bool {
+  0 <= end <= line.size
+    and not @quotes(line[..end])
+    and every at in 0..end { not notices.begins(line[at..]) }
+}
+
+// A text that shows those bytes has been read as it should be. `is_exact` says that the echo was
+// known to be at `from`.
+pub spec fn Echo.has_read(
+  self,
+  earlier: Echo,
+  reading: Reading?,
+  text: [u8],
+  from: Int,
+  to: Int,
+  is_exact: Bool,
+  notices: Patterns,
+) -> Bool {
+  if not earlier.is_shown(text, from, to) { return false }
+  rest = text[to - from..]
+  if rest.size == 0 {
+    if to == earlier.size { return reading is some(:complete) }
+    if is_exact {
+      return reading is some(:partial) and @is_at(to) and @is_notice_due
+    }
+
+    return reading is some(:partial) or reading is some(:complete)
+  }
+
+  if not notices.begins(rest) or earlier.quotes(text) or (earlier.is_notice_due and from < to) {
+    return true
+  }
+
+  reading is some(:interrupted(size))
+    and 1 <= size <= text.size
+    and notices.begins(text[text.size - size..])
+    and @may_be_at(to)
+    and not @is_notice_due
+    and (not earlier.is_notice_due or (size == text.size and (@is_at(to) or not is_exact)))
 }

@@ -1,5 +1,6 @@
 // This file is only here for its proofs. The handler does nothing, so they're about the session.
 
+import ./proved_echoes
 import ./proved_events
 import ./switch_console { SendOptions, Session }
 
@@ -41,6 +42,12 @@ pub fn send_anything(edit session: Session, command: [u8], options: SendOptions)
   // A second command can't be sent until the first has ended.
   claim if not (old session).is_ready() { fails }
   claim if succeeds { not session.is_ready() } else { identical(session, old session) }
+
+  // A ready session takes any command that fits on a line.
+  claim succeeds
+    == ((old session).is_ready()
+      and command.trim_start().size <= 256
+      and every byte in command { byte >= ' ' and byte != 0x7f })
 
   session.send(command, _ => {}, options)
 }

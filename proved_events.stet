@@ -20,7 +20,7 @@ pub data Inbox {
   readies: Int = 0,
 }
 
-fn Inbox.add(edit self, event: Event) {
+pub fn Inbox.add(edit self, event: Event) {
   match event {
     :keys(keys) => @keys.extend(keys)
     :reply(piece) => piece.append_to(edit @reply)

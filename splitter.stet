@@ -173,6 +173,12 @@ fn Splitter.take_echo<E>(
   }
 
   typed = if split is some((_, rest)) { rest.trim_start() } else { piece.text }
+
+  // This lets the claims of `Echo.read` apply to what follows the prompt.
+  prove if split is some((_, rest)) and (rest.size == 0 or rest[0] > ' ') {
+    typed == piece.text[prompts.shown_end(piece.text)..]
+  }
+
   match @echo.read(piece.text, typed, notices) {
     some(:complete) => @finish_echo(emit)
     some(:partial) => if not typed.is_empty() { @is_cut_short = true }

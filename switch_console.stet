@@ -178,6 +178,9 @@ pub fn Session.send<E>(
   handle: fn(Event) fails E,
   options: SendOptions = SendOptions {},
 ) fails SendError | E {
+  // The claims in proved_echoes.stet go on from here.
+  claim if succeeds { @splitter.awaits_echo(command.trim_start()) }
+
   if not @is_ready() { fail SendError.not_ready }
 
   // A line break would start a second command, whose reply would be taken for the next one's.
