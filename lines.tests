@@ -28,6 +28,7 @@ test lines_of {
   "\u{8}a\r\u{8}\n"                => "a$"
   "\u{1b}[1;31mred\u{1b}(B\u{1b}7" => "red"
   "a\u{1b}[1\r\nb"                 => "a$b"
+  "  \u{1b}[Db\r\n"                => "  b$"
   "café\r\n"                       => "café$"
 }
 
@@ -42,6 +43,7 @@ test "a line that's too long for the buffer comes in pieces" {
   full = "x".repeat(capacity)
   expect lines_of("{full}\r\n") == "{full}$"
   expect lines_of("{full}{full}y\r\n") == "{full}|{full}|y$"
+  expect lines_of("{full} \ry\r\n") == "{full}| $y$"
 }
 
 table Token | text: Str  | count: Size {

@@ -5,6 +5,7 @@ fn parts(line: Str) -> Text? {
 
 test parts {
   "sw1>"                      => "sw1>|sw1||"
+  "3750a#"                    => "3750a#|3750a||"
   "sw1#show clock"            => "sw1#|sw1||show clock"
   "ops@sw1.dc> show"          => "ops@sw1.dc>|ops@sw1.dc||show"
   "sw1(conf-if-te-1/0/1)# "   => "sw1(conf-if-te-1/0/1)#|sw1|(conf-if-te-1/0/1)|"

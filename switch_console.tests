@@ -102,12 +102,42 @@ test "a line that starts with the prompt and goes on is part of the reply" {
     == ["reply sw1#reload", "reply sw1# ", "reply end", "ready sw1#"]
 }
 
+test "lines that were held back stay in the reply, in order" {
+  expect after_echo("sw1#show\r\n\r\nsw1#\r\nsw1>\r\n\r\nsw1#\r\n{link_down}\r\n") == [
+    "reply sw1#show",
+    "reply ",
+    "reply sw1#",
+    "reply sw1>",
+    "reply ",
+    "ready sw1#",
+    "notice {link_down}",
+  ]
+}
+
+test "a pause in the line break after a prompt-like line doesn't end the reply" {
+  expect after_echo("sw1#\r") == []
+}
+
 test "another name doesn't end a reply, unless the command may lead to one" {
   expect after_echo("sw2#") == []
   hop = Step.sends_with("ssh sw2", SendOptions { may_rename: true })
   steps: List<Step> = [hop, :pauses, :prints("ssh sw2\r\nsw2>"), :pauses]
   expect events(steps + [:sends("x"), :prints("x\r\nsw1#"), :pauses])
     == ["echo ssh sw2", "ready sw2>", "echo x"]
+}
+
+test "a command's options end with its reply" {
+  send = Step.sends_with("x", SendOptions { may_rename: true, quotes_notices: true })
+  var session = ready_session()
+  steps: List<Step> = [
+    send,
+    :prints("x\r\nsw1#"),
+    :pauses,
+    :prints("\r\n{link_down}\r\nPort#"),
+    :pauses,
+  ]
+  expect play(edit session, steps, 5) == ["echo x", "ready sw1#", "notice {link_down}"]
+  expect session.prompt() == "sw1#".bytes
 }
 
 test "the prompt is followed through modes and a rename" {
@@ -134,6 +164,11 @@ test "ready comes once, however often the console pauses or repeats its prompt" 
 test "a damaged echo is reported, and what follows isn't taken for the reply" {
   expect events([:sends("show"), :prints("shzw\r\n% Invalid input\r\nsw1#"), :pauses])
     == ["other sw1#shzw", "other % Invalid input", "echo missed", "ready sw1#"]
+}
+
+test "a damaged echo doesn't end the next command before its own echo" {
+  steps: List<Step> = [:sends("show"), :prints("{each("shzw", "sho")}\r\nsw1#"), :pauses]
+  expect events(steps + [:sends("x"), :pauses, :prints("x\r\n")]) == events(steps) + ["echo x"]
 }
 
 test "a question can be read, and is left for the caller to answer" {
@@ -183,6 +218,12 @@ test "a paging prompt is answered without waiting, and not again when it's redra
 
 test "a page of blank lines is still a page" {
   expect after_echo("a\r\n{more}{erase}\r\n{more}").count(entry => entry == "keys ' '") == 2
+}
+
+test "a reply that ends at a paging prompt doesn't use up the next one's answer" {
+  steps: List<Step> = [:sends("show"), :prints("show\r\n{more}{erase}sw1#"), :pauses]
+  expect events(steps) == ["echo show", "keys ' '", "ready sw1#"]
+  expect events(steps + steps) == events(steps).repeat(2)
 }
 
 test "a paging prompt's words in the middle of a line are only text" {
@@ -264,6 +305,12 @@ test "a paging prompt that's redrawn after a notice isn't answered again" {
   notice = "{each("", erase[..])}{each("", "\r\n")}{link_down}\r\n"
   expect after_echo("a\r\n{more}{notice}{more}{notice}{more}").count(entry => entry == "keys ' '")
     == 1
+}
+
+test "a paging prompt that wasn't erased is only redrawn, however many notices come" {
+  notices = "{link_down}\r\n".repeat(each(2, 5))
+  log = after_echo("a\r\n{more}{erase}b\r\n{more}\r\n{notices}{more}")
+  expect log.count(entry => entry == "keys ' '") == 2
 }
 
 test "a paging prompt that a notice follows is left out of the reply" {
@@ -350,6 +397,17 @@ test "a notice in an unknown form doesn't stop an echo from being recognized" {
     == ["other -Traceback= 1A2B", "echo show", "reply ok"]
 }
 
+test "an echo goes on past a bare redrawn prompt, or past a notice in an unknown form" {
+  between = each("{link_down}\r\nsw1#\r\n{link_down}\r\no", "-Traceback= 1A2B\r\no{link_down}\r\n")
+  log = events([:sends("show"), :prints("sh\r\n{between}w\r\nok\r\n")])
+  expect log[1..] == ["notice {link_down}", "echo show", "reply ok"]
+}
+
+test "an echo that repeats a letter after a notice is reported" {
+  expect events([:sends("show"), :prints("sho{link_down}\r\now\r\nsw1#"), :pauses])
+    == ["notice {link_down}", "other ow", "echo missed", "ready sw1#"]
+}
+
 test "an echo that lost its end is reported" {
   expect events([:sends("show"), :prints("sho\r\nsw1#"), :pauses]) == ["echo missed", "ready sw1#"]
 }
@@ -358,6 +416,16 @@ test "an echo that scrolls sideways is recognized" {
   scroll = "\u{8}".repeat(9) + "$on to   " + "\u{8}".repeat(3)
   expect events([:sends("description to core"), :prints("descripti{scroll} core\r\n")])
     == ["echo description to core"]
+}
+
+test "an echo that scrolls sideways and loses its end is reported" {
+  var session = ready_session()
+  session.closes_notices = each(true, false)
+  shown = each("$", "$on to")
+  log = events_from(session, [:sends("description to core"), :prints("{shown}\r\nsw1#"), :pauses])
+  is_followed = shown != "$" and not session.closes_notices
+  expect log[..log.size - 2] == if is_followed { [] } else { ["other sw1#{shown}"] }
+  expect log.last_items(2) == ["echo missed", "ready sw1#"]
 }
 
 test "an empty command gets a new prompt" {
@@ -660,4 +728,36 @@ test "Enter brings back a prompt that was joined onto an open notice" {
   expect not session.is_ready() and session.unfinished_line() == "{config}sw1#"
   expect events_from(session, [:prints("\r\nsw1#"), :pauses])
     == ["notice {config}sw1#", "ready sw1#"]
+}
+
+test "after a damaged echo, open notices and the lines around them stay whole" {
+  output = "nx\r\nsw1#\r\n% Invalid\r\n{link}{more}{erase}sw1#\r\n{link}\r\n"
+  expect open_events([:sends("no"), :prints(output)]).join(", ")
+    == "other sw1#nx, other sw1#, other % Invalid, notice {link}, keys ' ', echo missed, "
+      + "ready sw1#, notice {link}"
+
+  // The paging prompt's last space could pass for the command's next byte.
+  expect open_events([:sends("no ip"), :prints("no\r\n?\r\n{link}{more}{erase}")])
+    == ["other ?", "notice {link}", "keys ' '"]
+}
+
+test "the command takes no letter from where a long open notice is divided" {
+  notice = link.pad_end(600, 's') + "."
+  expect whole_lines(show_vlan("\r\n{notice}show vlan\r\n10 storage\r\nsw1#"))
+    == ["notice {notice}"] + vlan_events
+}
+
+test "a command that quotes notices still has an open one taken out of its echo" {
+  send = Step.sends_with("show logging", SendOptions { quotes_notices: true })
+  expect open_events([send, :prints("show\r\n{config} logging\r\na\r\n\r\n{link}\r\n")])
+    == ["notice {config}", "echo show logging", "reply a", "reply ", "reply {link}"]
+}
+
+test "an idle console gets no key for an open notice that ends like a paging prompt" {
+  expect open_events([:prints("\r\n{link}\r\n{link}{more}"), :pauses])
+    == ["notice {link}", "notice {link}{more}…"]
+}
+
+test "clearing the rest of an open notice's line doesn't end it" {
+  expect show_vlan("show vlan\r\n{link}\u{1b}[Ksw1#") == ["echo show vlan"]
 }
