@@ -175,16 +175,16 @@ inline fn LineReader.read_text<E>(
     @size += count
     @cursor = proof_only(@cursor.after_text(rest[..count]))
     rest = rest[count..]
-    if @starts_line {
-      found = @skip_pagers(pagers)
-      if not closes_notices { @has_open_notice = notices.matches(@unfinished()) }
-      for _ in 0..found { visit(:pager) }
+    if @starts_line and pagers.matches(@unfinished()) {
+      for _ in 0..@skip_pagers(pagers) { visit(:pager) }
     }
+
+    if not closes_notices and @starts_line { @has_open_notice = notices.matches(@unfinished()) }
   }
 }
 
 // Takes any paging prompts off the start of the text, and returns how many there were.
-inline fn LineReader.skip_pagers(edit self, pagers: Patterns) -> Size {
+fn LineReader.skip_pagers(edit self, pagers: Patterns) -> Size {
   claim result == count_pagers((old self).unfinished(), pagers)
   claim @unfinished() == without_pagers((old self).unfinished(), pagers)
   claim not pagers.begins(@unfinished()) and @has_only_skipped(old self, result, pagers)

@@ -95,7 +95,7 @@ fn Patterns.run(self, text: [u8]) -> Size? {
   none
 }
 
-pub fn Patterns.matches(self, text: [u8]) -> Bool { @match_size(text) is not none }
+pub inline fn Patterns.matches(self, text: [u8]) -> Bool { @match_size(text) is not none }
 
 // These two are `match_size` and `matches` for claims. They follow the same method, so they only
 // give proofs a name for what's found. That it's what the patterns say is tested.

@@ -255,7 +255,7 @@ fn Splitter.expects_quotes(self) -> Bool {
 
 // If a line shows the prompt and the command again after a notice, returns the rest of the line,
 // which is empty or another notice.
-fn Splitter.after_redraw(self, line: [u8], notices: Patterns) -> [u8]? {
+inline fn Splitter.after_redraw(self, line: [u8], notices: Patterns) -> [u8]? {
   from line
 
   if @phase is not :interrupted or @held_prompt is not none or @echo.command().is_empty() {
@@ -267,7 +267,7 @@ fn Splitter.after_redraw(self, line: [u8], notices: Patterns) -> [u8]? {
   if rest.is_empty() or notices.matches(rest) { rest } else { none }
 }
 
-fn Splitter.take_line<E>(edit self, piece: Piece, notices: Patterns, emit: fn(Event) fails E)
+inline fn Splitter.take_line<E>(edit self, piece: Piece, notices: Patterns, emit: fn(Event) fails E)
     fails E {
   if is_line_end(piece.text, piece) {
     @hold_blank(emit)
