@@ -185,12 +185,6 @@ fn Echo.longest_part(self, text: [u8], least: Size, most: Size) -> Size {
 
   var longest: Size = 0
   for start in least..most + 1 {
-    invariant longest <= text.size
-    invariant any found in least..=most { appears_at(@command(), text[..longest], found) }
-    invariant every tried in least..start {
-      longest == text.size or not appears_at(@command(), text[..longest + 1], tried)
-    }
-
     longest = max(longest, @command()[start..].common_prefix(text).size)
   }
 

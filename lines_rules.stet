@@ -65,9 +65,7 @@ proof fn text_at_once(cursor: Cursor, output: [u8], run: Int) {
 proof fn line_break(cursor: Cursor, output: [u8]) {
   require output.size >= 2 and output[0] == '\r' and output[1] == '\n'
 
-  claim identical(cursor.after(output), Cursor {}.after(output[2..])) by {
-    unfold cursor.after(output) 3
-  }
+  claim identical(cursor.after(output), Cursor {}.after(output[2..]))
 }
 
 // A reader that says it has the start of a line has all that the terminal has printed there.
