@@ -184,7 +184,7 @@ fn Echo.longest_part(self, text: [u8], least: Size, most: Size) -> Size {
   }
 
   var longest: Size = 0
-  for start in least..most + 1 {
+  for start in least..=most {
     longest = max(longest, @command()[start..].common_prefix(text).size)
   }
 

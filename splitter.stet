@@ -159,6 +159,8 @@ fn Splitter.take_echo<E>(
   closes_notices: Bool,
   emit: fn(Event) fails E,
 ) fails E {
+  claim if succeeds { @holds_just(piece, old self) } else { @holds_no_more(old self) }
+
   if @held_prompt is not none and is_line_end(piece.text, piece) { return @hold_blank(emit) }
   @release(emit)
   split = @split_prompt(piece.text)
@@ -269,6 +271,8 @@ inline fn Splitter.after_redraw(self, line: [u8], notices: Patterns) -> [u8]? {
 
 inline fn Splitter.take_line<E>(edit self, piece: Piece, notices: Patterns, emit: fn(Event) fails E)
     fails E {
+  claim if succeeds { @holds_just(piece, old self) } else { @holds_no_more(old self) }
+
   if is_line_end(piece.text, piece) {
     @hold_blank(emit)
   } else if @after_redraw(piece.text, notices) is some(rest) {

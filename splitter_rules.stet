@@ -64,6 +64,30 @@ pub spec fn Splitter.holds_only_latest(self) -> Bool {
     and (not @holds_blank or is_blank_line(@lines[at + 1]))
 }
 
+// If a prompt is held after this line, then the line is that prompt, or the first blank one after
+// it.
+spec fn Splitter.holds_just(self, piece: Piece, earlier: Splitter) -> Bool {
+  if not identical(@lines, earlier.lines) { return false }
+  held = @held_prompt else return true
+  piece.ends_line
+    and identical(@expected(), earlier.expected())
+    and if @holds_blank {
+      piece.text.size == 0
+        and not earlier.holds_blank
+        and identical(@held_prompt, earlier.held_prompt)
+    } else {
+      piece.text == held.as_shown() and is_bare_prompt(piece.text, @expected())
+    }
+}
+
+spec fn Splitter.holds_no_more(self, earlier: Splitter) -> Bool {
+  @held_prompt is none
+    or (identical(@held_prompt, earlier.held_prompt)
+      and @holds_blank == earlier.holds_blank
+      and identical(@lines, earlier.lines)
+      and identical(@expected(), earlier.expected()))
+}
+
 // If the reply has ended since `earlier`, one of the new lines is a notice straight after the
 // prompt.
 pub spec fn Splitter.ends_only_at_notice(self, earlier: Splitter, notices: Patterns) -> Bool {
