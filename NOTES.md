@@ -1,7 +1,12 @@
 # Notes
 
 ## Open questions
-Both are about a console that leaves its notices open (`closes_notices: false`).
+- **In a configuration mode, is `to-sw1(config)#` a renamed switch, or `sw1(config)#` in the middle
+  of a line?** Rule 1 wins unless the command has that name in it. So if someone else gives the
+  switch a name that ends with its old one, the session stays unready. A line with any other name in
+  the same mode, such as `sw2(config)#`, still counts as a prompt.
+
+The other two are about a console that leaves its notices open (`closes_notices: false`).
 - **Is a paging prompt that's joined onto a notice answered?** It is, by rule 2, if it ends the
   notice's line at a pause, an erasure or a line break, and it's left out of the notice. So a notice
   in a reply that itself stops at `--More--` loses those words, and gets a spare space.
@@ -24,7 +29,8 @@ Both are about a console that leaves its notices open (`closes_notices: false`).
 ## Other rules
 - Consoles are in the style of Cisco IOS. A notice inside a prompt or a paging prompt isn't handled.
 - Prompt-like text at the start of a line is a prompt only if the console pauses there, or a notice
-  comes straight after it.
+  comes straight after it, with at most one blank line between them. What follows a paging prompt
+  counts as the start of its line.
 - A paging prompt that follows nothing but notices is a redraw, unless the one before was erased and
   several notices came, which makes them a page of the log. So to get through a log on a console
   that never erases, or with pages of one line, set `quotes_notices`. With that option every line
@@ -44,7 +50,9 @@ Both are about a console that leaves its notices open (`closes_notices: false`).
   is usually at the colon after its tag. A pause before that gives nothing yet.
 - An echo that's joined onto anything but a known notice is missed. If a damaged one is joined onto
   a notice, its letters stay in the notice.
-- If an echo stops at a `.` or `*` and a timestamp follows at once, the notice gets that byte too.
+- If an echo stops at a `.` or `*` and a timestamp follows at once, the notice gets that byte too. If
+  a notice with no line break before it starts with the command's next word, as `2027 Jan …` may,
+  it can lose that word. The command is recognized either way.
 - One blank line just before a notice belongs to the notice. Blank lines at the start of a reply, or
   outside of one, are dropped.
 - A line of over 512 bytes comes in pieces, and is judged by its first.

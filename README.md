@@ -94,21 +94,56 @@ bench/main.stet has 10,000 sessions take turns on one core, in 12 MB. On a share
 1.2 to 2 GB/s in chunks of 4 KB, about 0.9 GB/s in chunks of 64 bytes, and 30 MB/s byte by byte.
 
 ## What's proved
-- `feed`, `pause` and `send` always end, never panic and never allocate, whatever the console prints.
-  That leaves out your handler.
-- A pause ends a reply only if the current line is one word that ends at its only `#` or `>`, and
-  perhaps a space. Finding where that line starts is only tested. With `closes_notices: false` it
-  may also end one in a notice, but only while the session is holding a prompt. That this was a bare
-  prompt just before the notice is only tested.
-- `send` is refused unless the session is ready, a refusal changes nothing, and after a command is
-  sent the session isn't ready.
+In all of this, a notice or a paging prompt is whatever the dialect's matchers find. The claims are
+in switch_console.stet and the proved*.stet files, and their terms are in the *_rules.stet files.
+
+**When a reply ends.** This holds for any output in any chunks, as long as your handler succeeds.
+- `pause` ends a reply only if the line is just a prompt, and perhaps a space. Once the command has
+  been echoed, such a pause does end it.
+- Otherwise `feed` or `pause` ends one only at a notice that comes straight after a prompt: on its
+  line, or after a line that's just the prompt and at most one blank one. For `pause`, that has to
+  be an open notice.
+- That prompt has the learned name, or a new one that NOTES.md allows. With `may_rename`, and for a
+  session's first prompt, any name will do.
+- That line is whole. It has all the text since the last line feed, or since the cursor last moved
+  back, apart from paging prompts at its start.
+- Each line or pause gives `ready` once if it ends a reply, and otherwise not at all.
+
+**Paging prompts**
+- A line's text never starts with a paging prompt, and reading a line or a paging prompt adds
+  nothing to the reply but such text. Leaving out one that ends an open notice is only tested.
+- After the echo, a paging prompt that follows a line of text gets one space. If it's drawn again,
+  at once or after one notice, it gets none.
+- A line gets a key only if it's an open notice that ends with a paging prompt, and then one space.
+- The reader counts each paging prompt that it takes out. That it reports each of them, and so the
+  number of keys for a whole reply, is only tested.
+
+**Interrupted echoes.** These are proved a line at a time, and each leaves what the next one needs,
+so they cover any number of notices at any bytes.
+- A notice in an echo is given as a notice, none of the line is given as reply or other text, and
+  the command's last part gives `echo`. The console may go on where it was, or redraw.
+- A closed notice comes exactly, if it had a line break first or could start at no other byte.
+- Each byte on an open notice's line goes to the notice or to the command. The notice comes exactly
+  if the command doesn't have its last letter, and has taken none from an earlier notice.
+- They leave out a line of over 512 bytes, an open notice that a pause divides, an echo that's
+  scrolled or damaged, a command that starts with `$`, a command that holds the prompt or a
+  notice's whole line, and a prompt in which a notice could start. They also leave out a console
+  that breaks the line before only some of the notices in one echo.
+
+**Safety**
+- `feed`, `pause` and `send` always end, never panic and never allocate, whatever the console
+  prints. That leaves out your handler.
+- `send` takes a command just when the session is ready and the command is valid. A refusal changes
+  nothing, and after a command is sent the session isn't ready.
 
 ## What's only tested
-- That a real prompt does end a reply, once, in every mode, and that no prompt-like text in the
-  middle of a line does so during `feed`.
-- That each paging prompt is answered once and left out, and that notices come separately, even at
-  any byte of an echo. Generated conversations are compared with the simulator's own record, on
-  both kinds of console.
+- That a reply has every one of its lines, in order, and that erasing a paging prompt costs none.
+- That a prompt which a notice follows does end a reply, and is learned.
+- Whole conversations, which are generated and compared with the simulator's own record, on both
+  kinds of console. That covers every echo, reply, notice and prompt, and the number of pages.
+- Long notices in an echo, notices with and without line breaks in one echo, scrolled and damaged
+  echoes, a command that quotes the prompt or a notice, and one that's redrawn after a whole echo.
 - That a pause or an erasure takes nothing from an open notice, and puts none of it in a reply.
 - That the events are the same however the output is cut into chunks, also for noise.
-- That the bit-parallel matchers agree with a plain backtracking one.
+- That the bit-parallel matchers agree with a plain backtracking one, and that the standard
+  patterns find the usual paging prompts and notices.
