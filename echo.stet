@@ -78,11 +78,7 @@ pub fn Echo.read_end(edit self, line: [u8]) -> Size {
   claim result <= line.size
 
   var count = min(@size - @most, line.size)
-  while count > 0 and not line.ends_with(@command()[@most..@most + count]) {
-    invariant every end in @most + count + 1..=@size { not line.ends_with(@command()[@most..end]) }
-
-    count -= 1
-  }
+  while count > 0 and not line.ends_with(@command()[@most..@most + count]) { count -= 1 }
 
   @most += count
   @least = @most
