@@ -159,7 +159,10 @@ fn Splitter.take_echo<E>(
   closes_notices: Bool,
   emit: fn(Event) fails E,
 ) fails E {
+  proved require @is_echoing()
+
   claim if succeeds { @holds_just(piece, old self) } else { @holds_no_more(old self) }
+  claim if succeeds { @ends_just_at(piece.text, old self, notices) }
 
   if @held_prompt is not none and is_line_end(piece.text, piece) { return @hold_blank(emit) }
   @release(emit)
@@ -272,6 +275,7 @@ inline fn Splitter.after_redraw(self, line: [u8], notices: Patterns) -> [u8]? {
 inline fn Splitter.take_line<E>(edit self, piece: Piece, notices: Patterns, emit: fn(Event) fails E)
     fails E {
   claim if succeeds { @holds_just(piece, old self) } else { @holds_no_more(old self) }
+  claim if succeeds { @ends_just_at(piece.text, old self, notices) }
 
   if is_line_end(piece.text, piece) {
     @hold_blank(emit)

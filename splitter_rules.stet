@@ -88,6 +88,14 @@ spec fn Splitter.holds_no_more(self, earlier: Splitter) -> Bool {
       and identical(@expected(), earlier.expected()))
 }
 
+// If this line has ended the reply, it's a notice after a prompt that was held or is on the line.
+spec fn Splitter.ends_just_at(self, text: [u8], earlier: Splitter, notices: Patterns) -> Bool {
+  if earlier.is_idle() { return @is_idle() }
+  if not @is_idle() { return identical(@expected(), earlier.expected()) }
+  is_prompt_and_notice(text, earlier.expected(), notices)
+    or (earlier.held_prompt is not none and notices.begins(text))
+}
+
 // If the reply has ended since `earlier`, one of the new lines is a notice straight after the
 // prompt.
 pub spec fn Splitter.ends_only_at_notice(self, earlier: Splitter, notices: Patterns) -> Bool {
