@@ -90,14 +90,14 @@ pub inline fn LineReader.read<E>(
   closes_notices: Bool,
   visit: fn(Found) fails E,
 ) fails E {
-  proved require @has_whole_line() and @is_marked(pagers, notices)
-
+  // This isn't a `proved require`, since every importer would have to prove that for its handler.
+  spec was_sound = @has_whole_line() and @is_marked(pagers, notices)
   spec end = @cursor.after(chunk)
   var rest = chunk
   while not rest.is_empty() {
     decreases rest.size
-    invariant @is_marked(pagers, notices)
-    invariant @has_whole_line() and identical(@cursor.after(rest), end)
+    invariant if was_sound { @is_marked(pagers, notices) }
+    invariant if was_sound { @has_whole_line() and identical(@cursor.after(rest), end) }
 
     if controls.has(rest[0]) {
       @read_control(rest[0], visit)
@@ -152,8 +152,7 @@ inline fn LineReader.read_text<E>(
   closes_notices: Bool,
   visit: fn(Found) fails E,
 ) fails E {
-  proved require @has_whole_line() and @is_marked(pagers, notices) and @sequence is :outside
-
+  spec was_sound = @has_whole_line() and @is_marked(pagers, notices) and @sequence is :outside
   spec end = @cursor.after_text(text)
   if @has_returned {
     if @has_open_notice or @is_blank() { @erase(visit) } else { @hand_over(true, visit) }
@@ -163,11 +162,13 @@ inline fn LineReader.read_text<E>(
   var rest = text
   while not rest.is_empty() {
     decreases rest.size
-    invariant @is_marked(pagers, notices)
-    invariant @has_whole_line()
-      and not @cursor.has_returned
-      and @sequence is :outside
-      and identical(@cursor.after_text(rest), end)
+    invariant if was_sound { @is_marked(pagers, notices) }
+    invariant if was_sound {
+      @has_whole_line()
+        and not @cursor.has_returned
+        and @sequence is :outside
+        and identical(@cursor.after_text(rest), end)
+    }
 
     if @size == capacity { @make_room(visit) }
     count = min(rest.size, capacity - @size)

@@ -51,11 +51,13 @@ spec fn Cursor.after_text(self, text: [u8]) -> Cursor {
 }
 
 proof fn text_at_once(cursor: Cursor, output: [u8], run: Int) {
-  require 1 <= run <= output.size and cursor.sequence is :outside
+  require 1 <= run <= output.size
   require every at in 0..run { not is_control(output[at]) }
   decreases run
 
-  claim identical(cursor.after(output), cursor.after_text(output[..run]).after(output[run..]))
+  claim if cursor.sequence is :outside {
+    identical(cursor.after(output), cursor.after_text(output[..run]).after(output[run..]))
+  }
 
   if run > 1 {
     text_at_once(cursor.after_byte(output[0]), output[1..], run - 1)

@@ -159,10 +159,8 @@ fn Splitter.take_echo<E>(
   closes_notices: Bool,
   emit: fn(Event) fails E,
 ) fails E {
-  proved require @is_echoing()
-
   claim if succeeds { @holds_just(piece, old self) } else { @holds_no_more(old self) }
-  claim if succeeds { @ends_just_at(piece.text, old self, notices) }
+  claim if succeeds and (old self).is_echoing() { @ends_just_at(piece.text, old self, notices) }
 
   if @held_prompt is not none and is_line_end(piece.text, piece) { return @hold_blank(emit) }
   @release(emit)
@@ -233,6 +231,9 @@ fn Splitter.take_open_notice<E>(
   emit: fn(Event) fails E,
 ) fails E {
   require pager_size <= segment.text.size
+
+  claim @holds_no_more(old self) and identical(@lines, old @lines)
+  claim if succeeds and segment.starts_line { @held_prompt is none }
 
   has_echo = @phase is :echoing and @held_prompt is none and segment.ends_line and pager_size == 0
   end = segment.text.size - if has_echo { @echo.read_end(segment.text) } else { pager_size }
