@@ -418,6 +418,15 @@ test "an echo that scrolls sideways is recognized" {
     == ["echo description to core"]
 }
 
+test "a notice may interrupt an echo that has scrolled sideways" {
+  command = "description to core"
+  (shown, rest) = each(("$on to", " core"), ("$on to core", ""))
+  output = "descripti{"\u{8}".repeat(9)}{shown}{interruption(link_down, shown)}{rest}"
+  log = events([:sends(command), :prints("{output}\r\nok\r\nsw1#"), :pauses])
+  expect log[..2].sorted() == ["echo {command}", "notice {link_down}"]
+  expect log[2..] == ["reply ok", "ready sw1#"]
+}
+
 test "an echo that scrolls sideways and loses its end is reported" {
   var session = ready_session()
   session.closes_notices = each(true, false)
@@ -707,6 +716,15 @@ test "an open notice may interrupt an echo that scrolls sideways, at any key" {
   log = open_events([:sends("description to core"), :prints(output)])
   expect log[..2].sorted() == ["echo description to core", "notice {link}."]
   expect log[2..] == ["reply ok"]
+}
+
+test "an echo that scrolls after an open notice has finished it isn't part of the reply" {
+  // The last key is on the notice's line, or else the notice's own "n" passes for it.
+  last = each("n", "", "\r\n{config}n")
+  output = "description dow\r\n{link}{last}{"\u{8}".repeat(16)}$on down\r\nok\r\nsw1#"
+  log = open_events([:sends("description down"), :prints(output), :pauses])
+  expect log.filter(entry => not entry.starts_with("notice"))
+    == ["echo description down", "reply ok", "ready sw1#"]
 }
 
 test "a prompt that's joined onto an open notice never ends a reply, wherever that's divided" {
