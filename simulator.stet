@@ -21,7 +21,12 @@ pub data Habits {
   closes_notices: Bool = true,
   // The last word of each notice.
   link_state: Text = "down",
-} where page_lines >= 1
+  // When a command has filled this many columns, it scrolls sideways. By default none does.
+  echo_columns: Int = 512,
+} where page_lines >= 1 and echo_columns >= 12
+
+// How many columns a command moves when it scrolls.
+const scroll_columns = 5
 
 pub type Switch {
   habits: Habits,
@@ -33,6 +38,8 @@ pub type Switch {
   // The line that the cursor is on, and the command that's being typed.
   screen_line: Text = "",
   typed: List<u8> = [],
+  // How many of its bytes have scrolled out of sight.
+  hidden: Size = 0,
   // How many lines of the reply have been printed.
   printed: Size = 0,
   pub readonly reply: List<Text> = [],
@@ -64,11 +71,13 @@ pub fn Switch.write(edit self, keys: [u8]) {
     } else if key == '\r' {
       @print_line("")
       @reply = @run(replace(edit @typed, []).utf8_lossy())
+      @hidden = 0
       @printed = 0
       @print_page()
     } else {
       @typed.push(key)
       @print("{Char(key)}")
+      if @typed.size - @hidden == @habits.echo_columns { @scroll() }
       @maybe_notify()
     }
   }
@@ -82,6 +91,16 @@ fn Switch.print(edit self, text: Str) {
 fn Switch.print_line(edit self, text: Str) {
   @output.add("{text}\r\n")
   @screen_line.clear()
+}
+
+// Goes back to the prompt, and shows the command's end with "$" in place of its first byte.
+fn Switch.scroll(edit self) {
+  @output.add("\u{8}".repeat(@habits.echo_columns))
+  @screen_line = @screen_line.first_bytes(max(@screen_line.size - @habits.echo_columns, 0))
+  @hidden += scroll_columns
+  @print("$")
+  for key in copy @typed[@hidden + 1..] { @print("{Char(key)}") }
+  @output.add(" ".repeat(scroll_columns) + "\u{8}".repeat(scroll_columns))
 }
 
 fn Switch.print_page(edit self) {

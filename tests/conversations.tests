@@ -179,3 +179,24 @@ test "every command works with every habit, in a storm of open notices" {
 
   converse(habits, Command.all, each(0..3))
 }
+
+type EchoColumns = Int where 12 <= it <= 40
+
+test "a script gets just what the switch meant, if its commands scroll sideways" (
+  commands: Commands,
+  notice_break: NoticeBreak,
+  redraws: Bool,
+  echo_columns: EchoColumns,
+  seed: u32,
+) {
+  habits = Habits {
+    closes_notices: each(true, false),
+    link_state: unmistakable,
+    notice_break,
+    redraws,
+    echo_columns,
+    notice_chance: [0.02, 0.2, 0.5][seed % 3],
+  }
+
+  converse(habits, commands, seed)
+}
