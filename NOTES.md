@@ -42,7 +42,7 @@ The other two are about a console that leaves its notices open (`closes_notices:
 - A command has at most 256 bytes and no control bytes. It's typed without its indentation.
 - A reply is only ever text that follows its command's echo. If the console returns to its prompt
   after other text instead, the caller gets `echo_missed` and then `ready`.
-- An echo that scrolled sideways, as `$` and the end of the command, counts as the echo.
+- An echo that scrolled sideways, as `$` and the latest part of the command, counts as the echo.
 - A paging prompt at the start of a line is answered with a space, without a pause. Elsewhere it
   counts only at the end of an open notice's line.
 - Outside an echo, a notice counts only at the start of a line, or after a prompt or paging prompt.

@@ -66,7 +66,7 @@ pub fn Echo.read(edit self, line: [u8], typed: [u8], notices: Patterns) -> Readi
   if @read_from(line, @least, @most, notices) is some(reading) { return reading }
   is_redrawn = typed.first() == @command().first()
   if is_redrawn and @read_from(typed, 0, 0, notices) is some(reading) { return reading }
-  if @is_scrolled(typed) { return :complete }
+  if @read_scrolled(typed, notices) is some(reading) { return reading }
   @read_from(typed, @least, @most, notices)
 }
 
@@ -85,29 +85,36 @@ pub fn Echo.read_end(edit self, line: [u8]) -> Size {
   count
 }
 
-// If this is a part of the command that has scrolled sideways, moves on to its end and returns
-// true.
-pub fn Echo.read_scrolled(edit self, typed: [u8]) -> Bool {
-  shown = typed.strip_prefix("$") else return false
-  if shown.is_empty() { return false }
-  start = @command().find_last_bytes(shown) else return false
-  @most = start + shown.size
-  @least = @most
-  true
-}
-
 pub fn Echo.is_complete(self) -> Bool { @least == @size }
 
 // If this is the whole command again, returns what follows it on the line.
 pub fn Echo.after_redraw(self, typed: [u8]) -> [u8]? {
   from typed
 
-  if @is_scrolled(typed) { typed[..0] } else { typed.strip_prefix(@command()) }
+  @after_scrolled(typed) else typed.strip_prefix(@command())
 }
 
-// IOS shows a command that's wider than the terminal as "$" and its end.
-fn Echo.is_scrolled(self, typed: [u8]) -> Bool {
-  typed.strip_prefix("$") is some(end) and not end.is_empty() and @command().ends_with(end)
+// If the text starts with a part of the command that has scrolled, returns what follows that.
+pub fn Echo.after_scrolled(self, text: [u8]) -> [u8]? {
+  from text
+
+  size = try @scrolled_size(text)
+  text[1 + size..]
+}
+
+// IOS shows a command that's wider than the terminal as "$" and its latest part. Returns the size
+// of that part.
+fn Echo.scrolled_size(self, text: [u8]) -> Size? {
+  size = @longest_part(try text.strip_prefix("$"), 0, @size)
+  if size > 0 { size } else { none }
+}
+
+// A part that has scrolled may be from wherever the command has those bytes.
+fn Echo.read_scrolled(edit self, typed: [u8], notices: Patterns) -> Reading? {
+  size = try @scrolled_size(typed)
+  part = typed[1..1 + size]
+  (first, last) = (try @command().find_bytes(part), try @command().find_last_bytes(part))
+  @read_from(typed[1..], first, last, notices)
 }
 
 // Reads text as the part of the command that starts somewhere from `least` to `most`.

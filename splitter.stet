@@ -13,7 +13,7 @@ type Phase =
   | idle
   | echoing      // A command has been sent.
   | echoed       // Its reply has no text yet.
-  | interrupted  // A notice came just after the echo, so the console may still redraw the command.
+  | interrupted  // A notice came as the echo ended, so the console may still redraw the command.
   | replying
 
 type Route = reply | notice | other
@@ -183,24 +183,21 @@ fn Splitter.take_echo<E>(
   }
 
   match @echo.read(piece.text, typed, notices) {
-    some(:complete) => @finish_echo(emit)
+    some(:complete) => @finish_echo(:echoed, emit)
     some(:partial) => if not typed.is_empty() { @is_cut_short = true }
     some(:interrupted(size)) => {
       @is_cut_short = false
       @take_notice(Piece { ..piece, text: piece.text.last_items(size) }, emit)
     }
-    none => if not closes_notices and @echo.read_scrolled(typed) {
-      // It won't be redrawn, so the rest comes after a notice.
-      @is_cut_short = true
-    } else {
+    none => {
       @has_strayed = true
       @deliver(:other, piece, emit)
     }
   }
 }
 
-fn Splitter.finish_echo<E>(edit self, emit: fn(Event) fails E) fails E {
-  @phase = :echoed
+fn Splitter.finish_echo<E>(edit self, next: Phase, emit: fn(Event) fails E) fails E {
+  @phase = next
   emit(:echo(@echo.command()))
 }
 
@@ -249,8 +246,9 @@ fn Splitter.take_open_notice<E>(
 
   if pager_size > 0 { @take_pager(emit) }
   if has_echo {
-    // The line break wasn't the notice's own, so it's Enter unless another notice follows.
-    if @echo.is_complete() { @finish_echo(emit) } else { @is_cut_short = true }
+    // The line break wasn't the notice's own, so it's Enter unless another notice follows or the
+    // command scrolls.
+    if @echo.is_complete() { @finish_echo(:interrupted, emit) } else { @is_cut_short = true }
   }
 }
 
@@ -259,8 +257,8 @@ fn Splitter.expects_quotes(self) -> Bool {
   @options.quotes_notices and @phase is not :echoing and @held_prompt is none
 }
 
-// If a line shows the prompt and the command again after a notice, returns the rest of the line,
-// which is empty or another notice.
+// If a line shows the command again after a notice, returns the rest of the line, which is empty or
+// another notice. A command that scrolls is shown again without the prompt.
 inline fn Splitter.after_redraw(self, line: [u8], notices: Patterns) -> [u8]? {
   from line
 
@@ -268,8 +266,12 @@ inline fn Splitter.after_redraw(self, line: [u8], notices: Patterns) -> [u8]? {
     return none
   }
 
-  (_, typed) = try @split_prompt(line)
-  rest = try @echo.after_redraw(typed.trim_start())
+  rest = if @split_prompt(line) is some((_, typed)) {
+    try @echo.after_redraw(typed.trim_start())
+  } else {
+    try @echo.after_scrolled(line)
+  }
+
   if rest.is_empty() or notices.matches(rest) { rest } else { none }
 }
 

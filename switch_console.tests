@@ -432,8 +432,7 @@ test "an echo that scrolls sideways and loses its end is reported" {
   session.closes_notices = each(true, false)
   shown = each("$", "$on to")
   log = events_from(session, [:sends("description to core"), :prints("{shown}\r\nsw1#"), :pauses])
-  is_followed = shown != "$" and not session.closes_notices
-  expect log[..log.size - 2] == if is_followed { [] } else { ["other sw1#{shown}"] }
+  expect log[..log.size - 2] == if shown == "$" { ["other sw1#$"] } else { [] }
   expect log.last_items(2) == ["echo missed", "ready sw1#"]
 }
 
