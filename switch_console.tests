@@ -97,6 +97,25 @@ test "a switch may be renamed to a name that ends with its old one" {
     == ["echo {command}", "ready dc-sw1(config)#"]
 }
 
+test "a switch may be renamed from a mode that the command leaves" {
+  (name, prompt) = each(
+    ("leaf9", "leaf9(config)#"),
+    ("dc-sw1", "dc-sw1(config)#"),
+    ("dc1-row07-rack12-leaf-a", "dc1-row07-rack12-lea(config)#"),
+  )
+
+  steps: List<Step> = [:sends("hostname {name}"), :prints("hostname {name}\r\n{prompt}"), :pauses]
+  expect events_from(ready_session("sw1(config-if)#"), steps)
+    == ["echo hostname {name}", "ready {prompt}"]
+}
+
+test "a command that only mentions a name doesn't make it a prompt's" {
+  command = "do show run | include to-sw1"
+  steps: List<Step> = [:sends(command), :prints("{command}\r\nto-sw1(config)#"), :pauses]
+  session = ready_session(each("sw1(config)#", "sw1(config-if)#"))
+  expect events_from(session, steps) == ["echo {command}"]
+}
+
 test "a line that starts with the prompt and goes on is part of the reply" {
   expect after_echo("sw1#reload\r\nsw1# \r\nend\r\nsw1#")
     == ["reply sw1#reload", "reply sw1# ", "reply end", "ready sw1#"]
