@@ -143,11 +143,15 @@ spec fn mode_of(text: [u8]) -> [u8] { text[name_end(text)..max(text.size - 1, 0)
 
 spec fn first_20(name: [u8]) -> [u8] { name[..min(name.size, 20)] }
 
+// The command is one word and then that name, which may be in quotes.
+spec fn asks_for(name: [u8], command: [u8]) -> Bool {
+  command.cut(' ').1 is some(rest) and first_20(rest.trim_chars(ascii_set(" \""))) == first_20(name)
+}
+
 spec fn may_follow(next: [u8], last: [u8], command: [u8]) -> Bool {
-  has_same_mode = mode_of(next).size > 0 and mode_of(next) == mode_of(last)
-  if next.size > last.size and without_mark(next).ends_with(without_mark(last)) {
-    has_same_mode and command.contains(name_of(next))
-  } else {
-    has_same_mode or first_20(name_of(next)) == first_20(name_of(last))
-  }
+  is_configuring = mode_of(next).size > 0 and mode_of(last).size > 0
+  if is_configuring and asks_for(name_of(next), command) { return true }
+  if next.size > last.size and without_mark(next).ends_with(without_mark(last)) { return false }
+  (is_configuring and mode_of(next) == mode_of(last))
+    or first_20(name_of(next)) == first_20(name_of(last))
 }

@@ -175,7 +175,10 @@ fn Switch.run(edit self, command: Str) -> List<Text> {
     ["configure", "terminal"] => @modes = ["config"]
     ["interface", _] if not @modes.is_empty() => @modes = ["config", "config-if"]
     ["description", ..] if @modes.size == 2 => {}
-    ["hostname", name] if @modes.size == 1 => @name = name
+    ["hostname", name] if not @modes.is_empty() => {
+      @name = name
+      @modes = ["config"]
+    }
     ["exit"] => _ = @modes.pop()
     ["end"] => @modes.clear()
     ["show", "interfaces", "status"] => return List.filled_by(48, index => @port_status(index + 1))
