@@ -2,7 +2,7 @@
 
 ## Open questions
 - **In a configuration mode, is `to-sw1(config)#` a renamed switch, or `sw1(config)#` in the middle
-  of a line?** Rule 1 wins unless the command has that name in it. So if someone else gives the
+  of a line?** Rule 1 wins unless the command asks for that name. So if someone else gives the
   switch a name that ends with its old one, the session stays unready. A line with any other name in
   the same mode, such as `sw2(config)#`, still counts as a prompt.
 
@@ -36,9 +36,10 @@ The other two are about a console that leaves its notices open (`closes_notices:
   that never erases, or with pages of one line, set `quotes_notices`. With that option every line
   counts as a page, so a redraw after a real notice gets a spare space.
 - A prompt is a name, any modes in parentheses, and `#` or `>`, in at most 128 bytes.
-- A new prompt has to keep the first 20 bytes of the name, or else keep a mode that it was in, as
-  after `hostname`. But the last prompt with other text before it, as in `to-sw1(config)#`, counts
-  only if it keeps its mode and the command has that new name in it.
+- A new prompt has to keep the first 20 bytes of the name, or else keep a mode that it was in. The
+  last prompt with other text before it, as in `to-sw1(config)#`, doesn't count. But from one
+  configuration mode to any, a name counts if the command is one word and that name, as
+  `hostname leaf9` is. So `no hostname` in a submode needs `may_rename`.
 - A command has at most 256 bytes and no control bytes. It's typed without its indentation.
 - A reply is only ever text that follows its command's echo. If the console returns to its prompt
   after other text instead, the caller gets `echo_missed` and then `ready`.

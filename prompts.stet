@@ -13,6 +13,9 @@ const name_bytes =
 
 const mode_bytes = ascii_set_where(c => c > ' ' and c < 0x7f and c != '#' and c != '>')
 
+// What may stand around a name in a command.
+const padding = ascii_set(" \"")
+
 pub type Prompt { buffer: [u8; max_size + 1], name_size: Size, size: Size, has_space: Bool }
   where name_size < size <= max_size
   claim is_prompt(@buffer[..@size]) and @name_size == name_end(@buffer[..@size])
@@ -57,21 +60,29 @@ fn parse(line: [u8], known: Prompt?, command: [u8]) -> (Prompt, [u8])? {
   (Prompt { buffer, name_size, size, has_space }, line[size + Int(has_space)..])
 }
 
-// A switch keeps its name as it changes mode, and keeps its mode as `hostname` renames it. `next`
-// is a name and its modes.
+// A switch keeps its name as it changes mode, and keeps its mode as someone renames it. A command
+// that renames it may leave a submode too. `next` is a name and its modes.
 fn Prompt.can_become(self, next: [u8], name_size: Size, command: [u8]) -> Bool {
   require name_size <= next.size
 
   (name, mode) = (next[..name_size], next[name_size..])
-  keeps_mode = not mode.is_empty() and mode == @mode()
+  is_configuring = not mode.is_empty() and not @mode().is_empty()
+  if is_configuring and is_argument(name, command) { return true }
 
-  // "to-sw1(config)#" is this prompt in the middle of a line, unless it's what was asked for.
-  if next.size >= @size and next.ends_with(@buffer[..@size - 1]) {
-    return keeps_mode and command.contains(name)
-  }
+  // "to-sw1(config)#" is this prompt in the middle of a line.
+  if next.size >= @size and next.ends_with(@buffer[..@size - 1]) { return false }
+  (is_configuring and mode == @mode()) or is_same_name(name, @name())
+}
 
-  keeps_mode
-    or name.first_items(significant_name_size) == @name().first_items(significant_name_size)
+fn is_argument(name: [u8], command: [u8]) -> Bool {
+  claim result == asks_for(name, command)
+
+  (_, rest) = command.cut(' ')
+  rest is some(argument) and is_same_name(argument.trim_chars(padding), name)
+}
+
+fn is_same_name(a: [u8], b: [u8]) -> Bool {
+  a.first_items(significant_name_size) == b.first_items(significant_name_size)
 }
 
 // Returns the whole prompt, without any space after it.
@@ -145,6 +156,7 @@ spec fn first_20(name: [u8]) -> [u8] { name[..min(name.size, 20)] }
 
 // The command is one word and then that name, which may be in quotes.
 spec fn asks_for(name: [u8], command: [u8]) -> Bool {
+  opaque
   command.cut(' ').1 is some(rest) and first_20(rest.trim_chars(ascii_set(" \""))) == first_20(name)
 }
 
