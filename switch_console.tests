@@ -185,6 +185,12 @@ test "a damaged echo is reported, and what follows isn't taken for the reply" {
     == ["other sw1#shzw", "other % Invalid input", "echo missed", "ready sw1#"]
 }
 
+test "a notice after the prompt doesn't hide that an echo lost its end" {
+  output = "no shutdow\r\nsw1#\r\n{link_down}\r\nsw1#"
+  expect events([:sends("no shutdown"), :prints(output), :pauses])
+    == ["notice {link_down}", "echo missed", "ready sw1#"]
+}
+
 test "a damaged echo doesn't end the next command before its own echo" {
   steps: List<Step> = [:sends("show"), :prints("{each("shzw", "sho")}\r\nsw1#"), :pauses]
   expect events(steps + [:sends("x"), :pauses, :prints("x\r\n")]) == events(steps) + ["echo x"]
