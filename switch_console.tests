@@ -191,6 +191,27 @@ test "a notice after the prompt doesn't hide that an echo lost its end" {
     == ["notice {link_down}", "echo missed", "ready sw1#"]
 }
 
+test "an echo that went wrong at any byte is reported, whatever notices follow the prompt" {
+  var session = ready_session()
+  session.closes_notices = each(true, false)
+  at = each(1..4)
+  echoed = "show"[..at] + each("", "z", "z{"show"[at..]}")
+  var output = "{echoed}\r\n{each("", "\r\n", "% Invalid\r\n")}sw1#"
+  count = each(0..=3)
+  for _ in 0..count {
+    output += if session.closes_notices {
+      "{each("", "\r\n", "\r\n\r\n")}{link_down}\r\nsw1#"
+    } else {
+      "\r\n{link_down}"
+    }
+  }
+
+  log = events_from(session, [:sends("show"), :prints(output), :pauses])
+  expect log.count(entry => entry.starts_with("notice {link_down}")) == count
+  expect log.filter(entry => not entry.starts_with("notice") and not entry.starts_with("other"))
+    == ["echo missed", "ready sw1#"]
+}
+
 test "a damaged echo doesn't end the next command before its own echo" {
   steps: List<Step> = [:sends("show"), :prints("{each("shzw", "sho")}\r\nsw1#"), :pauses]
   expect events(steps + [:sends("x"), :pauses, :prints("x\r\n")]) == events(steps) + ["echo x"]
