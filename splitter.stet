@@ -16,6 +16,12 @@ type Phase =
   | interrupted  // A notice came as the echo ended, so the console may still redraw the command.
   | replying
 
+// Whether the echo's line ended early. A notice that comes next explains that.
+type Cut =
+  | absent
+  | unexplained
+  | by_enter  // The prompt came next, so no later notice explains it.
+
 type Route = reply | notice | other
 
 pub type Splitter {
@@ -25,8 +31,7 @@ pub type Splitter {
   options: SendOptions = SendOptions {},
   // Some text that wasn't the echo has come in its place.
   has_strayed: Bool = false,
-  // The echo's line ended early, and no notice has explained why.
-  is_cut_short: Bool = false,
+  cut: Cut = :absent,
   // The latest paging prompt was answered, and nothing shows yet that the switch has read the key.
   is_page_answered: Bool = false,
   // What has happened since that paging prompt was last drawn.
@@ -53,7 +58,7 @@ pub fn Splitter.start(edit self, take command: Echo, options: SendOptions) {
   @echo = command
   @options = options
   @has_strayed = false
-  @is_cut_short = false
+  @cut = :absent
   @held_prompt = none
   @holds_blank = false
 }
@@ -133,7 +138,7 @@ pub fn Splitter.pause_in_notice<E>(
 }
 
 // Unless something else has come before a prompt, the command is still on its way to the switch.
-fn Splitter.has_missed_echo(self) -> Bool { @has_strayed or @is_cut_short }
+fn Splitter.has_missed_echo(self) -> Bool { @has_strayed or @cut is not :absent }
 
 inline fn Splitter.split_prompt(self, line: [u8]) -> (Prompt, [u8])? {
   from line
@@ -165,6 +170,7 @@ fn Splitter.take_echo<E>(
   if @held_prompt is not none and is_line_end(piece.text, piece) { return @hold_blank(emit) }
   @release(emit)
   split = @split_prompt(piece.text)
+  if @cut is :unexplained and split is not none { @cut = :by_enter }
 
   // An open notice may come next, and then this prompt is never drawn again.
   if not closes_notices
@@ -184,9 +190,9 @@ fn Splitter.take_echo<E>(
 
   match @echo.read(piece.text, typed, notices) {
     some(:complete) => @finish_echo(:echoed, emit)
-    some(:partial) => if not typed.is_empty() { @is_cut_short = true }
+    some(:partial) => if not typed.is_empty() { @cut = :unexplained }
     some(:interrupted(size)) => {
-      @is_cut_short = false
+      if @cut is :unexplained { @cut = :absent }
       @take_notice(Piece { ..piece, text: piece.text.last_items(size) }, emit)
     }
     none => {
@@ -248,7 +254,7 @@ fn Splitter.take_open_notice<E>(
   if has_echo {
     // The line break wasn't the notice's own, so it's Enter unless another notice follows or the
     // command scrolls.
-    if @echo.is_complete() { @finish_echo(:interrupted, emit) } else { @is_cut_short = true }
+    if @echo.is_complete() { @finish_echo(:interrupted, emit) } else { @cut = :unexplained }
   }
 }
 

@@ -131,12 +131,12 @@ pub spec fn Splitter.owes_key(self) -> Bool { not @is_page_answered and not @is_
 // A command has been sent, and nothing has come yet but parts of its echo, and notices.
 pub spec fn Splitter.follows_echo(self) -> Bool { @is_mid_echo() and @held_prompt is none }
 
-pub spec fn Splitter.was_cut_short(self) -> Bool { @is_cut_short }
+pub spec fn Splitter.was_cut_short(self) -> Bool { @cut is not :absent }
 
 // This command has been sent, and none of its echo has come.
 pub spec fn Splitter.awaits_echo(self, command: [u8]) -> Bool {
   @follows_echo()
-    and not @is_cut_short
+    and not @was_cut_short()
     and @echo.command() == command
     and @echo.is_at(0)
     and not @echo.is_notice_due
