@@ -486,6 +486,11 @@ test "an empty command gets a new prompt" {
   expect events([:sends(""), :pauses, :prints("\r\nsw1#"), :pauses]) == ["echo ", "ready sw1#"]
 }
 
+test "a prompt that's redrawn before an empty command's Enter isn't its reply" {
+  expect events([:sends(""), :prints("\r\n{link_down}\r\nsw1#\r\nsw1#"), :pauses])
+    == ["echo ", "notice {link_down}", "ready sw1#"]
+}
+
 test "a notice on a line of its own isn't taken for the end of the command" {
   notice = "*Mar  1 00:01:02: {link_down}"
   output = "clear counters \r\n{notice}\r\n\r\n{notice}\r\n*\r\nok\r\n"
