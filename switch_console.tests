@@ -491,6 +491,18 @@ test "a prompt that's redrawn before an empty command's Enter isn't its reply" {
     == ["echo ", "notice {link_down}", "ready sw1#"]
 }
 
+test "nothing that's redrawn before Enter is in the reply, or disturbs the next command" {
+  command = each("", "x")
+  var output = copy command
+  count = each(1..=3)
+  for _ in 0..count { output += interruption(link_down, command) }
+  first: List<Step> = [:sends(command), :prints("{output}\r\nsw1#"), :pauses]
+  log = events(first + [:sends("y"), :prints("y\r\nok\r\nsw1#"), :pauses])
+  expect log.count(entry => entry == "notice {link_down}") == count
+  expect log.filter(entry => entry != "notice {link_down}")
+    == ["echo {command}", "ready sw1#", "echo y", "reply ok", "ready sw1#"]
+}
+
 test "a notice on a line of its own isn't taken for the end of the command" {
   notice = "*Mar  1 00:01:02: {link_down}"
   output = "clear counters \r\n{notice}\r\n\r\n{notice}\r\n*\r\nok\r\n"
