@@ -329,7 +329,10 @@ fn Splitter.take_notice<E>(edit self, piece: Piece, emit: fn(Event) fails E) fai
 fn Splitter.release<E>(edit self, emit: fn(Event) fails E) fails E {
   if @held_prompt is some(held) {
     prompt = copy held
-    if not @is_idle() {
+
+    // An empty command is redrawn as a bare prompt.
+    is_redraw = @phase is :interrupted and @echo.command().is_empty()
+    if not @is_idle() and not is_redraw {
       @take_text(Piece { text: prompt.as_shown(), ends_line: true }, emit)
     }
 
