@@ -18,6 +18,10 @@ test "what isn't understood is refused" {
   expect Patterns([source]) fails :malformed(_)
 }
 
+test "a class of a regular expression isn't taken for plain letters" {
+  expect Patterns([each(`\d+: %`, "[[:digit:]]+: %")]) fails :malformed(_)
+}
+
 test "every bit can be used, and no more" {
   full = ["a", "b", "c", "d"].map(letter => letter.repeat(64))
   sources = full.map(source => source[..])
