@@ -22,6 +22,16 @@ test "a class of a regular expression isn't taken for plain letters" {
   expect Patterns([each(`\d+: %`, "[[:digit:]]+: %")]) fails :malformed(_)
 }
 
+test "an escaped byte is itself, or is refused if a regular expression gives it a meaning" {
+  byte = u8(each(0x20..0x7f))
+  (source, text) = (`\` + "{Char(byte)}", "{Char(byte)}")
+  if byte.is_letter() or byte.is_digit() {
+    expect size_of(source, text) fails :malformed(_)
+  } else {
+    expect size_of(source, text) == 1 and size_of(source, "x") is none
+  }
+}
+
 test "every bit can be used, and no more" {
   full = ["a", "b", "c", "d"].map(letter => letter.repeat(64))
   sources = full.map(source => source[..])
