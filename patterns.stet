@@ -2,7 +2,7 @@
 //
 // A pattern is written in a subset of regular expressions:
 //
-//   a        that byte, and `\` makes the next byte a plain one
+//   a        that byte, and `\` makes the next byte a plain one, unless it's a letter or a digit
 //   .        any byte
 //   [A-Z_]   any of those bytes
 //   +        one or more of the item before it
@@ -172,7 +172,10 @@ fn parse(source: [u8]) -> List<Item>? {
         items.push(try parse_class(members))
       }
       '\\' => {
-        items.push(single_byte(try rest.first()))
+        // In a regular expression, `\d` isn't a "d".
+        escaped = try rest.first()
+        if escaped.is_letter() or escaped.is_digit() { return none }
+        items.push(single_byte(escaped))
         rest = rest[1..]
       }
 
@@ -191,9 +194,10 @@ fn single_byte(byte: u8) -> Item {
   item
 }
 
-// Reads what stands between square brackets. There's no negation and no escaping.
+// Reads what stands between square brackets. There's no negation, no escaping and no named class.
 fn parse_class(members: [u8]) -> Item? {
   if members.is_empty() or members[0] == '^' or members.has('\\') { return none }
+  if members.contains("[:") { return none }
   var item = Item {}, at: Size = 0
   while at < members.size {
     is_range = at + 2 < members.size and members[at + 1] == '-'
