@@ -1,6 +1,23 @@
 # Notes
 
 ## Open questions
+- **Should the standard dialect know sequence numbers of seven digits?** It doesn't, so such notices
+  stay in replies, with no warning. Knowing them would give a notice the last digit of an echo that
+  it joins without a line break.
+- **Should the rest of a paging prompt's line be dropped when it's erased?** It isn't, since it may
+  be the reply's next line. So `--More-- or (q)uit`, erased by a carriage return, leaves
+  `or (q)uit` in the reply, unless the dialect has it in place of `--More--`.
+- **Do the further lines of a notice, such as `-Traceback=`, need handling?** They come as reply or
+  other text, as may the command that's redrawn after them. If they come before the echo, a pause at
+  the redrawn prompt gives `echo_missed` and `ready`, though the command is still on its way.
+- **Should a missed echo be reported when it can't be told from a slow one?** It isn't, so the
+  session stays unready and the script needs a time limit. That happens if only line breaks come
+  before the prompt. On a console that closes its notices, it also happens if a notice comes between
+  an echo that lost its end and the prompt, or follows the prompt with no redraw.
+- **May a command quote the prompt or a notice's tag?** It's accepted, but the echo can be misread,
+  mostly when notices interrupt it. Then it's reported as missed, or a part of it is in the reply.
+  The same goes for a command that ends with `*`, if the notices in its echo have that byte first
+  and only some have a line break before them.
 - **In a configuration mode, is `to-sw1(config)#` a renamed switch, or `sw1(config)#` in the middle
   of a line?** Rule 1 wins unless the command asks for that name. So if someone else gives the
   switch a name that ends with its old one, the session stays unready. A line with any other name in
@@ -45,7 +62,8 @@ The other two are about a console that leaves its notices open (`closes_notices:
   after other text instead, the caller gets `echo_missed` and then `ready`.
 - An echo that scrolled sideways, as `$` and the latest part of the command, counts as the echo.
 - A paging prompt at the start of a line is answered with a space, without a pause. Elsewhere it
-  counts only at the end of an open notice's line.
+  counts only at the end of an open notice's line. There, a pause before its last space leaves that
+  space on the line.
 - Outside an echo, a notice counts only at the start of a line, or after a prompt or paging prompt.
 - Only the first line of a notice is known as one, and only once a whole pattern has matched, which
   is usually at the colon after its tag. A pause before that gives nothing yet.
@@ -57,6 +75,7 @@ The other two are about a console that leaves its notices open (`closes_notices:
 - One blank line just before a notice belongs to the notice. Blank lines at the start of a reply, or
   outside of one, are dropped.
 - A line of over 512 bytes comes in pieces, and is judged by its first.
-- Backspaces erase, and escape sequences and control bytes other than tab are dropped. A carriage
-  return with no line feed ends a line that has text. A backspace or another erasure ends the line
-  of an open notice, and takes nothing from it.
+- Backspaces erase, and escape sequences and control bytes other than tab are dropped. The text of a
+  window's title isn't, so it hides a prompt on its line. A carriage return with no line feed ends a
+  line that has text. A backspace or another erasure ends the line of an open notice, and takes
+  nothing from it.

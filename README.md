@@ -59,8 +59,11 @@ ready at sw1#
 lines would otherwise come as notices, and `may_rename: true` for one such as `ssh`.
 
 The standard dialect knows the paging prompts and syslog lines of IOS and its like. For others, write
-`Dialect(pagers: standard_pagers + ["Press any key"])`, or the same with `notices`. A pattern may
-use `.`, `[a-z]`, `+` and `\`. NOTES.md has the finer rules.
+`Dialect(pagers: standard_pagers + ["Press any key to continue"])`, or the same with `notices`. A
+pattern may use `.`, `[a-z]`, `+`, and `\` before punctuation. NOTES.md has the finer rules.
+
+**A pattern has to cover the whole paging prompt,** or the rest may end up in the reply. The
+shortest match wins, so for `--More-- or (q)uit`, leave the standard patterns out.
 
 `net/switch_console/simulator` is a switch to try scripts on. demo/main.stet drives it: build that
 with `stet build demo/main.stet -o tmp/demo`. No real switch has been tried.
@@ -126,9 +129,11 @@ so they cover any number of notices at any bytes.
 - Each byte on an open notice's line goes to the notice or to the command. The notice comes exactly
   if the command doesn't have its last letter, and has taken none from an earlier notice.
 - They leave out a line of over 512 bytes, an open notice that a pause divides, an echo that's
-  scrolled or damaged, a command that starts with `$`, a command that holds the prompt or a
-  notice's whole line, and a prompt in which a notice could start. They also leave out a console
-  that breaks the line before only some of the notices in one echo.
+  scrolled, damaged or interrupted by other text, a command that starts with `$`, a command that
+  holds the prompt or a notice's whole line, and a prompt in which a notice could start. They also
+  leave out a console that breaks the line before only some of the notices in one echo.
+- That the reader marks each open notice as one is only tested. So is keeping a command out of its
+  reply when it's redrawn after a whole echo.
 
 **Safety**
 - `feed`, `pause` and `send` always end, never panic and never allocate, whatever the console
@@ -140,9 +145,11 @@ so they cover any number of notices at any bytes.
 - That a reply has every one of its lines, in order, and that erasing a paging prompt costs none.
 - That a prompt which a notice follows does end a reply, and is learned.
 - Whole conversations, which are generated and compared with the simulator's own record, on both
-  kinds of console. That covers every echo, reply, notice and prompt, and the number of pages.
-- Long notices in an echo, notices with and without line breaks in one echo, scrolled and damaged
-  echoes, a command that quotes the prompt or a notice, and one that's redrawn after a whole echo.
+  kinds of console. That covers every echo, reply, notice and prompt, the number of pages, and
+  commands that scroll sideways.
+- That a damaged echo is reported as missed. NOTES.md has the cases where it isn't.
+- Long notices in an echo, notices with and without line breaks in one echo, and a command that
+  quotes the prompt or a notice. NOTES.md has the cases of those last two that go wrong.
 - That a pause or an erasure takes nothing from an open notice, and puts none of it in a reply.
 - That the events are the same however the output is cut into chunks, also for noise.
 - That the bit-parallel matchers agree with a plain backtracking one, and that the standard
