@@ -87,7 +87,7 @@ pub fn Echo.read_end(edit self, line: [u8]) -> Size {
 
 pub fn Echo.is_complete(self) -> Bool { @least == @size }
 
-// If this is the whole command again, returns what follows it on the line.
+// If this is the command again, whole or scrolled, returns what follows it on the line.
 pub fn Echo.after_redraw(self, typed: [u8]) -> [u8]? {
   from typed
 
@@ -113,7 +113,8 @@ fn Echo.scrolled_size(self, text: [u8]) -> Size? {
 fn Echo.read_scrolled(edit self, typed: [u8], notices: Patterns) -> Reading? {
   size = try @scrolled_size(typed)
   part = typed[1..1 + size]
-  (first, last) = (try @command().find_bytes(part), try @command().find_last_bytes(part))
+  first = @command().find_bytes(part) else panic("a scrolled part is in the command")
+  last = @command().find_last_bytes(part) else panic("a scrolled part is in the command")
   @read_from(typed[1..], first, last, notices)
 }
 
