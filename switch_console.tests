@@ -841,3 +841,45 @@ test "an idle console gets no key for an open notice that ends like a paging pro
 test "clearing the rest of an open notice's line doesn't end it" {
   expect show_vlan("show vlan\r\n{link}\u{1b}[Ksw1#") == ["echo show vlan"]
 }
+
+// The rest is about notices of several lines, on both kinds of console.
+
+const hog = "%SYS-3-CPUHOG: Task ran for 2004 msec"
+const process = `-Process= "IP Input", ipl= 0, pid= 42`
+const traceback = "-Traceback= 1A2B 3C4D"
+
+fn closed_show_vlan(output: Str) -> List<Text> {
+  events([:sends("show vlan"), :prints(output), :pauses])
+}
+
+test "a notice's further lines are taken out of a reply" {
+  output = "show vlan\r\n10 storage\r\n{hog}\r\n{process}\r\n{traceback}\r\n20 backup\r\nsw1#"
+  expect closed_show_vlan(output).join(", ")
+    == "echo show vlan, reply 10 storage, notice {hog}, notice {process}, notice {traceback}, "
+      + "reply 20 backup, ready sw1#"
+}
+
+test "a further line before the echo doesn't end a command that's still on its way" {
+  steps: List<Step> = [:sends("show vlan"), :prints("\r\n{hog}\r\n{traceback}\r\nsw1#"), :pauses]
+  expect events(steps) == ["notice {hog}", "notice {traceback}"]
+  expect events(steps + [:prints("show vlan\r\n10 storage\r\nsw1#"), :pauses])
+    == events(steps) + vlan_events
+}
+
+test "an echo goes on along a further line of an open notice" {
+  expect show_vlan("show v\r\n{hog}\r\n{traceback}lan\r\n10 storage\r\nsw1#")
+    == ["notice {hog}", "notice {traceback}"] + vlan_events
+}
+
+test "a paging prompt that's redrawn after a notice of several lines isn't answered again" {
+  paged = "{more}{erase}{hog}\r\n{traceback}\r\n{more}{erase}"
+  expect closed_show_vlan("show vlan\r\n10 storage\r\n{paged}20 backup\r\nsw1#").join(", ")
+    == "echo show vlan, reply 10 storage, keys ' ', notice {hog}, notice {traceback}, "
+      + "reply 20 backup, ready sw1#"
+}
+
+test "a traceback that follows no notice is part of the reply" {
+  output = "more crashinfo:1\r\nStack:\r\n{traceback}\r\nsw1#"
+  expect events([:sends("more crashinfo:1"), :prints(output), :pauses])
+    == ["echo more crashinfo:1", "reply Stack:", "reply {traceback}", "ready sw1#"]
+}
