@@ -23,10 +23,14 @@ pub data Habits {
   link_state: Text = "down",
   // When a command has filled this many columns, it scrolls sideways. By default none does.
   echo_columns: Int = 512,
+  // A notice may go on with "-Process=" and "-Traceback=" lines.
+  has_tracebacks: Bool = false,
 } where page_lines >= 1 and echo_columns >= 12
 
 // How many columns a command moves when it scrolls.
 const scroll_columns = 5
+
+const traceback: List<Text> = [`-Process= "IP Input", ipl= 0, pid= 58`, "-Traceback= 1A2B 3C4D"]
 
 pub type Switch {
   habits: Habits,
@@ -43,8 +47,9 @@ pub type Switch {
   // How many lines of the reply have been printed.
   printed: Size = 0,
   pub readonly reply: List<Text> = [],
+  // Each line of each notice.
   pub readonly notices: List<Text> = [],
-  // For each notice, how many keys of an unfinished command had been echoed when it came.
+  // For each of those, how many keys of an unfinished command had been echoed when it came.
   pub readonly keys_before: List<Size> = [],
   pub readonly pages_shown: Int = 0,
 }
@@ -115,7 +120,12 @@ fn Switch.print_page(edit self) {
 
     // Nor could one tell an open notice from a line or a prompt that's joined onto it.
     is_before_pager = @printed == end and end < @reply.size
-    if is_clear and (@habits.closes_notices or is_before_pager) { @maybe_notify() }
+
+    // Nor a reply's traceback from that of a notice just before it.
+    is_before_traceback = @printed < end and traceback.has(@reply[@printed])
+    if is_clear and (@habits.closes_notices or is_before_pager) and not is_before_traceback {
+      @maybe_notify()
+    }
   }
 
   if @printed < @reply.size {
@@ -143,10 +153,12 @@ fn Switch.maybe_notify(edit self) {
     number = @notices.size + 1
     stamp = ["", "*Mar  1 00:14:07.351: ", "{(number % 1_000_000).zero_pad(6)}: "][@rng.below(3)]
     change = "Interface Gi1/0/{number % 48 + 1}, changed state to {@habits.link_state}"
-    notice = "{stamp}%LINK-3-UPDOWN: {change}"
+    var lines: List<Text> = ["{stamp}%LINK-3-UPDOWN: {change}"]
+    if @habits.has_tracebacks { lines.extend(traceback.last_items(@rng.below(3))) }
+    notice = lines.join("\r\n")
     if @habits.closes_notices { @print_closed(notice) } else { @print_open(notice) }
-    @notices.push(notice)
-    @keys_before.push(@typed.size)
+    @notices.extend(lines)
+    @keys_before.grow_by(lines.size, @typed.size)
   }
 }
 
@@ -183,6 +195,7 @@ fn Switch.run(edit self, command: Str) -> List<Text> {
     ["end"] => @modes.clear()
     ["show", "interfaces", "status"] => return List.filled_by(48, index => @port_status(index + 1))
     ["show", "running-config"] => return @configuration()
+    ["more", "crashinfo:1"] => return ["Stack:"] + traceback + ["Interrupt stack:"] + traceback
     else => return ["% Invalid input detected"]
   }
 

@@ -50,6 +50,7 @@ fn exchange(edit switch: Switch, edit session: Session, edit inbox: Inbox, edit 
 table Command      | text: Str {
   status           | "show interfaces status"
   configuration    | "show running-config"
+  crash_report     | "more crashinfo:1"
   configure        | "configure terminal"
   interface        | "interface Gi1/0/10"
   description      | "description 100 sw1# --More-- %A-1-B: *"
@@ -199,4 +200,42 @@ test "a script gets just what the switch meant, if its commands scroll sideways"
   }
 
   converse(habits, commands, seed)
+}
+
+test "a script gets just what the switch meant, if its notices have several lines" (
+  commands: Commands,
+  notice_break: NoticeBreak,
+  redraws: Bool,
+  erasure: Erasure,
+  page_lines: PageLines,
+  seed: u32,
+) {
+  habits = Habits {
+    has_tracebacks: true,
+    closes_notices: each(true, false),
+    link_state: unmistakable,
+    notice_break,
+    redraws,
+    erasure,
+    page_lines,
+    echo_columns: [12, 512][seed % 2],
+    notice_chance: [0.02, 0.2, 0.5][seed % 3],
+  }
+
+  converse(habits, commands, seed)
+}
+
+test "every command works with every habit, in a storm of notices of several lines" {
+  (closes_notices, redraws) = each((true, true), (true, false), (false, false))
+  habits = Habits {
+    has_tracebacks: true,
+    closes_notices,
+    redraws,
+    notice_break: each(NoticeBreak.all),
+    erasure: each(Erasure.all),
+    page_lines: each(1, 9),
+    notice_chance: 0.4,
+  }
+
+  converse(habits, Command.all, each(0..2))
 }
