@@ -7,9 +7,6 @@
 - **Should the rest of a paging prompt's line be dropped when it's erased?** It isn't, since it may
   be the reply's next line. So `--More-- or (q)uit`, erased by a carriage return, leaves
   `or (q)uit` in the reply, unless the dialect has it in place of `--More--`.
-- **Do the further lines of a notice, such as `-Traceback=`, need handling?** They come as reply or
-  other text, as may the command that's redrawn after them. If they come before the echo, a pause at
-  the redrawn prompt gives `echo_missed` and `ready`, though the command is still on its way.
 - **Should a missed echo be reported when it can't be told from a slow one?** It isn't, so the
   session stays unready and the script needs a time limit. That happens if only line breaks come
   before the prompt. On a console that closes its notices, it also happens if a notice comes between
@@ -42,6 +39,9 @@ The other two are about a console that leaves its notices open (`closes_notices:
 5. What I get doesn't depend on how the output was cut into chunks.
 6. A session takes the same memory whatever its console prints, and no output can crash it.
 7. A pause inside a notice loses none of it, and puts none of it in my reply.
+8. No line of a notice that the dialect knows is in my reply, unless my command quotes notices.
+9. A notice of several lines never costs me my command, a line of my reply or a spare key, and never
+   makes the session ready early.
 
 ## Other rules
 - Consoles are in the style of Cisco IOS. A notice inside a prompt or a paging prompt isn't handled.
@@ -65,8 +65,13 @@ The other two are about a console that leaves its notices open (`closes_notices:
   counts only at the end of an open notice's line. There, a pause before its last space leaves that
   space on the line.
 - Outside an echo, a notice counts only at the start of a line, or after a prompt or paging prompt.
-- Only the first line of a notice is known as one, and only once a whole pattern has matched, which
-  is usually at the colon after its tag. A pause before that gives nothing yet.
+- A notice's line is known only once a whole pattern has matched, which for its first is usually at
+  the colon after its tag. A pause before that gives nothing yet.
+- A further line is treated as the notice's first is, and they count as one notice. It has to come
+  straight after a line of the notice, with no blank line, paging prompt or erasure between them.
+  Nor may the whole echo of a command of several words be between them, on an open notice's line.
+  Less of an echo may be the notice's own last letters, so a reply's first line that looks like a
+  further line is taken for one then.
 - An echo that's joined onto anything but a known notice is missed. If a damaged one is joined onto
   a notice, its letters stay in the notice.
 - If an echo stops at a `.` or `*` and a timestamp follows at once, the notice gets that byte too. If

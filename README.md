@@ -59,8 +59,14 @@ ready at sw1#
 lines would otherwise come as notices, and `may_rename: true` for one such as `ssh`.
 
 The standard dialect knows the paging prompts and syslog lines of IOS and its like. For others, write
-`Dialect(pagers: standard_pagers + ["Press any key to continue"])`, or the same with `notices`. A
-pattern may use `.`, `[a-z]`, `+`, and `\` before punctuation. NOTES.md has the finer rules.
+`Dialect(pagers: standard_pagers + ["Press any key to continue"])`, or the same with `notices` or
+`further_lines`. A pattern may use `.`, `[a-z]`, `+`, and `\` before punctuation. NOTES.md has the
+finer rules.
+
+A line that starts with `-Process= ` or `-Traceback= `, straight after a line of a notice, is a
+further line of that notice, and comes as a `notice` of its own. **A further line that matches none
+of the dialect's patterns is ordinary text,** as are any after it. It may end up in your reply or
+cost a spare space, and before the echo it can get you `echo_missed` and an early `ready`.
 
 **A pattern has to cover the whole paging prompt,** or the rest may end up in the reply. The
 shortest match wins, so for `--More-- or (q)uit`, leave the standard patterns out.

@@ -29,13 +29,27 @@ pub const standard_notices: List<Text> = [
   "{two_digits.repeat(3)}:.+{tag}",  // A sequence number, and any timestamp.
 ]
 
+// Straight after a line of a notice, these start a further line of it.
+pub const standard_further_lines: List<Text> = ["-Process= ", "-Traceback= "]
+
 // Make one, and give it to all of your sessions, which then share its tables.
-pub type Dialect { pagers: Frozen<Patterns>, notices: Frozen<Patterns> }
+pub type Dialect {
+  pagers: Frozen<Patterns>,
+  notices: Frozen<Patterns>,
+  further_lines: Frozen<Patterns>,
+}
 
 // Each pattern is matched at the start of a line. The top of patterns.stet has their syntax.
-pub fn Dialect.new(pagers: [Text] = standard_pagers, notices: [Text] = standard_notices) -> Dialect
-    fails BadPattern {
-  Dialect { pagers: compile(pagers), notices: compile(notices) }
+pub fn Dialect.new(
+  pagers: [Text] = standard_pagers,
+  notices: [Text] = standard_notices,
+  further_lines: [Text] = standard_further_lines,
+) -> Dialect fails BadPattern {
+  Dialect {
+    pagers: compile(pagers),
+    notices: compile(notices),
+    further_lines: compile(further_lines),
+  }
 }
 
 pub fn Dialect.standard() -> Dialect {

@@ -8,6 +8,9 @@
 // A console that doesn't close its notices prints whatever comes next on the notice's line. Such an
 // *open* notice is marked here, and the splitter divides its line. An erasure just ends that line,
 // since it's meant for what was there before the notice.
+//
+// A notice's further lines are marked here too, since they may be open in the same way. One has to
+// come straight after a line of the notice, and only the visitor knows which lines those are.
 
 part lines_rules
 
@@ -33,6 +36,7 @@ pub data Segment {
   ends_line: Bool = true,
   pager: PagerMark = :absent,
   has_open_notice: Bool = false,
+  is_further_line: Bool = false,
   // What a terminal has printed on this line, for claims.
   printed: ProofOnly<List<u8>>,
 }
@@ -54,6 +58,9 @@ pub type LineReader {
   // The line has been erased, so any spaces in it may only be there to cover what it had.
   is_wiped: Bool = false,
   has_open_notice: Bool = false,
+  // The line before was a notice's, and nothing has been erased since.
+  is_after_notice: Bool = false,
+  is_further_line: Bool = false,
   sequence: Sequence = :outside,
   // What a terminal would make of the same bytes, for claims. It takes no memory.
   pub readonly cursor: ProofOnly<Cursor> = proof_only(Cursor {}),
@@ -82,13 +89,16 @@ pub fn LineReader.offer_notice<E>(edit self, accept: fn(Segment) -> Bool fails E
 
 pub fn LineReader.is_in_notice(self) -> Bool { @has_open_notice and not @unfinished().is_empty() }
 
+// `visit` returns true if what it was given is a line of a notice, which the next line may
+// continue.
 pub inline fn LineReader.read<E>(
   edit self,
   chunk: [u8],
   pagers: Patterns,
   notices: Patterns,
+  further_lines: Patterns,
   closes_notices: Bool,
-  visit: fn(Found) fails E,
+  visit: fn(Found) -> Bool fails E,
 ) fails E {
   // This isn't a `proved require`, since every importer would have to prove that for its handler.
   spec was_sound = @has_whole_line() and @is_marked(pagers, notices)
@@ -122,7 +132,7 @@ pub inline fn LineReader.read<E>(
         and (closes_notices or not notices.matches(rest[..run])) {
       // Most lines are whole and plain, and go to the visitor without being copied.
       spec typed = @cursor.after_text(rest[..run])
-      visit(:segment(Segment {
+      @is_after_notice = visit(:segment(Segment {
         text: rest[..run],
         shown: rest[..run],
         printed: proof_only(typed.printed),
@@ -132,15 +142,17 @@ pub inline fn LineReader.read<E>(
       @cursor = proof_only(Cursor {})
       rest = rest[run + 2..]
     } else {
-      @read_text(rest[..run], pagers, notices, closes_notices, visit)
+      @read_text(rest[..run], pagers, notices, further_lines, closes_notices, visit)
       rest = rest[run..]
     }
   }
 }
 
 fn LineReader.is_fresh(self) -> Bool {
-  @size == 0 and not @is_wiped and @starts_line and not @has_returned
+  @is_empty() and not @is_wiped and not @has_returned and not @is_after_notice
 }
+
+fn LineReader.is_empty(self) -> Bool { @starts_line and @size == 0 }
 
 fn LineReader.is_blank(self) -> Bool { @starts_line and @unfinished().all(byte => byte == ' ') }
 
@@ -149,13 +161,21 @@ inline fn LineReader.read_text<E>(
   text: [u8],
   pagers: Patterns,
   notices: Patterns,
+  further_lines: Patterns,
   closes_notices: Bool,
-  visit: fn(Found) fails E,
+  visit: fn(Found) -> Bool fails E,
 ) fails E {
   spec was_sound = @has_whole_line() and @is_marked(pagers, notices) and @sequence is :outside
   spec end = @cursor.after_text(text)
   if @has_returned {
-    if @has_open_notice or @is_blank() { @erase(visit) } else { @hand_over(true, visit) }
+    if @is_empty() {
+      // This erases nothing. Some consoles return after their line feed.
+      @wipe()
+    } else if @has_open_notice or @is_blank() {
+      @erase(visit)
+    } else {
+      @hand_over(true, visit)
+    }
   }
 
   @cursor = proof_only(@cursor.after_text([]))
@@ -177,10 +197,15 @@ inline fn LineReader.read_text<E>(
     @cursor = proof_only(@cursor.after_text(rest[..count]))
     rest = rest[count..]
     if @starts_line and pagers.matches(@unfinished()) {
-      for _ in 0..@skip_pagers(pagers) { visit(:pager) }
+      for _ in 0..@skip_pagers(pagers) { @is_after_notice = visit(:pager) }
     }
 
-    if not closes_notices and @starts_line { @has_open_notice = notices.matches(@unfinished()) }
+    if @starts_line {
+      @is_further_line = @is_after_notice and further_lines.matches(@unfinished())
+      if not closes_notices {
+        @has_open_notice = @is_further_line or notices.matches(@unfinished())
+      }
+    }
   }
 }
 
@@ -208,20 +233,20 @@ fn LineReader.skip_pagers(edit self, pagers: Patterns) -> Size {
 }
 
 // A whole command may end an open notice's line, so that much is kept for the line's last piece.
-fn LineReader.make_room<E>(edit self, visit: fn(Found) fails E) fails E {
+fn LineReader.make_room<E>(edit self, visit: fn(Found) -> Bool fails E) fails E {
   require @size == capacity
 
   if not @has_open_notice { return @hand_over(false, visit) }
   end = max(@text_start(), capacity - echo.max_size)
-  visit(:segment(@segment(end, false)))
+  @is_after_notice = visit(:segment(@segment(end, false)))
   @drop_first(end)
 }
 
-fn LineReader.read_control<E>(edit self, byte: u8, visit: fn(Found) fails E) fails E {
+fn LineReader.read_control<E>(edit self, byte: u8, visit: fn(Found) -> Bool fails E) fails E {
   match byte {
     '\n' => @hand_over(true, visit)
     '\r' => {
-      if @is_wiped and @is_blank() { @wipe() }
+      if @is_wiped and @is_blank() { @erase(visit) }
       @has_returned = true
     }
     lines.backspace => if not @has_returned {
@@ -235,11 +260,11 @@ fn LineReader.read_control<E>(edit self, byte: u8, visit: fn(Found) fails E) fai
 }
 
 // The ranges are those of ECMA-48: bytes below '0', or below '@' in brackets, never end a sequence.
-fn LineReader.read_in_sequence<E>(edit self, byte: u8, visit: fn(Found) fails E) fails E {
+fn LineReader.read_in_sequence<E>(edit self, byte: u8, visit: fn(Found) -> Bool fails E) fails E {
   if @sequence is :in_brackets {
     // Some consoles erase a paging prompt by moving left (D), or by returning and clearing (K).
     is_erasing = byte == 'D' or (byte == 'K' and @has_returned)
-    if is_erasing and (@has_open_notice or (@pager is not :absent and @is_blank())) {
+    if is_erasing and (@has_open_notice or @is_empty() or (@pager is not :absent and @is_blank())) {
       @erase(visit)
     }
 
@@ -249,12 +274,13 @@ fn LineReader.read_in_sequence<E>(edit self, byte: u8, visit: fn(Found) fails E)
   }
 }
 
-fn LineReader.erase<E>(edit self, visit: fn(Found) fails E) fails E {
+fn LineReader.erase<E>(edit self, visit: fn(Found) -> Bool fails E) fails E {
   if @has_open_notice {
     @hand_over(true, visit)
     @pager = :erased
   }
 
+  @is_after_notice = false
   @wipe()
 }
 
@@ -263,12 +289,13 @@ fn LineReader.wipe(edit self) {
   @size = 0
   @has_returned = false
   @has_open_notice = false
+  @is_further_line = false
   @is_wiped = true
   if @pager is :visible { @pager = :erased }
 }
 
-fn LineReader.hand_over<E>(edit self, ends_line: Bool, visit: fn(Found) fails E) fails E {
-  visit(:segment(@segment(@size, ends_line)))
+fn LineReader.hand_over<E>(edit self, ends_line: Bool, visit: fn(Found) -> Bool fails E) fails E {
+  @is_after_notice = visit(:segment(@segment(@size, ends_line)))
   @drop_first(@size)
   @starts_line = ends_line
   @has_returned = false
@@ -285,6 +312,7 @@ fn LineReader.segment(self, end: Size, ends_line: Bool) -> Segment {
     ends_line,
     pager: @pager,
     has_open_notice: @has_open_notice,
+    is_further_line: @is_further_line,
     printed: proof_only(@cursor.printed),
   }
 }
@@ -296,6 +324,7 @@ fn LineReader.drop_first(edit self, count: Size) {
   @buffer.copy_items(count, 0, @size - count)
   @pager = :absent
   @is_wiped = false
+  @is_further_line = false
   @pager_size = 0
   @size -= count
   @starts_line = false

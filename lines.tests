@@ -5,11 +5,17 @@ fn shown(chunks: [[u8]]) -> List<u8> {
   pagers = Patterns(["More:"])
   notices = Patterns([])
   for chunk in chunks {
-    reader.read(chunk, pagers, notices, closes_notices: true, visit: found => {
-      :segment(segment) = found else return output.push('^')
-      expect segment.starts_line == not output.ends_with("|")
-      output.extend(segment.text)
-      output.push(if segment.ends_line { '$' } else { '|' })
+    reader.read(chunk, pagers, notices, notices, closes_notices: true, visit: found => {
+      match found {
+        :segment(segment) => {
+          expect segment.starts_line == not output.ends_with("|")
+          output.extend(segment.text)
+          output.push(if segment.ends_line { '$' } else { '|' })
+        }
+        :pager => output.push('^')
+      }
+
+      false
     })
   }
 

@@ -40,6 +40,8 @@ pub type Splitter {
   // The latest lines, if the next one will show what they are: a bare prompt, then a blank line.
   pub readonly held_prompt: Prompt? = none,
   holds_blank: Bool = false,
+  // The latest line was a notice's, and had no paging prompt or Enter at its end.
+  pub readonly is_after_notice: Bool = false,
   // Where the rest of a long line goes.
   route: Route = :other,
   // Every line so far, for claims. It takes no memory.
@@ -78,18 +80,22 @@ pub fn Splitter.take_segment<E>(
   spec line = @line_of(segment)
   piece = Piece { text: segment.text, ends_line: segment.ends_line }
   if segment.pager is :erased { @is_page_erased = true }
+  if segment.starts_line { @is_after_notice = false }
   if segment.has_open_notice {
     pager_size = if segment.ends_line { @joined_pager_size(segment.text, pagers) } else { 0 }
     @take_open_notice(segment, pager_size, emit)
   } else if not segment.starts_line {
     @deliver(@route, piece, emit)
   } else if @is_mid_echo() {
-    @take_echo(Piece { ..piece, text: segment.shown }, notices, closes_notices, emit)
+    shown = Piece { ..piece, text: segment.shown }
+    @take_echo(shown, segment.is_further_line, notices, closes_notices, emit)
   } else if segment.pager is :visible and piece.ends_line and piece.text.trim().is_empty() {
     // This line break only moves off a paging prompt.
     @release(emit)
   } else if @phase is :echoing {
-    @take_echo(piece, notices, closes_notices, emit)
+    @take_echo(piece, segment.is_further_line, notices, closes_notices, emit)
+  } else if segment.is_further_line {
+    @take_further_line(piece, emit)
   } else {
     @take_line(piece, notices, emit)
   }
@@ -103,6 +109,7 @@ pub fn Splitter.take_pager<E>(edit self, emit: fn(Event) fails E) fails E {
   claim @is_idle() == (old self).is_idle() and identical(@expected(), (old self).expected())
   claim identical(@lines, old @lines)
 
+  @is_after_notice = false
   if @is_mid_echo() { return }
   @release(emit)
   @is_page_erased = false
@@ -160,6 +167,7 @@ fn Splitter.reach_prompt<E>(edit self, prompt: Prompt, emit: fn(Event) fails E) 
 fn Splitter.take_echo<E>(
   edit self,
   piece: Piece,
+  is_further_line: Bool,
   notices: Patterns,
   closes_notices: Bool,
   emit: fn(Event) fails E,
@@ -195,7 +203,11 @@ fn Splitter.take_echo<E>(
       if @cut is :unexplained { @cut = :absent }
       @take_notice(Piece { ..piece, text: piece.text.last_items(size) }, emit)
     }
-    none => {
+
+    // This comes last, since the rest of a command may start as a further line does.
+    none => if is_further_line {
+      @take_further_line(piece, emit)
+    } else {
       @has_strayed = true
       @deliver(:other, piece, emit)
     }
@@ -246,6 +258,11 @@ fn Splitter.take_open_notice<E>(
   } else if @expects_quotes() {
     @release(emit)
     @take_text(piece, emit)
+
+    // A quoted notice may be a new one, whose further lines are open too.
+    @is_after_notice = true
+  } else if segment.is_further_line {
+    @take_further_line(piece, emit)
   } else {
     @take_notice(piece, emit)
   }
@@ -255,6 +272,11 @@ fn Splitter.take_open_notice<E>(
     // The line break wasn't the notice's own, so it's Enter unless another notice follows or the
     // command scrolls.
     if @echo.is_complete() { @finish_echo(:interrupted, emit) } else { @cut = :unexplained }
+
+    // A notice's last word may pass for a command, but several words are really its echo. So that
+    // was Enter, and the reply may start with a traceback of its own.
+    command = @echo.command()
+    if command.has(' ') and segment.text.ends_with(command) { @is_after_notice = false }
   }
 }
 
@@ -322,6 +344,14 @@ fn Splitter.take_notice<E>(edit self, piece: Piece, emit: fn(Event) fails E) fai
   // is a page of its log.
   if @is_page_erased and @page_has_notice { @is_page_answered = false }
   @page_has_notice = true
+  @is_after_notice = true
+  @deliver(:notice, piece, emit)
+}
+
+// The notice's first line has done all that a notice does to the echo, the prompt and the page.
+fn Splitter.take_further_line<E>(edit self, piece: Piece, emit: fn(Event) fails E) fails E {
+  @release(emit)
+  @is_after_notice = true
   @deliver(:notice, piece, emit)
 }
 

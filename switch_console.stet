@@ -98,7 +98,7 @@ inline fn Session.read<E>(edit self, chunk: [u8], closes_notices: Bool, handle: 
   pagers = @dialect.pagers.value
   notices = @dialect.notices.value
   spec first = @splitter
-  @reader.read(chunk, pagers, notices, closes_notices, found => {
+  @reader.read(chunk, pagers, notices, @dialect.further_lines.value, closes_notices, found => {
     invariant @splitter.holds_only_latest()
     invariant @splitter.ends_only_at_notice(first, notices)
 
@@ -109,6 +109,7 @@ inline fn Session.read<E>(edit self, chunk: [u8], closes_notices: Bool, handle: 
     }
 
     proof splitter.ends_in_steps(first, before, @splitter, notices)
+    @splitter.is_after_notice
   })
 }
 

@@ -537,10 +537,11 @@ const scraps: List<Text> = [
   "--More--",
   "%A-1-B: ",
   "*Mar  1 00:01:02: ",
+  "-Traceback= ",
   "x".repeat(500),
 ]
 
-type Scrap = Int where 0 <= it < 16
+type Scrap = Int where 0 <= it < 17
 
 test "any output gives the same events in chunks of any size" (turns: List<List<Scrap>>) {
   var session = ready_session()
@@ -882,4 +883,98 @@ test "a traceback that follows no notice is part of the reply" {
   output = "more crashinfo:1\r\nStack:\r\n{traceback}\r\nsw1#"
   expect events([:sends("more crashinfo:1"), :prints(output), :pauses])
     == ["echo more crashinfo:1", "reply Stack:", "reply {traceback}", "ready sw1#"]
+}
+
+fn session_that(closes_notices: Bool) -> Session {
+  if closes_notices { ready_session() } else { open_session() }
+}
+
+test "a traceback is ordinary text once anything has come between it and a notice" {
+  between = each("\r\nStack:\r\n", "\r\n\r\n", "\r\n{more}{each(erasures)}", "\r\n{more}\r\n")
+  output = "show\r\na\r\n{hog}{between}{process}\r\n{traceback}\r\nsw1#"
+  log = events_from(session_that(each(true, false)), [:sends("show"), :prints(output), :pauses])
+  expect log.last_items(3) == ["reply {process}", "reply {traceback}", "ready sw1#"]
+}
+
+test "a page may start with a traceback, though a notice came at its paging prompt" {
+  erasure = each(erasures)
+  (closes_notices, paged) = each(
+    (false, "{more}\r\n{hog}\r\n{process}{erasure}"),
+    (false, "{hog}\r\n{process}{more}{erasure}"),
+    (false, "{hog}\r\n{process}{more}\r\n"),
+    (true, "{more}\r\n{hog}\r\n{process}\r\n{more}{erasure}"),
+    (true, "{more}\r\n{hog}\r\n{process}\r\n{each(erase[..], "\r    \r", "\r\u{1b}[K")}"),
+  )
+
+  steps: List<Step> = [:sends("show"), :prints("show\r\na\r\n{paged}{traceback}\r\n")]
+  log = events_from(session_that(closes_notices), steps)
+  expect log[2..5].sorted() == ["keys ' '", "notice {hog}", "notice {process}"]
+  expect log[5..] == ["reply {traceback}"]
+}
+
+test "a reply may start with a traceback, though its whole echo was joined onto an open notice" {
+  before: List<Step> = [:prints("\r\n{hog}"), each(Step.pauses, Step.prints(""))]
+  steps: List<Step> = [:sends("more crashinfo:1"), :prints("more crashinfo:1\r\n{traceback}\r\n")]
+  expect whole_lines(open_events(before + steps))
+    == ["notice {hog}", "echo more crashinfo:1", "reply {traceback}"]
+}
+
+test "an open notice goes on, though a line's last letters passed for the command's end" {
+  (command, at) = each(("show ip arp static", 17), ("show vlan id 42", 12), ("msec", 0), ("", 0))
+  output = "{command[..at]}\r\n{hog}\r\n{process}\r\n{traceback}{command[at..]}\r\nok\r\nsw1#"
+  log = open_events([:prints("\r\n{link}"), :sends(command), :prints(output), :pauses])
+  expect log.count(entry => entry.starts_with("notice")) == 4
+  expect log.filter(entry => not entry.starts_with("notice"))
+    == ["echo {command}", "reply ok", "ready sw1#"]
+}
+
+test "a command that holds a further line's start may be interrupted at any byte" {
+  command = "show logging | include -Traceback= 1A"
+  at = each(0..=command.size)
+  notice = "{hog}{each("", "\r\n{traceback}")}"
+  output = command[..at] + interruption(notice, command[..at]) + command[at..]
+  log = events([:sends(command), :prints("{output}\r\nok\r\nsw1#"), :pauses])
+  expect log.filter(entry => entry != "echo {command}")
+    == notice.lines().map(line => "notice {line}") + ["reply ok", "ready sw1#"]
+  expect log.has("echo {command}")
+}
+
+test "further lines stay in the reply of a command that quotes notices" {
+  send = Step.sends_with("show logging", SendOptions { quotes_notices: true })
+  notice = "{hog}\r\n{traceback}\r\n"
+  output = "\r\n{notice}show logging\r\n{notice}sw1#\r\n{notice}"
+  expect events_from(session_that(each(true, false)), [send, :prints(output)]).join(", ")
+    == "notice {hog}, notice {traceback}, echo show logging, reply {hog}, reply {traceback}, "
+      + "ready sw1#, notice {hog}, notice {traceback}"
+}
+
+test "a paging prompt that's joined onto a further line is answered, even a quoted one" {
+  (quotes_notices, kind) = each((true, "reply"), (false, "notice"))
+  send = Step.sends_with("show", SendOptions { quotes_notices })
+  expect open_events([send, :prints("show\r\n{hog}\r\n{traceback}{more}"), :pauses])
+    == ["echo show", "{kind} {hog}", "{kind} {traceback}…", "keys ' '"]
+}
+
+test "a pause or a command at any byte of a notice's lines loses none of them" {
+  closes_notices = each(true, false)
+  notice = "{hog}\r\n{process}\r\n{traceback}{if closes_notices { "\r\nsw1#" } else { "" }}"
+  at = each(0..=notice.size)
+  steps: List<Step> = [:prints("\r\n{notice[..at]}"), :pauses, :sends("show vlan"), :pauses]
+  rest: List<Step> = [:prints("{notice[at..]}show vlan\r\n10 storage\r\nsw1#"), :pauses]
+  expect whole_lines(events_from(session_that(closes_notices), steps + rest))
+    == ["notice {hog}", "notice {process}", "notice {traceback}"] + vlan_events
+}
+
+test "a notice's lines may have any length and any line break, and follow the prompt" {
+  lines = [hog[..], process, traceback].map(line => line.pad_end(each(0, 512, 1100), '.'))
+  line_break = each("\r\n", "\n", "\n\r", "\r\r\n")
+  output = "show\r\nsw1#{each("", "\r\n")}{lines.join(line_break)}\r\n"
+  log = events_from(session_that(each(true, false)), [:sends("show"), :prints(output)])
+  expect whole_lines(log) == ["echo show", "ready sw1#"] + lines.map(line => "notice {line}")
+}
+
+test "a dialect can have other further lines" {
+  session = Session(Dialect(further_lines: [" +at "]), each(true, false))
+  expect events_from(session, [:prints("{hog}\r\n  at 1A2B\r\n{traceback}\r\n  at 3C4D\r\n")])
+    == ["notice {hog}", "notice   at 1A2B", "other {traceback}", "other   at 3C4D"]
 }
