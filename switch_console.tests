@@ -978,3 +978,19 @@ test "a dialect can have other further lines" {
   expect events_from(session, [:prints("{hog}\r\n  at 1A2B\r\n{traceback}\r\n  at 3C4D\r\n")])
     == ["notice {hog}", "notice   at 1A2B", "other {traceback}", "other   at 3C4D"]
 }
+
+// The rest is about sequence numbers, which have six digits or more.
+
+test "a sequence number of seven digits doesn't hide a notice" {
+  notice = "1000123: {link}"
+  steps: List<Step> = [:sends("end"), :prints("end\r\nsw1#\r\n{notice}"), :pauses]
+  expect events_from(open_session("sw1(config)#"), steps)
+    == ["echo end", "ready sw1#", "notice {notice}…"]
+  expect after_echo("{notice}\r\n") == ["notice {notice}"]
+}
+
+test "a digit that could be a sequence number's or the command's goes to the command" {
+  output = "show vlan id 1000123: {link}\r\n0\r\n10 storage\r\nsw1#"
+  expect events([:sends("show vlan id 10"), :prints(output), :pauses])
+    == ["notice 000123: {link}", "echo show vlan id 10", "reply 10 storage", "ready sw1#"]
+}
