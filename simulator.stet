@@ -25,6 +25,8 @@ pub data Habits {
   echo_columns: Int = 512,
   // A notice may go on with "-Process=" and "-Traceback=" lines.
   has_tracebacks: Bool = false,
+  // How many lines the switch has logged before. Its sequence numbers go on from there.
+  lines_logged: u32 = 0,
 } where page_lines >= 1 and echo_columns >= 12
 
 // How many columns a command moves when it scrolls.
@@ -150,8 +152,8 @@ fn Switch.erase_pager(edit self) {
 
 fn Switch.maybe_notify(edit self) {
   while @rng.chance(@habits.notice_chance) {
-    number = @notices.size + 1
-    stamp = ["", "*Mar  1 00:14:07.351: ", "{(number % 1_000_000).zero_pad(6)}: "][@rng.below(3)]
+    number = Int(@habits.lines_logged) + @notices.size + 1
+    stamp = ["", "*Mar  1 00:14:07.351: ", "{number.zero_pad(6)}: "][@rng.below(3)]
     change = "Interface Gi1/0/{number % 48 + 1}, changed state to {@habits.link_state}"
     var lines: List<Text> = ["{stamp}%LINK-3-UPDOWN: {change}"]
     if @habits.has_tracebacks { lines.extend(traceback.last_items(@rng.below(3))) }

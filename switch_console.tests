@@ -299,6 +299,8 @@ const stamps: List<Text> = [
   "2w3d: ",
   "000123: ",
   "000123: *Mar  1 00:01:02: ",
+  "1000123: ",
+  "4294967295: *Mar  1 00:01:02: ",
 ]
 
 test "a notice is taken out of a reply, with any line break of its own" {
@@ -993,4 +995,53 @@ test "a digit that could be a sequence number's or the command's goes to the com
   output = "show vlan id 1000123: {link}\r\n0\r\n10 storage\r\nsw1#"
   expect events([:sends("show vlan id 10"), :prints(output), :pauses])
     == ["notice 000123: {link}", "echo show vlan id 10", "reply 10 storage", "ready sw1#"]
+}
+
+// With only two digits, a number often goes on as a command does.
+type Digits = List<Bool> where it.size <= 5
+
+fn digits_of(digits: [Bool]) -> Text { digits.map(is_one => "{Int(is_one)}").join("") }
+
+test "a command gets the digits that could be its next ones, and a notice keeps six" (
+  argument: Digits,
+  leading: Digits,
+) {
+  command = "{each("", "vlan ")}{digits_of(argument)}{each("1", "x")}"
+  notice = "{digits_of(leading)}100101: {link}"
+  at = each(0..=command.size)
+  joined = interruption(notice, command[..at])
+  output = "{command[..at]}{joined}{command[at..]}\r\nok\r\nsw1#"
+  log = events([:sends(command), :prints(output), :pauses])
+
+  var taken = if joined.starts_with("\r\n") { 0 } else { leading.size }
+  while not command[at..].starts_with(notice[..taken]) { taken -= 1 }
+  expect log[..2].sorted() == ["echo {command}", "notice {notice[taken..]}"]
+  expect log[2..] == ["reply ok", "ready sw1#"]
+}
+
+test "a command is recognized, wherever two numbers join its echo" (
+  argument: Digits,
+  leading: Digits,
+) {
+  command = "vlan {digits_of(argument)}"
+  notice = "{digits_of(leading)}100101: {link}"
+  first = each(4..=command.size)
+  second = each(first..=command.size)
+  redraws = each(false, true)
+  var output = copy command[..first]
+  for (from, to) in [(first, second), (second, command.size)] {
+    output += "{notice}\r\n{if redraws { "sw1#{command[..from]}" } else { "" }}{command[from..to]}"
+  }
+
+  log = events([:sends(command), :prints("{output}\r\nok\r\nsw1#"), :pauses])
+  expect log[..2].all(entry => entry.starts_with("notice ") and entry.ends_with("100101: {link}"))
+  expect log[2..] == ["echo {command}", "reply ok", "ready sw1#"]
+}
+
+test "a number that had its line break comes whole, though a command is sent before it ends" {
+  notice = "1000123: {link}"
+  at = each(0..notice.size)
+  before: List<Step> = [:prints("{each("\r\n", "\r\n\r\n")}{notice[..at]}"), :sends("10 permit")]
+  expect events(before + [:prints("{notice[at..]}\r\n{each("", "sw1#")}10 permit\r\n")])
+    == ["notice {notice}", "echo 10 permit"]
 }

@@ -239,3 +239,26 @@ test "every command works with every habit, in a storm of notices of several lin
 
   converse(habits, Command.all, each(0..2))
 }
+
+test "a script gets just what the switch meant, however many lines it has logged" (
+  commands: Commands,
+  redraws: Bool,
+  erasure: Erasure,
+  page_lines: PageLines,
+  seed: u32,
+) {
+  // With a line break before it, every digit is plainly the notice's.
+  habits = Habits {
+    lines_logged: each(999_990, 99_999_990, 4_000_000_000),
+    notice_break: :always,
+    closes_notices: each(true, false),
+    link_state: unmistakable,
+    has_tracebacks: true,
+    redraws,
+    erasure,
+    page_lines,
+    notice_chance: [0.02, 0.2, 0.5][seed % 3],
+  }
+
+  converse(habits, commands, seed)
+}
