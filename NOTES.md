@@ -1,9 +1,6 @@
 # Notes
 
 ## Open questions
-- **Should the standard dialect know sequence numbers of seven digits?** It doesn't, so such notices
-  stay in replies, with no warning. Knowing them would give a notice the last digit of an echo that
-  it joins without a line break.
 - **Should the rest of a paging prompt's line be dropped when it's erased?** It isn't, since it may
   be the reply's next line. So `--More-- or (q)uit`, erased by a carriage return, leaves
   `or (q)uit` in the reply, unless the dialect has it in place of `--More--`.

@@ -68,6 +68,12 @@ further line of that notice, and comes as a `notice` of its own. **A further lin
 of the dialect's patterns is ordinary text,** as are any after it. It may end up in your reply or
 cost a spare space, and before the echo it can get you `echo_missed` and an early `ready`.
 
+A notice's sequence number may have six digits or more. Where one joins an echo with no line break,
+the bytes may not settle whose a digit is. **The command gets the digits that could be its next
+ones, so long as six are left for the notice.** So `1000123:` after `show vlan id ` comes as
+`000123:`, if the command is `show vlan id 10`. The command is recognized either way, and a number
+that has its own line break before it comes whole.
+
 **A pattern has to cover the whole paging prompt,** or the rest may end up in the reply. The
 shortest match wins, so for `--More-- or (q)uit`, leave the standard patterns out.
 

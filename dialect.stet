@@ -26,7 +26,7 @@ pub const standard_notices: List<Text> = [
   "20{two_digits} {month} .+{tag}",  // 2027 Jan  6 06:04:55 sw1 %…
   "{two_digits}:{two_digits}:{two_digits}: {tag}",  // An uptime of under a day.
   "[0-9]+[dwy][0-9]+[hdw]: {tag}",  // A longer one, as in 2w3d: %…
-  "{two_digits.repeat(3)}:.+{tag}",  // A sequence number, and any timestamp.
+  "{"[0-9]".repeat(echo.min_sequence_digits)}+:.+{tag}",  // A sequence number, and any timestamp.
 ]
 
 // Straight after a line of a notice, these start a further line of it.

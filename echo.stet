@@ -9,6 +9,9 @@ import ./patterns { Patterns }
 
 pub const max_size = 256
 
+// A notice's sequence number is padded to this many digits, and may have more.
+pub const min_sequence_digits = 6
+
 // Where a notice starts can be unclear: "ping 10.Mar  1 …" may have the dot of an address or of a
 // timestamp. So there's a range, from `least` to `most`, for how many bytes have been echoed.
 pub type Echo {
@@ -26,10 +29,10 @@ pub type Reading =
   // The line ends with a notice of this many bytes.
   | interrupted(Size)
 
-pub fn Echo.new(command: [u8]) -> Echo {
+pub fn Echo.new(command: [u8], is_notice_due: Bool = false) -> Echo {
   require command.size <= max_size
 
-  var echo = Echo { buffer: ['\r'; max_size + 1], size: command.size }
+  var echo = Echo { buffer: ['\r'; max_size + 1], size: command.size, is_notice_due }
   echo.buffer[..command.size].copy_from(command)
   echo
 }
@@ -155,8 +158,11 @@ fn Echo.read_from(edit self, text: [u8], least: Size, most: Size, notices: Patte
     last -= 1
   }
 
+  // The notice gets the bytes before that too, if it could start with them, but no spare digit.
   var first = last
-  while first > 0 and notices.matches(text[first - 1..]) {
+  while first > 0
+      and notices.matches(text[first - 1..])
+      and not has_spare_digit(text[first - 1..]) {
     invariant first <= last and notices.begins(text[first..])
 
     first -= 1
@@ -174,6 +180,11 @@ fn Echo.read_from(edit self, text: [u8], least: Size, most: Size, notices: Patte
   @least = least + earliest
   @most = min(most + last, @size)
   :interrupted(text.size - first)
+}
+
+// Says whether a text would start with a sequence number even without its first digit.
+fn has_spare_digit(text: [u8]) -> Bool {
+  text.size > min_sequence_digits and text[..min_sequence_digits + 1].all(byte => byte.is_digit())
 }
 
 // Returns how many of the text's first bytes could be a part of the command that starts somewhere

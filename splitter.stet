@@ -55,9 +55,13 @@ pub fn Splitter.is_idle(self) -> Bool { @phase is :idle }
 // A console doesn't page as it echoes, so what looks like a paging prompt then is in the command.
 fn Splitter.is_mid_echo(self) -> Bool { @phase is :echoing and not @has_strayed }
 
-pub fn Splitter.start(edit self, take command: Echo, options: SendOptions) {
+pub fn Splitter.start(edit self, command: [u8], options: SendOptions) {
+  require command.size <= echo.max_size
+
   @phase = :echoing
-  @echo = command
+
+  // A line that ended while the console was idle was broken off for a notice.
+  @echo = Echo(command, is_notice_due: @held_prompt is not none or @holds_blank)
   @options = options
   @has_strayed = false
   @cut = :absent

@@ -133,11 +133,12 @@ pub spec fn Splitter.follows_echo(self) -> Bool { @is_mid_echo() and @held_promp
 
 pub spec fn Splitter.was_cut_short(self) -> Bool { @cut is not :absent }
 
-// This command has been sent, and none of its echo has come.
-pub spec fn Splitter.awaits_echo(self, command: [u8]) -> Bool {
+// This command has been sent, and none of its echo has come. A notice is due only if its line break
+// had come already.
+pub spec fn Splitter.awaits_echo(self, command: [u8], earlier: Splitter) -> Bool {
   @follows_echo()
     and not @was_cut_short()
     and @echo.command() == command
     and @echo.is_at(0)
-    and not @echo.is_notice_due
+    and @echo.is_notice_due == (earlier.held_prompt is not none or earlier.holds_blank)
 }

@@ -8,7 +8,7 @@ pub module
 
 part dialect
 
-import ./echo { Echo }
+import ./echo
 import ./lines { LineReader }
 import ./patterns { Patterns }
 import ./prompts
@@ -180,7 +180,7 @@ pub fn Session.send<E>(
   options: SendOptions = SendOptions {},
 ) fails SendError | E {
   // The claims in proved_echoes.stet go on from here.
-  claim if succeeds { @splitter.awaits_echo(command.trim_start()) }
+  claim if succeeds { @splitter.awaits_echo(command.trim_start(), old @splitter) }
 
   if not @is_ready() { fail SendError.not_ready }
 
@@ -188,7 +188,7 @@ pub fn Session.send<E>(
   if command.any(byte => byte < ' ' or byte == 0x7f) { fail SendError.control_byte }
   typed = command.trim_start()
   if typed.size > max_command_size { fail SendError.too_long }
-  @splitter.start(Echo(typed), options)
+  @splitter.start(typed, options)
   handle(:keys(@splitter.echo.keystrokes()))
 }
 
