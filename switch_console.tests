@@ -1045,3 +1045,10 @@ test "a number that had its line break comes whole, though a command is sent bef
   expect events(before + [:prints("{notice[at..]}\r\n{each("", "sw1#")}10 permit\r\n")])
     == ["notice {notice}", "echo 10 permit"]
 }
+
+// The rest is about what an open console never redraws.
+
+test "paging goes on when a page's only line is joined onto an open notice" {
+  expect show_vlan("show vlan\r\n10 storage\r\n{more}{erase}{link}20 backup\r\n{more}").join(", ")
+    == "echo show vlan, reply 10 storage, keys ' ', notice {link}20 backup, keys ' '"
+}
