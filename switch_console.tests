@@ -758,9 +758,10 @@ test "a paging prompt's words in an open notice aren't answered, unless they end
     == []
 }
 
-test "a paging prompt that follows only an open notice is still taken as a redraw" {
-  log = show_vlan("show vlan\r\na\r\n{more}{each("", erase[..])}\r\n{link}\r\n{more}")
-  expect log.count(entry => entry == "keys ' '") == 1
+test "a paging prompt that follows only an open notice is a new one if the last was erased" {
+  (erasure, key_count) = each(("", 1), (erase[..], 2))
+  log = show_vlan("show vlan\r\na\r\n{more}{erasure}\r\n{link}\r\n{more}")
+  expect log.count(entry => entry == "keys ' '") == key_count
 }
 
 test "a log is paged through on a console that leaves its notices open" {
@@ -1051,4 +1052,32 @@ test "a number that had its line break comes whole, though a command is sent bef
 test "paging goes on when a page's only line is joined onto an open notice" {
   expect show_vlan("show vlan\r\n10 storage\r\n{more}{erase}{link}20 backup\r\n{more}").join(", ")
     == "echo show vlan, reply 10 storage, keys ' ', notice {link}20 backup, keys ' '"
+}
+
+// What an open console prints between the erasure of one paging prompt and the next.
+table Page    | text: Text {
+  nothing     | ""
+  line        | "a\r\n"
+  blank       | "\r\n"
+  joined_line | "{link}a\r\n"
+  notice      | link
+  broken      | "\r\n{link}\r\n"
+  traceback   | "{hog}\r\n{traceback}a\r\n"
+  notices     | "{link}\r\n{link}"
+}
+
+test "an open console gets one space for each paging prompt, whatever its pages hold" (
+  pages: List<(Page, Bool)>,
+) {
+  erasure = each(erasures)
+  var session = open_session()
+  _ = play(edit session, [:sends("show"), :prints("show\r\na\r\n{more}")], 100)
+  for (page, is_interrupted) in pages {
+    // A bare carriage return before a line break is only a line break.
+    if erasure == "\r" and page.text.starts_with("\r\n") { continue }
+    waiting = if is_interrupted { "\r\n{link}" } else { "" }
+    steps: List<Step> = [:prints("{waiting}{erasure}{page.text}{more}"), :pauses, :pauses]
+    expect events_from(session, steps).count(entry => entry == "keys ' '") == 1
+    _ = play(edit session, steps, 100)
+  }
 }
