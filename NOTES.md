@@ -17,13 +17,10 @@
   switch a name that ends with its old one, the session stays unready. A line with any other name in
   the same mode, such as `sw2(config)#`, still counts as a prompt.
 
-The other two are about a console that leaves its notices open (`closes_notices: false`).
+The last is about a console that leaves its notices open (`closes_notices: false`).
 - **Is a paging prompt that's joined onto a notice answered?** It is, by rule 2, if it ends the
   notice's line at a pause, an erasure or a line break, and it's left out of the notice. So a notice
   in a reply that itself stops at `--More--` loses those words, and gets a spare space.
-- **Should a paging prompt that follows only notices be a new one there?** That console never
-  redraws, but the rule for redraws below holds for it too. So paging stalls if a page has just one
-  line, and that's joined onto a notice.
 
 ## Rules that must always hold
 1. Prompt-like text in the middle of a line never ends my reply.
@@ -49,6 +46,8 @@ The other two are about a console that leaves its notices open (`closes_notices:
   several notices came, which makes them a page of the log. So to get through a log on a console
   that never erases, or with pages of one line, set `quotes_notices`. With that option every line
   counts as a page, so a redraw after a real notice gets a spare space.
+- A console that leaves its notices open never redraws, so there a paging prompt that comes after
+  the last was erased is always a new one.
 - A prompt is a name, any modes in parentheses, and `#` or `>`, in at most 128 bytes.
 - A new prompt has to keep the first 20 bytes of the name, or else keep a mode that it was in. The
   last prompt with other text before it, as in `to-sw1(config)#`, doesn't count. But from one

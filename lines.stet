@@ -41,8 +41,9 @@ pub data Segment {
   printed: ProofOnly<List<u8>>,
 }
 
-// A paging prompt is reported as soon as its last byte has come.
-pub type Found = segment(Segment) | pager
+// A paging prompt is reported as soon as its last byte has come. One erasure may be reported
+// several times.
+pub type Found = segment(Segment) | pager | erasure
 
 type Sequence = outside | after_escape | in_brackets
 
@@ -280,7 +281,7 @@ fn LineReader.erase<E>(edit self, visit: fn(Found) -> Bool fails E) fails E {
     @pager = :erased
   }
 
-  @is_after_notice = false
+  @is_after_notice = visit(:erasure)
   @wipe()
 }
 

@@ -13,6 +13,7 @@ fn shown(chunks: [[u8]]) -> List<u8> {
           output.push(if segment.ends_line { '$' } else { '|' })
         }
         :pager => output.push('^')
+        :erasure => {}
       }
 
       false

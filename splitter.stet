@@ -40,7 +40,7 @@ pub type Splitter {
   // The latest lines, if the next one will show what they are: a bare prompt, then a blank line.
   pub readonly held_prompt: Prompt? = none,
   holds_blank: Bool = false,
-  // The latest line was a notice's, and had no paging prompt or Enter at its end.
+  // The latest line was a notice's, and no paging prompt, erasure or Enter has followed it.
   pub readonly is_after_notice: Bool = false,
   // Where the rest of a long line goes.
   route: Route = :other,
@@ -121,6 +121,13 @@ pub fn Splitter.take_pager<E>(edit self, emit: fn(Event) fails E) fails E {
   if @is_page_answered { return }
   @is_page_answered = true
   emit(:keys(" "))
+}
+
+// A console that leaves its notices open redraws nothing, so it erases a paging prompt only when it
+// has read the key.
+pub fn Splitter.take_erasure(edit self, closes_notices: Bool) {
+  @is_after_notice = false
+  if not closes_notices { @is_page_answered = false }
 }
 
 // The console has gone quiet, and this is all of its last line.

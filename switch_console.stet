@@ -106,6 +106,7 @@ inline fn Session.read<E>(edit self, chunk: [u8], closes_notices: Bool, handle: 
     match found {
       :segment(segment) => @splitter.take_segment(segment, pagers, notices, closes_notices, handle)
       :pager => @splitter.take_pager(handle)
+      :erasure => @splitter.take_erasure(closes_notices)
     }
 
     proof splitter.ends_in_steps(first, before, @splitter, notices)
