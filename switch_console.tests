@@ -1081,3 +1081,10 @@ test "an open console gets one space for each paging prompt, whatever its pages 
     _ = play(edit session, steps, 100)
   }
 }
+
+test "a reply on an open console may start with the command, though a notice interrupted its echo" {
+  first = each("sw1#show clock", "$clock")
+  output = "show c\r\n{link}lock\r\n{first}\r\n06:04\r\nsw1#"
+  expect open_events([:sends("show clock"), :prints(output), :pauses])
+    == ["notice {link}", "echo show clock", "reply {first}", "reply 06:04", "ready sw1#"]
+}
