@@ -1088,3 +1088,27 @@ test "a reply on an open console may start with the command, though a notice int
   expect open_events([:sends("show clock"), :prints(output), :pauses])
     == ["notice {link}", "echo show clock", "reply {first}", "reply 06:04", "ready sw1#"]
 }
+
+test "an open console's reply has every line, whatever it starts with and wherever notices came" {
+  command = each("no shutdown", "")
+  first = each(0..=command.size)
+  second = each(first..=command.size)
+  echoed = "{command[..first]}\r\n{link}{command[first..second]}"
+    + each("", "\r\n{hog}\r\n{traceback}")
+    + command[second..]
+
+  // Only what's drawn after backspaces is the echo.
+  scrolled = if command.is_empty() { "" } else { each("", "{"\u{8}".repeat(11)}$shutdown") }
+  line = each("sw1#{command}", "sw1#$shut", "$shutdown", "$n")
+  output = "{echoed}{scrolled}\r\n{line}\r\n{line}\r\nok\r\nsw1#"
+  log = open_events([:sends(command), :prints(output), :pauses])
+  expect log.filter(entry => not entry.starts_with("notice"))
+    == ["echo {command}", "reply {line}", "reply {line}", "reply ok", "ready sw1#"]
+}
+
+test "erasing a paging prompt doesn't make an open console's next line a redraw" {
+  line = each("sw1#show vlan", "$vlan")
+  paged = "{link}10 storage\r\n{more}{each("", "\r\n{link}")}{each(erasures)}"
+  expect show_vlan("show vlan\r\n{paged}{line}\r\nsw1#").last_items(2)
+    == ["reply {line}", "ready sw1#"]
+}
