@@ -57,6 +57,9 @@ The last is about a console that leaves its notices open (`closes_notices: false
 - A reply is only ever text that follows its command's echo. If the console returns to its prompt
   after other text instead, the caller gets `echo_missed` and then `ready`.
 - An echo that scrolled sideways, as `$` and the latest part of the command, counts as the echo.
+- If a notice comes as the echo ends, a line with the prompt and the command, or with a scrolled part
+  of it, is a redraw and is left out of the reply. On a console that leaves its notices open, that's
+  so only if the line is drawn after backspaces or another erasure, and not that of a paging prompt.
 - A paging prompt at the start of a line is answered with a space, without a pause. Elsewhere it
   counts only at the end of an open notice's line. There, a pause before its last space leaves that
   space on the line.

@@ -22,6 +22,9 @@ type Cut =
   | unexplained
   | by_enter  // The prompt came next, so no later notice explains it.
 
+// What came last, which decides whether the next line can be a further one or a redraw.
+type Latest = notice | erasure | other
+
 type Route = reply | notice | other
 
 pub type Splitter {
@@ -40,8 +43,7 @@ pub type Splitter {
   // The latest lines, if the next one will show what they are: a bare prompt, then a blank line.
   pub readonly held_prompt: Prompt? = none,
   holds_blank: Bool = false,
-  // The latest line was a notice's, and no paging prompt, erasure or Enter has followed it.
-  pub readonly is_after_notice: Bool = false,
+  latest: Latest = :other,
   // Where the rest of a long line goes.
   route: Route = :other,
   // Every line so far, for claims. It takes no memory.
@@ -51,6 +53,8 @@ pub type Splitter {
 pub fn Splitter.new() -> Splitter { Splitter {} }
 
 pub fn Splitter.is_idle(self) -> Bool { @phase is :idle }
+
+pub fn Splitter.is_after_notice(self) -> Bool { @latest is :notice }
 
 // A console doesn't page as it echoes, so what looks like a paging prompt then is in the command.
 fn Splitter.is_mid_echo(self) -> Bool { @phase is :echoing and not @has_strayed }
@@ -84,7 +88,8 @@ pub fn Splitter.take_segment<E>(
   spec line = @line_of(segment)
   piece = Piece { text: segment.text, ends_line: segment.ends_line }
   if segment.pager is :erased { @is_page_erased = true }
-  if segment.starts_line { @is_after_notice = false }
+  follows_erasure = @latest is :erasure
+  if segment.starts_line { @latest = :other }
   if segment.has_open_notice {
     pager_size = if segment.ends_line { @joined_pager_size(segment.text, pagers) } else { 0 }
     @take_open_notice(segment, pager_size, emit)
@@ -101,6 +106,8 @@ pub fn Splitter.take_segment<E>(
   } else if segment.is_further_line {
     @take_further_line(piece, emit)
   } else {
+    // A console that leaves its notices open shows the command again only as it scrolls.
+    if not closes_notices and not follows_erasure { @rule_out_redraw() }
     @take_line(piece, notices, emit)
   }
 
@@ -113,7 +120,7 @@ pub fn Splitter.take_pager<E>(edit self, emit: fn(Event) fails E) fails E {
   claim @is_idle() == (old self).is_idle() and identical(@expected(), (old self).expected())
   claim identical(@lines, old @lines)
 
-  @is_after_notice = false
+  @latest = :other
   if @is_mid_echo() { return }
   @release(emit)
   @is_page_erased = false
@@ -126,8 +133,14 @@ pub fn Splitter.take_pager<E>(edit self, emit: fn(Event) fails E) fails E {
 // A console that leaves its notices open redraws nothing, so it erases a paging prompt only when it
 // has read the key.
 pub fn Splitter.take_erasure(edit self, closes_notices: Bool) {
-  @is_after_notice = false
-  if not closes_notices { @is_page_answered = false }
+  @latest = :erasure
+  if closes_notices or not @is_page_answered { return }
+  @is_page_answered = false
+  @rule_out_redraw()
+}
+
+fn Splitter.rule_out_redraw(edit self) {
+  if @phase is :interrupted { @phase = :echoed }
 }
 
 // The console has gone quiet, and this is all of its last line.
@@ -271,7 +284,7 @@ fn Splitter.take_open_notice<E>(
     @take_text(piece, emit)
 
     // A quoted notice may be a new one, whose further lines are open too.
-    @is_after_notice = true
+    @latest = :notice
   } else if segment.is_further_line {
     @take_further_line(piece, emit)
   } else {
@@ -287,7 +300,7 @@ fn Splitter.take_open_notice<E>(
     // A notice's last word may pass for a command, but several words are really its echo. So that
     // was Enter, and the reply may start with a traceback of its own.
     command = @echo.command()
-    if command.has(' ') and segment.text.ends_with(command) { @is_after_notice = false }
+    if command.has(' ') and segment.text.ends_with(command) { @latest = :other }
   }
 }
 
@@ -355,14 +368,14 @@ fn Splitter.take_notice<E>(edit self, piece: Piece, emit: fn(Event) fails E) fai
   // is a page of its log.
   if @is_page_erased and @page_has_notice { @is_page_answered = false }
   @page_has_notice = true
-  @is_after_notice = true
+  @latest = :notice
   @deliver(:notice, piece, emit)
 }
 
 // The notice's first line has done all that a notice does to the echo, the prompt and the page.
 fn Splitter.take_further_line<E>(edit self, piece: Piece, emit: fn(Event) fails E) fails E {
   @release(emit)
-  @is_after_notice = true
+  @latest = :notice
   @deliver(:notice, piece, emit)
 }
 

@@ -110,7 +110,7 @@ inline fn Session.read<E>(edit self, chunk: [u8], closes_notices: Bool, handle: 
     }
 
     proof splitter.ends_in_steps(first, before, @splitter, notices)
-    @splitter.is_after_notice
+    @splitter.is_after_notice()
   })
 }
 
