@@ -1,26 +1,7 @@
 # Notes
 
 ## Open questions
-- **Should the rest of a paging prompt's line be dropped when it's erased?** It isn't, since it may
-  be the reply's next line. So `--More-- or (q)uit`, erased by a carriage return, leaves
-  `or (q)uit` in the reply, unless the dialect has it in place of `--More--`.
-- **Should a missed echo be reported when it can't be told from a slow one?** It isn't, so the
-  session stays unready and the script needs a time limit. That happens if only line breaks come
-  before the prompt. On a console that closes its notices, it also happens if a notice comes between
-  an echo that lost its end and the prompt, or follows the prompt with no redraw.
-- **May a command quote the prompt or a notice's tag?** It's accepted, but the echo can be misread,
-  mostly when notices interrupt it. Then it's reported as missed, or a part of it is in the reply.
-  The same goes for a command that ends with `*`, if the notices in its echo have that byte first
-  and only some have a line break before them.
-- **In a configuration mode, is `to-sw1(config)#` a renamed switch, or `sw1(config)#` in the middle
-  of a line?** Rule 1 wins unless the command asks for that name. So if someone else gives the
-  switch a name that ends with its old one, the session stays unready. A line with any other name in
-  the same mode, such as `sw2(config)#`, still counts as a prompt.
-
-The last is about a console that leaves its notices open (`closes_notices: false`).
-- **Is a paging prompt that's joined onto a notice answered?** It is, by rule 2, if it ends the
-  notice's line at a pause, an erasure or a line break, and it's left out of the notice. So a notice
-  in a reply that itself stops at `--More--` loses those words, and gets a spare space.
+None.
 
 ## Rules that must always hold
 1. Prompt-like text in the middle of a line never ends my reply.
@@ -53,16 +34,28 @@ The last is about a console that leaves its notices open (`closes_notices: false
   last prompt with other text before it, as in `to-sw1(config)#`, doesn't count. But from one
   configuration mode to any, a name counts if the command is one word and that name, as
   `hostname leaf9` is. So `no hostname` in a submode needs `may_rename`.
+- So if someone else gives the switch a name that ends with its old one, the session stays unready.
+  A line with any other name in the same configuration mode, such as `sw2(config)#`, is a prompt.
 - A command has at most 256 bytes and no control bytes. It's typed without its indentation.
+- A command may quote the prompt or a notice's tag, but its echo can be misread, mostly when notices
+  interrupt it. Then it's reported as missed, or a part of it is in the reply. The same goes for a
+  command that ends with `*` or digits, if the notices in its echo start with those bytes and only
+  some have a line break before them.
 - A reply is only ever text that follows its command's echo. If the console returns to its prompt
   after other text instead, the caller gets `echo_missed` and then `ready`.
+- A missed echo that can't be told from a slow one isn't reported, and the session stays unready.
+  That happens if only line breaks come before the prompt. On a console that closes its notices, it
+  also happens if a notice comes between an echo that lost its end and the prompt, or follows the
+  prompt with no redraw.
 - An echo that scrolled sideways, as `$` and the latest part of the command, counts as the echo.
 - If a notice comes as the echo ends, a line with the prompt and the command, or with a scrolled part
   of it, is a redraw and is left out of the reply. On a console that leaves its notices open, that's
   so only if the line is drawn after backspaces or another erasure, and not that of a paging prompt.
 - A paging prompt at the start of a line is answered with a space, without a pause. Elsewhere it
-  counts only at the end of an open notice's line. There, a pause before its last space leaves that
-  space on the line.
+  counts only at the end of an open notice's line, at a pause, an erasure or a line break, and it's
+  left out of the notice. So a notice in a reply that itself stops at `--More--` loses those words,
+  and gets a spare space. A pause before the paging prompt's last space leaves that on the line.
+- The rest of a paging prompt's line is kept, since it may be the reply's next line.
 - Outside an echo, a notice counts only at the start of a line, or after a prompt or paging prompt.
 - A notice's line is known only once a whole pattern has matched, which for its first is usually at
   the colon after its tag. A pause before that gives nothing yet.

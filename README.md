@@ -54,6 +54,8 @@ ready at sw1#
 4. If the console stays quiet and isn't ready, `unfinished_line()` has what it's asking, such as
    `Password:` or `[confirm]`. Write the answer yourself. To give up on a command, start a new
    Session and press Enter.
+5. **Give each command a time limit.** A missed echo that can't be told from a slow one isn't
+   reported, so the session just stays unready.
 
 `send` takes `SendOptions { quotes_notices: true }` for a command such as `show logging`, whose
 lines would otherwise come as notices, and `may_rename: true` for one such as `ssh`.
@@ -75,7 +77,7 @@ ones, so long as six are left for the notice.** So `1000123:` after `show vlan i
 that has its own line break before it comes whole.
 
 **A pattern has to cover the whole paging prompt,** or the rest may end up in the reply. The
-shortest match wins, so for `--More-- or (q)uit`, leave the standard patterns out.
+shortest match wins, so `--More-- or (q)uit` needs its own dialect, without the standard patterns.
 
 `net/switch_console/simulator` is a switch to try scripts on. demo/main.stet drives it: build that
 with `stet build demo/main.stet -o tmp/demo`. No real switch has been tried.
