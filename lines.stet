@@ -102,12 +102,12 @@ pub inline fn LineReader.read<E>(
   visit: fn(Found) -> Bool fails E,
 ) fails E {
   // This isn't a `proved require`, since every importer would have to prove that for its handler.
-  spec was_sound = @has_whole_line() and @is_marked(pagers, notices)
+  spec was_sound = @has_whole_line() and @is_marked(pagers, notices, further_lines)
   spec end = @cursor.after(chunk)
   var rest = chunk
   while not rest.is_empty() {
     decreases rest.size
-    invariant if was_sound { @is_marked(pagers, notices) }
+    invariant if was_sound { @is_marked(pagers, notices, further_lines) }
     invariant if was_sound { @has_whole_line() and identical(@cursor.after(rest), end) }
 
     if controls.has(rest[0]) {
@@ -166,7 +166,8 @@ inline fn LineReader.read_text<E>(
   closes_notices: Bool,
   visit: fn(Found) -> Bool fails E,
 ) fails E {
-  spec was_sound = @has_whole_line() and @is_marked(pagers, notices) and @sequence is :outside
+  spec was_sound =
+    @has_whole_line() and @is_marked(pagers, notices, further_lines) and @sequence is :outside
   spec end = @cursor.after_text(text)
   if @has_returned {
     if @is_empty() {
@@ -183,7 +184,7 @@ inline fn LineReader.read_text<E>(
   var rest = text
   while not rest.is_empty() {
     decreases rest.size
-    invariant if was_sound { @is_marked(pagers, notices) }
+    invariant if was_sound { @is_marked(pagers, notices, further_lines) }
     invariant if was_sound {
       @has_whole_line()
         and not @cursor.has_returned

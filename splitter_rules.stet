@@ -3,14 +3,21 @@
 part of splitter
 
 // A line, or the first piece of a long one.
-pub spec data Line { text: [u8], is_whole: Bool, is_open_notice: Bool }
+pub spec data Line { text: [u8], is_whole: Bool, is_open_notice: Bool, is_further_line: Bool }
 
 // Returns the line that a segment starts, if any. A console doesn't page as it echoes, so nothing
 // is taken out of a line then.
 spec fn Splitter.line_of(self, segment: Segment) -> List<Line> {
   if not segment.starts_line { return [] }
   text = if @is_mid_echo() and not segment.has_open_notice { segment.shown } else { segment.text }
-  [Line { text, is_whole: segment.ends_line, is_open_notice: segment.has_open_notice }]
+  [
+    Line {
+      text,
+      is_whole: segment.ends_line,
+      is_open_notice: segment.has_open_notice,
+      is_further_line: segment.is_further_line,
+    },
+  ]
 }
 
 pub spec fn Splitter.is_echoing(self) -> Bool { @phase is :echoing }
@@ -49,7 +56,7 @@ pub spec fn is_notice_after_prompt(
 ) -> Bool {
   if not (0 <= at < lines.size) { return false }
   if is_prompt_and_notice(lines[at].text, expected, notices) { return true }
-  (lines[at].is_open_notice or notices.begins(lines[at].text))
+  ((lines[at].is_open_notice and not lines[at].is_further_line) or notices.begins(lines[at].text))
     and ((at >= 1 and is_prompt_line(lines[at - 1], expected))
       or (at >= 2 and is_blank_line(lines[at - 1]) and is_prompt_line(lines[at - 2], expected)))
 }

@@ -65,7 +65,9 @@ pub type Session {
   splitter: Splitter,
 }
   claim @reader.has_whole_line()
-  claim @reader.is_marked(@dialect.pagers.value, @dialect.notices.value)
+  claim @reader.is_marked(
+    @dialect.pagers.value, @dialect.notices.value, @dialect.further_lines.value,
+  )
   claim @splitter.holds_only_latest()
 
 pub fn Session.new(dialect: Dialect, closes_notices: Bool = true) -> Session {
@@ -86,7 +88,11 @@ pub fn Session.feed<E>(edit self, chunk: [u8], handle: fn(Event) fails E) fails 
 
   // No line keeps a paging prompt at its start.
   claim before Splitter.take_segment(_, segment) {
-    segment.is_marked(old @dialect.pagers.value, old @dialect.notices.value)
+    segment.is_marked(
+      old @dialect.pagers.value,
+      old @dialect.notices.value,
+      old @dialect.further_lines.value,
+    )
   }
 
   if @closes_notices { @read(chunk, true, handle) } else { @read(chunk, false, handle) }
@@ -97,8 +103,9 @@ inline fn Session.read<E>(edit self, chunk: [u8], closes_notices: Bool, handle: 
     fails E {
   pagers = @dialect.pagers.value
   notices = @dialect.notices.value
+  further_lines = @dialect.further_lines.value
   spec first = @splitter
-  @reader.read(chunk, pagers, notices, @dialect.further_lines.value, closes_notices, found => {
+  @reader.read(chunk, pagers, notices, further_lines, closes_notices, found => {
     invariant @splitter.holds_only_latest()
     invariant @splitter.ends_only_at_notice(first, notices)
 
