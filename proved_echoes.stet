@@ -153,3 +153,19 @@ pub fn read_open_notice_and_part(
 
   read_line(edit state, segment, setup)
 }
+
+// The line is a further one of a closed notice. An open one is covered above.
+pub fn read_further_line(edit state: Splitter, segment: Segment, setup: Setup) -> Inbox {
+  spec is_further = (old state).follows_echo()
+    and setup.closes_notices
+    and segment.is_further_line
+    and segment.starts_line
+    and not segment.has_open_notice
+
+  // It's never taken for text in place of the echo, which could get the echo reported as missed.
+  claim if is_further {
+    has_no_text(result) and result.readies == 0 and (state.follows_echo() or result.echoes == 1)
+  }
+
+  read_line(edit state, segment, setup)
+}

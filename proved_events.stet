@@ -135,3 +135,56 @@ pub fn page_around_notice(
 
   (read_pager(edit state), read_line(edit state, segment, setup), read_pager(edit state))
 }
+
+// A console that leaves its notices open has a new page after an erasure, so its paging prompt is
+// answered. On any other console, an erasure alone doesn't make one.
+pub fn page_after_erasure(edit state: Splitter, closes_notices: Bool) -> (Inbox, Inbox) {
+  claim if not (old state).is_echoing() {
+    result.1.keys == if closes_notices { "" } else { " " }
+  }
+
+  first = read_pager(edit state)
+  state.take_erasure(closes_notices)
+  (first, read_pager(edit state))
+}
+
+// The reader has marked this line as a further one of a notice. proved_echoes.stet has those that
+// come in an echo.
+pub fn read_further_line(edit state: Splitter, segment: Segment, setup: Setup) -> Inbox {
+  spec is_further = segment.is_further_line and segment.starts_line and segment.pager is :absent
+  spec is_in_reply = is_further and (old state).is_after_notice_in_reply()
+
+  // It never ends the reply.
+  claim if is_further and not (old state).is_echoing() { result.readies == 0 }
+
+  // None of it is in the reply.
+  claim if is_in_reply { result.reply == "" and result.other == "" }
+
+  // A closed one comes whole as a notice, and makes no paging prompt a new one.
+  claim if is_in_reply and segment.ends_line and not segment.has_open_notice {
+    result.notices == segment.text + ['\n'] and state.owes_key() == (old state).owes_key()
+  }
+
+  read_line(edit state, segment, setup)
+}
+
+// A console that leaves its notices open has printed a line after the echo, with no erasure first.
+pub fn read_plain_line(edit state: Splitter, segment: Segment, setup: Setup) -> Inbox {
+  spec line = segment.text
+  spec is_plain = not setup.closes_notices
+    and (old state).is_paging()
+    and not (old state).is_after_erasure()
+    and segment.starts_line
+    and segment.ends_line
+    and segment.pager is :absent
+    and not segment.has_open_notice
+    and not segment.is_further_line
+    and line.size > 0
+    and not splitter.is_bare_prompt(line, (old state).expected())
+    and every at in 0..line.size { not setup.notices.begins(line[at..]) }
+
+  // It's in the reply, however much it looks like the command.
+  claim if is_plain { result.reply.ends_with(line + ['\n']) }
+
+  read_line(edit state, segment, setup)
+}

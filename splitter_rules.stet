@@ -126,6 +126,13 @@ pub spec fn Splitter.is_paging(self) -> Bool {
   @phase is :echoed | :interrupted | :replying and @held_prompt is none
 }
 
+// No line is being held, as after any notice, and the command isn't one that quotes notices.
+pub spec fn Splitter.is_after_notice_in_reply(self) -> Bool {
+  @is_paging() and not @holds_blank and not @options.quotes_notices
+}
+
+pub spec fn Splitter.is_after_erasure(self) -> Bool { @latest is :erasure }
+
 // From `start` on, the line is a paging prompt and perhaps a space.
 pub spec fn is_last_pager(line: [u8], start: Int, pagers: Patterns) -> Bool {
   if not (0 <= start < line.size) { return false }
