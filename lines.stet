@@ -266,8 +266,11 @@ fn LineReader.read_in_sequence<E>(edit self, byte: u8, visit: fn(Found) -> Bool 
   if @sequence is :in_brackets {
     // Some consoles erase a paging prompt by moving left (D), or by returning and clearing (K).
     is_erasing = byte == 'D' or (byte == 'K' and @has_returned)
-    if is_erasing and (@has_open_notice or @is_empty() or (@pager is not :absent and @is_blank())) {
+    if is_erasing and (@has_open_notice or (@pager is not :absent and @is_blank())) {
       @erase(visit)
+    } else if is_erasing and @is_empty() {
+      // This may be meant for a paging prompt that a notice has moved the cursor off.
+      @is_after_notice = visit(:erasure)
     }
 
     if byte >= '@' { @sequence = :outside }

@@ -36,6 +36,7 @@ test lines_of {
   "\u{1b}[1;31mred\u{1b}(B\u{1b}7" => "red"
   "a\u{1b}[1\r\nb"                 => "a$b"
   "  \u{1b}[Db\r\n"                => "  b$"
+  "\u{1b}[D \r\n"                  => " $"
   "café\r\n"                       => "café$"
 }
 
