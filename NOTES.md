@@ -34,7 +34,7 @@ None.
   last prompt with other text before it, as in `to-sw1(config)#`, doesn't count. But from one
   configuration mode to any, a name counts if the command is one word and that name, as
   `hostname leaf9` is. So `no hostname` in a submode needs `may_rename`.
-- So if someone else gives the switch a name that ends with its old one, the session stays unready.
+- If someone else gives the switch a name that ends with its old one, the session stays unready.
   A line with any other name in the same configuration mode, such as `sw2(config)#`, is a prompt.
 - A command has at most 256 bytes and no control bytes. It's typed without its indentation.
 - A command may quote the prompt or a notice's tag, but its echo can be misread, mostly when notices
@@ -48,9 +48,9 @@ None.
   also happens if a notice comes between an echo that lost its end and the prompt, or follows the
   prompt with no redraw.
 - An echo that scrolled sideways, as `$` and the latest part of the command, counts as the echo.
-- If a notice comes as the echo ends, a line with the prompt and the command, or with a scrolled part
-  of it, is a redraw and is left out of the reply. On a console that leaves its notices open, that's
-  so only if the line is drawn after backspaces or another erasure, and not that of a paging prompt.
+- If a notice comes as the echo ends, a line with the prompt and the command, or with a scrolled
+  part of it, is a redraw and is left out of the reply. On a console that leaves its notices open,
+  it has to be drawn after backspaces or another erasure, which isn't that of a paging prompt.
 - A paging prompt at the start of a line is answered with a space, without a pause. Elsewhere it
   counts only at the end of an open notice's line, at a pause, an erasure or a line break, and it's
   left out of the notice. So a notice in a reply that itself stops at `--More--` loses those words,

@@ -77,7 +77,8 @@ ones, so long as six are left for the notice.** So `1000123:` after `show vlan i
 that has its own line break before it comes whole.
 
 **A pattern has to cover the whole paging prompt,** or the rest may end up in the reply. The
-shortest match wins, so `--More-- or (q)uit` needs its own dialect, without the standard patterns.
+shortest match wins, so `--More-- or (q)uit` needs its own dialect, without the standard
+patterns.
 
 `net/switch_console/simulator` is a switch to try scripts on. demo/main.stet drives it: build that
 with `stet build demo/main.stet -o tmp/demo`. No real switch has been tried.
@@ -96,12 +97,14 @@ command's reply has ended.
 When the console goes quiet in a notice after its prompt, `pause` gives you `ready` and what has
 come of the notice. Any more of it comes as further pieces, and the last, which has `ends_line`, may
 be empty. A notice in an echo or a reply comes when its line ends. A paging prompt that's joined
-onto a notice is answered too, at the next pause.
+onto a notice is answered too, at the next pause. All of that goes for a further line as well.
 
 There are two limits:
 - **A notice's last letters may also be the command's next ones. They go to the command,** as many
   as could be its. So if two notices precede the echo of `no shutdown` and the first ends in "down",
-  that one loses its "n" and the second gains one. The command is still recognized.
+  that one loses its "n" and the second gains one. The command is still recognized. For the
+  same reason, if an echo ends on a notice's line and the reply starts with `-Traceback= `, that may
+  be taken for a further line. NOTES.md says when.
 - **Reply text or a prompt may be joined onto a notice in the middle of a reply. That whole line is
   the notice, and it ends no reply.** If it had the prompt, the session stays unready with that line
   in `unfinished_line()`. Press Enter to get another prompt.
@@ -130,10 +133,20 @@ in switch_console.stet and the proved*.stet files, and their terms are in the *_
 - A line's text never starts with a paging prompt, and reading a line or a paging prompt adds
   nothing to the reply but such text. Leaving out one that ends an open notice is only tested.
 - After the echo, a paging prompt that follows a line of text gets one space. If it's drawn again,
-  at once or after one notice, it gets none.
+  at once or after one notice's line, it gets none. That leaves out erasures: straight after one, it
+  gets a space if and only if the console leaves its notices open.
 - A line gets a key only if it's an open notice that ends with a paging prompt, and then one space.
 - The reader counts each paging prompt that it takes out. That it reports each of them, and so the
   number of keys for a whole reply, is only tested.
+
+**Further lines, and a reply's first.** These are proved a line at a time. That the reader marks just
+the further lines and reports each erasure, and that no line is held back then, is only tested.
+- After the echo, a further line never ends a reply. Nor is it in one, unless the command quotes
+  notices. A closed one comes whole as a notice, and doesn't use up or renew a page's space.
+- In an undamaged echo, a closed one is never given as reply or other text, and never gives `ready`.
+- On a console that leaves its notices open, a line after the echo is in the reply however much it
+  looks like the command. That leaves out a line that's blank, a bare prompt or over 512 bytes, and
+  one that has a notice, a paging prompt or an erasure.
 
 **Interrupted echoes.** These are proved a line at a time, and each leaves what the next one needs,
 so they cover any number of notices at any bytes.
@@ -159,8 +172,10 @@ so they cover any number of notices at any bytes.
 - That a reply has every one of its lines, in order, and that erasing a paging prompt costs none.
 - That a prompt which a notice follows does end a reply, and is learned.
 - Whole conversations, which are generated and compared with the simulator's own record, on both
-  kinds of console. That covers every echo, reply, notice and prompt, the number of pages, and
-  commands that scroll sideways.
+  kinds of console. That covers every echo, reply, notice and prompt, the number of pages,
+  commands that scroll sideways, notices of several lines and long sequence numbers.
+- Whose a digit is, where a sequence number joins an echo.
+- That an open console gets one space for each page, whatever the page holds.
 - That a damaged echo is reported as missed. NOTES.md has the cases where it isn't.
 - Long notices in an echo, notices with and without line breaks in one echo, and a command that
   quotes the prompt or a notice. NOTES.md has the cases of those last two that go wrong.
