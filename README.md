@@ -139,8 +139,8 @@ in switch_console.stet and the proved*.stet files, and their terms are in the *_
 - The reader counts each paging prompt that it takes out. That it reports each of them, and so the
   number of keys for a whole reply, is only tested.
 
-**Further lines, and a reply's first.** These are proved a line at a time. That the reader marks just
-the further lines and reports each erasure, and that no line is held back then, is only tested.
+**Further lines, and a reply's first.** These are proved a line at a time. That the reader marks
+just the further lines and reports each erasure, and that nothing is held back then, is only tested.
 - After the echo, a further line never ends a reply. Nor is it in one, unless the command quotes
   notices. A closed one comes whole as a notice, and doesn't use up or renew a page's space.
 - In an undamaged echo, a closed one is never given as reply or other text, and never gives `ready`.
