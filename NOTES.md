@@ -1,7 +1,16 @@
 # Notes
 
 ## Open questions
-None.
+1. **Is it a new question if my whole answer was echoed, and then a notice and the bare question
+   came?** It's taken as new, since more than notices came, and a redraw would show the echo. That's
+   what a wrong password and its `LOGIN_FAILED` notice look like. But a console that pauses just
+   there in a redraw would get my answer twice.
+2. **Whose is a byte that could be my one key, or the next of an open notice that I answered in?**
+   It's taken as the key, so `y[OK]` gives the reply `[OK]`, unless the line ends with the key too.
+   If the console had paused inside the notice, just before a `y`, that bends rule 7.
+3. **Should a notice on the line of a question that I don't answer come twice?** It does. It's given
+   as a notice when I'm told of the question, and then the whole line is in my reply, as it was
+   before there were questions.
 
 ## Rules that must always hold
 1. Prompt-like text in the middle of a line never ends my reply.
@@ -17,6 +26,11 @@ None.
 8. No line of a notice that the dialect knows is in my reply, unless my command quotes notices.
 9. A notice of several lines never costs me my command, a line of my reply or a spare key, and never
    makes the session ready early.
+10. I'm told of each question once, and an answer's keys are given only while a question is waiting,
+    once at most.
+11. My answer's echo never reaches me as reply, notice or other text, apart from the limits that
+    README.md gives.
+12. Text that only looks like a question, and that I don't answer, costs me nothing of my reply.
 
 ## Other rules
 - Consoles are in the style of Cisco IOS. A notice inside a prompt or a paging prompt isn't handled.
@@ -56,7 +70,8 @@ None.
   left out of the notice. So a notice in a reply that itself stops at `--More--` loses those words,
   and gets a spare space. A pause before the paging prompt's last space leaves that on the line.
 - The rest of a paging prompt's line is kept, since it may be the reply's next line.
-- Outside an echo, a notice counts only at the start of a line, or after a prompt or paging prompt.
+- Outside an echo, a notice counts only at the start of a line, or after a prompt, a paging prompt
+  or a question.
 - A notice's line is known only once a whole pattern has matched, which for its first is usually at
   the colon after its tag. A pause before that gives nothing yet.
 - A further line is treated as the notice's first is, and they count as one notice. It has to come
@@ -76,3 +91,16 @@ None.
   window's title isn't, so it hides a prompt on its line. A carriage return with no line feed ends a
   line that has text. A backspace or another erasure ends the line of an open notice, and takes
   nothing from it.
+- A question's 256 bytes include the space after it. A line that's a prompt, a redraw of the command
+  or the start of a notice, such as a timestamp, is never a question. One that matches both kinds of
+  pattern takes one key.
+- A question is still waiting after a bare line break, or the first bytes of a notice or a redraw.
+  It's redrawn only straight after a notice, so after a blank line it's a new one.
+- A finished line that looks like a question is held back until a later line shows what it is. Any
+  notice after it comes first. A notice on its line is also given as one if another notice follows.
+- If my command quotes notices, those around a question stay in its reply, and come when I answer.
+  One that comes in the middle of my answer's echo, or on the question's line, comes separately.
+- If a notice comes before my answer's echo is complete, a next line that could be more of the
+  answer, or stars for it, is taken for that. So is a blank line, for Enter.
+- The text after one key's echo may be another question, but never a prompt. Before the first prompt
+  it's other text.
