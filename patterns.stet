@@ -97,6 +97,38 @@ fn Patterns.run(self, text: [u8]) -> Size? {
 
 pub inline fn Patterns.matches(self, text: [u8]) -> Bool { @match_size(text) is not none }
 
+// Says whether one of the patterns matches all of the text.
+pub fn Patterns.matches_all(self, text: [u8]) -> Bool {
+  last = @last_matched(@firsts, text)
+  any word in 0..words { (last[word] & @lasts[word]) != 0 }
+}
+
+// Says whether the text starts with a match, or could once more of it has come. That would hold of
+// any text for a pattern that starts with `.`, so such a pattern has to have matched.
+pub fn Patterns.may_match(self, text: [u8]) -> Bool {
+  var firsts = @firsts
+  for word in 0..words { firsts[word] &= ~@matching[0][word] }  // Only `.` matches a zero byte.
+  @matches(text) or @last_matched(firsts, text).any(bits => bits != 0)
+}
+
+// Says whether a match may have this as its last byte.
+pub fn Patterns.can_end(self, byte: u8) -> Bool {
+  any word in 0..words { (@matching[byte][word] & @lasts[word]) != 0 }
+}
+
+// Returns the items that match the text's last byte, going on past any shorter match.
+fn Patterns.last_matched(self, firsts: Bits, text: [u8]) -> Bits {
+  var expected = firsts, matched: Bits = [0; words]
+  for byte in text {
+    for word in 0..words {
+      matched[word] = expected[word] & @matching[byte][word]
+      expected[word] = ((matched[word] & ~@lasts[word]) <<% 1) | (matched[word] & @repeating[word])
+    }
+  }
+
+  matched
+}
+
 // These two are `match_size` and `matches` for claims. They follow the same method, so they only
 // give proofs a name for what's found. That it's what the patterns say is tested.
 pub spec fn Patterns.found_in(self, text: [u8]) -> Int? {

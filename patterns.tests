@@ -76,3 +76,32 @@ test "running together agrees with trying each alone" (lists: TermLists, letters
 
   expect Patterns(sources.map(source => source[..])).match_size(text) == shortest
 }
+
+test "matching all of a text agrees with trying each pattern alone" (
+  lists: TermLists,
+  letters: List<Letter>,
+) {
+  text = letters.first_items(6).map(letter => letter.name).join("")
+  sources = lists.map(source_of)
+  patterns = Patterns(sources.map(source => source[..]))
+  expect patterns.matches_all(text) == lists.any(terms => matches_whole(terms, text))
+  if patterns.matches_all(text) { expect patterns.can_end(text[text.size - 1]) }
+}
+
+test "one pattern's end doesn't run on into the next" {
+  patterns = Patterns(["ab", "cd"])
+  expect patterns.matches_all("cd") and not patterns.matches_all("abcd")
+  expect patterns.can_end('b') and not patterns.can_end('c')
+}
+
+fn may_match(source: Str, text: Str) -> Bool { Patterns([source]).may_match(text) }
+
+test may_match {
+  "a.+c", ""    => false
+  "a.+c", "a"   => true
+  "a.+c", "abb" => true
+  "abc", "abcd" => true
+  "abc", "ax"   => false
+  ".+c", "ab"   => false
+  ".+c", "abcd" => true
+}
