@@ -32,11 +32,24 @@ pub const standard_notices: List<Text> = [
 // Straight after a line of a notice, these start a further line of it.
 pub const standard_further_lines: List<Text> = ["-Process= ", "-Traceback= "]
 
+// These take a line for an answer. A pattern for a question has to match all of it.
+pub const standard_questions: List<Text> = [
+  "Username:",
+  "login:",
+  "Password:",
+  `\][?:]`,
+  `.+\][?:]`,
+]
+
+// These take one key.
+pub const standard_key_questions: List<Text> = [`\[confirm\]`, `.+\[confirm\]`]
+
 // Make one, and give it to all of your sessions, which then share its tables.
 pub type Dialect {
   pagers: Frozen<Patterns>,
   notices: Frozen<Patterns>,
   further_lines: Frozen<Patterns>,
+  questions: Frozen<Questions>,
 }
 
 // Each pattern is matched at the start of a line. The top of patterns.stet has their syntax.
@@ -44,11 +57,14 @@ pub fn Dialect.new(
   pagers: [Text] = standard_pagers,
   notices: [Text] = standard_notices,
   further_lines: [Text] = standard_further_lines,
+  questions: [Text] = standard_questions,
+  key_questions: [Text] = standard_key_questions,
 ) -> Dialect fails BadPattern {
   Dialect {
-    pagers: compile(pagers),
-    notices: compile(notices),
-    further_lines: compile(further_lines),
+    pagers: Frozen.of(compile(pagers)),
+    notices: Frozen.of(compile(notices)),
+    further_lines: Frozen.of(compile(further_lines)),
+    questions: Frozen.of(Questions(compile(questions), compile(key_questions))),
   }
 }
 
@@ -56,6 +72,4 @@ pub fn Dialect.standard() -> Dialect {
   Dialect() catch _ { panic("a standard pattern is malformed") }
 }
 
-fn compile(sources: [Text]) -> Frozen<Patterns> {
-  Frozen.of(Patterns(sources.map(source => source[..])))
-}
+fn compile(sources: [Text]) -> Patterns { Patterns(sources.map(source => source[..])) }

@@ -83,9 +83,12 @@ pub fn LineReader.waiting_at(self) -> [u8]? {
   if @starts_line and not @has_returned { @unfinished() } else { none }
 }
 
+// Returns the unfinished line as it would be handed over, if it were cut here.
+pub fn LineReader.pending(self) -> Segment { @segment(@size, false) }
+
 // Offers what has come of an open notice to `accept`, and forgets it if that returns true.
 pub fn LineReader.offer_notice<E>(edit self, accept: fn(Segment) -> Bool fails E) fails E {
-  if @is_in_notice() and accept(@segment(@size, false)) { @drop_first(@size) }
+  if @is_in_notice() and accept(@pending()) { @drop_first(@size) }
 }
 
 pub fn LineReader.is_in_notice(self) -> Bool { @has_open_notice and not @unfinished().is_empty() }

@@ -3,11 +3,12 @@
 
 import ./lines { Segment }
 import ./patterns { Patterns }
+import ./questions { Questions }
 import ./splitter { Splitter }
 import ./switch_console { Event, Session }
 
 // All that the splitter is told about its console.
-pub data Setup { pagers: Patterns, notices: Patterns, closes_notices: Bool }
+pub data Setup { pagers: Patterns, notices: Patterns, questions: Questions, closes_notices: Bool }
 
 // What a handler has been given.
 pub data Inbox {
@@ -18,6 +19,7 @@ pub data Inbox {
   echoes: Int = 0,
   misses: Int = 0,
   readies: Int = 0,
+  questions: Int = 0,
 }
 
 pub fn Inbox.add(edit self, event: Event) {
@@ -29,6 +31,7 @@ pub fn Inbox.add(edit self, event: Event) {
     :echo(_) => @echoes += 1
     :echo_missed => @misses += 1
     :ready(_) => @readies += 1
+    :question(_) => @questions += 1
   }
 }
 
@@ -73,6 +76,7 @@ pub fn read_line(edit state: Splitter, segment: Segment, setup: Setup) -> Inbox 
     segment,
     setup.pagers,
     setup.notices,
+    setup.questions,
     setup.closes_notices,
     event => inbox.add(event),
   )

@@ -1,12 +1,13 @@
 // Decides what each line of a console is, from how far the current command has got.
 
-part splitter_rules
+part splitter_questions, splitter_rules
 
 import ./echo { Echo }
 import ./lines { Segment }
 import ./patterns { Patterns }
 import ./prompts { Prompt }
-import ./switch_console { Event, Piece, SendOptions }
+import ./questions { Asked, Questions }
+import ./switch_console { Event, Piece, Question, SendOptions }
 
 type Phase =
   | starting  // There has been no prompt yet.
@@ -14,6 +15,7 @@ type Phase =
   | echoing      // A command has been sent.
   | echoed       // Its reply has no text yet.
   | interrupted  // A notice came as the echo ended, so the console may still redraw the command.
+  | asking       // Its reply has no text yet, but a question has ruled out a redraw.
   | replying
 
 // Whether the echo's line ended early. A notice that comes next explains that.
@@ -46,6 +48,12 @@ pub type Splitter {
   latest: Latest = :other,
   // Where the rest of a long line goes.
   route: Route = :other,
+  // The latest question, and how many finished lines have shown it.
+  stage: Stage = :absent,
+  asked: Asked = Asked(),
+  held_drawings: Int = 0,
+  // Its line has ended, and no notice has come to explain that.
+  is_question_broken_off: Bool = false,
   // Every line so far, for claims. It takes no memory.
   pub readonly lines: ProofOnly<List<Line>> = proof_only([]),
 }
@@ -78,6 +86,7 @@ pub fn Splitter.take_segment<E>(
   segment: Segment,
   pagers: Patterns,
   notices: Patterns,
+  questions: Questions,
   closes_notices: Bool,
   emit: fn(Event) fails E,
 ) fails E {
@@ -105,10 +114,12 @@ pub fn Splitter.take_segment<E>(
     @take_echo(piece, segment.is_further_line, notices, closes_notices, emit)
   } else if segment.is_further_line {
     @take_further_line(piece, emit)
+  } else if @stage is not :absent and piece.ends_line and @draws_question(piece.text) {
+    @hold_question(piece.text)
   } else {
     // A console that leaves its notices open shows the command again only as it scrolls.
     if not closes_notices and not follows_erasure { @rule_out_redraw() }
-    @take_line(piece, notices, emit)
+    @take_line(piece, notices, questions, emit)
   }
 
   @lines = proof_only(@lines + line)
@@ -327,8 +338,13 @@ inline fn Splitter.after_redraw(self, line: [u8], notices: Patterns) -> [u8]? {
   if rest.is_empty() or notices.matches(rest) { rest } else { none }
 }
 
-inline fn Splitter.take_line<E>(edit self, piece: Piece, notices: Patterns, emit: fn(Event) fails E)
-    fails E {
+inline fn Splitter.take_line<E>(
+  edit self,
+  piece: Piece,
+  notices: Patterns,
+  questions: Questions,
+  emit: fn(Event) fails E,
+) fails E {
   claim if succeeds { @holds_just(piece, old self) } else { @holds_no_more(old self) }
   claim if succeeds { @ends_just_at(piece.text, old self, notices) }
 
@@ -345,7 +361,7 @@ inline fn Splitter.take_line<E>(edit self, piece: Piece, notices: Patterns, emit
     @take_notice(piece, emit)
   } else {
     @release(emit)
-    @take_text(piece, emit)
+    @take_text_or_question(piece, notices, questions, emit)
   }
 }
 
@@ -368,19 +384,25 @@ fn Splitter.take_notice<E>(edit self, piece: Piece, emit: fn(Event) fails E) fai
   // is a page of its log.
   if @is_page_erased and @page_has_notice { @is_page_answered = false }
   @page_has_notice = true
+  @is_question_broken_off = false
   @latest = :notice
   @deliver(:notice, piece, emit)
 }
 
 // The notice's first line has done all that a notice does to the echo, the prompt and the page.
 fn Splitter.take_further_line<E>(edit self, piece: Piece, emit: fn(Event) fails E) fails E {
-  @release(emit)
+  @release_lines(emit)
   @latest = :notice
   @deliver(:notice, piece, emit)
 }
 
 // What comes next isn't a notice, so the lines that were held are ordinary ones.
 fn Splitter.release<E>(edit self, emit: fn(Event) fails E) fails E {
+  if @stage is not :absent { @release_question(emit) }
+  @release_lines(emit)
+}
+
+fn Splitter.release_lines<E>(edit self, emit: fn(Event) fails E) fails E {
   if @held_prompt is some(held) {
     prompt = copy held
 
@@ -401,7 +423,7 @@ fn Splitter.release<E>(edit self, emit: fn(Event) fails E) fails E {
 }
 
 fn Splitter.take_text<E>(edit self, piece: Piece, emit: fn(Event) fails E) fails E {
-  if @phase is :echoed | :interrupted { @phase = :replying }
+  if @phase is :echoed | :interrupted | :asking { @phase = :replying }
   @deliver(if @phase is :replying { :reply } else { :other }, piece, emit)
 }
 

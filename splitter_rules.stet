@@ -123,7 +123,7 @@ pub proof fn ends_in_steps(first: Splitter, second: Splitter, third: Splitter, n
 
 // A command is running, and nothing shows that it has ended.
 pub spec fn Splitter.is_paging(self) -> Bool {
-  @phase is :echoed | :interrupted | :replying and @held_prompt is none
+  @phase is :echoed | :interrupted | :asking | :replying and @held_prompt is none
 }
 
 // No line is being held, as after any notice, and the command isn't one that quotes notices.

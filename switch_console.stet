@@ -12,6 +12,7 @@ import ./echo
 import ./lines { LineReader }
 import ./patterns { Patterns }
 import ./prompts
+import ./questions { Questions }
 import ./splitter { Splitter }
 
 // The most bytes that a command may have. IOS takes a few less.
@@ -28,11 +29,16 @@ pub type Event =
   // The console is back at its prompt, but never echoed the command as it was sent. Something may
   // have run all the same. What it printed came as `other`, and `ready` comes next.
   | echo_missed
+  // The console is waiting for an answer. That's said once for each question.
+  | question(Question)
   | reply(Piece)
   // A line that the switch printed of its own accord, as when a link went down.
   | notice(Piece)
   // Any other text, such as a login banner.
   | other(Piece)
+
+// A question, as in "Password:", without any space after it.
+pub data Question { text: [u8], takes_one_key: Bool }
 
 // A line without its line break. One of over 512 bytes comes in several pieces.
 pub data Piece { text: [u8], ends_line: Bool }
@@ -104,6 +110,7 @@ inline fn Session.read<E>(edit self, chunk: [u8], closes_notices: Bool, handle: 
   pagers = @dialect.pagers.value
   notices = @dialect.notices.value
   further_lines = @dialect.further_lines.value
+  questions = @dialect.questions.value
   spec first = @splitter
   @reader.read(chunk, pagers, notices, further_lines, closes_notices, found => {
     invariant @splitter.holds_only_latest()
@@ -111,7 +118,9 @@ inline fn Session.read<E>(edit self, chunk: [u8], closes_notices: Bool, handle: 
 
     spec before = @splitter
     match found {
-      :segment(segment) => @splitter.take_segment(segment, pagers, notices, closes_notices, handle)
+      :segment(segment) => {
+        @splitter.take_segment(segment, pagers, notices, questions, closes_notices, handle)
+      }
       :pager => @splitter.take_pager(handle)
       :erasure => @splitter.take_erasure(closes_notices)
     }
@@ -122,8 +131,8 @@ inline fn Session.read<E>(edit self, chunk: [u8], closes_notices: Bool, handle: 
 }
 
 // Tells the session that nothing has arrived for a moment. That's what tells a prompt from a line
-// that only starts like one. It does nothing unless the output has stopped at a prompt, or in a
-// notice that the console leaves open.
+// that only starts like one. It does nothing unless the output has stopped at a prompt or a
+// question, or in a notice that the console leaves open.
 pub fn Session.pause<E>(edit self, handle: fn(Event) fails E) fails E {
   // Prompt-like text after other text never ends a reply.
   claim if @is_ready() and not (old self).is_ready() {
@@ -152,6 +161,15 @@ pub fn Session.pause<E>(edit self, handle: fn(Event) fails E) fails E {
   } else if @reader.waiting_at() is some(line) {
     @splitter.pause_at(line, handle)
   }
+
+  @splitter.pause_at_question(
+    @reader.pending(),
+    @reader.waiting_at() is not none,
+    @dialect.notices.value,
+    @dialect.further_lines.value,
+    @dialect.questions.value,
+    handle,
+  )
 }
 
 spec fn Session.is_at_prompt(self) -> Bool {
@@ -203,9 +221,14 @@ pub fn Session.send<E>(
 // Says whether a command can be sent.
 pub fn Session.is_ready(self) -> Bool { @splitter.is_idle() }
 
+// Returns the question that's waiting for an answer, if there's one.
+pub fn Session.question(self) -> Question? {
+  @splitter.question(@reader.pending(), @dialect.notices.value, @dialect.further_lines.value)
+}
+
 // Returns the latest prompt, as in "sw1(config-if)#", or none if there hasn't been one.
 pub fn Session.prompt(self) -> [u8]? { (try @splitter.prompt).text() }
 
-// Returns the line that the console hasn't finished. If it has gone quiet and isn't ready, this is
-// usually a question, such as "Password: ". Write the answer straight to the console.
+// Returns the line that the console hasn't finished. If it has gone quiet and isn't ready, this may
+// be a question that the dialect doesn't know.
 pub fn Session.unfinished_line(self) -> [u8] { @reader.unfinished() }

@@ -6,10 +6,15 @@ fn describe(event: Event) -> Text {
     :keys(keys) => "keys '{keys.utf8_lossy()}'"
     :echo(command) => "echo {command.utf8_lossy()}"
     :echo_missed => "echo missed"
+    :question(question) => describe_question(question)
     :reply(piece) => "reply {describe_piece(piece)}"
     :notice(piece) => "notice {describe_piece(piece)}"
     :other(piece) => "other {describe_piece(piece)}"
   }
+}
+
+fn describe_question(question: Question) -> Text {
+  "{if question.takes_one_key { "key " } else { "" }}question {question.text.utf8_lossy()}"
 }
 
 fn describe_piece(piece: Piece) -> Text {
@@ -220,7 +225,8 @@ test "a damaged echo doesn't end the next command before its own echo" {
 test "a question can be read, and is left for the caller to answer" {
   var session = ready_session()
   log = play(edit session, [:sends("reload"), :prints("reload\r\nProceed? [confirm]"), :pauses], 5)
-  expect log == ["echo reload"] and session.unfinished_line() == "Proceed? [confirm]"
+  expect log == ["echo reload", "key question Proceed? [confirm]"]
+  expect session.unfinished_line() == "Proceed? [confirm]"
 }
 
 fn keys_for(edit session: Session, command: Str) -> List<u8> {
@@ -1111,4 +1117,143 @@ test "erasing a paging prompt doesn't make an open console's next line a redraw"
   paged = "{link}10 storage\r\n{more}{each("", "\r\n{link}")}{each(erasures)}"
   expect show_vlan("show vlan\r\n{paged}{line}\r\nsw1#").last_items(2)
     == ["reply {line}", "ready sw1#"]
+}
+
+// The rest is about questions.
+
+const dest = "Destination filename [sw1-confg]?"
+
+// The console pauses after each thing that it prints.
+fn says(outputs: [Str]) -> List<Step> { outputs.flat_map(output => [Step.prints(output), :pauses]) }
+
+// Returns a session whose command has been echoed, and has then printed these things.
+fn running(closes_notices: Bool, outputs: [Str], options: SendOptions = SendOptions {}) -> Session {
+  var session = session_that(closes_notices)
+  _ = play(edit session, [Step.sends_with("copy", options), :prints("copy\r\n")] + says(outputs), 3)
+  session
+}
+
+fn copy_events(closes_notices: Bool, outputs: [Str]) -> List<Text> {
+  whole_lines(events_from(running(closes_notices, []), says(outputs)))
+}
+
+test "a question is told once, without its space, and the session isn't ready" {
+  (text, kind) = each(
+    ("Username:", ""),
+    ("login:", ""),
+    ("Password:", ""),
+    (dest[..], ""),
+    ("Save? [yes/no]:", ""),
+    ("]?", ""),
+    ("[a]: or [b]:", ""),
+    ("Continue? [confirm]", "key "),
+    ("[confirm]", "key "),
+  )
+
+  steps = says([text + each("", " "), ""])
+  var session = each(running(true, []), running(false, []), new_session())
+  expect events_from(session, steps) == ["{kind}question {text}"]
+  _ = play(edit session, steps, 1)
+  expect session.question().map(describe_question) == "{kind}question {text}"
+  expect not session.is_ready()
+  expect keys_for(edit session, "show") fails :not_ready
+}
+
+test "a question has at most 256 bytes, and stays one if a space comes after the pause" {
+  longest = "]?".pad_start(256, 'x')
+  expect copy_events(true, [longest, " "]) == ["question {longest}"]
+  expect running(true, [longest, " "]).question() is not none
+  expect copy_events(true, [each("x{longest}", "{longest} ")]) == []
+}
+
+test "other lines aren't questions" {
+  line = each("Password:  ", "New Password:", "Password:x", "Sure?", "[confirm]\r", "[confirm]\r\n")
+  expect copy_events(each(true, false), [line]) == []
+}
+
+test "there's no question at the prompt, or in place of the echo" {
+  expect events(says(["\r\nPassword: "])) == []
+  expect events([Step.sends("show")] + says(["shzw\r\nPassword: "])) == ["other sw1#shzw"]
+}
+
+test "a notice's own line is never a question, wherever the console pauses in it" {
+  stamped = "Jan  6 06:04:55 sw1 Ebra[12]: {hog}\r\n{traceback} [x]:"
+  notice = each("", "sw1#") + each("%SYS-5-NOTE: saw [confirm]", stamped[..])
+  at = each(0..=notice.size)
+  log = copy_events(each(true, false), ["a\r\n{notice[..at]}", notice[at..], "\r\n{link}\r\n"])
+  expect not log.any(entry => entry.contains("question"))
+}
+
+test "a command that ends like a question isn't one, as it's echoed or redrawn" {
+  command = "show run | include [confirm]"
+  notice = "%SYS-5-NOTE: user saw [confirm]"
+  expect open_events(
+    [Step.sends(command)] + says([command, "\r\nbanner x\r\n{notice}", "\r\nsw1#"])
+  ) == ["echo {command}", "reply banner x", "notice {notice}", "ready sw1#"]
+
+  rest = each("", " x")
+  redrawn = "{command}{rest}\r\n{link}\r\n{each("sw1#{command}", "$lude [confirm]")}"
+  expect events([Step.sends(command + rest)] + says([redrawn, "{rest}\r\nsw1#"]))
+    == ["echo {command}{rest}", "notice {link}", "ready sw1#"]
+}
+
+test "notices don't hide a question or repeat it, wherever the console pauses" {
+  closes_notices = each(true, false)
+  after = if closes_notices { each("\r\n", "\r\n{dest} ") } else { "" }
+  output = "{dest} \r\n{each("", "\r\n")}{hog}\r\n{traceback}{after}\r\n{link}{after}"
+  at = each(0..=output.size)
+  outputs = [output[..at], output[at..]]
+  log = copy_events(closes_notices, outputs)
+  expect log.filter(entry => not entry.starts_with("notice ")) == ["question {dest}"]
+  expect running(closes_notices, outputs).question() is not none
+}
+
+test "a question that's joined onto an open notice is missed" {
+  expect copy_events(false, ["{link}{dest} "]) == []
+}
+
+test "text that only looks like a question stays in the reply" {
+  var session = ready_session()
+  first = [Step.sends("show run")] + says(["show run\r\n description wait for [confirm]"])
+  expect play(edit session, first, 1)
+    == ["echo show run", "key question  description wait for [confirm]"]
+  expect play(edit session, says([" first\r\n"]), 1)
+    == ["reply  description wait for [confirm] first"]
+  expect session.question() is none
+  expect events_from(session, says(["banner [confirm]\r\n{link}\r\nend\r\nsw1#"]))
+    == ["notice {link}", "reply banner [confirm]", "reply end", "ready sw1#"]
+}
+
+test "a question stops waiting as soon as anything else comes" {
+  var session = running(each(true, false), ["{dest} "])
+  next = each("x", "\r\nx", "\r\n\r\n\r\n", "\r\n{link}\r\nx", "\r\n{more}", "\r\nsw1#", "\r\nDest")
+  session.feed(next, _ => {})
+  expect session.question() is none
+}
+
+test "a script that types its own answer gets each line that showed the question" {
+  count = each(0, 1, 100)
+  log = copy_events(true, ["{dest} ", "\r\n{link}\r\n{dest} ".repeat(count), "backup\r\nsw1#"])
+  expect log
+    == ["question {dest}"]
+      + List.filled(count, "notice {link}")
+      + List.filled(count, "reply {dest} ")
+      + ["reply {dest} backup", "ready sw1#"]
+}
+
+test "a question that's asked again with no notice between is a new one" {
+  expect copy_events(each(true, false), ["Password: ", "\r\nPassword: "])
+    == ["question Password:", "reply Password: ", "question Password:"]
+}
+
+test "a dialect can have other questions" {
+  dialect = Dialect(questions: ["Name:", "Clé…"], key_questions: [`.+\(y/n\)`])
+  (line, log) = each(
+    ("Name: ", "question Name:"),
+    ("Clé…", "question Clé…"),
+    ("Sure (y/n)", "key question Sure (y/n)"),
+    ("Password: ", ""),
+  )
+
+  expect events_from(Session(dialect), says([line])).join("") == log
 }

@@ -20,6 +20,7 @@ fn handle(event: Event, edit switch: Switch) {
     }
     :echo(command) => Console.print("echo    {command.utf8_lossy()}")
     :echo_missed => Console.print("the command wasn't echoed")
+    :question(question) => Console.print("asked   {question.text.utf8_lossy()}")
     :reply(piece) => Console.print("reply   {piece.text.utf8_lossy()}")
     :notice(piece) => Console.print("notice  {piece.text.utf8_lossy()}")
     :other(piece) => Console.print("other   {piece.text.utf8_lossy()}")

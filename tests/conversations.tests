@@ -12,6 +12,7 @@ data Inbox {
   notices: List<u8> = [],
   other: List<u8> = [],
   prompts: List<Text> = [],
+  questions: List<Text> = [],
   pages_answered: Int = 0,
 }
 
@@ -23,6 +24,7 @@ fn Inbox.add(edit self, event: Event) {
     }
     :echo(command) => @echoes.push(command.utf8_lossy())
     :echo_missed => @echoes.push("(missed)")
+    :question(question) => @questions.push(question.text.utf8_lossy())
     :reply(piece) => piece.append_to(edit @reply)
     :notice(piece) => piece.append_to(edit @notices)
     :other(piece) => piece.append_to(edit @other)
@@ -119,7 +121,7 @@ fn converse(habits: Habits, commands: [Command], seed: Int) {
   }
 
   expect inbox.pages_answered == switch.pages_shown
-  expect inbox.other == banner
+  expect inbox.other == banner and inbox.questions == []
 }
 
 type PageLines = Int where 1 <= it <= 30
