@@ -1,5 +1,6 @@
 // What a question looks like. splitter_questions.stet decides which lines really are one.
 
+import ./lines
 import ./patterns { Patterns }
 import ./switch_console { Question }
 
@@ -34,19 +35,92 @@ pub fn Asked.rest_of(self, line: [u8]) -> [u8]? {
 }
 
 // A dialect's patterns for questions.
-pub type Questions { for_line: Patterns, for_key: Patterns }
-
-pub fn Questions.new(for_line: Patterns, for_key: Patterns) -> Questions {
-  Questions { for_line, for_key }
+pub type Questions {
+  for_line: Patterns,
+  for_key: Patterns,
+  // The bytes that may end one, if they're all ASCII. Most lines have none of them.
+  last_bytes: AsciiSet?,
 }
 
-// Returns the question that's all of a line, if it's one.
-pub fn Questions.find(self, line: [u8]) -> Asked? {
-  if line.size > max_size { return none }
-  text = line.strip_suffix(" ") else line
+pub fn Questions.new(for_line: Patterns, for_key: Patterns) -> Questions {
+  is_ascii = every byte in 128..256 {
+    not for_line.can_end(u8(byte)) and not for_key.can_end(u8(byte))
+  }
+
+  last_bytes = ascii_set_where(byte => for_line.can_end(byte) or for_key.can_end(byte))
+  Questions { for_line, for_key, last_bytes: if is_ascii { last_bytes } else { none } }
+}
+
+// Returns the question that a line starts with, if nothing but a notice follows it.
+pub inline fn Questions.find(self, line: [u8], notices: Patterns) -> Asked? {
+  head = line.first_items(max_size)
+  var end: Size = 0
+  while end < head.size {
+    decreases head.size - end
+
+    if @last_bytes is some(last_bytes) { end += try head[end..].find_in(last_bytes) }
+    end += 1
+    has_space = line.get(end) == ' '
+    rest = line[end + Int(has_space)..]
+    if (rest.is_empty() or notices.matches(rest))
+        and @parse(line[..end], has_space) is some(asked) {
+      return asked
+    }
+  }
+
+  none
+}
+
+fn Questions.parse(self, text: [u8], has_space: Bool) -> Asked? {
+  if text.size + Int(has_space) > max_size { return none }
   takes_one_key = @for_key.matches_all(text)
   if not takes_one_key and not @for_line.matches_all(text) { return none }
-  var asked = Asked { size: text.size, has_space: text.size < line.size, takes_one_key }
+  var asked = Asked { size: text.size, has_space, takes_one_key }
   asked.buffer[..text.size].copy_from(text)
   asked
+}
+
+// This has room for any whole line, and its line feed.
+const held_capacity = lines.capacity + 1
+
+// The lines that belong in the reply if a question turns out not to be one.
+pub type Held {
+  buffer: [u8; held_capacity] = [0; held_capacity],
+  size: Size = 0,
+  // The notices on the lines up to here have been given.
+  given: Size = 0,
+  // How many later lines showed the question, and had no room.
+  pub readonly redraws: Int = 0,
+} where given <= size <= held_capacity
+
+pub fn Held.new() -> Held { Held {} }
+
+// Returns the lines, each with a line feed.
+pub fn Held.lines(self) -> [u8] { @buffer[..@size] }
+
+pub fn Held.new_lines(self) -> [u8] { @buffer[@given..@size] }
+
+pub fn Held.mark_given(edit self) { @given = @size }
+
+// Returns false if there's no room for the line.
+pub fn Held.add(edit self, line: [u8]) -> Bool {
+  if @redraws > 0 or line.size >= held_capacity - @size { return false }
+  @buffer[@size..@size + line.size].copy_from(line)
+  @buffer[@size + line.size] = '\n'
+  @size += line.size + 1
+  true
+}
+
+// No console lives to reach this count's limit.
+pub fn Held.count_redraw(edit self) { @redraws = @redraws.saturating_add(1) }
+
+// Calls `visit` with each of the lines, without its line feed.
+pub fn each_line<E>(text: [u8], visit: fn([u8]) fails E) fails E {
+  var rest = text
+  while rest.find('\n') is some(end) {
+    decreases rest.size
+
+    visit(rest[..end])
+    rest = rest[end + 1..]
+  }
 }

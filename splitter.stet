@@ -6,7 +6,7 @@ import ./echo { Echo }
 import ./lines { Segment }
 import ./patterns { Patterns }
 import ./prompts { Prompt }
-import ./questions { Asked, Questions }
+import ./questions { Asked, Held, Questions }
 import ./switch_console { Event, Piece, Question, SendOptions }
 
 type Phase =
@@ -48,12 +48,11 @@ pub type Splitter {
   latest: Latest = :other,
   // Where the rest of a long line goes.
   route: Route = :other,
-  // The latest question, and how many finished lines have shown it.
+  // The latest question, and what has come since.
   stage: Stage = :absent,
+  sequel: Sequel = :nothing,
   asked: Asked = Asked(),
-  held_drawings: Int = 0,
-  // Its line has ended, and no notice has come to explain that.
-  is_question_broken_off: Bool = false,
+  held: Held = Held(),
   // Every line so far, for claims. It takes no memory.
   pub readonly lines: ProofOnly<List<Line>> = proof_only([]),
 }
@@ -95,11 +94,13 @@ pub fn Splitter.take_segment<E>(
   claim if succeeds and (old self).holds_only_latest() { @ends_only_at_notice(old self, notices) }
 
   spec line = @line_of(segment)
-  piece = Piece { text: segment.text, ends_line: segment.ends_line }
+  piece = piece_of(segment)
   if segment.pager is :erased { @is_page_erased = true }
   follows_erasure = @latest is :erasure
   if segment.starts_line { @latest = :other }
-  if segment.has_open_notice {
+  if @stage is not :absent and @goes_with_question(segment, pagers, notices) is some(notice_size) {
+    @take_question_line(segment, notice_size, notices, questions, emit)
+  } else if segment.has_open_notice {
     pager_size = if segment.ends_line { @joined_pager_size(segment.text, pagers) } else { 0 }
     @take_open_notice(segment, pager_size, emit)
   } else if not segment.starts_line {
@@ -114,8 +115,6 @@ pub fn Splitter.take_segment<E>(
     @take_echo(piece, segment.is_further_line, notices, closes_notices, emit)
   } else if segment.is_further_line {
     @take_further_line(piece, emit)
-  } else if @stage is not :absent and piece.ends_line and @draws_question(piece.text) {
-    @hold_question(piece.text)
   } else {
     // A console that leaves its notices open shows the command again only as it scrolls.
     if not closes_notices and not follows_erasure { @rule_out_redraw() }
@@ -365,6 +364,10 @@ inline fn Splitter.take_line<E>(
   }
 }
 
+fn piece_of(segment: Segment) -> Piece {
+  Piece { text: segment.text, ends_line: segment.ends_line }
+}
+
 // Says whether nothing is left of a line, given the rest of its piece.
 fn is_line_end(rest: [u8], piece: Piece) -> Bool { rest.is_empty() and piece.ends_line }
 
@@ -384,14 +387,18 @@ fn Splitter.take_notice<E>(edit self, piece: Piece, emit: fn(Event) fails E) fai
   // is a page of its log.
   if @is_page_erased and @page_has_notice { @is_page_answered = false }
   @page_has_notice = true
-  @is_question_broken_off = false
-  @latest = :notice
-  @deliver(:notice, piece, emit)
+  @deliver_notice(piece, emit)
 }
 
 // The notice's first line has done all that a notice does to the echo, the prompt and the page.
 fn Splitter.take_further_line<E>(edit self, piece: Piece, emit: fn(Event) fails E) fails E {
   @release_lines(emit)
+  @deliver_notice(piece, emit)
+}
+
+fn Splitter.deliver_notice<E>(edit self, piece: Piece, emit: fn(Event) fails E) fails E {
+  if @stage is not :absent { @give_held_notices(emit) }
+  @sequel = :notice
   @latest = :notice
   @deliver(:notice, piece, emit)
 }

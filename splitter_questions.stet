@@ -1,7 +1,8 @@
 // Decides which lines are questions.
 //
 // A line that looks like one is held back, since notices and then a pause may follow it. If
-// anything else does, it goes where it would have gone, and so does each redraw of it.
+// anything else does, it goes where it would have gone, and so does each redraw of it. A notice
+// on such a line is only known for one if the question is, so the whole line is held.
 
 part of splitter
 
@@ -9,6 +10,9 @@ type Stage =
   | absent
   | suspected  // A line that looks like a question has ended, and only notices have come since.
   | waiting    // The caller has been told.
+
+// What came last since the question was drawn. A notice is held if it's on a line that's held.
+type Sequel = nothing | line_break | held_notice | notice
 
 // Returns the question that's waiting, given the line that the console hasn't finished.
 pub fn Splitter.question(
@@ -29,7 +33,7 @@ pub fn Splitter.question(
 fn Splitter.can_ask(self) -> Bool { @phase is not :idle | :echoing }
 
 // The question's own line is still to end, or a notice came last.
-fn Splitter.can_draw_question(self) -> Bool { not @is_question_broken_off and not @holds_blank }
+fn Splitter.can_draw_question(self) -> Bool { @sequel is not :line_break and not @holds_blank }
 
 // Says whether an unfinished line may yet be nothing but the question or a notice.
 fn Splitter.leaves_question(
@@ -40,15 +44,19 @@ fn Splitter.leaves_question(
 ) -> Bool {
   if not line.starts_line or line.text.is_empty() { return true }
   if @may_be_notice(line.text, notices, further_lines) { return true }
-  @can_draw_question() and (@asked.text().starts_with(line.text) or @draws_question(line.text))
+  if @after_question(line.text) is some(rest) { return rest.is_empty() or notices.may_match(rest) }
+  @can_draw_question() and @asked.text().starts_with(line.text)
 }
 
 fn Splitter.may_be_notice(self, line: [u8], notices: Patterns, further_lines: Patterns) -> Bool {
   notices.may_match(line) or (@latest is :notice and further_lines.may_match(line))
 }
 
-fn Splitter.draws_question(self, line: [u8]) -> Bool {
-  @can_draw_question() and @asked.rest_of(line) is some(rest) and rest.is_empty()
+// If a line draws the question where it can be drawn, returns the rest of the line.
+fn Splitter.after_question(self, line: [u8]) -> [u8]? {
+  from line
+
+  if @can_draw_question() { @asked.rest_of(line) } else { none }
 }
 
 // The console has gone quiet. `is_at_end` says that the cursor is at the end of this line.
@@ -63,13 +71,15 @@ pub fn Splitter.pause_at_question<E>(
 ) fails E {
   if not @can_ask() or @question(line, notices, further_lines) is not none { return }
   if @stage is not :suspected or not @confirms_question(line, is_at_end, notices) {
-    if not is_at_end or @may_be_other_kind(line.text, notices, further_lines) { return }
-    asked = questions.find(line.text) else return
+    if not is_at_end { return }
+    asked = questions.find(line.text, notices) else return
+    if @may_be_other_kind(line.text, notices, further_lines) { return }
     @release(emit)
     @suspect(asked)
   }
 
   @stage = :waiting
+  if not @expects_quotes() { @give_held_notices(emit) }
   emit(:question(@asked.question()))
 }
 
@@ -77,7 +87,8 @@ pub fn Splitter.pause_at_question<E>(
 fn Splitter.confirms_question(self, line: Segment, is_at_end: Bool, notices: Patterns) -> Bool {
   if not line.starts_line or line.is_further_line or notices.matches(line.text) { return true }
   if line.text.is_empty() { return @can_draw_question() }
-  is_at_end and @draws_question(line.text)
+  rest = @after_question(line.text) else return false
+  notices.matches(rest) or (is_at_end and rest.is_empty())
 }
 
 // Says whether an unfinished line may be a notice, a prompt or a redraw of the command.
@@ -99,8 +110,7 @@ fn Splitter.suspect(edit self, asked: Asked) {
   if @phase is :echoed | :interrupted { @phase = :asking }
   @stage = :suspected
   @asked = asked
-  @is_question_broken_off = false
-  @is_page_answered = false
+  @sequel = :nothing
 }
 
 // Takes a line that's either ordinary text or a question.
@@ -113,28 +123,90 @@ inline fn Splitter.take_text_or_question<E>(
 ) fails E {
   if piece.ends_line
       and @can_ask()
-      and questions.find(piece.text) is some(asked)
+      and questions.find(piece.text, notices) is some(asked)
       and not notices.matches(piece.text) {
     @suspect(asked)
-    @hold_question(piece.text)
+    if @hold(piece, piece.text.size > asked.as_shown().size) { return }
+  }
+
+  @take_text(piece, emit)
+}
+
+// If a line shows the question, or is a notice that the reply may need, returns how many of its
+// last bytes are a notice's.
+fn Splitter.goes_with_question(self, line: Segment, pagers: Patterns, notices: Patterns) -> Size? {
+  claim if result is some(size) { size <= line.text.size }
+
+  if not line.starts_line { return none }
+  if line.has_open_notice or line.is_further_line or notices.matches(line.text) {
+    if line.has_open_notice and @joined_pager_size(line.text, pagers) > 0 { return none }
+    is_held = @expects_quotes() or (line.is_further_line and @sequel is :held_notice)
+    return if is_held { line.text.size } else { none }
+  }
+
+  rest = try @after_question(line.text)
+  if is_line_end(rest, piece_of(line)) or notices.matches(rest) { rest.size } else { none }
+}
+
+fn Splitter.take_question_line<E>(
+  edit self,
+  line: Segment,
+  notice_size: Size,
+  notices: Patterns,
+  questions: Questions,
+  emit: fn(Event) fails E,
+) fails E {
+  require notice_size <= line.text.size
+
+  piece = piece_of(line)
+  shown_size = line.text.size - notice_size
+  if shown_size > 0 { @asked.has_space = shown_size > @asked.text().size }
+  if @holds_blank and @held.add("") { @holds_blank = false }
+  gives_notices = @stage is :waiting and not @expects_quotes()
+  if @hold(piece, notice_size > 0) {
+    if gives_notices { @give_held_notices(emit) }
+  } else if notice_size == 0 {
+    @held.count_redraw()
+    @sequel = :line_break
+  } else if gives_notices {
+    if shown_size > 0 { @held.count_redraw() }
+    @deliver_notice(Piece { ..piece, text: line.text[shown_size..] }, emit)
   } else {
-    @take_text(piece, emit)
+    // There's no room to wait any longer, and the reply mustn't lose this line.
+    @release(emit)
+    @take_text_or_question(piece, notices, questions, emit)
+    if line.has_open_notice { @latest = :notice }
   }
 }
 
-fn Splitter.hold_question(edit self, line: [u8]) {
-  @asked.has_space = line.size > @asked.text().size
-  @is_question_broken_off = true
+// Returns false if there's no room for the line.
+fn Splitter.hold(edit self, piece: Piece, has_notice: Bool) -> Bool {
+  if not piece.ends_line or not @held.add(piece.text) { return false }
+  @sequel = if has_notice { :held_notice } else { :line_break }
+  if has_notice { @latest = :notice }
+  true
+}
 
-  // No console lives to reach this limit.
-  @held_drawings = @held_drawings.saturating_add(1)
+fn Splitter.give_held_notices<E>(edit self, emit: fn(Event) fails E) fails E {
+  questions.each_line(@held.new_lines(), line => {
+    text = @asked.rest_of(line) else line
+    if not text.is_empty() { emit(:notice(Piece { text, ends_line: true })) }
+  })
+
+  @held.mark_given()
 }
 
 // The console has gone on, so this wasn't a question.
 fn Splitter.release_question<E>(edit self, emit: fn(Event) fails E) fails E {
   @stage = :absent
-  for _ in 0..replace(edit @held_drawings, 0) {
-    line = copy @asked
-    @take_text(Piece { text: line.as_shown(), ends_line: true }, emit)
+  held = replace(edit @held, Held())
+  asked = copy @asked
+  route = @route
+  questions.each_line(held.lines(), text => @take_text(Piece { text, ends_line: true }, emit))
+  for _ in 0..held.redraws {
+    @take_text(Piece { text: asked.as_shown(), ends_line: true }, emit)
   }
+
+  // A paging prompt may have brought this on in the middle of an open notice's line.
+  @route = route
 }

@@ -1257,3 +1257,115 @@ test "a dialect can have other questions" {
 
   expect events_from(Session(dialect), says([line])).join("") == log
 }
+
+test "notices on a question's line come in order, wherever the console pauses" {
+  redraw = each("", "{dest} ")
+  notice = each(stamps) + hog
+  output = "{dest} {notice}\r\n{traceback}\r\n{redraw}{link}\r\n{redraw}"
+  at = each(0..=output.size)
+  log = copy_events(true, [output[..at], output[at..]])
+  expect log.count(entry => entry == "question {dest}") == 1
+  expect log.filter(entry => entry != "question {dest}")
+    == ["notice {notice}", "notice {traceback}", "notice {link}"]
+}
+
+test "a question that's waiting outlasts any number of notices on its line, of any length" {
+  notice = link.pad_end(each(0, 600), '.')
+  log = copy_events(true, ["{dest} ", "{notice}\r\n{traceback}\r\n{dest} ".repeat(50)])
+  expect log == ["question {dest}"] + ["notice {notice}", "notice {traceback}"].repeat(50)
+}
+
+test "lines that look like a question and a notice stay in the reply, however many there are" {
+  lines = ["sshd[1]: {hog}".pad_end(each(0, 512, 600), '.'), traceback].repeat(each(1, 2, 50))
+  expect copy_events(each(true, false), ["{lines.join("\r\n")}\r\nsw1#"])
+    == lines.map(line => "reply {line}") + ["ready sw1#"]
+}
+
+test "a question that isn't answered keeps the notice on its line" {
+  expect copy_events(true, ["{dest} {link}\r\n", "end\r\n"])
+    == ["notice {link}", "question {dest}", "reply {dest} {link}", "reply end"]
+}
+
+test "a paging prompt on an open notice's line ends a question, and the line stays a notice" {
+  expect events_from(running(false, []), says(["{dest} \r\n{link}", more, "x\r\n"]))
+    == ["question {dest}", "notice {link}…", "reply {dest} ", "keys ' '", "notice x"]
+}
+
+test "a question that's erased doesn't make a paging prompt a new one" {
+  expect copy_events(true, ["{more}[confirm]", "{erase}{more}"])
+    == ["keys ' '", "key question [confirm]"]
+}
+
+test "a question may be erased for a notice, and a blank line before it stays in the reply" {
+  outputs = ["a\r\n\r\nPassword: ", "{erase}{link}\r\nPassword: "]
+  expect copy_events(true, outputs) == ["reply a", "reply ", "question Password:", "notice {link}"]
+  expect running(true, outputs).question() is not none
+}
+
+const quoting = SendOptions { quotes_notices: true }
+
+test "a quoted notice doesn't hide a question, and keeps its place in the reply" {
+  session = running(each(true, false), [], quoting)
+  steps = says(["{dest}\r\n\r\n{hog}", "\r\n{traceback}", "\r\nx\r\n"])
+  expect events_from(session, steps)
+    == ["question {dest}", "reply {dest}", "reply ", "reply {hog}", "reply {traceback}", "reply x"]
+}
+
+// Pieces of a reply that has questions, or text like them.
+table Bit    | text: Text {
+  line_break | "\r\n"
+  question   | "Password: "
+  asked      | "Password: \r\n"
+  key        | "[confirm]"
+  word       | "x"
+  long       | "x".repeat(250)
+  notice     | link
+  whole      | "{link}\r\n"
+  further    | "{traceback}\r\n"
+  pager      | more
+  erased     | more + erase
+  cut_off    | link + erase
+  prompt     | "sw1#"
+}
+
+test "a script that answers nothing gets what a dialect without questions gives" (
+  bits: List<(Bit, Bool)>,
+) {
+  (closes_notices, quotes_notices) = (each(true, false), each(true, false))
+  var steps =
+    says(["sw1#"]) + [Step.sends_with("copy", SendOptions { quotes_notices }), :prints("copy\r\n")]
+  for (bit, pauses) in bits {
+    steps.push(:prints(bit.text))
+    if pauses { steps.push(:pauses) }
+  }
+
+  steps.append(says(["\r\nend\r\nsw1#"]))
+  log = events_from(Session(Dialect.standard(), closes_notices), steps)
+  plain = events_from(Session(Dialect(questions: [], key_questions: []), closes_notices), steps)
+  (got, due) = (without_asides(log), without_asides(plain))
+
+  // Once a question is waiting, only 512 bytes are held. Later notices on its lines are only
+  // notices.
+  is_told = log.any(entry => entry.contains("question"))
+  held_size = due.sum(entry => entry.trim_prefix("reply").size)
+  if is_told and not quotes_notices and held_size > 513 {
+    expect without_notice_text(got) == without_notice_text(due)
+  } else {
+    expect got == due
+  }
+}
+
+fn without_asides(log: [Text]) -> List<Text> {
+  log.filter(entry => not entry.starts_with("notice") and not entry.contains("question"))
+}
+
+fn without_notice_text(log: [Text]) -> List<Text> {
+  whole_lines(log).filter(entry => not entry.starts_with("reply {traceback}")).map(entry => {
+    var line = entry[..]
+    for question in ["Password: ", "[confirm]"] {
+      if line.find_bytes("{question}%") is some(at) { line = line[..at + question.size] }
+    }
+
+    copy line
+  })
+}
