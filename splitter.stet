@@ -1,7 +1,8 @@
 // Decides what each line of a console is, from how far the current command has got.
 
-part splitter_questions, splitter_rules
+part splitter_answers, splitter_questions, splitter_rules
 
+import ./answers { Answer }
 import ./echo { Echo }
 import ./lines { Segment }
 import ./patterns { Patterns }
@@ -27,7 +28,7 @@ type Cut =
 // What came last, which decides whether the next line can be a further one or a redraw.
 type Latest = notice | erasure | other
 
-type Route = reply | notice | other
+type Route = reply | notice | other | nowhere
 
 pub type Splitter {
   phase: Phase = :starting,
@@ -53,6 +54,8 @@ pub type Splitter {
   sequel: Sequel = :nothing,
   asked: Asked = Asked(),
   held: Held = Held(),
+  // The answer to that question, while its echo may still come.
+  answer: Answer? = none,
   // Every line so far, for claims. It takes no memory.
   pub readonly lines: ProofOnly<List<Line>> = proof_only([]),
 }
@@ -98,7 +101,8 @@ pub fn Splitter.take_segment<E>(
   if segment.pager is :erased { @is_page_erased = true }
   follows_erasure = @latest is :erasure
   if segment.starts_line { @latest = :other }
-  if @stage is not :absent and @goes_with_question(segment, pagers, notices) is some(notice_size) {
+  if @answer is not none and @take_answer_line(segment, emit) {} else if @stage is not :absent
+      and @goes_with_question(segment, pagers, notices) is some(notice_size) {
     @take_question_line(segment, notice_size, notices, questions, emit)
   } else if segment.has_open_notice {
     pager_size = if segment.ends_line { @joined_pager_size(segment.text, pagers) } else { 0 }
@@ -156,7 +160,7 @@ fn Splitter.rule_out_redraw(edit self) {
 // The console has gone quiet, and this is all of its last line.
 pub fn Splitter.pause_at<E>(edit self, line: [u8], emit: fn(Event) fails E) fails E {
   (prompt, rest) = @split_prompt(line) else return
-  if not rest.is_empty() { return }
+  if not rest.is_empty() or @may_be_answer(line) { return }
   if @phase is :echoing and not @has_missed_echo() { return }
   @release(emit)
   @reach_prompt(prompt, emit)
@@ -193,6 +197,7 @@ fn Splitter.reach_prompt<E>(edit self, prompt: Prompt, emit: fn(Event) fails E) 
   was_idle = @is_idle()
   @phase = :idle
   @prompt = prompt
+  @answer = none
   @is_page_answered = false
   @options = SendOptions {}
   if not was_idle { emit(:ready(prompt.text())) }
@@ -441,5 +446,6 @@ fn Splitter.deliver<E>(edit self, route: Route, piece: Piece, emit: fn(Event) fa
     :reply => emit(:reply(piece))
     :notice => emit(:notice(piece))
     :other => emit(:other(piece))
+    :nowhere => {}
   }
 }

@@ -71,7 +71,7 @@ pub fn Splitter.pause_at_question<E>(
 ) fails E {
   if not @can_ask() or @question(line, notices, further_lines) is not none { return }
   if @stage is not :suspected or not @confirms_question(line, is_at_end, notices) {
-    if not is_at_end { return }
+    if not is_at_end or @may_be_answer(line.text) { return }
     asked = questions.find(line.text, notices) else return
     if @may_be_other_kind(line.text, notices, further_lines) { return }
     @release(emit)
@@ -110,6 +110,7 @@ fn Splitter.suspect(edit self, asked: Asked) {
   if @phase is :echoed | :interrupted { @phase = :asking }
   @stage = :suspected
   @asked = asked
+  @answer = none
   @sequel = :nothing
 }
 
@@ -188,12 +189,14 @@ fn Splitter.hold(edit self, piece: Piece, has_notice: Bool) -> Bool {
 }
 
 fn Splitter.give_held_notices<E>(edit self, emit: fn(Event) fails E) fails E {
-  questions.each_line(@held.new_lines(), line => {
-    text = @asked.rest_of(line) else line
-    if not text.is_empty() { emit(:notice(Piece { text, ends_line: true })) }
-  })
-
+  held = copy @held
   @held.mark_given()
+  questions.each_line(held.new_lines(), line => {
+    text = @asked.rest_of(line) else line
+    piece = Piece { text, ends_line: true }
+    if text.is_empty() { return }
+    if @expects_quotes() { @take_text(piece, emit) } else { emit(:notice(piece)) }
+  })
 }
 
 // The console has gone on, so this wasn't a question.

@@ -18,18 +18,20 @@ import ./splitter { Splitter }
 // The most bytes that a command may have. IOS takes a few less.
 pub const max_command_size = echo.max_size
 
+pub const max_answer_size = echo.max_size
+
 // An event's bytes are borrowed, so copy the ones that you want to keep.
 pub type Event =
   // The console is at this prompt. Any reply is complete, and the next command can be sent.
   | ready([u8])
-  // Write these keystrokes to the console: a command, or the answer to a paging prompt.
+  // Write these keystrokes to the console: a command, an answer, or a space for a paging prompt.
   | keys([u8])
   // The console has echoed this command, so its reply comes next.
   | echo([u8])
   // The console is back at its prompt, but never echoed the command as it was sent. Something may
   // have run all the same. What it printed came as `other`, and `ready` comes next.
   | echo_missed
-  // The console is waiting for an answer. That's said once for each question.
+  // The console is waiting for an `answer`. That's said once for each question.
   | question(Question)
   | reply(Piece)
   // A line that the switch printed of its own accord, as when a link went down.
@@ -57,6 +59,19 @@ SendError is Shown {
       :not_ready => "the console isn't at its prompt"
       :too_long => "a command can have at most {max_command_size} bytes"
       :control_byte => "a command can't have a line break, a tab or another control byte"
+    }
+  }
+}
+
+pub type AnswerError = no_question | too_long | not_one_key | control_byte
+
+AnswerError is Shown {
+  fn text(self) -> Text {
+    match self {
+      :no_question => "no question is waiting"
+      :too_long => "an answer can have at most {max_answer_size} bytes"
+      :not_one_key => "this question takes one key"
+      :control_byte => "an answer can't have a line break, a tab or another control byte"
     }
   }
 }
@@ -211,11 +226,23 @@ pub fn Session.send<E>(
   if not @is_ready() { fail SendError.not_ready }
 
   // A line break would start a second command, whose reply would be taken for the next one's.
-  if command.any(byte => byte < ' ' or byte == 0x7f) { fail SendError.control_byte }
+  if has_control_byte(command) { fail SendError.control_byte }
   typed = command.trim_start()
   if typed.size > max_command_size { fail SendError.too_long }
   @splitter.start(typed, options)
   handle(:keys(@splitter.echo.keystrokes()))
+}
+
+fn has_control_byte(text: [u8]) -> Bool { text.any(byte => byte < ' ' or byte == 0x7f) }
+
+// Answers the question that's waiting. The handler gets its `keys`: all of the text, and Enter. If
+// the question takes one key, that's the text's one byte alone, or Enter for an empty text.
+pub fn Session.answer<E>(edit self, text: [u8], handle: fn(Event) fails E) fails AnswerError | E {
+  question = @question() else fail AnswerError.no_question
+  if has_control_byte(text) { fail AnswerError.control_byte }
+  if question.takes_one_key and text.size > 1 { fail AnswerError.not_one_key }
+  if text.size > max_answer_size { fail AnswerError.too_long }
+  @splitter.start_answer(text, handle)
 }
 
 // Says whether a command can be sent.
@@ -230,5 +257,5 @@ pub fn Session.question(self) -> Question? {
 pub fn Session.prompt(self) -> [u8]? { (try @splitter.prompt).text() }
 
 // Returns the line that the console hasn't finished. If it has gone quiet and isn't ready, this may
-// be a question that the dialect doesn't know.
-pub fn Session.unfinished_line(self) -> [u8] { @reader.unfinished() }
+// be a question that the dialect doesn't know. It never has an answer's echo.
+pub fn Session.unfinished_line(self) -> [u8] { @splitter.without_answer(@reader.pending()) }

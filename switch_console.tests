@@ -1,4 +1,4 @@
-type Step = prints(Text) | pauses | sends(Text) | sends_with(Text, SendOptions)
+type Step = prints(Text) | pauses | sends(Text) | sends_with(Text, SendOptions) | answers(Text)
 
 fn describe(event: Event) -> Text {
   match event {
@@ -31,6 +31,7 @@ fn play(edit session: Session, steps: [Step], chunk_size: Int) -> List<Text> {
       :pauses => session.pause(event => log.push(describe(event)))
       :sends(command) => session.send(command, _ => {})
       :sends_with(command, options) => session.send(command, _ => {}, options)
+      :answers(text) => session.answer(text, event => log.push(describe(event)))
     }
   }
 
@@ -1368,4 +1369,119 @@ fn without_notice_text(log: [Text]) -> List<Text> {
 
     copy line
   })
+}
+
+// The rest is about answers.
+
+fn hears(edit session: Session, output: Str) -> List<Text> {
+  log = events_from(session, says([output]))
+  _ = play(edit session, says([output]), 3)
+  log
+}
+
+fn answers(edit session: Session, text: Str) -> List<Text> {
+  play(edit session, [:answers(text)], 1)
+}
+
+test "a copy's two questions are answered, and left out of its reply" {
+  var session = ready_session()
+  session.send("copy run tftp:", _ => {})
+  expect hears(edit session, "copy run tftp:\r\nAddress or name of remote host []? ")
+    == ["echo copy run tftp:", "question Address or name of remote host []?"]
+  expect hears(edit session, "") == []
+  expect keys_for(edit session, "show") fails :not_ready
+  expect answers(edit session, "10.0.0.9") == ["keys '10.0.0.9\r'"]
+  expect answers(edit session, "10.0.0.9") fails :no_question
+  expect hears(edit session, "10.0.0.9\r\n{dest} ") == ["question {dest}"]
+  expect answers(edit session, "") == ["keys '\r'"]
+  expect hears(edit session, "\r\n!!\r\n1204 bytes copied\r\nsw1#")
+    == ["reply !!", "reply 1204 bytes copied", "ready sw1#"]
+}
+
+test "a login's password is in no event, nor in the unfinished line" {
+  var session = new_session()
+  expect hears(edit session, "User Access Verification\r\n\r\nUsername: ")
+    == ["other User Access Verification", "question Username:"]
+  expect answers(edit session, "ops") == ["keys 'ops\r'"]
+  expect hears(edit session, "ops\r\nPassword: ") == ["question Password:"]
+  expect answers(edit session, " s3cret") == ["keys ' s3cret\r'"]
+  expect hears(edit session, " s3c") == [] and session.unfinished_line() == ""
+  expect hears(edit session, "ret\r\nsw1>") == ["ready sw1>"]
+}
+
+test "a one-key question takes one key, and what follows its echo is in the reply" {
+  var session = ready_session()
+  session.send("write erase", _ => {})
+  expect hears(edit session, "write erase\r\nContinue? [confirm]")
+    == ["echo write erase", "key question Continue? [confirm]"]
+  expect answers(edit session, "yes") fails :not_one_key
+  expect session.question() is not none
+  (key, keys, shown) = each(("y", "y", "y"), ("y", "y", "*"), ("y", "y", ""), ("", "\r", ""))
+  expect answers(edit session, key) == ["keys '{keys}'"]
+  expect hears(edit session, "{shown}{each("", "\r\n")}[OK]\r\nsw1#")
+    == ["reply [OK]", "ready sw1#"]
+}
+
+test "a refused answer says why, and changes nothing" {
+  var idle = ready_session(), session = running(true, ["{dest} "])
+  expect answers(edit idle, "x") fails :no_question
+  expect answers(edit session, each("a\rb", "a\n", "\t", "\u{7f}")) fails AnswerError.control_byte
+  expect answers(edit session, " ".repeat(257)) fails AnswerError.too_long
+  expect answers(edit session, " ".repeat(256)) == ["keys '{" ".repeat(256)}\r'"]
+}
+
+test "an answer is refused once the console has gone on" {
+  var session = running(true, [" description wait for [confirm]", each(" first", " first\r\n")])
+  expect answers(edit session, "y") fails :no_question
+}
+
+test "an answer's echo is never a prompt or a question, and may overfill its line" {
+  question = each("login:", "]: ".pad_start(256, 'x')[..])
+  answer = each("root#", "[x]:", "secret".pad_end(256, 't')[..])
+  shown = each(copy answer, "*".repeat(answer.size), "", "?".repeat(600))
+  var session = new_session()
+  _ = hears(edit session, question)
+  _ = answers(edit session, answer)
+  for chunk in shown.bytes.chunks(each(1, 256)) {
+    expect play(edit session, says([chunk.utf8_lossy()]), 256) == []
+    expect session.unfinished_line() == ""
+  }
+
+  expect hears(edit session, "\r\nsw1>") == ["ready sw1>"]
+}
+
+test "a question that the dialect doesn't know can still be read after an answer" {
+  var session = running(true, ["Password: "])
+  _ = answers(edit session, "Secret")
+  expect hears(edit session, "\r\nSure? ") == [] and session.unfinished_line() == "Sure? "
+}
+
+test "the text after one key's echo is never a prompt" {
+  var session = running(true, ["[confirm]"])
+  _ = answers(edit session, "y")
+  expect hears(edit session, "{each("y", "")}sw1#") == [] and session.unfinished_line() == "sw1#"
+  expect hears(edit session, "\r\n{link}\r\n") == ["reply sw1#", "notice {link}"]
+}
+
+test "a reply's blank lines are kept around a question, unless they start it" {
+  (before, log) = each(("", "reply b"), ("a\r\n", "reply a, reply , reply , reply b"))
+  steps = says(["{before}\r\n{dest} "]) + [Step.answers("x")] + says(["x\r\n\r\nb\r\n"])
+  expect events_from(running(each(true, false), []), steps)
+      .filter(entry => entry.starts_with("reply"))
+      .join(", ")
+    == log
+}
+
+test "paging goes on after a question" {
+  var session = running(each(true, false), ["a\r\n{more}", "{erase}{dest} "])
+  _ = answers(edit session, "x")
+  expect hears(edit session, "{each("x", "")}\r\n{more}{erase}b\r\n{more}")
+    == ["keys ' '", "reply b", "keys ' '"]
+}
+
+test "a command's options last through its questions" {
+  var session =
+    running(true, ["Password: "], SendOptions { may_rename: true, quotes_notices: true })
+  _ = answers(edit session, "x")
+  expect hears(edit session, "x\r\n{link}\r\nsw2>") == ["reply {link}", "ready sw2>"]
 }
