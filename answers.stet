@@ -1,33 +1,162 @@
 // Takes a question and the echo of its answer out of the console's lines.
 //
 // The console may echo the answer, print a star for each byte or print nothing, and the answer may
-// be a password.
+// be a password. So all of the question's line is left out, but for a notice. After a notice the
+// console may draw the question again or go on where it was, as it does with a command. Or else the
+// line break before the notice was Enter, and the reply comes next.
 
-import ./echo { Echo }
+import ./echo { Echo, Reading }
 import ./lines { Segment }
+import ./patterns { Patterns }
 import ./questions { Asked }
 
-pub type Answer { letters: Echo }
+const stars: [u8; echo.max_size] = ['*'; echo.max_size]
+
+pub type Answer {
+  // The two kinds of echo are followed side by side.
+  letters: Echo,
+  stars: Echo,
+  // The question's line is still to end, or a notice came last.
+  may_go_on: Bool = true,
+  // A part of the echo has come, and nothing else since but notices.
+  pub readonly is_cut_short: Bool = false,
+}
+
+// What's left of a line without the question and the echo.
+pub data Kept {
+  notice: [u8]? = none,
+  // What follows the echo of one key.
+  text: [u8] = "",
+  // The question was drawn with none of an echo that was complete, so that's no redraw.
+  is_asked_again: Bool = false,
+}
 
 pub fn Answer.new(text: [u8]) -> Answer {
   require text.size <= echo.max_size
 
-  Answer { letters: Echo(text) }
+  Answer { letters: Echo(text), stars: Echo(stars[..text.size]) }
 }
+
+pub fn Answer.text(self) -> [u8] { @letters.command() }
 
 pub fn Answer.keystrokes(self, asked: Asked) -> [u8] {
   from self
 
-  text = @letters.command()
-  if asked.takes_one_key and not text.is_empty() { text } else { @letters.keystrokes() }
+  if asked.takes_one_key and not @text().is_empty() { @text() } else { @letters.keystrokes() }
 }
 
-// Returns what's left of the question's line, or none for any other.
-pub fn Answer.read(self, line: Segment, asked: Asked) -> [u8]? {
+fn Answer.is_echoed(self) -> Bool {
+  not @text().is_empty() and (@letters.is_complete() or @stars.is_complete())
+}
+
+// Some of the answer itself has been echoed, so the rest may come even after unrelated text.
+pub fn Answer.is_half_shown(self) -> Bool { @letters.least > 0 and not @is_echoed() }
+
+fn Answer.expects_more(self) -> Bool { @may_go_on or @is_cut_short or @is_half_shown() }
+
+// Says whether a line that isn't the question's may be nothing but a part of the answer.
+pub fn Answer.may_be(self, line: [u8]) -> Bool { @expects_more() and @text().contains(line) }
+
+// Says whether a line has the question, and then something like the echo.
+pub fn Answer.is_redrawn(self, line: [u8], asked: Asked, notices: Patterns) -> Bool {
+  typed = @after_question(line, asked) else return false
+  first = typed.first() else return false
+  (first == @text().first() or first is '*' | '$') and not notices.matches(typed)
+}
+
+// A space is the answer's if it could be, unless the question is known to have one.
+fn Answer.after_question(self, line: [u8], asked: Asked) -> [u8]? {
   from line
 
-  typed = try asked.rest_of(line.text)
-  if not asked.takes_one_key { return typed[..0] }
-  key = @letters.command()
-  typed.strip_prefix(key) else typed.strip_prefix("*") else typed
+  rest = try line.strip_prefix(asked.text())
+  if asked.has_space or rest.skip(0, " ") > @text().skip(0, " ") {
+    asked.rest_of(line)
+  } else {
+    rest
+  }
+}
+
+// Reads a line, or a later piece of the question's. Returns none if it's unrelated text.
+pub fn Answer.read(
+  edit self,
+  line: Segment,
+  asked: Asked,
+  is_prompt: Bool,
+  notices: Patterns,
+) -> Kept? {
+  from line
+
+  kept = if not line.starts_line {
+    @read_hidden(line.text, line.text, false, notices)
+  } else if @after_question(line.text, asked) is some(typed)
+      and (@may_go_on or @is_redrawn(line.text, asked, notices)) {
+    is_asked_again = @is_echoed() and (typed.is_empty() or notices.matches(typed))
+    Kept { ..@read_hidden(line.text, typed, asked.takes_one_key, notices), is_asked_again }
+  } else {
+    @read_later(line, asked.takes_one_key and not is_prompt, notices)
+  }
+
+  @may_go_on = kept is some(left) and left.notice is not none
+  @is_cut_short = kept is not none and (@letters.least > 0 or @stars.least > 0) and not @is_echoed()
+  kept
+}
+
+// Reads the question's line, of which `typed` is the part after the question.
+fn Answer.read_hidden(
+  edit self,
+  line: [u8],
+  typed: [u8],
+  takes_one_key: Bool,
+  notices: Patterns,
+) -> Kept {
+  from typed
+
+  if @read_echo(line, typed, notices) is some(reading) { return kept_of(typed, reading) }
+  if takes_one_key {
+    echoed = if @text().is_empty() {
+      none
+    } else {
+      typed.strip_prefix(@text()) else typed.strip_prefix("*")
+    }
+
+    return Kept { text: echoed else typed }
+  }
+
+  // This is some other kind of echo.
+  for start in 0..typed.size {
+    if notices.matches(typed[start..]) { return Kept { notice: typed[start..] } }
+  }
+
+  Kept {}
+}
+
+// Reads a line that doesn't have the question.
+fn Answer.read_later(edit self, line: Segment, may_have_key: Bool, notices: Patterns) -> Kept? {
+  from line
+
+  text = line.text
+  if not @may_go_on and notices.matches(text) {
+    // The line before broke off for this notice, so it's whole.
+    _ = @read_echo(text, text, notices)
+    return Kept { notice: text }
+  }
+
+  // Only the first blank line after a notice can be Enter.
+  can_be_echo = if text.is_empty() { @may_go_on } else { @expects_more() }
+  if can_be_echo and @read_echo(text, text, notices) is some(reading) {
+    return kept_of(text, reading)
+  }
+
+  if line.is_further_line { return Kept { notice: text } }
+  if not may_have_key or not @may_go_on or @text().is_empty() or @is_echoed() { return none }
+  Kept { text: try text.strip_prefix(@text()) }
+}
+
+fn Answer.read_echo(edit self, line: [u8], typed: [u8], notices: Patterns) -> Reading? {
+  as_stars = @stars.read(line, typed, notices)
+  @letters.read(line, typed, notices) else as_stars
+}
+
+fn kept_of(text: [u8], reading: Reading) -> Kept {
+  if reading is :interrupted(size) { Kept { notice: text.last_items(size) } } else { Kept {} }
 }

@@ -2,7 +2,7 @@
 
 part splitter_answers, splitter_questions, splitter_rules
 
-import ./answers { Answer }
+import ./answers { Answer, Kept }
 import ./echo { Echo }
 import ./lines { Segment }
 import ./patterns { Patterns }
@@ -101,7 +101,9 @@ pub fn Splitter.take_segment<E>(
   if segment.pager is :erased { @is_page_erased = true }
   follows_erasure = @latest is :erasure
   if segment.starts_line { @latest = :other }
-  if @answer is not none and @take_answer_line(segment, emit) {} else if @stage is not :absent
+  if @answer is not none and @read_answer(segment, notices) is some(kept) {
+    @take_kept(segment, kept, notices, questions, emit)
+  } else if @stage is not :absent
       and @goes_with_question(segment, pagers, notices) is some(notice_size) {
     @take_question_line(segment, notice_size, notices, questions, emit)
   } else if segment.has_open_notice {
@@ -359,6 +361,7 @@ inline fn Splitter.take_line<E>(
   } else if @split_prompt(piece.text) is some((prompt, rest))
       and (is_line_end(rest, piece) or notices.matches(rest)) {
     @release(emit)
+    @answer = none
     @held_prompt = prompt
     if not rest.is_empty() { @take_notice(Piece { ..piece, text: rest }, emit) }
   } else if notices.matches(piece.text) and not @expects_quotes() {

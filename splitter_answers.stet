@@ -16,25 +16,94 @@ pub fn Splitter.start_answer<E>(edit self, text: [u8], emit: fn(Event) fails E) 
   emit(:keys(answer.keystrokes(@asked)))
 }
 
-// Returns false if the line has nothing of the question or the answer.
-fn Splitter.take_answer_line<E>(edit self, line: Segment, emit: fn(Event) fails E) -> Bool fails E {
-  answer = @answer.take() else return false
-  text = answer.read(line, @asked) else return false
-  @route = :nowhere
-  if not text.is_empty() { @take_text(Piece { text, ends_line: line.ends_line }, emit) }
-  true
+// Returns what `read_answer` would, and changes nothing.
+fn Splitter.try_answer(self, line: Segment, notices: Patterns) -> Kept? {
+  from line
+
+  var answer = copy try @answer
+  if not @may_have_answer(line, notices) { return none }
+  answer.read(line, @asked, @split_prompt(line.text) is not none, notices)
+}
+
+// Returns none if the line has nothing to do with the answer, which then usually ends.
+fn Splitter.read_answer(edit self, line: Segment, notices: Patterns) -> Kept? {
+  from line
+
+  if not @may_have_answer(line, notices) { return none }
+  is_prompt = @split_prompt(line.text) is not none
+  edit answer = try @answer
+  kept = answer.read(line, @asked, is_prompt, notices)
+
+  // One blank line may be a notice's own.
+  is_first_blank = line.text.is_empty() and not @holds_blank
+  if kept is none and not is_first_blank and not answer.is_half_shown() { @answer = none }
+  kept
+}
+
+fn Splitter.may_have_answer(self, line: Segment, notices: Patterns) -> Bool {
+  answer = @answer else return false
+  if @held_prompt is not none or line.has_open_notice { return false }
+  if not line.starts_line { return @route is :nowhere }
+
+  // A question that seemed to be asked again may be a slow redraw after all.
+  @stage is :absent or answer.is_redrawn(line.text, @asked, notices)
+}
+
+fn Splitter.take_kept<E>(
+  edit self,
+  line: Segment,
+  kept: Kept,
+  notices: Patterns,
+  questions: Questions,
+  emit: fn(Event) fails E,
+) fails E {
+  if @stage is not :absent { @release_question(emit) }
+  if kept.notice is some(text) {
+    piece = Piece { text, ends_line: line.ends_line }
+    if @expects_quotes() and not (@answer is some(answer) and answer.is_cut_short) {
+      @release(emit)
+      @take_text(piece, emit)
+      @latest = :notice
+    } else if line.is_further_line {
+      @take_further_line(piece, emit)
+    } else {
+      @take_notice(piece, emit)
+    }
+  } else {
+    @release(emit)
+    @route = :nowhere
+  }
+
+  if kept.is_asked_again {
+    @stage = :suspected
+    @sequel = if kept.notice is none { :line_break } else { :notice }
+  }
+
+  if not kept.text.is_empty() {
+    @answer = none
+    piece = Piece { text: kept.text, ends_line: line.ends_line }
+    @take_text_or_question(piece, notices, questions, emit)
+  }
 }
 
 // Returns an unfinished line without anything that may be an answer's echo.
-pub fn Splitter.without_answer(self, line: Segment) -> [u8] {
+pub fn Splitter.without_answer(self, line: Segment, notices: Patterns) -> [u8] {
   from line
 
-  if not line.starts_line and @route is :nowhere { return line.text[..0] }
-  answer = @answer else return line.text
-  answer.read(line, @asked) else line.text
+  text = line.text
+  if not line.starts_line and @route is :nowhere { return "" }
+  if @try_answer(line, notices) is some(kept) { return kept.notice else kept.text }
+  answer = @answer else return text
+
+  // A notice that has only begun may follow a part of the answer.
+  for end in 1..text.size {
+    if answer.may_be(text[..end]) and notices.may_match(text[end..]) { return text[end..] }
+  }
+
+  text
 }
 
-// An answer may look like a prompt or a question.
+// An answer may look like a prompt, alone or after its question.
 fn Splitter.may_be_answer(self, line: [u8]) -> Bool {
-  @answer is not none and @asked.rest_of(line) is not none
+  @answer is some(answer) and (line.starts_with(@asked.text()) or answer.may_be(line))
 }

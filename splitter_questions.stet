@@ -70,8 +70,11 @@ pub fn Splitter.pause_at_question<E>(
   emit: fn(Event) fails E,
 ) fails E {
   if not @can_ask() or @question(line, notices, further_lines) is not none { return }
-  if @stage is not :suspected or not @confirms_question(line, is_at_end, notices) {
-    if not is_at_end or @may_be_answer(line.text) { return }
+  if @try_answer(line, notices) is some(kept) {
+    if not is_at_end or not kept.is_asked_again { return }
+    @sequel = :nothing
+  } else if @stage is not :suspected or not @confirms_question(line, is_at_end, notices) {
+    if not is_at_end { return }
     asked = questions.find(line.text, notices) else return
     if @may_be_other_kind(line.text, notices, further_lines) { return }
     @release(emit)
@@ -202,6 +205,7 @@ fn Splitter.give_held_notices<E>(edit self, emit: fn(Event) fails E) fails E {
 // The console has gone on, so this wasn't a question.
 fn Splitter.release_question<E>(edit self, emit: fn(Event) fails E) fails E {
   @stage = :absent
+  @answer = none
   held = replace(edit @held, Held())
   asked = copy @asked
   route = @route

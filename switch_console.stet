@@ -258,4 +258,6 @@ pub fn Session.prompt(self) -> [u8]? { (try @splitter.prompt).text() }
 
 // Returns the line that the console hasn't finished. If it has gone quiet and isn't ready, this may
 // be a question that the dialect doesn't know. It never has an answer's echo.
-pub fn Session.unfinished_line(self) -> [u8] { @splitter.without_answer(@reader.pending()) }
+pub fn Session.unfinished_line(self) -> [u8] {
+  @splitter.without_answer(@reader.pending(), @dialect.notices.value)
+}

@@ -1485,3 +1485,130 @@ test "a command's options last through its questions" {
   _ = answers(edit session, "x")
   expect hears(edit session, "x\r\n{link}\r\nsw2>") == ["reply {link}", "ready sw2>"]
 }
+
+test "a question after a wrong password is new, but after only a notice it's a redraw" {
+  var session = ready_session("sw1>")
+  session.send("enable", _ => {})
+  expect hears(edit session, "enable\r\nPassword: ") == ["echo enable", "question Password:"]
+  _ = answers(edit session, "bad")
+  expect hears(edit session, "***\r\nPassword: ") == ["question Password:"]
+  _ = answers(edit session, "good")
+  expect hears(edit session, "\r\n{link}\r\nPassword: ") == ["notice {link}"]
+  expect answers(edit session, "good") fails :no_question
+  expect hears(edit session, "\r\nsw1#") == ["ready sw1#"]
+}
+
+test "a notice may come before an answer, and in its echo" {
+  var session = ready_session()
+  session.send("copy run flash:", _ => {})
+  expect hears(edit session, "copy run flash:\r\n{dest} ")
+    == ["echo copy run flash:", "question {dest}"]
+  expect hears(edit session, "\r\n{link}\r\n{dest} ") == ["notice {link}"]
+  _ = answers(edit session, "backup")
+  expect hears(edit session, "bac\r\n{link}\r\n{each("{dest} backup", "kup")}\r\n[OK]\r\nsw1#")
+    == ["notice {link}", "reply [OK]", "ready sw1#"]
+}
+
+// Returns a session that has just answered the question, which has any space that it needs.
+fn answered(closes_notices: Bool, question: Str, answer: Str) -> Session {
+  var session = running(closes_notices, [question])
+  _ = answers(edit session, answer)
+  session
+}
+
+test "two notices may interrupt an answer's echo at any bytes" {
+  answer = each(" s3c", "ab#", "[a]:", "")
+  shown = each(copy answer, "*".repeat(answer.size), "")
+  first = each(0..=shown.size)
+  second = each(first..=shown.size)
+  (own_break, redraws) = (each("", "\r\n"), each(true, false))
+  var output = copy shown[..first]
+  for (from, to) in [(first, second), (second, shown.size)] {
+    redraw = if redraws { "Password: {shown[..from]}" } else { "" }
+    output += "{own_break}{hog}\r\n{traceback}\r\n{redraw}{shown[from..to]}"
+  }
+
+  expect events_from(answered(true, "Password: ", answer), says([output, "\r\nok\r\nsw1#"]))
+    == ["notice {hog}", "notice {traceback}"].repeat(2) + ["reply ok", "ready sw1#"]
+}
+
+test "a pause at any byte of an interrupted echo shows none of it" {
+  output = "Q#{each("", "\r\n")}{each(stamps)}{link}\r\n{each("", "login:Q#")}Q#{link}\r\n[Q]:"
+  var session = new_session(), log = List<Text>()
+  _ = hears(edit session, "login:")
+  _ = answers(edit session, "Q#Q#[Q]:")
+  for byte in output.chars {
+    log.append(play(edit session, says(["{byte}"]), 1))
+    expect not session.unfinished_line().has('Q')
+  }
+
+  expect log.size == 2 and log.all(entry => entry.starts_with("notice") and not entry.has('Q'))
+  expect hears(edit session, "\r\nsw1>") == ["ready sw1>"]
+}
+
+test "a notice that follows Enter costs no line of the reply" {
+  shown = each("backup", "******", "")
+  line = each("[OK]", "backup done", "*".repeat(20)[..])
+  expect events_from(answered(true, dest, "backup"), says(["{shown}\r\n{link}\r\n{line}\r\nsw1#"]))
+    == ["notice {link}", "reply {line}", "ready sw1#"]
+}
+
+test "a notice is taken out of any other kind of echo" {
+  expect events_from(answered(true, dest, "backup"), says(["BACKUP{link}\r\n{dest}BACKUP\r\nsw1#"]))
+    == ["notice {link}", "ready sw1#"]
+}
+
+test "an echo goes on past unknown text, a wrap, a return or a scroll" {
+  (between, log) = each(
+    ("\r\nfan 2 is slow\r\n", "reply fan 2 is slow, "),
+    ("\r\n", ""),
+    ("\r{dest} bac", ""),
+    ("\u{8}\u{8}\u{8}$ac\r\n{link}\r\n", "notice {link}, "),
+  )
+
+  session = answered(true, "{dest} ", "backup")
+  expect events_from(session, says(["bac{between}kup\r\nsw1#"])).join(", ") == "{log}ready sw1#"
+}
+
+test "a question that follows a whole echo and a notice is new, and a slow redraw stays hidden" {
+  shown = each("bad", "***")
+  var session = answered(true, "Password: ", "bad")
+  notice = each("", "\r\n{link}\r\n")
+  log = hears(edit session, "{shown}\r\n{link}\r\nPassword: {notice}")
+  expect log.filter(entry => entry != "notice {link}") == ["question Password:"]
+  expect session.question() is not none
+  redraw = if notice.is_empty() { "" } else { "Password: " }
+  expect hears(edit session, "{redraw}{shown}") == [] and session.question() is none
+  expect not session.unfinished_line().contains(shown)
+  expect not hears(edit session, "\r\nsw1#").any(entry => entry.contains(shown))
+}
+
+test "a redraw without the stars isn't in the reply" {
+  expect events_from(
+    answered(true, "Password: ", "bad"),
+    says(["***\r\n{link}\r\nPassword: \r\nsw1#"]),
+  ) == ["notice {link}", "ready sw1#"]
+}
+
+test "a notice may come before or after one key's echo" {
+  output = each(
+    "\r\n{link}\r\n{each("", "[confirm]")}y{each("", "\r\n")}[OK]",
+    "{link}\r\ny[OK]",
+    "y{each("", "\r\n")}{link}\r\n{each("", "[confirm]y")}[OK]",
+  )
+
+  expect events_from(answered(true, "[confirm]", "y"), says(["{output}\r\nsw1#"]))
+    == ["notice {link}", "reply [OK]", "ready sw1#"]
+}
+
+test "a prompt isn't taken for a key that was never echoed" {
+  expect events_from(answered(true, "[confirm]", "s"), says(["\r\n{link}\r\nsw1#\r\n{link}\r\n"]))
+    == ["notice {link}", "ready sw1#", "notice {link}"]
+}
+
+test "quoted notices around a question are in the reply, but not one inside the echo" {
+  var session = running(true, ["{dest} \r\n{hog}\r\n{dest} "], quoting)
+  expect answers(edit session, "backup") == ["reply {hog}", "keys 'backup\r'"]
+  expect hears(edit session, "bac\r\n{link}\r\nkup\r\n{hog}\r\n{traceback}\r\nsw1#")
+    == ["notice {link}", "reply {hog}", "reply {traceback}", "ready sw1#"]
+}
