@@ -12,12 +12,20 @@ import ./questions { Asked }
 
 const stars: [u8; echo.max_size] = ['*'; echo.max_size]
 
+// What came last since the answer.
+type Latest =
+  | start  // Nothing has come, or a closed notice has. The question's line may still go on.
+  | open_notice
+  | earlier_notice  // An open one that began before the answer, so no redraw can be due to it.
+  | line_break
+
 pub type Answer {
   // The two kinds of echo are followed side by side.
   letters: Echo,
   stars: Echo,
-  // The question's line is still to end, or a notice came last.
-  may_go_on: Bool = true,
+  latest: Latest = :start,
+  // If the console is still on the line where it was answered, how much of that had come by then.
+  earlier_size: Size?,
   // A part of the echo has come, and nothing else since but notices.
   pub readonly is_cut_short: Bool = false,
 }
@@ -31,10 +39,10 @@ pub data Kept {
   is_asked_again: Bool = false,
 }
 
-pub fn Answer.new(text: [u8]) -> Answer {
+pub fn Answer.new(text: [u8], earlier_size: Size) -> Answer {
   require text.size <= echo.max_size
 
-  Answer { letters: Echo(text), stars: Echo(stars[..text.size]) }
+  Answer { letters: Echo(text), stars: Echo(stars[..text.size]), earlier_size }
 }
 
 pub fn Answer.text(self) -> [u8] { @letters.command() }
@@ -52,7 +60,9 @@ fn Answer.is_echoed(self) -> Bool {
 // Some of the answer itself has been echoed, so the rest may come even after unrelated text.
 pub fn Answer.is_half_shown(self) -> Bool { @letters.least > 0 and not @is_echoed() }
 
-fn Answer.expects_more(self) -> Bool { @may_go_on or @is_cut_short or @is_half_shown() }
+fn Answer.expects_more(self) -> Bool {
+  @latest is not :line_break or @is_cut_short or @is_half_shown()
+}
 
 // Says whether a line that isn't the question's may be nothing but a part of the answer.
 pub fn Answer.may_be(self, line: [u8]) -> Bool { @expects_more() and @text().contains(line) }
@@ -83,22 +93,63 @@ pub fn Answer.read(
   asked: Asked,
   is_prompt: Bool,
   notices: Patterns,
+  closes_notices: Bool,
 ) -> Kept? {
   from line
 
   kept = if not line.starts_line {
     @read_hidden(line.text, line.text, false, notices)
   } else if @after_question(line.text, asked) is some(typed)
-      and (@may_go_on or @is_redrawn(line.text, asked, notices)) {
+      and (@latest is :start | :open_notice or @is_redrawn(line.text, asked, notices)) {
     is_asked_again = @is_echoed() and (typed.is_empty() or notices.matches(typed))
     Kept { ..@read_hidden(line.text, typed, asked.takes_one_key, notices), is_asked_again }
   } else {
-    @read_later(line, asked.takes_one_key and not is_prompt, notices)
+    @read_later(line, asked, is_prompt, notices)
   }
 
-  @may_go_on = kept is some(left) and left.notice is not none
   @is_cut_short = kept is not none and (@letters.least > 0 or @stars.least > 0) and not @is_echoed()
+  notice = kept?.notice
+  if not closes_notices and notice is some(text) and text.size <= line.text.size {
+    return @read_open_notice(line, line.text.size - text.size, asked)
+  }
+
+  @latest = if notice is none { :line_break } else { :start }
+  @earlier_size = none
   kept
+}
+
+// Reads a line, or a piece of one, that has an open notice from `start` on. The echo may end it.
+pub fn Answer.read_open_notice(edit self, line: Segment, start: Size, asked: Asked) -> Kept {
+  from line
+  require start <= line.text.size
+
+  earlier_size = @earlier_size.take()
+  is_earlier = earlier_size is some(size) and (size > start or not line.starts_line)
+  if is_earlier { @latest = :earlier_notice } else if line.starts_line { @latest = :open_notice }
+  if not line.ends_line {
+    if earlier_size is some(size) { @earlier_size = Size.of(size - line.text.size) }
+    return Kept { notice: line.text[start..] }
+  }
+
+  // What came before the answer is surely the notice's.
+  known = min(max(start, earlier_size else 0), line.text.size)
+  rest = line.text[known..]
+  echoed = max(@letters.read_end(rest), @stars.read_end(rest))
+  if @is_echoed() { @is_cut_short = false }
+  if echoed == 0 and is_earlier and @after_key(rest, asked) is some(text) {
+    return Kept { notice: line.text[start..known], text }
+  }
+
+  Kept { notice: line.text[start..line.text.size - echoed] }
+}
+
+// If the answer is one key that's still to be echoed, and the text starts with it, returns the
+// rest.
+fn Answer.after_key(self, text: [u8], asked: Asked) -> [u8]? {
+  from text
+
+  if not asked.takes_one_key or @text().is_empty() or @is_echoed() { return none }
+  text.strip_prefix(@text())
 }
 
 // Reads the question's line, of which `typed` is the part after the question.
@@ -131,25 +182,31 @@ fn Answer.read_hidden(
 }
 
 // Reads a line that doesn't have the question.
-fn Answer.read_later(edit self, line: Segment, may_have_key: Bool, notices: Patterns) -> Kept? {
+fn Answer.read_later(
+  edit self,
+  line: Segment,
+  asked: Asked,
+  is_prompt: Bool,
+  notices: Patterns,
+) -> Kept? {
   from line
 
   text = line.text
-  if not @may_go_on and notices.matches(text) {
+  if @latest is :line_break and notices.matches(text) {
     // The line before broke off for this notice, so it's whole.
     _ = @read_echo(text, text, notices)
     return Kept { notice: text }
   }
 
-  // Only the first blank line after a notice can be Enter.
-  can_be_echo = if text.is_empty() { @may_go_on } else { @expects_more() }
+  // Only the first blank line after a closed notice can be Enter.
+  can_be_echo = if text.is_empty() { @latest is :start } else { @expects_more() }
   if can_be_echo and @read_echo(text, text, notices) is some(reading) {
     return kept_of(text, reading)
   }
 
   if line.is_further_line { return Kept { notice: text } }
-  if not may_have_key or not @may_go_on or @text().is_empty() or @is_echoed() { return none }
-  Kept { text: try text.strip_prefix(@text()) }
+  if is_prompt or @latest is not :start { return none }
+  Kept { text: try @after_key(text, asked) }
 }
 
 fn Answer.read_echo(edit self, line: [u8], typed: [u8], notices: Patterns) -> Reading? {

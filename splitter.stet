@@ -101,7 +101,7 @@ pub fn Splitter.take_segment<E>(
   if segment.pager is :erased { @is_page_erased = true }
   follows_erasure = @latest is :erasure
   if segment.starts_line { @latest = :other }
-  if @answer is not none and @read_answer(segment, notices) is some(kept) {
+  if @answer is not none and @read_answer(segment, notices, closes_notices) is some(kept) {
     @take_kept(segment, kept, notices, questions, emit)
   } else if @stage is not :absent
       and @goes_with_question(segment, pagers, notices) is some(notice_size) {
@@ -138,6 +138,7 @@ pub fn Splitter.take_pager<E>(edit self, emit: fn(Event) fails E) fails E {
 
   @latest = :other
   if @is_mid_echo() { return }
+  @answer = none
   @release(emit)
   @is_page_erased = false
   @page_has_notice = false
@@ -169,7 +170,7 @@ pub fn Splitter.pause_at<E>(edit self, line: [u8], emit: fn(Event) fails E) fail
 }
 
 // The console has gone quiet in an open notice. Returns false to leave that for later: until the
-// command has ended, the line may have a part of its echo or a question.
+// command has ended, the line may have a part of its echo, a question or an answer's echo.
 pub fn Splitter.pause_in_notice<E>(
   edit self,
   segment: Segment,
@@ -178,6 +179,7 @@ pub fn Splitter.pause_in_notice<E>(
 ) -> Bool fails E {
   pager_size = @joined_pager_size(segment.text, pagers)
   if pager_size == 0 and @phase is not :starting | :idle and @held_prompt is none { return false }
+  if pager_size == 0 and @answer is not none { return false }
   spec line = @line_of(segment)
   @take_open_notice(segment, pager_size, emit)
   @lines = proof_only(@lines + line)
@@ -279,7 +281,7 @@ fn Splitter.joined_pager_size(self, line: [u8], pagers: Patterns) -> Size {
   0
 }
 
-// The line of an open notice may end with a paging prompt, or else with more of the echo.
+// The line of an open notice may end with a paging prompt, or else with more of an echo.
 fn Splitter.take_open_notice<E>(
   edit self,
   segment: Segment,
@@ -293,10 +295,16 @@ fn Splitter.take_open_notice<E>(
 
   has_echo = @phase is :echoing and @held_prompt is none and segment.ends_line and pager_size == 0
   end = segment.text.size - if has_echo { @echo.read_end(segment.text) } else { pager_size }
-  piece = Piece { text: segment.text[..end], ends_line: segment.ends_line }
+  is_quoted = @expects_quotes() and not @is_mid_answer()
+  kept = @read_open_answer(segment, pager_size) else Kept {}
+  piece = Piece {
+    text: kept.notice else segment.text[..end],
+    ends_line: segment.ends_line or not kept.text.is_empty(),
+  }
+
   if not segment.starts_line {
     @deliver(@route, piece, emit)
-  } else if @expects_quotes() {
+  } else if is_quoted {
     @release(emit)
     @take_text(piece, emit)
 
@@ -306,6 +314,11 @@ fn Splitter.take_open_notice<E>(
     @take_further_line(piece, emit)
   } else {
     @take_notice(piece, emit)
+  }
+
+  if not kept.text.is_empty() {
+    @answer = none
+    @take_text(Piece { text: kept.text, ends_line: segment.ends_line }, emit)
   }
 
   if pager_size > 0 { @take_pager(emit) }

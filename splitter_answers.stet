@@ -2,8 +2,9 @@
 
 part of splitter
 
-// Answers the question that's waiting.
-pub fn Splitter.start_answer<E>(edit self, text: [u8], emit: fn(Event) fails E) fails E {
+// Answers the question that's waiting, when this much of the console's latest line has come.
+pub fn Splitter.start_answer<E>(edit self, text: [u8], line_size: Size, emit: fn(Event) fails E)
+    fails E {
   require text.size <= echo.max_size
 
   // Only a command that quotes notices still has any held.
@@ -11,28 +12,37 @@ pub fn Splitter.start_answer<E>(edit self, text: [u8], emit: fn(Event) fails E) 
   @stage = :absent
   @held = Held()
   @is_page_answered = false
-  answer = Answer(text)
+  answer = Answer(text, line_size)
   @answer = answer
   emit(:keys(answer.keystrokes(@asked)))
 }
 
-// Returns what `read_answer` would, and changes nothing.
-fn Splitter.try_answer(self, line: Segment, notices: Patterns) -> Kept? {
+// Returns what's left of an unfinished line if it ends here, or none if the answer has no part in
+// it.
+fn Splitter.try_answer(self, line: Segment, notices: Patterns, closes_notices: Bool) -> Kept? {
   from line
 
-  var answer = copy try @answer
   if not @may_have_answer(line, notices) { return none }
-  answer.read(line, @asked, @split_prompt(line.text) is not none, notices)
+  var answer = copy try @answer
+  whole = Segment { ..line, ends_line: true }
+  if line.has_open_notice { return answer.read_open_notice(whole, 0, @asked) }
+  answer.read(whole, @asked, @split_prompt(line.text) is not none, notices, closes_notices)
 }
 
-// Returns none if the line has nothing to do with the answer, which then usually ends.
-fn Splitter.read_answer(edit self, line: Segment, notices: Patterns) -> Kept? {
+// Reads a line that isn't an open notice's. Returns none if the answer has no part in it, and that
+// usually ends the answer.
+fn Splitter.read_answer(
+  edit self,
+  line: Segment,
+  notices: Patterns,
+  closes_notices: Bool,
+) -> Kept? {
   from line
 
-  if not @may_have_answer(line, notices) { return none }
+  if line.has_open_notice or not @may_have_answer(line, notices) { return none }
   is_prompt = @split_prompt(line.text) is not none
   edit answer = try @answer
-  kept = answer.read(line, @asked, is_prompt, notices)
+  kept = answer.read(line, @asked, is_prompt, notices, closes_notices)
 
   // One blank line may be a notice's own.
   is_first_blank = line.text.is_empty() and not @holds_blank
@@ -40,10 +50,25 @@ fn Splitter.read_answer(edit self, line: Segment, notices: Patterns) -> Kept? {
   kept
 }
 
+// Reads an open notice's line, up to any paging prompt. A paging prompt ends the line for the echo.
+fn Splitter.read_open_answer(edit self, line: Segment, pager_size: Size) -> Kept? {
+  from line
+  require pager_size <= line.text.size
+
+  if @stage is not :absent { return none }
+  edit answer = try @answer
+  text = line.text[..line.text.size - pager_size]
+  ends_line = line.ends_line or pager_size > 0
+  answer.read_open_notice(Segment { ..line, text, ends_line }, 0, @asked)
+}
+
+// A notice in the middle of an echo is surely a new one.
+fn Splitter.is_mid_answer(self) -> Bool { @answer is some(answer) and answer.is_cut_short }
+
 fn Splitter.may_have_answer(self, line: Segment, notices: Patterns) -> Bool {
   answer = @answer else return false
-  if @held_prompt is not none or line.has_open_notice { return false }
-  if not line.starts_line { return @route is :nowhere }
+  if @held_prompt is not none { return false }
+  if not line.starts_line { return line.has_open_notice or @route is :nowhere }
 
   // A question that seemed to be asked again may be a slow redraw after all.
   @stage is :absent or answer.is_redrawn(line.text, @asked, notices)
@@ -60,7 +85,7 @@ fn Splitter.take_kept<E>(
   if @stage is not :absent { @release_question(emit) }
   if kept.notice is some(text) {
     piece = Piece { text, ends_line: line.ends_line }
-    if @expects_quotes() and not (@answer is some(answer) and answer.is_cut_short) {
+    if @expects_quotes() and not @is_mid_answer() {
       @release(emit)
       @take_text(piece, emit)
       @latest = :notice
@@ -87,12 +112,20 @@ fn Splitter.take_kept<E>(
 }
 
 // Returns an unfinished line without anything that may be an answer's echo.
-pub fn Splitter.without_answer(self, line: Segment, notices: Patterns) -> [u8] {
+pub fn Splitter.without_answer(
+  self,
+  line: Segment,
+  notices: Patterns,
+  closes_notices: Bool,
+) -> [u8] {
   from line
 
   text = line.text
   if not line.starts_line and @route is :nowhere { return "" }
-  if @try_answer(line, notices) is some(kept) { return kept.notice else kept.text }
+  if @try_answer(line, notices, closes_notices) is some(kept) {
+    return if kept.text.is_empty() { kept.notice else "" } else { kept.text }
+  }
+
   answer = @answer else return text
 
   // A notice that has only begun may follow a part of the answer.

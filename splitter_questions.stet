@@ -67,10 +67,11 @@ pub fn Splitter.pause_at_question<E>(
   notices: Patterns,
   further_lines: Patterns,
   questions: Questions,
+  closes_notices: Bool,
   emit: fn(Event) fails E,
 ) fails E {
   if not @can_ask() or @question(line, notices, further_lines) is not none { return }
-  if @try_answer(line, notices) is some(kept) {
+  if @try_answer(line, notices, closes_notices) is some(kept) {
     if not is_at_end or not kept.is_asked_again { return }
     @sequel = :nothing
   } else if @stage is not :suspected or not @confirms_question(line, is_at_end, notices) {

@@ -183,6 +183,7 @@ pub fn Session.pause<E>(edit self, handle: fn(Event) fails E) fails E {
     @dialect.notices.value,
     @dialect.further_lines.value,
     @dialect.questions.value,
+    @closes_notices,
     handle,
   )
 }
@@ -242,7 +243,7 @@ pub fn Session.answer<E>(edit self, text: [u8], handle: fn(Event) fails E) fails
   if has_control_byte(text) { fail AnswerError.control_byte }
   if question.takes_one_key and text.size > 1 { fail AnswerError.not_one_key }
   if text.size > max_answer_size { fail AnswerError.too_long }
-  @splitter.start_answer(text, handle)
+  @splitter.start_answer(text, @reader.unfinished().size, handle)
 }
 
 // Says whether a command can be sent.
@@ -259,5 +260,5 @@ pub fn Session.prompt(self) -> [u8]? { (try @splitter.prompt).text() }
 // Returns the line that the console hasn't finished. If it has gone quiet and isn't ready, this may
 // be a question that the dialect doesn't know. It never has an answer's echo.
 pub fn Session.unfinished_line(self) -> [u8] {
-  @splitter.without_answer(@reader.pending(), @dialect.notices.value)
+  @splitter.without_answer(@reader.pending(), @dialect.notices.value, @closes_notices)
 }

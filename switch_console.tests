@@ -1612,3 +1612,78 @@ test "quoted notices around a question are in the reply, but not one inside the 
   expect hears(edit session, "bac\r\n{link}\r\nkup\r\n{hog}\r\n{traceback}\r\nsw1#")
     == ["notice {link}", "reply {hog}", "reply {traceback}", "ready sw1#"]
 }
+
+// The rest is about answers on a console that leaves its notices open.
+
+test "one key's echo is taken off an open notice, and what follows it is in the reply" {
+  (key, after) = (each("y", "n"), each("", "[OK]"))
+  notice = link.pad_end(each(0, 300, 511, 512, 700), '.')
+  asks = says(["clear counters\r\nClear all counters [confirm]\r\n{notice}"])
+  steps =
+    [Step.sends("clear counters")] + asks + [Step.answers(key)] + says(["{key}{after}\r\nsw1#"])
+  log = open_events(steps)
+  expect log.filter(entry => not entry.starts_with("notice"))
+    == ["echo clear counters", "key question Clear all counters [confirm]", "keys '{key}'"]
+      + after.lines().map(line => "reply {line}")
+      + ["ready sw1#"]
+  expect whole_lines(log.filter(entry => entry.starts_with("notice"))) == ["notice {notice}"]
+}
+
+test "a question may be answered at any byte of a notice, which loses none of it" {
+  closes_notices = each(true, false)
+  (question, answer, keys) = each(("[confirm]", "y", "y"), ("Password:", "y#", "y#\r"))
+  output = "{each("", "\r\n")}{config}{if closes_notices { "\r\n" } else { "" }}"
+  at = each(0..=output.size)
+  steps = says([question, output[..at]]) + [Step.answers(answer)]
+  session = each(running(closes_notices, []), Session(Dialect.standard(), closes_notices))
+  log = events_from(session, steps + says([output[at..], answer, "\r\nsw1#"]))
+  expect whole_lines(log[1..].filter(entry => entry != "keys '{keys}'"))
+    == ["notice {config}", "ready sw1#"]
+}
+
+test "two open notices may interrupt an answer's echo at any bytes, and a pause shows none of it" {
+  shown = each(" Q#Q", "****", "")
+  first = each(0..=shown.size)
+  second = each(first..=shown.size)
+  var session = each(running(false, []), Session(Dialect.standard(), false)), log = List<Text>()
+  _ = hears(edit session, "Password: ")
+  _ = answers(edit session, " Q#Q")
+  output =
+    "{shown[..first]}\r\n{link}{shown[first..second]}\r\n{hog}\r\n{traceback}{shown[second..]}"
+  for byte in "{output}\r\nsw1#".chars {
+    log.append(play(edit session, says(["{byte}"]), 1))
+    expect not session.unfinished_line().has('Q') and not session.unfinished_line().has('*')
+  }
+
+  expect log == ["notice {link}", "notice {hog}", "notice {traceback}", "ready sw1#"]
+}
+
+test "an open notice that came before the answer keeps letters that could be the answer's" {
+  session = answered(false, "Password: \r\n{link}", "nimda")
+  expect events_from(session, says(["{each("", "nimda")}\r\nsw1#"]))
+    == ["notice {link}", "ready sw1#"]
+}
+
+test "letters that could be a later open notice's or the answer's go to the answer" {
+  expect events_from(answered(false, "Password: ", "nimda"), says(["\r\n{link}\r\n{hog}nimda\r\n"]))
+    == ["notice {link.trim_suffix("n")}", "notice {hog}n"]
+}
+
+test "a question after an open notice is a redraw only if that came after the answer" {
+  expect events_from(answered(false, "Password: \r\n{link}", "bad"), says(["\r\nPassword: "]))
+    == ["notice {link}", "question Password:"]
+  expect events_from(answered(false, "Password: ", "bad"), says(["\r\n{link}\r\nPassword: "]))
+    == ["notice {link}"]
+}
+
+test "a paging prompt on an open notice's line is answered after a question" {
+  expect events_from(answered(false, "[confirm]", "y"), says(["\r\n{link}y{more}", "{erase}y\r\n"]))
+    == ["notice {link}…", "keys ' '", "notice ", "reply y"]
+}
+
+test "an open notice inside an answer's echo isn't taken for a quoted one" {
+  var session = running(false, ["{dest} "], quoting)
+  _ = answers(edit session, "backup")
+  expect hears(edit session, "bac\r\n{link}kup\r\n{hog}\r\nsw1#")
+    == ["notice {link}", "reply {hog}", "ready sw1#"]
+}
