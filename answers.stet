@@ -78,7 +78,7 @@ pub fn Answer.is_redrawn(self, line: [u8], asked: Asked, notices: Patterns) -> B
 fn Answer.after_question(self, line: [u8], asked: Asked) -> [u8]? {
   from line
 
-  rest = try line.strip_prefix(asked.text())
+  rest = try asked.own_part(line).strip_prefix(asked.text())
   if asked.has_space or rest.skip(0, " ") > @text().skip(0, " ") {
     asked.rest_of(line)
   } else {

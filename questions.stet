@@ -12,6 +12,8 @@ pub type Asked {
   buffer: [u8; max_size + 1] = [' '; max_size + 1],
   size: Size = 0,
   pub has_space: Bool = false,
+  // It may follow a one-key question and that key's echo, which take this much of its line.
+  pub start: Size = 0,
   pub readonly takes_one_key: Bool = false,
 } where size <= max_size
 
@@ -26,11 +28,18 @@ pub fn Asked.question(self) -> Question {
   Question { text: @text(), takes_one_key: @takes_one_key }
 }
 
+// Returns a line without any earlier question and key that this question follows.
+pub fn Asked.own_part(self, line: [u8]) -> [u8] {
+  from line
+
+  if @start <= line.size and line[@start..].starts_with(@text()) { line[@start..] } else { line }
+}
+
 // If the line starts with this question, returns what follows it and any space.
 pub fn Asked.rest_of(self, line: [u8]) -> [u8]? {
   from line
 
-  rest = try line.strip_prefix(@text())
+  rest = try @own_part(line).strip_prefix(@text())
   rest.strip_prefix(" ") else rest
 }
 

@@ -106,6 +106,14 @@ pub fn Splitter.take_segment<E>(
   } else if @stage is not :absent
       and @goes_with_question(segment, pagers, notices) is some(notice_size) {
     @take_question_line(segment, notice_size, notices, questions, emit)
+  } else if @follows_key(segment) {
+    @release(emit)
+    @take_text_or_question(
+      Piece { ..piece, text: @asked.own_part(piece.text) },
+      notices,
+      questions,
+      emit,
+    )
   } else if segment.has_open_notice {
     pager_size = if segment.ends_line { @joined_pager_size(segment.text, pagers) } else { 0 }
     @take_open_notice(segment, pager_size, emit)

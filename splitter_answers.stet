@@ -108,6 +108,7 @@ fn Splitter.take_kept<E>(
     @answer = none
     piece = Piece { text: kept.text, ends_line: line.ends_line }
     @take_text_or_question(piece, notices, questions, emit)
+    @asked.start = max(line.text.size - kept.text.size, 0)
   }
 }
 
@@ -126,6 +127,7 @@ pub fn Splitter.without_answer(
     return if kept.text.is_empty() { kept.notice else "" } else { kept.text }
   }
 
+  if @follows_key(line) { return @asked.own_part(text) }
   answer = @answer else return text
 
   // A notice that has only begun may follow a part of the answer.
@@ -134,6 +136,11 @@ pub fn Splitter.without_answer(
   }
 
   text
+}
+
+// Says whether a line starts with an answered question and its key, and then the latest question.
+fn Splitter.follows_key(self, line: Segment) -> Bool {
+  @stage is not :absent and line.starts_line and @asked.own_part(line.text).size < line.text.size
 }
 
 // An answer may look like a prompt, alone or after its question.

@@ -71,15 +71,20 @@ pub fn Splitter.pause_at_question<E>(
   emit: fn(Event) fails E,
 ) fails E {
   if not @can_ask() or @question(line, notices, further_lines) is not none { return }
-  if @try_answer(line, notices, closes_notices) is some(kept) {
-    if not is_at_end or not kept.is_asked_again { return }
-    @sequel = :nothing
-  } else if @stage is not :suspected or not @confirms_question(line, is_at_end, notices) {
+  kept = @try_answer(line, notices, closes_notices)
+  if kept is some(left) and left.is_asked_again {
     if not is_at_end { return }
-    asked = questions.find(line.text, notices) else return
-    if @may_be_other_kind(line.text, notices, further_lines) { return }
+    @sequel = :nothing
+  } else if kept is not none
+      or @stage is not :suspected
+      or not @confirms_question(line, is_at_end, notices) {
+    if not is_at_end or line.has_open_notice { return }
+    text = kept?.text else if @follows_key(line) { @asked.own_part(line.text) } else { line.text }
+    asked = questions.find(text, notices) else return
+    if @may_be_other_kind(text, notices, further_lines) { return }
     @release(emit)
     @suspect(asked)
+    @asked.start = max(line.text.size - text.size, 0)
   }
 
   @stage = :waiting
@@ -140,8 +145,6 @@ inline fn Splitter.take_text_or_question<E>(
 // If a line shows the question, or is a notice that the reply may need, returns how many of its
 // last bytes are a notice's.
 fn Splitter.goes_with_question(self, line: Segment, pagers: Patterns, notices: Patterns) -> Size? {
-  claim if result is some(size) { size <= line.text.size }
-
   if not line.starts_line { return none }
   if line.has_open_notice or line.is_further_line or notices.matches(line.text) {
     if line.has_open_notice and @joined_pager_size(line.text, pagers) > 0 { return none }
@@ -161,10 +164,9 @@ fn Splitter.take_question_line<E>(
   questions: Questions,
   emit: fn(Event) fails E,
 ) fails E {
-  require notice_size <= line.text.size
-
-  piece = piece_of(line)
-  shown_size = line.text.size - notice_size
+  piece = Piece { text: @asked.own_part(line.text), ends_line: line.ends_line }
+  notice = piece.text.last_items(notice_size)
+  shown_size = piece.text.size - notice.size
   if shown_size > 0 { @asked.has_space = shown_size > @asked.text().size }
   if @holds_blank and @held.add("") { @holds_blank = false }
   gives_notices = @stage is :waiting and not @expects_quotes()
@@ -175,7 +177,7 @@ fn Splitter.take_question_line<E>(
     @sequel = :line_break
   } else if gives_notices {
     if shown_size > 0 { @held.count_redraw() }
-    @deliver_notice(Piece { ..piece, text: line.text[shown_size..] }, emit)
+    @deliver_notice(Piece { ..piece, text: notice }, emit)
   } else {
     // There's no room to wait any longer, and the reply mustn't lose this line.
     @release(emit)

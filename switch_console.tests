@@ -1613,6 +1613,22 @@ test "quoted notices around a question are in the reply, but not one inside the 
     == ["notice {link}", "reply {hog}", "reply {traceback}", "ready sw1#"]
 }
 
+test "questions may follow one another on a line, after each key's echo" {
+  var session = answered(each(true, false), "Delete a? [confirm]", "y")
+  notice = each("", "\r\n{link}\r\n{each("", "Delete a? [confirm]y")}Delete b? [confirm]")
+  log = hears(edit session, "yDelete b? [confirm]{notice}") + hears(edit session, "")
+  expect log.filter(entry => entry != "notice {link}") == ["key question Delete b? [confirm]"]
+  expect session.unfinished_line() == "Delete b? [confirm]"
+  if each(true, false) {
+    expect hears(edit session, " no\r\n").last() == "reply Delete b? [confirm] no"
+  } else {
+    _ = answers(edit session, "n")
+    expect hears(edit session, "nPassword: ") == ["question Password:"]
+    _ = answers(edit session, "secret")
+    expect hears(edit session, "secret\r\nsw1#") == ["ready sw1#"]
+  }
+}
+
 // The rest is about answers on a console that leaves its notices open.
 
 test "one key's echo is taken off an open notice, and what follows it is in the reply" {
