@@ -9,6 +9,13 @@ import random { Rng }
 pub type NoticeBreak = none_at_all | in_a_line | always
 pub type Erasure = backspaces | spaces | escape
 
+pub type PasswordEcho = nothing | stars | letters
+
+// What the switch accepts.
+pub const username = "ops"
+pub const password = " s3cret"
+pub const enable_password = "let me in#"
+
 pub data Habits {
   notice_break: NoticeBreak = :in_a_line,
   // After a notice, it shows the interrupted line again.
@@ -27,6 +34,9 @@ pub data Habits {
   has_tracebacks: Bool = false,
   // How many lines the switch has logged before. Its sequence numbers go on from there.
   lines_logged: u32 = 0,
+  // It asks for a name and a password before its first prompt, which is then "sw1>".
+  has_login: Bool = false,
+  password_echo: PasswordEcho = :nothing,
 } where page_lines >= 1 and echo_columns >= 12
 
 // How many columns a command moves when it scrolls.
@@ -34,11 +44,23 @@ const scroll_columns = 5
 
 const traceback: List<Text> = [`-Process= "IP Input", ipl= 0, pid= 58`, "-Traceback= 1A2B 3C4D"]
 
+table Question   | text: Str                                    | is_secret: Bool {
+  name           | "Username: "                                 | false
+  login_password | "Password: "                                 | true
+  enable         | "Password: "                                 | true
+  file_name      | "Destination filename [sw1-confg]? "         | false
+  erase          | "Erase the startup configuration? [confirm]" | false
+}
+
 pub type Switch {
   habits: Habits,
   rng: Rng,
   name: Text = "sw1",
   modes: List<Text> = [],
+  is_enabled: Bool = true,
+  // The question that's waiting, and the name that was given at the latest login.
+  question: Question? = none,
+  user: Text = "",
   // Bytes that the script hasn't read yet.
   output: Text = "",
   // The line that the cursor is on, and the command that's being typed.
@@ -54,16 +76,27 @@ pub type Switch {
   // For each of those, how many keys of an unfinished command had been echoed when it came.
   pub readonly keys_before: List<Size> = [],
   pub readonly pages_shown: Int = 0,
+  // Each question that was asked, and each answer that was given.
+  pub readonly questions: List<Text> = [],
+  pub readonly answers: List<Text> = [],
 }
 
 pub fn Switch.new(habits: Habits, seed: Int) -> Switch {
   var switch = Switch { habits, rng: random.new(seed) }
   switch.output.add("################\r\n# Staff only #\r\n################\r\n\r\n")
-  switch.print_page()
+  if habits.has_login {
+    switch.is_enabled = false
+    switch.print_line("User Access Verification")
+    switch.print_line("")
+    switch.question = :name
+  }
+
+  switch.go_on()
   switch
 }
 
 pub fn Switch.prompt(self) -> Text {
+  if not @is_enabled { return "{@name}>" }
   if @modes.last() is some(mode) { "{@name.first_bytes(20)}({mode})#" } else { "{@name}#" }
 }
 
@@ -72,7 +105,9 @@ pub fn Switch.read(edit self) -> List<u8> { replace(edit @output, "").into_bytes
 
 pub fn Switch.write(edit self, keys: [u8]) {
   for key in keys {
-    if @printed < @reply.size {
+    if @question is some(question) {
+      @take_answer_key(question, key)
+    } else if @printed < @reply.size {
       @erase_pager()
       @print_page()
     } else if key == '\r' {
@@ -80,7 +115,7 @@ pub fn Switch.write(edit self, keys: [u8]) {
       @reply = @run(replace(edit @typed, []).utf8_lossy())
       @hidden = 0
       @printed = 0
-      @print_page()
+      @go_on()
     } else {
       @typed.push(key)
       @print("{Char(key)}")
@@ -88,6 +123,56 @@ pub fn Switch.write(edit self, keys: [u8]) {
       @maybe_notify()
     }
   }
+}
+
+fn Switch.go_on(edit self) {
+  question = @question else return @print_page()
+  @print(question.text)
+  @questions.push(question.text.trim_end())
+
+  // A reader can hold only so many lines that have a question and a notice, before its first pause.
+  @maybe_notify(if @habits.notice_break is :none_at_all { 2 } else { Int.max_value() })
+}
+
+fn Switch.take_answer_key(edit self, question: Question, key: u8) {
+  if key != '\r' {
+    @typed.push(key)
+    match if question.is_secret { @habits.password_echo } else { PasswordEcho.letters } {
+      :letters => @print("{Char(key)}")
+      :stars => @print("*")
+      :nothing => {}
+    }
+
+    // What follows one key is on its line, and no reader could tell that from an open notice.
+    if question is not :erase or @habits.closes_notices { @maybe_notify() }
+    if question is not :erase { return }
+  }
+
+  answer = replace(edit @typed, []).utf8_lossy()
+  if question is not :erase or answer != "y" { @print_line("") }
+  @answers.push(answer)
+  @question = none
+  @reply = @take_answer(question, answer)
+  @go_on()
+}
+
+fn Switch.take_answer(edit self, question: Question, answer: Str) -> List<Text> {
+  match question {
+    :name => {
+      @user = answer
+      @question = :login_password
+    }
+    :login_password => if @user != username or answer != password {
+      @print_line("% Login invalid")
+      @print_line("")
+      @question = :name
+    }
+    :enable => if answer == enable_password { @is_enabled = true } else { @question = :enable }
+    :file_name => return ["!!", "1204 bytes copied"]
+    :erase => if answer is "y" | "" { return ["[OK]", "Erase of nvram: complete"] }
+  }
+
+  []
 }
 
 fn Switch.print(edit self, text: Str) {
@@ -150,8 +235,9 @@ fn Switch.erase_pager(edit self) {
   @screen_line.clear()
 }
 
-fn Switch.maybe_notify(edit self) {
-  while @rng.chance(@habits.notice_chance) {
+fn Switch.maybe_notify(edit self, most: Int = Int.max_value()) {
+  for _ in 0..most {
+    if not @rng.chance(@habits.notice_chance) { return }
     number = Int(@habits.lines_logged) + @notices.size + 1
     stamp = ["", "*Mar  1 00:14:07.351: ", "{number.zero_pad(6)}: "][@rng.below(3)]
     change = "Interface Gi1/0/{number % 48 + 1}, changed state to {@habits.link_state}"
@@ -193,6 +279,10 @@ fn Switch.run(edit self, command: Str) -> List<Text> {
       @name = name
       @modes = ["config"]
     }
+    ["enable"] => if not @is_enabled { @question = :enable }
+    ["disable"] => @is_enabled = false
+    ["copy", "running-config", "flash:"] => @question = :file_name
+    ["write", "erase"] => @question = :erase
     ["exit"] => _ = @modes.pop()
     ["end"] => @modes.clear()
     ["show", "interfaces", "status"] => return List.filled_by(48, index => @port_status(index + 1))

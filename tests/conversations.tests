@@ -2,7 +2,7 @@
 
 import random
 import switch_console { Dialect, Event, Session }
-import ../simulator { Erasure, Habits, NoticeBreak, Switch }
+import ../simulator { Erasure, Habits, NoticeBreak, PasswordEcho, Switch }
 
 // What a script has collected.
 data Inbox {
@@ -263,4 +263,114 @@ test "a script gets just what the switch meant, however many lines it has logged
   }
 
   converse(habits, commands, seed)
+}
+
+// The rest is about conversations with questions.
+
+type Task = enable | mistype | copy_file | copy_default | erase | erase_by_enter | decline | list
+
+// Returns a task's command and the answers to its questions.
+fn script(task: Task) -> (Text, List<Text>) {
+  match task {
+    :enable => ("enable", [simulator.enable_password])
+    :mistype => ("enable", ["guess", "", simulator.enable_password])
+    :copy_file => ("copy running-config flash:", ["backup-1.cfg"])
+    :copy_default => ("copy running-config flash:", [""])
+    :erase => ("write erase", ["y"])
+    :erase_by_enter => ("write erase", [""])
+    :decline => ("write erase", ["n"])
+    :list => ("show running-config", [])
+  }
+}
+
+type Tasks = List<Task> where it.size <= 8
+
+fn converse_with_questions(habits: Habits, tasks: [Task], seed: Int) {
+  var switch = Switch(habits, seed), session = Session(Dialect.standard(), habits.closes_notices)
+  var inbox = Inbox {}, rng = random.stream(seed, 1), given = List<Text>()
+  login: List<Text> = [simulator.username, "guess", simulator.username, simulator.password]
+  var turns: List<(Text?, List<Text>)> = [(none, if habits.has_login { login } else { [] })]
+  for task in tasks {
+    (command, answers) = script(task)
+    if command == "enable" { turns.push(("disable", [])) }
+    turns.push((command, answers))
+  }
+
+  for (command, answers) in turns {
+    inbox = Inbox { ..inbox, echoes: [], reply: [], prompts: [] }
+    if command is some(text) { session.send(text, event => inbox.add(event)) }
+    exchange(edit switch, edit session, edit inbox, edit rng)
+    for answer in answers {
+      // A new question that follows nothing but a notice is taken for a redraw.
+      if session.question() is none {
+        expect not habits.closes_notices and switch.questions.last_items(2) == ["Password:"; 2]
+        expect habits.password_echo is :nothing or switch.answers.last() == ""
+        expect inbox.questions == switch.questions[..switch.questions.size - 1]
+        return
+      }
+
+      expect inbox.questions == switch.questions and inbox.prompts == []
+      session.answer(answer, event => inbox.add(event))
+      given.push(answer)
+      exchange(edit switch, edit session, edit inbox, edit rng)
+    }
+
+    expect inbox.echoes == if command is some(text) { [text] } else { [] }
+    expect inbox.reply.utf8_lossy() == joined(switch.reply).utf8_lossy()
+    expect inbox.prompts == [switch.prompt()]
+  }
+
+  if inbox.notices.last() is some(last) and last != '\n' { inbox.notices.push('\n') }
+  expect inbox.notices.utf8_lossy() == joined(switch.notices).utf8_lossy()
+  expect inbox.questions == switch.questions and switch.answers == given
+  expect inbox.pages_answered == switch.pages_shown
+  greeting = if habits.has_login { "User Access Verification\n% Login invalid\n" } else { "" }
+  expect inbox.other.utf8_lossy()
+    == "################\n# Staff only #\n################\n{greeting}"
+}
+
+test "a script is told each question, and gets just what the switch meant around its answers" (
+  tasks: Tasks,
+  notice_break: NoticeBreak,
+  redraws: Bool,
+  password_echo: PasswordEcho,
+  has_login: Bool,
+  has_tracebacks: Bool,
+  page_lines: PageLines,
+  seed: u32,
+) {
+  habits = Habits {
+    closes_notices: each(true, false),
+    link_state: unmistakable,
+    notice_break,
+    redraws,
+    password_echo,
+    has_login,
+    has_tracebacks,
+    page_lines,
+    notice_chance: [0.0, 0.02, 0.2, 0.5][seed % 4],
+  }
+
+  converse_with_questions(habits, tasks, seed)
+}
+
+test "every question works with every habit, in a storm of notices" {
+  (closes_notices, redraws) = each((true, true), (true, false), (false, false))
+  habits = Habits {
+    has_login: true,
+    has_tracebacks: true,
+    link_state: unmistakable,
+    closes_notices,
+    redraws,
+    notice_break: each(NoticeBreak.all),
+    password_echo: each(PasswordEcho.all),
+    page_lines: each(1, 9),
+    notice_chance: 0.4,
+  }
+
+  converse_with_questions(
+    habits,
+    Task.all.filter(task => closes_notices or task is not :mistype),
+    each(0..2),
+  )
 }
