@@ -24,6 +24,10 @@ const backspace = 0x08
 const escape = 0x1b
 const controls = ascii_set_where(c => (c < ' ' and c != '\t') or c == 0x7f)
 
+// Every notice of most dialects has this byte, which costs nothing to look for with the line's end.
+const tag_mark = '%'
+const stops = ascii_set_where(c => controls.has(c) or c == tag_mark)
+
 // Whether a line has had a paging prompt, and what became of it.
 pub type PagerMark = absent | visible | erased
 
@@ -37,6 +41,8 @@ pub data Segment {
   pager: PagerMark = :absent,
   has_open_notice: Bool = false,
   is_further_line: Bool = false,
+  // If this is false, no notice starts anywhere in the text.
+  may_have_notice: Bool = true,
   // What a terminal has printed on this line, for claims.
   printed: ProofOnly<List<u8>>,
 }
@@ -127,7 +133,9 @@ pub inline fn LineReader.read<E>(
       continue
     }
 
-    run = rest.find_in_or_end(controls)
+    stop = rest.find_in_or_end(stops)
+    has_tag_mark = stop < rest.size and rest[stop] == tag_mark
+    run = if has_tag_mark { stop + rest[stop..].find_in_or_end(controls) } else { stop }
     proof text_at_once(@cursor, rest, run)
     if @is_fresh()
         and run <= capacity
@@ -139,6 +147,7 @@ pub inline fn LineReader.read<E>(
       @is_after_notice = visit(:segment(Segment {
         text: rest[..run],
         shown: rest[..run],
+        may_have_notice: has_tag_mark or not notices.always_has(tag_mark),
         printed: proof_only(typed.printed),
       }))
 

@@ -27,6 +27,10 @@ BadPattern is Shown {
 
 type Bits = [u64; words]
 
+// Every match has one of these bytes, as a syslog line has "%". One byte is found faster than a
+// set.
+type Telltales = unknown | one(u8) | several(AsciiSet)
+
 pub type Patterns {
   // For each byte, the items that match it.
   matching: [Bits; 256] = [[0; words]; 256],
@@ -35,12 +39,13 @@ pub type Patterns {
   firsts: Bits = [0; words],
   lasts: Bits = [0; words],
   repeating: Bits = [0; words],
+  telltales: Telltales = :unknown,
 }
 
 type Item { bytes: [Bool; 256] = [false; 256], repeats: Bool = false }
 
 pub fn Patterns.new(sources: [Str]) -> Patterns fails BadPattern {
-  var patterns = Patterns {}, used = [0; words]
+  var patterns = Patterns {}, used = [0; words], telltales = List<u8?>()
   for source in sources {
     items = parse(source) else fail :malformed(source)
 
@@ -58,8 +63,10 @@ pub fn Patterns.new(sources: [Str]) -> Patterns fails BadPattern {
     }
 
     used[word] += items.size
+    telltales.push(telltale(items))
   }
 
+  patterns.telltales = telltales_of(telltales)
   patterns
 }
 
@@ -97,18 +104,44 @@ fn Patterns.run(self, text: [u8]) -> Size? {
 
 pub inline fn Patterns.matches(self, text: [u8]) -> Bool { @match_size(text) is not none }
 
-// Says whether one of the patterns matches all of the text.
+// Says whether one of the patterns matches all of the text. This reads backward, since a pattern
+// for a whole text often starts with `.+`, and so rules a text out only by its end.
 pub fn Patterns.matches_all(self, text: [u8]) -> Bool {
-  last = @last_matched(@firsts, text)
-  any word in 0..words { (last[word] & @lasts[word]) != 0 }
+  var expected = @lasts, finished = u64(0)
+  for byte in reverse text {
+    var alive = u64(0)
+    finished = 0
+    for word in 0..words {
+      matched = expected[word] & @matching[byte][word]
+      alive |= matched
+      finished |= matched & @firsts[word]
+      expected[word] = ((matched & ~@firsts[word]) >> 1) | (matched & @repeating[word])
+    }
+
+    if alive == 0 { return false }
+  }
+
+  finished != 0
 }
 
 // Says whether the text starts with a match, or could once more of it has come. That would hold of
 // any text for a pattern that starts with `.`, so such a pattern has to have matched.
 pub fn Patterns.may_match(self, text: [u8]) -> Bool {
-  var firsts = @firsts
-  for word in 0..words { firsts[word] &= ~@matching[0][word] }  // Only `.` matches a zero byte.
-  @matches(text) or @last_matched(firsts, text).any(bits => bits != 0)
+  if @matches(text) { return true }
+  var expected = @firsts
+  for word in 0..words { expected[word] &= ~@matching[0][word] }  // Only `.` matches a zero byte.
+  for byte in text {
+    var alive = u64(0)
+    for word in 0..words {
+      matched = expected[word] & @matching[byte][word]
+      alive |= matched
+      expected[word] = (matched <<% 1) | (matched & @repeating[word])
+    }
+
+    if alive == 0 { return false }
+  }
+
+  not text.is_empty()
 }
 
 // Says whether a match may have this as its last byte.
@@ -116,17 +149,33 @@ pub fn Patterns.can_end(self, byte: u8) -> Bool {
   any word in 0..words { (@matching[byte][word] & @lasts[word]) != 0 }
 }
 
-// Returns the items that match the text's last byte, going on past any shorter match.
-fn Patterns.last_matched(self, firsts: Bits, text: [u8]) -> Bits {
-  var expected = firsts, matched: Bits = [0; words]
-  for byte in text {
-    for word in 0..words {
-      matched[word] = expected[word] & @matching[byte][word]
-      expected[word] = ((matched[word] & ~@lasts[word]) <<% 1) | (matched[word] & @repeating[word])
-    }
+// If this is false, no match starts anywhere in the text.
+pub inline fn Patterns.may_be_in(self, text: [u8]) -> Bool {
+  match @telltales {
+    :unknown => true
+    :one(byte) => text.find_or_end(byte) < text.size
+    :several(bytes) => text.find_in(bytes) is not none
+  }
+}
+
+// If this is true, every match has the byte.
+pub inline fn Patterns.always_has(self, byte: u8) -> Bool {
+  @telltales is :one(found) and found == byte
+}
+
+fn telltales_of(bytes: [u8?]) -> Telltales {
+  if bytes.has(none) { return :unknown }
+  if bytes.first() is some(some(first)) and bytes.all(byte => byte == first) { return :one(first) }
+  :several(ascii_set_where(byte => bytes.has(byte)))
+}
+
+// Returns an ASCII byte that every match has. Punctuation and capitals come first, as they're rare.
+fn telltale(items: [Item]) -> u8? {
+  for byte in u8('!')..0x7f {
+    if items.any(item => item.bytes == single_byte(byte).bytes) { return byte }
   }
 
-  matched
+  none
 }
 
 // These two are `match_size` and `matches` for claims. They follow the same method, so they only

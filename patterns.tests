@@ -85,6 +85,7 @@ test "matching all of a text agrees with trying each pattern alone" (
   sources = lists.map(source_of)
   patterns = Patterns(sources.map(source => source[..]))
   expect patterns.matches_all(text) == lists.any(terms => matches_whole(terms, text))
+  if patterns.matches(text) { expect patterns.may_be_in(text) }
   if patterns.matches_all(text) { expect patterns.can_end(text[text.size - 1]) }
 }
 
@@ -92,6 +93,13 @@ test "one pattern's end doesn't run on into the next" {
   patterns = Patterns(["ab", "cd"])
   expect patterns.matches_all("cd") and not patterns.matches_all("abcd")
   expect patterns.can_end('b') and not patterns.can_end('c')
+}
+
+test "a text is ruled out only if it has no pattern's telltale byte" {
+  expect not Patterns(["a+%b", "Msg"]).may_be_in("ab msg")
+  expect Patterns(["a+%b", "Msg"]).may_be_in(each("5%", "M"))
+  expect Patterns(["a%", "%b"]).may_be_in("5%") and not Patterns(["a%", "%b"]).may_be_in("ab")
+  expect Patterns(["a+%b", "[0-9]é"]).may_be_in("x")
 }
 
 fn may_match(source: Str, text: Str) -> Bool { Patterns([source]).may_match(text) }

@@ -44,35 +44,32 @@ pub fn Asked.rest_of(self, line: [u8]) -> [u8]? {
 }
 
 // A dialect's patterns for questions.
-pub type Questions {
-  for_line: Patterns,
-  for_key: Patterns,
-  // The bytes that may end one, if they're all ASCII. Most lines have none of them.
-  last_bytes: AsciiSet?,
-}
+pub type Questions { for_line: Patterns, for_key: Patterns, can_end: [Bool; 256] }
 
 pub fn Questions.new(for_line: Patterns, for_key: Patterns) -> Questions {
-  is_ascii = every byte in 128..256 {
-    not for_line.can_end(u8(byte)) and not for_key.can_end(u8(byte))
+  var can_end = [false; 256]
+  for byte in 0..256 {
+    can_end[byte] = for_line.can_end(u8(byte)) or for_key.can_end(u8(byte))
   }
 
-  last_bytes = ascii_set_where(byte => for_line.can_end(byte) or for_key.can_end(byte))
-  Questions { for_line, for_key, last_bytes: if is_ascii { last_bytes } else { none } }
+  Questions { for_line, for_key, can_end }
+}
+
+// If this is false, no question ends the line.
+pub inline fn Questions.may_end(self, line: [u8]) -> Bool {
+  last = line.last() else return false
+  @can_end[last] or (last == ' ' and line.size > 1 and @can_end[line[line.size - 2]])
 }
 
 // Returns the question that a line starts with, if nothing but a notice follows it.
-pub inline fn Questions.find(self, line: [u8], notices: Patterns) -> Asked? {
-  head = line.first_items(max_size)
-  var end: Size = 0
-  while end < head.size {
-    decreases head.size - end
-
-    if @last_bytes is some(last_bytes) { end += try head[end..].find_in(last_bytes) }
-    end += 1
-    has_space = line.get(end) == ' '
-    rest = line[end + Int(has_space)..]
-    if (rest.is_empty() or notices.matches(rest))
-        and @parse(line[..end], has_space) is some(asked) {
+pub fn Questions.find(self, line: [u8], notices: Patterns) -> Asked? {
+  first = if notices.may_be_in(line) { 0 } else { max(line.size - 2, 0) }
+  for at in first..min(line.size, max_size) {
+    if not @can_end[line[at]] { continue }
+    has_space = line.get(at + 1) == ' '
+    rest = line[at + 1 + Int(has_space)..]
+    if @parse(line[..at + 1], has_space) is some(asked)
+        and (rest.is_empty() or notices.matches(rest)) {
       return asked
     }
   }

@@ -53,9 +53,11 @@ pub type Splitter {
   stage: Stage = :absent,
   sequel: Sequel = :nothing,
   asked: Asked = Asked(),
-  held: Held = Held(),
-  // The answer to that question, while its echo may still come.
-  answer: Answer? = none,
+  // That question has been answered, and the echo may still come.
+  is_answered: Bool = false,
+  // These are seldom used. Without boxes, a list of sessions is read about 15% more slowly.
+  held: Box<Held> = Box.of(Held()),
+  answer: Box<Answer> = Box.of(Answer("", 0)),
   // Every line so far, for claims. It takes no memory.
   pub readonly lines: ProofOnly<List<Line>> = proof_only([]),
 }
@@ -101,19 +103,9 @@ pub fn Splitter.take_segment<E>(
   if segment.pager is :erased { @is_page_erased = true }
   follows_erasure = @latest is :erasure
   if segment.starts_line { @latest = :other }
-  if @answer is not none and @read_answer(segment, notices, closes_notices) is some(kept) {
-    @take_kept(segment, kept, notices, questions, emit)
-  } else if @stage is not :absent
-      and @goes_with_question(segment, pagers, notices) is some(notice_size) {
-    @take_question_line(segment, notice_size, notices, questions, emit)
-  } else if @follows_key(segment) {
-    @release(emit)
-    @take_text_or_question(
-      Piece { ..piece, text: @asked.own_part(piece.text) },
-      notices,
-      questions,
-      emit,
-    )
+  if (@stage is not :absent or @is_answered)
+      and @take_after_question(segment, pagers, notices, questions, closes_notices, emit) {
+    // The line has been dealt with.
   } else if segment.has_open_notice {
     pager_size = if segment.ends_line { @joined_pager_size(segment.text, pagers) } else { 0 }
     @take_open_notice(segment, pager_size, emit)
@@ -132,7 +124,7 @@ pub fn Splitter.take_segment<E>(
   } else {
     // A console that leaves its notices open shows the command again only as it scrolls.
     if not closes_notices and not follows_erasure { @rule_out_redraw() }
-    @take_line(piece, notices, questions, emit)
+    @take_line(piece, segment.may_have_notice, notices, questions, emit)
   }
 
   @lines = proof_only(@lines + line)
@@ -146,7 +138,7 @@ pub fn Splitter.take_pager<E>(edit self, emit: fn(Event) fails E) fails E {
 
   @latest = :other
   if @is_mid_echo() { return }
-  @answer = none
+  @is_answered = false
   @release(emit)
   @is_page_erased = false
   @page_has_notice = false
@@ -187,7 +179,7 @@ pub fn Splitter.pause_in_notice<E>(
 ) -> Bool fails E {
   pager_size = @joined_pager_size(segment.text, pagers)
   if pager_size == 0 and @phase is not :starting | :idle and @held_prompt is none { return false }
-  if pager_size == 0 and @answer is not none { return false }
+  if pager_size == 0 and @is_answered { return false }
   spec line = @line_of(segment)
   @take_open_notice(segment, pager_size, emit)
   @lines = proof_only(@lines + line)
@@ -209,7 +201,7 @@ fn Splitter.reach_prompt<E>(edit self, prompt: Prompt, emit: fn(Event) fails E) 
   was_idle = @is_idle()
   @phase = :idle
   @prompt = prompt
-  @answer = none
+  @is_answered = false
   @is_page_answered = false
   @options = SendOptions {}
   if not was_idle { emit(:ready(prompt.text())) }
@@ -325,7 +317,7 @@ fn Splitter.take_open_notice<E>(
   }
 
   if not kept.text.is_empty() {
-    @answer = none
+    @is_answered = false
     @take_text(Piece { text: kept.text, ends_line: segment.ends_line }, emit)
   }
 
@@ -368,6 +360,7 @@ inline fn Splitter.after_redraw(self, line: [u8], notices: Patterns) -> [u8]? {
 inline fn Splitter.take_line<E>(
   edit self,
   piece: Piece,
+  may_have_notice: Bool,
   notices: Patterns,
   questions: Questions,
   emit: fn(Event) fails E,
@@ -382,14 +375,20 @@ inline fn Splitter.take_line<E>(
   } else if @split_prompt(piece.text) is some((prompt, rest))
       and (is_line_end(rest, piece) or notices.matches(rest)) {
     @release(emit)
-    @answer = none
+    @is_answered = false
     @held_prompt = prompt
     if not rest.is_empty() { @take_notice(Piece { ..piece, text: rest }, emit) }
   } else if notices.matches(piece.text) and not @expects_quotes() {
     @take_notice(piece, emit)
   } else {
     @release(emit)
-    @take_text_or_question(piece, notices, questions, emit)
+
+    // Most lines are ruled out at once.
+    if questions.may_end(piece.text) or (may_have_notice and notices.may_be_in(piece.text)) {
+      @take_text_or_question(piece, notices, questions, emit)
+    } else {
+      @take_text(piece, emit)
+    }
   }
 }
 
@@ -433,9 +432,9 @@ fn Splitter.deliver_notice<E>(edit self, piece: Piece, emit: fn(Event) fails E) 
 }
 
 // What comes next isn't a notice, so the lines that were held are ordinary ones.
-fn Splitter.release<E>(edit self, emit: fn(Event) fails E) fails E {
+inline fn Splitter.release<E>(edit self, emit: fn(Event) fails E) fails E {
   if @stage is not :absent { @release_question(emit) }
-  @release_lines(emit)
+  if @held_prompt is not none or @holds_blank { @release_lines(emit) }
 }
 
 fn Splitter.release_lines<E>(edit self, emit: fn(Event) fails E) fails E {

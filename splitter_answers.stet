@@ -10,11 +10,11 @@ pub fn Splitter.start_answer<E>(edit self, text: [u8], line_size: Size, emit: fn
   // Only a command that quotes notices still has any held.
   @give_held_notices(emit)
   @stage = :absent
-  @held = Held()
+  @held.value = Held()
   @is_page_answered = false
-  answer = Answer(text, line_size)
-  @answer = answer
-  emit(:keys(answer.keystrokes(@asked)))
+  @answer.value = Answer(text, line_size)
+  @is_answered = true
+  emit(:keys(@answer.keystrokes(@asked)))
 }
 
 // Returns what's left of an unfinished line if it ends here, or none if the answer has no part in
@@ -23,7 +23,7 @@ fn Splitter.try_answer(self, line: Segment, notices: Patterns, closes_notices: B
   from line
 
   if not @may_have_answer(line, notices) { return none }
-  var answer = copy try @answer
+  var answer = copy @answer.value
   whole = Segment { ..line, ends_line: true }
   if line.has_open_notice { return answer.read_open_notice(whole, 0, @asked) }
   answer.read(whole, @asked, @split_prompt(line.text) is not none, notices, closes_notices)
@@ -41,12 +41,11 @@ fn Splitter.read_answer(
 
   if line.has_open_notice or not @may_have_answer(line, notices) { return none }
   is_prompt = @split_prompt(line.text) is not none
-  edit answer = try @answer
-  kept = answer.read(line, @asked, is_prompt, notices, closes_notices)
+  kept = @answer.read(line, @asked, is_prompt, notices, closes_notices)
 
   // One blank line may be a notice's own.
   is_first_blank = line.text.is_empty() and not @holds_blank
-  if kept is none and not is_first_blank and not answer.is_half_shown() { @answer = none }
+  if kept is none and not is_first_blank and not @answer.is_half_shown() { @is_answered = false }
   kept
 }
 
@@ -55,23 +54,21 @@ fn Splitter.read_open_answer(edit self, line: Segment, pager_size: Size) -> Kept
   from line
   require pager_size <= line.text.size
 
-  if @stage is not :absent { return none }
-  edit answer = try @answer
+  if not @is_answered or @stage is not :absent { return none }
   text = line.text[..line.text.size - pager_size]
   ends_line = line.ends_line or pager_size > 0
-  answer.read_open_notice(Segment { ..line, text, ends_line }, 0, @asked)
+  @answer.read_open_notice(Segment { ..line, text, ends_line }, 0, @asked)
 }
 
 // A notice in the middle of an echo is surely a new one.
-fn Splitter.is_mid_answer(self) -> Bool { @answer is some(answer) and answer.is_cut_short }
+fn Splitter.is_mid_answer(self) -> Bool { @is_answered and @answer.is_cut_short }
 
 fn Splitter.may_have_answer(self, line: Segment, notices: Patterns) -> Bool {
-  answer = @answer else return false
-  if @held_prompt is not none { return false }
+  if not @is_answered or @held_prompt is not none { return false }
   if not line.starts_line { return line.has_open_notice or @route is :nowhere }
 
   // A question that seemed to be asked again may be a slow redraw after all.
-  @stage is :absent or answer.is_redrawn(line.text, @asked, notices)
+  @stage is :absent or @answer.is_redrawn(line.text, @asked, notices)
 }
 
 fn Splitter.take_kept<E>(
@@ -105,7 +102,7 @@ fn Splitter.take_kept<E>(
   }
 
   if not kept.text.is_empty() {
-    @answer = none
+    @is_answered = false
     piece = Piece { text: kept.text, ends_line: line.ends_line }
     @take_text_or_question(piece, notices, questions, emit)
     @asked.start = max(line.text.size - kept.text.size, 0)
@@ -128,11 +125,11 @@ pub fn Splitter.without_answer(
   }
 
   if @follows_key(line) { return @asked.own_part(text) }
-  answer = @answer else return text
+  if not @is_answered { return text }
 
   // A notice that has only begun may follow a part of the answer.
   for end in 1..text.size {
-    if answer.may_be(text[..end]) and notices.may_match(text[end..]) { return text[end..] }
+    if @answer.may_be(text[..end]) and notices.may_match(text[end..]) { return text[end..] }
   }
 
   text
@@ -145,5 +142,5 @@ fn Splitter.follows_key(self, line: Segment) -> Bool {
 
 // An answer may look like a prompt, alone or after its question.
 fn Splitter.may_be_answer(self, line: [u8]) -> Bool {
-  @answer is some(answer) and (line.starts_with(@asked.text()) or answer.may_be(line))
+  @is_answered and (line.starts_with(@asked.text()) or @answer.may_be(line))
 }

@@ -6,6 +6,8 @@
 
 part of splitter
 
+import hint
+
 type Stage =
   | absent
   | suspected  // A line that looks like a question has ended, and only notices have come since.
@@ -119,27 +121,54 @@ fn Splitter.suspect(edit self, asked: Asked) {
   if @phase is :echoed | :interrupted { @phase = :asking }
   @stage = :suspected
   @asked = asked
-  @answer = none
+  @is_answered = false
   @sequel = :nothing
 }
 
 // Takes a line that's either ordinary text or a question.
-inline fn Splitter.take_text_or_question<E>(
+fn Splitter.take_text_or_question<E>(
   edit self,
   piece: Piece,
   notices: Patterns,
   questions: Questions,
   emit: fn(Event) fails E,
 ) fails E {
+  hint.no_inline()
   if piece.ends_line
       and @can_ask()
-      and questions.find(piece.text, notices) is some(asked)
-      and not notices.matches(piece.text) {
+      and not notices.matches(piece.text)
+      and questions.find(piece.text, notices) is some(asked) {
     @suspect(asked)
     if @hold(piece, piece.text.size > asked.as_shown().size) { return }
   }
 
   @take_text(piece, emit)
+}
+
+// Takes a segment that follows a question or its answer. Returns false if it's an ordinary one.
+fn Splitter.take_after_question<E>(
+  edit self,
+  segment: Segment,
+  pagers: Patterns,
+  notices: Patterns,
+  questions: Questions,
+  closes_notices: Bool,
+  emit: fn(Event) fails E,
+) -> Bool fails E {
+  hint.no_inline()
+  if @read_answer(segment, notices, closes_notices) is some(kept) {
+    @take_kept(segment, kept, notices, questions, emit)
+  } else if @stage is not :absent and @goes_with_question(segment, pagers, notices) is some(size) {
+    @take_question_line(segment, size, notices, questions, emit)
+  } else if @follows_key(segment) {
+    @release(emit)
+    piece = Piece { text: @asked.own_part(segment.text), ends_line: segment.ends_line }
+    @take_text_or_question(piece, notices, questions, emit)
+  } else {
+    return false
+  }
+
+  true
 }
 
 // If a line shows the question, or is a notice that the reply may need, returns how many of its
@@ -195,7 +224,8 @@ fn Splitter.hold(edit self, piece: Piece, has_notice: Bool) -> Bool {
 }
 
 fn Splitter.give_held_notices<E>(edit self, emit: fn(Event) fails E) fails E {
-  held = copy @held
+  hint.no_inline()
+  held = copy @held.value
   @held.mark_given()
   questions.each_line(held.new_lines(), line => {
     text = @asked.rest_of(line) else line
@@ -207,9 +237,10 @@ fn Splitter.give_held_notices<E>(edit self, emit: fn(Event) fails E) fails E {
 
 // The console has gone on, so this wasn't a question.
 fn Splitter.release_question<E>(edit self, emit: fn(Event) fails E) fails E {
+  hint.no_inline()
   @stage = :absent
-  @answer = none
-  held = replace(edit @held, Held())
+  @is_answered = false
+  held = replace(edit @held.value, Held())
   asked = copy @asked
   route = @route
   questions.each_line(held.lines(), text => @take_text(Piece { text, ends_line: true }, emit))

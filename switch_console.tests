@@ -1247,6 +1247,12 @@ test "a question that's asked again with no notice between is a new one" {
     == ["question Password:", "reply Password: ", "question Password:"]
 }
 
+test "a dialect's own notice may be on a question's line" {
+  dialect = Dialect(notices: standard_notices + [each("Message from", "[M-N][a-z]+[ _][e-f][r-s]")])
+  expect events_from(Session(dialect), says(["Password: Message from syslogd\r\n"]))
+    == ["notice Message from syslogd", "question Password:"]
+}
+
 test "a dialect can have other questions" {
   dialect = Dialect(questions: ["Name:", "Clé…"], key_questions: [`.+\(y/n\)`])
   (line, log) = each(
