@@ -101,8 +101,9 @@ pub fn Answer.read(
     @read_hidden(line.text, line.text, false, notices)
   } else if @after_question(line.text, asked) is some(typed)
       and (@latest is :start | :open_notice or @is_redrawn(line.text, asked, notices)) {
-    is_asked_again = @is_echoed() and (typed.is_empty() or notices.matches(typed))
-    Kept { ..@read_hidden(line.text, typed, asked.takes_one_key, notices), is_asked_again }
+    was_echoed = @is_echoed()
+    left = @read_hidden(line.text, typed, asked.takes_one_key, notices)
+    Kept { ..left, is_asked_again: was_echoed and (left.notice else "").size == typed.size }
   } else {
     @read_later(line, asked, is_prompt, notices)
   }

@@ -1589,6 +1589,12 @@ test "a question that follows a whole echo and a notice is new, and a slow redra
   expect not hears(edit session, "\r\nsw1#").any(entry => entry.contains(shown))
 }
 
+test "a redrawn answer that looks like a notice isn't the question asked again" {
+  output = "%A-1-B:\r\n{link}\r\nPassword: %A-1-B:\r\n{link}\r\n"
+  expect events_from(answered(true, "Password: ", "%A-1-B:"), says([output]))
+    == ["notice {link}", "notice {link}"]
+}
+
 test "a redraw without the stars isn't in the reply" {
   expect events_from(
     answered(true, "Password: ", "bad"),
@@ -1708,4 +1714,27 @@ test "an open notice inside an answer's echo isn't taken for a quoted one" {
   _ = answers(edit session, "backup")
   expect hears(edit session, "bac\r\n{link}kup\r\n{hog}\r\nsw1#")
     == ["notice {link}", "reply {hog}", "ready sw1#"]
+}
+
+test "any output around answers gives the same events in chunks of any size, and one question each" (
+  turns: List<(List<Bit>, Bool)>,
+) {
+  var session = running(each(true, false), [], each(SendOptions {}, quoting)), unanswered = 0
+  for (bits, is_answered) in turns {
+    log = hears(edit session, bits.map(bit => bit.text).join(""))
+    told = log.count(entry => entry.contains("question"))
+    expect told <= 1 and hears(edit session, "") == []
+    if told == 1 {
+      expect session.question() is not none and not session.is_ready()
+    }
+
+    unanswered += told
+    if session.is_ready() { return }
+    if is_answered and session.question() is not none {
+      expect unanswered > 0
+        and answers(edit session, "x").count(entry => entry.starts_with("keys")) == 1
+      expect answers(edit session, "x") fails :no_question
+      unanswered = 0
+    }
+  }
 }
