@@ -26,7 +26,7 @@ pub type Answer {
   latest: Latest = :start,
   // If the console is still on the line where it was answered, how much of that had come by then.
   earlier_size: Size?,
-  // A part of the echo has come, and nothing else since but notices.
+  // The latest notice came after a part of the echo, with no other text since.
   pub readonly is_cut_short: Bool = false,
 }
 
@@ -86,7 +86,8 @@ fn Answer.after_question(self, line: [u8], asked: Asked) -> [u8]? {
   }
 }
 
-// Reads a line, or a later piece of the question's. Returns none if it's unrelated text.
+// Reads a line, or a later piece of the question's or an open notice's. Returns none if it's
+// unrelated text.
 pub fn Answer.read(
   edit self,
   line: Segment,
@@ -97,6 +98,9 @@ pub fn Answer.read(
 ) -> Kept? {
   from line
 
+  claim if result is some(kept) { kept.is_from(line.text) }
+
+  if line.has_open_notice { return @read_open_notice(line, 0, asked) }
   kept = if not line.starts_line {
     @read_hidden(line.text, line.text, false, notices)
   } else if @after_question(line.text, asked) is some(typed)
@@ -120,10 +124,13 @@ pub fn Answer.read(
 }
 
 // Reads a line, or a piece of one, that has an open notice from `start` on. The echo may end it.
-pub fn Answer.read_open_notice(edit self, line: Segment, start: Size, asked: Asked) -> Kept {
+fn Answer.read_open_notice(edit self, line: Segment, start: Size, asked: Asked) -> Kept {
   from line
   require start <= line.text.size
 
+  claim result.is_from(line.text)
+
+  if @is_echoed() { @is_cut_short = false }
   earlier_size = @earlier_size.take()
   is_earlier = earlier_size is some(size) and (size > start or not line.starts_line)
   if is_earlier { @latest = :earlier_notice } else if line.starts_line { @latest = :open_notice }
@@ -136,7 +143,6 @@ pub fn Answer.read_open_notice(edit self, line: Segment, start: Size, asked: Ask
   known = min(max(start, earlier_size else 0), line.text.size)
   rest = line.text[known..]
   echoed = max(@letters.read_end(rest), @stars.read_end(rest))
-  if @is_echoed() { @is_cut_short = false }
   if echoed == 0 and is_earlier and @after_key(rest, asked) is some(text) {
     return Kept { notice: line.text[start..known], text }
   }
@@ -162,6 +168,8 @@ fn Answer.read_hidden(
   notices: Patterns,
 ) -> Kept {
   from typed
+
+  claim result.is_from(typed)
 
   if @read_echo(line, typed, notices) is some(reading) { return kept_of(typed, reading) }
   if takes_one_key {
@@ -192,6 +200,8 @@ fn Answer.read_later(
 ) -> Kept? {
   from line
 
+  claim if result is some(kept) { kept.is_from(line.text) }
+
   text = line.text
   if @latest is :line_break and notices.matches(text) {
     // The line before broke off for this notice, so it's whole.
@@ -217,4 +227,13 @@ fn Answer.read_echo(edit self, line: [u8], typed: [u8], notices: Patterns) -> Re
 
 fn kept_of(text: [u8], reading: Reading) -> Kept {
   if reading is :interrupted(size) { Kept { notice: text.last_items(size) } } else { Kept {} }
+}
+
+// The rest is for claims.
+
+// No line has ended since the answer, or else the latest was that of a notice that came after it.
+pub spec fn Answer.may_be_redrawn(self) -> Bool { @latest is :start | :open_notice }
+
+pub spec fn Kept.is_from(self, line: [u8]) -> Bool {
+  line.contains(@text) and line.contains(@notice else [])
 }

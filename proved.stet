@@ -51,3 +51,33 @@ pub fn send_anything(edit session: Session, command: [u8], options: SendOptions)
 
   session.send(command, _ => {}, options)
 }
+
+pub fn answer_anything(edit session: Session, text: [u8]) {
+  claim never panics
+  claim never allocates
+  claim terminates
+
+  // A question that's waiting takes any answer that fits it, and nothing else does.
+  claim succeeds
+    == ((old session).question() is some(question)
+      and text.size <= if question.takes_one_key { 1 } else { 256 }
+      and every byte in text { byte >= ' ' and byte != 0x7f })
+
+  // It can't be answered twice, and a refusal changes nothing.
+  claim if succeeds { session.question() is none } else { identical(session, old session) }
+
+  // No command can be sent to a question, or straight after its answer.
+  claim if (old session).question() is not none {
+    not (old session).is_ready() and not session.is_ready()
+  }
+
+  session.answer(text, _ => {})
+}
+
+pub fn look_anywhere(session: Session) -> Bool {
+  claim never panics
+  claim never allocates
+  claim terminates
+
+  session.question() is none and session.unfinished_line().is_empty()
+}

@@ -39,6 +39,9 @@ pub fn read_line(edit state: Splitter, segment: Segment, setup: Setup) -> Inbox 
   // `ready` is given when a reply ends, once, and at no other time.
   claim result.readies == Int(state.is_idle() and not (old state).is_idle())
 
+  // Only a pause tells of a question.
+  claim result.questions == 0 and (not state.has_told() or (old state).has_told())
+
   // A line gets a key only for a paging prompt that's joined onto an open notice.
   claim result.keys == ""
     or (result.keys == " " and segment.has_open_notice and any start in 0..segment.text.size {
@@ -56,11 +59,13 @@ pub fn read_line(edit state: Splitter, segment: Segment, setup: Setup) -> Inbox 
   }
 
   // The reply gets nothing but the line's text, which has no paging prompt, and lines that were
-  // held.
+  // held. After a question, that may be a later part of the line.
   claim before Inbox.add(_, event) {
     if event is :reply(piece) {
       piece.text.is_prefix_of(segment.text)
         or (old state.held_prompt is some(held) and piece.text == held.as_shown())
+        or (old state).holds_for_question(piece.text)
+        or ((old state).is_near_question() and segment.text.contains(piece.text))
     }
   }
 
@@ -70,6 +75,8 @@ pub fn read_line(edit state: Splitter, segment: Segment, setup: Setup) -> Inbox 
       and result.reply.size + result.other.size > 0 {
     state.owes_key()
   }
+
+  proof { unfold Splitter.take_segment }
 
   var inbox = Inbox {}
   state.take_segment(
@@ -88,6 +95,12 @@ pub fn pause(edit session: Session) -> Inbox {
   claim result.readies == Int(session.is_ready() and not (old session).is_ready())
   claim result.keys == "" or (result.keys == " " and not session.closes_notices)
 
+  // It tells of one question at most, and never of one that was waiting already.
+  claim result.questions <= Int((old session).question() is none)
+
+  // No question starts to wait without that.
+  claim if session.has_told() and not (old session).has_told() { result.questions == 1 }
+
   var inbox = Inbox {}
   session.pause(event => inbox.add(event))
   inbox
@@ -97,11 +110,14 @@ pub fn read_pager(edit state: Splitter) -> Inbox {
   claim result.keys == "" or result.keys == " "
   claim if (old state).owes_key() { result.keys == " " }
   claim result.readies == 0 and result.notices == ""
+  claim result.questions == 0 and (not state.has_told() or (old state).has_told())
 
   // The reply gets nothing but lines that were held.
   claim before Inbox.add(_, event) {
     if event is :reply(piece) {
-      piece.text == "" or (old state.held_prompt is some(held) and piece.text == held.as_shown())
+      piece.text == ""
+        or (old state.held_prompt is some(held) and piece.text == held.as_shown())
+        or (old state).holds_for_question(piece.text)
     }
   }
 
@@ -178,6 +194,7 @@ pub fn read_plain_line(edit state: Splitter, segment: Segment, setup: Setup) -> 
   spec is_plain = not setup.closes_notices
     and (old state).is_paging()
     and not (old state).is_after_erasure()
+    and not (old state).is_near_question()
     and segment.starts_line
     and segment.ends_line
     and segment.pager is :absent
@@ -187,8 +204,43 @@ pub fn read_plain_line(edit state: Splitter, segment: Segment, setup: Setup) -> 
     and not splitter.is_bare_prompt(line, (old state).expected())
     and every at in 0..line.size { not setup.notices.begins(line[at..]) }
 
-  // It's in the reply, however much it looks like the command.
-  claim if is_plain { result.reply.ends_with(line + ['\n']) }
+  // It's in the reply, however much it looks like the command, or else it's held as a question.
+  claim if is_plain {
+    result.reply.ends_with(line + ['\n']) or state.holds_for_question(line)
+  }
+
+  read_line(edit state, segment, setup)
+}
+
+pub fn answer(edit session: Session, text: [u8]) -> Inbox {
+  // Keys are given only for a question that's waiting, and which the caller was told of.
+  claim if result.keys != "" {
+    (old session).question() is not none and (old session).has_told() and not session.has_told()
+  }
+
+  // An answer that uses its question up always gives some.
+  claim if (old session).has_told() and not session.has_told() { result.keys != "" }
+
+  // They're all of the answer and Enter, or just its one key.
+  claim if result.keys != "" and (old session).question() is some(question) {
+    result.keys == if question.takes_one_key and text.size == 1 { text } else { text + ['\r'] }
+  }
+
+  claim result.echoes == 0 and result.misses == 0 and result.questions == 0 and result.readies == 0
+
+  var inbox = Inbox {}
+  session.answer(text, event => inbox.add(event)) catch _ {}
+  inbox
+}
+
+// The question's line has ended, or has been drawn again after a notice.
+pub fn read_answered_line(edit state: Splitter, segment: Segment, setup: Setup) -> Inbox {
+  // Whatever the console printed after the question, none of it is given as text or as an echo.
+  claim if segment.starts_line
+      and not segment.has_open_notice
+      and (old state).is_answered_on(segment.text) {
+    result.reply == "" and result.other == "" and result.echoes == 0 and result.misses == 0
+  }
 
   read_line(edit state, segment, setup)
 }

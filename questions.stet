@@ -91,20 +91,38 @@ const held_capacity = lines.capacity + 1
 
 // The lines that belong in the reply if a question turns out not to be one.
 pub type Held {
+  // Each ends with a line feed.
   buffer: [u8; held_capacity] = [0; held_capacity],
   size: Size = 0,
   // The notices on the lines up to here have been given.
   given: Size = 0,
   // How many later lines showed the question, and had no room.
-  pub readonly redraws: Int = 0,
+  redraws: Int = 0,
 } where given <= size <= held_capacity
 
 pub fn Held.new() -> Held { Held {} }
 
-// Returns the lines, each with a line feed.
-pub fn Held.lines(self) -> [u8] { @buffer[..@size] }
+pub fn Held.is_empty(self) -> Bool { @size == 0 and @redraws == 0 }
 
-pub fn Held.new_lines(self) -> [u8] { @buffer[@given..@size] }
+pub fn Held.clear(edit self) {
+  @given = 0
+  @size = 0
+  @redraws = 0
+}
+
+// Visits each line as it was printed.
+pub fn Held.each_line<E>(self, asked: Asked, visit: fn([u8]) fails E) fails E {
+  split_lines(@buffer[..@size], visit)
+  for _ in 0..@redraws { visit(asked.as_shown()) }
+}
+
+// Visits each notice that hasn't been given.
+pub fn Held.each_new_notice<E>(self, asked: Asked, visit: fn([u8]) fails E) fails E {
+  split_lines(@buffer[@given..@size], line => {
+    notice = asked.rest_of(line) else line
+    if not notice.is_empty() { visit(notice) }
+  })
+}
 
 pub fn Held.mark_given(edit self) { @given = @size }
 
@@ -120,13 +138,23 @@ pub fn Held.add(edit self, line: [u8]) -> Bool {
 // No console lives to reach this count's limit.
 pub fn Held.count_redraw(edit self) { @redraws = @redraws.saturating_add(1) }
 
-// Calls `visit` with each of the lines, without its line feed.
-pub fn each_line<E>(text: [u8], visit: fn([u8]) fails E) fails E {
+fn split_lines<E>(text: [u8], visit: fn([u8]) fails E) fails E {
   var rest = text
   while rest.find('\n') is some(end) {
     decreases rest.size
+    invariant rest.size <= text.size and rest == text[text.size - rest.size..]
 
+    prove appears_at(text, rest[..end], text.size - rest.size)
     visit(rest[..end])
     rest = rest[end + 1..]
   }
+}
+
+// The rest is for claims.
+
+pub spec fn Held.has(self, text: [u8]) -> Bool { @buffer[..@size].contains(text) }
+
+// The text is the question, with or without its space.
+pub spec fn Asked.is_shown_as(self, text: [u8]) -> Bool {
+  text == @buffer[..@size] or text == @buffer[..@size + 1]
 }

@@ -83,6 +83,8 @@ pub fn Splitter.start(edit self, command: [u8], options: SendOptions) {
   @cut = :absent
   @held_prompt = none
   @holds_blank = false
+  @stage = :absent
+  @is_answered = false
 }
 
 pub fn Splitter.take_segment<E>(
@@ -103,11 +105,12 @@ pub fn Splitter.take_segment<E>(
   if segment.pager is :erased { @is_page_erased = true }
   follows_erasure = @latest is :erasure
   if segment.starts_line { @latest = :other }
-  if (@stage is not :absent or @is_answered)
-      and @take_after_question(segment, pagers, notices, questions, closes_notices, emit) {
+  has_pager = segment.has_open_notice and segment.ends_line
+  pager_size = if has_pager { @joined_pager_size(segment.text, pagers) } else { 0 }
+  if @follows_question()
+      and @take_after_question(segment, pager_size, notices, questions, closes_notices, emit) {
     // The line has been dealt with.
   } else if segment.has_open_notice {
-    pager_size = if segment.ends_line { @joined_pager_size(segment.text, pagers) } else { 0 }
     @take_open_notice(segment, pager_size, emit)
   } else if not segment.starts_line {
     @deliver(@route, piece, emit)
@@ -139,6 +142,7 @@ pub fn Splitter.take_pager<E>(edit self, emit: fn(Event) fails E) fails E {
   @latest = :other
   if @is_mid_echo() { return }
   @is_answered = false
+  if @stage is not :absent { @release_question(emit) }
   @release(emit)
   @is_page_erased = false
   @page_has_notice = false
@@ -165,6 +169,7 @@ pub fn Splitter.pause_at<E>(edit self, line: [u8], emit: fn(Event) fails E) fail
   (prompt, rest) = @split_prompt(line) else return
   if not rest.is_empty() or @may_be_answer(line) { return }
   if @phase is :echoing and not @has_missed_echo() { return }
+  if @stage is not :absent { @release_question(emit) }
   @release(emit)
   @reach_prompt(prompt, emit)
 }
@@ -175,13 +180,19 @@ pub fn Splitter.pause_in_notice<E>(
   edit self,
   segment: Segment,
   pagers: Patterns,
+  notices: Patterns,
+  questions: Questions,
   emit: fn(Event) fails E,
 ) -> Bool fails E {
   pager_size = @joined_pager_size(segment.text, pagers)
   if pager_size == 0 and @phase is not :starting | :idle and @held_prompt is none { return false }
   if pager_size == 0 and @is_answered { return false }
   spec line = @line_of(segment)
-  @take_open_notice(segment, pager_size, emit)
+  if not @follows_question()
+      or not @take_after_question(segment, pager_size, notices, questions, false, emit) {
+    @take_open_notice(segment, pager_size, emit)
+  }
+
   @lines = proof_only(@lines + line)
   true
 }
@@ -292,35 +303,18 @@ fn Splitter.take_open_notice<E>(
 
   claim @holds_no_more(old self) and identical(@lines, old @lines)
   claim if succeeds and segment.starts_line { @held_prompt is none }
+  claim if (old self).is_idle() {
+    @is_idle()
+  } else if @is_idle() {
+    old @held_prompt is not none and segment.starts_line and not segment.is_further_line
+  } else {
+    identical(@expected(), (old self).expected())
+  }
 
   has_echo = @phase is :echoing and @held_prompt is none and segment.ends_line and pager_size == 0
   end = segment.text.size - if has_echo { @echo.read_end(segment.text) } else { pager_size }
-  is_quoted = @expects_quotes() and not @is_mid_answer()
-  kept = @read_open_answer(segment, pager_size) else Kept {}
-  piece = Piece {
-    text: kept.notice else segment.text[..end],
-    ends_line: segment.ends_line or not kept.text.is_empty(),
-  }
-
-  if not segment.starts_line {
-    @deliver(@route, piece, emit)
-  } else if is_quoted {
-    @release(emit)
-    @take_text(piece, emit)
-
-    // A quoted notice may be a new one, whose further lines are open too.
-    @latest = :notice
-  } else if segment.is_further_line {
-    @take_further_line(piece, emit)
-  } else {
-    @take_notice(piece, emit)
-  }
-
-  if not kept.text.is_empty() {
-    @is_answered = false
-    @take_text(Piece { text: kept.text, ends_line: segment.ends_line }, emit)
-  }
-
+  piece = Piece { text: segment.text[..end], ends_line: segment.ends_line }
+  @take_notice_piece(piece, not segment.starts_line, segment.is_further_line, emit)
   if pager_size > 0 { @take_pager(emit) }
   if has_echo {
     // The line break wasn't the notice's own, so it's Enter unless another notice follows or the
@@ -331,6 +325,29 @@ fn Splitter.take_open_notice<E>(
     // was Enter, and the reply may start with a traceback of its own.
     command = @echo.command()
     if command.has(' ') and segment.text.ends_with(command) { @latest = :other }
+  }
+}
+
+// Takes a line that's known to be a notice's, or a piece that goes on with one.
+inline fn Splitter.take_notice_piece<E>(
+  edit self,
+  piece: Piece,
+  goes_on: Bool,
+  is_further_line: Bool,
+  emit: fn(Event) fails E,
+) fails E {
+  if goes_on {
+    @deliver(@route, piece, emit)
+  } else if @expects_quotes() and not @is_mid_answer() {
+    @release(emit)
+    @take_text(piece, emit)
+
+    // A quoted notice may be a new one, whose further lines are open too.
+    @latest = :notice
+  } else if is_further_line {
+    @take_further_line(piece, emit)
+  } else {
+    @take_notice(piece, emit)
   }
 }
 
@@ -415,29 +432,19 @@ fn Splitter.take_notice<E>(edit self, piece: Piece, emit: fn(Event) fails E) fai
   // is a page of its log.
   if @is_page_erased and @page_has_notice { @is_page_answered = false }
   @page_has_notice = true
-  @deliver_notice(piece, emit)
+  @latest = :notice
+  @deliver(:notice, piece, emit)
 }
 
 // The notice's first line has done all that a notice does to the echo, the prompt and the page.
 fn Splitter.take_further_line<E>(edit self, piece: Piece, emit: fn(Event) fails E) fails E {
-  @release_lines(emit)
-  @deliver_notice(piece, emit)
-}
-
-fn Splitter.deliver_notice<E>(edit self, piece: Piece, emit: fn(Event) fails E) fails E {
-  if @stage is not :absent { @give_held_notices(emit) }
-  @sequel = :notice
+  @release(emit)
   @latest = :notice
   @deliver(:notice, piece, emit)
 }
 
 // What comes next isn't a notice, so the lines that were held are ordinary ones.
-inline fn Splitter.release<E>(edit self, emit: fn(Event) fails E) fails E {
-  if @stage is not :absent { @release_question(emit) }
-  if @held_prompt is not none or @holds_blank { @release_lines(emit) }
-}
-
-fn Splitter.release_lines<E>(edit self, emit: fn(Event) fails E) fails E {
+fn Splitter.release<E>(edit self, emit: fn(Event) fails E) fails E {
   if @held_prompt is some(held) {
     prompt = copy held
 
@@ -458,8 +465,12 @@ fn Splitter.release_lines<E>(edit self, emit: fn(Event) fails E) fails E {
 }
 
 fn Splitter.take_text<E>(edit self, piece: Piece, emit: fn(Event) fails E) fails E {
-  if @phase is :echoed | :interrupted | :asking { @phase = :replying }
+  @start_text()
   @deliver(if @phase is :replying { :reply } else { :other }, piece, emit)
+}
+
+fn Splitter.start_text(edit self) {
+  if @phase is :echoed | :interrupted | :asking { @phase = :replying }
 }
 
 fn Splitter.deliver<E>(edit self, route: Route, piece: Piece, emit: fn(Event) fails E) fails E {

@@ -32,6 +32,8 @@ pub fn Splitter.question(
   }
 }
 
+fn Splitter.follows_question(self) -> Bool { @stage is not :absent or @is_answered }
+
 fn Splitter.can_ask(self) -> Bool { @phase is not :idle | :echoing }
 
 // The question's own line is still to end, or a notice came last.
@@ -72,6 +74,8 @@ pub fn Splitter.pause_at_question<E>(
   closes_notices: Bool,
   emit: fn(Event) fails E,
 ) fails E {
+  claim @keeps_command(old self) and identical(@prompt, old @prompt) and @holds_no_more(old self)
+
   if not @can_ask() or @question(line, notices, further_lines) is not none { return }
   kept = @try_answer(line, notices, closes_notices)
   if kept is some(left) and left.is_asked_again {
@@ -84,6 +88,7 @@ pub fn Splitter.pause_at_question<E>(
     text = kept?.text else if @follows_key(line) { @asked.own_part(line.text) } else { line.text }
     asked = questions.find(text, notices) else return
     if @may_be_other_kind(text, notices, further_lines) { return }
+    if @stage is not :absent { @release_question(emit) }
     @release(emit)
     @suspect(asked)
     @asked.start = max(line.text.size - text.size, 0)
@@ -133,6 +138,9 @@ fn Splitter.take_text_or_question<E>(
   questions: Questions,
   emit: fn(Event) fails E,
 ) fails E {
+  claim @keeps_command(old self) and @holds_no_more(old self)
+  claim identical(@held_prompt, old @held_prompt)
+
   hint.no_inline()
   if piece.ends_line
       and @can_ask()
@@ -145,74 +153,136 @@ fn Splitter.take_text_or_question<E>(
   @take_text(piece, emit)
 }
 
-// Takes a segment that follows a question or its answer. Returns false if it's an ordinary one.
+// What to do with a segment that follows a question or its answer.
+data Verdict {
+  // The console has gone on, so the lines that were held are ordinary ones.
+  ends_question: Bool = false,
+  // The notices on those lines can't wait any longer.
+  gives_notices: Bool = false,
+  // What to give of the segment, or none if it's an ordinary one.
+  kept: Kept? = none,
+}
+
+// Returns false if the segment is an ordinary one. It may end with a paging prompt of this size.
 fn Splitter.take_after_question<E>(
   edit self,
   segment: Segment,
-  pagers: Patterns,
+  pager_size: Size,
   notices: Patterns,
   questions: Questions,
   closes_notices: Bool,
   emit: fn(Event) fails E,
 ) -> Bool fails E {
+  require pager_size <= segment.text.size
+
+  claim @keeps_command(old self) and @holds_no_more(old self)
+  claim if succeeds and result { @held_prompt is none }
+  claim if succeeds and not result { identical(@held_prompt, old @held_prompt) }
+
   hint.no_inline()
-  if @read_answer(segment, notices, closes_notices) is some(kept) {
-    @take_kept(segment, kept, notices, questions, emit)
-  } else if @stage is not :absent and @goes_with_question(segment, pagers, notices) is some(size) {
-    @take_question_line(segment, size, notices, questions, emit)
-  } else if @follows_key(segment) {
-    @release(emit)
-    piece = Piece { text: @asked.own_part(segment.text), ends_line: segment.ends_line }
-    @take_text_or_question(piece, notices, questions, emit)
+  if not @can_ask() or @held_prompt is not none { return false }
+  verdict = @judge(segment, pager_size, notices, closes_notices)
+  if verdict.ends_question { @release_question(emit) }
+  if verdict.gives_notices { @give_held_notices(emit) }
+  kept = verdict.kept else return false
+  if kept.notice is some(text) {
+    piece = Piece { text, ends_line: segment.ends_line or not kept.text.is_empty() }
+    goes_on = not segment.starts_line and @route is not :nowhere
+    @take_notice_piece(piece, goes_on, segment.is_further_line, emit)
   } else {
-    return false
+    @release(emit)
+    @route = :nowhere
   }
 
+  if kept.is_asked_again {
+    @stage = :suspected
+    @sequel = if kept.notice is none { :line_break } else { :notice }
+  }
+
+  if not kept.text.is_empty() {
+    @is_answered = false
+    piece = Piece { text: kept.text, ends_line: segment.ends_line }
+    if pager_size > 0 {
+      @take_text(piece, emit)
+    } else {
+      @take_text_or_question(piece, notices, questions, emit)
+    }
+
+    @asked.start = max(segment.text.size - kept.text.size, 0)
+
+    // A quoted notice may be a new one, whose further lines are open too.
+    if segment.has_open_notice and kept.notice is none { @latest = :notice }
+  }
+
+  if pager_size > 0 { @take_pager(emit) }
   true
 }
 
-// If a line shows the question, or is a notice that the reply may need, returns how many of its
-// last bytes are a notice's.
-fn Splitter.goes_with_question(self, line: Segment, pagers: Patterns, notices: Patterns) -> Size? {
-  if not line.starts_line { return none }
-  if line.has_open_notice or line.is_further_line or notices.matches(line.text) {
-    if line.has_open_notice and @joined_pager_size(line.text, pagers) > 0 { return none }
-    is_held = @expects_quotes() or (line.is_further_line and @sequel is :held_notice)
-    return if is_held { line.text.size } else { none }
-  }
-
-  rest = try @after_question(line.text)
-  if is_line_end(rest, piece_of(line)) or notices.matches(rest) { rest.size } else { none }
-}
-
-fn Splitter.take_question_line<E>(
+fn Splitter.judge(
   edit self,
   line: Segment,
-  notice_size: Size,
+  pager_size: Size,
   notices: Patterns,
-  questions: Questions,
-  emit: fn(Event) fails E,
-) fails E {
-  piece = Piece { text: @asked.own_part(line.text), ends_line: line.ends_line }
-  notice = piece.text.last_items(notice_size)
-  shown_size = piece.text.size - notice.size
-  if shown_size > 0 { @asked.has_space = shown_size > @asked.text().size }
+  closes_notices: Bool,
+) -> Verdict {
+  from line
+  require pager_size <= line.text.size
+
+  claim @has_only_judged(old self)
+  claim if result.kept is some(kept) { kept.is_from(line.text) }
+  claim if line.has_open_notice and pager_size > 0 and result.kept is some(kept) {
+    not kept.is_asked_again and (result.ends_question or @stage is :absent)
+  }
+
+  has_question = @stage is not :absent
+  if @read_answer(line, pager_size, notices, closes_notices) is some(kept) {
+    return Verdict { ends_question: has_question, kept }
+  }
+
+  if not has_question or not line.starts_line { return Verdict {} }
+  text = @asked.own_part(line.text)
+  if line.has_open_notice
+      or line.is_further_line
+      or (notices.matches(line.text) and @split_prompt(line.text) is none) {
+    is_quoted = @expects_quotes()
+    if pager_size == 0 and (is_quoted or (line.is_further_line and @sequel is :held_notice)) {
+      return @hold_line(text, text, line.ends_line)
+    }
+
+    if is_quoted { return Verdict { ends_question: true } }
+    @sequel = :notice
+    return Verdict { gives_notices: true }
+  }
+
+  if @after_question(line.text) is some(rest)
+      and (is_line_end(rest, piece_of(line)) or notices.matches(rest)) {
+    @asked.has_space = text.size - rest.size > @asked.text().size
+    return @hold_line(text, rest, line.ends_line)
+  }
+
+  // One blank line may be a notice's own.
+  if is_line_end(text, piece_of(line)) and not @holds_blank { return Verdict {} }
+  Verdict { ends_question: true, kept: if @follows_key(line) { Kept { text } } else { none } }
+}
+
+// Holds a line that shows the question, or a notice that the reply may need, or both.
+fn Splitter.hold_line(edit self, line: [u8], notice: [u8], ends_line: Bool) -> Verdict {
+  from line, notice
+
   if @holds_blank and @held.add("") { @holds_blank = false }
   gives_notices = @stage is :waiting and not @expects_quotes()
-  if @hold(piece, notice_size > 0) {
-    if gives_notices { @give_held_notices(emit) }
-  } else if notice_size == 0 {
-    @held.count_redraw()
-    @sequel = :line_break
-  } else if gives_notices {
-    if shown_size > 0 { @held.count_redraw() }
-    @deliver_notice(Piece { ..piece, text: notice }, emit)
-  } else {
-    // There's no room to wait any longer, and the reply mustn't lose this line.
-    @release(emit)
-    @take_text_or_question(piece, notices, questions, emit)
-    if line.has_open_notice { @latest = :notice }
+  if @hold(Piece { text: line, ends_line }, not notice.is_empty()) {
+    return Verdict { gives_notices, kept: Kept {} }
   }
+
+  // There's no room to wait any longer, and the reply mustn't lose this line.
+  if not notice.is_empty() and not gives_notices {
+    return Verdict { ends_question: true, kept: Kept { text: line } }
+  }
+
+  if notice.size < line.size { @held.count_redraw() }
+  @sequel = if notice.is_empty() { :line_break } else { :notice }
+  Verdict { gives_notices, kept: Kept { notice: if notice.is_empty() { none } else { notice } } }
 }
 
 // Returns false if there's no room for the line.
@@ -224,30 +294,30 @@ fn Splitter.hold(edit self, piece: Piece, has_notice: Bool) -> Bool {
 }
 
 fn Splitter.give_held_notices<E>(edit self, emit: fn(Event) fails E) fails E {
+  claim identical(self, Splitter { ..old self, held: @held })
+
   hint.no_inline()
-  held = copy @held.value
+  @held.each_new_notice(@asked, text => emit(:notice(Piece { text, ends_line: true })))
   @held.mark_given()
-  questions.each_line(held.new_lines(), line => {
-    text = @asked.rest_of(line) else line
-    piece = Piece { text, ends_line: true }
-    if text.is_empty() { return }
-    if @expects_quotes() { @take_text(piece, emit) } else { emit(:notice(piece)) }
-  })
 }
 
 // The console has gone on, so this wasn't a question.
 fn Splitter.release_question<E>(edit self, emit: fn(Event) fails E) fails E {
+  claim @keeps_command(old self) and not @is_near_question()
+  claim identical(@held_prompt, old @held_prompt) and @holds_blank == old @holds_blank
+
   hint.no_inline()
   @stage = :absent
   @is_answered = false
-  held = replace(edit @held.value, Held())
-  asked = copy @asked
-  route = @route
-  questions.each_line(held.lines(), text => @take_text(Piece { text, ends_line: true }, emit))
-  for _ in 0..held.redraws {
-    @take_text(Piece { text: asked.as_shown(), ends_line: true }, emit)
-  }
+  if @held.is_empty() { return }
 
-  // A paging prompt may have brought this on in the middle of an open notice's line.
-  @route = route
+  // This leaves the route alone, since a paging prompt may bring it on inside an open notice.
+  @start_text()
+  @is_page_answered = false
+  @held.each_line(@asked, text => {
+    piece = Piece { text, ends_line: true }
+    emit(if @phase is :replying { :reply(piece) } else { :other(piece) })
+  })
+
+  @held.clear()
 }

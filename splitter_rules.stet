@@ -126,9 +126,10 @@ pub spec fn Splitter.is_paging(self) -> Bool {
   @phase is :echoed | :interrupted | :asking | :replying and @held_prompt is none
 }
 
-// No line is being held, as after any notice, and the command isn't one that quotes notices.
+// No line is being held, as after any notice away from a question, and the command isn't one that
+// quotes notices.
 pub spec fn Splitter.is_after_notice_in_reply(self) -> Bool {
-  @is_paging() and not @holds_blank and not @options.quotes_notices
+  @is_paging() and not @holds_blank and not @options.quotes_notices and not @is_near_question()
 }
 
 pub spec fn Splitter.is_after_erasure(self) -> Bool { @latest is :erasure }
@@ -143,7 +144,9 @@ pub spec fn is_last_pager(line: [u8], start: Int, pagers: Patterns) -> Bool {
 pub spec fn Splitter.owes_key(self) -> Bool { not @is_page_answered and not @is_echoing() }
 
 // A command has been sent, and nothing has come yet but parts of its echo, and notices.
-pub spec fn Splitter.follows_echo(self) -> Bool { @is_mid_echo() and @held_prompt is none }
+pub spec fn Splitter.follows_echo(self) -> Bool {
+  @is_mid_echo() and @held_prompt is none and not @is_near_question()
+}
 
 pub spec fn Splitter.was_cut_short(self) -> Bool { @cut is not :absent }
 
@@ -155,4 +158,57 @@ pub spec fn Splitter.awaits_echo(self, command: [u8], earlier: Splitter) -> Bool
     and @echo.command() == command
     and @echo.is_at(0)
     and @echo.is_notice_due == (earlier.held_prompt is not none or earlier.holds_blank)
+}
+
+// No command has ended or been echoed since `earlier`, and the same prompts are expected.
+spec fn Splitter.keeps_command(self, earlier: Splitter) -> Bool {
+  @is_idle() == earlier.is_idle()
+    and @is_echoing() == earlier.is_echoing()
+    and identical(@expected(), earlier.expected())
+    and identical(@lines, earlier.lines)
+}
+
+// A line that looks like a question is being held or is waiting, or an answer's echo may still
+// come.
+pub spec fn Splitter.is_near_question(self) -> Bool { @stage is not :absent or @is_answered }
+
+// The line follows an answer, and starts with its question or is a part of the answer itself.
+pub spec fn Splitter.could_be_answer(self, line: [u8]) -> Bool {
+  @is_answered and (@asked.text().is_prefix_of(line) or @answer.text().contains(line))
+}
+
+// The caller has been told of a question, and has neither answered it nor been given its line.
+pub spec fn Splitter.has_told(self) -> Bool { @stage is :waiting }
+
+// This may be one of the lines that are held for a question.
+pub spec fn Splitter.holds_for_question(self, text: [u8]) -> Bool {
+  @stage is not :absent and (text.size == 0 or @held.has(text) or @asked.is_shown_as(text))
+}
+
+// A question that takes a line has just been answered, and this line starts with it.
+pub spec fn Splitter.is_answered_on(self, line: [u8]) -> Bool {
+  @is_answered
+    and @stage is :absent
+    and @can_ask()
+    and @held_prompt is none
+    and not @holds_blank
+    and not @options.quotes_notices
+    and not @asked.takes_one_key
+    and @answer.may_be_redrawn()
+    and @asked.text().is_prefix_of(line)
+}
+
+// Nothing has changed but what's known of the question and its answer, or a blank line is held
+// there.
+spec fn Splitter.has_only_judged(self, earlier: Splitter) -> Bool {
+  identical(self, Splitter {
+    ..earlier,
+    holds_blank: @holds_blank,
+    latest: @latest,
+    sequel: @sequel,
+    asked: @asked,
+    is_answered: @is_answered,
+    held: @held,
+    answer: @answer,
+  })
 }

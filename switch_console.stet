@@ -162,16 +162,23 @@ pub fn Session.pause<E>(edit self, handle: fn(Event) fails E) fails E {
     @splitter.ends_only_at_notice(old @splitter, @dialect.notices.value)
   }
 
-  // Once the command has been echoed, a pause at that prompt does end the reply.
-  claim if succeeds and (old self).is_at_prompt() and not (old @splitter).is_echoing() {
+  // Once the command has been echoed, a pause at that prompt does end the reply, unless it could be
+  // an answer's echo.
+  claim if succeeds
+      and (old self).is_at_prompt()
+      and not (old @splitter).is_echoing()
+      and not (old @splitter).could_be_answer((old @reader).unfinished()) {
     @is_ready()
       and (old @reader).waiting_at() is some(line)
       and @prompt() == line[..prompts.prompt_end(line)]
   }
 
+  notices = @dialect.notices.value
+  questions = @dialect.questions.value
   if not @closes_notices and @reader.is_in_notice() {
+    pagers = @dialect.pagers.value
     @reader.offer_notice(
-      segment => @splitter.pause_in_notice(segment, @dialect.pagers.value, handle)
+      segment => @splitter.pause_in_notice(segment, pagers, notices, questions, handle)
     )
   } else if @reader.waiting_at() is some(line) {
     @splitter.pause_at(line, handle)
@@ -180,13 +187,15 @@ pub fn Session.pause<E>(edit self, handle: fn(Event) fails E) fails E {
   @splitter.pause_at_question(
     @reader.pending(),
     @reader.waiting_at() is not none,
-    @dialect.notices.value,
+    notices,
     @dialect.further_lines.value,
-    @dialect.questions.value,
+    questions,
     @closes_notices,
     handle,
   )
 }
+
+pub spec fn Session.has_told(self) -> Bool { @splitter.has_told() }
 
 spec fn Session.is_at_prompt(self) -> Bool {
   (@closes_notices or not @reader.is_in_notice())
