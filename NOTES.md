@@ -81,8 +81,8 @@
   further line is taken for one then.
 - An echo that's joined onto anything but a known notice is missed. If a damaged one is joined onto
   a notice, its letters stay in the notice.
-- If an echo stops at a `.` or `*` and a timestamp follows at once, the notice gets that byte too. If
-  a notice with no line break before it starts with the command's next word, as `2027 Jan …` may,
+- If an echo stops at a `.` or `*` and a timestamp follows at once, the notice gets that byte too.
+  If a notice with no line break before it starts with the command's next word, as `2027 Jan …` may,
   it can lose that word. The command is recognized either way.
 - One blank line just before a notice belongs to the notice. Blank lines at the start of a reply, or
   outside of one, are dropped.
@@ -98,9 +98,11 @@
   It's redrawn only straight after a notice, so after a blank line it's a new one.
 - A finished line that looks like a question is held back until a later line shows what it is. Any
   notice after it comes first. A notice on its line is also given as one if another notice follows.
-- If my command quotes notices, those around a question stay in its reply, and come when I answer.
-  One that comes in the middle of my answer's echo, or on the question's line, comes separately.
-- If a notice comes before my answer's echo is complete, a next line that could be more of the
-  answer, or stars for it, is taken for that. So is a blank line, for Enter.
+- If my command quotes notices, those around a question stay in its reply, and come once I answer.
+  One that follows a part of my answer's echo, but not all of it, comes separately.
+- If nothing but its echo and notices have come since my answer, a line that could be a part of the
+  answer, or stars for it, is taken for that. So is a blank line after a closed notice, for Enter.
 - The text after one key's echo may be another question, but never a prompt. Before the first prompt
   it's other text.
+- A blank line or a prompt-like one before a question that I was told of is ordinary text, even if
+  the console then erases the question for a notice.

@@ -2,7 +2,8 @@
 
 Divides a network switch's console output into command echoes, replies, paging prompts and
 unsolicited notices, so that a script knows when to send its next command. It learns the prompt and
-follows it through configuration modes. It does no I/O, and a session takes about 1.2 KB.
+follows it through configuration modes. It tells you of questions, such as a login's, and takes your
+answers. It does no I/O, and a session takes about 2.7 KB.
 
 Add it to a project with `stet add PATH net/switch_console`.
 
@@ -14,6 +15,7 @@ fn show(event: Event) {
     :keys(keys) => Console.print("write {keys.size} byte(s) to the console")
     :echo(command) => Console.print("echo: {command.utf8_lossy()}")
     :echo_missed => Console.print("the command wasn't echoed")
+    :question(question) => Console.print("asked: {question.text.utf8_lossy()}")
     :reply(piece) => Console.print("reply: {piece.text.utf8_lossy()}")
     :notice(piece) => Console.print("notice: {piece.text.utf8_lossy()}")
     :other(_) => {}  // A banner, for example.
@@ -24,8 +26,14 @@ fn show(event: Event) {
 fn main() {
   dialect = Dialect.standard()  // Make one, and share it among your sessions.
   var session = Session(dialect)
-  session.feed("Welcome\r\nsw1#", show)
+  session.feed("Welcome\r\nUsername: ", show)
   session.pause(show)  // The console has gone quiet.
+  session.answer("ops", show)
+  session.feed("ops\r\nPassword: ", show)
+  session.pause(show)
+  session.answer("s3cret", show)
+  session.feed("******\r\nsw1#", show)
+  session.pause(show)
 
   session.send("show vlan", show)
   session.feed("show v\r\n%LINK-3-UPDOWN: Gi1/0/7 down\r\nlan\r\n10 to sw1#\r\n --Mo", show)
@@ -34,6 +42,10 @@ fn main() {
 }
 ```
 ```text
+asked: Username:
+write 4 byte(s) to the console
+asked: Password:
+write 7 byte(s) to the console
 ready at sw1#
 write 10 byte(s) to the console
 notice: %LINK-3-UPDOWN: Gi1/0/7 down
@@ -51,19 +63,19 @@ ready at sw1#
    anywhere else does no harm, but one that falls just after such a `#` ends the reply early.
    The first prompt is learned the same way, so wait a little longer during the banner.
 3. When `is_ready()`, `send` the next command.
-4. If the console stays quiet and isn't ready, `unfinished_line()` has what it's asking, such as
-   `Password:` or `[confirm]`. Write the answer yourself. To give up on a command, start a new
-   Session and press Enter.
+4. When you get a `question`, `answer` it. If the console stays quiet with no question and isn't
+   ready, `unfinished_line()` may have one that the dialect doesn't know. To give up on a command,
+   start a new Session and press Enter.
 5. **Give each command a time limit.** A missed echo that can't be told from a slow one isn't
    reported, so the session just stays unready.
 
 `send` takes `SendOptions { quotes_notices: true }` for a command such as `show logging`, whose
 lines would otherwise come as notices, and `may_rename: true` for one such as `ssh`.
 
-The standard dialect knows the paging prompts and syslog lines of IOS and its like. For others, write
-`Dialect(pagers: standard_pagers + ["Press any key to continue"])`, or the same with `notices` or
-`further_lines`. A pattern may use `.`, `[a-z]`, `+`, and `\` before punctuation. NOTES.md has the
-finer rules.
+The standard dialect knows the paging prompts and syslog lines of IOS and its like. For others,
+write `Dialect(pagers: standard_pagers + ["Press any key to continue"])`, or the same with
+`notices`, `further_lines`, `questions` or `key_questions`. A pattern may use `.`, `[a-z]`, `+`, and
+`\` before punctuation. NOTES.md has the finer rules.
 
 A line that starts with `-Process= ` or `-Traceback= `, straight after a line of a notice, is a
 further line of that notice, and comes as a `notice` of its own. **A further line that matches none
@@ -80,8 +92,46 @@ that has its own line break before it comes whole.
 shortest match wins, so `--More-- or (q)uit` needs its own dialect, without the standard
 patterns.
 
-`net/switch_console/simulator` is a switch to try scripts on. demo/main.stet drives it: build that
-with `stet build demo/main.stet -o tmp/demo`. No real switch has been tried.
+`net/switch_console/simulator` is a switch to try scripts on. It asks questions at an optional
+login, `enable`, `copy running-config flash:` and `write erase`. demo/main.stet drives it: build
+that with `stet build demo/main.stet -o tmp/demo`. No real switch has been tried.
+
+## Questions
+A question is an unfinished line of at most 256 bytes at which the console pauses, before the first
+prompt or after your command's echo. Notices may come between it and the pause, on its line or after
+it. In the standard dialect it's `Username:`, `login:` or `Password:`, or ends with `]?` or `]:`,
+and those take a line. One that ends with `[confirm]` takes one key. One space may follow. A
+dialect's own pattern has to match the whole question, without that space, as `.+\(y/n\)` does.
+
+You get one `question` event, and `question()` returns it for as long as it's waiting. `answer` then
+gives the `keys`: your text and Enter, or for one key just that byte, or Enter if the text is empty.
+It refuses, and changes nothing, if no question is waiting, or if the text has a control byte or is
+over 256 bytes, or over one for a one-key question.
+
+The question and the rest of its line are left out of the reply, other text and `unfinished_line()`,
+whether the console echoes your answer, prints stars or prints nothing. Only text after one key's
+echo is kept, as a line of the reply. If you don't answer and the console goes on, it wasn't a
+question, and its whole line comes in its place in the reply.
+
+There are these limits:
+- **A notice's own line is never a question, so one that's joined onto an open notice is missed.**
+  So is one that starts as a notice does, with a timestamp for example.
+- **If only notices have come since your answer, the same question is taken as a redraw,** so that a
+  password is never typed twice. If it was really asked again, the session stays unready.
+- **A notice in an answer's echo has the limits of one in a command's, so it may hold bytes of your
+  answer.** It gets those that it could start with, such as a `.`, `*` or digits just before a
+  timestamp. An open one's last letters go to the answer if they could be its next ones, and then a
+  later notice gains them. A damaged echo on an open notice's line stays in that notice.
+- If an open notice starts between your one key and its echo, and text follows that echo, the whole
+  line is the notice.
+- **Past the question's own line, an echo is hidden only if it's the answer itself or stars.** So
+  the rest of it may come as text if it's damaged, holds a paging prompt or shares a line of over
+  512 bytes with a notice. The same goes if text that's no known notice comes before its first byte.
+- If an answer holds the prompt, a prompt that follows it and a notice may be taken for its echo.
+- 512 bytes of lines are held for a question, and any number of plain redraws. That only matters if
+  notices are on the question's line, or the command quotes them. Past it, those lines go to the
+  reply, and a later redraw is a new question. But if you've been told of the question and the
+  command doesn't quote notices, it goes on waiting, and later notices come only as notices.
 
 ## Without `logging synchronous`
 Such a console starts each notice on a new line, but leaves that line open, so whatever comes next
@@ -110,8 +160,8 @@ There are two limits:
   in `unfinished_line()`. Press Enter to get another prompt.
 
 ## Speed
-bench/main.stet has 10,000 sessions take turns on one core, in 12 MB. On a shared Xeon they read
-1.2 to 2 GB/s in chunks of 4 KB, about 0.9 GB/s in chunks of 64 bytes, and 30 MB/s byte by byte.
+bench/main.stet has 10,000 sessions take turns on one core, in 28 MB. On a busy shared Xeon they
+read about 1.1 GB/s in chunks of 4 KB, 0.7 GB/s in chunks of 64 bytes, and 25 MB/s byte by byte.
 
 ## What's proved
 In all of this, a notice or a paging prompt is whatever the dialect's matchers find. The claims are
@@ -119,7 +169,8 @@ in switch_console.stet and the proved*.stet files, and their terms are in the *_
 
 **When a reply ends.** This holds for any output in any chunks, as long as your handler succeeds.
 - `pause` ends a reply only if the line is just a prompt, and perhaps a space. Once the command has
-  been echoed, such a pause does end it.
+  been echoed, such a pause does end it. That leaves out a line that follows an answer, and starts
+  with its question or is a part of the answer.
 - Otherwise `feed` or `pause` ends one only at a notice that comes straight after a prompt: on its
   line, or after a line that's just the prompt and at most one blank one. For `pause`, that has to
   be an open notice.
@@ -131,7 +182,8 @@ in switch_console.stet and the proved*.stet files, and their terms are in the *_
 
 **Paging prompts**
 - A line's text never starts with a paging prompt, and reading a line or a paging prompt adds
-  nothing to the reply but such text. Leaving out one that ends an open notice is only tested.
+  nothing to the reply but such text, or a part of it. Leaving out one that ends an open notice is
+  only tested.
 - After the echo, a paging prompt that follows a line of text gets one space. If it's drawn again,
   at once or after one notice's line, it gets none. That leaves out erasures: straight after one, it
   gets a space if and only if the console leaves its notices open.
@@ -141,12 +193,14 @@ in switch_console.stet and the proved*.stet files, and their terms are in the *_
 
 **Further lines, and a reply's first.** These are proved a line at a time. That the reader marks
 just the further lines and reports each erasure, and that nothing is held back then, is only tested.
+So is which lines go where straight after a question or an answer.
 - After the echo, a further line never ends a reply. Nor is it in one, unless the command quotes
   notices. A closed one comes whole as a notice, and doesn't use up or renew a page's space.
 - In an undamaged echo, a closed one is never given as reply or other text, and never gives `ready`.
 - On a console that leaves its notices open, a line after the echo is in the reply however much it
   looks like the command. That leaves out a line that's blank, a bare prompt or over 512 bytes, and
-  one that has a notice, a paging prompt or an erasure.
+  one that has a notice, a paging prompt or an erasure. The line may be held back as a question
+  instead, and that it comes later is only tested.
 
 **Interrupted echoes.** These are proved a line at a time, and each leaves what the next one needs,
 so they cover any number of notices at any bytes.
@@ -162,9 +216,20 @@ so they cover any number of notices at any bytes.
 - That the reader marks each open notice as one is only tested. So is keeping a command out of its
   reply when it's redrawn after a whole echo.
 
+**Questions.** Which lines are questions, and that each one is told, is only tested.
+- A line or a paging prompt never tells of a question, or makes one wait. A pause tells of one at
+  most, of none while one is waiting, and makes none wait without telling you.
+- `answer` succeeds just when a question is waiting and the text fits it. It then gives the keys
+  that are described above, and no question is waiting any more. A refusal changes nothing.
+- The session isn't ready while a question is waiting, or just after its answer.
+- When a question that takes a line has been answered, its line gives no reply, other text, echo or
+  missed echo, whatever the console printed after the question. That's proved for the line's first
+  512 bytes, if no blank line is held and the command doesn't quote notices. Keeping the echo out of
+  notices, redraws, later lines and `unfinished_line()` is only tested.
+
 **Safety**
-- `feed`, `pause` and `send` always end, never panic and never allocate, whatever the console
-  prints. That leaves out your handler.
+- `feed`, `pause`, `send`, `answer`, `question` and `unfinished_line` always end, never panic and
+  never allocate, whatever the console prints. That leaves out your handler.
 - `send` takes a command just when the session is ready and the command is valid. A refusal changes
   nothing, and after a command is sent the session isn't ready.
 
@@ -173,7 +238,9 @@ so they cover any number of notices at any bytes.
 - That a prompt which a notice follows does end a reply, and is learned.
 - Whole conversations, which are generated and compared with the simulator's own record, on both
   kinds of console. That covers every echo, reply, notice and prompt, the number of pages,
-  commands that scroll sideways, notices of several lines and long sequence numbers.
+  commands that scroll sideways, notices of several lines, long sequence numbers and questions.
+- That a script which answers nothing gets the same replies as from a dialect without questions.
+- Notices at any byte of an answer's echo, and what's kept after one key.
 - Whose a digit is, where a sequence number joins an echo.
 - That an open console gets one space for each page, whatever the page holds.
 - That a damaged echo is reported as missed. NOTES.md has the cases where it isn't.
