@@ -61,7 +61,8 @@ ready at sw1#
 2. Call `pause` when nothing has arrived for a moment, such as 50 ms. **A prompt is noticed there,**
    since only silence tells `sw1#` from the start of `sw1#show clock` in a saved log. A pause
    anywhere else does no harm, but one that falls just after such a `#` ends the reply early.
-   The first prompt is learned the same way, so wait a little longer during the banner.
+   The first prompt is learned the same way, so wait a little longer during the banner. Questions
+   are noticed at a pause too, so answer only the ones that you expect.
 3. When `is_ready()`, `send` the next command.
 4. When you get a `question`, `answer` it. If the console stays quiet with no question and isn't
    ready, `unfinished_line()` may have one that the dialect doesn't know. To give up on a command,
@@ -217,8 +218,8 @@ so they cover any number of notices at any bytes.
   reply when it's redrawn after a whole echo.
 
 **Questions.** Which lines are questions, and that each one is told, is only tested.
-- A line or a paging prompt never tells of a question, or makes one wait. A pause tells of one at
-  most, of none while one is waiting, and makes none wait without telling you.
+- A line or a paging prompt never tells of a question. A pause tells of one at most, and of none
+  while one is waiting. No question waits that you weren't told of.
 - `answer` succeeds just when a question is waiting and the text fits it. It then gives the keys
   that are described above, and no question is waiting any more. A refusal changes nothing.
 - The session isn't ready while a question is waiting, or just after its answer.

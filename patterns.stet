@@ -172,7 +172,7 @@ fn telltales_of(bytes: [u8?]) -> Telltales {
 // Returns an ASCII byte that every match has. Punctuation and capitals come first, as they're rare.
 fn telltale(items: [Item]) -> u8? {
   for byte in u8('!')..0x7f {
-    if items.any(item => item.bytes == single_byte(byte).bytes) { return byte }
+    if items.any(item => item.bytes[byte] and item.bytes == single_byte(byte).bytes) { return byte }
   }
 
   none

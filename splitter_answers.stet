@@ -7,6 +7,14 @@ pub fn Splitter.start_answer<E>(edit self, text: [u8], line_size: Size, emit: fn
     fails E {
   require text.size <= echo.max_size
 
+  // `read_answered_line` in proved_events.stet goes on from here.
+  claim if succeeds {
+    @is_answered
+      and @stage is :absent
+      and @answer.may_be_redrawn()
+      and identical(@asked, old @asked)
+  }
+
   @stage = :absent
 
   // Only a command that quotes notices still has any held.

@@ -1716,7 +1716,7 @@ test "an open notice inside an answer's echo isn't taken for a quoted one" {
     == ["notice {link}", "reply {hog}", "ready sw1#"]
 }
 
-test "any output around answers gives the same events in chunks of any size, and one question each" (
+test "in any output, in chunks of any size, each answer needs a question of its own" (
   turns: List<(List<Bit>, Bool)>,
 ) {
   var session = running(each(true, false), [], each(SendOptions {}, quoting)), unanswered = 0
