@@ -151,6 +151,12 @@ pub fn read_open_notice_and_part(
     state.echo.most == part.to
   }
 
+  // The prover doesn't look this deep by itself.
+  proof {
+    unfold read_line
+    unfold Splitter.take_segment
+  }
+
   read_line(edit state, segment, setup)
 }
 

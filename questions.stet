@@ -128,10 +128,13 @@ pub fn Held.mark_given(edit self) { @given = @size }
 
 // Returns false if there's no room for the line.
 pub fn Held.add(edit self, line: [u8]) -> Bool {
+  claim if result { @has(line) }
+
   if @redraws > 0 or line.size >= held_capacity - @size { return false }
   @buffer[@size..@size + line.size].copy_from(line)
   @buffer[@size + line.size] = '\n'
   @size += line.size + 1
+  prove appears_at(@buffer[..@size], line, old @size)
   true
 }
 
