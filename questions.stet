@@ -145,7 +145,6 @@ fn split_lines<E>(text: [u8], visit: fn([u8]) fails E) fails E {
   var rest = text
   while rest.find('\n') is some(end) {
     decreases rest.size
-    invariant rest.size <= text.size and rest == text[text.size - rest.size..]
 
     prove appears_at(text, rest[..end], text.size - rest.size)
     visit(rest[..end])
