@@ -211,7 +211,7 @@ fn Splitter.take_after_question<E>(
     @asked.start = max(segment.text.size - kept.text.size, 0)
 
     // A quoted notice may be a new one, whose further lines are open too.
-    if segment.has_open_notice and kept.notice is none { @latest = :notice }
+    if segment.has_open_notice and kept.notice is none and @expects_quotes() { @latest = :notice }
   }
 
   if pager_size > 0 { @take_pager(emit) }

@@ -1283,7 +1283,8 @@ test "a question that's waiting outlasts any number of notices on its line, of a
 }
 
 test "lines that look like a question and a notice stay in the reply, however many there are" {
-  lines = ["sshd[1]: {hog}".pad_end(each(0, 512, 600), '.'), traceback].repeat(each(1, 2, 50))
+  lines =
+    ["sshd[1]: {hog}".pad_end(each(0, 512, 600), '.'), process, traceback].repeat(each(1, 2, 50))
   expect copy_events(each(true, false), ["{lines.join("\r\n")}\r\nsw1#"])
     == lines.map(line => "reply {line}") + ["ready sw1#"]
 }
