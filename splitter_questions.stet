@@ -6,8 +6,6 @@
 
 part of splitter
 
-import hint
-
 type Stage =
   | absent
   | suspected  // A line that looks like a question has ended, and only notices have come since.
@@ -141,7 +139,6 @@ fn Splitter.take_text_or_question<E>(
   claim @keeps_command(old self) and @holds_no_more(old self)
   claim identical(@held_prompt, old @held_prompt)
 
-  hint.no_inline()
   if piece.ends_line
       and @can_ask()
       and not notices.matches(piece.text)
@@ -179,7 +176,6 @@ fn Splitter.take_after_question<E>(
   claim if succeeds and result { @held_prompt is none }
   claim if succeeds and not result { identical(@held_prompt, old @held_prompt) }
 
-  hint.no_inline()
   if not @can_ask() or @held_prompt is not none { return false }
   verdict = @judge(segment, pager_size, notices, closes_notices)
   if verdict.ends_question { @release_question(emit) }
@@ -296,7 +292,6 @@ fn Splitter.hold(edit self, piece: Piece, has_notice: Bool) -> Bool {
 fn Splitter.give_held_notices<E>(edit self, emit: fn(Event) fails E) fails E {
   claim identical(self, Splitter { ..old self, held: @held })
 
-  hint.no_inline()
   @held.each_new_notice(@asked, text => emit(:notice(Piece { text, ends_line: true })))
   @held.mark_given()
 }
@@ -306,7 +301,6 @@ fn Splitter.release_question<E>(edit self, emit: fn(Event) fails E) fails E {
   claim @keeps_command(old self) and not @is_near_question()
   claim identical(@held_prompt, old @held_prompt) and @holds_blank == old @holds_blank
 
-  hint.no_inline()
   @stage = :absent
   @is_answered = false
   if @held.is_empty() { return }
