@@ -1,16 +1,7 @@
 # Notes
 
 ## Open questions
-1. **Is it a new question if my whole answer was echoed, and then a notice and the bare question
-   came?** It's taken as new, since more than notices came, and a redraw would show the echo. That's
-   what a wrong password and its `LOGIN_FAILED` notice look like. But a console that pauses just
-   there in a redraw would get my answer twice.
-2. **Whose is a byte that could be my one key, or the next of an open notice that I answered in?**
-   It's taken as the key, so `y[OK]` gives the reply `[OK]`, unless the line ends with the key too.
-   If the console had paused inside the notice, just before a `y`, that bends rule 7.
-3. **Should a notice on the line of a question that I don't answer come twice?** It does. It's given
-   as a notice when I'm told of the question, and then the whole line is in my reply, as it was
-   before there were questions.
+None.
 
 ## Rules that must always hold
 1. Prompt-like text in the middle of a line never ends my reply.
@@ -22,7 +13,8 @@
    configuration mode.
 5. What I get doesn't depend on how the output was cut into chunks.
 6. A session takes the same memory whatever its console prints, and no output can crash it.
-7. A pause inside a notice loses none of it, and puts none of it in my reply.
+7. A pause inside a notice loses none of it, and puts none of it in my reply, apart from the limit
+   that README.md gives for one key in an open notice.
 8. No line of a notice that the dialect knows is in my reply, unless my command quotes notices.
 9. A notice of several lines never costs me my command, a line of my reply or a spare key, and never
    makes the session ready early.
@@ -96,6 +88,8 @@
   pattern takes one key.
 - A question is still waiting after a bare line break, or the first bytes of a notice or a redraw.
   It's redrawn only straight after a notice, so after a blank line it's a new one.
+- A notice on the line of a question that I don't answer comes twice: as a notice when I'm told of
+  the question, and then with the whole line in my reply.
 - A finished line that looks like a question is held back until a later line shows what it is. Any
   notice after it comes first. A notice on its line is also given as one if another notice follows.
 - If my command quotes notices, those around a question stay in its reply, and come once I answer.

@@ -119,10 +119,17 @@ There are these limits:
   So is one that starts as a notice does, with a timestamp for example.
 - **If only notices have come since your answer, the same question is taken as a redraw,** so that a
   password is never typed twice. If it was really asked again, the session stays unready.
+- **After your answer's whole echo, a notice and then the bare question make a new question,** since
+  that's what a wrong password looks like. So a console that pauses just there in a redraw would get
+  your answer twice.
 - **A notice in an answer's echo has the limits of one in a command's, so it may hold bytes of your
   answer.** It gets those that it could start with, such as a `.`, `*` or digits just before a
   timestamp. An open one's last letters go to the answer if they could be its next ones, and then a
   later notice gains them. A damaged echo on an open notice's line stays in that notice.
+- **If you give one key during an open notice, and the next byte equals it, that's taken as its
+  echo,** unless the line ends with the key too. So `y[OK]` gives the reply `[OK]`. But if the
+  console had paused inside the notice, just before a `y`, the notice loses that byte, and the rest
+  of it is in your reply.
 - If an open notice starts between your one key and its echo, and text follows that echo, the whole
   line is the notice.
 - **Past the question's own line, an echo is hidden only if it's the answer itself or stars.** So

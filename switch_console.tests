@@ -1658,6 +1658,12 @@ test "one key's echo is taken off an open notice, and what follows it is in the 
   expect whole_lines(log.filter(entry => entry.starts_with("notice"))) == ["notice {notice}"]
 }
 
+test "a byte that could be one key's echo or an open notice's next is taken for the echo" {
+  steps = says(["[confirm]\r\n{link} b"]) + [Step.answers("y")] + says(["y ops\r\nsw1#"])
+  expect events_from(running(false, []), steps)[1..]
+    == ["keys 'y'", "notice {link} b", "reply  ops", "ready sw1#"]
+}
+
 test "a question may be answered at any byte of a notice, which loses none of it" {
   closes_notices = each(true, false)
   (question, answer, keys) = each(("[confirm]", "y", "y"), ("Password:", "y#", "y#\r"))
