@@ -1,7 +1,12 @@
 # Notes
 
 ## Open questions
-None.
+1. **Should a stop give `q` for a paging prompt that has had its space already?** It doesn't, since
+   rule 2 outranks "as soon as the console is at a paging prompt". That space brings the next page,
+   whose paging prompt gets the `q`. If there were none, a second key would be typed at the prompt.
+2. **Should a stopped reply get `q` where any other would get a spare space?** It does, since those
+   places look just like a console that went on all the same. But a spare `q` is typed at the
+   prompt, where a space did no harm. README.md gives that as a limit.
 
 ## Rules that must always hold
 1. Prompt-like text in the middle of a line never ends my reply.
@@ -23,6 +28,8 @@ None.
 11. My answer's echo never reaches me as reply, notice or other text, apart from the limits that
     README.md gives.
 12. Text that only looks like a question, and that I don't answer, costs me nothing of my reply.
+13. Once I've stopped a reply, no space is given for it. So a dialect's stop key can't be a space.
+14. A stop applies to one command only.
 
 ## Other rules
 - Consoles are in the style of Cisco IOS. A notice inside a prompt or a paging prompt isn't handled.
@@ -57,10 +64,12 @@ None.
 - If a notice comes as the echo ends, a line with the prompt and the command, or with a scrolled
   part of it, is a redraw and is left out of the reply. On a console that leaves its notices open,
   it has to be drawn after backspaces or another erasure, which isn't that of a paging prompt.
-- A paging prompt at the start of a line is answered with a space, without a pause. Elsewhere it
-  counts only at the end of an open notice's line, at a pause, an erasure or a line break, and it's
-  left out of the notice. So a notice in a reply that itself stops at `--More--` loses those words,
-  and gets a spare space. A pause before the paging prompt's last space leaves that on the line.
+- A paging prompt at the start of a line is answered without a pause. Elsewhere it counts only at
+  the end of an open notice's line, at a pause, an erasure or a line break, and it's left out of the
+  notice. So a notice in a reply that itself stops at `--More--` loses those words, and gets a spare
+  space. A pause before the paging prompt's last space leaves that on the line.
+- A stop ends at `ready`, so a paging prompt between that and my next command gets a space. A space
+  that I give as an answer is my own, and is typed in a stopped reply too.
 - The rest of a paging prompt's line is kept, since it may be the reply's next line.
 - Outside an echo, a notice counts only at the start of a line, or after a prompt, a paging prompt
   or a question.
