@@ -38,6 +38,8 @@ pub type Splitter {
   // Some text that wasn't the echo has come in its place.
   has_strayed: Bool = false,
   cut: Cut = :absent,
+  // The running command's reply has been stopped, so a paging prompt gets this in place of a space.
+  pub readonly stop_key: u8? = none,
   // The latest paging prompt was answered, and nothing shows yet that the switch has read the key.
   is_page_answered: Bool = false,
   // What has happened since that paging prompt was last drawn.
@@ -66,6 +68,8 @@ pub fn Splitter.new() -> Splitter { Splitter {} }
 
 pub fn Splitter.is_idle(self) -> Bool { @phase is :idle }
 
+pub fn Splitter.is_running(self) -> Bool { @phase is not :starting | :idle }
+
 pub fn Splitter.is_after_notice(self) -> Bool { @latest is :notice }
 
 // A console doesn't page as it echoes, so what looks like a paging prompt then is in the command.
@@ -86,6 +90,8 @@ pub fn Splitter.start(edit self, command: [u8], options: SendOptions) {
   @stage = :absent
   @is_answered = false
 }
+
+pub fn Splitter.stop(edit self, key: u8) { @stop_key = key }
 
 pub fn Splitter.take_segment<E>(
   edit self,
@@ -148,7 +154,7 @@ pub fn Splitter.take_pager<E>(edit self, emit: fn(Event) fails E) fails E {
   @page_has_notice = false
   if @is_page_answered { return }
   @is_page_answered = true
-  emit(:keys(" "))
+  emit(:keys([@stop_key else ' ']))
 }
 
 // A console that leaves its notices open redraws nothing, so it erases a paging prompt only when it
@@ -185,7 +191,7 @@ pub fn Splitter.pause_in_notice<E>(
   emit: fn(Event) fails E,
 ) -> Bool fails E {
   pager_size = @joined_pager_size(segment.text, pagers)
-  if pager_size == 0 and @phase is not :starting | :idle and @held_prompt is none { return false }
+  if pager_size == 0 and @is_running() and @held_prompt is none { return false }
   if pager_size == 0 and @is_answered { return false }
   spec line = @line_of(segment)
   if not @follows_question()
@@ -215,6 +221,7 @@ fn Splitter.reach_prompt<E>(edit self, prompt: Prompt, emit: fn(Event) fails E) 
   @is_answered = false
   @is_page_answered = false
   @options = SendOptions {}
+  @stop_key = none
   if not was_idle { emit(:ready(prompt.text())) }
 }
 

@@ -24,7 +24,7 @@ pub const max_answer_size = echo.max_size
 pub type Event =
   // The console is at this prompt. Any reply is complete, and the next command can be sent.
   | ready([u8])
-  // Write these keystrokes to the console: a command, an answer, or a space for a paging prompt.
+  // Write these keystrokes to the console: a command, an answer, or the key for a paging prompt.
   | keys([u8])
   // The console has echoed this command, so its reply comes next.
   | echo([u8])
@@ -74,6 +74,12 @@ AnswerError is Shown {
       :control_byte => "an answer can't have a line break, a tab or another control byte"
     }
   }
+}
+
+pub type StopError = no_command
+
+StopError is Shown {
+  fn text(self) -> Text { "no command is running" }
 }
 
 // The state of one console.
@@ -253,6 +259,13 @@ pub fn Session.answer<E>(edit self, text: [u8], handle: fn(Event) fails E) fails
   if question.takes_one_key and text.size > 1 { fail AnswerError.not_one_key }
   if text.size > max_answer_size { fail AnswerError.too_long }
   @splitter.start_answer(text, @reader.unfinished().size, handle)
+}
+
+// Stops the running command's reply: until `ready`, each new paging prompt gets `q` in place of a
+// space. One that has had its space gets no second key, so this gives none.
+pub fn Session.stop(edit self) fails StopError {
+  if not @splitter.is_running() { fail StopError.no_command }
+  @splitter.stop('q')
 }
 
 // Says whether a command can be sent.

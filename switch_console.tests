@@ -1,4 +1,10 @@
-type Step = prints(Text) | pauses | sends(Text) | sends_with(Text, SendOptions) | answers(Text)
+type Step =
+  | prints(Text)
+  | pauses
+  | sends(Text)
+  | sends_with(Text, SendOptions)
+  | answers(Text)
+  | stops
 
 fn describe(event: Event) -> Text {
   match event {
@@ -32,6 +38,7 @@ fn play(edit session: Session, steps: [Step], chunk_size: Int) -> List<Text> {
       :sends(command) => session.send(command, _ => {})
       :sends_with(command, options) => session.send(command, _ => {}, options)
       :answers(text) => session.answer(text, event => log.push(describe(event)))
+      :stops => session.stop()
     }
   }
 
@@ -1742,6 +1749,141 @@ test "in any output, in chunks of any size, each answer needs a question of its 
         and answers(edit session, "x").count(entry => entry.starts_with("keys")) == 1
       expect answers(edit session, "x") fails :no_question
       unanswered = 0
+    }
+  }
+}
+
+// The rest is about stopping a reply.
+
+const first_page = "show vlan\r\n10 storage\r\n{more}"
+
+fn sent_vlan(take session: Session) -> Session {
+  session.send("show vlan", _ => {})
+  session
+}
+
+test "a stopped reply's next paging prompt gets q, and its lines still come" {
+  var session = sent_vlan(ready_session())
+  expect hears(edit session, first_page) == ["echo show vlan", "reply 10 storage", "keys ' '"]
+  expect hears(edit session, "{erase}20 backup\r\n") == ["reply 20 backup"]
+  session.stop()
+  expect hears(edit session, "") == []
+  expect hears(edit session, "30 lab\r\n{more}") == ["reply 30 lab", "keys 'q'"]
+  expect hears(edit session, "{erase}sw1#") == ["ready sw1#"]
+}
+
+test "a reply may be stopped twice before its echo, and the next one isn't stopped" {
+  var session = sent_vlan(ready_session())
+  session.stop()
+  session.stop()
+  expect hears(edit session, first_page) == ["echo show vlan", "reply 10 storage", "keys 'q'"]
+  expect hears(edit session, "{erase}sw1#") == ["ready sw1#"]
+  session = sent_vlan(session)
+  expect hears(edit session, first_page) == ["echo show vlan", "reply 10 storage", "keys ' '"]
+}
+
+test "a stopped reply with no paging prompt runs to its end" {
+  steps =
+    says(["show vlan\r\n10 storage\r\n"]) + [Step.stops] + says(["{link}\r\n20 backup\r\nsw1#"])
+  expect events_from(sent_vlan(ready_session()), steps)
+    == ["echo show vlan", "reply 10 storage", "notice {link}", "reply 20 backup", "ready sw1#"]
+}
+
+test "a stop is refused while no command is running, says why, and changes nothing" {
+  var session = new_session()
+  expect session.stop() fails :no_command
+  expect hears(edit session, "sw1#") == ["ready sw1#"]
+  expect session.stop() fails :no_command
+  session = sent_vlan(session)
+  expect hears(edit session, first_page) == ["echo show vlan", "reply 10 storage", "keys ' '"]
+  expect "{StopError.no_command}" == "no command is running"
+}
+
+test "a login can't be stopped" {
+  var session = new_session()
+  expect hears(edit session, "Username: ") == ["question Username:"]
+  expect session.stop() fails :no_command
+  _ = answers(edit session, "ops")
+  expect session.stop() fails :no_command
+  expect hears(edit session, "ops\r\nWelcome\r\n{more}") == ["other Welcome", "keys ' '"]
+}
+
+test "a stop leaves a question waiting, and lasts through it" {
+  var session = ready_session()
+  session.send("show tech", _ => {})
+  expect hears(edit session, "show tech\r\nContinue? [confirm]")
+    == ["echo show tech", "key question Continue? [confirm]"]
+  session.stop()
+  expect hears(edit session, "") == []
+  expect session.question().map(describe_question) == "key question Continue? [confirm]"
+  expect answers(edit session, "y") == ["keys 'y'"]
+  expect hears(edit session, "y\r\nuptime 3 days\r\n{more}") == ["reply uptime 3 days", "keys 'q'"]
+  expect hears(edit session, "{erase}sw1#") == ["ready sw1#"]
+}
+
+test "a paging prompt that's joined onto an open notice gets q, if the stop came before the pause" {
+  page = Step.prints("show vlan\r\n10 storage\r\n{link}{more}")
+  var session = sent_vlan(open_session())
+  steps: List<Step> = if each(true, false) { [:stops, page] } else { [page, :stops] }
+  expect events_from(session, steps + [:pauses])
+    == ["echo show vlan", "reply 10 storage", "notice {link}…", "keys 'q'"]
+  _ = play(edit session, steps + [:pauses], 3)
+  expect hears(edit session, "{erase}sw1#") == ["notice ", "ready sw1#"]
+}
+
+test "a stop gives no second key for a paging prompt, even when that's redrawn" {
+  var session = sent_vlan(ready_session())
+  if each(true, false) { session.stop() }
+  _ = hears(edit session, first_page)
+  session.stop()
+  expect hears(edit session, "") == []
+  expect hears(edit session, "{each("", erase[..])}\r\n{link}\r\n{more}") == ["notice {link}"]
+  expect hears(edit session, "{erase}20 backup\r\n{more}") == ["reply 20 backup", "keys 'q'"]
+}
+
+test "a stop ends with its command, however that ends" {
+  closes_notices = each(true, false)
+  var session = sent_vlan(session_that(closes_notices))
+  session.stop()
+  echoed = each("show vlan", "shzw vlan")
+
+  // A console that closes its notices has to redraw the prompt for a missed echo to be reported.
+  needs_redraw = closes_notices and echoed != "show vlan"
+  notice = each("", "\r\n{link}\r\n{if needs_redraw { "sw1#" } else { "" }}")
+  log = hears(edit session, "{echoed}\r\n10 storage\r\n{more}{erase}sw1#{notice}")
+  expect log.filter(entry => entry.starts_with("keys")) == ["keys 'q'"] and session.is_ready()
+  expect session.stop() fails :no_command
+  expect events_from(session, says(["\r\nx\r\n{more}"])).last() == "keys ' '"
+  expect events_from(sent_vlan(session), says([first_page])).last() == "keys ' '"
+}
+
+test "in any output, a stop changes nothing but each space from then until ready" (
+  turns: List<(List<Bit>, Bool)>,
+) {
+  var plain = running(each(true, false), [], each(SendOptions {}, quoting))
+  var session = copy plain, is_stopped = false
+  for (bits, stops) in turns {
+    if plain.is_ready() {
+      expect session.stop() fails :no_command
+      _ = play(edit plain, [:sends("copy"), :prints("copy\r\n")], 3)
+      _ = play(edit session, [:sends("copy"), :prints("copy\r\n")], 3)
+    }
+
+    if stops {
+      session.stop()
+      is_stopped = true
+    }
+
+    steps = says([bits.map(bit => bit.text).join("")])
+    var due = play(edit plain, steps, 10_000)
+    for edit entry in due {
+      if entry.starts_with("ready") { is_stopped = false }
+      if is_stopped and entry == "keys ' '" { entry = "keys 'q'" }
+    }
+
+    expect play(edit session, steps, 3) == due
+    if plain.question() is not none and bits.size % 2 == 0 {
+      expect answers(edit session, " ") == answers(edit plain, " ")
     }
   }
 }
