@@ -44,12 +44,18 @@ pub const standard_questions: List<Text> = [
 // These take one key.
 pub const standard_key_questions: List<Text> = [`\[confirm\]`, `.+\[confirm\]`]
 
+// The byte that stops a reply at a paging prompt. A space would ask for the next page.
+pub type StopKey = u8 where it != ' '
+
+pub const standard_stop_key: StopKey = 'q'
+
 // Make one, and give it to all of your sessions, which then share its tables.
 pub type Dialect {
   pagers: Frozen<Patterns>,
   notices: Frozen<Patterns>,
   further_lines: Frozen<Patterns>,
   questions: Frozen<Questions>,
+  stop_key: StopKey,
 }
 
 // Each pattern is matched at the start of a line. The top of patterns.stet has their syntax.
@@ -59,12 +65,14 @@ pub fn Dialect.new(
   further_lines: [Text] = standard_further_lines,
   questions: [Text] = standard_questions,
   key_questions: [Text] = standard_key_questions,
+  stop_key: StopKey = standard_stop_key,
 ) -> Dialect fails BadPattern {
   Dialect {
     pagers: Frozen.of(compile(pagers)),
     notices: Frozen.of(compile(notices)),
     further_lines: Frozen.of(compile(further_lines)),
     questions: Frozen.of(Questions(compile(questions), compile(key_questions))),
+    stop_key,
   }
 }
 

@@ -8,7 +8,7 @@ import ./lines { Segment }
 import ./patterns { Patterns }
 import ./prompts { Prompt }
 import ./questions { Asked, Held, Questions }
-import ./switch_console { Event, Piece, Question, SendOptions }
+import ./switch_console { Event, Piece, Question, SendOptions, StopKey }
 
 type Phase =
   | starting  // There has been no prompt yet.
@@ -39,7 +39,7 @@ pub type Splitter {
   has_strayed: Bool = false,
   cut: Cut = :absent,
   // The running command's reply has been stopped, so a paging prompt gets this in place of a space.
-  pub readonly stop_key: u8? = none,
+  pub readonly stop_key: StopKey? = none,
   // The latest paging prompt was answered, and nothing shows yet that the switch has read the key.
   is_page_answered: Bool = false,
   // What has happened since that paging prompt was last drawn.
@@ -91,7 +91,7 @@ pub fn Splitter.start(edit self, command: [u8], options: SendOptions) {
   @is_answered = false
 }
 
-pub fn Splitter.stop(edit self, key: u8) { @stop_key = key }
+pub fn Splitter.stop(edit self, key: StopKey) { @stop_key = key }
 
 pub fn Splitter.take_segment<E>(
   edit self,

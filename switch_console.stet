@@ -261,11 +261,11 @@ pub fn Session.answer<E>(edit self, text: [u8], handle: fn(Event) fails E) fails
   @splitter.start_answer(text, @reader.unfinished().size, handle)
 }
 
-// Stops the running command's reply: until `ready`, each new paging prompt gets `q` in place of a
-// space. One that has had its space gets no second key, so this gives none.
+// Stops the running command's reply: until `ready`, each new paging prompt gets the dialect's stop
+// key in place of a space. One that has had its space gets no second key, so this gives none.
 pub fn Session.stop(edit self) fails StopError {
   if not @splitter.is_running() { fail StopError.no_command }
-  @splitter.stop('q')
+  @splitter.stop(@dialect.stop_key)
 }
 
 // Says whether a command can be sent.

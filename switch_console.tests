@@ -1831,6 +1831,27 @@ test "a paging prompt that's joined onto an open notice gets q, if the stop came
   expect hears(edit session, "{erase}sw1#") == ["notice ", "ready sw1#"]
 }
 
+test "a dialect can have another stop key, which each page gets if the console goes on" {
+  var session = Session(Dialect(stop_key: 3), closes_notices: each(true, false))
+  _ = hears(edit session, "sw1#")
+  session = sent_vlan(session)
+  session.stop()
+  expect hears(edit session, first_page) == ["echo show vlan", "reply 10 storage", "keys '\u{3}'"]
+  expect hears(edit session, "{erase}20 backup\r\n{more}") == ["reply 20 backup", "keys '\u{3}'"]
+  expect hears(edit session, "{erase}sw1#") == ["ready sw1#"]
+}
+
+test "any byte but a space can be the stop key" {
+  byte = u8(each(0..256))
+  expect (StopKey.of(byte) is none) == (byte == ' ')
+  stop_key = StopKey.of(byte) else return
+  var session = Session(Dialect(notices: [], questions: [], key_questions: [], stop_key: stop_key))
+  _ = play(edit session, says(["sw1#"]) + [Step.sends("show vlan"), :stops], 100)
+  var typed = List<u8>()
+  session.feed(first_page, event => if event is :keys(keys) { typed.extend(keys) })
+  expect typed == [byte]
+}
+
 test "a stop gives no second key for a paging prompt, even when that's redrawn" {
   var session = sent_vlan(ready_session())
   if each(true, false) { session.stop() }
