@@ -70,6 +70,7 @@ pub type Switch {
   hidden: Size = 0,
   // How many lines of the reply have been printed.
   printed: Size = 0,
+  // The latest reply, without any lines that `q` cut off.
   pub readonly reply: List<Text> = [],
   // Each line of each notice.
   pub readonly notices: List<Text> = [],
@@ -109,6 +110,7 @@ pub fn Switch.write(edit self, keys: [u8]) {
       @take_answer_key(question, key)
     } else if @printed < @reply.size {
       @erase_pager()
+      if key == 'q' { @reply.truncate(@printed) }
       @print_page()
     } else if key == '\r' {
       @print_line("")

@@ -14,6 +14,7 @@ data Inbox {
   prompts: List<Text> = [],
   questions: List<Text> = [],
   pages_answered: Int = 0,
+  pages_refused: Int = 0,
 }
 
 fn Inbox.add(edit self, event: Event) {
@@ -21,6 +22,7 @@ fn Inbox.add(edit self, event: Event) {
     :keys(keys) => {
       @keys.extend(keys)
       if keys == " " { @pages_answered += 1 }
+      if keys == "q" { @pages_refused += 1 }
     }
     :echo(command) => @echoes.push(command.utf8_lossy())
     :echo_missed => @echoes.push("(missed)")
@@ -34,19 +36,29 @@ fn Inbox.add(edit self, event: Event) {
 
 fn joined(lines: [Text]) -> List<u8> { lines.map(line => line + "\n").join("").into_bytes() }
 
-// Passes bytes both ways, in chunks of random sizes, until the switch is quiet.
-fn exchange(edit switch: Switch, edit session: Session, edit inbox: Inbox, edit rng: random.Rng) {
-  loop {
-    switch.write(replace(edit inbox.keys, []))
-    output = switch.read()
-    if output.is_empty() { break }
-    for chunk in output.chunks([1, 2, 5, 64, 4096][rng.below(5)]) {
-      session.feed(chunk, event => inbox.add(event))
-    }
-
-    // A pause may come before a key has reached the switch, too.
-    session.pause(event => inbox.add(event))
+// Gives the switch its keys, and reads what it prints in chunks of a random size. Returns false if
+// it's quiet.
+fn take_turn(
+  edit switch: Switch,
+  edit session: Session,
+  edit inbox: Inbox,
+  edit rng: random.Rng,
+) -> Bool {
+  switch.write(replace(edit inbox.keys, []))
+  output = switch.read()
+  if output.is_empty() { return false }
+  for chunk in output.chunks([1, 2, 5, 64, 4096][rng.below(5)]) {
+    session.feed(chunk, event => inbox.add(event))
   }
+
+  // A pause may come before a key has reached the switch, too.
+  session.pause(event => inbox.add(event))
+  true
+}
+
+// Passes bytes both ways until the switch is quiet.
+fn exchange(edit switch: Switch, edit session: Session, edit inbox: Inbox, edit rng: random.Rng) {
+  while take_turn(edit switch, edit session, edit inbox, edit rng) {}
 }
 
 table Command      | text: Str {
@@ -373,4 +385,84 @@ test "every question works with every habit, in a storm of notices" {
     Task.all.filter(task => closes_notices or task is not :mistype),
     each(0..2),
   )
+}
+
+// The rest is about conversations whose replies are stopped.
+
+// Returns all of a command's reply, from a switch that doesn't page it.
+fn whole_reply(command: Command) -> List<Text> {
+  var switch = Switch(Habits { page_lines: 1000 }, 0)
+  switch.write("{command.text}\r")
+  copy switch.reply
+}
+
+// Each reply is stopped when this many of its pages have been read, unless it has ended by then.
+type PagesRead = Int where 0 <= it <= 4
+type Stops = List<PagesRead> where it.size <= 6
+
+fn converse_with_stops(habits: Habits, stops: [PagesRead], seed: Int) {
+  var switch = Switch(habits, seed), session = Session(Dialect.standard(), habits.closes_notices)
+  var inbox = Inbox {}, rng = random.stream(seed, 1)
+  exchange(edit switch, edit session, edit inbox, edit rng)
+  for pages_read in stops {
+    command = [Command.status, :configuration, :crash_report][rng.below(3)]
+    inbox = Inbox { notices: inbox.notices }
+    session.send(command.text, event => inbox.add(event))
+    for _ in 0..pages_read {
+      _ = take_turn(edit switch, edit session, edit inbox, edit rng)
+    }
+
+    if not session.is_ready() { session.stop() }
+    exchange(edit switch, edit session, edit inbox, edit rng)
+
+    // The last page that was read has had its space, so one more comes.
+    whole = whole_reply(command)
+    due = whole.first_items((pages_read + 1) * habits.page_lines)
+    expect inbox.reply.utf8_lossy() == joined(due).utf8_lossy() and switch.reply == due
+    expect inbox.pages_answered == due.size.ceil_div(habits.page_lines) - 1
+    expect inbox.pages_refused == Int(due.size < whole.size)
+    expect inbox.echoes == [command.text] and inbox.prompts == ["sw1#"] and inbox.other == ""
+  }
+
+  if inbox.notices.last() is some(last) and last != '\n' { inbox.notices.push('\n') }
+  expect inbox.notices.utf8_lossy() == joined(switch.notices).utf8_lossy()
+}
+
+test "a stopped reply ends with the next page, and the next command starts afresh" (
+  stops: Stops,
+  notice_break: NoticeBreak,
+  redraws: Bool,
+  erasure: Erasure,
+  has_tracebacks: Bool,
+  page_lines: PageLines,
+  seed: u32,
+) {
+  habits = Habits {
+    closes_notices: each(true, false),
+    link_state: unmistakable,
+    notice_break,
+    redraws,
+    erasure,
+    has_tracebacks,
+    page_lines,
+    notice_chance: [0.0, 0.02, 0.2, 0.5][seed % 4],
+  }
+
+  converse_with_stops(habits, stops, seed)
+}
+
+test "a stop works with every habit, in a storm of notices" {
+  (closes_notices, redraws) = each((true, true), (true, false), (false, false))
+  habits = Habits {
+    has_tracebacks: true,
+    link_state: unmistakable,
+    closes_notices,
+    redraws,
+    notice_break: each(NoticeBreak.all),
+    erasure: each(Erasure.all),
+    page_lines: each(1, 9),
+    notice_chance: 0.4,
+  }
+
+  converse_with_stops(habits, [0, 4, 1, 0, 2, 3], each(0..2))
 }
