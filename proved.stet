@@ -43,6 +43,9 @@ pub fn send_anything(edit session: Session, command: [u8], options: SendOptions)
   claim if not (old session).is_ready() { fails }
   claim if succeeds { not session.is_ready() } else { identical(session, old session) }
 
+  // The new command can be stopped, and no earlier stop applies to it.
+  claim if succeeds { session.is_running() and session.stop_key() is none }
+
   // A ready session takes any command that fits on a line.
   claim succeeds
     == ((old session).is_ready()
@@ -71,7 +74,36 @@ pub fn answer_anything(edit session: Session, text: [u8]) {
     not (old session).is_ready() and not session.is_ready()
   }
 
+  // A stop lasts through it.
+  claim session.is_running() == (old session).is_running()
+  claim session.stop_key() == (old session).stop_key()
+
   session.answer(text, _ => {})
+}
+
+pub fn stop_anywhere(edit session: Session) {
+  claim never panics
+  claim never allocates
+  claim terminates
+
+  // Only a running command can be stopped, and a refusal changes nothing.
+  claim succeeds == (old session).is_running()
+  claim if (old session).is_ready() { fails }
+  claim if fails { identical(session, old session) }
+
+  session.stop()
+}
+
+// Returns the session as the first stop left it.
+pub fn stop_twice(edit session: Session) -> Session {
+  // A second stop is allowed, and adds nothing.
+  claim succeeds == (old session).is_running()
+  claim if succeeds { identical(session, result) }
+
+  session.stop()
+  stopped = copy session
+  session.stop()
+  stopped
 }
 
 pub fn look_anywhere(session: Session) -> Bool {

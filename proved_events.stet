@@ -44,16 +44,21 @@ pub fn read_line(edit state: Splitter, segment: Segment, setup: Setup) -> Inbox 
 
   // A line gets a key only for a paging prompt that's joined onto an open notice.
   claim result.keys == ""
-    or (result.keys == " " and segment.has_open_notice and any start in 0..segment.text.size {
-      splitter.is_last_pager(segment.text, start, setup.pagers)
-    })
+    or (result.keys == (old state).page_key()
+      and segment.has_open_notice
+      and any start in 0..segment.text.size {
+        splitter.is_last_pager(segment.text, start, setup.pagers)
+      })
+
+  // That's never a space, once the reply has been stopped.
+  claim if old state.stop_key is not none { not result.keys.has(' ') }
 
   // In a reply, such a paging prompt is answered.
   claim if segment.has_open_notice
       and segment.ends_line
       and (old state).is_paging()
       and (old state).owes_key() {
-    result.keys == " " or every start in 0..segment.text.size - 1 {
+    result.keys == (old state).page_key() or every start in 0..segment.text.size - 1 {
       not splitter.is_last_pager(segment.text, start, setup.pagers)
     }
   }
@@ -93,7 +98,11 @@ pub fn read_line(edit state: Splitter, segment: Segment, setup: Setup) -> Inbox 
 // A pause gives `ready` only as the reply ends, and at most one key.
 pub fn pause(edit session: Session) -> Inbox {
   claim result.readies == Int(session.is_ready() and not (old session).is_ready())
-  claim result.keys == "" or (result.keys == " " and not session.closes_notices)
+  claim result.keys == ""
+    or (result.keys == (old session).page_key() and not session.closes_notices)
+
+  // None is a space, once the reply has been stopped.
+  claim if (old session).stop_key() is not none { not result.keys.has(' ') }
 
   // It tells of one question at most, and never of one that was waiting already.
   claim result.questions <= Int((old session).question() is none)
@@ -107,8 +116,9 @@ pub fn pause(edit session: Session) -> Inbox {
 }
 
 pub fn read_pager(edit state: Splitter) -> Inbox {
-  claim result.keys == "" or result.keys == " "
-  claim if (old state).owes_key() { result.keys == " " }
+  claim result.keys == "" or result.keys == (old state).page_key()
+  claim if (old state).owes_key() { result.keys == (old state).page_key() }
+  claim if old state.stop_key is not none { not result.keys.has(' ') }
   claim result.readies == 0 and result.notices == ""
   claim result.questions == 0 and (not state.has_told() or (old state).has_told())
 
@@ -131,7 +141,7 @@ pub fn page_twice(edit state: Splitter, segment: Segment, setup: Setup) -> (Inbo
   claim if not (old state).is_echoing()
       and result.0.keys == ""
       and result.0.reply.size + result.0.other.size > 0 {
-    result.1.keys == " "
+    result.1.keys == state.page_key()
   }
 
   claim result.2.keys == ""
@@ -160,7 +170,7 @@ pub fn page_around_notice(
 // answered. On any other console, an erasure alone doesn't make one.
 pub fn page_after_erasure(edit state: Splitter, closes_notices: Bool) -> (Inbox, Inbox) {
   claim if not (old state).is_echoing() {
-    result.1.keys == if closes_notices { "" } else { " " }
+    result.1.keys == if closes_notices { [] } else { (old state).page_key() }
   }
 
   first = read_pager(edit state)

@@ -63,6 +63,8 @@ pub type Splitter {
   // Every line so far, for claims. It takes no memory.
   pub readonly lines: ProofOnly<List<Line>> = proof_only([]),
 }
+  // A stop never outlasts its command.
+  claim @stop_key is none or @phase is not :starting | :idle
 
 pub fn Splitter.new() -> Splitter { Splitter {} }
 
@@ -91,7 +93,11 @@ pub fn Splitter.start(edit self, command: [u8], options: SendOptions) {
   @is_answered = false
 }
 
-pub fn Splitter.stop(edit self, key: StopKey) { @stop_key = key }
+pub fn Splitter.stop(edit self, key: StopKey) {
+  require @is_running()
+
+  @stop_key = key
+}
 
 pub fn Splitter.take_segment<E>(
   edit self,
@@ -103,6 +109,7 @@ pub fn Splitter.take_segment<E>(
   emit: fn(Event) fails E,
 ) fails E {
   claim if (old self).holds_only_latest() { @holds_only_latest() }
+  claim @keeps_stop(old self)
   claim if succeeds { identical(@lines, old @lines + (old self).line_of(segment)) }
   claim if succeeds and (old self).holds_only_latest() { @ends_only_at_notice(old self, notices) }
 
@@ -143,7 +150,7 @@ pub fn Splitter.take_segment<E>(
 pub fn Splitter.take_pager<E>(edit self, emit: fn(Event) fails E) fails E {
   claim if (old self).holds_only_latest() { @holds_only_latest() }
   claim @is_idle() == (old self).is_idle() and identical(@expected(), (old self).expected())
-  claim identical(@lines, old @lines)
+  claim identical(@lines, old @lines) and @keeps_stop(old self)
 
   @latest = :other
   if @is_mid_echo() { return }
@@ -235,6 +242,7 @@ fn Splitter.take_echo<E>(
 ) fails E {
   claim if succeeds { @holds_just(piece, old self) } else { @holds_no_more(old self) }
   claim if succeeds and (old self).is_echoing() { @ends_just_at(piece.text, old self, notices) }
+  claim if (old self).is_echoing() { @keeps_stop(old self) }
 
   if @held_prompt is not none and is_line_end(piece.text, piece) { return @hold_blank(emit) }
   @release(emit)
@@ -276,6 +284,8 @@ fn Splitter.take_echo<E>(
 }
 
 fn Splitter.finish_echo<E>(edit self, next: Phase, emit: fn(Event) fails E) fails E {
+  require next is :echoed | :interrupted
+
   @phase = next
   emit(:echo(@echo.command()))
 }
@@ -308,7 +318,7 @@ fn Splitter.take_open_notice<E>(
 ) fails E {
   require pager_size <= segment.text.size
 
-  claim @holds_no_more(old self) and identical(@lines, old @lines)
+  claim @holds_no_more(old self) and identical(@lines, old @lines) and @keeps_stop(old self)
   claim if succeeds and segment.starts_line { @held_prompt is none }
   claim if (old self).is_idle() {
     @is_idle()
@@ -391,6 +401,7 @@ inline fn Splitter.take_line<E>(
 ) fails E {
   claim if succeeds { @holds_just(piece, old self) } else { @holds_no_more(old self) }
   claim if succeeds { @ends_just_at(piece.text, old self, notices) }
+  claim @keeps_stop(old self)
 
   if is_line_end(piece.text, piece) {
     @hold_blank(emit)

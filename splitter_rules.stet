@@ -119,6 +119,8 @@ pub proof fn ends_in_steps(first: Splitter, second: Splitter, third: Splitter, n
       and third.ends_only_at_notice(second, notices) {
     third.ends_only_at_notice(first, notices)
   }
+
+  claim if second.keeps_stop(first) and third.keeps_stop(second) { third.keeps_stop(first) }
 }
 
 // A command is running, and nothing shows that it has ended.
@@ -143,6 +145,21 @@ pub spec fn is_last_pager(line: [u8], start: Int, pagers: Patterns) -> Bool {
 
 pub spec fn Splitter.owes_key(self) -> Bool { not @is_page_answered and not @is_echoing() }
 
+// What a new paging prompt is to get.
+pub spec fn Splitter.page_key(self) -> [u8] {
+  if @stop_key is some(key) { [key] } else { " " }
+}
+
+// Since `earlier`, no command has started, and nothing but `ready` has ended one or its stop.
+pub spec fn Splitter.keeps_stop(self, earlier: Splitter) -> Bool {
+  if earlier.is_idle() { return @is_idle() }
+  @is_idle() or (@is_running() == earlier.is_running() and @stop_key == earlier.stop_key)
+}
+
+pub spec fn Splitter.differs_only_in_stop(self, earlier: Splitter) -> Bool {
+  identical(self, Splitter { ..earlier, stop_key: @stop_key })
+}
+
 // A command has been sent, and nothing has come yet but parts of its echo, and notices.
 pub spec fn Splitter.follows_echo(self) -> Bool {
   @is_mid_echo() and @held_prompt is none and not @is_near_question()
@@ -164,6 +181,7 @@ pub spec fn Splitter.awaits_echo(self, command: [u8], earlier: Splitter) -> Bool
 spec fn Splitter.keeps_command(self, earlier: Splitter) -> Bool {
   @is_idle() == earlier.is_idle()
     and @is_echoing() == earlier.is_echoing()
+    and @keeps_stop(earlier)
     and identical(@expected(), earlier.expected())
     and identical(@lines, earlier.lines)
 }

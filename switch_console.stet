@@ -98,6 +98,8 @@ pub type Session {
   claim @splitter.holds_only_latest()
 
 pub fn Session.new(dialect: Dialect, closes_notices: Bool = true) -> Session {
+  claim not result.is_running()
+
   Session { dialect, closes_notices, reader: LineReader(), splitter: Splitter() }
 }
 
@@ -108,6 +110,9 @@ pub fn Session.feed<E>(edit self, chunk: [u8], handle: fn(Event) fails E) fails 
   claim if succeeds {
     @splitter.ends_only_at_notice(old @splitter, @dialect.notices.value)
   }
+
+  // A stop lasts until the reply ends.
+  claim if succeeds { @splitter.keeps_stop(old @splitter) }
 
   // Text in the middle of a line is never taken for the start of one.
   claim before Splitter.take_segment(_, segment) { segment.has_whole_line() }
@@ -137,6 +142,9 @@ inline fn Session.read<E>(edit self, chunk: [u8], closes_notices: Bool, handle: 
     invariant @splitter.holds_only_latest()
     invariant @splitter.ends_only_at_notice(first, notices)
 
+    // Until `ready`, each line and paging prompt is read with any stop that came before the chunk.
+    invariant @splitter.keeps_stop(first)
+
     spec before = @splitter
     match found {
       :segment(segment) => {
@@ -146,6 +154,7 @@ inline fn Session.read<E>(edit self, chunk: [u8], closes_notices: Bool, handle: 
       :erasure => @splitter.take_erasure(closes_notices)
     }
 
+    prove @splitter.keeps_stop(before)
     proof splitter.ends_in_steps(first, before, @splitter, notices)
     @splitter.is_after_notice()
   })
@@ -179,6 +188,9 @@ pub fn Session.pause<E>(edit self, handle: fn(Event) fails E) fails E {
       and @prompt() == line[..prompts.prompt_end(line)]
   }
 
+  // A stop lasts until the reply ends.
+  claim @splitter.keeps_stop(old @splitter)
+
   notices = @dialect.notices.value
   questions = @dialect.questions.value
   if not @closes_notices and @reader.is_in_notice() {
@@ -202,6 +214,13 @@ pub fn Session.pause<E>(edit self, handle: fn(Event) fails E) fails E {
 }
 
 pub spec fn Session.has_told(self) -> Bool { @splitter.has_told() }
+
+pub spec fn Session.is_running(self) -> Bool { @splitter.is_running() }
+
+// Returns none unless a reply has been stopped.
+pub spec fn Session.stop_key(self) -> StopKey? { @splitter.stop_key }
+
+pub spec fn Session.page_key(self) -> [u8] { @splitter.page_key() }
 
 spec fn Session.is_at_prompt(self) -> Bool {
   (@closes_notices or not @reader.is_in_notice())
@@ -264,6 +283,13 @@ pub fn Session.answer<E>(edit self, text: [u8], handle: fn(Event) fails E) fails
 // Stops the running command's reply: until `ready`, each new paging prompt gets the dialect's stop
 // key in place of a space. One that has had its space gets no second key, so this gives none.
 pub fn Session.stop(edit self) fails StopError {
+  // It changes nothing else, so a question goes on waiting, and no paging prompt is answered again.
+  claim if succeeds {
+    @stop_key() == @dialect.stop_key
+      and @splitter.differs_only_in_stop(old @splitter)
+      and identical(self, Session { ..old self, splitter: @splitter })
+  }
+
   if not @splitter.is_running() { fail StopError.no_command }
   @splitter.stop(@dialect.stop_key)
 }
