@@ -3,7 +3,7 @@
 Divides a network switch's console output into command echoes, replies, paging prompts and
 unsolicited notices, so that a script knows when to send its next command. It learns the prompt and
 follows it through configuration modes. It tells you of questions, such as a login's, and takes your
-answers. It does no I/O, and a session takes about 2.7 KB.
+answers. It can stop a long reply. It does no I/O, and a session takes about 2.7 KB.
 
 Add it to a project with `stet add PATH net/switch_console`.
 
@@ -94,8 +94,46 @@ shortest match wins, so `--More-- or (q)uit` needs its own dialect, without the 
 patterns.
 
 `net/switch_console/simulator` is a switch to try scripts on. It asks questions at an optional
-login, `enable`, `copy running-config flash:` and `write erase`. demo/main.stet drives it: build
-that with `stet build demo/main.stet -o tmp/demo`. No real switch has been tried.
+login, `enable`, `copy running-config flash:` and `write erase`, and ends a reply when its paging
+prompt gets `q`. demo/main.stet drives it: build that with `stet build demo/main.stet -o tmp/demo`.
+No real switch has been tried.
+
+## Stopping a reply
+Once you have what you want of a long reply, call `stop`. From then on each paging prompt gets `q`
+in place of a space, with no Enter. This goes on from the example above:
+
+```stet
+session.send("show tech-support", show)
+session.feed("show tech-support\r\nVersion 15.2\r\n --More-- ", show)  // This gets a space.
+session.stop()
+session.feed("\r          \ruptime 3 days\r\n --More-- ", show)  // This gets q.
+session.feed("\r          \rsw1#", show)
+session.pause(show)
+```
+```text
+write 18 byte(s) to the console
+echo: show tech-support
+reply: Version 15.2
+write 1 byte(s) to the console
+reply: uptime 3 days
+write 1 byte(s) to the console
+ready at sw1#
+```
+
+You can stop at any time from `send` until `ready`, and a second stop adds nothing. At any other
+time `stop` fails with `no_command`, and changes nothing. Lines, notices and questions still come,
+and the reply ends at the prompt, so keep reading until `ready`. If no paging prompt comes, the
+reply runs to its end. `Dialect(stop_key: 3)` gives Control-C in place of `q`. Any byte but a space
+will do.
+
+There are two limits:
+- **A paging prompt that has had its space gets no second key,** so one more page comes. A handler
+  can't call its own session, so have it note what it found, and stop when `feed` has returned.
+- **Wherever another reply would get a spare space, a stopped one gets a spare `q`.** That happens
+  if a real notice makes the console redraw its paging prompt while `quotes_notices` is set, and
+  NOTES.md has the other cases. The `q` is then typed at the prompt, so the session may stay unready
+  with `sw1#q` in `unfinished_line()`, or the next command may start with it. Erase it before you
+  press Enter.
 
 ## Questions
 A question is an unfinished line of at most 256 bytes at which the console pauses, before the first
@@ -188,7 +226,7 @@ in switch_console.stet and the proved*.stet files, and their terms are in the *_
   back, apart from paging prompts at its start.
 - Each line or pause gives `ready` once if it ends a reply, and otherwise not at all.
 
-**Paging prompts**
+**Paging prompts.** In a stopped reply, read the stop key for each space here.
 - A line's text never starts with a paging prompt, and reading a line or a paging prompt adds
   nothing to the reply but such text, or a part of it. Leaving out one that ends an open notice is
   only tested.
@@ -198,6 +236,13 @@ in switch_console.stet and the proved*.stet files, and their terms are in the *_
 - A line gets a key only if it's an open notice that ends with a paging prompt, and then one space.
 - The reader counts each paging prompt that it takes out. That it reports each of them, and so the
   number of keys for a whole reply, is only tested.
+
+**Stops.** This holds as long as your handler succeeds.
+- `stop` succeeds just from a `send` until the session is ready. A refusal changes nothing, and nor
+  does a second stop. A first one changes nothing but the key for paging prompts.
+- No output, pause or answer ends a stop before the session is ready. Until then, any key that a
+  line, a paging prompt or a pause gives is the dialect's stop key, and is never a space.
+- No stop is left once the session is ready, and each command starts without one.
 
 **Further lines, and a reply's first.** These are proved a line at a time. That the reader marks
 just the further lines and reports each erasure, and that nothing is held back then, is only tested.
@@ -236,8 +281,8 @@ so they cover any number of notices at any bytes.
   notices, redraws, later lines and `unfinished_line()` is only tested.
 
 **Safety**
-- `feed`, `pause`, `send`, `answer`, `question` and `unfinished_line` always end, never panic and
-  never allocate, whatever the console prints. That leaves out your handler.
+- `feed`, `pause`, `send`, `answer`, `stop`, `question` and `unfinished_line` always end, never
+  panic and never allocate, whatever the console prints. That leaves out your handler.
 - `send` takes a command just when the session is ready and the command is valid. A refusal changes
   nothing, and after a command is sent the session isn't ready.
 
@@ -246,7 +291,9 @@ so they cover any number of notices at any bytes.
 - That a prompt which a notice follows does end a reply, and is learned.
 - Whole conversations, which are generated and compared with the simulator's own record, on both
   kinds of console. That covers every echo, reply, notice and prompt, the number of pages,
-  commands that scroll sideways, notices of several lines, long sequence numbers and questions.
+  commands that scroll sideways, notices of several lines, long sequence numbers, questions and
+  stops.
+- That a stopped reply gives the same lines, notices and questions as any other would.
 - That a script which answers nothing gets the same replies as from a dialect without questions.
 - Notices at any byte of an answer's echo, and what's kept after one key.
 - Whose a digit is, where a sequence number joins an echo.

@@ -1862,6 +1862,14 @@ test "a stop gives no second key for a paging prompt, even when that's redrawn" 
   expect hears(edit session, "{erase}20 backup\r\n{more}") == ["reply 20 backup", "keys 'q'"]
 }
 
+test "a redraw after a quoted notice looks like another page, and gets a spare q" {
+  var session = running(true, [], quoting)
+  session.stop()
+  expect hears(edit session, "a\r\n{more}\r\n{link}\r\n{more}")
+    == ["reply a", "keys 'q'", "reply {link}", "keys 'q'"]
+  expect hears(edit session, "{erase}sw1#q") == [] and session.unfinished_line() == "sw1#q"
+}
+
 test "a stop ends with its command, however that ends" {
   closes_notices = each(true, false)
   var session = sent_vlan(session_that(closes_notices))
