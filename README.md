@@ -210,10 +210,13 @@ bench/main.stet has 10,000 sessions take turns on one core, in 28 MB. On a busy 
 read about 1.1 GB/s in chunks of 4 KB, 0.7 GB/s in chunks of 64 bytes, and 25 MB/s byte by byte.
 
 ## What's proved
-In all of this, a notice or a paging prompt is whatever the dialect's matchers find. The claims are
-in switch_console.stet and the proved*.stet files, and their terms are in the *_rules.stet files.
+All of this assumes that your handler succeeds, and a notice or a paging prompt is whatever the
+dialect's patterns find. **Most rules are proved for one line, paging prompt or pause at a time.**
+It's only tested that no paging prompt, erasure, open notice or further line goes unnoticed in the
+console's bytes, and that your `SendOptions` take effect. The claims are in switch_console.stet and
+the proved*.stet files, and their terms are in the *_rules.stet files.
 
-**When a reply ends.** This holds for any output in any chunks, as long as your handler succeeds.
+**When a reply ends.** This holds for any output in any chunks.
 - `pause` ends a reply only if the line is just a prompt, and perhaps a space. Once the command has
   been echoed, such a pause does end it. That leaves out a line that follows an answer, and starts
   with its question or is a part of the answer.
@@ -221,32 +224,33 @@ in switch_console.stet and the proved*.stet files, and their terms are in the *_
   line, or after a line that's just the prompt and at most one blank one. For `pause`, that has to
   be an open notice.
 - That prompt has the learned name, or a new one that NOTES.md allows. With `may_rename`, and for a
-  session's first prompt, any name will do.
+  session's first prompt, any name will do. That the name is remembered from one command to the
+  next is only tested.
 - That line is whole. It has all the text since the last line feed, or since the cursor last moved
   back, apart from paging prompts at its start.
 - Each line or pause gives `ready` once if it ends a reply, and otherwise not at all.
 
 **Paging prompts.** In a stopped reply, read the stop key for each space here.
-- A line's text never starts with a paging prompt, and reading a line or a paging prompt adds
-  nothing to the reply but such text, or a part of it. Leaving out one that ends an open notice is
-  only tested.
-- After the echo, a paging prompt that follows a line of text gets one space. If it's drawn again,
-  at once or after one notice's line, it gets none. That leaves out erasures: straight after one, it
-  gets a space if and only if the console leaves its notices open.
-- A line gets a key only if it's an open notice that ends with a paging prompt, and then one space.
-- The reader counts each paging prompt that it takes out. That it reports each of them, and so the
-  number of keys for a whole reply, is only tested.
+- A paging prompt at the start of a line is left out of the reply. Leaving out one that ends an open
+  notice is only tested.
+- After the echo, a paging prompt that follows a line of the reply gets one space.
+- If it's drawn again at once, or after one line that you got as a `notice`, it gets none. With
+  `quotes_notices` that line is in the reply, so the redraw gets a spare space.
+- If it's erased and another comes at once, that one gets a space on a console that leaves its
+  notices open, and none on any other.
+- Text gets no key, unless it's an open notice that ends with a paging prompt. That gets one space.
+- **That every page gets its key is only tested.** In particular, no proof covers a page that has
+  nothing but notices, as a log's may.
 
-**Stops.** This holds as long as your handler succeeds.
+**Stops**
 - `stop` succeeds just from a `send` until the session is ready. A refusal changes nothing, and nor
   does a second stop. A first one changes nothing but the key for paging prompts.
 - No output, pause or answer ends a stop before the session is ready. Until then, any key that a
   line, a paging prompt or a pause gives is the dialect's stop key, and is never a space.
 - No stop is left once the session is ready, and each command starts without one.
 
-**Further lines, and a reply's first.** These are proved a line at a time. That the reader marks
-just the further lines and reports each erasure, and that nothing is held back then, is only tested.
-So is which lines go where straight after a question or an answer.
+**Further lines, and a reply's first.** Straight after a question, an answer, a blank line or a line
+that looks like the prompt, these are only tested.
 - After the echo, a further line never ends a reply. Nor is it in one, unless the command quotes
   notices. A closed one comes whole as a notice, and doesn't use up or renew a page's space.
 - In an undamaged echo, a closed one is never given as reply or other text, and never gives `ready`.
@@ -255,8 +259,7 @@ So is which lines go where straight after a question or an answer.
   one that has a notice, a paging prompt or an erasure. The line may be held back as a question
   instead, and that it comes later is only tested.
 
-**Interrupted echoes.** These are proved a line at a time, and each leaves what the next one needs,
-so they cover any number of notices at any bytes.
+**Interrupted echoes.** These cover any number of notices, at any bytes of the echo.
 - A notice in an echo is given as a notice, none of the line is given as reply or other text, and
   the command's last part gives `echo`. The console may go on where it was, or redraw.
 - A closed notice comes exactly, if it had a line break first or could start at no other byte.
@@ -266,8 +269,8 @@ so they cover any number of notices at any bytes.
   scrolled, damaged or interrupted by other text, a command that starts with `$`, a command that
   holds the prompt or a notice's whole line, and a prompt in which a notice could start. They also
   leave out a console that breaks the line before only some of the notices in one echo.
-- That the reader marks each open notice as one is only tested. So is keeping a command out of its
-  reply when it's redrawn after a whole echo.
+- Keeping a command out of its reply, when it's redrawn after a whole echo, is only tested, and only
+  without `quotes_notices`.
 
 **Questions.** Which lines are questions, and that each one is told, is only tested.
 - A line or a paging prompt never tells of a question. A pause tells of one at most, and of none
@@ -275,10 +278,10 @@ so they cover any number of notices at any bytes.
 - `answer` succeeds just when a question is waiting and the text fits it. It then gives the keys
   that are described above, and no question is waiting any more. A refusal changes nothing.
 - The session isn't ready while a question is waiting, or just after its answer.
-- When a question that takes a line has been answered, its line gives no reply, other text, echo or
-  missed echo, whatever the console printed after the question. That's proved for the line's first
-  512 bytes, if no blank line is held and the command doesn't quote notices. Keeping the echo out of
-  notices, redraws, later lines and `unfinished_line()` is only tested.
+- Once you've answered a question that takes a line, nothing on its line comes as reply, other text,
+  an echo or a missed echo. That's proved for the line's first 512 bytes, unless a blank line has
+  just come or the command quotes notices. Keeping your answer out of notices, redraws, later lines
+  and `unfinished_line()` is only tested.
 
 **Safety**
 - `feed`, `pause`, `send`, `answer`, `stop`, `question` and `unfinished_line` always end, never
@@ -288,6 +291,7 @@ so they cover any number of notices at any bytes.
 
 ## What's only tested
 - That a reply has every one of its lines, in order, and that erasing a paging prompt costs none.
+- That a notice's first line in the middle of a reply comes as a notice, and isn't in the reply.
 - That a prompt which a notice follows does end a reply, and is learned.
 - Whole conversations, which are generated and compared with the simulator's own record, on both
   kinds of console. That covers every echo, reply, notice and prompt, the number of pages,
