@@ -1916,3 +1916,40 @@ test "in any output, a stop changes nothing but each space from then until ready
     }
   }
 }
+
+// The rest is about debug lines, which have a timestamp and no tag.
+
+const debug_text = "IP: s=10.0.0.1, d=10.0.0.2"
+const debug = "*Mar  1 00:14:07.351: {debug_text}"
+
+test "a debug line before the echo is a notice, and doesn't end the command" {
+  stamp = each(
+    "*Mar  1 00:14:07.351: ",
+    "Mar  1 00:14:07: ",
+    ".Mar 11 00:14:07.351 UTC: ",
+    "00:14:07: ",
+    "2w3d: ",
+    "000123: *Mar  1 00:14:07.351: ",
+  )
+
+  var session = sent_vlan(ready_session())
+  expect hears(edit session, "\r\n{stamp}{debug_text}\r\nsw1#") == ["notice {stamp}{debug_text}"]
+  expect hears(edit session, "show vlan\r\n10 storage\r\nsw1#") == vlan_events
+}
+
+test "an open debug line doesn't hide the prompt before it" {
+  var session = sent_vlan(open_session())
+  expect hears(edit session, "show vlan\r\n10 storage\r\nsw1#\r\n{debug}")
+    == vlan_events + ["notice {debug}…"]
+  session.send("show clock", _ => {})
+  expect hears(edit session, "show clock\r\n12:00\r\nsw1#")
+    == ["notice ", "echo show clock", "reply 12:00", "ready sw1#"]
+}
+
+test "a debug line is taken out of a reply, unless the command quotes notices" {
+  (quotes_notices, kind) = each((true, "reply"), (false, "notice"))
+  lines = ["*00:14:07.351 UTC Mon Mar 1 2027", "00:11:22:33:44:55 Gi1/0/7", "00000010: 210A 7665"]
+  send = Step.sends_with("show x", SendOptions { quotes_notices })
+  expect events([send] + says(["show x\r\n{lines.join("\r\n")}\r\n{debug}\r\nsw1#"]))
+    == ["echo show x"] + lines.map(line => "reply {line}") + ["{kind} {debug}", "ready sw1#"]
+}
