@@ -1953,3 +1953,72 @@ test "a debug line is taken out of a reply, unless the command quotes notices" {
   expect events([send] + says(["show x\r\n{lines.join("\r\n")}\r\n{debug}\r\nsw1#"]))
     == ["echo show x"] + lines.map(line => "reply {line}") + ["{kind} {debug}", "ready sw1#"]
 }
+
+// Each timestamp that `service timestamps` can give, with or without a sequence number.
+fn ios_stamps() -> List<Text> {
+  var times: List<Text> = ["00:14:07", "1d02h", "2w3d", "1y12w"]
+  for clock in ["", "*", "."] {
+    for date in ["Mar  1", "Dec 31", "Jan  6 2027"] {
+      for fraction in ["", ".351"] {
+        for zone in ["", " UTC", " GMT+1"] { times.push("{clock}{date} 23:14:07{fraction}{zone}") }
+      }
+    }
+  }
+
+  ["", "000123: ", "4294967295: "].flat_map(number => times.map(time => "{number}{time}: "))
+}
+
+test "a line that starts with any IOS timestamp is a notice" {
+  lines = ios_stamps().map(stamp => stamp + each("", debug_text[..]))
+  expect copy_events(each(true, false), ["{lines.join("\r\n")}\r\n"])
+    == lines.map(line => "notice {line}")
+}
+
+test "a line that only starts like a timestamp, or has one later, stays in the reply" {
+  line = each(
+    "Mar  1 00:14:07.351",
+    "Mar  1 00:14:07:x",
+    "Mar  1 00:14: x",
+    "Mar  1 00:14:07 sw1 sshd: x",
+    "Mar  1 00:14:07 10.0.0.1: x",
+    "Mar  1 00:14:07 UTC IP: x",
+    "Mar  1 2027: x",
+    "00:14: x",
+    "2w3d Gi1/0/7: up",
+    "000123: IP: x",
+    "123: 00:14:07: x",
+    "00000010: 3030 3A31 343A 3037 3A20  00:14:07: ",
+    "IP: s=10.0.0.1",
+    " {debug}",
+  )
+
+  expect copy_events(each(true, false), ["{line}\r\n"]) == ["reply {line}"]
+}
+
+test "in any output, a stamped line does the same with a tag or without" (
+  bits: List<(Bit, Bool)>,
+  choice: u16,
+) {
+  all_stamps = ios_stamps()
+  stamp = all_stamps[Int(choice) % all_stamps.size]
+  session = session_that(each(true, false))
+  send = Step.sends_with("xx", each(SendOptions {}, quoting))
+  echoed = each("", "xx\r\n")
+  logs = ["%", "~"].map(mark => {
+    var steps: List<Step> = [send, :prints(echoed)]
+    for (bit, pauses) in bits {
+      steps.push(:prints(bit.text.replace("%", stamp + mark)))
+      if pauses { steps.push(:pauses) }
+    }
+
+    events_from(session, steps).map(entry => entry.replace(mark, "%"))
+  })
+
+  expect logs[1] == logs[0]
+}
+
+test "the standard notices leave room for a dialect's own" {
+  own = ["a".repeat(64), "b".repeat(64), "c".repeat(19), "d".repeat(9)]
+  session = Session(Dialect(notices: standard_notices + own))
+  expect events_from(session, says(["{own.join("\r\n")}\r\n"])) == own.map(line => "notice {line}")
+}
