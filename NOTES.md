@@ -73,8 +73,10 @@
 - The rest of a paging prompt's line is kept, since it may be the reply's next line.
 - Outside an echo, a notice counts only at the start of a line, or after a prompt, a paging prompt
   or a question.
+- An IOS timestamp is an uptime, or a date and time that may have `*` or `.` first, a year, a
+  fraction and a time zone in capitals. A sequence number may come before it, but is no timestamp.
 - A notice's line is known only once a whole pattern has matched, which for its first is usually at
-  the colon after its tag. A pause before that gives nothing yet.
+  the space after its timestamp or the colon after its tag. A pause before that gives nothing yet.
 - A further line is treated as the notice's first is, and they count as one notice. It has to come
   straight after a line of the notice, with no blank line, paging prompt or erasure between them.
   Nor may the whole echo of a command of several words be between them, on an open notice's line.

@@ -78,6 +78,12 @@ write `Dialect(pagers: standard_pagers + ["Press any key to continue"])`, or the
 `notices`, `further_lines`, `questions` or `key_questions`. A pattern may use `.`, `[a-z]`, `+`, and
 `\` before punctuation. NOTES.md has the finer rules.
 
+A line that starts with an IOS timestamp, a colon and a space is a notice even with no tag, as the
+debug line `*Mar  1 00:14:07.351: IP: s=10.0.0.1` is. **The bytes can't tell that from a stamped line
+of a reply, such as an event trace's, so send that command with `quotes_notices`.** A debug line
+with no timestamp is ordinary text. It may end up in your reply, and before the echo it can get you
+`echo_missed` and an early `ready`.
+
 A line that starts with `-Process= ` or `-Traceback= `, straight after a line of a notice, is a
 further line of that notice, and comes as a `notice` of its own. **A further line that matches none
 of the dialect's patterns is ordinary text,** as are any after it. It may end up in your reply or

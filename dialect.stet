@@ -17,16 +17,33 @@ pub const standard_pagers: List<Text> = [
 const tag = `%[A-Z0-9_-]+-[0-7]-[A-Z0-9_]+:`
 const month = `[JFMASOND][a-z][a-z]`
 const two_digits = `[0-9][0-9]`
+const sequence_number = "{"[0-9]".repeat(echo.min_sequence_digits)}+:"
+
+// The timestamps of IOS. A date may have a year, a fraction of a second and a time zone.
+const date = "{month} +[0-9]+ [0-9 ]+:{two_digits}:[0-9][0-9.]+"  // Mar  1 00:01:02.123
+const zoned_date = "{date} [A-Z][A-Z0-9+-]+"
+const short_uptime = "{two_digits}:{two_digits}:{two_digits}"  // Under a day.
+const long_uptime = "[0-9]+[dwy][0-9]+[hdw]"                   // 2w3d
 
 // Numbers have a fixed size where they can, to tell them from the digits of an interrupted echo.
 pub const standard_notices: List<Text> = [
   tag,
-  "{month} +[0-9]+ [0-9].+{tag}",  // Mar  1 00:01:02.123: %…
+  "{month} +[0-9]+ [0-9].+{tag}",      // Jan  6 06:04:55 sw1 Ebra: %…
   "[*.]{month} +[0-9]+ [0-9].+{tag}",  // The same, from a clock that isn't synchronized.
-  "20{two_digits} {month} .+{tag}",  // 2027 Jan  6 06:04:55 sw1 %…
-  "{two_digits}:{two_digits}:{two_digits}: {tag}",  // An uptime of under a day.
-  "[0-9]+[dwy][0-9]+[hdw]: {tag}",  // A longer one, as in 2w3d: %…
-  "{"[0-9]".repeat(echo.min_sequence_digits)}+:.+{tag}",  // A sequence number, and any timestamp.
+  "20{two_digits} {month} .+{tag}",    // 2027 Jan  6 06:04:55 sw1 %…
+  "{sequence_number}.+{tag}",
+
+  // After a timestamp of IOS there may be no tag, as in a debug line.
+  "{date}: ",
+  "{zoned_date}: ",
+  "[*.]{date}: ",
+  "[*.]{zoned_date}: ",
+  "{short_uptime}: ",
+  "{long_uptime}: ",
+  "{sequence_number}[ *.]+{date}: ",
+  "{sequence_number}[ *.]+{zoned_date}: ",
+  "{sequence_number} {short_uptime}: ",
+  "{sequence_number} {long_uptime}: ",
 ]
 
 // Straight after a line of a notice, these start a further line of it.

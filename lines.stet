@@ -25,8 +25,8 @@ const escape = 0x1b
 const controls = ascii_set_where(c => (c < ' ' and c != '\t') or c == 0x7f)
 
 // Every notice of most dialects has this byte, which costs nothing to look for with the line's end.
-const tag_mark = '%'
-const stops = ascii_set_where(c => controls.has(c) or c == tag_mark)
+const notice_mark = ':'
+const stops = ascii_set_where(c => controls.has(c) or c == notice_mark)
 
 // Whether a line has had a paging prompt, and what became of it.
 pub type PagerMark = absent | visible | erased
@@ -134,8 +134,8 @@ pub inline fn LineReader.read<E>(
     }
 
     stop = rest.find_in_or_end(stops)
-    has_tag_mark = stop < rest.size and rest[stop] == tag_mark
-    run = if has_tag_mark { stop + rest[stop..].find_in_or_end(controls) } else { stop }
+    has_notice_mark = stop < rest.size and rest[stop] == notice_mark
+    run = if has_notice_mark { stop + rest[stop..].find_in_or_end(controls) } else { stop }
     proof text_at_once(@cursor, rest, run)
     if @is_fresh()
         and run <= capacity
@@ -147,7 +147,7 @@ pub inline fn LineReader.read<E>(
       @is_after_notice = visit(:segment(Segment {
         text: rest[..run],
         shown: rest[..run],
-        may_have_notice: has_tag_mark or not notices.always_has(tag_mark),
+        may_have_notice: has_notice_mark or not notices.always_has(notice_mark),
         printed: proof_only(typed.printed),
       }))
 

@@ -1,4 +1,4 @@
-// Small prefix matchers that run together, as the bits of four words (the shift-and method).
+// Small prefix matchers that run together, as the bits of eight words (the shift-and method).
 //
 // A pattern is written in a subset of regular expressions:
 //
@@ -9,7 +9,7 @@
 //
 // Each item takes one bit, which is set while that item may match the next byte.
 
-const words = 4
+const words = 8
 const word_size = 64
 
 // Each case holds the pattern that was refused.
@@ -27,7 +27,7 @@ BadPattern is Shown {
 
 type Bits = [u64; words]
 
-// Every match has one of these bytes, as a syslog line has "%". One byte is found faster than a
+// Every match has one of these bytes, as a syslog line has ":". One byte is found faster than a
 // set.
 type Telltales = unknown | one(u8) | several(AsciiSet)
 
@@ -40,12 +40,15 @@ pub type Patterns {
   lasts: Bits = [0; words],
   repeating: Bits = [0; words],
   telltales: Telltales = :unknown,
+  // The same, for just the patterns that start with `.`.
+  loose_telltales: Telltales = :unknown,
 }
 
-type Item { bytes: [Bool; 256] = [false; 256], repeats: Bool = false }
+type Item { bytes: [Bool; 256] = [false; 256], plain: u8? = none, repeats: Bool = false }
 
 pub fn Patterns.new(sources: [Str]) -> Patterns fails BadPattern {
-  var patterns = Patterns {}, used = [0; words], telltales = List<u8?>()
+  var patterns = Patterns {}, used = [0; words]
+  var plain = List<List<u8>>(), loose_plain = List<List<u8>>()
   for source in sources {
     items = parse(source) else fail :malformed(source)
 
@@ -63,10 +66,12 @@ pub fn Patterns.new(sources: [Str]) -> Patterns fails BadPattern {
     }
 
     used[word] += items.size
-    telltales.push(telltale(items))
+    plain.push(plain_bytes(items))
+    if source.starts_with(".") { loose_plain.push(plain_bytes(items)) }
   }
 
-  patterns.telltales = telltales_of(telltales)
+  patterns.telltales = telltales_of(plain)
+  patterns.loose_telltales = telltales_of(loose_plain)
   patterns
 }
 
@@ -149,9 +154,20 @@ pub fn Patterns.can_end(self, byte: u8) -> Bool {
   any word in 0..words { (@matching[byte][word] & @lasts[word]) != 0 }
 }
 
+// If this is false, no match starts the text. It's quicker than `matches` if a pattern starts with
+// `.`.
+pub inline fn Patterns.may_start(self, text: [u8]) -> Bool {
+  first = text.first() else return false
+  @loose_telltales.may_be_in(text) or any word in 0..words {
+    (@matching[first][word] & @firsts[word] & ~@matching[0][word]) != 0
+  }
+}
+
 // If this is false, no match starts anywhere in the text.
-pub inline fn Patterns.may_be_in(self, text: [u8]) -> Bool {
-  match @telltales {
+pub inline fn Patterns.may_be_in(self, text: [u8]) -> Bool { @telltales.may_be_in(text) }
+
+inline fn Telltales.may_be_in(self, text: [u8]) -> Bool {
+  match self {
     :unknown => true
     :one(byte) => text.find_or_end(byte) < text.size
     :several(bytes) => text.find_in(bytes) is not none
@@ -163,19 +179,18 @@ pub inline fn Patterns.always_has(self, byte: u8) -> Bool {
   @telltales is :one(found) and found == byte
 }
 
-fn telltales_of(bytes: [u8?]) -> Telltales {
-  if bytes.has(none) { return :unknown }
-  if bytes.first() is some(some(first)) and bytes.all(byte => byte == first) { return :one(first) }
-  :several(ascii_set_where(byte => bytes.has(byte)))
+// Takes the plain bytes of each pattern.
+fn telltales_of(plain: [List<u8>]) -> Telltales {
+  if plain.any(bytes => bytes.is_empty()) { return :unknown }
+  shared = plain.first()?.first_where(byte => plain.all(bytes => bytes.has(byte)))
+  if shared is some(byte) { return :one(byte) }
+  :several(ascii_set_where(byte => plain.any(bytes => bytes[0] == byte)))
 }
 
-// Returns an ASCII byte that every match has. Punctuation and capitals come first, as they're rare.
-fn telltale(items: [Item]) -> u8? {
-  for byte in u8('!')..0x7f {
-    if items.any(item => item.bytes[byte] and item.bytes == single_byte(byte).bytes) { return byte }
-  }
-
-  none
+// Returns the ASCII bytes that every match has. Punctuation and capitals come first, as they're
+// rare.
+fn plain_bytes(items: [Item]) -> List<u8> {
+  items.filter_map(item => item.plain).filter(byte => '!' <= byte < 0x7f).sorted()
 }
 
 // These two are `match_size` and `matches` for claims. They follow the same method, so they only
@@ -201,12 +216,34 @@ spec fn Patterns.scan(self, expected: Bits, text: [u8], at: Int) -> Int? {
   @scan(advanced(matched, both(matched, @repeating)), text, at + 1)
 }
 
-spec fn both(a: Bits, b: Bits) -> Bits { [a[0] & b[0], a[1] & b[1], a[2] & b[2], a[3] & b[3]] }
+spec fn both(a: Bits, b: Bits) -> Bits {
+  [
+    a[0] & b[0],
+    a[1] & b[1],
+    a[2] & b[2],
+    a[3] & b[3],
+    a[4] & b[4],
+    a[5] & b[5],
+    a[6] & b[6],
+    a[7] & b[7],
+  ]
+}
 
-spec fn is_zero(bits: Bits) -> Bool { (bits[0] | bits[1] | bits[2] | bits[3]) == 0 }
+spec fn is_zero(bits: Bits) -> Bool {
+  (bits[0] | bits[1] | bits[2] | bits[3] | bits[4] | bits[5] | bits[6] | bits[7]) == 0
+}
 
 spec fn advanced(a: Bits, b: Bits) -> Bits {
-  [(a[0] <<% 1) | b[0], (a[1] <<% 1) | b[1], (a[2] <<% 1) | b[2], (a[3] <<% 1) | b[3]]
+  [
+    (a[0] <<% 1) | b[0],
+    (a[1] <<% 1) | b[1],
+    (a[2] <<% 1) | b[2],
+    (a[3] <<% 1) | b[3],
+    (a[4] <<% 1) | b[4],
+    (a[5] <<% 1) | b[5],
+    (a[6] <<% 1) | b[6],
+    (a[7] <<% 1) | b[7],
+  ]
 }
 
 // A match doesn't depend on what comes after it.
@@ -270,7 +307,7 @@ fn parse(source: [u8]) -> List<Item>? {
 }
 
 fn single_byte(byte: u8) -> Item {
-  var item = Item {}
+  var item = Item { plain: byte }
   item.bytes[byte] = true
   item
 }

@@ -33,14 +33,14 @@ test "an escaped byte is itself, or is refused if a regular expression gives it 
 }
 
 test "every bit can be used, and no more" {
-  full = ["a", "b", "c", "d"].map(letter => letter.repeat(64))
+  full = ["a", "b", "c", "d", "e", "f", "g", "h"].map(letter => letter.repeat(64))
   sources = full.map(source => source[..])
   patterns = Patterns(sources)
   for source in full {
     expect patterns.match_size(source) == 64 and not patterns.matches(source[1..])
   }
 
-  expect Patterns(sources + ["e"]) fails :no_room("e")
+  expect Patterns(sources + ["i"]) fails :no_room("i")
   expect Patterns(["a".repeat(65)[..]]) fails :no_room(_)
 }
 
@@ -85,7 +85,7 @@ test "matching all of a text agrees with trying each pattern alone" (
   sources = lists.map(source_of)
   patterns = Patterns(sources.map(source => source[..]))
   expect patterns.matches_all(text) == lists.any(terms => matches_whole(terms, text))
-  if patterns.matches(text) { expect patterns.may_be_in(text) }
+  if patterns.matches(text) { expect patterns.may_be_in(text) and patterns.may_start(text) }
   if patterns.matches_all(text) { expect patterns.can_end(text[text.size - 1]) }
 }
 
@@ -100,6 +100,16 @@ test "a text is ruled out only if it has no pattern's telltale byte" {
   expect Patterns(["a+%b", "Msg"]).may_be_in(each("5%", "M"))
   expect Patterns(["a%", "%b"]).may_be_in("5%") and not Patterns(["a%", "%b"]).may_be_in("ab")
   expect Patterns(["a+%b", "[0-9]é"]).may_be_in("x")
+}
+
+test "a byte that every pattern has is the only telltale" {
+  expect Patterns(["%a:", "1: "]).always_has(':') and not Patterns(["%a:", "1: "]).may_be_in("5%")
+  expect not Patterns(["%a:", "%b"]).always_has(':')
+}
+
+test "a text's start is ruled out by its first byte, or by the telltale of a pattern with none" {
+  patterns = Patterns(["ab:", ".+]"])
+  expect patterns.may_start(each("a", "x]")) and not patterns.may_start(each("", "xab:"))
 }
 
 fn may_match(source: Str, text: Str) -> Bool { Patterns([source]).may_match(text) }

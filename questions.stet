@@ -61,6 +61,11 @@ pub inline fn Questions.may_end(self, line: [u8]) -> Bool {
   @can_end[last] or (last == ' ' and line.size > 1 and @can_end[line[line.size - 2]])
 }
 
+// If this is false, no question starts the line.
+pub inline fn Questions.may_start(self, line: [u8]) -> Bool {
+  @for_line.may_start(line) or @for_key.may_start(line)
+}
+
 // Returns the question that a line starts with, if nothing but a notice follows it.
 pub fn Questions.find(self, line: [u8], notices: Patterns) -> Asked? {
   first = if notices.may_be_in(line) { 0 } else { max(line.size - 2, 0) }

@@ -419,7 +419,8 @@ inline fn Splitter.take_line<E>(
     @release(emit)
 
     // Most lines are ruled out at once.
-    if questions.may_end(piece.text) or (may_have_notice and notices.may_be_in(piece.text)) {
+    if questions.may_end(piece.text)
+        or (may_have_notice and notices.may_be_in(piece.text) and questions.may_start(piece.text)) {
       @take_text_or_question(piece, notices, questions, emit)
     } else {
       @take_text(piece, emit)

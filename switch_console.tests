@@ -1958,9 +1958,9 @@ test "a debug line is taken out of a reply, unless the command quotes notices" {
 fn ios_stamps() -> List<Text> {
   var times: List<Text> = ["00:14:07", "1d02h", "2w3d", "1y12w"]
   for clock in ["", "*", "."] {
-    for date in ["Mar  1", "Dec 31", "Jan  6 2027"] {
+    for day in ["Mar  1", "Dec 31", "Jan  6 2027"] {
       for fraction in ["", ".351"] {
-        for zone in ["", " UTC", " GMT+1"] { times.push("{clock}{date} 23:14:07{fraction}{zone}") }
+        for zone in ["", " UTC", " GMT+1"] { times.push("{clock}{day} 23:14:07{fraction}{zone}") }
       }
     }
   }
@@ -1969,7 +1969,8 @@ fn ios_stamps() -> List<Text> {
 }
 
 test "a line that starts with any IOS timestamp is a notice" {
-  lines = ios_stamps().map(stamp => stamp + each("", debug_text[..]))
+  text = each("", debug_text[..])
+  lines = ios_stamps().map(stamp => stamp + text)
   expect copy_events(each(true, false), ["{lines.join("\r\n")}\r\n"])
     == lines.map(line => "notice {line}")
 }
