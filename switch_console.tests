@@ -2023,3 +2023,18 @@ test "the standard notices leave room for a dialect's own" {
   session = Session(Dialect(notices: standard_notices + own))
   expect events_from(session, says(["{own.join("\r\n")}\r\n"])) == own.map(line => "notice {line}")
 }
+
+// The rest is about what a reply leaves on the line of its prompt.
+
+test "a prompt on a paging prompt's line costs the next command nothing" {
+  var session = sent_vlan(session_that(each(true, false)))
+  session.stop()
+  expect hears(edit session, first_page) == ["echo show vlan", "reply 10 storage", "keys 'q'"]
+  expect hears(edit session, "{each("", "\u{1b}[2K\u{1b}[G", "\u{1b}[G\u{1b}[K")}sw1#")
+    == ["ready sw1#"]
+  session.send("write erase", _ => {})
+  expect hears(edit session, "write erase\r\nErase? [confirm]")
+    == ["echo write erase", "key question Erase? [confirm]"]
+  expect answers(edit session, "y") == ["keys 'y'"]
+  expect hears(edit session, "y\r\n[OK]\r\nsw1#") == ["reply [OK]", "ready sw1#"]
+}
