@@ -258,6 +258,9 @@ pub fn Session.send<E>(
   // The claims in proved_echoes.stet go on from here.
   claim if succeeds { @splitter.awaits_echo(command.trim_start(), old @splitter) }
 
+  // The echo's line starts with just the text that was judged, such as the prompt.
+  claim if succeeds { @reader.pending().shown == (old @reader).unfinished() }
+
   if not @is_ready() { fail SendError.not_ready }
 
   // A line break would start a second command, whose reply would be taken for the next one's.

@@ -2038,3 +2038,37 @@ test "a prompt on a paging prompt's line costs the next command nothing" {
   expect answers(edit session, "y") == ["keys 'y'"]
   expect hears(edit session, "y\r\n[OK]\r\nsw1#") == ["reply [OK]", "ready sw1#"]
 }
+
+// Pieces of a reply that may be left on a line, or may seem to have been erased.
+table Leftover | text: Text {
+  line_break   | "\r\n"
+  returned     | "\r"
+  word         | "x"
+  space        | " "
+  pager        | more
+  pagers       | more.repeat(45)
+  backspaces   | erase
+  left         | "\u{1b}[10D"
+  cleared      | "\u{1b}[2K\u{1b}[G"
+  notice       | link
+  question     | "[confirm]"
+  prompt       | "sw1#"
+}
+
+test "whatever a reply has left, the command after its ready goes as any other does" (
+  leftovers: List<Leftover>,
+) {
+  var session = running(each(true, false), [], each(SendOptions {}, quoting))
+  for output in leftovers.map(leftover => leftover.text) + ["sw1#"] {
+    _ = play(edit session, says([output]), 100)
+    if session.question() is not none { _ = answers(edit session, "y") }
+    if session.is_ready() { break }
+  }
+
+  if not session.is_ready() { return }
+  command = "copy ".pad_end(each(10, 256), 'x')
+  notice = each("", "\r\n{hog}{if session.closes_notices { "\r\n" } else { "" }}")
+  steps = [Step.sends(command)] + says(["copy{notice}{command[4..]}\r\nok\r\n{dest}"])
+  expect events_from(session, steps).filter(entry => not entry.starts_with("notice"))
+    == ["echo {command}", "reply ok", "question {dest}"]
+}
