@@ -30,6 +30,8 @@
 12. Text that only looks like a question, and that I don't answer, costs me nothing of my reply.
 13. Once I've stopped a reply, no space is given for it. So a dialect's stop key can't be a space.
 14. A stop applies to one command only.
+15. Once I'm told that I can send, nothing that an earlier reply left on the line costs my next
+    command its echo.
 
 ## Other rules
 - Consoles are in the style of Cisco IOS. A notice inside a prompt or a paging prompt isn't handled.

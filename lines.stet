@@ -97,6 +97,18 @@ pub fn LineReader.offer_notice<E>(edit self, accept: fn(Segment) -> Bool fails E
   if @is_in_notice() and accept(@pending()) { @drop_first(@size) }
 }
 
+// Forgets any paging prompts that the line starts with, as if they had never been printed.
+pub fn LineReader.forget_pagers(edit self) {
+  claim @pager_size == 0 and @unfinished() == (old self).unfinished()
+
+  start = @text_start()
+  @buffer.copy_items(start, 0, @size - start)
+  @pager = :absent
+  @pager_size = 0
+  @size -= start
+  @cursor = proof_only(Cursor { ..@cursor, printed: @cursor.printed.last_items(@size) })
+}
+
 pub fn LineReader.is_in_notice(self) -> Bool { @has_open_notice and not @unfinished().is_empty() }
 
 // `visit` returns true if what it was given is a line of a notice, which the next line may

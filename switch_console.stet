@@ -267,6 +267,7 @@ pub fn Session.send<E>(
   if has_control_byte(command) { fail SendError.control_byte }
   typed = command.trim_start()
   if typed.size > max_command_size { fail SendError.too_long }
+  @reader.forget_pagers()
   @splitter.start(typed, options)
   handle(:keys(@splitter.echo.keystrokes()))
 }
