@@ -2072,3 +2072,32 @@ test "whatever a reply has left, the command after its ready goes as any other d
   expect events_from(session, steps).filter(entry => not entry.starts_with("notice"))
     == ["echo {command}", "reply ok", "question {dest}"]
 }
+
+// The rest is about stopping a log, whose pages look like redraws.
+
+fn keys_in(log: [Text]) -> List<Text> { log.filter(entry => entry.starts_with("keys")) }
+
+test "a stopped log gets one q, however its paging prompt is redrawn" {
+  (quotes_notices, kind) = each((true, "reply"), (false, "notice"))
+  entry = "{kind} {link}"
+  var session = ready_session()
+  session.send("show logging", _ => {}, SendOptions { quotes_notices })
+  session.stop()
+  expect hears(edit session, "show logging\r\n{link}\r\n{more}")
+    == ["echo show logging", entry, "keys 'q'"]
+  expect hears(edit session, "\r\n{link}\r\n{more}") == [entry]
+  expect hears(edit session, "{erase}{link}\r\n{link}\r\n{more}") == [entry, entry]
+  expect hears(edit session, "{erase}sw1#") == ["ready sw1#"]
+}
+
+test "a log that's stopped after its space gets q at its next page, and not at a redraw" {
+  var session = ready_session()
+  session.send("show logging", _ => {}, quoting)
+  expect hears(edit session, "show logging\r\n{link}\r\n{more}")
+    == ["echo show logging", "reply {link}", "keys ' '"]
+  session.stop()
+  expect hears(edit session, "\r\n{link}\r\n{more}") == ["reply {link}"]
+  expect hears(edit session, "{erase}{link}\r\n{link}\r\n{more}")
+    == ["reply {link}", "reply {link}", "keys 'q'"]
+  expect hears(edit session, "{erase}sw1#") == ["ready sw1#"]
+}
