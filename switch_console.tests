@@ -2101,3 +2101,66 @@ test "a log that's stopped after its space gets q at its next page, and not at a
     == ["reply {link}", "reply {link}", "keys 'q'"]
   expect hears(edit session, "{erase}sw1#") == ["ready sw1#"]
 }
+
+// What a console that closes its notices may print between two paging prompts.
+table Item | text: Text                              | is_notice: Bool {
+  line     | "a\r\n"                                 | false
+  blanks   | "\r\n\r\na\r\n"                         | false
+  stack    | "{erase}{traceback}\r\n"                | false
+  notice   | "{link}\r\n"                            | true
+  broken   | "\r\n{link}\r\n"                        | true
+  untagged | "{debug}\r\n"                           | true
+  long     | "{link.pad_end(1100, '.')}\r\n"         | true
+  several  | "{hog}\r\n{process}\r\n{traceback}\r\n" | true
+}
+
+data Stretch { is_erased: Bool, items: List<Item> } where items.size <= 3
+
+test "a stopped reply gets a key for each paging prompt, but not for what may be a redraw" (
+  stretches: List<Stretch>,
+) {
+  options = each(SendOptions {}, quoting)
+  var session = running(true, ["a\r\n{more}"], options), plain = copy session
+  var has_stop_key = false, is_stopped = false
+  stop_at = each(0..3)
+  stops_late = each(false, true)
+  for at, stretch in stretches {
+    var steps = says([if stretch.is_erased { erase[..] } else { "\r\n" }])
+    steps.append(says(stretch.items.map(item => item.text[..])))
+    unstopped = play(edit plain, steps + says([more]), 100)
+    if at == stop_at {
+      steps.insert(if stops_late { steps.size } else { 0 }, :stops)
+      is_stopped = true
+    }
+
+    has_text = stretch.items.any(item => not item.is_notice)
+    if has_text { has_stop_key = false }
+    is_redraw = not has_text and (stretch.items.size <= 1 or has_stop_key)
+    var due = copy unstopped
+    if is_stopped and due.last() == "keys ' '" {
+      _ = due.pop()
+      if not is_redraw { due.push("keys 'q'") }
+    }
+
+    expect events_from(session, steps + says([more])) == due
+    _ = play(edit session, steps + says([more]), 100)
+    if has_text { expect keys_in(due).size == 1 }
+    if due.has("keys 'q'") { has_stop_key = true }
+  }
+}
+
+test "in any output, a closed console gets no two stop keys with only notices between" (
+  bits: List<(Bit, Bool)>,
+) {
+  var session = running(true, [], each(SendOptions {}, quoting)), has_stop_key = false
+  session.stop()
+  steps = bits.flat_map(((bit, pauses)) => says([bit.text]).first_items(1 + Int(pauses)).list())
+  for entry in whole_lines(play(edit session, steps, 100)) {
+    if entry == "keys 'q'" {
+      expect not has_stop_key
+      has_stop_key = true
+    } else if not entry.starts_with("notice") and not entry.starts_with("reply {link}") {
+      has_stop_key = false
+    }
+  }
+}
