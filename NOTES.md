@@ -1,17 +1,9 @@
 # Notes
 
-## Open questions
-1. **Should a stop give `q` for a paging prompt that has had its space already?** It doesn't, since
-   rule 2 outranks "as soon as the console is at a paging prompt". That space brings the next page,
-   whose paging prompt gets the `q`. If there were none, a second key would be typed at the prompt.
-2. **Should a stopped reply get `q` where any other would get a spare space?** It does, since those
-   places look just like a console that went on all the same. But a spare `q` is typed at the
-   prompt, where a space did no harm. README.md gives that as a limit.
-
 ## Rules that must always hold
 1. Prompt-like text in the middle of a line never ends my reply.
 2. Each paging prompt is answered exactly once, and isn't in my reply. Erasing it costs me no line
-   of the reply, and nothing of a notice.
+   of the reply, and nothing of a notice. That's apart from the limits that README.md gives.
 3. A notice that interrupts an echo reaches me separately, and my command is still recognized,
    whether or not the notice ends with a line break.
 4. I'm told to send the next command once for each reply, when all of it has come, in whichever
@@ -32,6 +24,8 @@
 14. A stop applies to one command only.
 15. Once I'm told that I can send, nothing that an earlier reply left on the line costs my next
     command its echo.
+16. On a console that closes its notices, I never get two stop keys with nothing but notices between
+    them.
 
 ## Other rules
 - Consoles are in the style of Cisco IOS. A notice inside a prompt or a paging prompt isn't handled.
@@ -41,7 +35,10 @@
 - A paging prompt that follows nothing but notices is a redraw, unless the one before was erased and
   several notices came, which makes them a page of the log. So to get through a log on a console
   that never erases, or with pages of one line, set `quotes_notices`. With that option every line
-  counts as a page, so a redraw after a real notice gets a spare space.
+  counts as a page, so a redraw after a real notice gets a spare space. README.md has the rule for a
+  stopped reply.
+- A line break after a paging prompt isn't a blank line of the reply, unless that prompt was erased
+  and drawn again with no line between.
 - A console that leaves its notices open never redraws, so there a paging prompt that comes after
   the last was erased is always a new one.
 - A prompt is a name, any modes in parentheses, and `#` or `>`, in at most 128 bytes.
@@ -70,6 +67,8 @@
   the end of an open notice's line, at a pause, an erasure or a line break, and it's left out of the
   notice. So a notice in a reply that itself stops at `--More--` loses those words, and gets a spare
   space. A pause before the paging prompt's last space leaves that on the line.
+- In a stopped reply, a notice's further lines and its own blank line count as part of it, quoted or
+  not. Nor does a blank line that's dropped, at the reply's start, bring a second stop key.
 - A stop ends at `ready`, so a paging prompt between that and my next command gets a space. A space
   that I give as an answer is my own, and is typed in a stopped reply too.
 - The rest of a paging prompt's line is kept, since it may be the reply's next line.

@@ -132,14 +132,21 @@ and the reply ends at the prompt, so keep reading until `ready`. If no paging pr
 reply runs to its end. `Dialect(stop_key: 3)` gives Control-C in place of `q`. Any byte but a space
 will do.
 
-There are two limits:
+The bytes can't always tell a redraw from a page. So on a console that closes its notices, a stopped
+reply's paging prompt gets no key if just one notice has come since the last paging prompt, or if
+nothing but notices has come since a stop key. That holds whether or not the command quotes them.
+
+There are three limits:
 - **A paging prompt that has had its space gets no second key,** so one more page comes. A handler
   can't call its own session, so have it note what it found, and stop when `feed` has returned.
-- **Wherever another reply would get a spare space, a stopped one gets a spare `q`.** That happens
-  if a real notice makes the console redraw its paging prompt while `quotes_notices` is set, and
-  NOTES.md has the other cases. The `q` is then typed at the prompt, so the session may stay unready
-  with `sw1#q` in `unfinished_line()`, or the next command may start with it. Erase it before you
-  press Enter.
+- **A console that ignores the stop key in a log may wait for good,** since its next page looks like
+  notices and a redraw. So may one whose page is just one notice.
+- **A stopped reply can still get a spare `q`.** That happens if a paging prompt has had its space
+  and is redrawn after two notices or more, when it was erased or the command quotes them. It also
+  happens if a redraw follows a blank line or text that's no known notice, if a line of the reply
+  starts with `--More--`, and wherever a console that leaves its notices open would get a spare
+  space. The `q` is then typed at the prompt, so the session may stay unready with `sw1#q` in
+  `unfinished_line()`, or the next command may start with it. Erase it before you press Enter.
 
 ## Questions
 A question is an unfinished line of at most 256 bytes at which the console pauses, before the first
@@ -239,9 +246,11 @@ the proved*.stet files, and their terms are in the *_rules.stet files.
 **Paging prompts.** In a stopped reply, read the stop key for each space here.
 - A paging prompt at the start of a line is left out of the reply. Leaving out one that ends an open
   notice is only tested.
-- After the echo, a paging prompt that follows a line of the reply gets one space.
+- After the echo, a paging prompt that follows a line of the reply gets one space. That leaves out a
+  quoted notice in a stopped reply, on a console that closes its notices.
 - If it's drawn again at once, or after one line that you got as a `notice`, it gets none. With
-  `quotes_notices` that line is in the reply, so the redraw gets a spare space.
+  `quotes_notices` that line is in the reply, so the redraw gets a spare space, unless the reply has
+  been stopped.
 - If it's erased and another comes at once, that one gets a space on a console that leaves its
   notices open, and none on any other.
 - Text gets no key, unless it's an open notice that ends with a paging prompt. That gets one space.
@@ -253,6 +262,10 @@ the proved*.stet files, and their terms are in the *_rules.stet files.
   does a second stop. A first one changes nothing but the key for paging prompts.
 - No output, pause or answer ends a stop before the session is ready. Until then, any key that a
   line, a paging prompt or a pause gives is the dialect's stop key, and is never a space.
+- On a console that closes its notices, a paging prompt gets no stop key if just a notice's first line
+  has come since the last one. After a stop key it gets none if only such lines have come, quoted or
+  not, or lines that gave no reply or other text. That's only tested near a question, for a quoted
+  notice's further lines, and for a line of over 512 bytes.
 - No stop is left once the session is ready, and each command starts without one.
 
 **Further lines, and a reply's first.** Straight after a question, an answer, a blank line or a line

@@ -3,12 +3,19 @@
 
 import ./lines { Segment }
 import ./patterns { Patterns }
+import ./prompts
 import ./questions { Questions }
 import ./splitter { Splitter }
-import ./switch_console { Event, Session }
+import ./switch_console { Event, Session, StopKey }
 
 // All that the splitter is told about its console.
-pub data Setup { pagers: Patterns, notices: Patterns, questions: Questions, closes_notices: Bool }
+pub data Setup {
+  pagers: Patterns,
+  notices: Patterns,
+  further_lines: Patterns,
+  questions: Questions,
+  closes_notices: Bool,
+}
 
 // What a handler has been given.
 pub data Inbox {
@@ -81,6 +88,23 @@ pub fn read_line(edit state: Splitter, segment: Segment, setup: Setup) -> Inbox 
     state.owes_key()
   }
 
+  // That goes for a stopped reply too, unless the text was a quoted notice.
+  claim if not (old state).is_echoing()
+      and not (old state).may_quote(segment, setup.notices, setup.further_lines)
+      and result.keys == ""
+      and result.reply.size + result.other.size > 0 {
+    not state.risks_spare_stop_key()
+  }
+
+  // Away from a question, only text shows that the console has ignored a stop key.
+  claim if (old state).has_given_stop_key()
+      and segment.ends_line
+      and not (old state).is_near_question()
+      and result.reply == ""
+      and result.other == "" {
+    state.has_given_stop_key()
+  }
+
   proof { unfold Splitter.take_segment }
 
   var inbox = Inbox {}
@@ -88,6 +112,7 @@ pub fn read_line(edit state: Splitter, segment: Segment, setup: Setup) -> Inbox 
     segment,
     setup.pagers,
     setup.notices,
+    setup.further_lines,
     setup.questions,
     setup.closes_notices,
     event => inbox.add(event),
@@ -115,10 +140,25 @@ pub fn pause(edit session: Session) -> Inbox {
   inbox
 }
 
-pub fn read_pager(edit state: Splitter) -> Inbox {
+pub fn read_pager(edit state: Splitter, closes_notices: Bool) -> Inbox {
   claim result.keys == "" or result.keys == (old state).page_key()
-  claim if (old state).owes_key() { result.keys == (old state).page_key() }
+  claim if (old state).owes_key() and not (closes_notices and (old state).risks_spare_stop_key()) {
+    result.keys == (old state).page_key()
+  }
+
   claim if old state.stop_key is not none { not result.keys.has(' ') }
+
+  // After a stop key, a console that closes its notices gets no other unless text has come.
+  claim if old state.stop_key is not none and result.keys != "" { state.has_given_stop_key() }
+  claim if closes_notices
+      and old state.stop_key is not none
+      and (old state).has_given_stop_key()
+      and not (old state).is_near_question()
+      and result.reply == ""
+      and result.other == "" {
+    result.keys == "" and state.has_given_stop_key()
+  }
+
   claim result.readies == 0 and result.notices == ""
   claim result.questions == 0 and (not state.has_told() or (old state).has_told())
 
@@ -132,13 +172,18 @@ pub fn read_pager(edit state: Splitter) -> Inbox {
   }
 
   var inbox = Inbox {}
-  state.take_pager(event => inbox.add(event))
+  state.take_pager(closes_notices, event => inbox.add(event))
   inbox
 }
 
 // After a line of text, a paging prompt is answered. If it's drawn again, it isn't.
 pub fn page_twice(edit state: Splitter, segment: Segment, setup: Setup) -> (Inbox, Inbox, Inbox) {
+  spec is_stopped_quote = setup.closes_notices
+    and old state.stop_key is not none
+    and (old state).may_quote(segment, setup.notices, setup.further_lines)
+
   claim if not (old state).is_echoing()
+      and not is_stopped_quote
       and result.0.keys == ""
       and result.0.reply.size + result.0.other.size > 0 {
     result.1.keys == state.page_key()
@@ -146,7 +191,11 @@ pub fn page_twice(edit state: Splitter, segment: Segment, setup: Setup) -> (Inbo
 
   claim result.2.keys == ""
 
-  (read_line(edit state, segment, setup), read_pager(edit state), read_pager(edit state))
+  (
+    read_line(edit state, segment, setup),
+    read_pager(edit state, setup.closes_notices),
+    read_pager(edit state, setup.closes_notices),
+  )
 }
 
 // Nor is it answered again when it's drawn after a notice.
@@ -163,7 +212,44 @@ pub fn page_around_notice(
     result.1.keys == "" and result.2.keys == ""
   }
 
-  (read_pager(edit state), read_line(edit state, segment, setup), read_pager(edit state))
+  (
+    read_pager(edit state, setup.closes_notices),
+    read_line(edit state, segment, setup),
+    read_pager(edit state, setup.closes_notices),
+  )
+}
+
+// The line is a closed notice in a reply, and may be quoted.
+spec fn is_closed_notice(segment: Segment, state: Splitter, setup: Setup) -> Bool {
+  expected = state.expected()
+  setup.closes_notices
+    and state.is_paging()
+    and not state.is_near_question()
+    and segment.starts_line
+    and not segment.has_open_notice
+    and not segment.is_further_line
+    and setup.notices.begins(segment.text)
+    and segment.text.trim().size > 0
+    and not prompts.starts_with_prompt(segment.text, expected.learned, expected.command)
+}
+
+// Quoted or not, a notice doesn't show that the console has ignored a stop key.
+pub fn read_notice_after_stop_key(edit state: Splitter, segment: Segment, setup: Setup) -> Inbox {
+  claim if (old state).has_given_stop_key() and is_closed_notice(segment, old state, setup) {
+    state.has_given_stop_key()
+  }
+
+  read_line(edit state, segment, setup)
+}
+
+// Nor does one notice bring a stop key, though the stop comes after it.
+pub fn stop_at_redraw(edit state: Splitter, segment: Segment, setup: Setup, key: StopKey) -> Inbox {
+  claim if is_closed_notice(segment, old state, setup) { result.keys == "" }
+
+  _ = read_pager(edit state, setup.closes_notices)
+  _ = read_line(edit state, segment, setup)
+  if state.is_running() { state.stop(key) }
+  read_pager(edit state, setup.closes_notices)
 }
 
 // A console that leaves its notices open has a new page after an erasure, so its paging prompt is
@@ -173,9 +259,9 @@ pub fn page_after_erasure(edit state: Splitter, closes_notices: Bool) -> (Inbox,
     result.1.keys == if closes_notices { [] } else { (old state).page_key() }
   }
 
-  first = read_pager(edit state)
+  first = read_pager(edit state, closes_notices)
   state.take_erasure(closes_notices)
-  (first, read_pager(edit state))
+  (first, read_pager(edit state, closes_notices))
 }
 
 // The reader has marked this line as a further one of a notice. proved_echoes.stet has those that

@@ -26,9 +26,25 @@ type Cut =
   | by_enter  // The prompt came next, so no later notice explains it.
 
 // What came last, which decides whether the next line can be a further one or a redraw.
-type Latest = notice | erasure | other
+type Latest = notice | quote | erasure | other
 
-type Route = reply | notice | other | nowhere
+// A quote is a notice that goes to the reply.
+type Route = reply | quote | notice | other | nowhere
+
+// What has come since the latest paging prompt. A notice counts as one here even if it's quoted.
+type SincePager =
+  | nothing
+  | one_notice
+  | more      // Or this command has had no paging prompt.
+  | stop_key  // Nothing but notices has come since a stop key, at this paging prompt or before.
+
+fn SincePager.after_notice(self) -> SincePager {
+  match self {
+    :nothing => :one_notice
+    :one_notice | :more => :more
+    :stop_key => :stop_key
+  }
+}
 
 pub type Splitter {
   phase: Phase = :starting,
@@ -45,6 +61,7 @@ pub type Splitter {
   // What has happened since that paging prompt was last drawn.
   is_page_erased: Bool = false,
   page_has_notice: Bool = false,
+  since_pager: SincePager = :more,
   // The latest lines, if the next one will show what they are: a bare prompt, then a blank line.
   pub readonly held_prompt: Prompt? = none,
   holds_blank: Bool = false,
@@ -87,6 +104,7 @@ pub fn Splitter.start(edit self, command: [u8], options: SendOptions) {
   @options = options
   @has_strayed = false
   @cut = :absent
+  @since_pager = :more
   @held_prompt = none
   @holds_blank = false
   @stage = :absent
@@ -104,6 +122,7 @@ pub fn Splitter.take_segment<E>(
   segment: Segment,
   pagers: Patterns,
   notices: Patterns,
+  further_lines: Patterns,
   questions: Questions,
   closes_notices: Bool,
   emit: fn(Event) fails E,
@@ -117,6 +136,7 @@ pub fn Splitter.take_segment<E>(
   piece = piece_of(segment)
   if segment.pager is :erased { @is_page_erased = true }
   follows_erasure = @latest is :erasure
+  follows_quote = @latest is :quote
   if segment.starts_line { @latest = :other }
   has_pager = segment.has_open_notice and segment.ends_line
   pager_size = if has_pager { @joined_pager_size(segment.text, pagers) } else { 0 }
@@ -137,6 +157,8 @@ pub fn Splitter.take_segment<E>(
     @take_echo(piece, segment.is_further_line, notices, closes_notices, emit)
   } else if segment.is_further_line {
     @take_further_line(piece, emit)
+  } else if follows_quote and @expects_quotes() and further_lines.matches(piece.text) {
+    @take_quote(piece, @since_pager, emit)
   } else {
     // A console that leaves its notices open shows the command again only as it scrolls.
     if not closes_notices and not follows_erasure { @rule_out_redraw() }
@@ -147,7 +169,7 @@ pub fn Splitter.take_segment<E>(
 }
 
 // A console that's waiting for its key may draw the same paging prompt again.
-pub fn Splitter.take_pager<E>(edit self, emit: fn(Event) fails E) fails E {
+pub fn Splitter.take_pager<E>(edit self, closes_notices: Bool, emit: fn(Event) fails E) fails E {
   claim if (old self).holds_only_latest() { @holds_only_latest() }
   claim @is_idle() == (old self).is_idle() and identical(@expected(), (old self).expected())
   claim identical(@lines, old @lines) and @keeps_stop(old self)
@@ -159,9 +181,17 @@ pub fn Splitter.take_pager<E>(edit self, emit: fn(Event) fails E) fails E {
   @release(emit)
   @is_page_erased = false
   @page_has_notice = false
-  if @is_page_answered { return }
+  is_redrawn = @is_page_answered or (closes_notices and @risks_spare_stop_key())
   @is_page_answered = true
+  if @since_pager is not :stop_key { @since_pager = :nothing }
+  if is_redrawn { return }
+  if @stop_key is not none { @since_pager = :stop_key }
   emit(:keys([@stop_key else ' ']))
+}
+
+// A spare stop key would start the next command, so a page that could be a redraw is taken for one.
+pub fn Splitter.risks_spare_stop_key(self) -> Bool {
+  @stop_key is not none and @since_pager is :one_notice | :stop_key
 }
 
 // A console that leaves its notices open redraws nothing, so it erases a paging prompt only when it
@@ -332,7 +362,7 @@ fn Splitter.take_open_notice<E>(
   end = segment.text.size - if has_echo { @echo.read_end(segment.text) } else { pager_size }
   piece = Piece { text: segment.text[..end], ends_line: segment.ends_line }
   @take_notice_piece(piece, not segment.starts_line, segment.is_further_line, emit)
-  if pager_size > 0 { @take_pager(emit) }
+  if pager_size > 0 { @take_pager(closes_notices: false, emit: emit) }
   if has_echo {
     // The line break wasn't the notice's own, so it's Enter unless another notice follows or the
     // command scrolls.
@@ -413,8 +443,12 @@ inline fn Splitter.take_line<E>(
     @is_answered = false
     @held_prompt = prompt
     if not rest.is_empty() { @take_notice(Piece { ..piece, text: rest }, emit) }
-  } else if notices.matches(piece.text) and not @expects_quotes() {
-    @take_notice(piece, emit)
+  } else if notices.matches(piece.text) {
+    if @expects_quotes() {
+      @take_quote(piece, @since_pager.after_notice(), emit)
+    } else {
+      @take_notice(piece, emit)
+    }
   } else {
     @release(emit)
 
@@ -451,6 +485,7 @@ fn Splitter.take_notice<E>(edit self, piece: Piece, emit: fn(Event) fails E) fai
   // is a page of its log.
   if @is_page_erased and @page_has_notice { @is_page_answered = false }
   @page_has_notice = true
+  @since_pager = @since_pager.after_notice()
   @latest = :notice
   @deliver(:notice, piece, emit)
 }
@@ -460,6 +495,16 @@ fn Splitter.take_further_line<E>(edit self, piece: Piece, emit: fn(Event) fails 
   @release(emit)
   @latest = :notice
   @deliver(:notice, piece, emit)
+}
+
+// Takes a closed notice's line that belongs to the reply, as does any blank line of its own.
+fn Splitter.take_quote<E>(edit self, piece: Piece, since_pager: SincePager, emit: fn(Event) fails E)
+    fails E {
+  @release(emit)
+  @start_text()
+  @since_pager = since_pager
+  @latest = :quote
+  @deliver(:quote, piece, emit)
 }
 
 // What comes next isn't a notice, so the lines that were held are ordinary ones.
@@ -479,6 +524,9 @@ fn Splitter.release<E>(edit self, emit: fn(Event) fails E) fails E {
   if @holds_blank {
     @holds_blank = false
     @is_page_answered = false
+
+    // A blank line that's dropped doesn't show that the console ignored a stop key.
+    if @phase is :replying or @since_pager is not :stop_key { @since_pager = :more }
     if @phase is :replying { emit(:reply(Piece { text: "", ends_line: true })) }
   }
 }
@@ -495,8 +543,9 @@ fn Splitter.start_text(edit self) {
 fn Splitter.deliver<E>(edit self, route: Route, piece: Piece, emit: fn(Event) fails E) fails E {
   @route = route
   if route is not :notice { @is_page_answered = false }
+  if route is :reply | :other { @since_pager = :more }
   match route {
-    :reply => emit(:reply(piece))
+    :reply | :quote => emit(:reply(piece))
     :notice => emit(:notice(piece))
     :other => emit(:other(piece))
     :nowhere => {}

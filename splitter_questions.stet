@@ -210,7 +210,7 @@ fn Splitter.take_after_question<E>(
     if segment.has_open_notice and kept.notice is none and @expects_quotes() { @latest = :notice }
   }
 
-  if pager_size > 0 { @take_pager(emit) }
+  if pager_size > 0 { @take_pager(closes_notices: false, emit: emit) }
   true
 }
 
@@ -308,6 +308,7 @@ fn Splitter.release_question<E>(edit self, emit: fn(Event) fails E) fails E {
   // This leaves the route alone, since a paging prompt may bring it on inside an open notice.
   @start_text()
   @is_page_answered = false
+  @since_pager = :more
   @held.each_line(@asked, text => {
     piece = Piece { text, ends_line: true }
     emit(if @phase is :replying { :reply(piece) } else { :other(piece) })

@@ -145,6 +145,20 @@ pub spec fn is_last_pager(line: [u8], start: Int, pagers: Patterns) -> Bool {
 
 pub spec fn Splitter.owes_key(self) -> Bool { not @is_page_answered and not @is_echoing() }
 
+// A stop key has been given, and nothing shows that the console has ignored it.
+pub spec fn Splitter.has_given_stop_key(self) -> Bool { @since_pager is :stop_key }
+
+// The segment may be of a notice that the command quotes.
+pub spec fn Splitter.may_quote(
+  self,
+  segment: Segment,
+  notices: Patterns,
+  further_lines: Patterns,
+) -> Bool {
+  if not segment.starts_line { return @route is :quote }
+  @options.quotes_notices and (notices.begins(segment.text) or further_lines.begins(segment.text))
+}
+
 // What a new paging prompt is to get.
 pub spec fn Splitter.page_key(self) -> [u8] {
   if @stop_key is some(key) { [key] } else { " " }

@@ -148,9 +148,11 @@ inline fn Session.read<E>(edit self, chunk: [u8], closes_notices: Bool, handle: 
     spec before = @splitter
     match found {
       :segment(segment) => {
-        @splitter.take_segment(segment, pagers, notices, questions, closes_notices, handle)
+        @splitter.take_segment(
+          segment, pagers, notices, further_lines, questions, closes_notices, handle,
+        )
       }
-      :pager => @splitter.take_pager(handle)
+      :pager => @splitter.take_pager(closes_notices, handle)
       :erasure => @splitter.take_erasure(closes_notices)
     }
 

@@ -1862,11 +1862,10 @@ test "a stop gives no second key for a paging prompt, even when that's redrawn" 
   expect hears(edit session, "{erase}20 backup\r\n{more}") == ["reply 20 backup", "keys 'q'"]
 }
 
-test "a redraw after a quoted notice looks like another page, and gets a spare q" {
-  var session = running(true, [], quoting)
+test "a redraw after a space and two notices looks like another page, and gets a spare q" {
+  var session = running(true, ["a\r\n{more}"], each(SendOptions {}, quoting))
   session.stop()
-  expect hears(edit session, "a\r\n{more}\r\n{link}\r\n{more}")
-    == ["reply a", "keys 'q'", "reply {link}", "keys 'q'"]
+  expect hears(edit session, "{erase}{link}\r\n{link}\r\n{more}").last() == "keys 'q'"
   expect hears(edit session, "{erase}sw1#q") == [] and session.unfinished_line() == "sw1#q"
 }
 
@@ -1886,11 +1885,19 @@ test "a stop ends with its command, however that ends" {
   expect events_from(sent_vlan(session), says([first_page])).last() == "keys ' '"
 }
 
+// Says whether an event may be a line of a notice, which may be quoted, or a blank one before it.
+fn may_be_notice(entry: Str) -> Bool {
+  entry == "reply "
+    or ["notice", "reply %LINK-3-UPDOWN:", "reply {traceback}"].any(
+      start => entry.starts_with(start)
+    )
+}
+
 test "in any output, a stop changes nothing but each space from then until ready" (
   turns: List<(List<Bit>, Bool)>,
 ) {
   var plain = running(each(true, false), [], each(SendOptions {}, quoting))
-  var session = copy plain, is_stopped = false
+  var session = copy plain, is_stopped = false, has_text = true, is_mid_line = false
   for (bits, stops) in turns {
     if plain.is_ready() {
       expect session.stop() fails :no_command
@@ -1904,13 +1911,25 @@ test "in any output, a stop changes nothing but each space from then until ready
     }
 
     steps = says([bits.map(bit => bit.text).join("")])
-    var due = play(edit plain, steps, 10_000)
-    for edit entry in due {
+    log = play(edit session, steps, 3)
+    var due = List<Text>()
+    for entry in play(edit plain, steps, 10_000) {
       if entry.starts_with("ready") { is_stopped = false }
-      if is_stopped and entry == "keys ' '" { entry = "keys 'q'" }
+      if entry != "keys ' '" {
+        due.push(entry)
+        if not is_mid_line and not may_be_notice(entry) { has_text = true }
+        is_mid_line = entry.ends_with("…")
+      } else if not is_stopped {
+        due.push(entry)
+        has_text = false
+      } else if has_text or not plain.closes_notices or log.get(due.size) == "keys 'q'" {
+        // After nothing but closed notices there may be no key. A test below says just when.
+        due.push("keys 'q'")
+        has_text = false
+      }
     }
 
-    expect play(edit session, steps, 3) == due
+    expect log == due
     if plain.question() is not none and bits.size % 2 == 0 {
       expect answers(edit session, " ") == answers(edit plain, " ")
     }
@@ -2115,13 +2134,14 @@ table Item | text: Text                              | is_notice: Bool {
 }
 
 data Stretch { is_erased: Bool, items: List<Item> } where items.size <= 3
+type Stretches = List<Stretch> where it.size <= 6
 
 test "a stopped reply gets a key for each paging prompt, but not for what may be a redraw" (
-  stretches: List<Stretch>,
+  stretches: Stretches,
 ) {
   options = each(SendOptions {}, quoting)
   var session = running(true, ["a\r\n{more}"], options), plain = copy session
-  var has_stop_key = false, is_stopped = false
+  var has_stop_key = false, is_stopped = false, is_drawn_over = false
   stop_at = each(0..3)
   stops_late = each(false, true)
   for at, stretch in stretches {
@@ -2133,7 +2153,11 @@ test "a stopped reply gets a key for each paging prompt, but not for what may be
       is_stopped = true
     }
 
-    has_text = stretch.items.any(item => not item.is_notice)
+    // A line break counts as a blank line if its paging prompt was drawn straight after an erasure.
+    has_blank =
+      is_drawn_over and not stretch.is_erased and stretch.items.first() is none | some(:broken)
+    is_drawn_over = stretch.is_erased and stretch.items.is_empty()
+    has_text = has_blank or stretch.items.any(item => not item.is_notice)
     if has_text { has_stop_key = false }
     is_redraw = not has_text and (stretch.items.size <= 1 or has_stop_key)
     var due = copy unstopped
@@ -2159,7 +2183,7 @@ test "in any output, a closed console gets no two stop keys with only notices be
     if entry == "keys 'q'" {
       expect not has_stop_key
       has_stop_key = true
-    } else if not entry.starts_with("notice") and not entry.starts_with("reply {link}") {
+    } else if not entry.starts_with("notice") and not entry.starts_with("reply %LINK-3-UPDOWN:") {
       has_stop_key = false
     }
   }
