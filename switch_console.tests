@@ -2188,3 +2188,25 @@ test "in any output, a closed console gets no two stop keys with only notices be
     }
   }
 }
+
+// The rest is about what follows an answer, once the reply has gone on.
+
+test "a notice that joins an answer's echo costs no later line of the reply" {
+  var session = ready_session()
+  session.send("copy tftp: flash:", _ => {})
+  expect hears(edit session, "copy tftp: flash:\r\nRemote host []? ")
+    == ["echo copy tftp: flash:", "question Remote host []?"]
+  _ = answers(edit session, "10.1.1.1")
+  output = "10.1.1.1000123: {link}\r\n\r\nLoading\r\n*****\r\n1\r\nDone\r\nsw1#"
+  expect hears(edit session, output).join(", ")
+    == "notice 000123: {link}, reply Loading, reply *****, reply 1, reply Done, ready sw1#"
+}
+
+test "a password that's asked for again after a line of text is told, whatever notices came" {
+  (start, kind) = each((running(false, []), "reply"), (Session(Dialect.standard(), false), "other"))
+  var session = start
+  expect hears(edit session, "Password: ") == ["question Password:"]
+  _ = answers(edit session, "n0tagain")
+  expect hears(edit session, "\r\n{link}\r\n% Bad password\r\n{link}\r\nPassword: ").join(", ")
+    == "notice {link.trim_suffix("n")}, {kind} % Bad password, notice {link}, question Password:"
+}
