@@ -340,3 +340,16 @@ pub fn read_answered_line(edit state: Splitter, segment: Segment, setup: Setup) 
 
   read_line(edit state, segment, setup)
 }
+
+// A line has come after an answer, in a command that doesn't quote notices.
+pub fn read_line_after_answer(edit state: Splitter, segment: Segment, setup: Setup) -> Inbox {
+  // Once the reply has had more than a blank line, no echo of the answer is looked for.
+  claim if (old state).is_paging()
+      and not (old state).quotes_notices()
+      and segment.starts_line
+      and result.reply.size > 1 {
+    not state.follows_answer()
+  }
+
+  read_line(edit state, segment, setup)
+}

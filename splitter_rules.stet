@@ -204,6 +204,11 @@ spec fn Splitter.keeps_command(self, earlier: Splitter) -> Bool {
 // come.
 pub spec fn Splitter.is_near_question(self) -> Bool { @stage is not :absent or @is_answered }
 
+// A line may be taken for an answer's echo, or for a redraw of its question.
+pub spec fn Splitter.follows_answer(self) -> Bool { @is_answered }
+
+pub spec fn Splitter.quotes_notices(self) -> Bool { @options.quotes_notices }
+
 // The line follows an answer, and starts with its question or is a part of the answer itself.
 pub spec fn Splitter.could_be_answer(self, line: [u8]) -> Bool {
   @is_answered and (@asked.text().is_prefix_of(line) or @answer.text().contains(line))

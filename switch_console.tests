@@ -2210,3 +2210,49 @@ test "a password that's asked for again after a line of text is told, whatever n
   expect hears(edit session, "\r\n{link}\r\n% Bad password\r\n{link}\r\nPassword: ").join(", ")
     == "notice {link.trim_suffix("n")}, {kind} % Bad password, notice {link}, question Password:"
 }
+
+// What may come after the answer "n1": its echo, notices, and lines that look like either.
+table After | text: Text {
+  letter    | "n"
+  digit     | "1"
+  star      | "*"
+  broken    | "\r\n"
+  letters   | "n1\r\n"
+  digits    | "1\r\n"
+  stars     | "**\r\n"
+  word      | "ok\r\n"
+  question  | "Password: "
+  notice    | "{link}\r\n"
+  numbered  | "000123: {link}\r\n"
+}
+
+type Afters = List<After> where it.size <= 5
+
+fn says_each(afters: [After]) -> List<Step> { says(afters.map(after => after.text[..])) }
+
+test "once a reply has gone on after an answer, its rest is as if there had been none" (
+  before: Afters,
+  rest: Afters,
+) {
+  (closes_notices, options) = (each(true, false), each(SendOptions {}, quoting))
+  var session = running(closes_notices, ["a\r\nPassword: "], options)
+  _ = answers(edit session, "n1")
+  _ = play(edit session, says_each(before) + says(["\r\n"]), 100)
+
+  // Two blank lines make sure of one, since the first may be Enter.
+  (line, next) = each(("ok\r\n", ""), ("\r\n\r\n", each("1\r\n", "**\r\n")))
+  expect hears(edit session, line + next).last()
+    == "reply {if next == "" { "ok" } else { next.trim() }}"
+  steps = says_each(rest) + says(["\r\nsw1#"])
+  expect events_from(session, steps)
+    == events_from(running(closes_notices, ["ok\r\n"], options), steps)
+}
+
+test "after a login's answer and other text, only the rest of the answer's letters are hidden" {
+  var session = Session(Dialect.standard(), each(true, false))
+  _ = hears(edit session, "Password: ")
+  _ = answers(edit session, "s3cret")
+  (between, log) = each(("fan 2 is slow", "other fan 2 is slow, "), ("", ""))
+  expect hears(edit session, "s3c\r\n{between}\r\n***\r\nret\r\nsw1>").join(", ")
+    == "{log}other ***, ready sw1>"
+}
