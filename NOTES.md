@@ -1,5 +1,11 @@
 # Notes
 
+## Open questions
+1. **Should the rest of an answer's echo stay hidden after text that's no known notice?** In a reply
+   it doesn't, since that text is a line of the reply, and rule 17 says so. So the rest of a password
+   that the console echoes can reach the reply, which README.md gives as a limit of rule 11. Before
+   the first prompt there's no reply, and the rest of its letters are still hidden.
+
 ## Rules that must always hold
 1. Prompt-like text in the middle of a line never ends my reply.
 2. Each paging prompt is answered exactly once, and isn't in my reply. Erasing it costs me no line
@@ -26,6 +32,8 @@
     command its echo.
 16. On a console that closes its notices, I never get two stop keys with nothing but notices between
     them.
+17. Once the reply has gone on after my answer, none of its later lines is taken for that answer's
+    echo, or for a redraw of its question.
 
 ## Other rules
 - Consoles are in the style of Cisco IOS. A notice inside a prompt or a paging prompt isn't handled.
@@ -108,6 +116,9 @@
   One that follows a part of my answer's echo, but not all of it, comes separately.
 - If nothing but its echo and notices have come since my answer, a line that could be a part of the
   answer, or stars for it, is taken for that. So is a blank line after a closed notice, for Enter.
+  A notice that my command quotes is still only a notice here.
+- After other text before the first prompt, or blank lines that are dropped, the rest of a half-shown
+  answer is still hidden. Stars aren't, and the bare question is a new one.
 - The text after one key's echo may be another question, but never a prompt. Before the first prompt
   it's other text.
 - A blank line or a prompt-like one before a question that I was told of is ordinary text, even if

@@ -186,6 +186,8 @@ There are these limits:
 - **Past the question's own line, an echo is hidden only if it's the answer itself or stars.** So
   the rest of it may come as text if it's damaged, holds a paging prompt or shares a line of over
   512 bytes with a notice. The same goes if text that's no known notice comes before its first byte.
+- **Once a line of the reply has come, nothing after it is your answer's echo or a redraw of its
+  question.** So if text that's no known notice interrupts an echo, the rest of that is in the reply.
 - If an answer holds the prompt, a prompt that follows it and a notice may be taken for its echo.
 - 512 bytes of lines are held for a question, and any number of plain redraws. That only matters if
   notices are on the question's line, or the command quotes them. Past it, those lines go to the
@@ -301,6 +303,8 @@ that looks like the prompt, these are only tested.
   an echo or a missed echo. That's proved for the line's first 512 bytes, unless a blank line has
   just come or the command quotes notices. Keeping your answer out of notices, redraws, later lines
   and `unfinished_line()` is only tested.
+- Once the reply has had a line with text, no later line is taken for your answer's echo. That's only
+  tested after a blank line, and if the command quotes notices.
 
 **Safety**
 - `feed`, `pause`, `send`, `answer`, `stop`, `question` and `unfinished_line` always end, never

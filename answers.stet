@@ -28,6 +28,10 @@ pub type Answer {
   earlier_size: Size?,
   // The latest notice came after a part of the echo, with no other text since.
   pub readonly is_cut_short: Bool = false,
+  // The latest line was an unrelated blank one, which may be a notice's own.
+  is_after_blank: Bool = false,
+  // Unrelated text has come, so stars or the bare question are no longer taken for the echo.
+  has_strayed: Bool = false,
 }
 
 // What's left of a line without the question and the echo.
@@ -57,7 +61,7 @@ fn Answer.is_echoed(self) -> Bool {
   not @text().is_empty() and (@letters.is_complete() or @stars.is_complete())
 }
 
-// Some of the answer itself has been echoed, so the rest may come even after unrelated text.
+// Some of the answer itself seems to have been echoed, so the rest may come after unrelated text.
 pub fn Answer.is_half_shown(self) -> Bool { @letters.least > 0 and not @is_echoed() }
 
 fn Answer.expects_more(self) -> Bool {
@@ -66,6 +70,15 @@ fn Answer.expects_more(self) -> Bool {
 
 // Says whether a line that isn't the question's may be nothing but a part of the answer.
 pub fn Answer.may_be(self, line: [u8]) -> Bool { @expects_more() and @text().contains(line) }
+
+// Says whether a line comes straight after an unrelated blank one, and shows that it's no notice's.
+pub fn Answer.follows_blank(self, line: Segment, notices: Patterns) -> Bool {
+  @is_after_blank and not line.has_open_notice and not notices.matches(line.text)
+}
+
+fn Answer.may_redraw_question(self) -> Bool {
+  @latest is :start | :open_notice and not @has_strayed
+}
 
 // Says whether a line has the question, and then something like the echo.
 pub fn Answer.is_redrawn(self, line: [u8], asked: Asked, notices: Patterns) -> Bool {
@@ -100,16 +113,22 @@ pub fn Answer.read(
 
   claim if result is some(kept) { kept.is_from(line.text) }
 
+  if @follows_blank(line, notices) { @has_strayed = true }
+  @is_after_blank = false
   if line.has_open_notice { return @read_open_notice(line, 0, asked) }
   kept = if not line.starts_line {
     @read_hidden(line.text, line.text, false, notices)
   } else if @after_question(line.text, asked) is some(typed)
-      and (@latest is :start | :open_notice or @is_redrawn(line.text, asked, notices)) {
+      and (@may_redraw_question() or @is_redrawn(line.text, asked, notices)) {
     was_echoed = @is_echoed()
     left = @read_hidden(line.text, typed, asked.takes_one_key, notices)
     Kept { ..left, is_asked_again: was_echoed and (left.notice else "").size == typed.size }
   } else {
     @read_later(line, asked, is_prompt, notices)
+  }
+
+  if kept is none {
+    if line.text.is_empty() { @is_after_blank = true } else { @has_strayed = true }
   }
 
   @is_cut_short = kept is not none and (@letters.least > 0 or @stars.least > 0) and not @is_echoed()
@@ -221,7 +240,7 @@ fn Answer.read_later(
 }
 
 fn Answer.read_echo(edit self, line: [u8], typed: [u8], notices: Patterns) -> Reading? {
-  as_stars = @stars.read(line, typed, notices)
+  as_stars = if @has_strayed { none } else { @stars.read(line, typed, notices) }
   @letters.read(line, typed, notices) else as_stars
 }
 
@@ -231,8 +250,11 @@ fn kept_of(text: [u8], reading: Reading) -> Kept {
 
 // The rest is for claims.
 
-// No line has ended since the answer, or else the latest was that of a notice that came after it.
-pub spec fn Answer.may_be_redrawn(self) -> Bool { @latest is :start | :open_notice }
+// No line has ended since the answer, or else the latest was that of a notice that came after it,
+// and no unrelated text has come.
+pub spec fn Answer.may_be_redrawn(self) -> Bool {
+  @latest is :start | :open_notice and not @has_strayed and not @is_after_blank
+}
 
 pub spec fn Kept.is_from(self, line: [u8]) -> Bool {
   line.contains(@text) and line.contains(@notice else [])

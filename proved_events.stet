@@ -344,11 +344,18 @@ pub fn read_answered_line(edit state: Splitter, segment: Segment, setup: Setup) 
 // A line has come after an answer, in a command that doesn't quote notices.
 pub fn read_line_after_answer(edit state: Splitter, segment: Segment, setup: Setup) -> Inbox {
   // Once the reply has had more than a blank line, no echo of the answer is looked for.
-  claim if (old state).is_paging()
-      and not (old state).quotes_notices()
+  claim if (old state).is_in_plain_reply_with_question()
       and segment.starts_line
       and result.reply.size > 1 {
     not state.follows_answer()
+  }
+
+  // No later line starts that again.
+  claim if not (old state).follows_answer() { not state.follows_answer() }
+
+  proof {
+    unfold read_line
+    unfold Splitter.take_segment
   }
 
   read_line(edit state, segment, setup)

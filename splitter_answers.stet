@@ -52,6 +52,8 @@ fn Splitter.read_answer(
   from line
   require pager_size <= line.text.size
 
+  // The reply has gone on, with a blank line.
+  if @phase is :replying and @answer.follows_blank(line, notices) { @is_answered = false }
   if not @may_have_answer(line, notices) { return none }
   text = line.text[..line.text.size - pager_size]
   part = Segment { ..line, text, ends_line: line.ends_line or pager_size > 0 }
@@ -59,7 +61,13 @@ fn Splitter.read_answer(
 
   // One blank line may be a notice's own.
   is_first_blank = text.is_empty() and not @holds_blank
-  if kept is none and not is_first_blank and not @answer.is_half_shown() { @is_answered = false }
+
+  // Only a line of a reply ends an answer that's half shown, which may be a login's password.
+  is_in_reply = @is_running() and not text.is_empty()
+  if kept is none and not is_first_blank and (is_in_reply or not @answer.is_half_shown()) {
+    @is_answered = false
+  }
+
   kept
 }
 

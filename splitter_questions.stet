@@ -173,6 +173,7 @@ fn Splitter.take_after_question<E>(
   require pager_size <= segment.text.size
 
   claim @keeps_command(old self) and @holds_no_more(old self)
+  claim old @is_answered or not @is_answered
   claim if succeeds and result { @held_prompt is none }
   claim if succeeds and not result { identical(@held_prompt, old @held_prompt) }
 
@@ -224,7 +225,22 @@ fn Splitter.judge(
   from line
   require pager_size <= line.text.size
 
-  claim @has_only_judged(old self)
+  claim @has_only_judged(old self) and (old @is_answered or not @is_answered)
+
+  // A line that's left to be an ordinary one of the reply has ended the answer.
+  claim if @is_answered
+      and @is_running()
+      and line.starts_line
+      and pager_size == 0
+      and @asked.text().size > 0
+      and not result.ends_question
+      and result.kept is none {
+    line.text.size == 0
+      or line.has_open_notice
+      or line.is_further_line
+      or (notices.begins(line.text) and result.gives_notices)
+  }
+
   claim if result.kept is some(kept) { kept.is_from(line.text) }
   claim if line.has_open_notice and pager_size > 0 and result.kept is some(kept) {
     not kept.is_asked_again and (result.ends_question or @stage is :absent)

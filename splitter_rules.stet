@@ -207,7 +207,10 @@ pub spec fn Splitter.is_near_question(self) -> Bool { @stage is not :absent or @
 // A line may be taken for an answer's echo, or for a redraw of its question.
 pub spec fn Splitter.follows_answer(self) -> Bool { @is_answered }
 
-pub spec fn Splitter.quotes_notices(self) -> Bool { @options.quotes_notices }
+// A question has been asked, in a reply that doesn't quote notices and hasn't ended.
+pub spec fn Splitter.is_in_plain_reply_with_question(self) -> Bool {
+  @is_paging() and not @options.quotes_notices and @asked.text().size > 0
+}
 
 // The line follows an answer, and starts with its question or is a part of the answer itself.
 pub spec fn Splitter.could_be_answer(self, line: [u8]) -> Bool {

@@ -1572,9 +1572,10 @@ test "a notice is taken out of any other kind of echo" {
     == ["notice {link}", "ready sw1#"]
 }
 
-test "an echo goes on past unknown text, a wrap, a return or a scroll" {
+test "an echo goes on past a wrap, a return or a scroll, but not past a line of the reply" {
   (between, log) = each(
-    ("\r\nfan 2 is slow\r\n", "reply fan 2 is slow, "),
+    ("\r\nfan 2 is slow\r\n", "reply fan 2 is slow, reply kup, "),
+    ("\r\n\r\n", ""),
     ("\r\n", ""),
     ("\r{dest} bac", ""),
     ("\u{8}\u{8}\u{8}$ac\r\n{link}\r\n", "notice {link}, "),
