@@ -2257,3 +2257,22 @@ test "after a login's answer and other text, only the rest of the answer's lette
   expect hears(edit session, "s3c\r\n{between}\r\n***\r\nret\r\nsw1>").join(", ")
     == "{log}other ***, ready sw1>"
 }
+
+// The rest is about erasing a paging prompt that a notice has moved the cursor off.
+
+const move_left = "\u{1b}[10D"
+const left_erasure = "{move_left}          {move_left}"
+
+test "after a notice at a paging prompt, an erasure that moves left leaves no spaces" {
+  expect events_from(
+    sent_vlan(ready_session()),
+    says([first_page, "\r\n{link}\r\n{left_erasure}  20 backup\r\nsw1#"]),
+  ).join(", ")
+    == "echo show vlan, reply 10 storage, keys ' ', notice {link}, reply   20 backup, ready sw1#"
+}
+
+test "nor does that erasure hide the prompt" {
+  steps = [Step.stops] + says([first_page, "\r\n{link}\r\n{left_erasure}sw1#"])
+  expect events_from(sent_vlan(ready_session()), steps)
+    == ["echo show vlan", "reply 10 storage", "keys 'q'", "notice {link}", "ready sw1#"]
+}
