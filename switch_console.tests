@@ -2276,3 +2276,27 @@ test "nor does that erasure hide the prompt" {
   expect events_from(sent_vlan(ready_session()), steps)
     == ["echo show vlan", "reply 10 storage", "keys 'q'", "notice {link}", "ready sw1#"]
 }
+
+test "an erasure leaves just what it would with no notice at its paging prompt" {
+  moves = ["\r", "\u{8}".repeat(10), move_left, "\u{1b}[D".repeat(10)]
+  erasure = if each(true, false) {
+    "{each(moves)}{each("          ", "\u{1b}[K")}{each(moves)}"
+  } else {
+    each("\u{8} \u{8}", "\u{1b}[D \u{1b}[D").repeat(10)
+  }
+
+  notices = each("\r\n{link}\r\n", "{erasure}{link}\r\n", "{hog}\r\n{traceback}\r\n\r\n{debug}\r\n")
+  next = each("", "b\r\n", "  b\r\n", "\r\nb\r\n")
+  session = running(each(true, false), ["a\r\n{more}"], each(SendOptions {}, quoting))
+  log = events_from(session, says([notices, "{erasure}{next}sw1#"]))
+  last_notice = log.find_last_where(entry => entry.contains(link) or entry.contains(debug))
+    else panic("a notice is lost")
+  expect log[last_notice + 1..] == events_from(session, says(["{erasure}{next}sw1#"]))
+}
+
+test "a move left that erases no paging prompt takes no spaces from a reply" {
+  paged = says([each("", "{more}{left_erasure}"), "a\r\n  \u{1b}[Db\r\nsw1#"])
+  steps = paged + [Step.sends("x")] + says(["x\r\n\u{1b}[D \r\n"])
+  expect events_from(running(true, []), steps).last_items(5)
+    == ["reply a", "reply   b", "ready sw1#", "echo x", "reply  "]
+}
