@@ -103,6 +103,8 @@
   window's title isn't, so it hides a prompt on its line. A carriage return with no line feed ends a
   line that has text. A backspace or another erasure ends the line of an open notice, and takes
   nothing from it.
+- A move left erases a line of spaces that has had a paging prompt. Once a reply has had one, it also
+  erases spaces that were printed after an earlier move back, since a notice may have ended that line.
 - A question's 256 bytes include the space after it. A line that's a prompt, a redraw of the command
   or the start of a notice, such as a timestamp, is never a question. One that matches both kinds of
   pattern takes one key.

@@ -59,6 +59,8 @@ pub type LineReader {
   // The line's text starts here, after any paging prompt.
   pager_size: Size = 0,
   pager: PagerMark = :absent,
+  // A paging prompt has come since they were last forgotten, on this line or an earlier one.
+  has_paged: Bool = false,
   starts_line: Bool = true,
   // A carriage return has come, and what it means depends on what follows.
   has_returned: Bool = false,
@@ -97,13 +99,14 @@ pub fn LineReader.offer_notice<E>(edit self, accept: fn(Segment) -> Bool fails E
   if @is_in_notice() and accept(@pending()) { @drop_first(@size) }
 }
 
-// Forgets any paging prompts that the line starts with, as if they had never been printed.
+// Forgets the paging prompts so far, and takes any off the line as if they had never been printed.
 pub fn LineReader.forget_pagers(edit self) {
   claim @pager_size == 0 and @unfinished() == (old self).unfinished()
 
   start = @text_start()
   @buffer.copy_items(start, 0, @size - start)
   @pager = :absent
+  @has_paged = false
   @pager_size = 0
   @size -= start
   @cursor = proof_only(Cursor { ..@cursor, printed: @cursor.printed.last_items(@size) })
@@ -223,6 +226,7 @@ inline fn LineReader.read_text<E>(
     @cursor = proof_only(@cursor.after_text(rest[..count]))
     rest = rest[count..]
     if @starts_line and pagers.matches(@unfinished()) {
+      @has_paged = true
       for _ in 0..@skip_pagers(pagers) { @is_after_notice = visit(:pager) }
     }
 
@@ -290,10 +294,10 @@ fn LineReader.read_in_sequence<E>(edit self, byte: u8, visit: fn(Found) -> Bool 
   if @sequence is :in_brackets {
     // Some consoles erase a paging prompt by moving left (D), or by returning and clearing (K).
     is_erasing = byte == 'D' or (byte == 'K' and @has_returned)
-    if is_erasing and (@has_open_notice or (@pager is not :absent and @is_blank())) {
+    if is_erasing and (@has_open_notice or (@may_cover_pager() and @is_blank())) {
       @erase(visit)
     } else if is_erasing and @is_empty() {
-      // This may be meant for a paging prompt that a notice has moved the cursor off.
+      // There's nothing to wipe, but this still comes between a notice and the next line.
       @is_after_notice = visit(:erasure)
     }
 
@@ -301,6 +305,11 @@ fn LineReader.read_in_sequence<E>(edit self, byte: u8, visit: fn(Found) -> Bool 
   } else if byte >= '0' {
     @sequence = if byte == '[' { :in_brackets } else { :outside }
   }
+}
+
+// A notice may have moved the cursor off a paging prompt, which is then erased on a new line.
+fn LineReader.may_cover_pager(self) -> Bool {
+  @pager is not :absent or (@has_paged and (@is_empty() or @is_wiped))
 }
 
 fn LineReader.erase<E>(edit self, visit: fn(Found) -> Bool fails E) fails E {
