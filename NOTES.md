@@ -2,16 +2,17 @@
 
 ## Open questions
 1. **Should the rest of an answer's echo stay hidden after text that's no known notice?** In a reply
-   it doesn't, since that text is a line of the reply, and rule 17 says so. So the rest of a password
-   that the console echoes can reach the reply, which README.md gives as a limit of rule 11. Before
-   the first prompt there's no reply, and the rest of its letters are still hidden.
+   it doesn't, since that text is a line of the reply, and rule 17 says so. So the rest of a
+   password that the console echoes can reach the reply, which README.md gives as a limit of
+   rule 11. Before the first prompt there's no reply, and the rest of its letters are still hidden.
 
 ## Rules that must always hold
 1. Prompt-like text in the middle of a line never ends my reply.
 2. Each paging prompt is answered exactly once, and isn't in my reply. Erasing it costs me no line
    of the reply, and nothing of a notice. That's apart from the limits that README.md gives.
 3. A notice that interrupts an echo reaches me separately, and my command is still recognized,
-   whether or not the notice ends with a line break.
+   whether or not the notice ends with a line break. README.md gives a limit for a scrolled command
+   that repeats itself.
 4. I'm told to send the next command once for each reply, when all of it has come, in whichever
    configuration mode.
 5. What I get doesn't depend on how the output was cut into chunks.
@@ -41,10 +42,11 @@
   comes straight after it, with at most one blank line between them. What follows a paging prompt
   counts as the start of its line.
 - A paging prompt that follows nothing but notices is a redraw, unless the one before was erased and
-  several notices came, which makes them a page of the log. So to get through a log on a console
-  that never erases, or with pages of one line, set `quotes_notices`. With that option every line
-  counts as a page, so a redraw after a real notice gets a spare space. README.md has the rule for a
-  stopped reply.
+  several notices came, which makes them a page of the log. That erasure counts only if it's on the
+  paging prompt's own line, and not after a notice. So to get through a log on a console that never
+  erases, or with pages of one line, set `quotes_notices`. With that option every line counts as a
+  page, so a redraw after a real notice gets a spare space. README.md has the rule for a stopped
+  reply.
 - A line break after a paging prompt isn't a blank line of the reply, unless that prompt was erased
   and drawn again with no line between.
 - A console that leaves its notices open never redraws, so there a paging prompt that comes after
@@ -57,10 +59,10 @@
 - If someone else gives the switch a name that ends with its old one, the session stays unready.
   A line with any other name in the same configuration mode, such as `sw2(config)#`, is a prompt.
 - A command has at most 256 bytes and no control bytes. It's typed without its indentation.
-- A command may quote the prompt or a notice's tag, but its echo can be misread, mostly when notices
-  interrupt it. Then it's reported as missed, or a part of it is in the reply. The same goes for a
-  command that ends with `*` or digits, if the notices in its echo start with those bytes and only
-  some have a line break before them.
+- A command may quote the prompt or a notice's tag or timestamp, but its echo can be misread, mostly
+  when notices interrupt it. Then it's reported as missed, or a part of it is in the reply. The same
+  goes for a command that ends with `*` or digits, if the notices in its echo start with those bytes
+  and only some have a line break before them.
 - A reply is only ever text that follows its command's echo. If the console returns to its prompt
   after other text instead, the caller gets `echo_missed` and then `ready`.
 - A missed echo that can't be told from a slow one isn't reported, and the session stays unready.
@@ -68,15 +70,17 @@
   also happens if a notice comes between an echo that lost its end and the prompt, or follows the
   prompt with no redraw.
 - An echo that scrolled sideways, as `$` and the latest part of the command, counts as the echo.
+  If that part is also the command's end, it counts as the whole echo.
 - If a notice comes as the echo ends, a line with the prompt and the command, or with a scrolled
-  part of it, is a redraw and is left out of the reply. On a console that leaves its notices open,
-  it has to be drawn after backspaces or another erasure, which isn't that of a paging prompt.
+  part of it, is a redraw and is left out of the reply, unless the command quotes notices. On a
+  console that leaves its notices open, it has to be drawn after backspaces or another erasure,
+  which isn't that of a paging prompt.
 - A paging prompt at the start of a line is answered without a pause. Elsewhere it counts only at
   the end of an open notice's line, at a pause, an erasure or a line break, and it's left out of the
   notice. So a notice in a reply that itself stops at `--More--` loses those words, and gets a spare
   space. A pause before the paging prompt's last space leaves that on the line.
 - In a stopped reply, a notice's further lines and its own blank line count as part of it, quoted or
-  not. Nor does a blank line that's dropped, at the reply's start, bring a second stop key.
+  not. A blank line that's dropped, at the reply's start, brings no second stop key.
 - A stop ends at `ready`, so a paging prompt between that and my next command gets a space. A space
   that I give as an answer is my own, and is typed in a stopped reply too.
 - The rest of a paging prompt's line is kept, since it may be the reply's next line.
@@ -103,11 +107,12 @@
   window's title isn't, so it hides a prompt on its line. A carriage return with no line feed ends a
   line that has text. A backspace or another erasure ends the line of an open notice, and takes
   nothing from it.
-- A move left erases a line of spaces that has had a paging prompt. Once a reply has had one, it also
-  erases spaces that were printed after an earlier move back, since a notice may have ended that line.
+- A move left erases a line of spaces that has had a paging prompt. Once a reply has had one, it
+  also erases spaces that were printed after an earlier move back, since a notice may have ended
+  that line.
 - A question's 256 bytes include the space after it. A line that's a prompt, a redraw of the command
-  or the start of a notice, such as a timestamp, is never a question. One that matches both kinds of
-  pattern takes one key.
+  or the start of a notice, such as a timestamp, is never a question. But a redraw may be one if the
+  command quotes notices. One that matches both kinds of pattern takes one key.
 - A question is still waiting after a bare line break, or the first bytes of a notice or a redraw.
   It's redrawn only straight after a notice, so after a blank line it's a new one.
 - A notice on the line of a question that I don't answer comes twice: as a notice when I'm told of
@@ -119,8 +124,8 @@
 - If nothing but its echo and notices have come since my answer, a line that could be a part of the
   answer, or stars for it, is taken for that. So is a blank line after a closed notice, for Enter.
   A notice that my command quotes is still only a notice here.
-- After other text before the first prompt, or blank lines that are dropped, the rest of a half-shown
-  answer is still hidden. Stars aren't, and the bare question is a new one.
+- After other text before the first prompt, or blank lines that are dropped, the rest of a
+  half-shown answer is still hidden. Stars aren't, and the bare question is a new one.
 - The text after one key's echo may be another question, but never a prompt. Before the first prompt
   it's other text.
 - A blank line or a prompt-like one before a question that I was told of is ordinary text, even if

@@ -79,10 +79,10 @@ write `Dialect(pagers: standard_pagers + ["Press any key to continue"])`, or the
 `\` before punctuation. NOTES.md has the finer rules.
 
 A line that starts with an IOS timestamp, a colon and a space is a notice even with no tag, as the
-debug line `*Mar  1 00:14:07.351: IP: s=10.0.0.1` is. **The bytes can't tell that from a stamped line
-of a reply, such as an event trace's, so send that command with `quotes_notices`.** A debug line
-with no timestamp is ordinary text. It may end up in your reply, and before the echo it can get you
-`echo_missed` and an early `ready`.
+debug line `*Mar  1 00:14:07.351: IP: s=10.0.0.1` is. **The bytes can't tell that from a stamped
+line of a reply, such as an event trace's, so send that command with `quotes_notices`.** A debug
+line with no timestamp is ordinary text. It may end up in your reply, and before the echo it can get
+you `echo_missed` and an early `ready`.
 
 A line that starts with `-Process= ` or `-Traceback= `, straight after a line of a notice, is a
 further line of that notice, and comes as a `notice` of its own. **A further line that matches none
@@ -102,7 +102,20 @@ patterns.
 `net/switch_console/simulator` is a switch to try scripts on. It asks questions at an optional
 login, `enable`, `copy running-config flash:` and `write erase`, and ends a reply when its paging
 prompt gets `q`. demo/main.stet drives it: build that with `stet build demo/main.stet -o tmp/demo`.
-No real switch has been tried.
+No real switch has been tried. The simulator has two limits. It garbles the echo of a command that
+isn't ASCII, so a sound script gets `echo_missed`. And `notice_chance` has to be well under 1.0,
+since at 1.0 it prints notices until memory is full.
+
+## Other limits
+- **A log stalls for good if a notice comes at one of its paging prompts, and that isn't redrawn.**
+  The next page's paging prompt then gets no key, if the page has nothing but notices. With
+  `quotes_notices` it does.
+- **With `quotes_notices`, a command that's redrawn after its whole echo and a notice is in its own
+  reply,** with the prompt before it. If it ends like a question, it may be told as one.
+- If a notice interrupts a scrolled command that repeats itself, such as `remark ====…`, the end of
+  the echo may come in the reply, or in an open notice.
+- If a paging prompt is erased by `ESC[2K` and then a return, and the reply's next line is blank,
+  that line is lost.
 
 ## Stopping a reply
 Once you have what you want of a long reply, call `stop`. From then on each paging prompt gets `q`
@@ -187,7 +200,8 @@ There are these limits:
   the rest of it may come as text if it's damaged, holds a paging prompt or shares a line of over
   512 bytes with a notice. The same goes if text that's no known notice comes before its first byte.
 - **Once a line of the reply has come, nothing after it is your answer's echo or a redraw of its
-  question.** So if text that's no known notice interrupts an echo, the rest of that is in the reply.
+  question.** So if text that's no known notice interrupts an echo, the rest of that is in the
+  reply.
 - If an answer holds the prompt, a prompt that follows it and a notice may be taken for its echo.
 - 512 bytes of lines are held for a question, and any number of plain redraws. That only matters if
   notices are on the question's line, or the command quotes them. Past it, those lines go to the
@@ -251,23 +265,24 @@ the proved*.stet files, and their terms are in the *_rules.stet files.
 - After the echo, a paging prompt that follows a line of the reply gets one space. That leaves out a
   quoted notice in a stopped reply, on a console that closes its notices.
 - If it's drawn again at once, or after one line that you got as a `notice`, it gets none. With
-  `quotes_notices` that line is in the reply, so the redraw gets a spare space, unless the reply has
-  been stopped.
+  `quotes_notices` that line is in the reply, so the redraw gets a spare space. "Stops", below, has
+  the exception.
 - If it's erased and another comes at once, that one gets a space on a console that leaves its
   notices open, and none on any other.
 - Text gets no key, unless it's an open notice that ends with a paging prompt. That gets one space.
 - **That every page gets its key is only tested.** In particular, no proof covers a page that has
-  nothing but notices, as a log's may.
+  nothing but notices, as a log's may, and the limits above have some that get none.
 
 **Stops**
 - `stop` succeeds just from a `send` until the session is ready. A refusal changes nothing, and nor
   does a second stop. A first one changes nothing but the key for paging prompts.
 - No output, pause or answer ends a stop before the session is ready. Until then, any key that a
   line, a paging prompt or a pause gives is the dialect's stop key, and is never a space.
-- On a console that closes its notices, a paging prompt gets no stop key if just a notice's first line
-  has come since the last one. After a stop key it gets none if only such lines have come, quoted or
-  not, or lines that gave no reply or other text. That's only tested near a question, for a quoted
-  notice's further lines, and for a line of over 512 bytes.
+- After the echo, on a console that closes its notices, a paging prompt gets no stop key if just a
+  notice's first line has come since the last one. After a stop key it gets none if only such lines
+  have come, quoted or not, or lines that are never given as reply or other text. That's only tested
+  near a question, across a pause or an erasure, for a quoted notice's further lines, and for a line
+  of over 512 bytes.
 - No stop is left once the session is ready, and each command starts without one.
 
 **Further lines, and a reply's first.** Straight after a question, an answer, a blank line or a line
@@ -303,8 +318,8 @@ that looks like the prompt, these are only tested.
   an echo or a missed echo. That's proved for the line's first 512 bytes, unless a blank line has
   just come or the command quotes notices. Keeping your answer out of notices, redraws, later lines
   and `unfinished_line()` is only tested.
-- Once the reply has had a line with text, no later line is taken for your answer's echo. That's only
-  tested after a blank line, and if the command quotes notices.
+- Once the reply has had a line with text, no later line is taken for your answer's echo. That's
+  only tested after a blank line, and if the command quotes notices.
 
 **Safety**
 - `feed`, `pause`, `send`, `answer`, `stop`, `question` and `unfinished_line` always end, never
@@ -313,14 +328,18 @@ that looks like the prompt, these are only tested.
   nothing, and after a command is sent the session isn't ready.
 
 ## What's only tested
-- That a reply has every one of its lines, in order, and that erasing a paging prompt costs none.
+- That a reply has every one of its lines, in order, and that erasing a paging prompt costs none
+  and leaves no spaces, even after a notice. "Other limits" has the exceptions.
+- That a line with an IOS timestamp is a notice, and does the same with a tag or without.
+- That the command after a `ready` gets its echo, whatever the reply left on the line.
 - That a notice's first line in the middle of a reply comes as a notice, and isn't in the reply.
 - That a prompt which a notice follows does end a reply, and is learned.
 - Whole conversations, which are generated and compared with the simulator's own record, on both
   kinds of console. That covers every echo, reply, notice and prompt, the number of pages,
   commands that scroll sideways, notices of several lines, long sequence numbers, questions and
   stops.
-- That a stopped reply gives the same lines, notices and questions as any other would.
+- That a stopped reply gives the same lines, notices and questions as any other would, and the same
+  keys apart from the rule for redraws.
 - That a script which answers nothing gets the same replies as from a dialect without questions.
 - Notices at any byte of an answer's echo, and what's kept after one key.
 - Whose a digit is, where a sequence number joins an echo.

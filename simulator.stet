@@ -22,7 +22,8 @@ pub data Habits {
   redraws: Bool = true,
   erasure: Erasure = :backspaces,
   page_lines: Int = 23,
-  // The chance of a notice at each place where one can come.
+  // The chance of a notice at each place where one can come, and of one more after each. So at 1.0
+  // they never end.
   notice_chance: F64 = 0.01,
   // A notice ends with a line break. If not, it starts on a new line and nothing is redrawn.
   closes_notices: Bool = true,

@@ -288,6 +288,7 @@ pub fn Session.answer<E>(edit self, text: [u8], handle: fn(Event) fails E) fails
 
 // Stops the running command's reply: until `ready`, each new paging prompt gets the dialect's stop
 // key in place of a space. One that has had its space gets no second key, so this gives none.
+// On a console that closes its notices, nor does one that may be a redraw.
 pub fn Session.stop(edit self) fails StopError {
   // It changes nothing else, so a question goes on waiting, and no paging prompt is answered again.
   claim if succeeds {
