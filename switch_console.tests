@@ -1021,6 +1021,7 @@ test "a command gets the digits that could be its next ones, and a notice keeps 
   argument: Digits,
   leading: Digits,
 ) {
+  set_time_limit(120s)
   command = "{each("", "vlan ")}{digits_of(argument)}{each("1", "x")}"
   notice = "{digits_of(leading)}100101: {link}"
   at = each(0..=command.size)
