@@ -9,8 +9,6 @@
 //
 // Each item takes one bit, which is set while that item may match the next byte.
 
-import hint
-
 const words = 8
 const word_size = 64
 
@@ -84,12 +82,11 @@ pub inline fn Patterns.match_size(self, text: [u8]) -> Size? {
   if @can_start[try text.first()] { @run(text) } else { none }
 }
 
-fn Patterns.run(self, text: [u8]) -> Size? {
+// Without `simd`, a `feed` of one byte is about 15% slower.
+simd fn Patterns.run(self, text: [u8]) -> Size? {
   claim if result is some(size) { 1 <= size <= text.size }
   claim result == @scan(@firsts, text, 0)
 
-  // If this is inlined, each `feed` starts by loading its tables, however short the chunk is.
-  hint.no_inline()
   var expected = @firsts
   for at, byte in text {
     invariant @scan(expected, text, at) == @scan(@firsts, text, 0)
