@@ -56,21 +56,33 @@ fn events_from(start: Session, steps: [Step]) -> List<Text> {
   logs[0]
 }
 
-fn new_session() -> Session { Session(Dialect.standard()) }
+fn new_session(closes_notices: Bool = true) -> Session {
+  Session(Dialect.standard(), closes_notices)
+}
 
-fn ready_session(prompt: Str = "sw1#") -> Session {
-  var session = new_session()
-  _ = play(edit session, [:prints(prompt), :pauses], 100)
+fn ready_session(prompt: Str = "sw1#", closes_notices: Bool = true) -> Session {
+  var session = new_session(closes_notices)
+  _ = play(edit session, says([prompt]), 100)
   session
 }
 
-fn events(steps: [Step]) -> List<Text> { events_from(ready_session(), steps) }
+fn events(steps: [Step], closes_notices: Bool = true) -> List<Text> {
+  events_from(ready_session(closes_notices: closes_notices), steps)
+}
 
-// Returns the events that follow the echo of a command, up to a pause.
-fn after_echo(output: Str) -> List<Text> {
-  log = events([:sends("show"), :prints("show\r\n{output}"), :pauses])
+// Returns the events that follow the echo of a command, as the console says these things.
+fn after_echo(outputs: [Str], closes_notices: Bool = true) -> List<Text> {
+  log = events(
+    [Step.sends("show")] + says(["show\r\n{outputs[0]}"]) + says(outputs[1..]),
+    closes_notices,
+  )
   expect log[0] == "echo show"
   copy log[1..]
+}
+
+// Returns the events from "show vlan" to a pause. The output has to have the echo.
+fn show_vlan(output: Str, closes_notices: Bool = true) -> List<Text> {
+  events([:sends("show vlan"), :prints(output), :pauses], closes_notices)
 }
 
 test "the prompt is learned from where the console pauses, and not from its banner" {
@@ -79,9 +91,9 @@ test "the prompt is learned from where the console pauses, and not from its bann
 }
 
 test "a reply has neither the echo nor the prompt, and starts at its first text" {
-  expect after_echo("\r\none\r\n\r\n two\r\n\r\nsw1#")
+  expect after_echo(["\r\none\r\n\r\n two\r\n\r\nsw1#"])
     == ["reply one", "reply ", "reply  two", "reply ", "ready sw1#"]
-  expect after_echo("sw1#") == ["ready sw1#"]
+  expect after_echo(["sw1#"]) == ["ready sw1#"]
 }
 
 test "prompt-like text in the middle of a line never ends a reply" {
@@ -96,7 +108,7 @@ test "prompt-like text in the middle of a line never ends a reply" {
   unseen = each("", "\u{1b}[1m\u{7}")
 
   // Each of these would end the reply after a real prompt.
-  (joined, next) = each(("", ""), (link_down, ""), ("", link_down), ("", "\r\n{link_down}"))
+  (joined, next) = each(("", ""), (link, ""), ("", link), ("", "\r\n{link}"))
   steps: List<Step> = [:sends("show"), :prints("show\r\n{start}{unseen}{prompt}"), :pauses]
   log = events_from(session, steps + [:prints("{joined}\r\n{next}"), :pauses])
   expect not log.any(entry => entry.starts_with("ready"))
@@ -130,28 +142,28 @@ test "a command that only mentions a name doesn't make it a prompt's" {
 }
 
 test "a line that starts with the prompt and goes on is part of the reply" {
-  expect after_echo("sw1#reload\r\nsw1# \r\nend\r\nsw1#")
+  expect after_echo(["sw1#reload\r\nsw1# \r\nend\r\nsw1#"])
     == ["reply sw1#reload", "reply sw1# ", "reply end", "ready sw1#"]
 }
 
 test "lines that were held back stay in the reply, in order" {
-  expect after_echo("sw1#show\r\n\r\nsw1#\r\nsw1>\r\n\r\nsw1#\r\n{link_down}\r\n") == [
+  expect after_echo(["sw1#show\r\n\r\nsw1#\r\nsw1>\r\n\r\nsw1#\r\n{link}\r\n"]) == [
     "reply sw1#show",
     "reply ",
     "reply sw1#",
     "reply sw1>",
     "reply ",
     "ready sw1#",
-    "notice {link_down}",
+    "notice {link}",
   ]
 }
 
 test "a pause in the line break after a prompt-like line doesn't end the reply" {
-  expect after_echo("sw1#\r") == []
+  expect after_echo(["sw1#\r"]) == []
 }
 
 test "another name doesn't end a reply, unless the command may lead to one" {
-  expect after_echo("sw2#") == []
+  expect after_echo(["sw2#"]) == []
   hop = Step.sends_with("ssh sw2", SendOptions { may_rename: true })
   steps: List<Step> = [hop, :pauses, :prints("ssh sw2\r\nsw2>"), :pauses]
   expect events(steps + [:sends("x"), :prints("x\r\nsw1#"), :pauses])
@@ -161,14 +173,8 @@ test "another name doesn't end a reply, unless the command may lead to one" {
 test "a command's options end with its reply" {
   send = Step.sends_with("x", SendOptions { may_rename: true, quotes_notices: true })
   var session = ready_session()
-  steps: List<Step> = [
-    send,
-    :prints("x\r\nsw1#"),
-    :pauses,
-    :prints("\r\n{link_down}\r\nPort#"),
-    :pauses,
-  ]
-  expect play(edit session, steps, 5) == ["echo x", "ready sw1#", "notice {link_down}"]
+  steps: List<Step> = [send, :prints("x\r\nsw1#"), :pauses, :prints("\r\n{link}\r\nPort#"), :pauses]
+  expect play(edit session, steps, 5) == ["echo x", "ready sw1#", "notice {link}"]
   expect session.prompt() == "sw1#".bytes
 }
 
@@ -199,9 +205,9 @@ test "a damaged echo is reported, and what follows isn't taken for the reply" {
 }
 
 test "a notice after the prompt doesn't hide that an echo lost its end" {
-  output = "no shutdow\r\nsw1#\r\n{link_down}\r\nsw1#"
+  output = "no shutdow\r\nsw1#\r\n{link}\r\nsw1#"
   expect events([:sends("no shutdown"), :prints(output), :pauses])
-    == ["notice {link_down}", "echo missed", "ready sw1#"]
+    == ["notice {link}", "echo missed", "ready sw1#"]
 }
 
 test "an echo that went wrong at any byte is reported, whatever notices follow the prompt" {
@@ -213,14 +219,14 @@ test "an echo that went wrong at any byte is reported, whatever notices follow t
   count = each(0..=3)
   for _ in 0..count {
     output += if session.closes_notices {
-      "{each("", "\r\n", "\r\n\r\n")}{link_down}\r\nsw1#"
+      "{each("", "\r\n", "\r\n\r\n")}{link}\r\nsw1#"
     } else {
-      "\r\n{link_down}"
+      "\r\n{link}"
     }
   }
 
   log = events_from(session, [:sends("show"), :prints(output), :pauses])
-  expect log.count(entry => entry.starts_with("notice {link_down}")) == count
+  expect log.count(entry => entry.starts_with("notice {link}")) == count
   expect log.filter(entry => not entry.starts_with("notice") and not entry.starts_with("other"))
     == ["echo missed", "ready sw1#"]
 }
@@ -266,7 +272,7 @@ test "each paging prompt is answered once, and left out of the reply" {
   pager =
     each(more[..], "--More--", "<--- More --->", "---(more 42%)---", "\u{1b}[7m--More--\u{1b}[m")
   erasure = each(erase[..], "\r              \r", "\r\u{1b}[K", "\r\n")
-  expect after_echo("a\r\n{pager}{erasure}\r\n b\r\n{pager}{erasure}sw1#")
+  expect after_echo(["a\r\n{pager}{erasure}\r\n b\r\n{pager}{erasure}sw1#"])
     == ["reply a", "keys ' '", "reply ", "reply  b", "keys ' '", "ready sw1#"]
 }
 
@@ -277,7 +283,7 @@ test "a paging prompt is answered without waiting, and not again when it's redra
 }
 
 test "a page of blank lines is still a page" {
-  expect after_echo("a\r\n{more}{erase}\r\n{more}").count(entry => entry == "keys ' '") == 2
+  expect after_echo(["a\r\n{more}{erase}\r\n{more}"]).count(entry => entry == "keys ' '") == 2
 }
 
 test "a reply that ends at a paging prompt doesn't use up the next one's answer" {
@@ -287,7 +293,7 @@ test "a reply that ends at a paging prompt doesn't use up the next one's answer"
 }
 
 test "a paging prompt's words in the middle of a line are only text" {
-  expect after_echo("press --More-- to go on\r\n") == ["reply press --More-- to go on"]
+  expect after_echo(["press --More-- to go on\r\n"]) == ["reply press --More-- to go on"]
 }
 
 test "a long banner is paged too" {
@@ -299,8 +305,6 @@ test "a dialect can have other paging prompts" {
   session = Session(Dialect(pagers: [`--More-- or \(q\)uit`]))
   expect events_from(session, [:prints("--More-- or (q)uit\rb\r\n")]) == ["keys ' '", "other b"]
 }
-
-const link_down = "%LINK-3-UPDOWN: Interface Gi1/0/1, changed state to down"
 
 const stamps: List<Text> = [
   "",
@@ -318,22 +322,22 @@ const stamps: List<Text> = [
 ]
 
 test "a notice is taken out of a reply, with any line break of its own" {
-  notice = each(stamps) + link_down
-  expect after_echo("a\r\n{each("", "\r\n")}{notice}\r\nb\r\nsw1#")
+  notice = each(stamps) + link
+  expect after_echo(["a\r\n{each("", "\r\n")}{notice}\r\nb\r\nsw1#"])
     == ["reply a", "notice {notice}", "reply b", "ready sw1#"]
 }
 
 test "errors and mentions of a notice stay in the reply" {
-  line = each("% Invalid input", "%Error opening flash:x", "Mar  1 00:01:02", " saw {link_down}")
-  expect after_echo("{line}\r\n") == ["reply {line}"]
+  line = each("% Invalid input", "%Error opening flash:x", "Mar  1 00:01:02", " saw {link}")
+  expect after_echo(["{line}\r\n"]) == ["reply {line}"]
 }
 
 test "a notice straight after the prompt doesn't hide it" {
-  notice = "{each("", "\r\n", "\r\n\r\n")}{link_down}\r\n{each("", "sw1#")}"
-  expect after_echo("a\r\nsw1#{notice}") == ["reply a", "ready sw1#", "notice {link_down}"]
+  notice = "{each("", "\r\n", "\r\n\r\n")}{link}\r\n{each("", "sw1#")}"
+  expect after_echo(["a\r\nsw1#{notice}"]) == ["reply a", "ready sw1#", "notice {link}"]
   expect events_from(new_session(), [:prints("sw1#{notice}"), :pauses])
-    == ["ready sw1#", "notice {link_down}"]
-  expect events([:prints(notice), :pauses]) == ["notice {link_down}"]
+    == ["ready sw1#", "notice {link}"]
+  expect events([:prints(notice), :pauses]) == ["notice {link}"]
 }
 
 test "a notice ends a reply only if a bare prompt comes straight before it" {
@@ -345,61 +349,61 @@ test "a notice ends a reply only if a bare prompt comes straight before it" {
     "show\r\nsw1#\r\nx\r\n",
     "show\r\nsw1#  \r\n",
     "show\r\nsw1#\r\n{more}{erase}",
-    "show\r\n{link_down}\r\nsw1#\r\nsw1#show\r\n",
-    "show\r\n{link_down}\r\nsw1#\r\nsw1#show",
+    "show\r\n{link}\r\nsw1#\r\nsw1#show\r\n",
+    "show\r\n{link}\r\nsw1#\r\nsw1#show",
     "show\r\n{"--More-- sw1#".pad_start(512)}reload\r\n",
     "shzw\r\nsw1#\r\n\r\n\r\n",
     "shzw\r\nsw1#  \r\n",
     "shzw\r\n{"sw1#".pad_end(512)}reload\r\n",
   )
 
-  log = events_from(session, [:sends("show"), :prints("{before}{link_down}\r\n"), :pauses])
+  log = events_from(session, [:sends("show"), :prints("{before}{link}\r\n"), :pauses])
   expect not log.any(entry => entry.starts_with("ready"))
 }
 
 test "a long line stays in the reply, however little of it follows a paging prompt" {
   start = each("", "  ", "sw1#")
-  log = after_echo("a\r\n{"--More-- {start}".pad_start(512)}x\r\n")
+  log = after_echo(["a\r\n{"--More-- {start}".pad_start(512)}x\r\n"])
   expect log == ["reply a", "keys ' '", "reply {start}…", "reply x"]
 }
 
 test "a paging prompt that's redrawn after a notice isn't answered again" {
-  notice = "{each("", erase[..])}{each("", "\r\n")}{link_down}\r\n"
-  expect after_echo("a\r\n{more}{notice}{more}{notice}{more}").count(entry => entry == "keys ' '")
+  notice = "{each("", erase[..])}{each("", "\r\n")}{link}\r\n"
+  expect after_echo(["a\r\n{more}{notice}{more}{notice}{more}"]).count(entry => entry == "keys ' '")
     == 1
 }
 
 test "a paging prompt that wasn't erased is only redrawn, however many notices come" {
-  notices = "{link_down}\r\n".repeat(each(2, 5))
-  log = after_echo("a\r\n{more}{erase}b\r\n{more}\r\n{notices}{more}")
+  notices = "{link}\r\n".repeat(each(2, 5))
+  log = after_echo(["a\r\n{more}{erase}b\r\n{more}\r\n{notices}{more}"])
   expect log.count(entry => entry == "keys ' '") == 2
 }
 
 test "a paging prompt that a notice follows is left out of the reply" {
-  notice = "{each("", "\r\n", "\r\n\r\n")}{link_down}\r\n"
-  expect after_echo("a\r\n{more}{notice}{more}{erase}b\r\nsw1#")
-    == ["reply a", "keys ' '", "notice {link_down}", "reply b", "ready sw1#"]
+  notice = "{each("", "\r\n", "\r\n\r\n")}{link}\r\n"
+  expect after_echo(["a\r\n{more}{notice}{more}{erase}b\r\nsw1#"])
+    == ["reply a", "keys ' '", "notice {link}", "reply b", "ready sw1#"]
 }
 
 test "a long notice is a notice to its end" {
-  expect after_echo("{link_down.pad_end(512)}sw1#\r\n")
-    == ["notice {link_down.pad_end(512)}…", "notice sw1#"]
+  expect after_echo(["{link.pad_end(512)}sw1#\r\n"])
+    == ["notice {link.pad_end(512)}…", "notice sw1#"]
 }
 
 test "a log is paged through, and is the reply if the command is said to quote notices" {
   (quotes_notices, kind) = each((true, "reply"), (false, "notice"))
   send = Step.sends_with("show logging", SendOptions { quotes_notices })
-  page = "{link_down}\r\n{link_down}\r\n{more}{erase}"
-  log = events([send, :prints("show logging\r\n{page}{page}sw1#\r\n{link_down}\r\n")])
-  entry = "{kind} {link_down}"
+  page = "{link}\r\n{link}\r\n{more}{erase}"
+  log = events([send, :prints("show logging\r\n{page}{page}sw1#\r\n{link}\r\n")])
+  entry = "{kind} {link}"
   expect log[1..]
-    == [entry, entry, "keys ' '", entry, entry, "keys ' '", "ready sw1#", "notice {link_down}"]
+    == [entry, entry, "keys ' '", entry, entry, "keys ' '", "ready sw1#", "notice {link}"]
 }
 
 test "a dialect can have other notices" {
   session = Session(Dialect(notices: standard_notices + ["Message from syslogd"]))
-  expect events_from(session, [:prints("Message from syslogd: hot\r\n{link_down}\r\n")])
-    == ["notice Message from syslogd: hot", "notice {link_down}"]
+  expect events_from(session, [:prints("Message from syslogd: hot\r\n{link}\r\n")])
+    == ["notice Message from syslogd: hot", "notice {link}"]
 }
 
 // Returns a notice as it interrupts a line that shows `typed`, in each of the ways that it can.
@@ -409,7 +413,7 @@ fn interruption(notice: Str, typed: Str) -> Text {
 
 test "a notice may interrupt an echo at any byte" {
   command = each("show version", "ping 10.0.0.100", "ssh", "description sw1#%A-1-B: x")
-  notice = each("", "*Mar  1 00:01:02: ", "Mar  1 00:01:02: ", "000123: ") + link_down
+  notice = each("", "*Mar  1 00:01:02: ", "Mar  1 00:01:02: ", "000123: ") + link
   at = each(0..=command.size)
   output = command[..at] + interruption(notice, command[..at]) + command[at..]
   log = events([:sends(command), :prints("{output}\r\nok\r\nsw1#"), :pauses])
@@ -425,7 +429,7 @@ test "an echo is recognized even if the command goes on as the notice's timestam
   stamp = each(stamps)
   command = "description {stamp}ok"
   at = each(0..=command.size)
-  notice = "{stamp}{link_down}"
+  notice = "{stamp}{link}"
   output = command[..at] + interruption(notice, command[..at]) + command[at..]
   log = events([:sends(command), :prints("{output}\r\nok\r\nsw1#"), :pauses])
   expect log.size == 4 and log[2..] == ["reply ok", "ready sw1#"]
@@ -433,41 +437,45 @@ test "an echo is recognized even if the command goes on as the notice's timestam
 
   // Without a line break, it's unclear whose the timestamp is.
   is_clear = output.contains("\r\n{notice}")
-  expect log.has("notice {notice}") or (not is_clear and log[0].ends_with(link_down))
+  expect log.has("notice {notice}") or (not is_clear and log[0].ends_with(link))
 }
 
 test "several notices may interrupt one echo" {
   first = each(0..=4)
   second = each(first..=4)
   output = "show"[..first]
-    + interruption(link_down, "show"[..first])
+    + interruption(link, "show"[..first])
     + "show"[first..second]
-    + interruption(link_down, "show"[..second])
+    + interruption(link, "show"[..second])
     + "show"[second..]
   log = events([:sends("show"), :prints("{output}\r\nok\r\nsw1#"), :pauses])
-  expect log[..3].sorted() == ["echo show", "notice {link_down}", "notice {link_down}"]
+  expect log[..3].sorted() == ["echo show", "notice {link}", "notice {link}"]
   expect log[3..] == ["reply ok", "ready sw1#"]
 }
 
 test "a prompt that's redrawn while the command is on its way doesn't end the command" {
-  expect events([:sends("x"), :prints("\r\n{link_down}\r\nsw1#"), :pauses, :prints("x\r\nok\r\n")])
-    == ["notice {link_down}", "echo x", "reply ok"]
+  expect events([:sends("x"), :prints("\r\n{link}\r\nsw1#"), :pauses, :prints("x\r\nok\r\n")])
+    == ["notice {link}", "echo x", "reply ok"]
 }
 
-test "a notice in an unknown form doesn't stop an echo from being recognized" {
-  expect events([:sends("show"), :prints("sh\r\n-Traceback= 1A2B\r\now\r\nok\r\n")])
-    == ["other -Traceback= 1A2B", "echo show", "reply ok"]
+// Neither is a notice, since a traceback is one only straight after a notice's line.
+const strays: List<Text> = ["fan 2 is slow", "-Traceback= 1A2B"]
+
+test "text that's no notice doesn't stop an echo from being recognized" {
+  stray = each(strays)
+  expect events([:sends("show"), :prints("sh\r\n{stray}\r\now\r\nok\r\n")])
+    == ["other {stray}", "echo show", "reply ok"]
 }
 
-test "an echo goes on past a bare redrawn prompt, or past a notice in an unknown form" {
-  between = each("{link_down}\r\nsw1#\r\n{link_down}\r\no", "-Traceback= 1A2B\r\no{link_down}\r\n")
+test "an echo goes on past a bare redrawn prompt, or past text that's no notice" {
+  between = each("{link}\r\nsw1#\r\n{link}\r\no", "{each(strays)}\r\no{link}\r\n")
   log = events([:sends("show"), :prints("sh\r\n{between}w\r\nok\r\n")])
-  expect log[1..] == ["notice {link_down}", "echo show", "reply ok"]
+  expect log[1..] == ["notice {link}", "echo show", "reply ok"]
 }
 
 test "an echo that repeats a letter after a notice is reported" {
-  expect events([:sends("show"), :prints("sho{link_down}\r\now\r\nsw1#"), :pauses])
-    == ["notice {link_down}", "other ow", "echo missed", "ready sw1#"]
+  expect events([:sends("show"), :prints("sho{link}\r\now\r\nsw1#"), :pauses])
+    == ["notice {link}", "other ow", "echo missed", "ready sw1#"]
 }
 
 test "an echo that lost its end is reported" {
@@ -483,9 +491,9 @@ test "an echo that scrolls sideways is recognized" {
 test "a notice may interrupt an echo that has scrolled sideways" {
   command = "description to core"
   (shown, rest) = each(("$on to", " core"), ("$on to core", ""))
-  output = "descripti{"\u{8}".repeat(9)}{shown}{interruption(link_down, shown)}{rest}"
+  output = "descripti{"\u{8}".repeat(9)}{shown}{interruption(link, shown)}{rest}"
   log = events([:sends(command), :prints("{output}\r\nok\r\nsw1#"), :pauses])
-  expect log[..2].sorted() == ["echo {command}", "notice {link_down}"]
+  expect log[..2].sorted() == ["echo {command}", "notice {link}"]
   expect log[2..] == ["reply ok", "ready sw1#"]
 }
 
@@ -503,32 +511,32 @@ test "an empty command gets a new prompt" {
 }
 
 test "a prompt that's redrawn before an empty command's Enter isn't its reply" {
-  expect events([:sends(""), :prints("\r\n{link_down}\r\nsw1#\r\nsw1#"), :pauses])
-    == ["echo ", "notice {link_down}", "ready sw1#"]
+  expect events([:sends(""), :prints("\r\n{link}\r\nsw1#\r\nsw1#"), :pauses])
+    == ["echo ", "notice {link}", "ready sw1#"]
 }
 
 test "nothing that's redrawn before Enter is in the reply, or disturbs the next command" {
   command = each("", "x")
   var output = copy command
   count = each(1..=3)
-  for _ in 0..count { output += interruption(link_down, command) }
+  for _ in 0..count { output += interruption(link, command) }
   first: List<Step> = [:sends(command), :prints("{output}\r\nsw1#"), :pauses]
   log = events(first + [:sends("y"), :prints("y\r\nok\r\nsw1#"), :pauses])
-  expect log.count(entry => entry == "notice {link_down}") == count
-  expect log.filter(entry => entry != "notice {link_down}")
+  expect log.count(entry => entry == "notice {link}") == count
+  expect log.filter(entry => entry != "notice {link}")
     == ["echo {command}", "ready sw1#", "echo y", "reply ok", "ready sw1#"]
 }
 
 test "a notice on a line of its own isn't taken for the end of the command" {
-  notice = "*Mar  1 00:01:02: {link_down}"
+  notice = "*Mar  1 00:01:02: {link}"
   output = "clear counters \r\n{notice}\r\n\r\n{notice}\r\n*\r\nok\r\n"
   expect events([:sends("clear counters *"), :prints(output)])
     == ["notice {notice}", "notice {notice}", "echo clear counters *", "reply ok"]
 }
 
 test "an echo that resumes with a paging prompt's words isn't answered" {
-  expect events([:sends("include --More--"), :prints("include\r\n{link_down}\r\n --More--\r\n")])
-    == ["notice {link_down}", "echo include --More--"]
+  expect events([:sends("include --More--"), :prints("include\r\n{link}\r\n --More--\r\n")])
+    == ["notice {link}", "echo include --More--"]
 }
 
 test "the output of a command whose echo was damaged is still paged" {
@@ -537,46 +545,44 @@ test "the output of a command whose echo was damaged is still paged" {
 }
 
 // Pieces of output, to be mixed in ways that no console would.
-const scraps: List<Text> = [
-  "\r\n",
-  "\r",
-  "\n",
-  "\u{8}",
-  "\u{1b}[",
-  "K",
-  " ",
-  "sw1#",
-  "sw1(config)#",
-  "sh",
-  "ow",
-  "$",
-  "--More--",
-  "%A-1-B: ",
-  "*Mar  1 00:01:02: ",
-  "-Traceback= ",
-  "x".repeat(500),
-]
-
-type Scrap = Int where 0 <= it < 17
+table Scrap  | text: Text {
+  line_break | "\r\n"
+  returned   | "\r"
+  line_feed  | "\n"
+  backspace  | "\u{8}"
+  sequence   | "\u{1b}["
+  clear      | "K"
+  space      | " "
+  prompt     | "sw1#"
+  mode       | "sw1(config)#"
+  echo_start | "sh"
+  echo_end   | "ow"
+  scroll     | "$"
+  pager      | "--More--"
+  tag        | "%A-1-B: "
+  stamp      | "*Mar  1 00:01:02: "
+  further    | "-Traceback= "
+  long       | "x".repeat(500)
+}
 
 test "any output gives the same events in chunks of any size" (turns: List<List<Scrap>>) {
   var session = ready_session()
   session.closes_notices = each(true, false)
   for turn in turns {
-    var steps: List<Step> = [:prints(turn.map(scrap => scraps[scrap]).join("")), :pauses]
+    var steps: List<Step> = [:prints(turn.map(scrap => scrap.text).join("")), :pauses]
     if session.is_ready() { steps.insert(0, :sends("show")) }
     expect events_from(session, steps) == play(edit session, steps, 3)
   }
 }
 
 test "a scrolled command that's redrawn after a notice isn't part of the reply" {
-  output = "$to core\r\n{link_down}\r\nsw1#$to core\r\nsw1#description to core too\r\n"
+  output = "$to core\r\n{link}\r\nsw1#$to core\r\nsw1#description to core too\r\n"
   expect events([:sends("description to core"), :prints(output)])[1..]
-    == ["notice {link_down}", "reply sw1#description to core too"]
+    == ["notice {link}", "reply sw1#description to core too"]
 }
 
 test "a pause before the last prompt changes nothing" {
-  output = "sh\r\n{link_down}\r\nsw1#show\r\nto sw1#\r\nPort#\r\n{more}{erase}b\r\nsw1#"
+  output = "sh\r\n{link}\r\nsw1#show\r\nto sw1#\r\nPort#\r\n{more}{erase}b\r\nsw1#"
   at = each(0..output.size)
   before: List<Step> = [:sends("show"), :prints(output[..at])]
   after: List<Step> = [:prints(output[at..]), :pauses]
@@ -588,29 +594,19 @@ test "a pause before the last prompt changes nothing" {
 const link = "%LINK-3-UPDOWN: Interface Gi1/0/7, changed state to down"
 const config = "*Mar  1 00:14:07.351: %SYS-5-CONFIG_I: Configured from console by console"
 
-fn open_session(prompt: Str = "sw1#") -> Session {
-  var session = Session(Dialect.standard(), closes_notices: false)
-  _ = play(edit session, [:prints(prompt), :pauses], 100)
-  session
-}
-
-fn open_events(steps: [Step]) -> List<Text> { events_from(open_session(), steps) }
-
-fn show_vlan(output: Str) -> List<Text> {
-  open_events([:sends("show vlan"), :prints(output), :pauses])
-}
-
 const vlan_events: List<Text> = ["echo show vlan", "reply 10 storage", "ready sw1#"]
 
 test "an echo goes on along the line of an open notice" {
-  expect show_vlan("show v\r\n{link}lan\r\n10 storage\r\nsw1#") == ["notice {link}"] + vlan_events
-  expect show_vlan("sh\r\n{link}ow v\r\n{config}lan\r\n10 storage\r\nsw1#")
+  expect show_vlan("show v\r\n{link}lan\r\n10 storage\r\nsw1#", closes_notices: false)
+    == ["notice {link}"] + vlan_events
+  expect show_vlan("sh\r\n{link}ow v\r\n{config}lan\r\n10 storage\r\nsw1#", closes_notices: false)
     == ["notice {link}", "notice {config}"] + vlan_events
 }
 
 test "an echo starts on the line of a notice that came while the console was idle" {
   echoed: List<Step> = [:sends("show vlan"), :prints("show vlan\r\n10 storage\r\nsw1#"), :pauses]
-  expect open_events([Step.prints("\r\n{link}")] + echoed) == ["notice {link}"] + vlan_events
+  expect events([Step.prints("\r\n{link}")] + echoed, closes_notices: false)
+    == ["notice {link}"] + vlan_events
 }
 
 test "a closed notice keeps a last letter that's also the command's first" {
@@ -630,27 +626,29 @@ test "an open notice of any length leaves an echo of any length whole" {
   command = "description ".pad_end(each(20, 256), 'x')
   at = each(0, 1, command.size - 1, command.size)
   output = "{command[..at]}\r\n{notice}{command[at..]}\r\nok\r\n"
-  log = whole_lines(open_events([:sends(command), :prints(output)]))
+  log = whole_lines(events([:sends(command), :prints(output)], closes_notices: false))
   expect log[..2].sorted() == ["echo {command}", "notice {notice}"] and log[2..] == ["reply ok"]
 }
 
 test "letters that could be an open notice's or the command's go to the command" {
   send = Step.sends("no shutdown")
-  expect open_events([send, :prints("\r\n{link}no shutdown\r\n")])
+  expect events([send, :prints("\r\n{link}no shutdown\r\n")], closes_notices: false)
     == ["notice {link}", "echo no shutdown"]
-  expect open_events([send, :prints("\r\n{link}\r\n{config}no shutdown\r\n")])
+  expect events([send, :prints("\r\n{link}\r\n{config}no shutdown\r\n")], closes_notices: false)
     == ["notice {link.trim_suffix("n")}", "notice {config}n", "echo no shutdown"]
-  expect open_events([send, :prints("no shut\r\n{link}\r\n{config}down\r\nok\r\n")])
-    == ["notice {link.trim_suffix("down")}", "echo no shutdown", "notice {config}down", "reply ok"]
+  expect events(
+    [send, :prints("no shut\r\n{link}\r\n{config}down\r\nok\r\n")],
+    closes_notices: false,
+  ) == ["notice {link.trim_suffix("down")}", "echo no shutdown", "notice {config}down", "reply ok"]
 }
 
 test "an echo that's damaged after an open notice is reported" {
-  expect show_vlan("show v\r\n{link}lxn\r\nsw1#")
+  expect show_vlan("show v\r\n{link}lxn\r\nsw1#", closes_notices: false)
     == ["notice {link}lxn", "echo missed", "ready sw1#"]
 }
 
 test "a session follows a console that starts to close its notices" {
-  var session = open_session("sw1(config-line)#")
+  var session = ready_session("sw1(config-line)#", closes_notices: false)
   output = "logging\r\n{link} synchronous\r\nsw1(config-line)#"
   expect play(edit session, [:sends("logging synchronous"), :prints(output), :pauses], 5)
     == ["notice {link}", "echo logging synchronous", "ready sw1(config-line)#"]
@@ -662,23 +660,25 @@ test "a session follows a console that starts to close its notices" {
 
 test "a pause in an open notice after the prompt gives the notice, and the session is ready" {
   steps: List<Step> = [:sends("end"), :prints("end\r\nsw1#\r\n{config}"), :pauses]
-  session = open_session("sw1(config)#")
+  session = ready_session("sw1(config)#", closes_notices: false)
   expect events_from(session, steps) == ["echo end", "ready sw1#", "notice {config}…"]
   expect events_from(session, steps + [:pauses]) == events_from(session, steps)
 }
 
 test "a pause gives an open notice that came while the console was idle" {
   steps: List<Step> = [:prints("\r\n{link}"), :pauses]
-  expect open_events(steps) == ["notice {link}…"]
+  expect events(steps, closes_notices: false) == ["notice {link}…"]
 
   // An empty piece ends the notice's line.
   echoed: List<Step> = [:sends("show vlan"), :prints("show vlan\r\n10 storage\r\nsw1#"), :pauses]
-  expect open_events(steps + echoed) == ["notice {link}…", "notice "] + vlan_events
+  expect events(steps + echoed, closes_notices: false)
+    == ["notice {link}…", "notice "] + vlan_events
 }
 
 test "text that's joined onto an open notice in a reply is the notice's, and ends no reply" {
-  expect show_vlan("show vlan\r\n10 storage\r\n%SYS-5-NOTE: seen on sw1#") == vlan_events[..2]
-  expect show_vlan("show vlan\r\n{link}1 default\r\n10 storage\r\nsw1#")
+  expect show_vlan("show vlan\r\n10 storage\r\n%SYS-5-NOTE: seen on sw1#", closes_notices: false)
+    == vlan_events[..2]
+  expect show_vlan("show vlan\r\n{link}1 default\r\n10 storage\r\nsw1#", closes_notices: false)
     == ["echo show vlan", "notice {link}1 default", "reply 10 storage", "ready sw1#"]
 }
 
@@ -687,7 +687,7 @@ test "a pause at any byte of open notices loses none of them, and puts none in a
   first = "sh\r\n{config}ow\r\na\r\n{config}\r\nb\r\nsw1#\r\n{notice}\r\n{notice}"
   at = each(0..=first.size)
   steps: List<Step> = [:sends("show"), :prints(first[..at]), :pauses, :prints(first[at..]), :pauses]
-  log = open_events(steps + [:sends("show"), :prints("show\r\nc\r\n")])
+  log = events(steps + [:sends("show"), :prints("show\r\nc\r\n")], closes_notices: false)
   expect whole_lines(log).join(", ")
     == "notice {config}, echo show, reply a, notice {config}, reply b, ready sw1#, "
       + "notice {notice}, notice {notice}, echo show, reply c"
@@ -697,7 +697,10 @@ test "a command may be sent at any byte of an open notice" {
   at = each(0..=config.size)
   before: List<Step> = [:prints("\r\n{config[..at]}"), each(Step.pauses, Step.prints(""))]
   rest = "{config[at..]}show vlan\r\n10 storage\r\nsw1#"
-  log = open_events(before + [:sends("show vlan"), :pauses, :prints(rest), :pauses])
+  log = events(
+    before + [:sends("show vlan"), :pauses, :prints(rest), :pauses],
+    closes_notices: false,
+  )
   expect whole_lines(log) == ["notice {config}"] + vlan_events
 }
 
@@ -709,24 +712,25 @@ test "an open notice hides no prompt, however the command ended" {
     ("show\r\n{config} vxan\r\n", "notice {config} vxan, echo missed"),
   )
 
-  expect show_vlan("{output}sw1#{each("\r\n", "\r\n\r\n")}{link}").join(", ")
+  expect show_vlan("{output}sw1#{each("\r\n", "\r\n\r\n")}{link}", closes_notices: false).join(", ")
     == "{log}, ready sw1#, notice {link}…"
 }
 
 test "open notices don't end a command that's still on its way" {
-  expect not show_vlan("\r\n{link}\r\n{link}").has("ready sw1#")
+  expect not show_vlan("\r\n{link}\r\n{link}", closes_notices: false).has("ready sw1#")
 }
 
 test "erasing a paging prompt takes nothing from an open notice that followed it" {
   erasure = each(erase[..], "\r\u{1b}[K")
   pages = "10 storage\r\n{more}\r\n{link}{erasure}20 backup\r\n{more}{erasure}30 lab\r\n"
-  expect show_vlan("show vlan\r\n{pages}sw1#").join(", ")
+  expect show_vlan("show vlan\r\n{pages}sw1#", closes_notices: false).join(", ")
     == "echo show vlan, reply 10 storage, keys ' ', notice {link}, reply 20 backup, keys ' ', "
       + "reply 30 lab, ready sw1#"
 }
 
 test "a paging prompt that's joined onto an open notice is answered" {
-  expect show_vlan("show vlan\r\n10 storage\r\n{link}{more}")[2..] == ["notice {link}…", "keys ' '"]
+  expect show_vlan("show vlan\r\n10 storage\r\n{link}{more}", closes_notices: false)[2..]
+    == ["notice {link}…", "keys ' '"]
 }
 
 const erasures: List<Text> = [
@@ -735,7 +739,7 @@ const erasures: List<Text> = [
   "\r          \r",
   "\r\u{1b}[K",
   "\u{8} \u{8}".repeat(10),
-  "\u{1b}[10D          \u{1b}[10D",
+  left_erasure,
 ]
 
 test "open notices around a paging prompt change neither the reply nor the keys" {
@@ -754,7 +758,10 @@ test "open notices around a paging prompt change neither the reply nor the keys"
     pause,
     :prints(second),
   ]
-  log = open_events(paged + [pause, :prints("{erasure}{blank}{next}sw1#"), :pauses])
+  log = events(
+    paged + [pause, :prints("{erasure}{blank}{next}sw1#"), :pauses],
+    closes_notices: false,
+  )
   expect log.count(entry => entry == "keys ' '") == 1
 
   lines = whole_lines(log.filter(entry => entry != "keys ' '"))
@@ -766,15 +773,17 @@ test "open notices around a paging prompt change neither the reply nor the keys"
 
 test "a paging prompt's words in an open notice aren't answered, unless they end it in a reply" {
   mention = "{link} --More-- was typed"
-  expect show_vlan("show vlan\r\n{mention}\r\nsw1#\r\n{link}{more}")
+  expect show_vlan("show vlan\r\n{mention}\r\nsw1#\r\n{link}{more}", closes_notices: false)
     == ["echo show vlan", "notice {mention}", "ready sw1#", "notice {link}{more}…"]
-  expect open_events([:sends("include --More--"), :prints("include\r\n{link} --More--"), :pauses])
-    == []
+  expect events(
+    [:sends("include --More--"), :prints("include\r\n{link} --More--"), :pauses],
+    closes_notices: false,
+  ) == []
 }
 
 test "a paging prompt that follows only an open notice is a new one if the last was erased" {
   (erasure, key_count) = each(("", 1), (erase[..], 2))
-  log = show_vlan("show vlan\r\na\r\n{more}{erasure}\r\n{link}\r\n{more}")
+  log = show_vlan("show vlan\r\na\r\n{more}{erasure}\r\n{link}\r\n{more}", closes_notices: false)
   expect log.count(entry => entry == "keys ' '") == key_count
 }
 
@@ -782,7 +791,10 @@ test "a log is paged through on a console that leaves its notices open" {
   (quotes_notices, kind) = each((true, "reply"), (false, "notice"))
   send = Step.sends_with("show logging", SendOptions { quotes_notices })
   page = "{link}\r\n{link}\r\n{more}{erase}"
-  log = open_events([send, :prints("show logging\r\n{page}{page}sw1#\r\n{link}"), :pauses])
+  log = events(
+    [send, :prints("show logging\r\n{page}{page}sw1#\r\n{link}"), :pauses],
+    closes_notices: false,
+  )
   entry = "{kind} {link}"
   expect log[1..]
     == [entry, entry, "keys ' '", entry, entry, "keys ' '", "ready sw1#", "notice {link}…"]
@@ -793,7 +805,7 @@ test "an open notice may interrupt an echo that scrolls sideways, at any key" {
   keys = "descripti".chars.map(key => "{key}") + [scroll] + " core".chars.map(key => "{key}")
   at = each(0..=keys.size)
   output = "{keys[..at].join("")}\r\n{link}.{keys[at..].join("")}\r\nok\r\n"
-  log = open_events([:sends("description to core"), :prints(output)])
+  log = events([:sends("description to core"), :prints(output)], closes_notices: false)
   expect log[..2].sorted() == ["echo description to core", "notice {link}."]
   expect log[2..] == ["reply ok"]
 }
@@ -802,7 +814,7 @@ test "an echo that scrolls after an open notice has finished it isn't part of th
   // The last key is on the notice's line, or else the notice's own "n" passes for it.
   last = each("n", "", "\r\n{config}n")
   output = "description dow\r\n{link}{last}{"\u{8}".repeat(16)}$on down\r\nok\r\nsw1#"
-  log = open_events([:sends("description down"), :prints(output), :pauses])
+  log = events([:sends("description down"), :prints(output), :pauses], closes_notices: false)
   expect log.filter(entry => not entry.starts_with("notice"))
     == ["echo description down", "reply ok", "ready sw1#"]
 }
@@ -816,12 +828,12 @@ test "a prompt that's joined onto an open notice never ends a reply, wherever th
     :prints("sw1#"),
     :pauses,
   ]
-  log = open_events(steps + [:prints("\r\n{link}"), :pauses])
+  log = events(steps + [:prints("\r\n{link}"), :pauses], closes_notices: false)
   expect not log.any(entry => entry.starts_with("ready") or entry.starts_with("reply"))
 }
 
 test "Enter brings back a prompt that was joined onto an open notice" {
-  var session = open_session()
+  var session = ready_session(closes_notices: false)
   _ = play(edit session, [:sends("end"), :prints("end\r\n{config}sw1#"), :pauses], 5)
   expect not session.is_ready() and session.unfinished_line() == "{config}sw1#"
   expect events_from(session, [:prints("\r\nsw1#"), :pauses])
@@ -830,34 +842,37 @@ test "Enter brings back a prompt that was joined onto an open notice" {
 
 test "after a damaged echo, open notices and the lines around them stay whole" {
   output = "nx\r\nsw1#\r\n% Invalid\r\n{link}{more}{erase}sw1#\r\n{link}\r\n"
-  expect open_events([:sends("no"), :prints(output)]).join(", ")
+  expect events([:sends("no"), :prints(output)], closes_notices: false).join(", ")
     == "other sw1#nx, other sw1#, other % Invalid, notice {link}, keys ' ', echo missed, "
       + "ready sw1#, notice {link}"
 
   // The paging prompt's last space could pass for the command's next byte.
-  expect open_events([:sends("no ip"), :prints("no\r\n?\r\n{link}{more}{erase}")])
+  expect events([:sends("no ip"), :prints("no\r\n?\r\n{link}{more}{erase}")], closes_notices: false)
     == ["other ?", "notice {link}", "keys ' '"]
 }
 
 test "the command takes no letter from where a long open notice is divided" {
   notice = link.pad_end(600, 's') + "."
-  expect whole_lines(show_vlan("\r\n{notice}show vlan\r\n10 storage\r\nsw1#"))
-    == ["notice {notice}"] + vlan_events
+  expect whole_lines(
+    show_vlan("\r\n{notice}show vlan\r\n10 storage\r\nsw1#", closes_notices: false)
+  ) == ["notice {notice}"] + vlan_events
 }
 
 test "a command that quotes notices still has an open one taken out of its echo" {
   send = Step.sends_with("show logging", SendOptions { quotes_notices: true })
-  expect open_events([send, :prints("show\r\n{config} logging\r\na\r\n\r\n{link}\r\n")])
-    == ["notice {config}", "echo show logging", "reply a", "reply ", "reply {link}"]
+  expect events(
+    [send, :prints("show\r\n{config} logging\r\na\r\n\r\n{link}\r\n")],
+    closes_notices: false,
+  ) == ["notice {config}", "echo show logging", "reply a", "reply ", "reply {link}"]
 }
 
 test "an idle console gets no key for an open notice that ends like a paging prompt" {
-  expect open_events([:prints("\r\n{link}\r\n{link}{more}"), :pauses])
+  expect events([:prints("\r\n{link}\r\n{link}{more}"), :pauses], closes_notices: false)
     == ["notice {link}", "notice {link}{more}…"]
 }
 
 test "clearing the rest of an open notice's line doesn't end it" {
-  expect show_vlan("show vlan\r\n{link}\u{1b}[Ksw1#") == ["echo show vlan"]
+  expect show_vlan("show vlan\r\n{link}\u{1b}[Ksw1#", closes_notices: false) == ["echo show vlan"]
 }
 
 // The rest is about notices of several lines, on both kinds of console.
@@ -866,13 +881,9 @@ const hog = "%SYS-3-CPUHOG: Task ran for 2004 msec"
 const process = `-Process= "IP Input", ipl= 0, pid= 42`
 const traceback = "-Traceback= 1A2B 3C4D"
 
-fn closed_show_vlan(output: Str) -> List<Text> {
-  events([:sends("show vlan"), :prints(output), :pauses])
-}
-
 test "a notice's further lines are taken out of a reply" {
   output = "show vlan\r\n10 storage\r\n{hog}\r\n{process}\r\n{traceback}\r\n20 backup\r\nsw1#"
-  expect closed_show_vlan(output).join(", ")
+  expect show_vlan(output).join(", ")
     == "echo show vlan, reply 10 storage, notice {hog}, notice {process}, notice {traceback}, "
       + "reply 20 backup, ready sw1#"
 }
@@ -885,13 +896,13 @@ test "a further line before the echo doesn't end a command that's still on its w
 }
 
 test "an echo goes on along a further line of an open notice" {
-  expect show_vlan("show v\r\n{hog}\r\n{traceback}lan\r\n10 storage\r\nsw1#")
+  expect show_vlan("show v\r\n{hog}\r\n{traceback}lan\r\n10 storage\r\nsw1#", closes_notices: false)
     == ["notice {hog}", "notice {traceback}"] + vlan_events
 }
 
 test "a paging prompt that's redrawn after a notice of several lines isn't answered again" {
   paged = "{more}{erase}{hog}\r\n{traceback}\r\n{more}{erase}"
-  expect closed_show_vlan("show vlan\r\n10 storage\r\n{paged}20 backup\r\nsw1#").join(", ")
+  expect show_vlan("show vlan\r\n10 storage\r\n{paged}20 backup\r\nsw1#").join(", ")
     == "echo show vlan, reply 10 storage, keys ' ', notice {hog}, notice {traceback}, "
       + "reply 20 backup, ready sw1#"
 }
@@ -902,14 +913,10 @@ test "a traceback that follows no notice is part of the reply" {
     == ["echo more crashinfo:1", "reply Stack:", "reply {traceback}", "ready sw1#"]
 }
 
-fn session_that(closes_notices: Bool) -> Session {
-  if closes_notices { ready_session() } else { open_session() }
-}
-
 test "a traceback is ordinary text once anything has come between it and a notice" {
   between = each("\r\nStack:\r\n", "\r\n\r\n", "\r\n{more}{each(erasures)}", "\r\n{more}\r\n")
   output = "show\r\na\r\n{hog}{between}{process}\r\n{traceback}\r\nsw1#"
-  log = events_from(session_that(each(true, false)), [:sends("show"), :prints(output), :pauses])
+  log = events([:sends("show"), :prints(output), :pauses], closes_notices: each(true, false))
   expect log.last_items(3) == ["reply {process}", "reply {traceback}", "ready sw1#"]
 }
 
@@ -924,7 +931,7 @@ test "a page may start with a traceback, though a notice came at its paging prom
   )
 
   steps: List<Step> = [:sends("show"), :prints("show\r\na\r\n{paged}{traceback}\r\n")]
-  log = events_from(session_that(closes_notices), steps)
+  log = events(steps, closes_notices)
   expect log[2..5].sorted() == ["keys ' '", "notice {hog}", "notice {process}"]
   expect log[5..] == ["reply {traceback}"]
 }
@@ -932,14 +939,17 @@ test "a page may start with a traceback, though a notice came at its paging prom
 test "a reply may start with a traceback, though its whole echo was joined onto an open notice" {
   before: List<Step> = [:prints("\r\n{hog}"), each(Step.pauses, Step.prints(""))]
   steps: List<Step> = [:sends("more crashinfo:1"), :prints("more crashinfo:1\r\n{traceback}\r\n")]
-  expect whole_lines(open_events(before + steps))
+  expect whole_lines(events(before + steps, closes_notices: false))
     == ["notice {hog}", "echo more crashinfo:1", "reply {traceback}"]
 }
 
 test "an open notice goes on, though a line's last letters passed for the command's end" {
   (command, at) = each(("show ip arp static", 17), ("show vlan id 42", 12), ("msec", 0), ("", 0))
   output = "{command[..at]}\r\n{hog}\r\n{process}\r\n{traceback}{command[at..]}\r\nok\r\nsw1#"
-  log = open_events([:prints("\r\n{link}"), :sends(command), :prints(output), :pauses])
+  log = events(
+    [:prints("\r\n{link}"), :sends(command), :prints(output), :pauses],
+    closes_notices: false,
+  )
   expect log.count(entry => entry.starts_with("notice")) == 4
   expect log.filter(entry => not entry.starts_with("notice"))
     == ["echo {command}", "reply ok", "ready sw1#"]
@@ -960,7 +970,7 @@ test "further lines stay in the reply of a command that quotes notices" {
   send = Step.sends_with("show logging", SendOptions { quotes_notices: true })
   notice = "{hog}\r\n{traceback}\r\n"
   output = "\r\n{notice}show logging\r\n{notice}sw1#\r\n{notice}"
-  expect events_from(session_that(each(true, false)), [send, :prints(output)]).join(", ")
+  expect events([send, :prints(output)], closes_notices: each(true, false)).join(", ")
     == "notice {hog}, notice {traceback}, echo show logging, reply {hog}, reply {traceback}, "
       + "ready sw1#, notice {hog}, notice {traceback}"
 }
@@ -968,8 +978,10 @@ test "further lines stay in the reply of a command that quotes notices" {
 test "a paging prompt that's joined onto a further line is answered, even a quoted one" {
   (quotes_notices, kind) = each((true, "reply"), (false, "notice"))
   send = Step.sends_with("show", SendOptions { quotes_notices })
-  expect open_events([send, :prints("show\r\n{hog}\r\n{traceback}{more}"), :pauses])
-    == ["echo show", "{kind} {hog}", "{kind} {traceback}…", "keys ' '"]
+  expect events(
+    [send, :prints("show\r\n{hog}\r\n{traceback}{more}"), :pauses],
+    closes_notices: false,
+  ) == ["echo show", "{kind} {hog}", "{kind} {traceback}…", "keys ' '"]
 }
 
 test "a pause or a command at any byte of a notice's lines loses none of them" {
@@ -978,7 +990,7 @@ test "a pause or a command at any byte of a notice's lines loses none of them" {
   at = each(0..=notice.size)
   steps: List<Step> = [:prints("\r\n{notice[..at]}"), :pauses, :sends("show vlan"), :pauses]
   rest: List<Step> = [:prints("{notice[at..]}show vlan\r\n10 storage\r\nsw1#"), :pauses]
-  expect whole_lines(events_from(session_that(closes_notices), steps + rest))
+  expect whole_lines(events(steps + rest, closes_notices))
     == ["notice {hog}", "notice {process}", "notice {traceback}"] + vlan_events
 }
 
@@ -986,7 +998,7 @@ test "a notice's lines may have any length and any line break, and follow the pr
   lines = [hog[..], process, traceback].map(line => line.pad_end(each(0, 512, 1100), '.'))
   line_break = each("\r\n", "\n", "\n\r", "\r\r\n")
   output = "show\r\nsw1#{each("", "\r\n")}{lines.join(line_break)}\r\n"
-  log = events_from(session_that(each(true, false)), [:sends("show"), :prints(output)])
+  log = events([:sends("show"), :prints(output)], closes_notices: each(true, false))
   expect whole_lines(log) == ["echo show", "ready sw1#"] + lines.map(line => "notice {line}")
 }
 
@@ -1001,9 +1013,9 @@ test "a dialect can have other further lines" {
 test "a sequence number of seven digits doesn't hide a notice" {
   notice = "1000123: {link}"
   steps: List<Step> = [:sends("end"), :prints("end\r\nsw1#\r\n{notice}"), :pauses]
-  expect events_from(open_session("sw1(config)#"), steps)
+  expect events_from(ready_session("sw1(config)#", closes_notices: false), steps)
     == ["echo end", "ready sw1#", "notice {notice}…"]
-  expect after_echo("{notice}\r\n") == ["notice {notice}"]
+  expect after_echo(["{notice}\r\n"]) == ["notice {notice}"]
 }
 
 test "a digit that could be a sequence number's or the command's goes to the command" {
@@ -1065,8 +1077,10 @@ test "a number that had its line break comes whole, though a command is sent bef
 // The rest is about what an open console never redraws.
 
 test "paging goes on when a page's only line is joined onto an open notice" {
-  expect show_vlan("show vlan\r\n10 storage\r\n{more}{erase}{link}20 backup\r\n{more}").join(", ")
-    == "echo show vlan, reply 10 storage, keys ' ', notice {link}20 backup, keys ' '"
+  expect show_vlan(
+    "show vlan\r\n10 storage\r\n{more}{erase}{link}20 backup\r\n{more}",
+    closes_notices: false,
+  ).join(", ") == "echo show vlan, reply 10 storage, keys ' ', notice {link}20 backup, keys ' '"
 }
 
 // What an open console prints between the erasure of one paging prompt and the next.
@@ -1085,7 +1099,7 @@ test "an open console gets one space for each paging prompt, whatever its pages 
   pages: List<(Page, Bool)>,
 ) {
   erasure = each(erasures)
-  var session = open_session()
+  var session = ready_session(closes_notices: false)
   _ = play(edit session, [:sends("show"), :prints("show\r\na\r\n{more}")], 100)
   for (page, is_interrupted) in pages {
     // A bare carriage return before a line break is only a line break.
@@ -1100,7 +1114,7 @@ test "an open console gets one space for each paging prompt, whatever its pages 
 test "a reply on an open console may start with the command, though a notice interrupted its echo" {
   first = each("sw1#show clock", "$clock")
   output = "show c\r\n{link}lock\r\n{first}\r\n06:04\r\nsw1#"
-  expect open_events([:sends("show clock"), :prints(output), :pauses])
+  expect events([:sends("show clock"), :prints(output), :pauses], closes_notices: false)
     == ["notice {link}", "echo show clock", "reply {first}", "reply 06:04", "ready sw1#"]
 }
 
@@ -1116,7 +1130,7 @@ test "an open console's reply has every line, whatever it starts with and wherev
   scrolled = if command.is_empty() { "" } else { each("", "{"\u{8}".repeat(11)}$shutdown") }
   line = each("sw1#{command}", "sw1#$shut", "$shutdown", "$n")
   output = "{echoed}{scrolled}\r\n{line}\r\n{line}\r\nok\r\nsw1#"
-  log = open_events([:sends(command), :prints(output), :pauses])
+  log = events([:sends(command), :prints(output), :pauses], closes_notices: false)
   expect log.filter(entry => not entry.starts_with("notice"))
     == ["echo {command}", "reply {line}", "reply {line}", "reply ok", "ready sw1#"]
 }
@@ -1124,7 +1138,7 @@ test "an open console's reply has every line, whatever it starts with and wherev
 test "erasing a paging prompt doesn't make an open console's next line a redraw" {
   line = each("sw1#show vlan", "$vlan")
   paged = "{link}10 storage\r\n{more}{each("", "\r\n{link}")}{each(erasures)}"
-  expect show_vlan("show vlan\r\n{paged}{line}\r\nsw1#").last_items(2)
+  expect show_vlan("show vlan\r\n{paged}{line}\r\nsw1#", closes_notices: false).last_items(2)
     == ["reply {line}", "ready sw1#"]
 }
 
@@ -1137,13 +1151,9 @@ fn says(outputs: [Str]) -> List<Step> { outputs.flat_map(output => [Step.prints(
 
 // Returns a session whose command has been echoed, and has then printed these things.
 fn running(closes_notices: Bool, outputs: [Str], options: SendOptions = SendOptions {}) -> Session {
-  var session = session_that(closes_notices)
+  var session = ready_session(closes_notices: closes_notices)
   _ = play(edit session, [Step.sends_with("copy", options), :prints("copy\r\n")] + says(outputs), 3)
   session
-}
-
-fn copy_events(closes_notices: Bool, outputs: [Str]) -> List<Text> {
-  whole_lines(events_from(running(closes_notices, []), says(outputs)))
 }
 
 test "a question is told once, without its space, and the session isn't ready" {
@@ -1170,14 +1180,14 @@ test "a question is told once, without its space, and the session isn't ready" {
 
 test "a question has at most 256 bytes, and stays one if a space comes after the pause" {
   longest = "]?".pad_start(256, 'x')
-  expect copy_events(true, [longest, " "]) == ["question {longest}"]
+  expect after_echo([longest, " "]) == ["question {longest}"]
   expect running(true, [longest, " "]).question() is not none
-  expect copy_events(true, [each("x{longest}", "{longest} ")]) == []
+  expect after_echo([each("x{longest}", "{longest} ")]) == []
 }
 
 test "other lines aren't questions" {
   line = each("Password:  ", "New Password:", "Password:x", "Sure?", "[confirm]\r", "[confirm]\r\n")
-  expect copy_events(each(true, false), [line]) == []
+  expect after_echo([line], closes_notices: each(true, false)) == []
 }
 
 test "there's no question at the prompt, or in place of the echo" {
@@ -1189,15 +1199,19 @@ test "a notice's own line is never a question, wherever the console pauses in it
   stamped = "Jan  6 06:04:55 sw1 Ebra[12]: {hog}\r\n{traceback} [x]:"
   notice = each("", "sw1#") + each("%SYS-5-NOTE: saw [confirm]", stamped[..])
   at = each(0..=notice.size)
-  log = copy_events(each(true, false), ["a\r\n{notice[..at]}", notice[at..], "\r\n{link}\r\n"])
+  log = after_echo(
+    ["a\r\n{notice[..at]}", notice[at..], "\r\n{link}\r\n"],
+    closes_notices: each(true, false),
+  )
   expect not log.any(entry => entry.contains("question"))
 }
 
 test "a command that ends like a question isn't one, as it's echoed or redrawn" {
   command = "show run | include [confirm]"
   notice = "%SYS-5-NOTE: user saw [confirm]"
-  expect open_events(
-    [Step.sends(command)] + says([command, "\r\nbanner x\r\n{notice}", "\r\nsw1#"])
+  expect events(
+    [Step.sends(command)] + says([command, "\r\nbanner x\r\n{notice}", "\r\nsw1#"]),
+    closes_notices: false,
   ) == ["echo {command}", "reply banner x", "notice {notice}", "ready sw1#"]
 
   rest = each("", " x")
@@ -1212,13 +1226,13 @@ test "notices don't hide a question or repeat it, wherever the console pauses" {
   output = "{dest} \r\n{each("", "\r\n")}{hog}\r\n{traceback}{after}\r\n{link}{after}"
   at = each(0..=output.size)
   outputs = [output[..at], output[at..]]
-  log = copy_events(closes_notices, outputs)
+  log = after_echo(outputs, closes_notices)
   expect log.filter(entry => not entry.starts_with("notice ")) == ["question {dest}"]
   expect running(closes_notices, outputs).question() is not none
 }
 
 test "a question that's joined onto an open notice is missed" {
-  expect copy_events(false, ["{link}{dest} "]) == []
+  expect after_echo(["{link}{dest} "], closes_notices: false) == []
 }
 
 test "text that only looks like a question stays in the reply" {
@@ -1242,7 +1256,7 @@ test "a question stops waiting as soon as anything else comes" {
 
 test "a script that types its own answer gets each line that showed the question" {
   count = each(0, 1, 100)
-  log = copy_events(true, ["{dest} ", "\r\n{link}\r\n{dest} ".repeat(count), "backup\r\nsw1#"])
+  log = after_echo(["{dest} ", "\r\n{link}\r\n{dest} ".repeat(count), "backup\r\nsw1#"])
   expect log
     == ["question {dest}"]
       + List.filled(count, "notice {link}")
@@ -1251,7 +1265,7 @@ test "a script that types its own answer gets each line that showed the question
 }
 
 test "a question that's asked again with no notice between is a new one" {
-  expect copy_events(each(true, false), ["Password: ", "\r\nPassword: "])
+  expect after_echo(["Password: ", "\r\nPassword: "], closes_notices: each(true, false))
     == ["question Password:", "reply Password: ", "question Password:"]
 }
 
@@ -1278,7 +1292,7 @@ test "notices on a question's line come in order, wherever the console pauses" {
   notice = each(stamps) + hog
   output = "{dest} {notice}\r\n{traceback}\r\n{redraw}{link}\r\n{redraw}"
   at = each(0..=output.size)
-  log = copy_events(true, [output[..at], output[at..]])
+  log = after_echo([output[..at], output[at..]])
   expect log.count(entry => entry == "question {dest}") == 1
   expect log.filter(entry => entry != "question {dest}")
     == ["notice {notice}", "notice {traceback}", "notice {link}"]
@@ -1286,19 +1300,19 @@ test "notices on a question's line come in order, wherever the console pauses" {
 
 test "a question that's waiting outlasts any number of notices on its line, of any length" {
   notice = link.pad_end(each(0, 600), '.')
-  log = copy_events(true, ["{dest} ", "{notice}\r\n{traceback}\r\n{dest} ".repeat(50)])
+  log = whole_lines(after_echo(["{dest} ", "{notice}\r\n{traceback}\r\n{dest} ".repeat(50)]))
   expect log == ["question {dest}"] + ["notice {notice}", "notice {traceback}"].repeat(50)
 }
 
 test "lines that look like a question and a notice stay in the reply, however many there are" {
   lines =
     ["sshd[1]: {hog}".pad_end(each(0, 512, 600), '.'), process, traceback].repeat(each(1, 2, 50))
-  expect copy_events(each(true, false), ["{lines.join("\r\n")}\r\nsw1#"])
-    == lines.map(line => "reply {line}") + ["ready sw1#"]
+  log = after_echo(["{lines.join("\r\n")}\r\nsw1#"], closes_notices: each(true, false))
+  expect whole_lines(log) == lines.map(line => "reply {line}") + ["ready sw1#"]
 }
 
 test "a question that isn't answered keeps the notice on its line" {
-  expect copy_events(true, ["{dest} {link}\r\n", "end\r\n"])
+  expect after_echo(["{dest} {link}\r\n", "end\r\n"])
     == ["notice {link}", "question {dest}", "reply {dest} {link}", "reply end"]
 }
 
@@ -1308,13 +1322,12 @@ test "a paging prompt on an open notice's line ends a question, and the line sta
 }
 
 test "a question that's erased doesn't make a paging prompt a new one" {
-  expect copy_events(true, ["{more}[confirm]", "{erase}{more}"])
-    == ["keys ' '", "key question [confirm]"]
+  expect after_echo(["{more}[confirm]", "{erase}{more}"]) == ["keys ' '", "key question [confirm]"]
 }
 
 test "a question may be erased for a notice, and a blank line before it stays in the reply" {
   outputs = ["a\r\n\r\nPassword: ", "{erase}{link}\r\nPassword: "]
-  expect copy_events(true, outputs) == ["reply a", "reply ", "question Password:", "notice {link}"]
+  expect after_echo(outputs) == ["reply a", "reply ", "question Password:", "notice {link}"]
   expect running(true, outputs).question() is not none
 }
 
@@ -1356,7 +1369,7 @@ test "a script that answers nothing gets what a dialect without questions gives"
   }
 
   steps.append(says(["\r\nend\r\nsw1#"]))
-  log = events_from(Session(Dialect.standard(), closes_notices), steps)
+  log = events_from(new_session(closes_notices), steps)
   plain = events_from(Session(Dialect(questions: [], key_questions: []), closes_notices), steps)
   (got, due) = (without_asides(log), without_asides(plain))
 
@@ -1659,7 +1672,7 @@ test "one key's echo is taken off an open notice, and what follows it is in the 
   asks = says(["clear counters\r\nClear all counters [confirm]\r\n{notice}"])
   steps =
     [Step.sends("clear counters")] + asks + [Step.answers(key)] + says(["{key}{after}\r\nsw1#"])
-  log = open_events(steps)
+  log = events(steps, closes_notices: false)
   expect log.filter(entry => not entry.starts_with("notice"))
     == ["echo clear counters", "key question Clear all counters [confirm]", "keys '{key}'"]
       + after.lines().map(line => "reply {line}")
@@ -1679,7 +1692,7 @@ test "a question may be answered at any byte of a notice, which loses none of it
   output = "{each("", "\r\n")}{config}{if closes_notices { "\r\n" } else { "" }}"
   at = each(0..=output.size)
   steps = says([question, output[..at]]) + [Step.answers(answer)]
-  session = each(running(closes_notices, []), Session(Dialect.standard(), closes_notices))
+  session = each(running(closes_notices, []), new_session(closes_notices))
   log = events_from(session, steps + says([output[at..], answer, "\r\nsw1#"]))
   expect whole_lines(log[1..].filter(entry => entry != "keys '{keys}'"))
     == ["notice {config}", "ready sw1#"]
@@ -1689,7 +1702,7 @@ test "two open notices may interrupt an answer's echo at any bytes, and a pause 
   shown = each(" Q#Q", "****", "")
   first = each(0..=shown.size)
   second = each(first..=shown.size)
-  var session = each(running(false, []), Session(Dialect.standard(), false)), log = List<Text>()
+  var session = each(running(false, []), new_session(closes_notices: false)), log = List<Text>()
   _ = hears(edit session, "Password: ")
   _ = answers(edit session, " Q#Q")
   output =
@@ -1825,7 +1838,7 @@ test "a stop leaves a question waiting, and lasts through it" {
 
 test "a paging prompt that's joined onto an open notice gets q, if the stop came before the pause" {
   page = Step.prints("show vlan\r\n10 storage\r\n{link}{more}")
-  var session = sent_vlan(open_session())
+  var session = sent_vlan(ready_session(closes_notices: false))
   steps: List<Step> = if each(true, false) { [:stops, page] } else { [page, :stops] }
   expect events_from(session, steps + [:pauses])
     == ["echo show vlan", "reply 10 storage", "notice {link}…", "keys 'q'"]
@@ -1873,7 +1886,7 @@ test "a redraw after a space and two notices looks like another page, and gets a
 
 test "a stop ends with its command, however that ends" {
   closes_notices = each(true, false)
-  var session = sent_vlan(session_that(closes_notices))
+  var session = sent_vlan(ready_session(closes_notices: closes_notices))
   session.stop()
   echoed = each("show vlan", "shzw vlan")
 
@@ -1895,7 +1908,7 @@ fn may_be_notice(entry: Str) -> Bool {
     )
 }
 
-test "in any output, a stop changes nothing but each space from then until ready" (
+test "in any output, a stop turns each space until ready into q, or into no key at a redraw" (
   turns: List<(List<Bit>, Bool)>,
 ) {
   var plain = running(each(true, false), [], each(SendOptions {}, quoting))
@@ -1959,7 +1972,7 @@ test "a debug line before the echo is a notice, and doesn't end the command" {
 }
 
 test "an open debug line doesn't hide the prompt before it" {
-  var session = sent_vlan(open_session())
+  var session = sent_vlan(ready_session(closes_notices: false))
   expect hears(edit session, "show vlan\r\n10 storage\r\nsw1#\r\n{debug}")
     == vlan_events + ["notice {debug}…"]
   session.send("show clock", _ => {})
@@ -1992,7 +2005,7 @@ fn ios_stamps() -> List<Text> {
 test "a line that starts with any IOS timestamp is a notice" {
   text = each("", debug_text[..])
   lines = ios_stamps().map(stamp => stamp + text)
-  expect copy_events(each(true, false), ["{lines.join("\r\n")}\r\n"])
+  expect after_echo(["{lines.join("\r\n")}\r\n"], closes_notices: each(true, false))
     == lines.map(line => "notice {line}")
 }
 
@@ -2014,7 +2027,7 @@ test "a line that only starts like a timestamp, or has one later, stays in the r
     " {debug}",
   )
 
-  expect copy_events(each(true, false), ["{line}\r\n"]) == ["reply {line}"]
+  expect after_echo(["{line}\r\n"], closes_notices: each(true, false)) == ["reply {line}"]
 }
 
 test "in any output, a stamped line does the same with a tag or without" (
@@ -2023,7 +2036,7 @@ test "in any output, a stamped line does the same with a tag or without" (
 ) {
   all_stamps = ios_stamps()
   stamp = all_stamps[Int(choice) % all_stamps.size]
-  session = session_that(each(true, false))
+  session = ready_session(closes_notices: each(true, false))
   send = Step.sends_with("xx", each(SendOptions {}, quoting))
   echoed = each("", "xx\r\n")
   logs = ["%", "~"].map(mark => {
@@ -2048,7 +2061,7 @@ test "the standard notices leave room for a dialect's own" {
 // The rest is about what a reply leaves on the line of its prompt.
 
 test "a prompt on a paging prompt's line costs the next command nothing" {
-  var session = sent_vlan(session_that(each(true, false)))
+  var session = sent_vlan(ready_session(closes_notices: each(true, false)))
   session.stop()
   expect hears(edit session, first_page) == ["echo show vlan", "reply 10 storage", "keys 'q'"]
   expect hears(edit session, "{each("", "\u{1b}[2K\u{1b}[G", "\u{1b}[G\u{1b}[K")}sw1#")
@@ -2069,7 +2082,7 @@ table Leftover | text: Text {
   pager        | more
   pagers       | more.repeat(45)
   backspaces   | erase
-  left         | "\u{1b}[10D"
+  left         | move_left
   cleared      | "\u{1b}[2K\u{1b}[G"
   notice       | link
   question     | "[confirm]"
@@ -2205,7 +2218,7 @@ test "a notice that joins an answer's echo costs no later line of the reply" {
 }
 
 test "a password that's asked for again after a line of text is told, whatever notices came" {
-  (start, kind) = each((running(false, []), "reply"), (Session(Dialect.standard(), false), "other"))
+  (start, kind) = each((running(false, []), "reply"), (new_session(closes_notices: false), "other"))
   var session = start
   expect hears(edit session, "Password: ") == ["question Password:"]
   _ = answers(edit session, "n0tagain")
@@ -2251,7 +2264,7 @@ test "once a reply has gone on after an answer, its rest is as if there had been
 }
 
 test "after a login's answer and other text, only the rest of the answer's letters are hidden" {
-  var session = Session(Dialect.standard(), each(true, false))
+  var session = new_session(closes_notices: each(true, false))
   _ = hears(edit session, "Password: ")
   _ = answers(edit session, "s3cret")
   (between, log) = each(("fan 2 is slow", "other fan 2 is slow, "), ("", ""))
