@@ -1,88 +1,8 @@
-type Step =
-  | prints(Text)
-  | pauses
-  | sends(Text)
-  | sends_with(Text, SendOptions)
-  | answers(Text)
-  | stops
-
-fn describe(event: Event) -> Text {
-  match event {
-    :ready(prompt) => "ready {prompt.utf8_lossy()}"
-    :keys(keys) => "keys '{keys.utf8_lossy()}'"
-    :echo(command) => "echo {command.utf8_lossy()}"
-    :echo_missed => "echo missed"
-    :question(question) => describe_question(question)
-    :reply(piece) => "reply {describe_piece(piece)}"
-    :notice(piece) => "notice {describe_piece(piece)}"
-    :other(piece) => "other {describe_piece(piece)}"
-  }
-}
-
-fn describe_question(question: Question) -> Text {
-  "{if question.takes_one_key { "key " } else { "" }}question {question.text.utf8_lossy()}"
-}
-
-fn describe_piece(piece: Piece) -> Text {
-  piece.text.utf8_lossy() + if piece.ends_line { "" } else { "…" }
-}
-
-fn play(edit session: Session, steps: [Step], chunk_size: Int) -> List<Text> {
-  var log = List<Text>()
-  for step in steps {
-    match step {
-      :prints(text) => for chunk in text.bytes.chunks(chunk_size) {
-        session.feed(chunk, event => log.push(describe(event)))
-      }
-      :pauses => session.pause(event => log.push(describe(event)))
-      :sends(command) => session.send(command, _ => {})
-      :sends_with(command, options) => session.send(command, _ => {}, options)
-      :answers(text) => session.answer(text, event => log.push(describe(event)))
-      :stops => session.stop()
-    }
-  }
-
-  log
-}
-
-// Returns a new session's events, which have to be the same for chunks of several sizes.
-fn events_from(start: Session, steps: [Step]) -> List<Text> {
-  logs = [10_000, 1, 2, 7].map(chunk_size => {
-    var session = copy start
-    play(edit session, steps, chunk_size)
-  })
-
-  expect logs.all(log => log == logs[0])
-  logs[0]
-}
-
-fn new_session(closes_notices: Bool = true) -> Session {
-  Session(Dialect.standard(), closes_notices)
-}
-
-fn ready_session(prompt: Str = "sw1#", closes_notices: Bool = true) -> Session {
-  var session = new_session(closes_notices)
-  _ = play(edit session, says([prompt]), 100)
-  session
-}
-
-fn events(steps: [Step], closes_notices: Bool = true) -> List<Text> {
-  events_from(ready_session(closes_notices: closes_notices), steps)
-}
-
-// Returns the events that follow the echo of a command, as the console says these things.
-fn after_echo(outputs: [Str], closes_notices: Bool = true) -> List<Text> {
-  log = events(
-    [Step.sends("show")] + says(["show\r\n{outputs[0]}"]) + says(outputs[1..]),
-    closes_notices,
-  )
-  expect log[0] == "echo show"
-  copy log[1..]
-}
-
-// Returns the events from "show vlan" to a pause. The output has to have the echo.
-fn show_vlan(output: Str, closes_notices: Bool = true) -> List<Text> {
-  events([:sends("show vlan"), :prints(output), :pauses], closes_notices)
+import ./tests/helpers {
+  Bit, Step, after_echo, answers, config, debug, debug_text, describe_question, dest, erase,
+  erasures, events, events_from, first_page, hears, hog, interruption, keys_for, left_erasure, link,
+  more, move_left, new_session, play, process, quoting, ready_session, running, says, sent_vlan,
+  show_vlan, stamps, traceback, vlan_events, whole_lines,
 }
 
 test "the prompt is learned from where the console pauses, and not from its banner" {
@@ -243,12 +163,6 @@ test "a question can be read, and is left for the caller to answer" {
   expect session.unfinished_line() == "Proceed? [confirm]"
 }
 
-fn keys_for(edit session: Session, command: Str) -> List<u8> {
-  var typed = List<u8>()
-  session.send(command, event => if event is :keys(keys) { typed.extend(keys) })
-  typed
-}
-
 test "only one command is sent at a time, and only one that fits on a line" {
   var fresh = new_session(), session = ready_session()
   expect keys_for(edit fresh, "show") fails :not_ready
@@ -264,9 +178,6 @@ test "the handler's failure reaches the caller" {
   var session = new_session()
   expect session.feed("banner\r\n", _ => fail Closed {}) fails Closed {}
 }
-
-const more = " --More-- "
-const erase = "\u{8}".repeat(9) + " ".repeat(8) + "\u{8}".repeat(9)
 
 test "each paging prompt is answered once, and left out of the reply" {
   pager =
@@ -305,21 +216,6 @@ test "a dialect can have other paging prompts" {
   session = Session(Dialect(pagers: [`--More-- or \(q\)uit`]))
   expect events_from(session, [:prints("--More-- or (q)uit\rb\r\n")]) == ["keys ' '", "other b"]
 }
-
-const stamps: List<Text> = [
-  "",
-  "*Mar  1 00:01:02.123: ",
-  ".Mar  1 00:01:02: ",
-  "Jan 16 2027 06:04:55 UTC: ",
-  "Jan  6 06:04:55 sw1 Ebra: ",
-  "2027 Jan  6 06:04:55 sw1 ",
-  "00:01:02: ",
-  "2w3d: ",
-  "000123: ",
-  "000123: *Mar  1 00:01:02: ",
-  "1000123: ",
-  "4294967295: *Mar  1 00:01:02: ",
-]
 
 test "a notice is taken out of a reply, with any line break of its own" {
   notice = each(stamps) + link
@@ -404,11 +300,6 @@ test "a dialect can have other notices" {
   session = Session(Dialect(notices: standard_notices + ["Message from syslogd"]))
   expect events_from(session, [:prints("Message from syslogd: hot\r\n{link}\r\n")])
     == ["notice Message from syslogd: hot", "notice {link}"]
-}
-
-// Returns a notice as it interrupts a line that shows `typed`, in each of the ways that it can.
-fn interruption(notice: Str, typed: Str) -> Text {
-  "{each("", "\r\n")}{notice}\r\n{if each(false, true) { "sw1#{typed}" } else { "" }}"
 }
 
 test "a notice may interrupt an echo at any byte" {
@@ -589,13 +480,6 @@ test "a pause before the last prompt changes nothing" {
   expect events(before + [:pauses] + after) == events(before + after)
 }
 
-// The rest is about a console without `logging synchronous`, which leaves a notice's line open.
-
-const link = "%LINK-3-UPDOWN: Interface Gi1/0/7, changed state to down"
-const config = "*Mar  1 00:14:07.351: %SYS-5-CONFIG_I: Configured from console by console"
-
-const vlan_events: List<Text> = ["echo show vlan", "reply 10 storage", "ready sw1#"]
-
 test "an echo goes on along the line of an open notice" {
   expect show_vlan("show v\r\n{link}lan\r\n10 storage\r\nsw1#", closes_notices: false)
     == ["notice {link}"] + vlan_events
@@ -614,11 +498,6 @@ test "a closed notice keeps a last letter that's also the command's first" {
   steps: List<Step> = [:prints("sw1(config-if)#"), :pauses, :sends("no shutdown"), :prints(output)]
   expect events_from(new_session(), steps + [:pauses])[1..]
     == ["notice {link}", "echo no shutdown", "ready sw1(config-if)#"]
-}
-
-// Puts the pieces of each long or divided line together.
-fn whole_lines(log: [Text]) -> List<Text> {
-  log.join("\n").replace("…\nnotice ", "").replace("…\nreply ", "").lines().map(line => copy line)
 }
 
 test "an open notice of any length leaves an echo of any length whole" {
@@ -732,15 +611,6 @@ test "a paging prompt that's joined onto an open notice is answered" {
   expect show_vlan("show vlan\r\n10 storage\r\n{link}{more}", closes_notices: false)[2..]
     == ["notice {link}…", "keys ' '"]
 }
-
-const erasures: List<Text> = [
-  erase,
-  "\r",
-  "\r          \r",
-  "\r\u{1b}[K",
-  "\u{8} \u{8}".repeat(10),
-  left_erasure,
-]
 
 test "open notices around a paging prompt change neither the reply nor the keys" {
   notice = link.pad_end(each(0, 505, 1000), '.')
@@ -875,12 +745,6 @@ test "clearing the rest of an open notice's line doesn't end it" {
   expect show_vlan("show vlan\r\n{link}\u{1b}[Ksw1#", closes_notices: false) == ["echo show vlan"]
 }
 
-// The rest is about notices of several lines, on both kinds of console.
-
-const hog = "%SYS-3-CPUHOG: Task ran for 2004 msec"
-const process = `-Process= "IP Input", ipl= 0, pid= 42`
-const traceback = "-Traceback= 1A2B 3C4D"
-
 test "a notice's further lines are taken out of a reply" {
   output = "show vlan\r\n10 storage\r\n{hog}\r\n{process}\r\n{traceback}\r\n20 backup\r\nsw1#"
   expect show_vlan(output).join(", ")
@@ -1008,8 +872,6 @@ test "a dialect can have other further lines" {
     == ["notice {hog}", "notice   at 1A2B", "other {traceback}", "other   at 3C4D"]
 }
 
-// The rest is about sequence numbers, which have six digits or more.
-
 test "a sequence number of seven digits doesn't hide a notice" {
   notice = "1000123: {link}"
   steps: List<Step> = [:sends("end"), :prints("end\r\nsw1#\r\n{notice}"), :pauses]
@@ -1073,8 +935,6 @@ test "a number that had its line break comes whole, though a command is sent bef
   expect events(before + [:prints("{notice[at..]}\r\n{each("", "sw1#")}10 permit\r\n")])
     == ["notice {notice}", "echo 10 permit"]
 }
-
-// The rest is about what an open console never redraws.
 
 test "paging goes on when a page's only line is joined onto an open notice" {
   expect show_vlan(
@@ -1140,20 +1000,6 @@ test "erasing a paging prompt doesn't make an open console's next line a redraw"
   paged = "{link}10 storage\r\n{more}{each("", "\r\n{link}")}{each(erasures)}"
   expect show_vlan("show vlan\r\n{paged}{line}\r\nsw1#", closes_notices: false).last_items(2)
     == ["reply {line}", "ready sw1#"]
-}
-
-// The rest is about questions.
-
-const dest = "Destination filename [sw1-confg]?"
-
-// The console pauses after each thing that it prints.
-fn says(outputs: [Str]) -> List<Step> { outputs.flat_map(output => [Step.prints(output), :pauses]) }
-
-// Returns a session whose command has been echoed, and has then printed these things.
-fn running(closes_notices: Bool, outputs: [Str], options: SendOptions = SendOptions {}) -> Session {
-  var session = ready_session(closes_notices: closes_notices)
-  _ = play(edit session, [Step.sends_with("copy", options), :prints("copy\r\n")] + says(outputs), 3)
-  session
 }
 
 test "a question is told once, without its space, and the session isn't ready" {
@@ -1331,30 +1177,11 @@ test "a question may be erased for a notice, and a blank line before it stays in
   expect running(true, outputs).question() is not none
 }
 
-const quoting = SendOptions { quotes_notices: true }
-
 test "a quoted notice doesn't hide a question, and keeps its place in the reply" {
   session = running(each(true, false), [], quoting)
   steps = says(["{dest}\r\n\r\n{hog}", "\r\n{traceback}", "\r\nx\r\n"])
   expect events_from(session, steps)
     == ["question {dest}", "reply {dest}", "reply ", "reply {hog}", "reply {traceback}", "reply x"]
-}
-
-// Pieces of a reply that has questions, or text like them.
-table Bit    | text: Text {
-  line_break | "\r\n"
-  question   | "Password: "
-  asked      | "Password: \r\n"
-  key        | "[confirm]"
-  word       | "x"
-  long       | "x".repeat(250)
-  notice     | link
-  whole      | "{link}\r\n"
-  further    | "{traceback}\r\n"
-  pager      | more
-  erased     | more + erase
-  cut_off    | link + erase
-  prompt     | "sw1#"
 }
 
 test "a script that answers nothing gets what a dialect without questions gives" (
@@ -1397,18 +1224,6 @@ fn without_notice_text(log: [Text]) -> List<Text> {
 
     copy line
   })
-}
-
-// The rest is about answers.
-
-fn hears(edit session: Session, output: Str) -> List<Text> {
-  log = events_from(session, says([output]))
-  _ = play(edit session, says([output]), 3)
-  log
-}
-
-fn answers(edit session: Session, text: Str) -> List<Text> {
-  play(edit session, [:answers(text)], 1)
 }
 
 test "a copy's two questions are answered, and left out of its reply" {
@@ -1664,8 +1479,6 @@ test "questions may follow one another on a line, after each key's echo" {
   }
 }
 
-// The rest is about answers on a console that leaves its notices open.
-
 test "one key's echo is taken off an open notice, and what follows it is in the reply" {
   (key, after) = (each("y", "n"), each("", "[OK]"))
   notice = link.pad_end(each(0, 300, 511, 512, 700), '.')
@@ -1766,15 +1579,6 @@ test "in any output, in chunks of any size, each answer needs a question of its 
       unanswered = 0
     }
   }
-}
-
-// The rest is about stopping a reply.
-
-const first_page = "show vlan\r\n10 storage\r\n{more}"
-
-fn sent_vlan(take session: Session) -> Session {
-  session.send("show vlan", _ => {})
-  session
 }
 
 test "a stopped reply's next paging prompt gets q, and its lines still come" {
@@ -1951,11 +1755,6 @@ test "in any output, a stop turns each space until ready into q, or into no key 
   }
 }
 
-// The rest is about debug lines, which have a timestamp and no tag.
-
-const debug_text = "IP: s=10.0.0.1, d=10.0.0.2"
-const debug = "*Mar  1 00:14:07.351: {debug_text}"
-
 test "a debug line before the echo is a notice, and doesn't end the command" {
   stamp = each(
     "*Mar  1 00:14:07.351: ",
@@ -2058,8 +1857,6 @@ test "the standard notices leave room for a dialect's own" {
   expect events_from(session, says(["{own.join("\r\n")}\r\n"])) == own.map(line => "notice {line}")
 }
 
-// The rest is about what a reply leaves on the line of its prompt.
-
 test "a prompt on a paging prompt's line costs the next command nothing" {
   var session = sent_vlan(ready_session(closes_notices: each(true, false)))
   session.stop()
@@ -2107,8 +1904,6 @@ test "whatever a reply has left, the command after its ready goes as any other d
     == ["echo {command}", "reply ok", "question {dest}"]
 }
 
-// The rest is about stopping a log, whose pages look like redraws.
-
 fn keys_in(log: [Text]) -> List<Text> { log.filter(entry => entry.starts_with("keys")) }
 
 test "a stopped log gets one q, however its paging prompt is redrawn" {
@@ -2149,6 +1944,7 @@ table Item | text: Text                              | is_notice: Bool {
 }
 
 data Stretch { is_erased: Bool, items: List<Item> } where items.size <= 3
+
 type Stretches = List<Stretch> where it.size <= 6
 
 test "a stopped reply gets a key for each paging prompt, but not for what may be a redraw" (
@@ -2203,8 +1999,6 @@ test "in any output, a closed console gets no two stop keys with only notices be
     }
   }
 }
-
-// The rest is about what follows an answer, once the reply has gone on.
 
 test "a notice that joins an answer's echo costs no later line of the reply" {
   var session = ready_session()
@@ -2272,11 +2066,6 @@ test "after a login's answer and other text, only the rest of the answer's lette
     == "{log}other ***, ready sw1>"
 }
 
-// The rest is about erasing a paging prompt that a notice has moved the cursor off.
-
-const move_left = "\u{1b}[10D"
-const left_erasure = "{move_left}          {move_left}"
-
 test "after a notice at a paging prompt, an erasure that moves left leaves no spaces" {
   expect events_from(
     sent_vlan(ready_session()),
@@ -2285,7 +2074,7 @@ test "after a notice at a paging prompt, an erasure that moves left leaves no sp
     == "echo show vlan, reply 10 storage, keys ' ', notice {link}, reply   20 backup, ready sw1#"
 }
 
-test "nor does that erasure hide the prompt" {
+test "after a notice at a paging prompt, an erasure that moves left doesn't hide the prompt" {
   steps = [Step.stops] + says([first_page, "\r\n{link}\r\n{left_erasure}sw1#"])
   expect events_from(sent_vlan(ready_session()), steps)
     == ["echo show vlan", "reply 10 storage", "keys 'q'", "notice {link}", "ready sw1#"]
