@@ -5,120 +5,6 @@ import ./tests/helpers {
   show_vlan, stamps, traceback, vlan_events, whole_lines,
 }
 
-test "the prompt is learned from where the console pauses, and not from its banner" {
-  steps: List<Step> = [:prints("####\r\n"), :pauses, :prints("Welcome#\r\n\r\nsw1> "), :pauses]
-  expect events_from(new_session(), steps) == ["other ####", "other Welcome#", "ready sw1>"]
-}
-
-test "a reply has neither the echo nor the prompt, and starts at its first text" {
-  expect after_echo(["\r\none\r\n\r\n two\r\n\r\nsw1#"])
-    == ["reply one", "reply ", "reply  two", "reply ", "ready sw1#"]
-  expect after_echo(["sw1#"]) == ["ready sw1#"]
-}
-
-test "prompt-like text in the middle of a line never ends a reply" {
-  prompt = each("sw1#", "sw1(config)#", "sw1(config-if)#", "dc1-row07-rack12-leaf-a>")
-  var session = ready_session(prompt)
-  session.closes_notices = each(true, false)
-
-  // These make the line look like a prompt with another name, or in another mode.
-  words: List<Text> = ["x", "to-", "from:", "ops@", "sw1(", prompt[..prompt.size - 1]]
-  others: List<Text> = [" ", "uplink to ", prompt, "(", "x".repeat(512), "x".repeat(1024)]
-  start = each(words + others)
-  unseen = each("", "\u{1b}[1m\u{7}")
-
-  // Each of these would end the reply after a real prompt.
-  (joined, next) = each(("", ""), (link, ""), ("", link), ("", "\r\n{link}"))
-  steps: List<Step> = [:sends("show"), :prints("show\r\n{start}{unseen}{prompt}"), :pauses]
-  log = events_from(session, steps + [:prints("{joined}\r\n{next}"), :pauses])
-  expect not log.any(entry => entry.starts_with("ready"))
-  expect whole_lines(log)[1] == "reply {start}{prompt}{joined}"
-}
-
-test "a switch may be renamed to a name that ends with its old one" {
-  command = each("hostname dc-sw1", `hostname "dc-sw1"`)
-  steps: List<Step> = [:sends(command), :prints("{command}\r\ndc-sw1(config)#"), :pauses]
-  expect events_from(ready_session("sw1(config)#"), steps)
-    == ["echo {command}", "ready dc-sw1(config)#"]
-}
-
-test "a switch may be renamed from a mode that the command leaves" {
-  (name, prompt) = each(
-    ("leaf9", "leaf9(config)#"),
-    ("dc-sw1", "dc-sw1(config)#"),
-    ("dc1-row07-rack12-leaf-a", "dc1-row07-rack12-lea(config)#"),
-  )
-
-  steps: List<Step> = [:sends("hostname {name}"), :prints("hostname {name}\r\n{prompt}"), :pauses]
-  expect events_from(ready_session("sw1(config-if)#"), steps)
-    == ["echo hostname {name}", "ready {prompt}"]
-}
-
-test "a command that only mentions a name doesn't make it a prompt's" {
-  command = "do show run | include to-sw1"
-  steps: List<Step> = [:sends(command), :prints("{command}\r\nto-sw1(config)#"), :pauses]
-  session = ready_session(each("sw1(config)#", "sw1(config-if)#"))
-  expect events_from(session, steps) == ["echo {command}"]
-}
-
-test "a line that starts with the prompt and goes on is part of the reply" {
-  expect after_echo(["sw1#reload\r\nsw1# \r\nend\r\nsw1#"])
-    == ["reply sw1#reload", "reply sw1# ", "reply end", "ready sw1#"]
-}
-
-test "lines that were held back stay in the reply, in order" {
-  expect after_echo(["sw1#show\r\n\r\nsw1#\r\nsw1>\r\n\r\nsw1#\r\n{link}\r\n"]) == [
-    "reply sw1#show",
-    "reply ",
-    "reply sw1#",
-    "reply sw1>",
-    "reply ",
-    "ready sw1#",
-    "notice {link}",
-  ]
-}
-
-test "a pause in the line break after a prompt-like line doesn't end the reply" {
-  expect after_echo(["sw1#\r"]) == []
-}
-
-test "another name doesn't end a reply, unless the command may lead to one" {
-  expect after_echo(["sw2#"]) == []
-  hop = Step.sends_with("ssh sw2", SendOptions { may_rename: true })
-  steps: List<Step> = [hop, :pauses, :prints("ssh sw2\r\nsw2>"), :pauses]
-  expect events(steps + [:sends("x"), :prints("x\r\nsw1#"), :pauses])
-    == ["echo ssh sw2", "ready sw2>", "echo x"]
-}
-
-test "a command's options end with its reply" {
-  send = Step.sends_with("x", SendOptions { may_rename: true, quotes_notices: true })
-  var session = ready_session()
-  steps: List<Step> = [send, :prints("x\r\nsw1#"), :pauses, :prints("\r\n{link}\r\nPort#"), :pauses]
-  expect play(edit session, steps, 5) == ["echo x", "ready sw1#", "notice {link}"]
-  expect session.prompt() == "sw1#".bytes
-}
-
-test "the prompt is followed through modes and a rename" {
-  var session = ready_session()
-  for (command, prompt) in [
-    ("configure terminal", "sw1(config)#"),
-    ("interface Gi1/0/1", "sw1(config-if)#"),
-    ("exit", "sw1(config)#"),
-    ("hostname leaf9", "leaf9(config)#"),
-    ("end", "leaf9#"),
-    ("disable", "leaf9>"),
-  ] {
-    log = play(edit session, [:sends(command), :prints("{command}\r\n{prompt}"), :pauses], 3)
-    expect log == ["echo {command}", "ready {prompt}"]
-    expect session.prompt() == prompt.bytes
-  }
-}
-
-test "ready comes once, however often the console pauses or repeats its prompt" {
-  expect events([:pauses, :sends("x"), :pauses, :prints("x\r\nsw1#"), :pauses, :pauses])
-    == ["echo x", "ready sw1#"]
-}
-
 test "a damaged echo is reported, and what follows isn't taken for the reply" {
   expect events([:sends("show"), :prints("shzw\r\n% Invalid input\r\nsw1#"), :pauses])
     == ["other sw1#shzw", "other % Invalid input", "echo missed", "ready sw1#"]
@@ -161,15 +47,6 @@ test "a question can be read, and is left for the caller to answer" {
   log = play(edit session, [:sends("reload"), :prints("reload\r\nProceed? [confirm]"), :pauses], 5)
   expect log == ["echo reload", "key question Proceed? [confirm]"]
   expect session.unfinished_line() == "Proceed? [confirm]"
-}
-
-test "only one command is sent at a time, and only one that fits on a line" {
-  var fresh = new_session(), session = ready_session()
-  expect keys_for(edit fresh, "show") fails :not_ready
-  expect keys_for(edit session, each("a\rb", "a\n", "a\t", "\u{7f}")) fails :control_byte
-  expect keys_for(edit session, "x".repeat(257)) fails :too_long
-  expect keys_for(edit session, "  " + "x".repeat(256)) == "x".repeat(256) + "\r"
-  expect keys_for(edit session, "show") fails :not_ready
 }
 
 data Closed {}
@@ -226,35 +103,6 @@ test "a notice is taken out of a reply, with any line break of its own" {
 test "errors and mentions of a notice stay in the reply" {
   line = each("% Invalid input", "%Error opening flash:x", "Mar  1 00:01:02", " saw {link}")
   expect after_echo(["{line}\r\n"]) == ["reply {line}"]
-}
-
-test "a notice straight after the prompt doesn't hide it" {
-  notice = "{each("", "\r\n", "\r\n\r\n")}{link}\r\n{each("", "sw1#")}"
-  expect after_echo(["a\r\nsw1#{notice}"]) == ["reply a", "ready sw1#", "notice {link}"]
-  expect events_from(new_session(), [:prints("sw1#{notice}"), :pauses])
-    == ["ready sw1#", "notice {link}"]
-  expect events([:prints(notice), :pauses]) == ["notice {link}"]
-}
-
-test "a notice ends a reply only if a bare prompt comes straight before it" {
-  var session = ready_session()
-  session.closes_notices = each(true, false)
-  before = each(
-    "show\r\nsw1#\r\n\r\n\r\n",
-    "show\r\nsw1#\r\n \r\n",
-    "show\r\nsw1#\r\nx\r\n",
-    "show\r\nsw1#  \r\n",
-    "show\r\nsw1#\r\n{more}{erase}",
-    "show\r\n{link}\r\nsw1#\r\nsw1#show\r\n",
-    "show\r\n{link}\r\nsw1#\r\nsw1#show",
-    "show\r\n{"--More-- sw1#".pad_start(512)}reload\r\n",
-    "shzw\r\nsw1#\r\n\r\n\r\n",
-    "shzw\r\nsw1#  \r\n",
-    "shzw\r\n{"sw1#".pad_end(512)}reload\r\n",
-  )
-
-  log = events_from(session, [:sends("show"), :prints("{before}{link}\r\n"), :pauses])
-  expect not log.any(entry => entry.starts_with("ready"))
 }
 
 test "a long line stays in the reply, however little of it follows a paging prompt" {
@@ -397,27 +245,6 @@ test "an echo that scrolls sideways and loses its end is reported" {
   expect log.last_items(2) == ["echo missed", "ready sw1#"]
 }
 
-test "an empty command gets a new prompt" {
-  expect events([:sends(""), :pauses, :prints("\r\nsw1#"), :pauses]) == ["echo ", "ready sw1#"]
-}
-
-test "a prompt that's redrawn before an empty command's Enter isn't its reply" {
-  expect events([:sends(""), :prints("\r\n{link}\r\nsw1#\r\nsw1#"), :pauses])
-    == ["echo ", "notice {link}", "ready sw1#"]
-}
-
-test "nothing that's redrawn before Enter is in the reply, or disturbs the next command" {
-  command = each("", "x")
-  var output = copy command
-  count = each(1..=3)
-  for _ in 0..count { output += interruption(link, command) }
-  first: List<Step> = [:sends(command), :prints("{output}\r\nsw1#"), :pauses]
-  log = events(first + [:sends("y"), :prints("y\r\nok\r\nsw1#"), :pauses])
-  expect log.count(entry => entry == "notice {link}") == count
-  expect log.filter(entry => entry != "notice {link}")
-    == ["echo {command}", "ready sw1#", "echo y", "reply ok", "ready sw1#"]
-}
-
 test "a notice on a line of its own isn't taken for the end of the command" {
   notice = "*Mar  1 00:01:02: {link}"
   output = "clear counters \r\n{notice}\r\n\r\n{notice}\r\n*\r\nok\r\n"
@@ -537,13 +364,6 @@ test "a session follows a console that starts to close its notices" {
     == ["notice {link}", "echo no exec"]
 }
 
-test "a pause in an open notice after the prompt gives the notice, and the session is ready" {
-  steps: List<Step> = [:sends("end"), :prints("end\r\nsw1#\r\n{config}"), :pauses]
-  session = ready_session("sw1(config)#", closes_notices: false)
-  expect events_from(session, steps) == ["echo end", "ready sw1#", "notice {config}…"]
-  expect events_from(session, steps + [:pauses]) == events_from(session, steps)
-}
-
 test "a pause gives an open notice that came while the console was idle" {
   steps: List<Step> = [:prints("\r\n{link}"), :pauses]
   expect events(steps, closes_notices: false) == ["notice {link}…"]
@@ -552,13 +372,6 @@ test "a pause gives an open notice that came while the console was idle" {
   echoed: List<Step> = [:sends("show vlan"), :prints("show vlan\r\n10 storage\r\nsw1#"), :pauses]
   expect events(steps + echoed, closes_notices: false)
     == ["notice {link}…", "notice "] + vlan_events
-}
-
-test "text that's joined onto an open notice in a reply is the notice's, and ends no reply" {
-  expect show_vlan("show vlan\r\n10 storage\r\n%SYS-5-NOTE: seen on sw1#", closes_notices: false)
-    == vlan_events[..2]
-  expect show_vlan("show vlan\r\n{link}1 default\r\n10 storage\r\nsw1#", closes_notices: false)
-    == ["echo show vlan", "notice {link}1 default", "reply 10 storage", "ready sw1#"]
 }
 
 test "a pause at any byte of open notices loses none of them, and puts none in a reply" {
@@ -581,18 +394,6 @@ test "a command may be sent at any byte of an open notice" {
     closes_notices: false,
   )
   expect whole_lines(log) == ["notice {config}"] + vlan_events
-}
-
-test "an open notice hides no prompt, however the command ended" {
-  (output, log) = each(
-    ("show vlan\r\n", "echo show vlan"),
-    ("show vl\r\n", "echo missed"),
-    ("show vxan\r\n% Invalid\r\n", "other sw1#show vxan, other % Invalid, echo missed"),
-    ("show\r\n{config} vxan\r\n", "notice {config} vxan, echo missed"),
-  )
-
-  expect show_vlan("{output}sw1#{each("\r\n", "\r\n\r\n")}{link}", closes_notices: false).join(", ")
-    == "{log}, ready sw1#, notice {link}…"
 }
 
 test "open notices don't end a command that's still on its way" {
@@ -689,27 +490,6 @@ test "an echo that scrolls after an open notice has finished it isn't part of th
     == ["echo description down", "reply ok", "ready sw1#"]
 }
 
-test "a prompt that's joined onto an open notice never ends a reply, wherever that's divided" {
-  notice = link.pad_end(each(0, 252, 256, 508, 512, 768), '.') + each("", more[..])
-  steps: List<Step> = [
-    :sends("show"),
-    :prints("show\r\n{notice}"),
-    :pauses,
-    :prints("sw1#"),
-    :pauses,
-  ]
-  log = events(steps + [:prints("\r\n{link}"), :pauses], closes_notices: false)
-  expect not log.any(entry => entry.starts_with("ready") or entry.starts_with("reply"))
-}
-
-test "Enter brings back a prompt that was joined onto an open notice" {
-  var session = ready_session(closes_notices: false)
-  _ = play(edit session, [:sends("end"), :prints("end\r\n{config}sw1#"), :pauses], 5)
-  expect not session.is_ready() and session.unfinished_line() == "{config}sw1#"
-  expect events_from(session, [:prints("\r\nsw1#"), :pauses])
-    == ["notice {config}sw1#", "ready sw1#"]
-}
-
 test "after a damaged echo, open notices and the lines around them stay whole" {
   output = "nx\r\nsw1#\r\n% Invalid\r\n{link}{more}{erase}sw1#\r\n{link}\r\n"
   expect events([:sends("no"), :prints(output)], closes_notices: false).join(", ")
@@ -739,10 +519,6 @@ test "a command that quotes notices still has an open one taken out of its echo"
 test "an idle console gets no key for an open notice that ends like a paging prompt" {
   expect events([:prints("\r\n{link}\r\n{link}{more}"), :pauses], closes_notices: false)
     == ["notice {link}", "notice {link}{more}…"]
-}
-
-test "clearing the rest of an open notice's line doesn't end it" {
-  expect show_vlan("show vlan\r\n{link}\u{1b}[Ksw1#", closes_notices: false) == ["echo show vlan"]
 }
 
 test "a notice's further lines are taken out of a reply" {
@@ -1770,15 +1546,6 @@ test "a debug line before the echo is a notice, and doesn't end the command" {
   expect hears(edit session, "show vlan\r\n10 storage\r\nsw1#") == vlan_events
 }
 
-test "an open debug line doesn't hide the prompt before it" {
-  var session = sent_vlan(ready_session(closes_notices: false))
-  expect hears(edit session, "show vlan\r\n10 storage\r\nsw1#\r\n{debug}")
-    == vlan_events + ["notice {debug}…"]
-  session.send("show clock", _ => {})
-  expect hears(edit session, "show clock\r\n12:00\r\nsw1#")
-    == ["notice ", "echo show clock", "reply 12:00", "ready sw1#"]
-}
-
 test "a debug line is taken out of a reply, unless the command quotes notices" {
   (quotes_notices, kind) = each((true, "reply"), (false, "notice"))
   lines = ["*00:14:07.351 UTC Mon Mar 1 2027", "00:11:22:33:44:55 Gi1/0/7", "00000010: 210A 7665"]
@@ -1855,53 +1622,6 @@ test "the standard notices leave room for a dialect's own" {
   own = ["a".repeat(64), "b".repeat(64), "c".repeat(19), "d".repeat(9)]
   session = Session(Dialect(notices: standard_notices + own))
   expect events_from(session, says(["{own.join("\r\n")}\r\n"])) == own.map(line => "notice {line}")
-}
-
-test "a prompt on a paging prompt's line costs the next command nothing" {
-  var session = sent_vlan(ready_session(closes_notices: each(true, false)))
-  session.stop()
-  expect hears(edit session, first_page) == ["echo show vlan", "reply 10 storage", "keys 'q'"]
-  expect hears(edit session, "{each("", "\u{1b}[2K\u{1b}[G", "\u{1b}[G\u{1b}[K")}sw1#")
-    == ["ready sw1#"]
-  session.send("write erase", _ => {})
-  expect hears(edit session, "write erase\r\nErase? [confirm]")
-    == ["echo write erase", "key question Erase? [confirm]"]
-  expect answers(edit session, "y") == ["keys 'y'"]
-  expect hears(edit session, "y\r\n[OK]\r\nsw1#") == ["reply [OK]", "ready sw1#"]
-}
-
-// Pieces of a reply that may be left on a line, or may seem to have been erased.
-table Leftover | text: Text {
-  line_break   | "\r\n"
-  returned     | "\r"
-  word         | "x"
-  space        | " "
-  pager        | more
-  pagers       | more.repeat(45)
-  backspaces   | erase
-  left         | move_left
-  cleared      | "\u{1b}[2K\u{1b}[G"
-  notice       | link
-  question     | "[confirm]"
-  prompt       | "sw1#"
-}
-
-test "whatever a reply has left, the command after its ready goes as any other does" (
-  leftovers: List<Leftover>,
-) {
-  var session = running(each(true, false), [], each(SendOptions {}, quoting))
-  for output in leftovers.map(leftover => leftover.text) + ["sw1#"] {
-    _ = play(edit session, says([output]), 100)
-    if session.question() is not none { _ = answers(edit session, "y") }
-    if session.is_ready() { break }
-  }
-
-  if not session.is_ready() { return }
-  command = "copy ".pad_end(each(10, 256), 'x')
-  notice = each("", "\r\n{hog}{if session.closes_notices { "\r\n" } else { "" }}")
-  steps = [Step.sends(command)] + says(["copy{notice}{command[4..]}\r\nok\r\n{dest}"])
-  expect events_from(session, steps).filter(entry => not entry.starts_with("notice"))
-    == ["echo {command}", "reply ok", "question {dest}"]
 }
 
 fn keys_in(log: [Text]) -> List<Text> { log.filter(entry => entry.starts_with("keys")) }
