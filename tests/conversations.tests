@@ -34,31 +34,64 @@ fn Inbox.add(edit self, event: Event) {
   }
 }
 
-fn joined(lines: [Text]) -> List<u8> { lines.map(line => line + "\n").join("").into_bytes() }
+fn joined(lines: [Text]) -> Text { lines.map(line => line + "\n").join("") }
+
+// A script and the switch that it talks to.
+data Conversation { switch: Switch, session: Session, inbox: Inbox, rng: random.Rng }
+
+// Returns a conversation that has read all that the switch prints before any key.
+fn Conversation.new(habits: Habits, seed: Int) -> Conversation {
+  var talk = Conversation {
+    switch: Switch(habits, seed),
+    session: Session(Dialect.standard(), habits.closes_notices),
+    inbox: Inbox {},
+    rng: random.stream(seed, 1),
+  }
+
+  talk.exchange()
+  talk
+}
+
+// Forgets the last command's echo, reply and prompt, and sends this one.
+fn Conversation.send(edit self, command: Str) {
+  @inbox = Inbox { ..@inbox, echoes: [], reply: [], prompts: [] }
+  @session.send(command, event => @inbox.add(event))
+}
+
+fn Conversation.pause(edit self) { @session.pause(event => @inbox.add(event)) }
 
 // Gives the switch its keys, and reads what it prints in chunks of a random size. Returns false if
 // it's quiet.
-fn take_turn(
-  edit switch: Switch,
-  edit session: Session,
-  edit inbox: Inbox,
-  edit rng: random.Rng,
-) -> Bool {
-  switch.write(replace(edit inbox.keys, []))
-  output = switch.read()
+fn Conversation.take_turn(edit self) -> Bool {
+  @switch.write(replace(edit @inbox.keys, []))
+  output = @switch.read()
   if output.is_empty() { return false }
-  for chunk in output.chunks([1, 2, 5, 64, 4096][rng.below(5)]) {
-    session.feed(chunk, event => inbox.add(event))
+  for chunk in output.chunks([1, 2, 5, 64, 4096][@rng.below(5)]) {
+    @session.feed(chunk, event => @inbox.add(event))
   }
 
   // A pause may come before a key has reached the switch, too.
-  session.pause(event => inbox.add(event))
+  @pause()
   true
 }
 
 // Passes bytes both ways until the switch is quiet.
-fn exchange(edit switch: Switch, edit session: Session, edit inbox: Inbox, edit rng: random.Rng) {
-  while take_turn(edit switch, edit session, edit inbox, edit rng) {}
+fn Conversation.exchange(edit self) {
+  while @take_turn() {}
+}
+
+// The script has had these echoes, and then just the switch's reply and its prompt.
+fn Conversation.expect_reply(self, echoes: [Text]) {
+  expect @inbox.echoes == echoes
+  expect @inbox.reply.utf8_lossy() == joined(@switch.reply)
+  expect @inbox.prompts == [@switch.prompt()]
+}
+
+// Returns the script's notices. All of the last has come, though its line may still be open.
+fn Conversation.notices(self) -> Text {
+  text = @inbox.notices.utf8_lossy()
+  is_open = not @session.closes_notices and not text.is_empty() and not text.ends_with("\n")
+  if is_open { text + "\n" } else { text }
 }
 
 table Command      | text: Str {
@@ -98,42 +131,33 @@ fn due_notices(switch: Switch, first: Size, command: Str) -> List<Text> {
 }
 
 fn converse(habits: Habits, commands: [Command], seed: Int) {
-  var switch = Switch(habits, seed), session = Session(Dialect.standard(), habits.closes_notices)
-  var inbox = Inbox {}, rng = random.stream(seed, 1)
-  exchange(edit switch, edit session, edit inbox, edit rng)
-  expect inbox.prompts == ["sw1#"]
-  banner = copy inbox.other
-  var due = copy switch.notices
+  var talk = Conversation(habits, seed)
+  expect talk.inbox.prompts == ["sw1#"]
+  banner = copy talk.inbox.other
+  var due = copy talk.switch.notices
   for command in commands {
-    inbox = Inbox { ..inbox, echoes: [], reply: [], prompts: [] }
-    session.send(command.text, event => inbox.add(event))
-    session.pause(event => inbox.add(event))
-    exchange(edit switch, edit session, edit inbox, edit rng)
-    expect inbox.echoes == [command.text]
-    expect inbox.reply.utf8_lossy() == joined(switch.reply).utf8_lossy()
-    expect inbox.prompts == [switch.prompt()]
-    due.append(due_notices(switch, due.size, command.text))
+    talk.send(command.text)
+    talk.pause()
+    talk.exchange()
+    talk.expect_reply(echoes: [command.text])
+    due.append(due_notices(talk.switch, due.size, command.text))
   }
 
-  // All of the last notice has come, though its line may still be open.
-  if not habits.closes_notices and inbox.notices.last() is some(last) and last != '\n' {
-    inbox.notices.push('\n')
-  }
-
+  (notices, printed) = (talk.notices(), talk.switch.notices)
   if habits.closes_notices or habits.link_state == unmistakable {
-    expect inbox.notices.utf8_lossy() == joined(switch.notices).utf8_lossy()
+    expect notices == joined(printed)
   } else {
     // An open notice's last letters may pass for the command's, which then turn up in a later
     // one. Only those move, and none is lost.
-    expect inbox.notices.utf8_lossy() == joined(due).utf8_lossy()
-    expect inbox.notices.sorted() == joined(switch.notices).sorted()
-    for at, line in inbox.notices.utf8_lossy().lines() {
-      expect line.starts_with(switch.notices[at].trim_suffix(habits.link_state))
+    expect notices == joined(due)
+    expect notices.bytes.sorted() == joined(printed).bytes.sorted()
+    for at, line in notices.lines() {
+      expect line.starts_with(printed[at].trim_suffix(habits.link_state))
     }
   }
 
-  expect inbox.pages_answered == switch.pages_shown
-  expect inbox.other == banner and inbox.questions == []
+  expect talk.inbox.pages_answered == talk.switch.pages_shown
+  expect talk.inbox.other == banner and talk.inbox.questions == []
 }
 
 type PageLines = Int where 1 <= it <= 30
@@ -298,8 +322,7 @@ fn script(task: Task) -> (Text, List<Text>) {
 type Tasks = List<Task> where it.size <= 8
 
 fn converse_with_questions(habits: Habits, tasks: [Task], seed: Int) {
-  var switch = Switch(habits, seed), session = Session(Dialect.standard(), habits.closes_notices)
-  var inbox = Inbox {}, rng = random.stream(seed, 1), given = List<Text>()
+  var talk = Conversation(habits, seed), given = List<Text>()
   login: List<Text> = [simulator.username, "guess", simulator.username, simulator.password]
   var turns: List<(Text?, List<Text>)> = [(none, if habits.has_login { login } else { [] })]
   for task in tasks {
@@ -309,35 +332,33 @@ fn converse_with_questions(habits: Habits, tasks: [Task], seed: Int) {
   }
 
   for (command, answers) in turns {
-    inbox = Inbox { ..inbox, echoes: [], reply: [], prompts: [] }
-    if command is some(text) { session.send(text, event => inbox.add(event)) }
-    exchange(edit switch, edit session, edit inbox, edit rng)
+    if command is some(text) { talk.send(text) }
+    talk.exchange()
     for answer in answers {
+      asked = talk.switch.questions
+
       // A new question that follows nothing but a notice is taken for a redraw.
-      if session.question() is none {
-        expect not habits.closes_notices and switch.questions.last_items(2) == ["Password:"; 2]
-        expect habits.password_echo is :nothing or switch.answers.last() == ""
-        expect inbox.questions == switch.questions[..switch.questions.size - 1]
+      if talk.session.question() is none {
+        expect not habits.closes_notices and asked.last_items(2) == ["Password:"; 2]
+        expect habits.password_echo is :nothing or talk.switch.answers.last() == ""
+        expect talk.inbox.questions == asked[..asked.size - 1]
         return
       }
 
-      expect inbox.questions == switch.questions and inbox.prompts == []
-      session.answer(answer, event => inbox.add(event))
+      expect talk.inbox.questions == asked and talk.inbox.prompts == []
+      talk.session.answer(answer, event => talk.inbox.add(event))
       given.push(answer)
-      exchange(edit switch, edit session, edit inbox, edit rng)
+      talk.exchange()
     }
 
-    expect inbox.echoes == if command is some(text) { [text] } else { [] }
-    expect inbox.reply.utf8_lossy() == joined(switch.reply).utf8_lossy()
-    expect inbox.prompts == [switch.prompt()]
+    talk.expect_reply(echoes: if command is some(text) { [text] } else { [] })
   }
 
-  if inbox.notices.last() is some(last) and last != '\n' { inbox.notices.push('\n') }
-  expect inbox.notices.utf8_lossy() == joined(switch.notices).utf8_lossy()
-  expect inbox.questions == switch.questions and switch.answers == given
-  expect inbox.pages_answered == switch.pages_shown
+  expect talk.notices() == joined(talk.switch.notices)
+  expect talk.inbox.questions == talk.switch.questions and talk.switch.answers == given
+  expect talk.inbox.pages_answered == talk.switch.pages_shown
   greeting = if habits.has_login { "User Access Verification\n% Login invalid\n" } else { "" }
-  expect inbox.other.utf8_lossy()
+  expect talk.inbox.other.utf8_lossy()
     == "################\n# Staff only #\n################\n{greeting}"
 }
 
@@ -401,31 +422,26 @@ type PagesRead = Int where 0 <= it <= 4
 type Stops = List<PagesRead> where it.size <= 6
 
 fn converse_with_stops(habits: Habits, stops: [PagesRead], seed: Int) {
-  var switch = Switch(habits, seed), session = Session(Dialect.standard(), habits.closes_notices)
-  var inbox = Inbox {}, rng = random.stream(seed, 1)
-  exchange(edit switch, edit session, edit inbox, edit rng)
+  var talk = Conversation(habits, seed)
   for pages_read in stops {
-    command = [Command.status, :configuration, :crash_report][rng.below(3)]
-    inbox = Inbox { notices: inbox.notices }
-    session.send(command.text, event => inbox.add(event))
-    for _ in 0..pages_read {
-      _ = take_turn(edit switch, edit session, edit inbox, edit rng)
-    }
-
-    if not session.is_ready() { session.stop() }
-    exchange(edit switch, edit session, edit inbox, edit rng)
+    command = [Command.status, :configuration, :crash_report][talk.rng.below(3)]
+    talk.inbox = Inbox { notices: talk.inbox.notices }
+    talk.send(command.text)
+    for _ in 0..pages_read { _ = talk.take_turn() }
+    if not talk.session.is_ready() { talk.session.stop() }
+    talk.exchange()
+    talk.expect_reply(echoes: [command.text])
 
     // The last page that was read has had its space, so one more comes.
     whole = whole_reply(command)
     due = whole.first_items((pages_read + 1) * habits.page_lines)
-    expect inbox.reply.utf8_lossy() == joined(due).utf8_lossy() and switch.reply == due
-    expect inbox.pages_answered == due.size.ceil_div(habits.page_lines) - 1
-    expect inbox.pages_refused == Int(due.size < whole.size)
-    expect inbox.echoes == [command.text] and inbox.prompts == ["sw1#"] and inbox.other == ""
+    expect talk.switch.reply == due
+    expect talk.inbox.pages_answered == due.size.ceil_div(habits.page_lines) - 1
+    expect talk.inbox.pages_refused == Int(due.size < whole.size)
+    expect talk.inbox.prompts == ["sw1#"] and talk.inbox.other == ""
   }
 
-  if inbox.notices.last() is some(last) and last != '\n' { inbox.notices.push('\n') }
-  expect inbox.notices.utf8_lossy() == joined(switch.notices).utf8_lossy()
+  expect talk.notices() == joined(talk.switch.notices)
 }
 
 test "a stopped reply ends with the next page, and the next command starts afresh" (
