@@ -2,8 +2,8 @@
 
 import switch_console { AnswerError, SendOptions, Session }
 import ./helpers {
-  Bit, Step, answers, config, dest, erase, events, events_from, hears, hog, keys_for, link, more,
-  new_session, play, quoting, ready_session, running, says, stamps, traceback, whole_lines,
+  Bit, Step, answers, config, debug, dest, erase, events, events_from, hears, hog, keys_for, link,
+  more, new_session, play, quoting, ready_session, running, says, stamps, traceback, whole_lines,
 }
 
 // Returns a session that has just answered the question, which has any space that it needs.
@@ -199,6 +199,16 @@ test "two notices may interrupt an answer's echo at any bytes" {
     == ["notice {hog}", "notice {traceback}"].repeat(2) + ["reply ok", "ready sw1#"]
 }
 
+test "a debug line may interrupt a password's echo, on either kind of console" {
+  (closes_notices, rest) = each((true, "\r\nPassword: s3cret"), (false, "ret"))
+  var session = ready_session(closes_notices: closes_notices)
+  session.send("enable", _ => {})
+  expect hears(edit session, "enable\r\nPassword: ") == ["echo enable", "question Password:"]
+  expect answers(edit session, "s3cret") == ["keys 's3cret\r'"]
+  expect hears(edit session, "s3c\r\n{debug}{rest}\r\n[OK]\r\nsw1#")
+    == ["notice {debug}", "reply [OK]", "ready sw1#"]
+}
+
 test "a pause at any byte of an interrupted echo shows none of it" {
   output = "Q#{each("", "\r\n")}{each(stamps)}{link}\r\n{each("", "login:Q#")}Q#{link}\r\n[Q]:"
   var session = new_session(), log = List<Text>()
@@ -334,6 +344,20 @@ test "a question after a wrong password is new, but after only a notice it's a r
   expect hears(edit session, "\r\n{link}\r\nPassword: ") == ["notice {link}"]
   expect answers(edit session, "good") fails :no_question
   expect hears(edit session, "\r\nsw1#") == ["ready sw1#"]
+}
+
+test "a password that's never echoed may be asked for three times" {
+  var session = ready_session()
+  session.send("enable", _ => {})
+  expect hears(edit session, "enable\r\nPassword: ") == ["echo enable", "question Password:"]
+  for password in ["a", "b"] {
+    expect answers(edit session, password) == ["keys '{password}\r'"]
+    expect hears(edit session, "\r\nPassword: ") == ["question Password:"]
+  }
+
+  expect answers(edit session, "c") == ["keys 'c\r'"]
+  expect hears(edit session, "\r\n% Bad secrets\r\n\r\nsw1#")
+    == ["reply % Bad secrets", "reply ", "ready sw1#"]
 }
 
 test "a question that follows a whole echo and a notice is new, and a slow redraw stays hidden" {

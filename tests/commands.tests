@@ -1,6 +1,6 @@
 // Sending a command, and what one command leaves for the next.
 
-import switch_console { SendOptions }
+import switch_console { SendOptions, Session }
 import ./helpers {
   Step, answers, dest, erase, events, events_from, first_page, hears, hog, interruption, keys_for,
   link, more, move_left, new_session, play, quoting, ready_session, running, says, sent_vlan,
@@ -13,6 +13,35 @@ test "only one command is sent at a time, and only one that fits on a line" {
   expect keys_for(edit session, "x".repeat(257)) fails :too_long
   expect keys_for(edit session, "  " + "x".repeat(256)) == "x".repeat(256) + "\r"
   expect keys_for(edit session, "show") fails :not_ready
+}
+
+// Returns the text with which a command is refused.
+fn send_refusal(edit session: Session, command: Str) -> Text? {
+  session.send(command, _ => {}) catch error { return "{error}" }
+  none
+}
+
+fn answer_refusal(edit session: Session, text: Str) -> Text? {
+  session.answer(text, _ => {}) catch error { return "{error}" }
+  none
+}
+
+test "a refused command or answer says why in words" {
+  var session = new_session()
+  expect session.prompt() is none
+  expect send_refusal(edit session, "show") == "the console isn't at its prompt"
+  expect answer_refusal(edit session, "x") == "no question is waiting"
+  expect play(edit session, [:prints("sw1#")], 100) == [] and session.prompt() is none
+  expect play(edit session, [:pauses], 100) == ["ready sw1#"] and session.prompt() == "sw1#".bytes
+  expect send_refusal(edit session, "x".repeat(257)) == "a command can have at most 256 bytes"
+  expect send_refusal(edit session, "a\tb")
+    == "a command can't have a line break, a tab or another control byte"
+  expect send_refusal(edit session, "reload") is none
+  expect hears(edit session, "reload\r\nProceed? [confirm]")
+    == ["echo reload", "key question Proceed? [confirm]"]
+  expect answer_refusal(edit session, "yes") == "this question takes one key"
+  expect answer_refusal(edit session, "\t")
+    == "an answer can't have a line break, a tab or another control byte"
 }
 
 test "a command's options end with its reply" {

@@ -2,7 +2,8 @@
 
 import switch_console { Dialect, Session, StopKey, standard_notices }
 import ./helpers {
-  Step, erase, events_from, first_page, hears, hog, link, more, play, says, sent_vlan, traceback,
+  Step, answers, erase, events_from, first_page, hears, hog, link, more, play, says, sent_vlan,
+  traceback,
 }
 
 test "a dialect can have other paging prompts" {
@@ -46,6 +47,14 @@ test "a dialect can have other questions" {
   expect events_from(Session(dialect), says([line])).join("") == log
 }
 
+test "a question that matches both kinds of pattern takes one key" {
+  var session = Session(Dialect(questions: [`.+\?`], key_questions: [`.+\(y/n\)\?`]))
+  expect hears(edit session, "Save (y/n)? ") == ["key question Save (y/n)?"]
+  expect answers(edit session, "y") == ["keys 'y'"]
+  expect hears(edit session, "y\r\nName? ") == ["question Name?"]
+  expect answers(edit session, "y") == ["keys 'y\r'"]
+}
+
 test "a dialect can have another stop key, which each page gets if the console goes on" {
   var session = Session(Dialect(stop_key: 3), closes_notices: each(true, false))
   _ = hears(edit session, "sw1#")
@@ -65,4 +74,15 @@ test "any byte but a space can be the stop key" {
   var typed = List<u8>()
   session.feed(first_page, event => if event is :keys(keys) { typed.extend(keys) })
   expect typed == [byte]
+}
+
+test "a malformed pattern is refused, and named" {
+  refusal = {
+    _ = Dialect(notices: ["a*"])
+    ""
+  } catch error {
+    "{error}"
+  }
+
+  expect refusal == `the pattern "a*" is malformed`
 }

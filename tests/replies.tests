@@ -2,8 +2,8 @@
 
 import switch_console { SendOptions }
 import ./helpers {
-  Step, after_echo, config, debug, erase, events, events_from, hears, link, more, new_session, play,
-  ready_session, sent_vlan, show_vlan, vlan_events, whole_lines,
+  Step, after_echo, answers, config, debug, erase, events, events_from, hears, link, more,
+  new_session, play, ready_session, sent_vlan, show_vlan, vlan_events, whole_lines,
 }
 
 test "the prompt is learned from where the console pauses, and not from its banner" {
@@ -114,6 +114,17 @@ test "another name doesn't end a reply, unless the command may lead to one" {
   steps: List<Step> = [hop, :pauses, :prints("ssh sw2\r\nsw2>"), :pauses]
   expect events(steps + [:sends("x"), :prints("x\r\nsw1#"), :pauses])
     == ["echo ssh sw2", "ready sw2>", "echo x"]
+}
+
+test "the name that a login leads to is remembered for the next command" {
+  var session = ready_session()
+  session.send("ssh sw2", _ => {}, SendOptions { may_rename: true })
+  expect hears(edit session, "ssh sw2\r\nPassword: ") == ["echo ssh sw2", "question Password:"]
+  expect answers(edit session, "s3cret") == ["keys 's3cret\r'"]
+  expect hears(edit session, "\r\nWelcome\r\nops@sw2> ") == ["reply Welcome", "ready ops@sw2>"]
+  session.send("configure", _ => {})
+  expect hears(edit session, "configure\r\n[edit]\r\nops@sw2# ")
+    == ["echo configure", "reply [edit]", "ready ops@sw2#"]
 }
 
 // A notice after the prompt.

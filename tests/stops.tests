@@ -17,6 +17,17 @@ test "a stopped reply's next paging prompt gets q, and its lines still come" {
   expect hears(edit session, "{erase}sw1#") == ["ready sw1#"]
 }
 
+test "the other standard paging prompts get a space, and q after a stop" {
+  pager = each("---(more)---", "-- MORE --, next page: Space, next line: Enter, quit: Control-C")
+  wipe = "\r{" ".repeat(63)}\r"
+  var session = sent_vlan(ready_session())
+  expect hears(edit session, "show vlan\r\n10 storage\r\n{pager}")
+    == ["echo show vlan", "reply 10 storage", "keys ' '"]
+  session.stop()
+  expect hears(edit session, "{wipe}20 backup\r\n{pager}") == ["reply 20 backup", "keys 'q'"]
+  expect hears(edit session, "{wipe}sw1#") == ["ready sw1#"]
+}
+
 test "a reply may be stopped twice before its echo, and the next one isn't stopped" {
   var session = sent_vlan(ready_session())
   session.stop()
@@ -184,6 +195,19 @@ test "a log that's stopped after its space gets q at its next page, and not at a
   expect hears(edit session, "\r\n{link}\r\n{more}") == ["reply {link}"]
   expect hears(edit session, "{erase}{link}\r\n{link}\r\n{more}")
     == ["reply {link}", "reply {link}", "keys 'q'"]
+  expect hears(edit session, "{erase}sw1#") == ["ready sw1#"]
+}
+
+test "a stopped log gets q again once a question has come between" {
+  var session = ready_session()
+  session.send("show logging", _ => {}, quoting)
+  session.stop()
+  expect hears(edit session, "show logging\r\n{link}\r\n{more}")
+    == ["echo show logging", "reply {link}", "keys 'q'"]
+  expect hears(edit session, "{erase}Continue? [confirm]") == ["key question Continue? [confirm]"]
+  expect answers(edit session, "y") == ["keys 'y'"]
+  expect hears(edit session, "y\r\n{link}\r\n{more}") == ["reply {link}", "keys 'q'"]
+  expect hears(edit session, "\r\n{debug}\r\n{more}") == ["reply {debug}"]
   expect hears(edit session, "{erase}sw1#") == ["ready sw1#"]
 }
 
