@@ -5,6 +5,7 @@ part splitter_answers, splitter_questions, splitter_rules
 import ./answers { Answer, Kept }
 import ./echo { Echo }
 import ./lines { Segment }
+import ./paging { Paging }
 import ./patterns { Patterns }
 import ./prompts { Prompt }
 import ./questions { Asked, Held, Questions }
@@ -31,21 +32,6 @@ type Latest = notice | quote | erasure | other
 // A quote is a notice that goes to the reply.
 type Route = reply | quote | notice | other | nowhere
 
-// What has come since the latest paging prompt. A notice counts as one here even if it's quoted.
-type SincePager =
-  | nothing
-  | one_notice
-  | more      // Or this command has had no paging prompt.
-  | stop_key  // Nothing but notices has come since a stop key, at this paging prompt or before.
-
-fn SincePager.after_notice(self) -> SincePager {
-  match self {
-    :nothing => :one_notice
-    :one_notice | :more => :more
-    :stop_key => :stop_key
-  }
-}
-
 pub type Splitter {
   phase: Phase = :starting,
   pub readonly prompt: Prompt? = none,
@@ -56,12 +42,7 @@ pub type Splitter {
   cut: Cut = :absent,
   // The running command's reply has been stopped, so a paging prompt gets this in place of a space.
   pub readonly stop_key: StopKey? = none,
-  // The latest paging prompt was answered, and nothing shows yet that the switch has read the key.
-  is_page_answered: Bool = false,
-  // What has happened since that paging prompt was last drawn.
-  is_page_erased: Bool = false,
-  page_has_notice: Bool = false,
-  since_pager: SincePager = :more,
+  paging: Paging = Paging(),
   // The latest lines, if the next one will show what they are: a bare prompt, then a blank line.
   pub readonly held_prompt: Prompt? = none,
   holds_blank: Bool = false,
@@ -104,7 +85,7 @@ pub fn Splitter.start(edit self, command: [u8], options: SendOptions) {
   @options = options
   @has_strayed = false
   @cut = :absent
-  @since_pager = :more
+  @paging.see_command()
   @held_prompt = none
   @holds_blank = false
   @stage = :absent
@@ -134,7 +115,7 @@ pub fn Splitter.take_segment<E>(
 
   spec line = @line_of(segment)
   piece = piece_of(segment)
-  if segment.pager is :erased { @is_page_erased = true }
+  if segment.pager is :erased { @paging.see_erased_line() }
   follows_erasure = @latest is :erasure
   follows_quote = @latest is :quote
   if segment.starts_line { @latest = :other }
@@ -158,7 +139,7 @@ pub fn Splitter.take_segment<E>(
   } else if segment.is_further_line {
     @take_further_line(piece, emit)
   } else if follows_quote and @expects_quotes() and further_lines.matches(piece.text) {
-    @take_quote(piece, @since_pager, emit)
+    @take_quoted_line(piece, emit)
   } else {
     // A console that leaves its notices open shows the command again only as it scrolls.
     if not closes_notices and not follows_erasure { @rule_out_redraw() }
@@ -168,7 +149,6 @@ pub fn Splitter.take_segment<E>(
   @lines = proof_only(@lines + line)
 }
 
-// A console that's waiting for its key may draw the same paging prompt again.
 pub fn Splitter.take_pager<E>(edit self, closes_notices: Bool, emit: fn(Event) fails E) fails E {
   claim if (old self).holds_only_latest() { @holds_only_latest() }
   claim @is_idle() == (old self).is_idle() and identical(@expected(), (old self).expected())
@@ -179,28 +159,12 @@ pub fn Splitter.take_pager<E>(edit self, closes_notices: Bool, emit: fn(Event) f
   @is_answered = false
   if @stage is not :absent { @release_question(emit) }
   @release(emit)
-  @is_page_erased = false
-  @page_has_notice = false
-  is_redrawn = @is_page_answered or (closes_notices and @risks_spare_stop_key())
-  @is_page_answered = true
-  if @since_pager is not :stop_key { @since_pager = :nothing }
-  if is_redrawn { return }
-  if @stop_key is not none { @since_pager = :stop_key }
-  emit(:keys([@stop_key else ' ']))
+  if @paging.take_pager(@stop_key, closes_notices) is some(key) { emit(:keys([key])) }
 }
 
-// A spare stop key would start the next command, so a page that could be a redraw is taken for one.
-pub fn Splitter.risks_spare_stop_key(self) -> Bool {
-  @stop_key is not none and @since_pager is :one_notice | :stop_key
-}
-
-// A console that leaves its notices open redraws nothing, so it erases a paging prompt only when it
-// has read the key.
 pub fn Splitter.take_erasure(edit self, closes_notices: Bool) {
   @latest = :erasure
-  if closes_notices or not @is_page_answered { return }
-  @is_page_answered = false
-  @rule_out_redraw()
+  if @paging.see_erasure(closes_notices) { @rule_out_redraw() }
 }
 
 fn Splitter.rule_out_redraw(edit self) {
@@ -256,7 +220,7 @@ fn Splitter.reach_prompt<E>(edit self, prompt: Prompt, emit: fn(Event) fails E) 
   @phase = :idle
   @prompt = prompt
   @is_answered = false
-  @is_page_answered = false
+  @paging.see_progress()
   @options = SendOptions {}
   @stop_key = none
   if not was_idle { emit(:ready(prompt.text())) }
@@ -444,11 +408,7 @@ inline fn Splitter.take_line<E>(
     @held_prompt = prompt
     if not rest.is_empty() { @take_notice(Piece { ..piece, text: rest }, emit) }
   } else if notices.matches(piece.text) {
-    if @expects_quotes() {
-      @take_quote(piece, @since_pager.after_notice(), emit)
-    } else {
-      @take_notice(piece, emit)
-    }
+    if @expects_quotes() { @take_quote(piece, emit) } else { @take_notice(piece, emit) }
   } else {
     @release(emit)
 
@@ -480,12 +440,7 @@ fn Splitter.take_notice<E>(edit self, piece: Piece, emit: fn(Event) fails E) fai
   @holds_blank = false
   if @held_prompt.take() is some(prompt) { @reach_prompt(prompt, emit) }
   if @phase is :echoed { @phase = :interrupted }
-
-  // A console that erased its paging prompt just for a notice would have redrawn it by now, so this
-  // is a page of its log.
-  if @is_page_erased and @page_has_notice { @is_page_answered = false }
-  @page_has_notice = true
-  @since_pager = @since_pager.after_notice()
+  @paging.see_notice()
   @latest = :notice
   @deliver(:notice, piece, emit)
 }
@@ -497,12 +452,15 @@ fn Splitter.take_further_line<E>(edit self, piece: Piece, emit: fn(Event) fails 
   @deliver(:notice, piece, emit)
 }
 
-// Takes a closed notice's line that belongs to the reply, as does any blank line of its own.
-fn Splitter.take_quote<E>(edit self, piece: Piece, since_pager: SincePager, emit: fn(Event) fails E)
-    fails E {
-  @release(emit)
+// Takes the first line of a closed notice that belongs to the reply, as does its own blank line.
+fn Splitter.take_quote<E>(edit self, piece: Piece, emit: fn(Event) fails E) fails E {
+  if @holds_blank { @give_blank(emit) }
+  @paging.see_notice()
+  @take_quoted_line(piece, emit)
+}
+
+fn Splitter.take_quoted_line<E>(edit self, piece: Piece, emit: fn(Event) fails E) fails E {
   @start_text()
-  @since_pager = since_pager
   @latest = :quote
   @deliver(:quote, piece, emit)
 }
@@ -522,13 +480,15 @@ fn Splitter.release<E>(edit self, emit: fn(Event) fails E) fails E {
   }
 
   if @holds_blank {
-    @holds_blank = false
-    @is_page_answered = false
-
-    // A blank line that's dropped doesn't show that the console ignored a stop key.
-    if @phase is :replying or @since_pager is not :stop_key { @since_pager = :more }
-    if @phase is :replying { emit(:reply(Piece { text: "", ends_line: true })) }
+    if @phase is :replying { @paging.see_text() } else { @paging.see_dropped_blank() }
+    @give_blank(emit)
   }
+}
+
+// A blank line is dropped unless it's in a reply that has had text.
+fn Splitter.give_blank<E>(edit self, emit: fn(Event) fails E) fails E {
+  @holds_blank = false
+  if @phase is :replying { emit(:reply(Piece { text: "", ends_line: true })) }
 }
 
 fn Splitter.take_text<E>(edit self, piece: Piece, emit: fn(Event) fails E) fails E {
@@ -542,8 +502,8 @@ fn Splitter.start_text(edit self) {
 
 fn Splitter.deliver<E>(edit self, route: Route, piece: Piece, emit: fn(Event) fails E) fails E {
   @route = route
-  if route is not :notice { @is_page_answered = false }
-  if route is :reply | :other { @since_pager = :more }
+  if route is :reply | :other { @paging.see_text() }
+  if route is :quote | :nowhere { @paging.see_progress() }
   match route {
     :reply | :quote => emit(:reply(piece))
     :notice => emit(:notice(piece))

@@ -22,8 +22,7 @@ pub fn Splitter.start_answer<E>(edit self, text: [u8], line_size: Size, emit: fn
   asked = copy @asked
   @held.clear()
   held.each_new_notice(asked, notice => @take_text(Piece { text: notice, ends_line: true }, emit))
-  @is_page_answered = false
-  @since_pager = :more
+  @paging.see_text()
   @answer.value = Answer(text, line_size)
   @is_answered = true
   emit(:keys(@answer.keystrokes(@asked)))

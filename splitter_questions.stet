@@ -323,8 +323,7 @@ fn Splitter.release_question<E>(edit self, emit: fn(Event) fails E) fails E {
 
   // This leaves the route alone, since a paging prompt may bring it on inside an open notice.
   @start_text()
-  @is_page_answered = false
-  @since_pager = :more
+  @paging.see_text()
   @held.each_line(@asked, text => {
     piece = Piece { text, ends_line: true }
     emit(if @phase is :replying { :reply(piece) } else { :other(piece) })

@@ -143,10 +143,15 @@ pub spec fn is_last_pager(line: [u8], start: Int, pagers: Patterns) -> Bool {
   start + size == line.size or (start + size == line.size - 1 and line[line.size - 1] == ' ')
 }
 
-pub spec fn Splitter.owes_key(self) -> Bool { not @is_page_answered and not @is_echoing() }
+pub spec fn Splitter.owes_key(self) -> Bool { not @paging.is_waiting() and not @is_echoing() }
 
 // A stop key has been given, and nothing shows that the console has ignored it.
-pub spec fn Splitter.has_given_stop_key(self) -> Bool { @since_pager is :stop_key }
+pub spec fn Splitter.has_given_stop_key(self) -> Bool { @paging.follows_stop_key() }
+
+// The reply has been stopped, and its next paging prompt could be a redraw.
+pub spec fn Splitter.risks_spare_stop_key(self) -> Bool {
+  @stop_key is not none and @paging.could_be_redraw()
+}
 
 // The segment may be of a notice that the command quotes.
 pub spec fn Splitter.may_quote(
