@@ -67,13 +67,7 @@ pub type StopKey = u8 where it != ' '
 pub const standard_stop_key: StopKey = 'q'
 
 // Make one, and give it to all of your sessions, which then share its tables.
-pub type Dialect {
-  pagers: Frozen<Patterns>,
-  notices: Frozen<Patterns>,
-  further_lines: Frozen<Patterns>,
-  questions: Frozen<Questions>,
-  stop_key: StopKey,
-}
+pub type Dialect { tables: Frozen<Tables>, stop_key: StopKey }
 
 // Each pattern is matched at the start of a line. The top of patterns.stet has their syntax.
 pub fn Dialect.new(
@@ -84,13 +78,14 @@ pub fn Dialect.new(
   key_questions: [Text] = standard_key_questions,
   stop_key: StopKey = standard_stop_key,
 ) -> Dialect fails BadPattern {
-  Dialect {
-    pagers: Frozen.of(compile(pagers)),
-    notices: Frozen.of(compile(notices)),
-    further_lines: Frozen.of(compile(further_lines)),
-    questions: Frozen.of(Questions(compile(questions), compile(key_questions))),
-    stop_key,
+  compiled = Tables {
+    pagers: compile(pagers),
+    notices: compile(notices),
+    further_lines: compile(further_lines),
+    questions: Questions(compile(questions), compile(key_questions)),
   }
+
+  Dialect { tables: Frozen.of(compiled), stop_key }
 }
 
 pub fn Dialect.standard() -> Dialect {

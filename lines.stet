@@ -16,6 +16,7 @@ part lines_rules
 
 import ./echo
 import ./patterns { Patterns }
+import ./tables { Tables }
 
 // A longer line is handed over in pieces of this size.
 pub const capacity = 512
@@ -92,7 +93,7 @@ pub fn LineReader.waiting_at(self) -> [u8]? {
 }
 
 // Returns the unfinished line as it would be handed over, if it were cut here.
-pub fn LineReader.pending(self) -> Segment { @segment(@size, false) }
+pub fn LineReader.pending(self) -> Segment { @segment(@size, ends_line: false) }
 
 // Offers what has come of an open notice to `accept`, and forgets it if that returns true.
 pub fn LineReader.offer_notice<E>(edit self, accept: fn(Segment) -> Bool fails E) fails E {
@@ -119,19 +120,17 @@ pub fn LineReader.is_in_notice(self) -> Bool { @has_open_notice and not @unfinis
 pub inline fn LineReader.read<E>(
   edit self,
   chunk: [u8],
-  pagers: Patterns,
-  notices: Patterns,
-  further_lines: Patterns,
+  tables: Tables,
   closes_notices: Bool,
   visit: fn(Found) -> Bool fails E,
 ) fails E {
   // This isn't a `proved require`, since every importer would have to prove that for its handler.
-  spec was_sound = @has_whole_line() and @is_marked(pagers, notices, further_lines)
+  spec was_sound = @has_whole_line() and @is_marked(tables)
   spec end = @cursor.after(chunk)
   var rest = chunk
   while not rest.is_empty() {
     decreases rest.size
-    invariant if was_sound { @is_marked(pagers, notices, further_lines) }
+    invariant if was_sound { @is_marked(tables) }
     invariant if was_sound { @has_whole_line() and identical(@cursor.after(rest), end) }
 
     if controls.has(rest[0]) {
@@ -155,14 +154,14 @@ pub inline fn LineReader.read<E>(
     if @is_fresh()
         and run <= capacity
         and rest[run..].starts_with("\r\n")
-        and not pagers.matches(rest[..run])
-        and (closes_notices or not notices.matches(rest[..run])) {
+        and not tables.pagers.matches(rest[..run])
+        and (closes_notices or not tables.notices.matches(rest[..run])) {
       // Most lines are whole and plain, and go to the visitor without being copied.
       spec typed = @cursor.after_text(rest[..run])
       @is_after_notice = visit(:segment(Segment {
         text: rest[..run],
         shown: rest[..run],
-        may_have_notice: has_notice_mark or not notices.always_has(notice_mark),
+        may_have_notice: has_notice_mark or not tables.notices.always_has(notice_mark),
         printed: proof_only(typed.printed),
       }))
 
@@ -170,7 +169,7 @@ pub inline fn LineReader.read<E>(
       @cursor = proof_only(Cursor {})
       rest = rest[run + 2..]
     } else {
-      @read_text(rest[..run], pagers, notices, further_lines, closes_notices, visit)
+      @read_text(rest[..run], tables, closes_notices, visit)
       rest = rest[run..]
     }
   }
@@ -187,14 +186,11 @@ fn LineReader.is_blank(self) -> Bool { @starts_line and @unfinished().all(byte =
 inline fn LineReader.read_text<E>(
   edit self,
   text: [u8],
-  pagers: Patterns,
-  notices: Patterns,
-  further_lines: Patterns,
+  tables: Tables,
   closes_notices: Bool,
   visit: fn(Found) -> Bool fails E,
 ) fails E {
-  spec was_sound =
-    @has_whole_line() and @is_marked(pagers, notices, further_lines) and @sequence is :outside
+  spec was_sound = @has_whole_line() and @is_marked(tables) and @sequence is :outside
   spec end = @cursor.after_text(text)
   if @has_returned {
     if @is_empty() {
@@ -203,7 +199,7 @@ inline fn LineReader.read_text<E>(
     } else if @has_open_notice or @is_blank() {
       @erase(visit)
     } else {
-      @hand_over(true, visit)
+      @hand_over(ends_line: true, visit: visit)
     }
   }
 
@@ -211,7 +207,7 @@ inline fn LineReader.read_text<E>(
   var rest = text
   while not rest.is_empty() {
     decreases rest.size
-    invariant if was_sound { @is_marked(pagers, notices, further_lines) }
+    invariant if was_sound { @is_marked(tables) }
     invariant if was_sound {
       @has_whole_line()
         and not @cursor.has_returned
@@ -225,15 +221,15 @@ inline fn LineReader.read_text<E>(
     @size += count
     @cursor = proof_only(@cursor.after_text(rest[..count]))
     rest = rest[count..]
-    if @starts_line and pagers.matches(@unfinished()) {
+    if @starts_line and tables.pagers.matches(@unfinished()) {
       @has_paged = true
-      for _ in 0..@skip_pagers(pagers) { @is_after_notice = visit(:pager) }
+      for _ in 0..@skip_pagers(tables.pagers) { @is_after_notice = visit(:pager) }
     }
 
     if @starts_line {
-      @is_further_line = @is_after_notice and further_lines.matches(@unfinished())
+      @is_further_line = @is_after_notice and tables.further_lines.matches(@unfinished())
       if not closes_notices {
-        @has_open_notice = @is_further_line or notices.matches(@unfinished())
+        @has_open_notice = @is_further_line or tables.notices.matches(@unfinished())
       }
     }
   }
@@ -266,15 +262,15 @@ fn LineReader.skip_pagers(edit self, pagers: Patterns) -> Size {
 fn LineReader.make_room<E>(edit self, visit: fn(Found) -> Bool fails E) fails E {
   require @size == capacity
 
-  if not @has_open_notice { return @hand_over(false, visit) }
+  if not @has_open_notice { return @hand_over(ends_line: false, visit: visit) }
   end = max(@text_start(), capacity - echo.max_size)
-  @is_after_notice = visit(:segment(@segment(end, false)))
+  @is_after_notice = visit(:segment(@segment(end, ends_line: false)))
   @drop_first(end)
 }
 
 fn LineReader.read_control<E>(edit self, byte: u8, visit: fn(Found) -> Bool fails E) fails E {
   match byte {
-    '\n' => @hand_over(true, visit)
+    '\n' => @hand_over(ends_line: true, visit: visit)
     '\r' => {
       if @is_wiped and @is_blank() { @erase(visit) }
       @has_returned = true
@@ -314,7 +310,7 @@ fn LineReader.may_cover_pager(self) -> Bool {
 
 fn LineReader.erase<E>(edit self, visit: fn(Found) -> Bool fails E) fails E {
   if @has_open_notice {
-    @hand_over(true, visit)
+    @hand_over(ends_line: true, visit: visit)
     @pager = :erased
   }
 

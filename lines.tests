@@ -1,11 +1,19 @@
+import ./questions { Questions }
+
 // Shows what was found, with "$" at the end of a line, "|" between a long line's pieces, and "^"
 // for a paging prompt.
 fn shown(chunks: [[u8]]) -> List<u8> {
   var reader = LineReader(), output = List<u8>()
-  pagers = Patterns(["More:"])
-  notices = Patterns([])
+  empty = Patterns([])
+  tables = Tables {
+    pagers: Patterns(["More:"]),
+    notices: empty,
+    further_lines: empty,
+    questions: Questions(empty, empty),
+  }
+
   for chunk in chunks {
-    reader.read(chunk, pagers, notices, notices, closes_notices: true, visit: found => {
+    reader.read(chunk, tables, closes_notices: true, visit: found => {
       match found {
         :segment(segment) => {
           expect segment.starts_line == not output.ends_with("|")

@@ -114,20 +114,15 @@ spec fn without_pagers(text: [u8], pagers: Patterns) -> [u8] {
 
 // No paging prompt is left at the start of the text, nothing is hidden on a line that doesn't start
 // with one, and only a notice, or a further line straight after one, is marked as an open one.
-pub spec fn LineReader.is_marked(
-  self,
-  pagers: Patterns,
-  notices: Patterns,
-  further_lines: Patterns,
-) -> Bool {
+pub spec fn LineReader.is_marked(self, tables: Tables) -> Bool {
   if not @starts_line { return @pager_size == 0 }
-  not pagers.begins(@unfinished())
-    and @hides_only_pagers(pagers)
+  not tables.pagers.begins(@unfinished())
+    and @hides_only_pagers(tables.pagers)
     and (not @has_open_notice
       or if @is_further_line {
-        @is_after_notice and further_lines.begins(@unfinished())
+        @is_after_notice and tables.further_lines.begins(@unfinished())
       } else {
-        notices.begins(@unfinished())
+        tables.notices.begins(@unfinished())
       })
 }
 
@@ -151,16 +146,15 @@ spec fn LineReader.has_only_skipped(self, start: LineReader, count: Int, pagers:
 
 // What `LineReader.is_marked` says, of a segment. The first piece of a long notice may stop short
 // of its tag.
-pub spec fn Segment.is_marked(
-  self,
-  pagers: Patterns,
-  notices: Patterns,
-  further_lines: Patterns,
-) -> Bool {
+pub spec fn Segment.is_marked(self, tables: Tables) -> Bool {
   if not @starts_line { return @text == @shown }
-  not pagers.begins(@text)
-    and (@text == @shown or (pagers.begins(@shown) and @shown.ends_with(@text)))
+  not tables.pagers.begins(@text)
+    and (@text == @shown or (tables.pagers.begins(@shown) and @shown.ends_with(@text)))
     and (not @has_open_notice
-      or (if @is_further_line { further_lines.begins(@text) } else { notices.begins(@text) })
+      or (if @is_further_line {
+        tables.further_lines.begins(@text)
+      } else {
+        tables.notices.begins(@text)
+      })
       or @shown.size >= 256)
 }

@@ -28,7 +28,7 @@ spec fn shows(segment: Segment, part: Part, state: Splitter, setup: Setup) -> Bo
     } else {
       part.from == 0
         and (part.to > 0 or state.echo.is_at(0))
-        and has_prompt(line, part.start, state, setup.notices)
+        and has_prompt(line, part.start, state, setup.tables.notices)
         and state.echo.is_shown(line[part.start..], 0, part.to)
     }
 }
@@ -78,7 +78,7 @@ pub fn read_part_and_notice(
   spec line = segment.shown
   spec is_due = old state.echo.is_notice_due
   spec is_interrupted = shows(segment, part, old state, setup)
-    and setup.notices.begins(line[part.end()..])
+    and setup.tables.notices.begins(line[part.end()..])
     and not (old state.echo).quotes(line[part.start..])
     and (not is_due or part.end() == 0)
 
@@ -94,8 +94,9 @@ pub fn read_part_and_notice(
 
   // It's just the notice, if that had a line break first or could start nowhere else.
   claim if is_interrupted
-      and (is_due
-        or every at in 0..line.size { at == part.end() or not setup.notices.begins(line[at..]) }) {
+      and (is_due or every at in 0..line.size {
+        at == part.end() or not setup.tables.notices.begins(line[at..])
+      }) {
     result.notices == line[part.end()..] + ['\n']
   }
 

@@ -2,20 +2,13 @@
 // paging prompt or a pause. Each holds whatever came before.
 
 import ./lines { Segment }
-import ./patterns { Patterns }
 import ./prompts
-import ./questions { Questions }
 import ./splitter { Splitter }
 import ./switch_console { Event, Session, StopKey }
+import ./tables { Tables }
 
 // All that the splitter is told about its console.
-pub data Setup {
-  pagers: Patterns,
-  notices: Patterns,
-  further_lines: Patterns,
-  questions: Questions,
-  closes_notices: Bool,
-}
+pub data Setup { tables: Tables, closes_notices: Bool }
 
 // What a handler has been given.
 pub data Inbox {
@@ -54,7 +47,7 @@ pub fn read_line(edit state: Splitter, segment: Segment, setup: Setup) -> Inbox 
     or (result.keys == (old state).page_key()
       and segment.has_open_notice
       and any start in 0..segment.text.size {
-        splitter.is_last_pager(segment.text, start, setup.pagers)
+        splitter.is_last_pager(segment.text, start, setup.tables.pagers)
       })
 
   // That's never a space, once the reply has been stopped.
@@ -66,7 +59,7 @@ pub fn read_line(edit state: Splitter, segment: Segment, setup: Setup) -> Inbox 
       and (old state).is_paging()
       and (old state).owes_key() {
     result.keys == (old state).page_key() or every start in 0..segment.text.size - 1 {
-      not splitter.is_last_pager(segment.text, start, setup.pagers)
+      not splitter.is_last_pager(segment.text, start, setup.tables.pagers)
     }
   }
 
@@ -90,7 +83,7 @@ pub fn read_line(edit state: Splitter, segment: Segment, setup: Setup) -> Inbox 
 
   // That goes for a stopped reply too, unless the text was a quoted notice.
   claim if not (old state).is_echoing()
-      and not (old state).may_quote(segment, setup.notices, setup.further_lines)
+      and not (old state).may_quote(segment, setup.tables)
       and result.keys == ""
       and result.reply.size + result.other.size > 0 {
     not state.risks_spare_stop_key()
@@ -108,15 +101,7 @@ pub fn read_line(edit state: Splitter, segment: Segment, setup: Setup) -> Inbox 
   proof { unfold Splitter.take_segment }
 
   var inbox = Inbox {}
-  state.take_segment(
-    segment,
-    setup.pagers,
-    setup.notices,
-    setup.further_lines,
-    setup.questions,
-    setup.closes_notices,
-    event => inbox.add(event),
-  )
+  state.take_segment(segment, setup.tables, setup.closes_notices, event => inbox.add(event))
   inbox
 }
 
@@ -180,7 +165,7 @@ pub fn read_pager(edit state: Splitter, closes_notices: Bool) -> Inbox {
 pub fn page_twice(edit state: Splitter, segment: Segment, setup: Setup) -> (Inbox, Inbox, Inbox) {
   spec is_stopped_quote = setup.closes_notices
     and old state.stop_key is not none
-    and (old state).may_quote(segment, setup.notices, setup.further_lines)
+    and (old state).may_quote(segment, setup.tables)
 
   claim if not (old state).is_echoing()
       and not is_stopped_quote
@@ -228,7 +213,7 @@ spec fn is_closed_notice(segment: Segment, state: Splitter, setup: Setup) -> Boo
     and segment.starts_line
     and not segment.has_open_notice
     and not segment.is_further_line
-    and setup.notices.begins(segment.text)
+    and setup.tables.notices.begins(segment.text)
     and segment.text.trim().size > 0
     and not prompts.starts_with_prompt(segment.text, expected.learned, expected.command)
 }
@@ -298,7 +283,7 @@ pub fn read_plain_line(edit state: Splitter, segment: Segment, setup: Setup) -> 
     and not segment.is_further_line
     and line.size > 0
     and not splitter.is_bare_prompt(line, (old state).expected())
-    and every at in 0..line.size { not setup.notices.begins(line[at..]) }
+    and every at in 0..line.size { not setup.tables.notices.begins(line[at..]) }
 
   // It's in the reply, however much it looks like the command, or else it's held as a question.
   claim if is_plain {

@@ -8,8 +8,9 @@ import ./lines { Segment }
 import ./paging { Paging }
 import ./patterns { Patterns }
 import ./prompts { Prompt }
-import ./questions { Asked, Held, Questions }
+import ./questions { Asked, Held }
 import ./switch_console { Event, Piece, Question, SendOptions, StopKey }
+import ./tables { Tables }
 
 type Phase =
   | starting  // There has been no prompt yet.
@@ -101,17 +102,16 @@ pub fn Splitter.stop(edit self, key: StopKey) {
 pub fn Splitter.take_segment<E>(
   edit self,
   segment: Segment,
-  pagers: Patterns,
-  notices: Patterns,
-  further_lines: Patterns,
-  questions: Questions,
+  tables: Tables,
   closes_notices: Bool,
   emit: fn(Event) fails E,
 ) fails E {
   claim if (old self).holds_only_latest() { @holds_only_latest() }
   claim @keeps_stop(old self)
   claim if succeeds { identical(@lines, old @lines + (old self).line_of(segment)) }
-  claim if succeeds and (old self).holds_only_latest() { @ends_only_at_notice(old self, notices) }
+  claim if succeeds and (old self).holds_only_latest() {
+    @ends_only_at_notice(old self, tables.notices)
+  }
 
   spec line = @line_of(segment)
   piece = piece_of(segment)
@@ -120,9 +120,9 @@ pub fn Splitter.take_segment<E>(
   follows_quote = @latest is :quote
   if segment.starts_line { @latest = :other }
   has_pager = segment.has_open_notice and segment.ends_line
-  pager_size = if has_pager { @joined_pager_size(segment.text, pagers) } else { 0 }
+  pager_size = if has_pager { @joined_pager_size(segment.text, tables.pagers) } else { 0 }
   if @follows_question()
-      and @take_after_question(segment, pager_size, notices, questions, closes_notices, emit) {
+      and @take_after_question(segment, pager_size, tables, closes_notices, emit) {
     // The line has been dealt with.
   } else if segment.has_open_notice {
     @take_open_notice(segment, pager_size, emit)
@@ -130,20 +130,20 @@ pub fn Splitter.take_segment<E>(
     @deliver(@route, piece, emit)
   } else if @is_mid_echo() {
     shown = Piece { ..piece, text: segment.shown }
-    @take_echo(shown, segment.is_further_line, notices, closes_notices, emit)
+    @take_echo(shown, segment.is_further_line, tables.notices, closes_notices, emit)
   } else if segment.pager is :visible and piece.ends_line and piece.text.trim().is_empty() {
     // This line break only moves off a paging prompt.
     @release(emit)
   } else if @phase is :echoing {
-    @take_echo(piece, segment.is_further_line, notices, closes_notices, emit)
+    @take_echo(piece, segment.is_further_line, tables.notices, closes_notices, emit)
   } else if segment.is_further_line {
     @take_further_line(piece, emit)
-  } else if follows_quote and @expects_quotes() and further_lines.matches(piece.text) {
+  } else if follows_quote and @expects_quotes() and tables.further_lines.matches(piece.text) {
     @take_quoted_line(piece, emit)
   } else {
     // A console that leaves its notices open shows the command again only as it scrolls.
     if not closes_notices and not follows_erasure { @rule_out_redraw() }
-    @take_line(piece, segment.may_have_notice, notices, questions, emit)
+    @take_line(piece, segment.may_have_notice, tables, emit)
   }
 
   @lines = proof_only(@lines + line)
@@ -186,17 +186,15 @@ pub fn Splitter.pause_at<E>(edit self, line: [u8], emit: fn(Event) fails E) fail
 pub fn Splitter.pause_in_notice<E>(
   edit self,
   segment: Segment,
-  pagers: Patterns,
-  notices: Patterns,
-  questions: Questions,
+  tables: Tables,
   emit: fn(Event) fails E,
 ) -> Bool fails E {
-  pager_size = @joined_pager_size(segment.text, pagers)
+  pager_size = @joined_pager_size(segment.text, tables.pagers)
   if pager_size == 0 and @is_running() and @held_prompt is none { return false }
   if pager_size == 0 and @is_answered { return false }
   spec line = @line_of(segment)
   if not @follows_question()
-      or not @take_after_question(segment, pager_size, notices, questions, false, emit) {
+      or not @take_after_question(segment, pager_size, tables, closes_notices: false, emit: emit) {
     @take_open_notice(segment, pager_size, emit)
   }
 
@@ -389,33 +387,34 @@ inline fn Splitter.take_line<E>(
   edit self,
   piece: Piece,
   may_have_notice: Bool,
-  notices: Patterns,
-  questions: Questions,
+  tables: Tables,
   emit: fn(Event) fails E,
 ) fails E {
   claim if succeeds { @holds_just(piece, old self) } else { @holds_no_more(old self) }
-  claim if succeeds { @ends_just_at(piece.text, old self, notices) }
+  claim if succeeds { @ends_just_at(piece.text, old self, tables.notices) }
   claim @keeps_stop(old self)
 
   if is_line_end(piece.text, piece) {
     @hold_blank(emit)
-  } else if @after_redraw(piece.text, notices) is some(rest) {
+  } else if @after_redraw(piece.text, tables.notices) is some(rest) {
     if not rest.is_empty() { @take_notice(Piece { ..piece, text: rest }, emit) }
   } else if @split_prompt(piece.text) is some((prompt, rest))
-      and (is_line_end(rest, piece) or notices.matches(rest)) {
+      and (is_line_end(rest, piece) or tables.notices.matches(rest)) {
     @release(emit)
     @is_answered = false
     @held_prompt = prompt
     if not rest.is_empty() { @take_notice(Piece { ..piece, text: rest }, emit) }
-  } else if notices.matches(piece.text) {
+  } else if tables.notices.matches(piece.text) {
     if @expects_quotes() { @take_quote(piece, emit) } else { @take_notice(piece, emit) }
   } else {
     @release(emit)
 
     // Most lines are ruled out at once.
-    if questions.may_end(piece.text)
-        or (may_have_notice and notices.may_be_in(piece.text) and questions.may_start(piece.text)) {
-      @take_text_or_question(piece, notices, questions, emit)
+    if tables.questions.may_end(piece.text)
+        or (may_have_notice
+          and tables.notices.may_be_in(piece.text)
+          and tables.questions.may_start(piece.text)) {
+      @take_text_or_question(piece, tables, emit)
     } else {
       @take_text(piece, emit)
     }

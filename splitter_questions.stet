@@ -15,15 +15,10 @@ type Stage =
 type Sequel = nothing | line_break | held_notice | notice
 
 // Returns the question that's waiting, given the line that the console hasn't finished.
-pub fn Splitter.question(
-  self,
-  line: Segment,
-  notices: Patterns,
-  further_lines: Patterns,
-) -> Question? {
+pub fn Splitter.question(self, line: Segment, tables: Tables) -> Question? {
   from self
 
-  if @stage is :waiting and @can_ask() and @leaves_question(line, notices, further_lines) {
+  if @stage is :waiting and @can_ask() and @leaves_question(line, tables) {
     @asked.question()
   } else {
     none
@@ -38,20 +33,18 @@ fn Splitter.can_ask(self) -> Bool { @phase is not :idle | :echoing }
 fn Splitter.can_draw_question(self) -> Bool { @sequel is not :line_break and not @holds_blank }
 
 // Says whether an unfinished line may yet be nothing but the question or a notice.
-fn Splitter.leaves_question(
-  self,
-  line: Segment,
-  notices: Patterns,
-  further_lines: Patterns,
-) -> Bool {
+fn Splitter.leaves_question(self, line: Segment, tables: Tables) -> Bool {
   if not line.starts_line or line.text.is_empty() { return true }
-  if @may_be_notice(line.text, notices, further_lines) { return true }
-  if @after_question(line.text) is some(rest) { return rest.is_empty() or notices.may_match(rest) }
+  if @may_be_notice(line.text, tables) { return true }
+  if @after_question(line.text) is some(rest) {
+    return rest.is_empty() or tables.notices.may_match(rest)
+  }
+
   @can_draw_question() and @asked.text().starts_with(line.text)
 }
 
-fn Splitter.may_be_notice(self, line: [u8], notices: Patterns, further_lines: Patterns) -> Bool {
-  notices.may_match(line) or (@latest is :notice and further_lines.may_match(line))
+fn Splitter.may_be_notice(self, line: [u8], tables: Tables) -> Bool {
+  tables.notices.may_match(line) or (@latest is :notice and tables.further_lines.may_match(line))
 }
 
 // If a line draws the question where it can be drawn, returns the rest of the line.
@@ -66,26 +59,24 @@ pub fn Splitter.pause_at_question<E>(
   edit self,
   line: Segment,
   is_at_end: Bool,
-  notices: Patterns,
-  further_lines: Patterns,
-  questions: Questions,
+  tables: Tables,
   closes_notices: Bool,
   emit: fn(Event) fails E,
 ) fails E {
   claim @keeps_command(old self) and identical(@prompt, old @prompt) and @holds_no_more(old self)
 
-  if not @can_ask() or @question(line, notices, further_lines) is not none { return }
-  kept = @try_answer(line, notices, closes_notices)
+  if not @can_ask() or @question(line, tables) is not none { return }
+  kept = @try_answer(line, tables.notices, closes_notices)
   if kept is some(left) and left.is_asked_again {
     if not is_at_end { return }
     @sequel = :nothing
   } else if kept is not none
       or @stage is not :suspected
-      or not @confirms_question(line, is_at_end, notices) {
+      or not @confirms_question(line, is_at_end, tables.notices) {
     if not is_at_end or line.has_open_notice { return }
     text = kept?.text else if @follows_key(line) { @asked.own_part(line.text) } else { line.text }
-    asked = questions.find(text, notices) else return
-    if @may_be_other_kind(text, notices, further_lines) { return }
+    asked = tables.questions.find(text, tables.notices) else return
+    if @may_be_other_kind(text, tables) { return }
     if @stage is not :absent { @release_question(emit) }
     @release(emit)
     @suspect(asked)
@@ -106,17 +97,12 @@ fn Splitter.confirms_question(self, line: Segment, is_at_end: Bool, notices: Pat
 }
 
 // Says whether an unfinished line may be a notice, a prompt or a redraw of the command.
-fn Splitter.may_be_other_kind(
-  self,
-  line: [u8],
-  notices: Patterns,
-  further_lines: Patterns,
-) -> Bool {
-  if @may_be_notice(line, notices, further_lines) { return true }
-  if @after_redraw(line, notices) is not none { return true }
+fn Splitter.may_be_other_kind(self, line: [u8], tables: Tables) -> Bool {
+  if @may_be_notice(line, tables) { return true }
+  if @after_redraw(line, tables.notices) is not none { return true }
   (_, rest) = @split_prompt(line) else return false
   rest.is_empty()
-    or notices.may_match(rest)
+    or tables.notices.may_match(rest)
     or (@phase is :interrupted and @echo.command().starts_with(rest.trim_start()))
 }
 
@@ -132,8 +118,7 @@ fn Splitter.suspect(edit self, asked: Asked) {
 fn Splitter.take_text_or_question<E>(
   edit self,
   piece: Piece,
-  notices: Patterns,
-  questions: Questions,
+  tables: Tables,
   emit: fn(Event) fails E,
 ) fails E {
   claim @keeps_command(old self) and @holds_no_more(old self)
@@ -141,8 +126,8 @@ fn Splitter.take_text_or_question<E>(
 
   if piece.ends_line
       and @can_ask()
-      and not notices.matches(piece.text)
-      and questions.find(piece.text, notices) is some(asked) {
+      and not tables.notices.matches(piece.text)
+      and tables.questions.find(piece.text, tables.notices) is some(asked) {
     @suspect(asked)
     if @hold(piece, piece.text.size > asked.as_shown().size) { return }
   }
@@ -165,8 +150,7 @@ fn Splitter.take_after_question<E>(
   edit self,
   segment: Segment,
   pager_size: Size,
-  notices: Patterns,
-  questions: Questions,
+  tables: Tables,
   closes_notices: Bool,
   emit: fn(Event) fails E,
 ) -> Bool fails E {
@@ -178,7 +162,7 @@ fn Splitter.take_after_question<E>(
   claim if succeeds and not result { identical(@held_prompt, old @held_prompt) }
 
   if not @can_ask() or @held_prompt is not none { return false }
-  verdict = @judge(segment, pager_size, notices, closes_notices)
+  verdict = @judge(segment, pager_size, tables.notices, closes_notices)
   if verdict.ends_question { @release_question(emit) }
   if verdict.gives_notices { @give_held_notices(emit) }
   kept = verdict.kept else return false
@@ -202,7 +186,7 @@ fn Splitter.take_after_question<E>(
     if pager_size > 0 {
       @take_text(piece, emit)
     } else {
-      @take_text_or_question(piece, notices, questions, emit)
+      @take_text_or_question(piece, tables, emit)
     }
 
     @asked.start = max(segment.text.size - kept.text.size, 0)

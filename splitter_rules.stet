@@ -154,14 +154,10 @@ pub spec fn Splitter.risks_spare_stop_key(self) -> Bool {
 }
 
 // The segment may be of a notice that the command quotes.
-pub spec fn Splitter.may_quote(
-  self,
-  segment: Segment,
-  notices: Patterns,
-  further_lines: Patterns,
-) -> Bool {
+pub spec fn Splitter.may_quote(self, segment: Segment, tables: Tables) -> Bool {
   if not segment.starts_line { return @route is :quote }
-  @options.quotes_notices and (notices.begins(segment.text) or further_lines.begins(segment.text))
+  @options.quotes_notices
+    and (tables.notices.begins(segment.text) or tables.further_lines.begins(segment.text))
 }
 
 // What a new paging prompt is to get.

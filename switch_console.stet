@@ -14,6 +14,7 @@ import ./patterns { Patterns }
 import ./prompts
 import ./questions { Questions }
 import ./splitter { Splitter }
+import ./tables { Tables }
 
 // The most bytes that a command may have. IOS takes a few less.
 pub const max_command_size = echo.max_size
@@ -92,9 +93,7 @@ pub type Session {
   splitter: Splitter,
 }
   claim @reader.has_whole_line()
-  claim @reader.is_marked(
-    @dialect.pagers.value, @dialect.notices.value, @dialect.further_lines.value,
-  )
+  claim @reader.is_marked(@dialect.tables.value)
   claim @splitter.holds_only_latest()
 
 pub fn Session.new(dialect: Dialect, closes_notices: Bool = true) -> Session {
@@ -108,7 +107,7 @@ pub fn Session.new(dialect: Dialect, closes_notices: Bool = true) -> Session {
 pub fn Session.feed<E>(edit self, chunk: [u8], handle: fn(Event) fails E) fails E {
   // Without a pause, a reply ends only at a notice that comes straight after the prompt.
   claim if succeeds {
-    @splitter.ends_only_at_notice(old @splitter, @dialect.notices.value)
+    @splitter.ends_only_at_notice(old @splitter, @dialect.tables.notices)
   }
 
   // A stop lasts until the reply ends.
@@ -119,45 +118,37 @@ pub fn Session.feed<E>(edit self, chunk: [u8], handle: fn(Event) fails E) fails 
   claim if succeeds { identical(@reader.cursor, (old @reader.cursor).after(chunk)) }
 
   // No line keeps a paging prompt at its start.
-  claim before Splitter.take_segment(_, segment) {
-    segment.is_marked(
-      old @dialect.pagers.value,
-      old @dialect.notices.value,
-      old @dialect.further_lines.value,
-    )
-  }
+  claim before Splitter.take_segment(_, segment) { segment.is_marked(old @dialect.tables.value) }
 
-  if @closes_notices { @read(chunk, true, handle) } else { @read(chunk, false, handle) }
+  if @closes_notices {
+    @read(chunk, closes_notices: true, handle: handle)
+  } else {
+    @read(chunk, closes_notices: false, handle: handle)
+  }
 }
 
-// Each kind of console gets its own copy of this, so that neither pays for the other.
+// Each kind of console gets its own copy of this, so that neither pays for the other. That takes a
+// constant `closes_notices`, which is why it's passed beside the tables and not in a record.
 inline fn Session.read<E>(edit self, chunk: [u8], closes_notices: Bool, handle: fn(Event) fails E)
     fails E {
-  pagers = @dialect.pagers.value
-  notices = @dialect.notices.value
-  further_lines = @dialect.further_lines.value
-  questions = @dialect.questions.value
+  tables = @dialect.tables.value
   spec first = @splitter
-  @reader.read(chunk, pagers, notices, further_lines, closes_notices, found => {
+  @reader.read(chunk, tables, closes_notices, found => {
     invariant @splitter.holds_only_latest()
-    invariant @splitter.ends_only_at_notice(first, notices)
+    invariant @splitter.ends_only_at_notice(first, tables.notices)
 
     // Until `ready`, each line and paging prompt is read with any stop that came before the chunk.
     invariant @splitter.keeps_stop(first)
 
     spec before = @splitter
     match found {
-      :segment(segment) => {
-        @splitter.take_segment(
-          segment, pagers, notices, further_lines, questions, closes_notices, handle,
-        )
-      }
+      :segment(segment) => @splitter.take_segment(segment, tables, closes_notices, handle)
       :pager => @splitter.take_pager(closes_notices, handle)
       :erasure => @splitter.take_erasure(closes_notices)
     }
 
     prove @splitter.keeps_stop(before)
-    proof splitter.ends_in_steps(first, before, @splitter, notices)
+    proof splitter.ends_in_steps(first, before, @splitter, tables.notices)
     @splitter.is_after_notice()
   })
 }
@@ -176,7 +167,7 @@ pub fn Session.pause<E>(edit self, handle: fn(Event) fails E) fails E {
 
   // That line is the prompt that's expected, or else that notice comes straight after it.
   claim if succeeds and not (old self).is_at_prompt() {
-    @splitter.ends_only_at_notice(old @splitter, @dialect.notices.value)
+    @splitter.ends_only_at_notice(old @splitter, @dialect.tables.notices)
   }
 
   // Once the command has been echoed, a pause at that prompt does end the reply, unless it could be
@@ -193,26 +184,15 @@ pub fn Session.pause<E>(edit self, handle: fn(Event) fails E) fails E {
   // A stop lasts until the reply ends.
   claim @splitter.keeps_stop(old @splitter)
 
-  notices = @dialect.notices.value
-  questions = @dialect.questions.value
+  tables = @dialect.tables.value
   if not @closes_notices and @reader.is_in_notice() {
-    pagers = @dialect.pagers.value
-    @reader.offer_notice(
-      segment => @splitter.pause_in_notice(segment, pagers, notices, questions, handle)
-    )
+    @reader.offer_notice(segment => @splitter.pause_in_notice(segment, tables, handle))
   } else if @reader.waiting_at() is some(line) {
     @splitter.pause_at(line, handle)
   }
 
-  @splitter.pause_at_question(
-    @reader.pending(),
-    @reader.waiting_at() is not none,
-    notices,
-    @dialect.further_lines.value,
-    questions,
-    @closes_notices,
-    handle,
-  )
+  is_at_end = @reader.waiting_at() is not none
+  @splitter.pause_at_question(@reader.pending(), is_at_end, tables, @closes_notices, handle)
 }
 
 pub spec fn Session.has_told(self) -> Bool { @splitter.has_told() }
@@ -306,7 +286,7 @@ pub fn Session.is_ready(self) -> Bool { @splitter.is_idle() }
 
 // Returns the question that's waiting for an answer, if there's one.
 pub fn Session.question(self) -> Question? {
-  @splitter.question(@reader.pending(), @dialect.notices.value, @dialect.further_lines.value)
+  @splitter.question(@reader.pending(), @dialect.tables.value)
 }
 
 // Returns the latest prompt, as in "sw1(config-if)#", or none if there hasn't been one.
@@ -315,5 +295,5 @@ pub fn Session.prompt(self) -> [u8]? { (try @splitter.prompt).text() }
 // Returns the line that the console hasn't finished. If it has gone quiet and isn't ready, this may
 // be a question that the dialect doesn't know. It never has an answer's echo.
 pub fn Session.unfinished_line(self) -> [u8] {
-  @splitter.without_answer(@reader.pending(), @dialect.notices.value, @closes_notices)
+  @splitter.without_answer(@reader.pending(), @dialect.tables.notices, @closes_notices)
 }
