@@ -9,6 +9,7 @@
 //
 // Each item takes one bit, which is set while that item may match the next byte.
 
+// The claims spell out each word, in `both`, `is_zero` and `advanced`, so change those with this.
 const words = 8
 const word_size = 64
 
@@ -35,8 +36,10 @@ pub type Patterns {
   // For each byte, the items that match it.
   matching: [Bits; 256] = [[0; words]; 256],
   // Most lines are ruled out by their first byte.
-  can_start: [Bool; 256] = [false; 256],
+  is_first_byte: [Bool; 256] = [false; 256],
   firsts: Bits = [0; words],
+  // The same, without the patterns that start with `.`, which any text could start.
+  firm_firsts: Bits = [0; words],
   lasts: Bits = [0; words],
   repeating: Bits = [0; words],
   telltales: Telltales = :unknown,
@@ -45,6 +48,9 @@ pub type Patterns {
 }
 
 type Item { bytes: [Bool; 256] = [false; 256], plain: u8? = none, repeats: Bool = false }
+
+// No line has a zero byte, so `.` is the only item with a reason to match one.
+fn Item.is_any_byte(self) -> Bool { @bytes[0] }
 
 pub fn Patterns.new(sources: [Str]) -> Patterns fails BadPattern {
   var patterns = Patterns {}, used = [0; words]
@@ -57,11 +63,12 @@ pub fn Patterns.new(sources: [Str]) -> Patterns fails BadPattern {
     for index, item in items {
       bit = u64(1) << (used[word] + index)
       if index == 0 { patterns.firsts[word] |= bit }
+      if index == 0 and not item.is_any_byte() { patterns.firm_firsts[word] |= bit }
       if index == items.size - 1 { patterns.lasts[word] |= bit }
       if item.repeats { patterns.repeating[word] |= bit }
       for byte, is_match in item.bytes {
         if is_match { patterns.matching[byte][word] |= bit }
-        if is_match and index == 0 { patterns.can_start[byte] = true }
+        if is_match and index == 0 { patterns.is_first_byte[byte] = true }
       }
     }
 
@@ -79,7 +86,7 @@ pub fn Patterns.new(sources: [Str]) -> Patterns fails BadPattern {
 pub inline fn Patterns.match_size(self, text: [u8]) -> Size? {
   claim result == @found_in(text)
 
-  if @can_start[try text.first()] { @run(text) } else { none }
+  if @is_first_byte[try text.first()] { @run(text) } else { none }
 }
 
 // Without `simd`, a `feed` of one byte is about 15% slower.
@@ -91,14 +98,7 @@ simd fn Patterns.run(self, text: [u8]) -> Size? {
   for at, byte in text {
     invariant @scan(expected, text, at) == @scan(@firsts, text, 0)
 
-    var alive = u64(0), finished = u64(0)
-    for word in 0..words {
-      matched = expected[word] & @matching[byte][word]
-      alive |= matched
-      finished |= matched & @lasts[word]
-      expected[word] = (matched <<% 1) | (matched & @repeating[word])
-    }
-
+    (alive, finished) = @step(edit expected, byte)
     if alive == 0 { return none }
 
     // Stopping here also keeps a last item's bit from moving on into the next pattern.
@@ -106,6 +106,20 @@ simd fn Patterns.run(self, text: [u8]) -> Size? {
   }
 
   none
+}
+
+// Moves `expected` past a byte. The first word that it returns is zero if no item matched, and the
+// second if no pattern's last item did.
+inline fn Patterns.step(self, edit expected: Bits, byte: u8) -> (u64, u64) {
+  var alive = u64(0), finished = u64(0)
+  for word in 0..words {
+    matched = expected[word] & @matching[byte][word]
+    alive |= matched
+    finished |= matched & @lasts[word]
+    expected[word] = (matched <<% 1) | (matched & @repeating[word])
+  }
+
+  (alive, finished)
 }
 
 pub inline fn Patterns.matches(self, text: [u8]) -> Bool { @match_size(text) is not none }
@@ -132,18 +146,11 @@ pub fn Patterns.matches_all(self, text: [u8]) -> Bool {
 
 // Says whether the text starts with a match, or could once more of it has come. That would hold of
 // any text for a pattern that starts with `.`, so such a pattern has to have matched.
-pub fn Patterns.may_match(self, text: [u8]) -> Bool {
+pub fn Patterns.matches_so_far(self, text: [u8]) -> Bool {
   if @matches(text) { return true }
-  var expected = @firsts
-  for word in 0..words { expected[word] &= ~@matching[0][word] }  // Only `.` matches a zero byte.
+  var expected = @firm_firsts
   for byte in text {
-    var alive = u64(0)
-    for word in 0..words {
-      matched = expected[word] & @matching[byte][word]
-      alive |= matched
-      expected[word] = (matched <<% 1) | (matched & @repeating[word])
-    }
-
+    (alive, _) = @step(edit expected, byte)
     if alive == 0 { return false }
   }
 
@@ -155,19 +162,18 @@ pub fn Patterns.can_end(self, byte: u8) -> Bool {
   any word in 0..words { (@matching[byte][word] & @lasts[word]) != 0 }
 }
 
-// If this is false, no match starts the text. It's quicker than `matches` if a pattern starts with
-// `.`.
-pub inline fn Patterns.may_start(self, text: [u8]) -> Bool {
+// A quick test of the text's first byte, or of a telltale for the patterns that start with `.`. If
+// it's false, no match starts the text. `matches` would read all of the text for such a pattern.
+pub inline fn Patterns.has_plausible_start(self, text: [u8]) -> Bool {
   first = text.first() else return false
-  @loose_telltales.may_be_in(text) or any word in 0..words {
-    (@matching[first][word] & @firsts[word] & ~@matching[0][word]) != 0
-  }
+  @loose_telltales.are_in(text)
+    or any word in 0..words { (@matching[first][word] & @firm_firsts[word]) != 0 }
 }
 
-// If this is false, no match starts anywhere in the text.
-pub inline fn Patterns.may_be_in(self, text: [u8]) -> Bool { @telltales.may_be_in(text) }
+// A quick test of all of the text. If it's false, no match starts anywhere in it.
+pub inline fn Patterns.has_telltale(self, text: [u8]) -> Bool { @telltales.are_in(text) }
 
-inline fn Telltales.may_be_in(self, text: [u8]) -> Bool {
+inline fn Telltales.are_in(self, text: [u8]) -> Bool {
   match self {
     :unknown => true
     :one(byte) => text.find_or_end(byte) < text.size
@@ -201,7 +207,7 @@ pub spec fn Patterns.found_in(self, text: [u8]) -> Int? {
 
   claim if result is some(size) { 1 <= size <= text.size }
 
-  if text.size > 0 and @can_start[text[0]] { @scan(@firsts, text, 0) } else { none }
+  if text.size > 0 and @is_first_byte[text[0]] { @scan(@firsts, text, 0) } else { none }
 }
 
 pub spec fn Patterns.begins(self, text: [u8]) -> Bool { @found_in(text) is not none }
@@ -217,6 +223,8 @@ spec fn Patterns.scan(self, expected: Bits, text: [u8], at: Int) -> Int? {
   @scan(advanced(matched, both(matched, @repeating)), text, at + 1)
 }
 
+// These three spell out each word, since with loops here the prover can't match `scan` to `run`.
+// So they have to follow `words`.
 spec fn both(a: Bits, b: Bits) -> Bits {
   [
     a[0] & b[0],

@@ -85,7 +85,10 @@ test "matching all of a text agrees with trying each pattern alone" (
   sources = lists.map(source_of)
   patterns = Patterns(sources.map(source => source[..]))
   expect patterns.matches_all(text) == lists.any(terms => matches_whole(terms, text))
-  if patterns.matches(text) { expect patterns.may_be_in(text) and patterns.may_start(text) }
+  if patterns.matches(text) {
+    expect patterns.has_telltale(text) and patterns.has_plausible_start(text)
+  }
+
   if patterns.matches_all(text) { expect patterns.can_end(text[text.size - 1]) }
 }
 
@@ -96,25 +99,27 @@ test "one pattern's end doesn't run on into the next" {
 }
 
 test "a text is ruled out only if it has no pattern's telltale byte" {
-  expect not Patterns(["a+%b", "Msg"]).may_be_in("ab msg")
-  expect Patterns(["a+%b", "Msg"]).may_be_in(each("5%", "M"))
-  expect Patterns(["a%", "%b"]).may_be_in("5%") and not Patterns(["a%", "%b"]).may_be_in("ab")
-  expect Patterns(["a+%b", "[0-9]é"]).may_be_in("x")
+  expect not Patterns(["a+%b", "Msg"]).has_telltale("ab msg")
+  expect Patterns(["a+%b", "Msg"]).has_telltale(each("5%", "M"))
+  expect Patterns(["a%", "%b"]).has_telltale("5%") and not Patterns(["a%", "%b"]).has_telltale("ab")
+  expect Patterns(["a+%b", "[0-9]é"]).has_telltale("x")
 }
 
 test "a byte that every pattern has is the only telltale" {
-  expect Patterns(["%a:", "1: "]).always_has(':') and not Patterns(["%a:", "1: "]).may_be_in("5%")
+  expect Patterns(["%a:", "1: "]).always_has(':')
+    and not Patterns(["%a:", "1: "]).has_telltale("5%")
   expect not Patterns(["%a:", "%b"]).always_has(':')
 }
 
 test "a text's start is ruled out by its first byte, or by the telltale of a pattern with none" {
   patterns = Patterns(["ab:", ".+]"])
-  expect patterns.may_start(each("a", "x]")) and not patterns.may_start(each("", "xab:"))
+  expect patterns.has_plausible_start(each("a", "x]"))
+    and not patterns.has_plausible_start(each("", "xab:"))
 }
 
-fn may_match(source: Str, text: Str) -> Bool { Patterns([source]).may_match(text) }
+fn matches_so_far(source: Str, text: Str) -> Bool { Patterns([source]).matches_so_far(text) }
 
-test may_match {
+test matches_so_far {
   "a.+c", ""    => false
   "a.+c", "a"   => true
   "a.+c", "abb" => true

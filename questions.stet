@@ -56,19 +56,19 @@ pub fn Questions.new(for_line: Patterns, for_key: Patterns) -> Questions {
 }
 
 // If this is false, no question ends the line.
-pub inline fn Questions.may_end(self, line: [u8]) -> Bool {
+pub inline fn Questions.has_plausible_end(self, line: [u8]) -> Bool {
   last = line.last() else return false
   @can_end[last] or (last == ' ' and line.size > 1 and @can_end[line[line.size - 2]])
 }
 
 // If this is false, no question starts the line.
-pub inline fn Questions.may_start(self, line: [u8]) -> Bool {
-  @for_line.may_start(line) or @for_key.may_start(line)
+pub inline fn Questions.has_plausible_start(self, line: [u8]) -> Bool {
+  @for_line.has_plausible_start(line) or @for_key.has_plausible_start(line)
 }
 
 // Returns the question that a line starts with, if nothing but a notice follows it.
 pub fn Questions.find(self, line: [u8], notices: Patterns) -> Asked? {
-  first = if notices.may_be_in(line) { 0 } else { max(line.size - 2, 0) }
+  first = if notices.has_telltale(line) { 0 } else { max(line.size - 2, 0) }
   for at in first..min(line.size, max_size) {
     if not @can_end[line[at]] { continue }
     has_space = line.get(at + 1) == ' '

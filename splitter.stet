@@ -410,10 +410,10 @@ inline fn Splitter.take_line<E>(
     @release(emit)
 
     // Most lines are ruled out at once.
-    if tables.questions.may_end(piece.text)
+    if tables.questions.has_plausible_end(piece.text)
         or (may_have_notice
-          and tables.notices.may_be_in(piece.text)
-          and tables.questions.may_start(piece.text)) {
+          and tables.notices.has_telltale(piece.text)
+          and tables.questions.has_plausible_start(piece.text)) {
       @take_text_or_question(piece, tables, emit)
     } else {
       @take_text(piece, emit)

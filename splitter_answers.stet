@@ -104,7 +104,7 @@ pub fn Splitter.without_answer(
 
   // A notice that has only begun may follow a part of the answer.
   for end in 1..text.size {
-    if @answer.may_be(text[..end]) and notices.may_match(text[end..]) { return text[end..] }
+    if @answer.may_be(text[..end]) and notices.matches_so_far(text[end..]) { return text[end..] }
   }
 
   text

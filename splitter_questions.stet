@@ -37,14 +37,15 @@ fn Splitter.leaves_question(self, line: Segment, tables: Tables) -> Bool {
   if not line.starts_line or line.text.is_empty() { return true }
   if @may_be_notice(line.text, tables) { return true }
   if @after_question(line.text) is some(rest) {
-    return rest.is_empty() or tables.notices.may_match(rest)
+    return rest.is_empty() or tables.notices.matches_so_far(rest)
   }
 
   @can_draw_question() and @asked.text().starts_with(line.text)
 }
 
 fn Splitter.may_be_notice(self, line: [u8], tables: Tables) -> Bool {
-  tables.notices.may_match(line) or (@latest is :notice and tables.further_lines.may_match(line))
+  tables.notices.matches_so_far(line)
+    or (@latest is :notice and tables.further_lines.matches_so_far(line))
 }
 
 // If a line draws the question where it can be drawn, returns the rest of the line.
@@ -102,7 +103,7 @@ fn Splitter.may_be_other_kind(self, line: [u8], tables: Tables) -> Bool {
   if @after_redraw(line, tables.notices) is not none { return true }
   (_, rest) = @split_prompt(line) else return false
   rest.is_empty()
-    or tables.notices.may_match(rest)
+    or tables.notices.matches_so_far(rest)
     or (@phase is :interrupted and @echo.command().starts_with(rest.trim_start()))
 }
 
