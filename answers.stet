@@ -4,16 +4,18 @@
 // be a password. So all of the question's line is left out, but for a notice. After a notice the
 // console may draw the question again or go on where it was, as it does with a command. Or else the
 // line break before the notice was Enter, and the reply comes next.
+//
+// This only reads the echo. splitter_answers.stet decides what an unrelated line does to it.
 
-import ./echo { Echo, Reading }
+import ./echo { Echo }
 import ./lines { Segment }
 import ./patterns { Patterns }
 import ./questions { Asked }
 
 const stars: [u8; echo.max_size] = ['*'; echo.max_size]
 
-// What came last since the answer.
-type Latest =
+// Where the console has got to since the answer.
+type Place =
   | start  // Nothing has come, or a closed notice has. The question's line may still go on.
   | open_notice
   | earlier_notice  // An open one that began before the answer, so no redraw can be due to it.
@@ -23,15 +25,13 @@ pub type Answer {
   // The two kinds of echo are followed side by side.
   letters: Echo,
   stars: Echo,
-  latest: Latest = :start,
+  place: Place = :start,
   // If the console is still on the line where it was answered, how much of that had come by then.
   earlier_size: Size?,
   // The latest notice came after a part of the echo, with no other text since.
   pub readonly is_cut_short: Bool = false,
-  // The latest line was an unrelated blank one, which may be a notice's own.
-  is_after_blank: Bool = false,
   // Unrelated text has come, so stars or the bare question are no longer taken for the echo.
-  has_strayed: Bool = false,
+  hides_only_letters: Bool = false,
 }
 
 // What's left of a line without the question and the echo.
@@ -65,23 +65,24 @@ fn Answer.is_echoed(self) -> Bool {
 pub fn Answer.is_half_shown(self) -> Bool { @letters.least > 0 and not @is_echoed() }
 
 fn Answer.expects_more(self) -> Bool {
-  @latest is not :line_break or @is_cut_short or @is_half_shown()
+  @place is not :line_break or @is_cut_short or @is_half_shown()
 }
 
 // Says whether a line that isn't the question's may be nothing but a part of the answer.
 pub fn Answer.may_be(self, line: [u8]) -> Bool { @expects_more() and @text().contains(line) }
 
-// Says whether a line comes straight after an unrelated blank one, and shows that it's no notice's.
-pub fn Answer.follows_blank(self, line: Segment, notices: Patterns) -> Bool {
-  @is_after_blank and not line.has_open_notice and not notices.matches(line.text)
-}
+// The latest line that was read has ended, and had no notice.
+pub fn Answer.is_after_line(self) -> Bool { @place is :line_break }
 
-fn Answer.may_redraw_question(self) -> Bool {
-  @latest is :start | :open_notice and not @has_strayed
+pub fn Answer.hide_only_letters(edit self) { @hides_only_letters = true }
+
+// Says whether a line that starts with the question is the answered one, whatever follows on it.
+fn Answer.expects_question(self) -> Bool {
+  @place is :start | :open_notice and not @hides_only_letters
 }
 
 // Says whether a line has the question, and then something like the echo.
-pub fn Answer.is_redrawn(self, line: [u8], asked: Asked, notices: Patterns) -> Bool {
+pub fn Answer.is_shown_after_question(self, line: [u8], asked: Asked, notices: Patterns) -> Bool {
   typed = @after_question(line, asked) else return false
   first = typed.first() else return false
   (first == @text().first() or first is '*' | '$') and not notices.matches(typed)
@@ -113,22 +114,15 @@ pub fn Answer.read(
 
   claim if result is some(kept) { kept.is_from(line.text) }
 
-  if @follows_blank(line, notices) { @has_strayed = true }
-  @is_after_blank = false
   if line.has_open_notice { return @read_open_notice(line, 0, asked) }
   kept = if not line.starts_line {
-    @read_hidden(line.text, line.text, false, notices)
+    // This is more of the question's line.
+    @read_bare_echo(line.text, notices) else notice_in(line.text, notices)
   } else if @after_question(line.text, asked) is some(typed)
-      and (@may_redraw_question() or @is_redrawn(line.text, asked, notices)) {
-    was_echoed = @is_echoed()
-    left = @read_hidden(line.text, typed, asked.takes_one_key, notices)
-    Kept { ..left, is_asked_again: was_echoed and (left.notice else "").size == typed.size }
+      and (@expects_question() or @is_shown_after_question(line.text, asked, notices)) {
+    @read_question_line(line.text, typed, asked, notices)
   } else {
     @read_later(line, asked, is_prompt, notices)
-  }
-
-  if kept is none {
-    if line.text.is_empty() { @is_after_blank = true } else { @has_strayed = true }
   }
 
   @is_cut_short = kept is not none and (@letters.least > 0 or @stars.least > 0) and not @is_echoed()
@@ -137,7 +131,7 @@ pub fn Answer.read(
     return @read_open_notice(line, line.text.size - text.size, asked)
   }
 
-  @latest = if notice is none { :line_break } else { :start }
+  @place = if notice is none { :line_break } else { :start }
   @earlier_size = none
   kept
 }
@@ -152,7 +146,7 @@ fn Answer.read_open_notice(edit self, line: Segment, start: Size, asked: Asked) 
   if @is_echoed() { @is_cut_short = false }
   earlier_size = @earlier_size.take()
   is_earlier = earlier_size is some(size) and (size > start or not line.starts_line)
-  if is_earlier { @latest = :earlier_notice } else if line.starts_line { @latest = :open_notice }
+  if is_earlier { @place = :earlier_notice } else if line.starts_line { @place = :open_notice }
   if not line.ends_line {
     if earlier_size is some(size) { @earlier_size = Size.of(size - line.text.size) }
     return Kept { notice: line.text[start..] }
@@ -179,31 +173,45 @@ fn Answer.after_key(self, text: [u8], asked: Asked) -> [u8]? {
 }
 
 // Reads the question's line, of which `typed` is the part after the question.
-fn Answer.read_hidden(
+fn Answer.read_question_line(
   edit self,
   line: [u8],
   typed: [u8],
-  takes_one_key: Bool,
+  asked: Asked,
   notices: Patterns,
 ) -> Kept {
   from typed
 
   claim result.is_from(typed)
 
-  if @read_echo(line, typed, notices) is some(reading) { return kept_of(typed, reading) }
-  if takes_one_key {
-    echoed = if @text().is_empty() {
-      none
-    } else {
-      typed.strip_prefix(@text()) else typed.strip_prefix("*")
-    }
-
-    return Kept { text: echoed else typed }
+  was_echoed = @is_echoed()
+  kept = if @read_echo(line, typed, notices) is some(left) {
+    left
+  } else if asked.takes_one_key {
+    Kept { text: @without_key(typed) }
+  } else {
+    notice_in(typed, notices)
   }
 
-  // This is some other kind of echo.
-  for start in 0..typed.size {
-    if notices.matches(typed[start..]) { return Kept { notice: typed[start..] } }
+  Kept { ..kept, is_asked_again: was_echoed and (kept.notice else "").size == typed.size }
+}
+
+// Returns what follows a one-key question, without the key or a star for it.
+fn Answer.without_key(self, typed: [u8]) -> [u8] {
+  from typed
+
+  if @text().is_empty() { return typed }
+  typed.strip_prefix(@text()) else typed.strip_prefix("*") else typed
+}
+
+// Keeps only a notice of some other kind of echo.
+fn notice_in(text: [u8], notices: Patterns) -> Kept {
+  from text
+
+  claim result.is_from(text)
+
+  for start in 0..text.size {
+    if notices.matches(text[start..]) { return Kept { notice: text[start..] } }
   }
 
   Kept {}
@@ -222,38 +230,42 @@ fn Answer.read_later(
   claim if result is some(kept) { kept.is_from(line.text) }
 
   text = line.text
-  if @latest is :line_break and notices.matches(text) {
+  if @place is :line_break and notices.matches(text) {
     // The line before broke off for this notice, so it's whole.
-    _ = @read_echo(text, text, notices)
+    _ = @read_bare_echo(text, notices)
     return Kept { notice: text }
   }
 
   // Only the first blank line after a closed notice can be Enter.
-  can_be_echo = if text.is_empty() { @latest is :start } else { @expects_more() }
-  if can_be_echo and @read_echo(text, text, notices) is some(reading) {
-    return kept_of(text, reading)
-  }
-
+  can_be_echo = if text.is_empty() { @place is :start } else { @expects_more() }
+  if can_be_echo and @read_bare_echo(text, notices) is some(kept) { return kept }
   if line.is_further_line { return Kept { notice: text } }
-  if is_prompt or @latest is not :start { return none }
+  if is_prompt or @place is not :start { return none }
   Kept { text: try @after_key(text, asked) }
 }
 
-fn Answer.read_echo(edit self, line: [u8], typed: [u8], notices: Patterns) -> Reading? {
-  as_stars = if @has_strayed { none } else { @stars.read(line, typed, notices) }
-  @letters.read(line, typed, notices) else as_stars
+// Reads a line whose `typed` part may be the echo and a notice. Returns none if it isn't.
+fn Answer.read_echo(edit self, line: [u8], typed: [u8], notices: Patterns) -> Kept? {
+  from typed
+
+  as_stars = if @hides_only_letters { none } else { @stars.read(line, typed, notices) }
+  reading = try (@letters.read(line, typed, notices) else as_stars)
+  if reading is :interrupted(size) { Kept { notice: typed.last_items(size) } } else { Kept {} }
 }
 
-fn kept_of(text: [u8], reading: Reading) -> Kept {
-  if reading is :interrupted(size) { Kept { notice: text.last_items(size) } } else { Kept {} }
+// The same, for text with no question before it.
+fn Answer.read_bare_echo(edit self, text: [u8], notices: Patterns) -> Kept? {
+  from text
+
+  @read_echo(text, text, notices)
 }
 
 // The rest is for claims.
 
 // No line has ended since the answer, or else the latest was that of a notice that came after it,
 // and no unrelated text has come.
-pub spec fn Answer.may_be_redrawn(self) -> Bool {
-  @latest is :start | :open_notice and not @has_strayed and not @is_after_blank
+pub spec fn Answer.has_had_only_notices(self) -> Bool {
+  @place is :start | :open_notice and not @hides_only_letters
 }
 
 pub spec fn Kept.is_from(self, line: [u8]) -> Bool {

@@ -54,7 +54,7 @@ pub type Splitter {
   stage: Stage = :absent,
   sequel: Sequel = :nothing,
   asked: Asked = Asked(),
-  // That question has been answered, and the echo may still come.
+  // That question has been answered, and the echo may still come. `ends_answer` says for how long.
   is_answered: Bool = false,
   // These are seldom used. Without boxes, a list of sessions is read about 15% more slowly.
   held: Box<Held> = Box.of(Held()),
@@ -90,7 +90,7 @@ pub fn Splitter.start(edit self, command: [u8], options: SendOptions) {
   @held_prompt = none
   @holds_blank = false
   @stage = :absent
-  @is_answered = false
+  @see_sign(:command)
 }
 
 pub fn Splitter.stop(edit self, key: StopKey) {
@@ -156,7 +156,7 @@ pub fn Splitter.take_pager<E>(edit self, closes_notices: Bool, emit: fn(Event) f
 
   @latest = :other
   if @is_mid_echo() { return }
-  @is_answered = false
+  @see_sign(:pager)
   if @stage is not :absent { @release_question(emit) }
   @release(emit)
   if @paging.take_pager(@stop_key, closes_notices) is some(key) { emit(:keys([key])) }
@@ -217,7 +217,7 @@ fn Splitter.reach_prompt<E>(edit self, prompt: Prompt, emit: fn(Event) fails E) 
   was_idle = @is_idle()
   @phase = :idle
   @prompt = prompt
-  @is_answered = false
+  @see_sign(:prompt)
   @paging.see_progress()
   @options = SendOptions {}
   @stop_key = none
@@ -401,7 +401,7 @@ inline fn Splitter.take_line<E>(
   } else if @split_prompt(piece.text) is some((prompt, rest))
       and (is_line_end(rest, piece) or tables.notices.matches(rest)) {
     @release(emit)
-    @is_answered = false
+    @see_sign(:prompt)
     @held_prompt = prompt
     if not rest.is_empty() { @take_notice(Piece { ..piece, text: rest }, emit) }
   } else if tables.notices.matches(piece.text) {

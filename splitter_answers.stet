@@ -2,6 +2,39 @@
 
 part of splitter
 
+// What may show that the console has gone on from an answer.
+type Sign =
+  | command
+  | prompt
+  | pager
+  | question          // There's a new one, or one that seemed to be asked again has gone.
+  | text_after_key    // The echo of one key has text after it.
+  | text              // This and the rest are lines that have none of the echo.
+  | line_after_blank  // It isn't a notice, so the blank line before it wasn't a notice's own.
+  | second_blank
+
+// Only a line of a reply ends an answer that's half shown, since the rest may be a password's. A
+// login has no reply, and blank lines aren't in one that has had no text.
+table ends_answer(sign: Sign, phase: Phase, is_half_shown: Bool) -> Bool {
+  :command or :prompt or :pager | _         | _    => true
+  :question or :text_after_key  | _         | _    => true
+  :line_after_blank             | :replying | _    => true
+  :line_after_blank             | _         | _    => false
+  :text                         | :starting | true => false
+  :second_blank                 | _         | true => false
+  :text or :second_blank        | _         | _    => true
+}
+
+// An answer ends nowhere else. If it goes on after a sign, only its own letters are still hidden.
+inline fn Splitter.see_sign(edit self, sign: Sign) {
+  if not @is_answered { return }
+  if ends_answer(sign, @phase, @answer.is_half_shown()) {
+    @is_answered = false
+  } else {
+    @answer.hide_only_letters()
+  }
+}
+
 // Answers the question that's waiting, when this much of the console's latest line has come.
 pub fn Splitter.start_answer<E>(edit self, text: [u8], line_size: Size, emit: fn(Event) fails E)
     fails E {
@@ -11,7 +44,7 @@ pub fn Splitter.start_answer<E>(edit self, text: [u8], line_size: Size, emit: fn
   claim if succeeds {
     @is_answered
       and @stage is :absent
-      and @answer.may_be_redrawn()
+      and @answer.has_had_only_notices()
       and identical(@asked, old @asked)
   }
 
@@ -35,12 +68,12 @@ fn Splitter.try_answer(self, line: Segment, notices: Patterns, closes_notices: B
 
   if not @may_have_answer(line, notices) { return none }
   var answer = copy @answer.value
+  if @is_line_after_blank(line, notices) { answer.hide_only_letters() }
   is_prompt = @split_prompt(line.text) is not none
   answer.read(Segment { ..line, ends_line: true }, @asked, is_prompt, notices, closes_notices)
 }
 
-// Reads a line up to any paging prompt. Returns none if the answer has no part in it, and that
-// usually ends the answer.
+// Reads a line up to any paging prompt. Returns none if the answer has no part in it.
 fn Splitter.read_answer(
   edit self,
   line: Segment,
@@ -51,23 +84,30 @@ fn Splitter.read_answer(
   from line
   require pager_size <= line.text.size
 
-  // The reply has gone on, with a blank line.
-  if @phase is :replying and @answer.follows_blank(line, notices) { @is_answered = false }
+  if @is_line_after_blank(line, notices) { @see_sign(:line_after_blank) }
   if not @may_have_answer(line, notices) { return none }
   text = line.text[..line.text.size - pager_size]
   part = Segment { ..line, text, ends_line: line.ends_line or pager_size > 0 }
   kept = @answer.read(part, @asked, @split_prompt(text) is not none, notices, closes_notices)
-
-  // One blank line may be a notice's own.
-  is_first_blank = text.is_empty() and not @holds_blank
-
-  // Only a line of a reply ends an answer that's half shown, which may be a login's password.
-  is_in_reply = @is_running() and not text.is_empty()
-  if kept is none and not is_first_blank and (is_in_reply or not @answer.is_half_shown()) {
-    @is_answered = false
+  if kept is some(left) {
+    if not left.text.is_empty() { @see_sign(:text_after_key) }
+  } else if not text.is_empty() {
+    @see_sign(:text)
+  } else if @holds_blank {
+    @see_sign(:second_blank)
   }
 
   kept
+}
+
+// A blank line is held, and this line shows that it's no notice's own. That leaves out one from
+// before the answer, and one after a question that was asked again.
+fn Splitter.is_line_after_blank(self, line: Segment, notices: Patterns) -> Bool {
+  @holds_blank
+    and @stage is :absent
+    and @answer.is_after_line()
+    and not line.has_open_notice
+    and not notices.matches(line.text)
 }
 
 // A notice in the middle of an echo is surely a new one.
@@ -78,7 +118,7 @@ fn Splitter.may_have_answer(self, line: Segment, notices: Patterns) -> Bool {
 
   // A question that seemed to be asked again may be a slow redraw after all.
   if @stage is not :absent {
-    return line.starts_line and @answer.is_redrawn(line.text, @asked, notices)
+    return line.starts_line and @answer.is_shown_after_question(line.text, @asked, notices)
   }
 
   line.starts_line or line.has_open_notice or @route is :nowhere

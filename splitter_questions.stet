@@ -111,7 +111,7 @@ fn Splitter.suspect(edit self, asked: Asked) {
   if @phase is :echoed | :interrupted { @phase = :asking }
   @stage = :suspected
   @asked = asked
-  @is_answered = false
+  @see_sign(:question)
   @sequel = :nothing
 }
 
@@ -182,7 +182,6 @@ fn Splitter.take_after_question<E>(
   }
 
   if not kept.text.is_empty() {
-    @is_answered = false
     piece = Piece { text: kept.text, ends_line: segment.ends_line }
     if pager_size > 0 {
       @take_text(piece, emit)
@@ -303,7 +302,7 @@ fn Splitter.release_question<E>(edit self, emit: fn(Event) fails E) fails E {
   claim identical(@held_prompt, old @held_prompt) and @holds_blank == old @holds_blank
 
   @stage = :absent
-  @is_answered = false
+  @see_sign(:question)
   if @held.is_empty() { return }
 
   // This leaves the route alone, since a paging prompt may bring it on inside an open notice.

@@ -235,7 +235,7 @@ pub spec fn Splitter.is_answered_on(self, line: [u8]) -> Bool {
     and not @holds_blank
     and not @options.quotes_notices
     and not @asked.takes_one_key
-    and @answer.may_be_redrawn()
+    and @answer.has_had_only_notices()
     and @asked.text().is_prefix_of(line)
 }
 

@@ -415,6 +415,19 @@ test "a notice that joins an answer's echo costs no later line of the reply" {
     == "notice 000123: {link}, reply Loading, reply *****, reply 1, reply Done, ready sw1#"
 }
 
+test "a blank line that came before the answer doesn't end it" {
+  var session = running(each(true, false), ["a\r\nPassword: ", "\r\n\r\n"])
+  _ = answers(edit session, "s3cret")
+  expect hears(edit session, "s3cret\r\nsw1#") == ["reply ", "ready sw1#"]
+}
+
+test "a slow redraw stays hidden after a question that seemed new, and a blank line" {
+  var session = running(true, ["a\r\nPassword: "])
+  _ = answers(edit session, "bad")
+  expect hears(edit session, "bad\r\n{link}\r\nPassword: \r\n\r\nPassword: bad\r\nsw1#")
+    == ["notice {link}", "reply ", "ready sw1#"]
+}
+
 // What may come after the answer "n1": its echo, notices, and lines that look like either.
 table After | text: Text {
   letter    | "n"
