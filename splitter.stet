@@ -122,7 +122,7 @@ pub fn Splitter.take_segment<E>(
   has_pager = segment.has_open_notice and segment.ends_line
   pager_size = if has_pager { @joined_pager_size(segment.text, tables.pagers) } else { 0 }
   if @follows_question()
-      and @take_after_question(segment, pager_size, tables, closes_notices, emit) {
+      and @take_if_near_question(segment, pager_size, tables, closes_notices, emit) {
     // The line has been dealt with.
   } else if segment.has_open_notice {
     @take_open_notice(segment, pager_size, emit)
@@ -194,7 +194,13 @@ pub fn Splitter.pause_in_notice<E>(
   if pager_size == 0 and @is_answered { return false }
   spec line = @line_of(segment)
   if not @follows_question()
-      or not @take_after_question(segment, pager_size, tables, closes_notices: false, emit: emit) {
+      or not @take_if_near_question(
+        segment,
+        pager_size,
+        tables,
+        closes_notices: false,
+        emit: emit,
+      ) {
     @take_open_notice(segment, pager_size, emit)
   }
 

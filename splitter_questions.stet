@@ -146,8 +146,9 @@ data Verdict {
   kept: Kept? = none,
 }
 
-// Returns false if the segment is an ordinary one. It may end with a paging prompt of this size.
-fn Splitter.take_after_question<E>(
+// Carries out the verdict on a segment, which may end with a paging prompt of this size. Returns
+// false if it's still to be taken as an ordinary one.
+fn Splitter.take_if_near_question<E>(
   edit self,
   segment: Segment,
   pager_size: Size,
@@ -163,10 +164,28 @@ fn Splitter.take_after_question<E>(
   claim if succeeds and not result { identical(@held_prompt, old @held_prompt) }
 
   if not @can_ask() or @held_prompt is not none { return false }
-  verdict = @judge(segment, pager_size, tables.notices, closes_notices)
+  verdict = @read_near_question(segment, pager_size, tables.notices, closes_notices)
   if verdict.ends_question { @release_question(emit) }
   if verdict.gives_notices { @give_held_notices(emit) }
   kept = verdict.kept else return false
+  @take_kept_notice(kept, segment, emit)
+  if kept.is_asked_again {
+    @stage = :suspected
+    @sequel = if kept.notice is none { :line_break } else { :notice }
+  }
+
+  if not kept.text.is_empty() { @take_kept_text(kept, segment, pager_size, tables, emit) }
+  if pager_size > 0 { @take_pager(closes_notices: false, emit: emit) }
+  true
+}
+
+// Takes the notice that's kept of a segment. If there's none, the rest of a long line is hidden.
+inline fn Splitter.take_kept_notice<E>(
+  edit self,
+  kept: Kept,
+  segment: Segment,
+  emit: fn(Event) fails E,
+) fails E {
   if kept.notice is some(text) {
     piece = Piece { text, ends_line: segment.ends_line or not kept.text.is_empty() }
     goes_on = not segment.starts_line and @route is not :nowhere
@@ -175,31 +194,27 @@ fn Splitter.take_after_question<E>(
     @release(emit)
     @route = :nowhere
   }
-
-  if kept.is_asked_again {
-    @stage = :suspected
-    @sequel = if kept.notice is none { :line_break } else { :notice }
-  }
-
-  if not kept.text.is_empty() {
-    piece = Piece { text: kept.text, ends_line: segment.ends_line }
-    if pager_size > 0 {
-      @take_text(piece, emit)
-    } else {
-      @take_text_or_question(piece, tables, emit)
-    }
-
-    @asked.start = max(segment.text.size - kept.text.size, 0)
-
-    // A quoted notice may be a new one, whose further lines are open too.
-    if segment.has_open_notice and kept.notice is none and @expects_quotes() { @latest = :notice }
-  }
-
-  if pager_size > 0 { @take_pager(closes_notices: false, emit: emit) }
-  true
 }
 
-fn Splitter.judge(
+// Takes the text that's kept of a segment. With no paging prompt after it, it may be a question.
+inline fn Splitter.take_kept_text<E>(
+  edit self,
+  kept: Kept,
+  segment: Segment,
+  pager_size: Size,
+  tables: Tables,
+  emit: fn(Event) fails E,
+) fails E {
+  piece = Piece { text: kept.text, ends_line: segment.ends_line }
+  if pager_size > 0 { @take_text(piece, emit) } else { @take_text_or_question(piece, tables, emit) }
+  @asked.start = max(segment.text.size - kept.text.size, 0)
+
+  // A quoted notice may be a new one, whose further lines are open too.
+  if segment.has_open_notice and kept.notice is none and @expects_quotes() { @latest = :notice }
+}
+
+// Reads a segment as an answer's echo, or else as what follows a question. It gives no event.
+fn Splitter.read_near_question(
   edit self,
   line: Segment,
   pager_size: Size,
@@ -209,7 +224,7 @@ fn Splitter.judge(
   from line
   require pager_size <= line.text.size
 
-  claim @has_only_judged(old self) and (old @is_answered or not @is_answered)
+  claim @has_only_read(old self) and (old @is_answered or not @is_answered)
 
   // A line that's left to be an ordinary one of the reply has ended the answer.
   claim if @is_answered
@@ -236,24 +251,40 @@ fn Splitter.judge(
   }
 
   if not has_question or not line.starts_line { return Verdict {} }
-  text = @asked.own_part(line.text)
-  if line.has_open_notice
-      or line.is_further_line
-      or (notices.matches(line.text) and @split_prompt(line.text) is none) {
-    is_quoted = @expects_quotes()
-    if pager_size == 0 and (is_quoted or (line.is_further_line and @sequel is :held_notice)) {
-      return @hold_line(text, text, line.ends_line)
-    }
+  is_notice = line.has_open_notice
+    or line.is_further_line
+    or (notices.matches(line.text) and @split_prompt(line.text) is none)
+  if is_notice {
+    @read_notice_after_question(line, pager_size)
+  } else {
+    @read_text_after_question(line, notices)
+  }
+}
 
-    if is_quoted { return Verdict { ends_question: true } }
-    @sequel = :notice
-    return Verdict { gives_notices: true }
+// A notice leaves the question as it is. It's held too if the reply may need its line.
+fn Splitter.read_notice_after_question(edit self, line: Segment, pager_size: Size) -> Verdict {
+  from line
+
+  is_quoted = @expects_quotes()
+  if pager_size == 0 and (is_quoted or (line.is_further_line and @sequel is :held_notice)) {
+    text = @asked.own_part(line.text)
+    return @hold_line(text, notice: text, ends_line: line.ends_line)
   }
 
+  if is_quoted { return Verdict { ends_question: true } }
+  @sequel = :notice
+  Verdict { gives_notices: true }
+}
+
+// Any other line ends the question, unless it draws that again or is the first blank one.
+fn Splitter.read_text_after_question(edit self, line: Segment, notices: Patterns) -> Verdict {
+  from line
+
+  text = @asked.own_part(line.text)
   if @after_question(line.text) is some(rest)
       and (is_line_end(rest, piece_of(line)) or notices.matches(rest)) {
     @asked.has_space = text.size - rest.size > @asked.text().size
-    return @hold_line(text, rest, line.ends_line)
+    return @hold_line(text, notice: rest, ends_line: line.ends_line)
   }
 
   // One blank line may be a notice's own.

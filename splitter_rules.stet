@@ -241,7 +241,7 @@ pub spec fn Splitter.is_answered_on(self, line: [u8]) -> Bool {
 
 // Nothing has changed but what's known of the question and its answer, or a blank line is held
 // there.
-spec fn Splitter.has_only_judged(self, earlier: Splitter) -> Bool {
+spec fn Splitter.has_only_read(self, earlier: Splitter) -> Bool {
   identical(self, Splitter {
     ..earlier,
     holds_blank: @holds_blank,
