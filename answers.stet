@@ -114,6 +114,14 @@ pub fn Answer.read(
 
   claim if result is some(kept) { kept.is_from(line.text) }
 
+  // No text is kept of the line of a question that takes a line.
+  claim if (old self).has_had_only_notices()
+      and not asked.takes_one_key
+      and line.starts_line
+      and asked.text().is_prefix_of(line.text) {
+    result is some(kept) and kept.text.size == 0
+  }
+
   if line.has_open_notice { return @read_open_notice(line, 0, asked) }
   kept = if not line.starts_line {
     // This is more of the question's line.

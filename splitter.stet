@@ -220,11 +220,11 @@ inline fn Splitter.split_prompt(self, line: [u8]) -> (Prompt, [u8])? {
 
 fn Splitter.reach_prompt<E>(edit self, prompt: Prompt, emit: fn(Event) fails E) fails E {
   if @phase is :echoing { emit(:echo_missed) }
+  @see_sign(:prompt)
+  @paging.see_progress()
   was_idle = @is_idle()
   @phase = :idle
   @prompt = prompt
-  @see_sign(:prompt)
-  @paging.see_progress()
   @options = SendOptions {}
   @stop_key = none
   if not was_idle { emit(:ready(prompt.text())) }
