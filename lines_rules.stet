@@ -144,8 +144,11 @@ spec fn LineReader.has_only_skipped(self, start: LineReader, count: Int, pagers:
     and (@hides_only_pagers(pagers) or not start.hides_only_pagers(pagers))
 }
 
-// What `LineReader.is_marked` says, of a segment. The first piece of a long notice may stop short
-// of its tag.
+// `make_room` keeps a command's 256 bytes of a full buffer back, so the first piece of a long open
+// notice may have only the other 256, and stop short of its tag.
+const least_first_piece = 256
+
+// What `LineReader.is_marked` says, of a segment.
 pub spec fn Segment.is_marked(self, tables: Tables) -> Bool {
   if not @starts_line { return @text == @shown }
   not tables.pagers.begins(@text)
@@ -156,5 +159,5 @@ pub spec fn Segment.is_marked(self, tables: Tables) -> Bool {
       } else {
         tables.notices.begins(@text)
       })
-      or @shown.size >= 256)
+      or @shown.size >= least_first_piece)
 }

@@ -162,7 +162,7 @@ pub fn read_open_notice_and_part(
 }
 
 // The line is a further one of a closed notice. An open one is covered above.
-pub fn read_further_line(edit state: Splitter, segment: Segment, setup: Setup) -> Inbox {
+pub fn read_further_line_in_echo(edit state: Splitter, segment: Segment, setup: Setup) -> Inbox {
   spec is_further = (old state).follows_echo()
     and setup.closes_notices
     and segment.is_further_line

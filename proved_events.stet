@@ -251,7 +251,7 @@ pub fn page_after_erasure(edit state: Splitter, closes_notices: Bool) -> (Inbox,
 
 // The reader has marked this line as a further one of a notice. proved_echoes.stet has those that
 // come in an echo.
-pub fn read_further_line(edit state: Splitter, segment: Segment, setup: Setup) -> Inbox {
+pub fn read_further_line_after_echo(edit state: Splitter, segment: Segment, setup: Setup) -> Inbox {
   spec is_further = segment.is_further_line and segment.starts_line and segment.pager is :absent
   spec is_in_reply = is_further and (old state).is_after_notice_in_reply()
 

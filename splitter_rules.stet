@@ -119,8 +119,6 @@ pub proof fn ends_in_steps(first: Splitter, second: Splitter, third: Splitter, n
       and third.ends_only_at_notice(second, notices) {
     third.ends_only_at_notice(first, notices)
   }
-
-  claim if second.keeps_stop(first) and third.keeps_stop(second) { third.keeps_stop(first) }
 }
 
 // A command is running, and nothing shows that it has ended.
@@ -169,6 +167,10 @@ pub spec fn Splitter.page_key(self) -> [u8] {
 pub spec fn Splitter.keeps_stop(self, earlier: Splitter) -> Bool {
   if earlier.is_idle() { return @is_idle() }
   @is_idle() or (@is_running() == earlier.is_running() and @stop_key == earlier.stop_key)
+}
+
+pub proof fn keeps_stop_in_steps(first: Splitter, second: Splitter, third: Splitter) {
+  claim if second.keeps_stop(first) and third.keeps_stop(second) { third.keeps_stop(first) }
 }
 
 pub spec fn Splitter.differs_only_in_stop(self, earlier: Splitter) -> Bool {

@@ -148,6 +148,7 @@ inline fn Session.read<E>(edit self, chunk: [u8], closes_notices: Bool, handle: 
     }
 
     prove @splitter.keeps_stop(before)
+    proof splitter.keeps_stop_in_steps(first, before, @splitter)
     proof splitter.ends_in_steps(first, before, @splitter, tables.notices)
     @splitter.is_after_notice()
   })
