@@ -3,4 +3,8 @@
 
 import ./proved_calls
 import ./proved_echoes
-import ./proved_events
+import ./proved_further_lines
+import ./proved_paging
+import ./proved_questions
+import ./proved_replies
+import ./proved_stops

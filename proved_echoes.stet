@@ -1,11 +1,10 @@
-// This file is only here for its proofs, which follow an interrupted echo a line at a time. What
-// each says about the echo after a line is what the next needs before its own, so they cover any
-// number of notices.
+// Claims that follow an interrupted echo a line at a time. What each says about the echo after a
+// line is what the next needs before its own, so they cover any number of notices.
 
 import ./lines { Segment }
 import ./patterns { Patterns }
 import ./prompts
-import ./proved_events { Inbox, Setup, read_line }
+import ./proof_helpers { Inbox, Setup, read_line }
 import ./splitter { Splitter }
 
 // The bytes of the command from `from` to `to`, as they stand on a line from `start` on.
@@ -43,8 +42,6 @@ spec fn has_prompt(line: [u8], end: Int, state: Splitter, notices: Patterns) -> 
     and (end == line.size or (line[end] > ' ' and line[end] != '$'))
 }
 
-spec fn has_no_text(inbox: Inbox) -> Bool { inbox.reply == "" and inbox.other == "" }
-
 // The line has only a part of the command.
 pub fn read_part(edit state: Splitter, segment: Segment, part: Part, setup: Setup) -> Inbox {
   spec is_part = shows(segment, part, old state, setup) and part.end() == segment.shown.size
@@ -63,7 +60,7 @@ pub fn read_part(edit state: Splitter, segment: Segment, part: Part, setup: Setu
 
   // No part is given as text.
   claim if is_part { result.notices == "" }
-  claim if is_part { has_no_text(result) }
+  claim if is_part { result.has_no_text() }
 
   read_line(edit state, segment, setup)
 }
@@ -84,7 +81,7 @@ pub fn read_part_and_notice(
 
   // A notice is given, and the echo can go on from the end of that part.
   claim if is_interrupted {
-    has_no_text(result)
+    result.has_no_text()
       and result.echoes == 0
       and result.notices != ""
       and state.follows_echo()
@@ -127,7 +124,7 @@ pub fn read_open_notice_and_part(
 
   // The echo gets at least to the end of that part, so the last part completes it.
   claim if is_joined {
-    has_no_text(result)
+    result.has_no_text()
       and state.echo.most >= part.to
       and if state.echo.most == command.size {
         result.echoes == 1
@@ -156,22 +153,6 @@ pub fn read_open_notice_and_part(
   proof {
     unfold read_line
     unfold Splitter.take_segment
-  }
-
-  read_line(edit state, segment, setup)
-}
-
-// The line is a further one of a closed notice. An open one is covered above.
-pub fn read_further_line_in_echo(edit state: Splitter, segment: Segment, setup: Setup) -> Inbox {
-  spec is_further = (old state).follows_echo()
-    and setup.closes_notices
-    and segment.is_further_line
-    and segment.starts_line
-    and not segment.has_open_notice
-
-  // It's never taken for text in place of the echo, which could get the echo reported as missed.
-  claim if is_further {
-    has_no_text(result) and result.readies == 0 and (state.follows_echo() or result.echoes == 1)
   }
 
   read_line(edit state, segment, setup)

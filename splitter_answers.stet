@@ -40,7 +40,7 @@ pub fn Splitter.start_answer<E>(edit self, text: [u8], line_size: Size, emit: fn
     fails E {
   require text.size <= echo.max_size
 
-  // `read_answered_line` in proved_events.stet goes on from here.
+  // `read_answered_line` in proved_questions.stet goes on from here.
   claim if succeeds {
     @is_answered
       and @stage is :absent
