@@ -245,16 +245,16 @@ and 25 MB/s byte by byte.
 
 ## What's proved
 The first two rules below are proved for any output in any chunks. **The others are proved for one
-line, paging prompt or pause at a time,** and whole conversations are only tested. The proofs assume
+call, line or paging prompt at a time,** and whole conversations are only tested. The proofs assume
 that your handler succeeds, and a notice or a paging prompt is whatever the dialect's patterns find.
 The exact claims are in switch_console.stet and in the files that proved.stet lists.
 
 - **No output can crash a session.** `feed`, `pause`, `send`, `answer`, `stop`, `question` and
   `unfinished_line` always end, never panic and never allocate, apart from what your handler does.
-- **Text in the middle of a line never ends a reply.** One ends only at a prompt that starts its
-  line, where the console pauses or a notice comes straight after it. At most one blank line may
-  come before that notice, and only paging prompts before the prompt. The prompt has the learned
-  name or a new one that NOTES.md allows, unless it's the first or the command may rename.
+- **Text in the middle of a line never ends a reply.** One ends only at a prompt where the console
+  pauses, or that a notice follows with at most one blank line between. Nothing but paging prompts
+  has come before that prompt, since the last line feed or since the cursor last moved back. It has
+  the learned name or a new one that NOTES.md allows, unless it's the first or `may_rename` is set.
 - **You get one `ready` for each reply that ends.** After the echo, a pause at the prompt does end
   the reply, unless that line could be an answer's echo.
 - **A call is refused just when it should be.** `send` needs a ready session and a valid command,
